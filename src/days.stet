@@ -1,0 +1,91 @@
+// Days of the week, and the letters and words that timetables use for them.
+import unicode
+
+// `letters` may head a column. `words` are for headings and legends.
+pub table Weekday | label: Str | letters: Str | words: Str {
+  monday          | "Mon"      | "m ma mon"   | "maanantai maanantaisin monday mondays"
+  tuesday         | "Tue"      | "ti tue"     | "tiistai tiistaisin tuesday tuesdays"
+  wednesday       | "Wed"      | "k ke wed"   | "keskiviikko keskiviikkoisin wednesday wednesdays"
+  thursday        | "Thu"      | "to thu"     | "torstai torstaisin thursday thursdays"
+  friday          | "Fri"      | "p pe fri"   | "perjantai perjantaisin friday fridays"
+  saturday        | "Sat"      | "l la sat"   | "lauantai lauantaisin saturday saturdays"
+  sunday          | "Sun"      | "s su sun"   | "sunnuntai sunnuntaisin sunday sundays"
+}
+
+// A set of weekdays, indexed from Monday.
+pub data Days { runs: [Bool; 7] }
+
+pub const daily = Days { runs: [true; 7] }
+const no_days = Days { runs: [false; 7] }
+
+pub fn Days.has(self, day: Weekday) -> Bool { @runs[Int(day)] }
+
+pub fn Days.is_empty(self) -> Bool { self == no_days }
+
+pub fn Days.restricted_to(self, other: Days) -> Days {
+  var both = no_days
+  for at in 0..7 { both.runs[at] = @runs[at] and other.runs[at] }
+  both
+}
+
+pub fn Days.overlaps(self, other: Days) -> Bool { not @restricted_to(other).is_empty() }
+
+// Writes three or more days in a row as a range, as in "Mon-Thu,Sat,Sun".
+pub fn Days.label(self) -> Text {
+  var parts = List<Text>(), first = 0
+  for end in 0..=7 {
+    if end < 7 and @runs[end] { continue }
+    if end - first >= 3 {
+      parts.push("{Weekday.all[first].label}-{Weekday.all[end - 1].label}")
+    } else {
+      for at in first..end { parts.push(Weekday.all[at].label) }
+    }
+
+    first = end + 1
+  }
+
+  parts.join(",")
+}
+
+fn by_letters(name: Str) -> Weekday? {
+  Weekday.all.first_where(day => day.letters.words().has(name))
+}
+
+// Finds a day by any of its names, such as "L", "la", "lauantai" or "Saturday".
+pub fn weekday(name: Str) -> Weekday? {
+  lower = unicode.lower(name)
+  by_letters(lower) else Weekday.all.first_where(day => day.words.words().has(lower))
+}
+
+// Reads a list of days and ranges. A range may wrap around the weekend, as P-M does.
+fn parse_list(text: Str, find_day: fn(Str) -> Weekday?) -> Days? {
+  var days = no_days
+  list = text.replace("–", "-").replace("—", "-").replace("+", ",")
+  for part in list.split(',') {
+    (from, to) = part.cut('-')
+    first = Int(try find_day(from.trim()))
+    last = Int(try find_day((to else from).trim()))
+    for step in 0..=(last - first).floor_mod(7) { days.runs[(first + step) % 7] = true }
+  }
+
+  days
+}
+
+// Reads the short form that heads a column, such as "M-P" or "ti,to".
+pub fn parse_letters(text: Str) -> Days? { parse_list(unicode.lower(text), by_letters) }
+
+// Reads letters or words, such as "Lauantaisin ja sunnuntaisin" or "Maanantaista perjantaihin".
+pub fn parse_words(text: Str) -> Days? {
+  lower = unicode.lower(text)
+  if lower is "päivittäin" | "joka päivä" | "daily" { return daily }
+  list = lower
+    .replace("taista ", "tai-")
+    .replace("viikosta ", "viikko-")
+    .replace("taihin", "tai")
+    .replace("viikkoon", "viikko")
+    .replace(" ja ", ",")
+    .replace(" and ", ",")
+
+  // "to" is also Thursday, so it only means a range in English if the list can't be read without.
+  parse_list(list, weekday) else parse_list(list.replace(" to ", "-"), weekday)
+}

@@ -1,0 +1,36 @@
+fn letters(text: Str) -> Text { parse_letters(text).map(days => days.label()) else "refused" }
+
+fn words(text: Str) -> Text { parse_words(text).map(days => days.label()) else "refused" }
+
+test "letters name days, lists and ranges" {
+  expect letters("M-P") == "Mon-Fri"
+  expect letters("ma–to") == "Mon-Thu"
+  expect letters("L+S") == "Sat,Sun"
+  expect letters("Ti,To") == "Tue,Thu"
+  expect letters("M-K,L") == "Mon-Wed,Sat"
+  expect letters("P-M") == "Mon,Fri-Sun"
+}
+
+test "anything else over a column is refused" {
+  expect letters(each("", "T", "M-", "M,", "M-K-P", "Koulp", "lauantaisin")) == "refused"
+}
+
+test "headings spell the days out" {
+  expect words("Maanantaista perjantaihin") == "Mon-Fri"
+  expect words("keskiviikosta lauantaihin") == "Wed-Sat"
+  expect words("Lauantaisin ja sunnuntaisin") == "Sat,Sun"
+  expect words("Mondays to Saturdays") == "Mon-Sat"
+  expect words("ti, to ja la") == "Tue,Thu,Sat"
+  expect words("PÄIVITTÄIN") == "Mon-Sun"
+}
+
+// In older timetables "arkisin" includes Saturday, and in newer ones it doesn't.
+expect words("arkisin") == "refused"
+
+test "a label reads back as the same days" (days: Days) {
+  if not days.is_empty() { expect parse_letters(days.label()) == days }
+}
+
+test "a restriction keeps the days that both have" (a: Days, b: Days, day: Weekday) {
+  expect a.restricted_to(b).has(day) == (a.has(day) and b.has(day))
+}
