@@ -1,0 +1,111 @@
+// Reads the label at the left of a table's row, which says what the rest of the row holds.
+import unicode
+import ./journey { Role }
+import ./misprint { Place }
+import ./token { Token }
+
+pub type Label =
+  | stop(name: Text, role: Role)
+  | numbers        // Vuoro: each journey's number
+  | days           // Päivät: each journey's day letters
+  | continuations  // Jatkuu: the page on which each column goes on
+  | unlabeled      // day letters, or the words of a repeat panel
+
+// `label_end` is the column just past the label, or 1 if there's none.
+pub data Row { label: Label, place: Place, label_end: Int, cells: List<Token> }
+
+pub fn Row.stop_name(self) -> Str? {
+  if @label is :stop(name, _) { name } else { none }
+}
+
+// Returns a word in the form in which keywords are compared.
+pub fn keyword(word: Token) -> Text { unicode.lower(word.text.trim_suffix(":").trim_suffix(".")) }
+
+fn label_named(word: Token) -> Label? {
+  match keyword(word) {
+    "vuoro" | "trip" => :numbers
+    "päivät" | "ajopäivät" | "days" => :days
+    "jatkuu" | "continues" | "continued" => :continuations
+    else => none
+  }
+}
+
+// The rest of a label such as "Vuoro n:o" or "Continued on page".
+fn extends_label(word: Token) -> Bool {
+  keyword(word) is "nro" | "n:o" | "no" | "sivulla" | "on" | "page"
+}
+
+fn role_named(word: Token) -> Role? {
+  // A capital letter may be part of a stop's name, or a day letter.
+  if word.text is "T" | "L" { return none }
+  match keyword(word) {
+    "t" | "tulo" | "saap" | "saapuu" | "arr" => :arrival
+    "l" | "lähtö" | "lähtee" | "dep" => :departure
+    else => none
+  }
+}
+
+// Counts the tokens of the line's first phrase, which ends at two spaces, dots, a time or a bar.
+pub fn phrase_size(tokens: [Token]) -> Size {
+  var size: Size = 0
+  for at, next in tokens {
+    if at > 0 and next.start() - tokens[at - 1].end > 1 { break }
+    if next.kind is :word {
+      size = at + 1
+    } else if at == 0 or next.text is not "-" | "–" {
+      break  // Only a dash can stand inside a name.
+    }
+  }
+
+  size
+}
+
+fn with_label(take label: Label, tokens: [Token], label_size: Size) -> Row {
+  Row {
+    label,
+    place: tokens[0].place,
+    label_end: tokens[..label_size].last()?.end else 1,
+    cells: tokens[label_size..].filter(cell => cell.kind is not :filler),
+  }
+}
+
+// A row that says only "lähtö" belongs to the stop above it.
+fn parse_stop(tokens: [Token], stop_above: Str?) -> Row {
+  var name_size = phrase_size(tokens), label_size = name_size, role: Role = :departure
+  next = tokens[name_size..].find_where(cell => cell.kind is not :filler)
+  if next is some(offset) and role_named(tokens[name_size + offset]) is some(named) {
+    role = named
+    label_size += offset + 1
+  } else if name_size > 0 and role_named(tokens[name_size - 1]) is some(named) {
+    role = named
+    name_size -= 1
+  }
+
+  if name_size > 0 {
+    return with_label(:stop(token.join(tokens[..name_size]), role), tokens, label_size)
+  }
+
+  if label_size > 0 and stop_above is some(name) {
+    return with_label(:stop(name, role), tokens, label_size)
+  }
+
+  fail tokens[0].place.misprint("this row has no stop name")
+}
+
+pub fn parse(tokens: [Token], stop_above: Str?) -> Row {
+  require tokens.size > 0
+
+  if tokens.any(cell => cell.is_mark()) { return parse_stop(tokens, stop_above) }
+  if label_named(tokens[0]) is some(label) {
+    extra = tokens[1..].find_where(word => not extends_label(word)) else tokens.size - 1
+    return with_label(label, tokens, 1 + extra)
+  }
+
+  // A stop that no bus on this page serves has a dash, which tells it from a remark.
+  name_size = phrase_size(tokens)
+  if name_size > 0 and tokens[name_size..].any(cell => cell.kind is :filler) {
+    return parse_stop(tokens, stop_above)
+  }
+
+  with_label(:unlabeled, tokens, 0)
+}
