@@ -4,6 +4,9 @@ import ./journey { Role }
 import ./misprint { Place }
 import ./token { Token }
 
+pub const not_understood =
+  "this line isn't understood. Begin a remark with #, and give a stop that has no times a dash"
+
 pub type Label =
   | stop(name: Text, role: Role)
   | numbers        // Vuoro: each journey's number
