@@ -1,0 +1,72 @@
+// Reads the lines above a table, such as "Linja 12  Turku - Oripää    Lauantaisin    Sivu 3".
+import ./days { Days }
+import ./row
+import ./token { Token }
+
+pub data Heading { line: Text? = none, page: Int? = none, days: Days? = none }
+
+fn names_line(word: Token) -> Bool { row.keyword(word) is "linja" | "line" }
+
+fn names_page(word: Token) -> Bool { row.keyword(word) is "sivu" | "page" }
+
+// Splits a line wherever it has two spaces or more.
+fn phrases(tokens: [Token]) -> List<[Token]> {
+  var found = List<[Token]>(), first = 0
+  for end in 1..=tokens.size {
+    if end == tokens.size or tokens[end].start() - tokens[end - 1].end > 1 {
+      found.push(tokens[first..end])
+      first = end
+    }
+  }
+
+  found
+}
+
+pub fn page_number(word: Token) -> Int {
+  if word.text.to_int() is some(number) and number >= 0 { return number }
+  fail word.place.misprint("'{word.text}' isn't a page number")
+}
+
+// A route such as "Turku - Oripää" is ignored, so words that could be about days mustn't pass for
+// one.
+fn is_route(phrase: [Token]) -> Bool {
+  phrase.any(word => word.text.has('-') or word.text.contains("–"))
+    and phrase.all(word => days.parse_words(word.text) is none and row.keyword(word) != "arkisin")
+}
+
+fn Heading.add(edit self, phrase: [Token]) {
+  if phrase.is_empty() { return }
+  if names_line(phrase[0]) and phrase.size >= 2 and @line is none {
+    @line = phrase[1].text
+    @add(phrase[2..])
+  } else if names_page(phrase[0]) and phrase.size >= 2 and @page is none {
+    @page = page_number(phrase[1])
+    @add(phrase[2..])
+  } else if days.parse_words(token.join(phrase)) is some(named) and @days is none {
+    @days = named
+  } else if not is_route(phrase) {
+    fail phrase[0].place.misprint("'{token.join(phrase)}' isn't a line, a page, a route or days")
+  }
+}
+
+// Letters such as M-P are a heading only at the margin. Further in, they head a column.
+fn is_days_heading(phrase: [Token]) -> Bool {
+  text = token.join(phrase)
+  days.parse_words(text) is not none
+    and (phrase[0].start() == 1 or days.parse_letters(text) is none)
+}
+
+// Returns none if the line isn't a heading.
+pub fn parse(tokens: [Token]) -> Heading? {
+  require tokens.size > 0
+
+  if tokens.any(word => word.is_mark()) { return none }
+  parts = phrases(tokens)
+  if not (names_line(tokens[0]) or names_page(tokens[0]) or is_days_heading(parts[0])) {
+    return none
+  }
+
+  var heading = Heading {}
+  for phrase in parts { heading.add(phrase) }
+  heading
+}

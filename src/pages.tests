@@ -1,0 +1,60 @@
+import ./misprint { Misprint }
+
+// Shows each table as its page, line, days and number of rows.
+fn outline(text: Str) -> List<Text> {
+  read(text).tables.map(found => "{found.page}/{found.line}/{found.days.label()}/{found.rows.size}")
+}
+
+const two_stops = "Aura  6.00\nKyrö  6.20\n"
+
+test "headings hold until others replace them, and a new line runs daily" {
+  text = "Linja 12  Aura - Kyrö    Lauantaisin    Sivu 4\n{two_stops}Sivu 5\nLinja 12\n{two_stops}"
+    + "      Sunnuntaisin\n{two_stops}Linja 13\n{two_stops}M-P\nLine 14\n{two_stops}"
+  expect outline(text)
+    == ["4/12/Sat/2", "5/12/Sat/2", "5/12/Sun/2", "5/13/Mon-Sun/2", "5/14/Mon-Fri/2"]
+}
+
+test "a form feed turns the page" {
+  expect outline("\u{c}{two_stops}\u{c}{two_stops}\u{c}\nSivu 9\n{two_stops}")
+    == ["1//Mon-Sun/2", "2//Mon-Sun/2", "9//Mon-Sun/2"]
+}
+
+test "a blank line ends a table only if a stop comes again" {
+  expect outline("{two_stops}\n-----\n# remark\nOripää  6.40") == ["1//Mon-Sun/3"]
+  expect outline("{two_stops}\n       L\nKYRÖ  7.00\nAura  7.20")
+    == ["1//Mon-Sun/2", "1//Mon-Sun/3"]
+}
+
+test "a table's head and foot divide it from the next" {
+  expect outline("Vuoro  1\nPäivät L\n{two_stops}Vuoro  2\n{two_stops}\nJatkuu 2\n{two_stops}")
+    == ["1//Mon-Sun/4", "1//Mon-Sun/4", "1//Mon-Sun/2"]
+}
+
+test "a heading that might be about days is never skipped" {
+  heading_line =
+    each("Linja 12  Arkisin", "Linja 12 Aura - Kyrö M-P", "Sivu x", "Linja  1  2", "L  S")
+  expect outline("{heading_line}\n{two_stops}") fails Misprint { .. }
+}
+
+fn meaning(text: Str, letters: Str, page: Int) -> Text {
+  read(text).legend.days_of(letters, page, Place { line: 1, column: 1 }).label()
+}
+
+test "a page's own legend comes first, then the others', and then the usual letters" {
+  text = "A = ma ja ke\nK = M-P\n| = ei pysähdy\nSivu 2\nA = lauantaisin"
+  expect meaning(text, "A", 1) == "Mon,Wed"
+  expect meaning(text, "A", 2) == "Sat"
+  expect meaning(text, "K", 2) == "Mon-Fri"
+  expect meaning(text, "S", 2) == "Sun"
+  expect meaning(text, "A", 3) fails Misprint { .. }
+  expect meaning(text, "B", 1) fails Misprint { message: "'B' isn't a time or a day letter", .. }
+}
+
+test "a legend has to name weekdays, and only once" {
+  expect read("K = koulupäivinä") fails Misprint {
+    message: "'koulupäivinä' isn't a list of weekdays",
+    ..,
+  }
+
+  expect read("A = L\nA = S") fails Misprint { place: Place { line: 2, column: 1 }, .. }
+}
