@@ -1,0 +1,69 @@
+// Reads one column of one table. That's a whole journey, unless it continues on a later page.
+import ./grid { Column }
+import ./journey { Entry, Mark, Service, Stop }
+import ./legend { Legend }
+import ./misprint { Place }
+import ./pages { Table }
+
+pub data Leg { place: Place, service: Service, entries: List<Entry> = [] }
+
+// None if the bus passes every stop of this table.
+pub fn Leg.first_time(self) -> Int? {
+  for entry in @entries {
+    if entry.mark is :time(printed) { return printed }
+  }
+
+  none
+}
+
+fn Leg.restrict(edit self, letters: Str, place: Place, legend: Legend) {
+  // Further down, letters might mean that only this stop is left out on the other days.
+  if @first_time() is not none {
+    fail place.misprint(
+      "'{letters}' isn't a time, and day letters can't be below a column's first time"
+    )
+  }
+
+  @service.days = @service.days.restricted_to(legend.days_of(letters, @service.page, place))
+  if @service.days.is_empty() {
+    fail place.misprint("'{letters}' leaves this journey no day to run on")
+  }
+}
+
+// `row_stops` has the stop of each of the table's rows that has one.
+pub fn read(column: Column, source: Table, row_stops: [Stop?], legend: Legend) -> Leg {
+  var leg = Leg {
+    place: column.cells[0].token.place,
+    service: Service { line: source.line, number: "", days: source.days, page: source.page },
+  }
+
+  for cell in column.cells {
+    text = cell.token.text
+    place = cell.token.place
+    match source.rows[cell.row].label {
+      :numbers => {
+        if not leg.service.number.is_empty() { fail place.misprint("this column has two numbers") }
+        leg.service.number = text
+      }
+      :continuations => fail place.misprint("continuations aren't read yet")
+      :days | :unlabeled => leg.restrict(text, place, legend)
+      :stop(_, role) => {
+        stop = row_stops[cell.row] else panic("a stop's row has a stop")
+        match cell.token.kind {
+          :bar => leg.entries.push(Entry { stop, role, mark: :pass, place })
+          :time(printed, letters) => {
+            if not letters.is_empty() { leg.restrict(letters, place, legend) }
+            leg.entries.push(Entry { stop, role, mark: :time(printed), place })
+          }
+          // A badly copied bar would otherwise turn a daily bus into a Saturday one.
+          :word if text == "l" =>
+            fail place.misprint("'l' could be a bar or Saturday: write | or L")
+          :word => leg.restrict(text, place, legend)
+          :filler => panic("a row's cells have no fillers")
+        }
+      }
+    }
+  }
+
+  leg
+}

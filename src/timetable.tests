@@ -1,0 +1,48 @@
+import ./helpers { journeys }
+
+test "each column is a journey, wherever it begins and ends" {
+  expect journeys("""
+    Turku         5.30   6.00
+    Lieto         5.45     |    7.15
+    Aura   tulo   5.55   6.20   7.25
+           lähtö  6.00          7.25
+    Oripää        6.30     -    7.55
+    """)
+    == [
+      "Mon-Sun: Turku 05:30, Lieto 05:45, Aura 05:55-06:00, Oripää 06:30",
+      "Mon-Sun: Turku 06:00, Aura 06:20",
+      "Mon-Sun: Lieto 07:15, Aura 07:25, Oripää 07:55",
+    ]
+}
+
+test "letters restrict the heading's days, from above the first time or beside it" {
+  expect journeys("""
+    Maanantaista lauantaihin
+    Päivät  M-P
+                   P-S
+    Turku   5.30   6.00     A    8.00L  9.00
+    Lieto   5.45   6.15   7.15   8.15   9.15
+    Aura                  7.25
+    A = tiistaisin ja torstaisin
+    """)
+      .map(line => "{line.cut(':').0}")
+    == ["Mon-Fri", "Fri,Sat", "Tue,Thu", "Sat", "Mon-Sat"]
+}
+
+test "letters that can't be trusted are refused" {
+  expect journeys("Turku  6.00X\nLieto  6.15") == ["1:8 'X' isn't a time or a day letter"]
+  expect journeys("M-P\nTurku  6.00L\nLieto  6.15")
+    == ["2:8 'L' leaves this journey no day to run on"]
+  expect journeys("Turku  6.00\nLieto  6.15L")
+    == ["2:8 'L' isn't a time, and day letters can't be below a column's first time"]
+  expect journeys("Turku  5.00    l\nLieto  5.15  6.15\nAura         6.25")
+    == ["1:16 'l' could be a bar or Saturday: write | or L"]
+}
+
+test "a misprinted or misplaced time is refused" {
+  expect journeys("Turku  8.15\nLieto  8.05") == ["2:8 time runs backward, from 08:15 to 08:05"]
+  expect journeys("Turku  8.15\nLieto  8.30\nAura         8.40")
+    == ["3:14 this column has times at fewer than two stops"]
+}
+
+expect journeys(each("", "# remark\nLinja 12\n")) == ["1:1 there's no timetable here"]
