@@ -30,6 +30,13 @@ pub fn Days.restricted_to(self, other: Days) -> Days {
 
 pub fn Days.overlaps(self, other: Days) -> Bool { not @restricted_to(other).is_empty() }
 
+// Moves each day on by one, so that Mon-Fri becomes Tue-Sat.
+pub fn Days.day_after(self) -> Days {
+  var moved = no_days
+  for at in 0..7 { moved.runs[(at + 1) % 7] = @runs[at] }
+  moved
+}
+
 // Writes three or more days in a row as a range, as in "Mon-Thu,Sat,Sun".
 pub fn Days.label(self) -> Text {
   var parts = List<Text>(), first = 0

@@ -1,11 +1,23 @@
 // Reads one column of one table. That's a whole journey, unless it continues on a later page.
+import ./days { Days }
 import ./grid { Column }
+import ./heading
 import ./journey { Entry, Mark, Service, Stop }
 import ./legend { Legend }
 import ./misprint { Place }
 import ./pages { Table }
 
-pub data Leg { place: Place, service: Service, entries: List<Entry> = [] }
+// The page number under a column that continues.
+pub data Foot { page: Int, place: Place }
+
+pub data Leg {
+  place: Place,
+  service: Service,
+  heading_days: Days,
+  has_letters: Bool = false,
+  entries: List<Entry> = [],
+  continues: Foot? = none,
+}
 
 // None if the bus passes every stop of this table.
 pub fn Leg.first_time(self) -> Int? {
@@ -24,6 +36,7 @@ fn Leg.restrict(edit self, letters: Str, place: Place, legend: Legend) {
     )
   }
 
+  @has_letters = true
   @service.days = @service.days.restricted_to(legend.days_of(letters, @service.page, place))
   if @service.days.is_empty() {
     fail place.misprint("'{letters}' leaves this journey no day to run on")
@@ -35,6 +48,7 @@ pub fn read(column: Column, source: Table, row_stops: [Stop?], legend: Legend) -
   var leg = Leg {
     place: column.cells[0].token.place,
     service: Service { line: source.line, number: "", days: source.days, page: source.page },
+    heading_days: source.days,
   }
 
   for cell in column.cells {
@@ -45,7 +59,10 @@ pub fn read(column: Column, source: Table, row_stops: [Stop?], legend: Legend) -
         if not leg.service.number.is_empty() { fail place.misprint("this column has two numbers") }
         leg.service.number = text
       }
-      :continuations => fail place.misprint("continuations aren't read yet")
+      :continuations => {
+        if leg.continues is not none { fail place.misprint("this column continues twice") }
+        leg.continues = Foot { page: heading.page_number(cell.token), place }
+      }
       :days | :unlabeled => leg.restrict(text, place, legend)
       :stop(_, role) => {
         stop = row_stops[cell.row] else panic("a stop's row has a stop")

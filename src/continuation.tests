@@ -1,0 +1,68 @@
+import ./helpers { journeys }
+
+test "a column is followed by its number, over any number of pages" {
+  expect journeys("""
+    Sivu 1
+    Vuoro       1      3      5
+    Päivät    M-P      L      P
+    Turku    5.30   6.00  23.30
+    Aura     5.55   6.25  23.55
+    Jatkuu      2             2
+
+    Sivu 2
+    Vuoro       5      7      1
+    Aura     0.05   7.00   5.55
+    Oripää      |   7.30   6.30
+    Jatkuu      3
+
+    Sivu 3
+    Vuoro       5
+    Säkylä   1.00
+    """)
+    == [
+      "Mon-Fri: Turku 05:30, Aura 05:55, Oripää 06:30",
+      "Sat: Turku 06:00, Aura 06:25",
+      "Fri: Turku 23:30, Aura 23:55-24:05, Säkylä 25:00",
+      "Mon-Sun: Aura 07:00, Oripää 07:30",
+    ]
+}
+
+test "columns without numbers go on in order" {
+  expect journeys(
+    "Turku  5.30  6.00  7.00\nAura   5.55  6.25  7.25\nJatkuu    2           2\n"
+      + "\u{c}Kyrö   6.10  7.40"
+  )
+    == [
+      "Mon-Sun: Turku 05:30, Aura 05:55, Kyrö 06:10",
+      "Mon-Sun: Turku 06:00, Aura 06:25",
+      "Mon-Sun: Turku 07:00, Aura 07:25, Kyrö 07:40",
+    ]
+}
+
+test "the same number under another heading is another journey" {
+  expect journeys(
+    "M-P\nVuoro     1\nTurku  5.30\nJatkuu    2\nSivu 2\nVuoro     1\nAura   5.55\n"
+      + "Lauantaisin\nVuoro     1\nTurku  8.00\nAura   8.25"
+  ) == ["Mon-Fri: Turku 05:30, Aura 05:55", "Sat: Turku 08:00, Aura 08:25"]
+}
+
+fn continued(first: Str, second: Str) -> List<Text> {
+  journeys("Turku  {first}\nJatkuu    2\nSivu 2\nAura   {second}")
+}
+
+test "the next page's day letters never move the service day" {
+  expect continued("23.50P", each("0.15", "0.15P", "0.15L")) == ["Fri: Turku 23:50, Aura 24:15"]
+  expect continued("23.50S", "0.15M") == ["Sun: Turku 23:50, Aura 24:15"]
+  expect continued("22.50P", "23.15L")
+    == ["4:8 this column is for Sat, but it continues a journey for Fri"]
+}
+
+test "a continuation that's missing, unclear or backward is refused" {
+  wanted = "2:11 page 2 should have 1 column without a number for this line and these days"
+  expect continued("5.30", "6.00  7.00") == ["{wanted}, but it has 2"]
+  expect journeys("Turku  5.30\nJatkuu    2") == ["{wanted}, but it has 0"]
+  expect journeys("Turku  5.30\nJatkuu    1") == ["2:11 page 1 isn't a later page"]
+  expect journeys("Aura   6.00\nSivu 2\nTurku  5.30\nJatkuu    1")
+    == ["4:11 page 1 isn't a later page"]
+  expect continued("5.30", "5.20") == ["4:8 time runs backward, from 05:30 to 05:20"]
+}
