@@ -1,31 +1,18 @@
 // Turns the text of the pages into journeys.
 import ./clock
+import ./columns { Columns, Route }
 import ./continuation
-import ./grid
 import ./journey { Journey }
 import ./leg { Leg }
 import ./misprint { Place }
-import ./pages { Pages }
+import ./night { LatestStarts }
+import ./pages
 import ./stops { Stops }
 
 pub data Timetable { stops: Stops, journeys: List<Journey> }
 
-fn read_legs(printed: Pages, edit stops: Stops) -> List<Leg> {
-  var legs = List<Leg>()
-  for source in printed.tables {
-    row_stops = source.rows.map(each_row => each_row.stop_name().map(name => stops.add(name)))
-    layout = grid.lay_out(source.rows)
-    for gap in layout.gaps {
-      if gap.first() is some(word) { fail word.place.misprint("repeat panels aren't read yet") }
-    }
-
-    for column in layout.columns {
-      legs.push(leg.read(column, source, row_stops, printed.legend))
-    }
-  }
-
-  legs
-}
+// The printed journeys, and for each leg the position of the journey that it's part of.
+data Followed { journeys: List<Journey>, journey_of: List<Size?> }
 
 // Lists a leg and those that continue it. Each is on a later page than the last, so the list ends.
 fn chain_from(first: Size, next: [Size?]) -> List<Size> {
@@ -34,9 +21,9 @@ fn chain_from(first: Size, next: [Size?]) -> List<Size> {
   chain
 }
 
-fn join(legs: [Leg], chain: [Size]) -> Journey {
+fn join(legs: [Leg], chain: [Size], begins_after_midnight: Bool) -> Journey {
   entries = chain.flat_map(at => legs[at].entries)
-  trip = journey.follow(legs[chain[0]].service, entries, begins_after_midnight: false)
+  trip = journey.follow(legs[chain[0]].service, entries, begins_after_midnight)
   crosses_midnight = trip.calls.any(call => call.leaves >= clock.day)
   for at in chain[1..] {
     continuation.check_days(legs[at], trip.service.days, crosses_midnight)
@@ -45,22 +32,37 @@ fn join(legs: [Leg], chain: [Size]) -> Journey {
   trip
 }
 
+fn follow_columns(found: Columns) -> Followed {
+  legs = found.legs
+  next = continuation.link(legs)
+  var journeys = List<Journey>(), journey_of = List<Size?>.filled(legs.size, none)
+  var latest_by_route = Map<Route, LatestStarts>()
+  for at, column in legs {
+    edit latest = latest_by_route.get_or_insert(found.routes[at], LatestStarts.new())
+    if journey_of[at] is some(continued) {
+      if column.first_time() is some(time) { latest.add(time, journeys[continued].service.days) }
+      continue
+    }
+
+    chain = chain_from(at, next)
+    for part in chain { journey_of[part] = journeys.size }
+    first_time = chain.filter_map(part => legs[part].first_time()).first()
+    is_after_midnight =
+      first_time is some(time) and latest.is_after_midnight(time, column.service.days)
+    trip = join(legs, chain, is_after_midnight)
+    latest.add(trip.start(), trip.service.days)
+    journeys.push(trip)
+  }
+
+  Followed { journeys, journey_of }
+}
+
 // Journeys come in the order in which they begin in the pages.
 pub fn read(text: Str) -> Timetable {
-  var stops = Stops.new()
-  legs = read_legs(pages.read(text), edit stops)
-  if legs.is_empty() {
+  found = columns.gather(pages.read(text))
+  if found.legs.is_empty() {
     fail Place { line: 1, column: 1 }.misprint("there's no timetable here")
   }
 
-  next = continuation.link(legs)
-  var journeys = List<Journey>(), journey_of = List<Size?>.filled(legs.size, none)
-  for first in 0..legs.size {
-    if journey_of[first] is not none { continue }
-    chain = chain_from(first, next)
-    for at in chain { journey_of[at] = journeys.size }
-    journeys.push(join(legs, chain))
-  }
-
-  Timetable { stops, journeys }
+  Timetable { journeys: follow_columns(found).journeys, stops: found.stops }
 }
