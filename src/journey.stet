@@ -18,7 +18,7 @@ pub data Entry { stop: Stop, role: Role, mark: Mark, place: Place }
 pub data Call { stop: Stop, arrives: Int, leaves: Int, departs: Bool }
 
 // What's printed about a journey apart from its times. The line and the number may be empty.
-pub data Service { line: Text, number: Text, days: Days, page: Int }
+pub data Service { line: Text, number: Text, days: Days, page: Int, is_repeat: Bool = false }
 
 pub spec fn runs_forward(calls: [Call]) -> Bool {
   (every call in calls { 0 <= call.arrives <= call.leaves }) and every later in 0..calls.size {
@@ -31,6 +31,33 @@ pub type Journey { pub readonly service: Service, pub readonly calls: List<Call>
   claim @calls.size >= 2 and not @calls[@calls.size - 1].departs
 
 pub fn Journey.start(self) -> Int { @calls[0].leaves }
+
+// A repeat has the original's line, days and stops, with every time later by the same amount.
+pub spec fn is_repeat_of(trip: Journey, original: Journey, minutes: Int) -> Bool {
+  trip.service.line == original.service.line
+    and trip.service.days == original.service.days
+    and trip.calls.size == original.calls.size
+    and every at, call in trip.calls {
+      call.stop == original.calls[at].stop
+        and call.departs == original.calls[at].departs
+        and call.arrives == original.calls[at].arrives + minutes
+        and call.leaves == original.calls[at].leaves + minutes
+    }
+}
+
+pub fn Journey.repeated_after(self, minutes: Int) -> Journey {
+  require minutes > 0
+  claim is_repeat_of(result, self, minutes)
+
+  Journey {
+    service: Service { ..@service, number: "", is_repeat: true },
+    calls: @calls.map(call => Call {
+      ..call,
+      arrives: call.arrives + minutes,
+      leaves: call.leaves + minutes,
+    }),
+  }
+}
 
 spec fn prints_departure(entry: Entry, call: Call) -> Bool {
   entry.stop == call.stop
