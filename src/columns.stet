@@ -1,34 +1,75 @@
-// Gathers the columns of all the tables, in the order in which they're printed.
+// Gathers the columns and the repeat panels of all the tables, in the order in which they're
+// printed.
 import ./grid
+import ./interval { Minutes }
 import ./journey { Stop }
 import ./leg { Leg }
+import ./misprint { Place }
 import ./pages { Pages, Table }
+import ./panel { Panel }
 import ./stops { Stops }
+import ./token { Token }
 
 // Tables of one line between the same two stops are read as one wide table, from left to right.
 pub data Route { line: Text, from: Stop, to: Stop }
 
-// routes[n] is the route of the table that has legs[n].
-pub data Columns { stops: Stops, legs: List<Leg> = [], routes: List<Route> = [] }
+// routes[n] is the route of the table that has legs[n]. The panels' ends are positions in `legs`.
+pub data Columns {
+  stops: Stops,
+  legs: List<Leg> = [],
+  routes: List<Route> = [],
+  panels: List<Panel> = [],
+}
 
-fn Columns.add_table(edit self, source: Table, printed: Pages) {
+// A panel whose closing column hasn't come yet, and may be on the route's next page.
+data OpenPanel { place: Place, interval: Minutes, opening: Size }
+
+// The right-hand edge of what has been read of a route.
+data Edge { last_leg: Size? = none, open_panels: List<OpenPanel> = [] }
+
+const needs_neighbors = "a repeat panel needs a printed journey on each side"
+
+fn Edge.add_gap(edit self, words: [Token]) {
+  place = words.first()?.place else return
+  minutes = interval.parse(words.map(word => word.text)) else fail place.misprint(
+    "'{token.join(words)}' isn't in a column, and doesn't say how often service repeats"
+  )
+  opening = @last_leg else fail place.misprint(needs_neighbors)
+  @open_panels.push(OpenPanel { place, interval: minutes, opening })
+}
+
+fn Columns.add_table(edit self, source: Table, printed: Pages, edit edges: Map<Route, Edge>) {
   row_stops = source.rows.map(each_row => each_row.stop_name().map(name => @stops.add(name)))
   listed = row_stops.filter_map(stop => stop)
   route = Route { line: source.line, from: listed[0], to: listed[listed.size - 1] }
+  edit edge = edges.get_or_insert(route, Edge {})
 
   layout = grid.lay_out(source.rows)
-  for gap in layout.gaps {
-    if gap.first() is some(word) { fail word.place.misprint("repeat panels aren't read yet") }
-  }
+  edge.add_gap(layout.gaps[0])
+  for at, column in layout.columns {
+    closing = @legs.size
+    for open in edge.open_panels {
+      @panels.push(Panel {
+        place: open.place,
+        interval: open.interval,
+        opening: open.opening,
+        closing,
+      })
+    }
 
-  for column in layout.columns {
     @legs.push(leg.read(column, source, row_stops, printed.legend))
     @routes.push(route)
+    edge = Edge { last_leg: closing }
+    edge.add_gap(layout.gaps[at + 1])
   }
 }
 
 pub fn gather(printed: Pages) -> Columns {
-  var found = Columns { stops: Stops.new() }
-  for source in printed.tables { found.add_table(source, printed) }
+  var found = Columns { stops: Stops.new() }, edges = Map<Route, Edge>()
+  for source in printed.tables { found.add_table(source, printed, edit edges) }
+  for _, edge in edges {
+    if edge.open_panels.first() is some(open) { fail open.place.misprint(needs_neighbors) }
+  }
+
   found
 }

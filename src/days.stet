@@ -28,6 +28,12 @@ pub fn Days.restricted_to(self, other: Days) -> Days {
   both
 }
 
+pub fn Days.without(self, other: Days) -> Days {
+  var rest = no_days
+  for at in 0..7 { rest.runs[at] = @runs[at] and not other.runs[at] }
+  rest
+}
+
 pub fn Days.overlaps(self, other: Days) -> Bool { not @restricted_to(other).is_empty() }
 
 // Moves each day on by one, so that Mon-Fri becomes Tue-Sat.

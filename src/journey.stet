@@ -59,6 +59,10 @@ pub fn Journey.repeated_after(self, minutes: Int) -> Journey {
   }
 }
 
+pub fn Journey.drop_days(edit self, dropped: Days) {
+  @service.days = @service.days.without(dropped)
+}
+
 spec fn prints_departure(entry: Entry, call: Call) -> Bool {
   entry.stop == call.stop
     and entry.role is :departure

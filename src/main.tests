@@ -18,14 +18,14 @@ fn with_tool(scene: fn()) {
 
 test "journeys are written as CSV, from a file or from standard input" with scenarios {
   stdout = """
-    journey,line,trip,days,page,stop,arrival,departure
-    1,12,1,Mon-Fri,1,Turku,05:30,05:30
-    1,12,1,Mon-Fri,1,Lieto,05:45,05:45
-    1,12,1,Mon-Fri,1,Pöytyä,05:55,06:00
-    1,12,1,Mon-Fri,1,Oripää,06:30,
-    2,12,3,"Sat,Sun",1,Turku,23:40,23:40
-    2,12,3,"Sat,Sun",1,Pöytyä,23:58,24:02
-    2,12,3,"Sat,Sun",1,Oripää,24:30,
+    journey,line,trip,days,page,source,stop,arrival,departure
+    1,12,1,Mon-Fri,1,printed,Turku,05:30,05:30
+    1,12,1,Mon-Fri,1,printed,Lieto,05:45,05:45
+    1,12,1,Mon-Fri,1,printed,Pöytyä,05:55,06:00
+    1,12,1,Mon-Fri,1,printed,Oripää,06:30,
+    2,12,3,"Sat,Sun",1,printed,Turku,23:40,23:40
+    2,12,3,"Sat,Sun",1,printed,Pöytyä,23:58,24:02
+    2,12,3,"Sat,Sun",1,printed,Oripää,24:30,
 
     """
 

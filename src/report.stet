@@ -7,7 +7,9 @@ import ./timetable { Timetable }
 // may be missing or used twice.
 pub fn write_journeys<E>(found: Timetable, write: fn([u8]) fails E) {
   var writer = csv.Writer.for_programs(',', line_ending: :lf)
-  writer.write_row(["journey", "line", "trip", "days", "page", "stop", "arrival", "departure"])
+  writer.write_row([
+    "journey", "line", "trip", "days", "page", "source", "stop", "arrival", "departure",
+  ])
   for at, trip in found.journeys {
     service = trip.service
     head: List<Text> = [
@@ -16,6 +18,7 @@ pub fn write_journeys<E>(found: Timetable, write: fn([u8]) fails E) {
       service.number,
       service.days.label(),
       "{service.page}",
+      if service.is_repeat { "repeat" } else { "printed" },
     ]
     for call in trip.calls {
       for cell in head { writer.write_cell(cell) }

@@ -7,12 +7,17 @@ import ./leg { Leg }
 import ./misprint { Place }
 import ./night { LatestStarts }
 import ./pages
+import ./panel { Panel }
 import ./stops { Stops }
 
 pub data Timetable { stops: Stops, journeys: List<Journey> }
 
 // The printed journeys, and for each leg the position of the journey that it's part of.
 data Followed { journeys: List<Journey>, journey_of: List<Size?> }
+
+fn Followed.journey_at(self, column: Size) -> Size {
+  @journey_of[column] else panic("every leg is part of a journey")
+}
 
 // Lists a leg and those that continue it. Each is on a later page than the last, so the list ends.
 fn chain_from(first: Size, next: [Size?]) -> List<Size> {
@@ -37,6 +42,7 @@ fn follow_columns(found: Columns) -> Followed {
   next = continuation.link(legs)
   var journeys = List<Journey>(), journey_of = List<Size?>.filled(legs.size, none)
   var latest_by_route = Map<Route, LatestStarts>()
+  closing_legs = Set.of(found.panels.map(each_panel => each_panel.closing))
   for at, column in legs {
     edit latest = latest_by_route.get_or_insert(found.routes[at], LatestStarts.new())
     if journey_of[at] is some(continued) {
@@ -47,8 +53,8 @@ fn follow_columns(found: Columns) -> Followed {
     chain = chain_from(at, next)
     for part in chain { journey_of[part] = journeys.size }
     first_time = chain.filter_map(part => legs[part].first_time()).first()
-    is_after_midnight =
-      first_time is some(time) and latest.is_after_midnight(time, column.service.days)
+    is_after_midnight = first_time is some(time)
+      and latest.is_after_midnight(time, column.service.days, closing_legs.has(at))
     trip = join(legs, chain, is_after_midnight)
     latest.add(trip.start(), trip.service.days)
     journeys.push(trip)
@@ -57,12 +63,19 @@ fn follow_columns(found: Columns) -> Followed {
   Followed { journeys, journey_of }
 }
 
-// Journeys come in the order in which they begin in the pages.
+// Journeys come in the order in which they begin in the pages, and repeats follow their original.
 pub fn read(text: Str) -> Timetable {
   found = columns.gather(pages.read(text))
   if found.legs.is_empty() {
     fail Place { line: 1, column: 1 }.misprint("there's no timetable here")
   }
 
-  Timetable { journeys: follow_columns(found).journeys, stops: found.stops }
+  followed = follow_columns(found)
+  panels = found.panels.map(between_legs => Panel {
+    ..between_legs,
+    opening: followed.journey_at(between_legs.opening),
+    closing: followed.journey_at(between_legs.closing),
+  })
+
+  Timetable { journeys: panel.expand(followed.journeys, panels), stops: found.stops }
 }

@@ -1,0 +1,73 @@
+import ./helpers { journeys }
+
+fn starts(text: Str) -> List<Text> {
+  journeys(text).map(line => "{line.cut(',').0}".replace("Mon-Sun: Turku ", ""))
+}
+
+test "a panel repeats the journey on its left, with its days and skipped stops" {
+  expect journeys("""
+    Päivät    M-P              M-L
+    Turku   23.10  ja sitten  0.10
+    Lieto     |    joka 20.   0.25
+    Aura    23.35  minuutti   0.40
+    """)
+    == [
+      "Mon-Fri: Turku 23:10, Aura 23:35",
+      "Mon-Fri: Turku 23:30, Aura 23:55",
+      "Mon-Fri: Turku 23:50, Aura 24:15",
+      "Mon-Sat: Turku 24:10, Lieto 24:25, Aura 24:40",
+    ]
+}
+
+test "a column can close one panel and open the next" {
+  expect starts("Turku  6.00  tunnin  8.00  30 min  9.00\nAura   6.25  välein  8.25  välein  9.25")
+    == ["06:00", "07:00", "08:00", "08:30", "09:00"]
+}
+
+test "a panel can run through the evening or the night" {
+  expect starts("Turku  6.00  joka 8 h  0.30  1.00\nAura   6.25            0.55  1.25")
+    == ["06:00", "14:00", "22:00", "24:30", "25:00"]
+  expect starts("Turku  23.30  joka 3 h  5.30\nAura   23.55            5.55")
+    == ["23:30", "26:30", "29:30"]
+}
+
+test "a panel at a page's edge runs up to the route's next page" {
+  first = "Turku  6.00  hourly\nAura   6.25\n"
+  second = each("Turku  8.00\nAura   8.25", "Turku  hourly  8.00\nAura           8.25")
+  expect starts("{first}Sivu 2\n{second}") == ["06:00", "07:00", "08:00"]
+}
+
+fn continued(words: Str) -> List<Text> {
+  journeys("""
+    Turku  6.00  hourly     8.00
+    Jatkuu    2                2
+    Sivu 2
+    Aura   6.25  {words.pad_end(9)}  8.25
+    """)
+}
+
+test "a panel repeats the whole of a continued journey, once" {
+  expect continued(each("", "hourly")) == [
+    "Mon-Sun: Turku 06:00, Aura 06:25",
+    "Mon-Sun: Turku 07:00, Aura 07:25",
+    "Mon-Sun: Turku 08:00, Aura 08:25",
+  ]
+
+  expect continued("every 2 h") == ["4:14 the panel on line 1 repeats the same journey differently"]
+}
+
+test "a repeat that's printed further on isn't written twice" {
+  page = "Turku  6.00  hourly  7.05  7.00\nAura   6.25          7.20  7.25"
+  expect starts(page) == ["06:00", "07:05", "07:00"]
+  expect starts(page.replace("7.00", "7.00M-L"))
+    == ["06:00", "Sun: Turku 07:00", "07:05", "Mon-Sat: Turku 07:00"]
+}
+
+test "a panel with an open end or unknown words is refused" {
+  expect journeys("Turku  6.00  hourly\nAura   6.25")
+    == ["1:14 a repeat panel needs a printed journey on each side"]
+  expect journeys("Turku  hourly  6.00\nAura           6.25")
+    == ["1:8 a repeat panel needs a printed journey on each side"]
+  expect journeys("Turku  6.00  usein  9.00\nAura   6.25         9.25")
+    == ["1:14 'usein' isn't in a column, and doesn't say how often service repeats"]
+}
