@@ -2,6 +2,8 @@
 import cli
 import io
 import system
+import ./days { Weekday }
+import ./journey { Stop }
 import ./misprint { Misprint, Place }
 import ./report
 import ./timetable { Timetable }
@@ -10,12 +12,19 @@ import ./timetable { Timetable }
 data Options { command: Command }
 
 type Command =
-  | journeys(file: cli.FileOrDash)  // write every journey as CSV
+  | journeys(file: cli.FileOrDash)                              // write every journey as CSV
+  | departures(file: cli.FileOrDash, stop: Text, SheetOptions)  // write a stop's departure sheet
+
+data SheetOptions {
+  day: Text?,  // only this service day, such as fri or perjantai
+}
 
 Options is cli.Cli { command as "COMMAND" }
+SheetOptions is cli.Cli { day as "--day DAY" }
 
 table Failure  | exit_code: u8 {
   refused      | 1
+  bad_argument | 2
   read_failed  | 2
   write_failed | 3
 }
@@ -42,11 +51,29 @@ fn load(file: cli.FileOrDash) -> Timetable {
   }
 }
 
+fn find_day(name: Str) -> Weekday {
+  days.weekday(name)
+    else fail Stopped { failure: :bad_argument, message: "'{name}' isn't a day of the week" }
+}
+
+fn find_stop(found: Timetable, name: Str) -> Stop {
+  if found.stops.find(name) is some(stop) { return stop }
+  similar = found.stops.containing(name)
+  hint = if similar.is_empty() { "" } else { ". Try one of: {similar.join(", ")}" }
+  fail Stopped { failure: :bad_argument, message: "no stop is named '{name}'{hint}" }
+}
+
 fn run(command: Command) {
   match command {
     :journeys(file) => {
       found = load(file)
       io.with_stdout(write => report.write_journeys(found, write))
+    }
+    :departures(file, stop, options) => {
+      day = options.day.map(name => find_day(name))
+      found = load(file)
+      text = report.departure_sheet(found, find_stop(found, stop), day)
+      io.with_stdout(write => write(text))
     }
   }
 }

@@ -36,6 +36,57 @@ test "journeys are written as CSV, from a file or from standard input" with scen
   })
 }
 
+test "a departure sheet lists a stop's buses, for the week or for one service day" with scenarios {
+  with_tool(() => {
+    expect run_command("departures in PÖYTYÄ") == CommandResult {
+      stdout: """
+        Departures from Pöytyä
+
+        Time   Days     Line  Trip  To      Arrives
+        06:00  Mon-Fri  12    1     Oripää  06:30
+        24:02  Sat,Sun  12    3     Oripää  24:30
+
+        Times from 24:00 on are in the night that follows the days shown.
+
+        """,
+    }
+
+    // Sunday's bus leaves in the first minutes of Monday, but isn't on Monday's sheet.
+    expect run_command("departures in Pöytyä --day ma") == CommandResult {
+      stdout: """
+        Departures from Pöytyä on Mon
+
+        Time   Days     Line  Trip  To      Arrives
+        06:00  Mon-Fri  12    1     Oripää  06:30
+
+        """,
+    }
+  })
+}
+
+test "no bus departs from a stop that it passes, or from its last" with scenarios {
+  with_tool(() => {
+    expect run_command("departures in Lieto --day saturday")
+      == CommandResult { stdout: "No departures from Lieto on Sat\n" }
+    expect run_command("departures in Oripää")
+      == CommandResult { stdout: "No departures from Oripää\n" }
+  })
+}
+
+test "an unknown stop or day is refused" with scenarios {
+  with_tool(() => {
+    expect run_command("departures in ori") == CommandResult {
+      exit_code: 2,
+      stderr: "timetable: no stop is named 'ori'. Try one of: Oripää\n",
+    }
+
+    expect run_command("departures in Oulu")
+      == CommandResult { exit_code: 2, stderr: "timetable: no stop is named 'Oulu'\n" }
+    expect run_command("departures in Turku --day x")
+      == CommandResult { exit_code: 2, stderr: "timetable: 'x' isn't a day of the week\n" }
+  })
+}
+
 test "a fault is reported with its place, and nothing is written" with scenarios {
   with_tool(() => {
     expect run_command("journeys -", input: page.replace(" 0.30", "23.30")) == CommandResult {

@@ -1,6 +1,10 @@
 // The program's output.
 import csv
+import unicode
 import ./clock
+import ./days { Weekday }
+import ./journey { Stop }
+import ./sheet
 import ./timetable { Timetable }
 
 // Writes CSV with a row for each call. Journeys are numbered from 1, since their printed numbers
@@ -30,4 +34,32 @@ pub fn write_journeys<E>(found: Timetable, write: fn([u8]) fails E) {
 
     write(writer.take_text())
   }
+}
+
+const after_midnight = "Times from 24:00 on are in the night that follows the days shown."
+
+pub fn departure_sheet(found: Timetable, stop: Stop, day: Weekday?) -> Text {
+  on_day = if day is some(chosen) { " on {chosen.label}" } else { "" }
+  where_and_when = "from {found.stops.name(stop)}{on_day}"
+  departures = sheet.departures(found.journeys, stop, day)
+  if departures.is_empty() { return "No departures {where_and_when}\n" }
+
+  var rows: List<List<Text>> = [["Time", "Days", "Line", "Trip", "To", "Arrives"]]
+  var latest_time = 0
+  for departure in departures {
+    trip = found.journeys[departure.trip]
+    end = trip.calls[trip.calls.size - 1]
+    latest_time = max(latest_time, end.arrives)
+    rows.push([
+      clock.format(departure.time),
+      trip.service.days.label(),
+      trip.service.line,
+      trip.service.number,
+      found.stops.name(end.stop),
+      clock.format(end.arrives),
+    ])
+  }
+
+  footnote = if latest_time >= clock.day { "\n{after_midnight}\n" } else { "" }
+  "Departures {where_and_when}\n\n{unicode.format_table(rows, [])}{footnote}"
 }

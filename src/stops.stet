@@ -14,3 +14,11 @@ pub fn Stops.add(edit self, name: Str) -> Stop {
 }
 
 pub fn Stops.name(self, stop: Stop) -> Str { @names[stop] }
+
+pub fn Stops.find(self, name: Str) -> Stop? { @by_key.get(unicode.name_key(name)) }
+
+// Lists the names that have the text in them, to help someone who gave only part of one.
+pub fn Stops.containing(self, part: Str) -> List<Text> {
+  key = unicode.name_key(part)
+  @names.filter(name => unicode.name_key(name).contains(key))
+}
