@@ -1,0 +1,42 @@
+#!/usr/bin/env python3
+# Runs the built program on a book of 2,000 pages, and on single pages that are very wide or tall.
+import os
+import subprocess
+
+
+def run(text, command, *rest):
+    done = subprocess.run(
+        [os.environ["PROGRAM"], command, "-", *rest],
+        input=text.encode(), stdout=subprocess.PIPE, check=True, timeout=50)
+    return done.stdout.decode().splitlines()
+
+
+def time(minutes):
+    return f"{minutes // 60 % 24}.{minutes % 60:02}".rjust(6)
+
+
+# Each line has 40 stops on two pages, and a bus every 20 minutes from 5.00 to 0.40.
+book = []
+for line in range(1000):
+    for half in range(2):
+        page = 2 * line + half + 1
+        book.append(f"Linja {line}    Sivu {page}")
+        for stop in range(20 * half, 20 * half + 20):
+            name = "Keskusta" if stop == 25 else f"Tie {line}/{stop}"
+            words = "20 min välein" if stop % 20 == 0 else ""
+            book.append(f"{name:14}{time(300 + stop)}  {words:14}{time(1480 + stop)}")
+        if half == 0:
+            book.append(f"{'Jatkuu':14}{page + 1:6}{'':16}{page + 1:6}")
+
+book = "\n".join(book)
+rows = run(book, "journeys")
+assert len(rows) == 1 + 1000 * 60 * 40, len(rows)
+assert rows[-1] == "60000,999,,Mon-Sun,1999,printed,Tie 999/39,25:19,", rows[-1]
+times = [row[:5] for row in run(book, "departures", "Keskusta")[3:-2]]
+assert times == [f"{t // 60:02}:{t % 60:02}" for t in range(325, 1506, 20) for _ in range(1000)]
+
+wide = f"Aura {time(360) * 100_000}\nKyrö {time(380) * 100_000}"
+assert len(run(wide, "journeys")) == 1 + 200_000
+
+tall = "\n".join(f"Tie {stop:<8}{time(300 + stop // 100)}" for stop in range(100_000))
+assert len(run(tall, "journeys")) == 1 + 100_000
