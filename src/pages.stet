@@ -4,7 +4,7 @@ import ./days { Days }
 import ./heading { Heading }
 import ./legend { Legend }
 import ./misprint { Place }
-import ./row { Row }
+import ./row { Label, Row }
 import ./token
 
 const form_feed = '\u{c}'
@@ -23,7 +23,7 @@ type Reader {
   stops: Set<Text> = Set(),  // the name keys of the stops in `rows`
   last_stop: Text? = none,
   has_foot: Bool = false,           // whether `rows` has a row of continuations
-  rows_before_blank: Size? = none,  // set by the first blank line since the last stop
+  rows_before_break: Size? = none,  // set by the first blank or ruled line since the last stop
 }
 
 // Makes a table of the first `size` rows, and leaves the others to begin the next one.
@@ -32,10 +32,10 @@ fn Reader.end_table(edit self, size: Size) {
   next_rows = @rows.split_off(size)
   rows = replace(edit @rows, next_rows)
   @pages.tables.push(Table { page: @page, line: @line, days: @days, rows })
-  @stops = Set()
+  @stops = Set.of(@rows.filter_map(kept => kept.stop_name().map(name => unicode.name_key(name))))
   @last_stop = none
   @has_foot = false
-  @rows_before_blank = none
+  @rows_before_break = none
   @has_new_days = false
 }
 
@@ -60,27 +60,37 @@ fn Reader.add_heading(edit self, found: Heading) {
   }
 }
 
-// Blank lines may group a route's stops, so one ends the table only if a stop then comes again.
+// A stop's departures may be ruled off from its arrivals, but the return table may begin there too.
+// Only the stop after it tells which.
+fn Reader.follows_own_arrival(self, next: Row) -> Bool {
+  :stop(name, :departure) = next.label else return false
+  @rows.last()?.label == Label.stop(name, :arrival)
+}
+
+// Blank and ruled lines may group a route's stops, so one ends the table only if a stop comes
+// again.
 fn Reader.begins_table(self, next: Row) -> Bool {
   match next.label {
     :numbers | :days => true
-    :stop(name, _) =>
-      @has_foot or (@rows_before_blank is not none and @stops.has(unicode.name_key(name)))
+    :stop(_, _) if @has_foot => true
+    :stop(name, _) => @rows_before_break is not none
+      and @stops.has(unicode.name_key(name))
+      and not @follows_own_arrival(next)
     :continuations | :unlabeled => false
   }
 }
 
 fn Reader.add_row(edit self, take next: Row) {
-  if @begins_table(next) { @end_table(@rows_before_blank else @rows.size) }
+  if @begins_table(next) { @end_table(@rows_before_break else @rows.size) }
   if next.label is :continuations {
     @has_foot = true
-    @rows_before_blank = none
+    @rows_before_break = none
   }
 
   if next.label is :stop(name, _) {
     _ = @stops.add(unicode.name_key(name))
     @last_stop = name
-    @rows_before_blank = none
+    if not @follows_own_arrival(next) { @rows_before_break = none }
   }
 
   @rows.push(next)
@@ -89,10 +99,8 @@ fn Reader.add_row(edit self, take next: Row) {
 fn Reader.add_line(edit self, line: Str, line_number: Int) {
   if line.trim_start().starts_with("#") { return }
   tokens = token.split(line, line_number)
-  if tokens.is_empty() {
-    if @rows_before_blank is none { @rows_before_blank = @rows.size }
-  } else if tokens.all(part => part.kind is :filler) {
-    return  // a ruled line
+  if tokens.all(part => part.kind is :filler) {
+    if @rows_before_break is none { @rows_before_break = @rows.size }
   } else if legend.is_definition(tokens) {
     @pages.legend.define(tokens, @page)
   } else if heading.parse(tokens) is some(found) {

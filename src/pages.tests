@@ -25,6 +25,16 @@ test "a blank line ends a table only if a stop comes again" {
     == ["1//Mon-Sun/2", "1//Mon-Sun/3"]
 }
 
+test "a ruled line divides tables as a blank one does" {
+  expect outline("{two_stops}------\n{two_stops}") == ["1//Mon-Sun/2", "1//Mon-Sun/2"]
+}
+
+test "a break between a stop's arrival and departure ends the table only if the route turns back" {
+  halves = "Aura     6.00\nKyrö t.  6.20\n{each("", "-----")}\nKyrö l.  6.25\n"
+  expect outline("{halves}Oripää   6.45") == ["1//Mon-Sun/4"]
+  expect outline("{halves}Aura     6.45") == ["1//Mon-Sun/2", "1//Mon-Sun/2"]
+}
+
 test "a table's head and foot divide it from the next" {
   expect outline("Vuoro  1\nPäivät L\n{two_stops}Vuoro  2\n{two_stops}\nJatkuu 2\n{two_stops}")
     == ["1//Mon-Sun/4", "1//Mon-Sun/4", "1//Mon-Sun/2"]
