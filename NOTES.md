@@ -1,8 +1,13 @@
 # Notes
 
 ## Open questions
-SPEC.md gives no sample page, so the page format in README.md is this program's own. It should be
-tried on the office's real pages. Anything that it doesn't understand is refused, and not guessed at.
+- SPEC.md gives no sample page, so the page format in README.md is this program's own. It should be
+  tried on the office's real pages.
+- Do the pages have letters for school days, seasons or holidays? Only weekdays are known, so a legend
+  such as "K = koulupäivinä" is refused. So is "arkisin", which may or may not include Saturday.
+- Does a bus that begins after midnight belong to the day before? It does here, if it's printed after
+  that day's evening buses (see Midnight).
+- If a panel is on only one page of a continued journey, do its repeats run the whole way? They do here.
 
 ## Rules that must always hold
 1. Times never run backward within a journey.
@@ -13,3 +18,42 @@ tried on the office's real pages. Anything that it doesn't understand is refused
 5. A column that continues on a later page is one journey, and not two.
 6. A stop's sheet has every departure from that stop, in order, and no others.
 7. A page that can't be understood is refused, with the place of the fault, and nothing is written.
+
+## Other rules
+Tables
+- A table ends at a heading, a form feed, a new Vuoro or Päivät row, or after its Jatkuu row. A blank
+  or ruled line ends it only if the next stop is one that it already has.
+- Tables of one line with the same first and last stop are a *route*, and are read as one wide table.
+- Tabs stop every 8 columns. Times go up to 47.59. Only the first fault is reported.
+
+Stops
+- Names that differ only in case are one stop, which keeps its first spelling.
+- Consecutive times at one stop are one call, even across pages. An arrival alone is no departure.
+- A bar and a departure in consecutive rows of one stop are refused, as is a journey with one stop.
+
+Days
+- A journey with no letters and no heading runs daily. Letters restrict the heading's days.
+- A heading's days hold, over later pages too, until other days or another line.
+- A letter means what its own page's legend says, or else what the other pages' legends agree on, or
+  else the usual day. Letters below a column's first time are refused.
+
+Midnight
+- A time that's earlier than the one above it is past midnight if that makes the leg shorter than 12
+  hours, and is otherwise refused. Write a longer leg's end as 33.00.
+- A column that begins before 4.00 is in the night after its days if an earlier column of the route,
+  with a day in common, begins over 12 hours later. Write any other night bus as 28.30.
+- A column that closes a panel, and reads as earlier than the one that opens it, is past midnight if
+  it's before 4.00 or less than 12 hours on.
+
+Continuations
+- The later column has to be under the same line and the same heading's days. Columns with the same
+  number, or none, are paired in order, and there have to be as many on both pages.
+- If the later column has day letters, they have to be the journey's, or the next days' if it crosses
+  midnight.
+
+Panels
+- Repeats have the days, stops and running times of the journey on the left, and no number. The one on
+  the right needs a day and a stop in common with it, and needn't be on the beat.
+- A panel at the edge of a page is bounded by the route's previous or next page. One with nothing on a
+  side is refused, and so are two that repeat one journey differently.
+- A repeat is left out on the days when its line has a printed journey with the very same calls.

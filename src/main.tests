@@ -108,3 +108,52 @@ test "a reader that goes away ends the tool with 141" with scenarios {
     expect process.wait_for_exit(1m) == 141
   })
 }
+
+const example: Str = embed "../examples/linja12.txt"
+
+// A thorough run also damages this input, which has every part of the format.
+test "the README's example" with scenarios {
+  with_tool(() => {
+    expect run_command("departures - Lieto --day fri", input: example).stdout == """
+      Departures from Lieto on Fri
+
+      Time   Days     Line  Trip  To      Arrives
+      05:45  Mon-Fri  12    1     Säkylä  07:10
+      07:15  Mon-Fri  12    5     Oripää  07:55
+      24:55  Fri      12    9     Aura    25:05
+
+      Times from 24:00 on are in the night that follows the days shown.
+
+      """
+  })
+}
+
+const stray_text: List<Text> = [
+  "",
+  " ",
+  "\n",
+  "\n\n",
+  "\u{c}",
+  "|",
+  "-",
+  "..",
+  "2",
+  "L",
+  " = ",
+  "\u{308}",
+]
+
+test "a damaged page is read or refused, and never crashes" (edits: List<(u16, u8)>) {
+  var chars = example.char_list().map(c => "{c}")
+  for (position, choice) in edits {
+    chars[Int(position) % chars.size] = stray_text[Int(choice) % stray_text.size]
+  }
+
+  text = chars.join("")
+  found = timetable.read(text) catch Misprint(fault) {
+    expect 1 <= fault.place.line <= text.lines().size
+    return
+  }
+
+  expect found.journeys.size > 0
+}
