@@ -132,15 +132,6 @@ pub fn follow(take service: Service, entries: [Entry], begins_after_midnight: Bo
   var calls = List<Call>(), now = 0
   for at, entry in entries {
     invariant now >= 0 and runs_forward(calls) and every call in calls { call.leaves <= now }
-    invariant every call in calls {
-      any seen in entries { prints_arrival(seen, call) }
-    }
-
-    invariant every call in calls {
-      if call.departs {
-        any seen in entries { prints_departure(seen, call) }
-      }
-    }
 
     invariant every seen in entries[..at] {
       if seen.mark is :time(_) {

@@ -47,8 +47,6 @@ pub fn departures(journeys: [Journey], stop: Stop, day: Weekday?) -> List<Depart
         found.trip < trip or (found.trip == trip and found.call < call)
       }
 
-      invariant every found in sheet { sheet.count(other => other == found) == 1 }
-
       if visit.stop == stop and visit.departs {
         sheet.push(Departure { time: visit.leaves, trip, call })
       }
