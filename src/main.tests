@@ -101,6 +101,25 @@ test "a fault is reported with its place, and nothing is written" with scenarios
   })
 }
 
+test "Sunday's buses aren't taken for the weekday buses of the page before" with scenarios {
+  input = """
+    Linja 12  Maanantaista perjantaihin  Sivu 1
+    Turku  6.00
+    Aura   6.30
+
+    Linja 12  Sunnuntai- ja pyhäpäivinä  Sivu 2
+    Turku  10.00
+    Aura   10.30
+    """
+
+  with_tool(() => {
+    expect run_command("departures - Turku --day mon", input: input) == CommandResult {
+      exit_code: 1,
+      stderr: "timetable: -:5:11: 'Sunnuntai- ja pyhäpäivinä' isn't a line, a page, a route or days\n",
+    }
+  })
+}
+
 test "a reader that goes away ends the tool with 141" with scenarios {
   with_tool(() => {
     process = start_command("journeys in")
