@@ -1,3 +1,5 @@
+import unicode
+import ./days { Weekday }
 import ./helpers { journeys }
 
 const two_stops = "Turku  6.00\nAura   6.30\n"
@@ -38,4 +40,110 @@ test "a route may name the stops of any page, in any case" {
 test "a route may name places that aren't stops" {
   expect journeys("Linja 12  Keskusta - Ylä-Kauvatsa  Ma - Pe\n{two_stops}")
     == ["Mon-Fri: Turku 06:00, Aura 06:30"]
+}
+
+table Punctuation | before: Str | after: Str {
+  bare            | ""          | ""
+  brackets        | "("         | ")"
+  colon           | ""          | ":"
+  comma           | ""          | ","
+  dot             | ""          | "."
+  hyphen          | ""          | "-"
+  quotes          | "”"         | "”"
+}
+
+fn Punctuation.around(self, text: Str) -> Text { "{@before}{text}{@after}" }
+
+table Joint | text: Str {
+  space     | " "
+  hyphen    | "-"
+  dash      | " – "
+  slash     | "/"
+}
+
+type Case = small | capitalized | capitals
+
+fn spell(day: Weekday, choice: u8, case: Case) -> Text {
+  names = day.letters.words().list() + day.words.words().list()
+  name = names[Int(choice) % names.size]
+  match case {
+    :small => name
+    :capitalized => unicode.upper(name[..1]) + name[1..]
+    :capitals => unicode.upper(name)
+  }
+}
+
+// This is the harm, whatever the rule for routes may be.
+test "a bus never runs outside the days that its heading names" (
+  first: Weekday,
+  last: Weekday,
+  choice: u8,
+  case: Case,
+  punctuation: Punctuation,
+) {
+  range = punctuation.around("{spell(first, choice, case)}-{spell(last, choice, case)}")
+  route = each("", "Turku - Aura ", "Turku-Aura/", "Turku - Aura  ")
+  found = journeys("Linja 12  {route}{range}\n{two_stops}")
+  expect found == journeys("{first.label}-{last.label}\n{two_stops}")
+    or found == refusal(1, 11, "{route}{range}")
+    or found == refusal(1, 11 + route.size, range)
+}
+
+// Whether a word may be in a route was decided by hand, for the pages that the test below prints.
+type Allowed = yes | no | with_other_line
+
+table Word      | text: Str         | allowed: Allowed {
+  stop          | "AURA"            | :yes
+  part_of_stop  | "as"              | :yes
+  place         | "Keskusta"        | :yes
+  accented      | "Äetsä"           | :yes
+  initial       | "A"               | :yes
+  begins_as_day | "Sunnuntaipalsta" | :yes
+  like_a_place  | "Koulupäivinä"    | :yes
+  far_stop      | "PÖYTYÄ"          | :with_other_line
+  far_number    | "7"               | :with_other_line
+  unserved_stop | "kyrö"            | :with_other_line
+  small         | "aattoina"        | :no
+  capitals      | "KESÄLLÄ"         | :no
+  two_capitals  | "EiKesällä"       | :no
+  with_digit    | "Vko2"            | :no
+  number        | "15"              | :no
+  part_of_word  | "TUR"             | :no
+  role          | "tulo"            | :no
+  day_letter    | "P"               | :no
+  day_letters   | "Su"              | :no
+  day           | "Lauantaisin"     | :no
+  english_day   | "Friday"          | :no
+  from_day      | "Keskiviikosta"   | :no
+  until_day     | "Torstaihin"      | :no
+}
+
+type Words = List<(Word, Punctuation, Joint)> where 1 <= it.size <= 3
+type OtherLine = absent | earlier | later
+
+test "a phrase is passed over just if each word is a stop's or is spelled like a place" (
+  words: Words,
+  other_line: OtherLine,
+) {
+  var phrase = ""
+  for (word, punctuation, joint) in words { phrase += punctuation.around(word.text) + joint.text }
+  phrase += "Turku - Aura"
+
+  other = "Linja 13\nPöytyä, tie 7  7.00\nKyrö              -\nAura           7.30\n"
+  above = if other_line is :earlier { other } else { "" }
+  below = if other_line is :later { other } else { "" }
+  stops = "Turku      6.00\nLieto as.  6.15\nAura tulo  6.30\n"
+  is_route = words.all(((word, _, _)) => match word.allowed {
+    :yes => true
+    :no => false
+    :with_other_line => other_line is not :absent
+  })
+
+  start = each("Linja 12  ", "Linja 12 ", "Sivu 3  ", "M-P  ")
+  expect journeys("{above}{start}{phrase}\n{stops}{below}")
+    == if is_route {
+      journeys("{above}{start}\n{stops}{below}")
+    } else {
+      refusal(above.lines().size + 1, start.size + 1, phrase)
+    }
 }
