@@ -70,6 +70,16 @@ pub fn weekday(name: Str) -> Weekday? {
   by_letters(lower) else Weekday.all.first_where(day => day.words.words().has(lower))
 }
 
+// Tells a day's name or letters, also as they are in "maanantaista perjantaihin".
+pub fn is_name(word: Str) -> Bool {
+  name = unicode.lower(word)
+    .replace("taista", "tai")
+    .replace("viikosta", "viikko")
+    .replace("taihin", "tai")
+    .replace("viikkoon", "viikko")
+  weekday(name) is not none
+}
+
 // Reads a list of days and ranges. A range may wrap around the weekend, as P-M does.
 fn parse_list(text: Str, find_day: fn(Str) -> Weekday?) -> Days? {
   var days = no_days

@@ -24,6 +24,11 @@ test "headings spell the days out" {
   expect words("PÄIVITTÄIN") == "Mon-Sun"
 }
 
+test "a day's name is known in each form that a heading has" {
+  expect is_name(each("M", "Ti", "SUN", "Lauantaisin", "Tiistaista", "Torstaihin", "Keskiviikkoon"))
+  expect not is_name(each("", "T", "Turku", "Sunnuntaipalsta"))
+}
+
 // In older timetables "arkisin" includes Saturday, and in newer ones it doesn't.
 expect words("arkisin") == "refused"
 

@@ -1,9 +1,19 @@
 // Reads the lines above a table, such as "Linja 12  Turku - Oripää    Lauantaisin    Sivu 3".
+import unicode
 import ./days { Days }
+import ./misprint { Misprint, Place }
 import ./row
 import ./token { Token }
 
-pub data Heading { line: Text? = none, page: Int? = none, days: Days? = none }
+pub data Phrase { text: Text, place: Place }
+
+// `routes` has the phrases that were passed over, which `check_routes` has yet to accept.
+pub data Heading {
+  line: Text? = none,
+  page: Int? = none,
+  days: Days? = none,
+  routes: List<Phrase> = [],
+}
 
 fn names_line(word: Token) -> Bool { row.keyword(word) is "linja" | "line" }
 
@@ -27,9 +37,12 @@ pub fn page_number(word: Token) -> Int {
   fail word.place.misprint("'{word.text}' isn't a page number")
 }
 
-// A route such as "Turku - Oripää" is ignored, so words that could be about days mustn't pass for
-// one.
-fn is_route(phrase: [Token]) -> Bool {
+fn Phrase.not_understood(self) -> Misprint {
+  @place.misprint("'{@text}' isn't a line, a page, a route or days")
+}
+
+// A route such as "Turku - Oripää" has a dash, and no days that stand by themselves.
+fn could_be_route(phrase: [Token]) -> Bool {
   phrase.any(word => word.text.has('-') or word.text.contains("–"))
     and phrase.all(word => days.parse_words(word.text) is none and row.keyword(word) != "arkisin")
 }
@@ -44,8 +57,10 @@ fn Heading.add(edit self, phrase: [Token]) {
     @add(phrase[2..])
   } else if days.parse_words(token.join(phrase)) is some(named) and @days is none {
     @days = named
-  } else if not is_route(phrase) {
-    fail phrase[0].place.misprint("'{token.join(phrase)}' isn't a line, a page, a route or days")
+  } else {
+    route = Phrase { text: token.join(phrase), place: phrase[0].place }
+    if not could_be_route(phrase) { fail route.not_understood() }
+    @routes.push(route)
   }
 }
 
@@ -69,4 +84,35 @@ pub fn parse(tokens: [Token]) -> Heading? {
   var heading = Heading {}
   for phrase in parts { heading.add(phrase) }
   heading
+}
+
+// Returns the runs of letters and digits.
+fn words_of(text: Str) -> List<Str> {
+  unicode
+    .split_where(text, c => not (unicode.is_letter(c) or unicode.is_digit(c)))
+    .filter(word => not word.is_empty())
+}
+
+fn is_spelled_like_place(word: Str) -> Bool {
+  chars = word.char_list()
+  [first, ..] = chars else return false
+  unicode.is_upper(first) and chars[1..].all(c => unicode.is_lower(c)) and not days.is_name(word)
+}
+
+// A route is ignored, so a restriction such as "Ma-pe, ei aattoina" mustn't pass for one. A route
+// may name the stops of any page, so `stop_names` has to have the whole file's.
+pub fn check_routes(routes: [Phrase], stop_names: [Str]) {
+  if routes.is_empty() { return }
+  var stop_words = Set<Text>()
+  for name in stop_names {
+    for word in words_of(name) { _ = stop_words.add(unicode.name_key(word)) }
+  }
+
+  for route in routes {
+    for word in words_of(route.text) {
+      if not (stop_words.has(unicode.name_key(word)) or is_spelled_like_place(word)) {
+        fail route.not_understood()
+      }
+    }
+  }
 }

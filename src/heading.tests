@@ -42,6 +42,28 @@ test "a route may name places that aren't stops" {
     == ["Mon-Fri: Turku 06:00, Aura 06:30"]
 }
 
+test "a day's letter may be in a route only if it's in a stop's name" {
+  heading_line = "Linja 12  Turku - Aura (L)"
+  expect journeys("{heading_line}\n{two_stops}") == refusal(1, 11, "Turku - Aura (L)")
+  expect journeys("{heading_line}\nTurku     6.00\nAura (L)  6.30")
+    == ["Mon-Sun: Turku 06:00, Aura (L) 06:30"]
+}
+
+test "stops' names don't make a route of a phrase that has no dash, or has bare days" {
+  phrase = each("Turku", "Turku Aura", "Turku - Aura L", "Turku - Arkisin")
+  expect journeys("Linja 12  {phrase}\nTurku    6.00\nAura L   6.30\nArkisin  6.40")
+    == refusal(1, 11, phrase)
+}
+
+test "a heading is checked even if no table follows it" {
+  expect journeys("{two_stops}Sivu 2  Ma-pe, ei aattoina") == refusal(3, 9, "Ma-pe, ei aattoina")
+}
+
+test "a restriction that isn't understood is reported before the faults that it causes" {
+  expect journeys("M-P\nSivu 2  SUNNUNTAI- JA PYHÄPÄIVINÄ\nTurku  6.00S\nAura   6.30")
+    == refusal(2, 9, "SUNNUNTAI- JA PYHÄPÄIVINÄ")
+}
+
 table Punctuation | before: Str | after: Str {
   bare            | ""          | ""
   brackets        | "("         | ")"

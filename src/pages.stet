@@ -1,7 +1,7 @@
 // Divides the text into tables, and gives each the page, line and days of the headings above it.
 import unicode
 import ./days { Days }
-import ./heading { Heading }
+import ./heading { Heading, Phrase }
 import ./legend { Legend }
 import ./misprint { Place }
 import ./row { Label, Row }
@@ -13,12 +13,17 @@ pub data Table { page: Int, line: Text, days: Days, rows: List<Row> }
 
 pub data Pages { tables: List<Table>, legend: Legend }
 
+fn Pages.stop_names(self) -> List<Str> {
+  @tables.flat_map(found => found.rows.filter_map(each_row => each_row.stop_name()))
+}
+
 type Reader {
   pages: Pages,
   page: Int = 1,
   line: Text = "",
   days: Days = days.daily,
   has_new_days: Bool = false,  // whether a heading has given days since the last table
+  routes: List<Phrase> = [],   // those of every heading so far
   rows: List<Row> = [],
   stops: Set<Text> = Set(),  // the name keys of the stops in `rows`
   last_stop: Text? = none,
@@ -48,6 +53,7 @@ fn Reader.turn_page(edit self, place: Place) {
 
 fn Reader.add_heading(edit self, found: Heading) {
   @end_table(@rows.size)
+  @routes.extend(found.routes)
   if found.page is some(page) { @page = page }
   if found.days is some(named) {
     @days = named
@@ -123,5 +129,6 @@ pub fn read(text: Str) -> Pages {
 
   reader.end_table(reader.rows.size)
   if reader.rows.first() is some(stray) { fail stray.place.misprint(row.not_understood) }
+  heading.check_routes(reader.routes, reader.pages.stop_names())
   reader.pages
 }

@@ -20,7 +20,7 @@ book = []
 for line in range(1000):
     for half in range(2):
         page = 2 * line + half + 1
-        book.append(f"Linja {line}    Sivu {page}")
+        book.append(f"Linja {line}    TIE {line}/0 - KESKUSTA - Tie {line}/39    Sivu {page}")
         for stop in range(20 * half, 20 * half + 20):
             name = "Keskusta" if stop == 25 else f"Tie {line}/{stop}"
             words = "20 min välein" if stop % 20 == 0 else ""
