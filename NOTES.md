@@ -1,13 +1,11 @@
 # Notes
 
 ## Open questions
-- SPEC.md gives no sample page, so the page format in README.md is this program's own. It should be
-  tried on the office's real pages.
-- Do the pages have letters for school days, seasons or holidays? Only weekdays are known, so a legend
-  such as "K = koulupäivinä" is refused. So is "arkisin", which may or may not include Saturday.
-- Does a bus that begins after midnight belong to the day before? It does here, if it's printed after
-  that day's evening buses (see Midnight).
-- If a panel is on only one page of a continued journey, do its repeats run the whole way? They do here.
+- Should a legend's own letters be refused in a route, as the usual day letters are? They aren't, so
+  "Turku - Aura (A)" is a route even where "A = lauantaisin".
+- Should days that are followed by dots or a rule, as in "Sunnuntaisin ....", be a heading, or be
+  refused? README.md's format makes that line a stop with no times. So the buses below it keep the
+  earlier days, and their table can be joined to the one above, with no warning.
 
 ## Rules that must always hold
 1. Times never run backward within a journey.
@@ -18,6 +16,7 @@
 5. A column that continues on a later page is one journey, and not two.
 6. A stop's sheet has every departure from that stop, in order, and no others.
 7. A page that can't be understood is refused, with the place of the fault, and nothing is written.
+8. Every phrase of a heading is understood, is a route by README.md's rule, or gets the pages refused.
 
 ## Other rules
 Tables
@@ -26,6 +25,10 @@ Tables
 - Tables of one line with the same first and last stop are a *route*, and are read as one wide table.
 - Tabs stop every 8 columns. Times go up to 47.59. Only the first fault is reported.
 
+Headings
+- A day's name is any that a heading may use, including "Maanantaista" and "Perjantaihin".
+- A route's words are checked once every line has been read, and before any column is followed.
+
 Stops
 - Names that differ only in case are one stop, which keeps its first spelling.
 - Consecutive times at one stop are one call, even across pages. An arrival alone is no departure.
@@ -33,6 +36,7 @@ Stops
 
 Days
 - A journey with no letters and no heading runs daily. Letters restrict the heading's days.
+- Only weekdays are known. School days, seasons, holidays and "arkisin" are refused.
 - A heading's days hold, over later pages too, until other days or another line.
 - A letter means what its own page's legend says, or else what the other pages' legends agree on, or
   else the usual day. Letters below a column's first time are refused.
@@ -56,4 +60,5 @@ Panels
   the right needs a day and a stop in common with it, and needn't be on the beat.
 - A panel at the edge of a page is bounded by the route's previous or next page. One with nothing on a
   side is refused, and so are two that repeat one journey differently.
+- A panel that's on only one page of a continued journey repeats the whole journey.
 - A repeat is left out on the days when its line has a printed journey with the very same calls.

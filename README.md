@@ -50,6 +50,7 @@ Only the stops' rows are required. What belongs to a column has to overlap its t
 | Doesn't come this way | A blank, a dash or dots. A stop with no times at all needs a dash or dots |
 | Arrival and departure | `tulo`, `t.` or `arr`, and `lähtö`, `l.` or `dep`, after the stop's name |
 | The line and the page | `Linja 12` or `Line 12`, and `Sivu 1`, `Page 1` or a form feed, above the table |
+| A route | A phrase with a dash, such as `Turku - Oripää`, in a heading that begins with the line, the page or days |
 | A table's days | A heading such as `Maanantaista perjantaihin`, `Saturdays`, or `M-P` at the margin |
 | A journey's days | `M Ti K To P L S`, `ma` to `su` or `Mon` to `Sun`, or a range or list such as `M-P` or `L+S`. Put them in a `Päivät` or `Days` row, above the first time, or touching it, as in `6.00L` |
 | Letters of your own | A line such as `x = ti ja to` |
@@ -57,6 +58,18 @@ Only the stops' rows are required. What belongs to a column has to overlap its t
 | A continuation | The page's number in a `Jatkuu` or `Continues` row under the column. It goes on in that page's column with the same number, or in order if there are no numbers |
 | A repeat panel | Words between two columns, over any number of rows: `joka 20. minuutti`, `puolen tunnin välein`, `then every 15 minutes until`, `hourly`. The journey on the left repeats, up to the one on the right |
 | A remark | A line that begins with `#` |
+
+Two spaces or more divide a heading into phrases. A phrase that isn't the line, the page or days is
+passed over as a route only if it has a dash, and each of its words is either:
+- a word of some stop's name anywhere in the file, ignoring case; or
+- one capital letter followed only by small letters, and not a day's name or letters.
+
+A word here is a run of letters and digits. Days or `arkisin` that stand between spaces are never part
+of a route, even if a stop has that name. Any other phrase, such as `Sunnuntai- ja pyhäpäivinä` or
+`Turku - Aura (M-P)`, is refused at its first character.
+
+Text alone can't always tell a place from a restriction. One that's spelled like a place name, as in
+`Turku - Aura Koulupäivinä`, still passes for one, and is ignored.
 
 NOTES.md has the finer rules, and the questions that are still open.
 
@@ -75,6 +88,6 @@ Proved for every input:
 - A sheet's list has each departure that the journeys make from the stop on the chosen day, once and
   in order, and nothing else. No bus departs from its last call.
 
-Only tested: reading the text into columns, days, continuations and panels, and writing the CSV and
-the sheet. The tests use examples, damaged pages, a book of 2,000 pages, and made-up services that
-are printed as pages and read back.
+Only tested: reading the text into headings, routes, columns, days, continuations and panels, and
+writing the CSV and the sheet. The tests use examples, damaged pages, made-up headings, a book of
+2,000 pages, and made-up services that are printed as pages and read back.
