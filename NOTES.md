@@ -31,7 +31,8 @@ Headings
 
 Stops
 - Names that differ only in case are one stop, which keeps its first spelling.
-- Consecutive times at one stop are one call, even across pages. An arrival alone is no departure.
+- Consecutive times at one stop are one call, even across pages. It arrives at the first of them, and
+  leaves at the last that's a departure, even if an arrival follows. An arrival alone is no departure.
 - A bar and a departure in consecutive rows of one stop are refused, as is a journey with one stop.
 
 Days

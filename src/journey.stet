@@ -129,7 +129,7 @@ pub fn follow(take service: Service, entries: [Entry], begins_after_midnight: Bo
   }
 
   check_bars(entries)
-  var calls = List<Call>(), now = 0
+  var calls = List<Call>(), now = 0, has_moved_on = true
   for at, entry in entries {
     invariant now >= 0 and runs_forward(calls) and every call in calls { call.leaves <= now }
 
@@ -139,6 +139,7 @@ pub fn follow(take service: Service, entries: [Entry], begins_after_midnight: Bo
       }
     }
 
+    if calls.last()?.stop != entry.stop { has_moved_on = true }
     :time(printed) = entry.mark else continue
     if calls.is_empty() {
       now = if begins_after_midnight { printed + clock.day } else { printed }
@@ -148,12 +149,16 @@ pub fn follow(take service: Service, entries: [Entry], begins_after_midnight: Bo
       )
     }
 
-    var arrives = now
-    if at > 0 and entries[at - 1].stop == entry.stop and calls.last()?.stop == entry.stop {
-      arrives = calls.remove(calls.size - 1).arrives
+    departs = entry.role is :departure
+    if has_moved_on {
+      calls.push(Call { stop: entry.stop, arrives: now, leaves: now, departs })
+    } else if departs or not calls[calls.size - 1].departs {
+      // An arrival that's printed below a departure, as on the next page, doesn't cancel it.
+      calls[calls.size - 1].leaves = now
+      calls[calls.size - 1].departs = departs
     }
 
-    calls.push(Call { stop: entry.stop, arrives, leaves: now, departs: entry.role is :departure })
+    has_moved_on = false
   }
 
   if calls.size < 2 {

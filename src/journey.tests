@@ -52,6 +52,22 @@ test "a circular route calls at its first stop twice" {
   expect calls_of([entry(0, "6.00"), entry(1, "|"), entry(0, "6.30")]) == "0 06:00-06:00, 0 06:30-"
 }
 
+test "an arrival below a departure doesn't cancel it" {
+  arrival = entry(1, each("6.10", "6.15"), :arrival)
+  expect calls_of([entry(0, "6.00"), entry(1, "6.10"), arrival, entry(2, "6.20")])
+    == "0 06:00-06:00, 1 06:10-06:10, 2 06:20-"
+}
+
+test "a bar above an arrival doesn't join it to the stop's earlier call" {
+  expect calls_of([
+    entry(0, "6.00"),
+    entry(1, "|"),
+    entry(0, "|"),
+    entry(0, "6.30", :arrival),
+    entry(2, "6.40"),
+  ]) == "0 06:00-06:00, 0 06:30-, 2 06:40-"
+}
+
 test "a column that makes no sense is refused" {
   expect calls_of([entry(0, "8.15"), entry(1, "8.05")]) fails Misprint {
     message: "time runs backward, from 08:15 to 08:05",
