@@ -94,6 +94,106 @@ spec fn prints_start(entry: Entry, call: Call, begins_after_midnight: Bool) -> B
     and call.arrives == printed + if begins_after_midnight { clock.day } else { 0 }
 }
 
+// The time that a column has reached after `count` entries, or none if they're all bars. Each
+// printed time is moved on by the fewest whole days that keep it from running backward.
+spec fn time_after(entries: [Entry], count: Int, begins_after_midnight: Bool) -> Int? {
+  if not 0 < count <= entries.size { return none }
+  above = time_after(entries, count - 1, begins_after_midnight)
+  :time(printed) = entries[count - 1].mark else return above
+  previous = above else return printed + if begins_after_midnight { clock.day } else { 0 }
+  printed + clock.day * max(0, (previous - printed).ceil_div(clock.day))
+}
+
+spec fn is_departure(entry: Entry) -> Bool { entry.mark is :time(_) and entry.role is :departure }
+
+// Holds if two entries, and all those between them, are at one stop.
+spec fn are_one_visit(entries: [Entry], upper: Int, lower: Int) -> Bool {
+  0 <= upper <= lower < entries.size
+    and every at in upper..lower { entries[at].stop == entries[lower].stop }
+}
+
+// Holds if the entry is the first time of a visit to its stop.
+spec fn begins_call(entries: [Entry], at: Int) -> Bool {
+  0 <= at < entries.size and entries[at].mark is :time(_) and every above in 0..at {
+    if are_one_visit(entries, above, at) { entries[above].mark is :pass }
+  }
+}
+
+// Holds if the entry is the last departure of a visit to its stop.
+spec fn is_final_departure(entries: [Entry], at: Int) -> Bool {
+  0 <= at < entries.size and is_departure(entries[at]) and every below in at + 1..entries.size {
+    if are_one_visit(entries, at, below) { not is_departure(entries[below]) }
+  }
+}
+
+// Holds if the column has a time below this entry's visit.
+spec fn goes_on(entries: [Entry], at: Int) -> Bool {
+  any below in at + 1..entries.size {
+    below >= 0 and entries[below].mark is :time(_) and not are_one_visit(entries, at, below)
+  }
+}
+
+// The number of calls that the first `count` entries make.
+spec fn calls_in(entries: [Entry], count: Int) -> Int {
+  claim result >= 0
+
+  if count <= 0 { return 0 }
+  calls_in(entries, count - 1) + if begins_call(entries, count - 1) { 1 } else { 0 }
+}
+
+// Holds if the visit that begins with this entry has its call, which arrives at the entry's time.
+spec fn arrives_at(calls: [Call], entries: [Entry], at: Int, begins_after_midnight: Bool) -> Bool {
+  0 <= at < entries.size
+    and calls.get(calls_in(entries, at)) is some(call)
+    and call.stop == entries[at].stop
+    and call.arrives == time_after(entries, at + 1, begins_after_midnight)
+}
+
+// Holds if the call of this entry's visit departs at the entry's time.
+spec fn departs_at(calls: [Call], entries: [Entry], at: Int, begins_after_midnight: Bool) -> Bool {
+  0 <= at < entries.size
+    and calls.get(calls_in(entries, at + 1) - 1) is some(call)
+    and call.stop == entries[at].stop
+    and call.departs
+    and call.leaves == time_after(entries, at + 1, begins_after_midnight)
+}
+
+// Holds if each call leaves at a time of its own visit, which is a departure if the call departs.
+spec fn leaves_as_printed(calls: [Call], entries: [Entry], begins_after_midnight: Bool) -> Bool {
+  every position, call in calls {
+    any at in 0..entries.size {
+      calls_in(entries, at + 1) == position + 1
+        and entries[at].mark is :time(_)
+        and call.leaves == time_after(entries, at + 1, begins_after_midnight)
+        and if call.departs { is_departure(entries[at]) }
+    }
+  }
+}
+
+spec fn has_time_elsewhere(entries: [Entry], stop: Stop) -> Bool {
+  any entry in entries { entry.mark is :time(_) and entry.stop != stop }
+}
+
+spec fn prints_time(entries: [Entry], stop: Stop, time: Int) -> Bool {
+  any entry in entries {
+    entry.stop == stop and entry.mark is :time(printed) and printed == time
+  }
+}
+
+spec fn has_only_printed_times(calls: [Call], entries: [Entry]) -> Bool {
+  every call in calls {
+    prints_time(entries, call.stop, call.arrives) and prints_time(entries, call.stop, call.leaves)
+  }
+}
+
+spec fn only_rises(entries: [Entry]) -> Bool {
+  every lower, entry in entries {
+    every upper in 0..lower {
+      if entries[upper].mark is :time(earlier) and entry.mark is :time(later) { earlier <= later }
+    }
+  }
+}
+
 // Consecutive times at one stop become one call.
 pub fn follow(take service: Service, entries: [Entry], begins_after_midnight: Bool) -> Journey {
   require entries.size > 0
@@ -128,10 +228,83 @@ pub fn follow(take service: Service, entries: [Entry], begins_after_midnight: Bo
     }
   }
 
+  // The calls are the column's visits, in order, and each has its exact time.
+  claim if succeeds { result.calls.size == calls_in(entries, entries.size) }
+  claim if succeeds {
+    leaves_as_printed(result.calls, entries, begins_after_midnight)
+  }
+
+  claim if succeeds {
+    every at in 0..entries.size {
+      if begins_call(entries, at) { arrives_at(result.calls, entries, at, begins_after_midnight) }
+    }
+  }
+
+  // A printed departure departs, unless the bus ends there.
+  claim if succeeds {
+    every at in 0..entries.size {
+      if is_final_departure(entries, at) and goes_on(entries, at) {
+        departs_at(result.calls, entries, at, begins_after_midnight)
+      }
+    }
+  }
+
+  // Whatever counts as a visit, a stop never loses a bus that departs for another stop.
+  claim if succeeds {
+    every at, entry in entries {
+      if is_departure(entry) and has_time_elsewhere(entries[at..], entry.stop) {
+        any call in result.calls { call.stop == entry.stop and call.departs }
+      }
+    }
+  }
+
+  // However midnight is found, no call is a day late in a column whose times only rise.
+  spec stays_in_its_day = only_rises(entries) and not begins_after_midnight
+  claim if succeeds and stays_in_its_day { has_only_printed_times(result.calls, entries) }
+
   check_bars(entries)
   var calls = List<Call>(), now = 0, has_moved_on = true
   for at, entry in entries {
     invariant now >= 0 and runs_forward(calls) and every call in calls { call.leaves <= now }
+    invariant calls.size == calls_in(entries, at)
+    invariant (time_after(entries, at, begins_after_midnight) is none) == calls.is_empty()
+    invariant calls.is_empty() or time_after(entries, at, begins_after_midnight) == now
+    invariant leaves_as_printed(calls, entries, begins_after_midnight)
+    invariant if stays_in_its_day { has_only_printed_times(calls, entries) }
+    invariant has_moved_on or (at > 0 and calls.last()?.stop == entries[at - 1].stop)
+    invariant has_moved_on == every above in 0..at {
+      if are_one_visit(entries, above, at - 1) { entries[above].mark is :pass }
+    }
+
+    invariant every above in 0..at {
+      if begins_call(entries, above) { arrives_at(calls, entries, above, begins_after_midnight) }
+    }
+
+    invariant every above in 0..at {
+      if is_final_departure(entries, above) {
+        departs_at(calls, entries, above, begins_after_midnight)
+      }
+    }
+
+    invariant every above in 0..at {
+      if entries[above].mark is :time(_) and calls_in(entries, above + 1) == calls.size {
+        (every below in above..at {
+          if entries[below].mark is :time(_) { are_one_visit(entries, above, below) }
+        }) and (has_moved_on or are_one_visit(entries, above, at - 1))
+      }
+    }
+
+    invariant every below in at..entries.size {
+      if stays_in_its_day and entries[below].mark is :time(later) { now <= later }
+    }
+
+    invariant every above in 0..at {
+      if is_departure(entries[above]) {
+        calls.get(calls_in(entries, above + 1) - 1) is some(call)
+          and call.stop == entries[above].stop
+          and call.departs
+      }
+    }
 
     invariant every seen in entries[..at] {
       if seen.mark is :time(_) {
