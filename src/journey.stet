@@ -76,17 +76,6 @@ spec fn prints_arrival(entry: Entry, call: Call) -> Bool {
     and printed % clock.day == call.arrives % clock.day
 }
 
-// Two rows of one stop, such as the last of a page and the first of the next, have to agree on
-// whether the bus takes passengers there.
-fn check_bars(entries: [Entry]) {
-  for rows in entries.chunks_by(entry => entry.stop) {
-    bar = rows.first_where(entry => entry.mark is :pass) else continue
-    if rows.any(entry => entry.mark is :time(_) and entry.role is :departure) {
-      fail bar.place.misprint("this bus both passes the stop and departs from it")
-    }
-  }
-}
-
 // Holds if the call's arrival is the entry's time, on the service day or in the night after it.
 spec fn prints_start(entry: Entry, call: Call, begins_after_midnight: Bool) -> Bool {
   entry.stop == call.stop
@@ -158,14 +147,20 @@ spec fn departs_at(calls: [Call], entries: [Entry], at: Int, begins_after_midnig
     and call.leaves == time_after(entries, at + 1, begins_after_midnight)
 }
 
-// Holds if each call leaves at a time of its own visit, which is a departure if the call departs.
+// Holds if the call leaves at this entry's time, and departs only if the entry is a departure.
+spec fn leaves_at(call: Call, entries: [Entry], at: Int, begins_after_midnight: Bool) -> Bool {
+  0 <= at < entries.size
+    and entries[at].mark is :time(_)
+    and call.leaves == time_after(entries, at + 1, begins_after_midnight)
+    and if call.departs { is_departure(entries[at]) }
+}
+
+// Holds if each call leaves at a time of its own visit.
 spec fn leaves_as_printed(calls: [Call], entries: [Entry], begins_after_midnight: Bool) -> Bool {
   every position, call in calls {
     any at in 0..entries.size {
       calls_in(entries, at + 1) == position + 1
-        and entries[at].mark is :time(_)
-        and call.leaves == time_after(entries, at + 1, begins_after_midnight)
-        and if call.departs { is_departure(entries[at]) }
+        and leaves_at(call, entries, at, begins_after_midnight)
     }
   }
 }
@@ -194,9 +189,78 @@ spec fn only_rises(entries: [Entry]) -> Bool {
   }
 }
 
+// Holds if one visit has a bar in one row and a departure in the other.
+spec fn disagree(entries: [Entry], bar: Int, row: Int) -> Bool {
+  are_one_visit(entries, min(bar, row), max(bar, row))
+    and entries[bar].mark is :pass
+    and is_departure(entries[row])
+}
+
+spec fn passes_and_departs(entries: [Entry]) -> Bool {
+  any bar in 0..entries.size {
+    any row in 0..entries.size { disagree(entries, bar, row) }
+  }
+}
+
+// Holds if a time reads as earlier than the one above it, and midnight doesn't explain that.
+spec fn runs_backward(entries: [Entry], at: Int, begins_after_midnight: Bool) -> Bool {
+  0 <= at < entries.size
+    and entries[at].mark is :time(printed)
+    and time_after(entries, at, begins_after_midnight) is some(previous)
+    and time_after(entries, at + 1, begins_after_midnight) is some(time)
+    and printed < previous
+    and time - previous >= 12 * 60
+}
+
+// Two rows of one stop, such as the last of a page and the first of the next, have to agree on
+// whether the bus takes passengers there.
+fn check_bars(entries: [Entry]) {
+  claim fails == passes_and_departs(entries)
+
+  // These are about the rows so far of the stop that's being read.
+  var first_bar: Size? = none, departure: Size? = none
+  for at, entry in entries {
+    invariant every row in 0..at {
+      if are_one_visit(entries, row, at - 1) {
+        (if entries[row].mark is :pass { first_bar is not none })
+          and (if is_departure(entries[row]) { departure is not none })
+      }
+    }
+
+    invariant if first_bar is some(row) {
+      are_one_visit(entries, row, at - 1) and entries[row].mark is :pass
+    }
+
+    invariant if departure is some(row) {
+      are_one_visit(entries, row, at - 1) and is_departure(entries[row])
+    }
+
+    invariant every bar in 0..at {
+      every row in 0..at { not disagree(entries, bar, row) }
+    }
+
+    if at > 0 and entries[at - 1].stop != entry.stop { (first_bar, departure) = (none, none) }
+    match entry.mark {
+      :pass => first_bar = first_bar else at
+      :time(_) => if entry.role is :departure { departure = at }
+    }
+
+    if first_bar is some(bar) and departure is some(row) {
+      prove disagree(entries, bar, row)
+      fail entries[bar].place.misprint("this bus both passes the stop and departs from it")
+    }
+  }
+}
+
 // Consecutive times at one stop become one call.
 pub fn follow(take service: Service, entries: [Entry], begins_after_midnight: Bool) -> Journey {
   require entries.size > 0
+
+  // A column is refused for these three faults, and for no other.
+  claim fails
+    == (passes_and_departs(entries)
+      or calls_in(entries, entries.size) < 2
+      or any at in 0..entries.size { runs_backward(entries, at, begins_after_midnight) })
 
   // Crossing midnight changes neither the journey's days nor when in those days it begins.
   claim if succeeds { result.service == old service }
@@ -271,6 +335,7 @@ pub fn follow(take service: Service, entries: [Entry], begins_after_midnight: Bo
     invariant calls.is_empty() or time_after(entries, at, begins_after_midnight) == now
     invariant leaves_as_printed(calls, entries, begins_after_midnight)
     invariant if stays_in_its_day { has_only_printed_times(calls, entries) }
+    invariant every above in 0..at { not runs_backward(entries, above, begins_after_midnight) }
     invariant has_moved_on or (at > 0 and calls.last()?.stop == entries[at - 1].stop)
     invariant has_moved_on == every above in 0..at {
       if are_one_visit(entries, above, at - 1) { entries[above].mark is :pass }
@@ -317,12 +382,16 @@ pub fn follow(take service: Service, entries: [Entry], begins_after_midnight: Bo
     if calls.is_empty() {
       now = if begins_after_midnight { printed + clock.day } else { printed }
     } else {
+      prove runs_backward(entries, at, begins_after_midnight)
+        == (clock.following(now, printed) is none)
       now = clock.following(now, printed) else fail entry.place.misprint(
         "time runs backward, from {clock.format(now)} to {clock.format(printed)}"
       )
     }
 
     departs = entry.role is :departure
+    prove now == time_after(entries, at + 1, begins_after_midnight)
+    prove has_moved_on == begins_call(entries, at)
     if has_moved_on {
       calls.push(Call { stop: entry.stop, arrives: now, leaves: now, departs })
     } else if departs or not calls[calls.size - 1].departs {
