@@ -20,24 +20,39 @@ const no_days = Days { runs: [false; 7] }
 
 pub fn Days.has(self, day: Weekday) -> Bool { @runs[Int(day)] }
 
-pub fn Days.is_empty(self) -> Bool { self == no_days }
+pub fn Days.is_empty(self) -> Bool {
+  claim result == every day in 0..7 { not @runs[day] }
+
+  self == no_days
+}
 
 pub fn Days.restricted_to(self, other: Days) -> Days {
+  claim every day in 0..7 { result.runs[day] == (@runs[day] and other.runs[day]) }
+
   var both = no_days
   for at in 0..7 { both.runs[at] = @runs[at] and other.runs[at] }
   both
 }
 
 pub fn Days.without(self, other: Days) -> Days {
+  claim every day in 0..7 { result.runs[day] == (@runs[day] and not other.runs[day]) }
+
   var rest = no_days
   for at in 0..7 { rest.runs[at] = @runs[at] and not other.runs[at] }
   rest
 }
 
-pub fn Days.overlaps(self, other: Days) -> Bool { not @restricted_to(other).is_empty() }
+pub fn Days.overlaps(self, other: Days) -> Bool {
+  claim result == any day in 0..7 { @runs[day] and other.runs[day] }
+
+  not @restricted_to(other).is_empty()
+}
 
 // Moves each day on by one, so that Mon-Fri becomes Tue-Sat.
 pub fn Days.day_after(self) -> Days {
+  claim result.has(:monday) == @has(:sunday)
+  claim every day in 1..7 { result.runs[day] == @runs[day - 1] }
+
   var moved = no_days
   for at in 0..7 { moved.runs[(at + 1) % 7] = @runs[at] }
   moved
