@@ -34,6 +34,14 @@ pub fn Days.restricted_to(self, other: Days) -> Days {
   both
 }
 
+pub fn Days.joined_with(self, other: Days) -> Days {
+  claim every day in 0..7 { result.runs[day] == (@runs[day] or other.runs[day]) }
+
+  var either = no_days
+  for at in 0..7 { either.runs[at] = @runs[at] or other.runs[at] }
+  either
+}
+
 pub fn Days.without(self, other: Days) -> Days {
   claim every day in 0..7 { result.runs[day] == (@runs[day] and not other.runs[day]) }
 

@@ -18,7 +18,7 @@ pub data Entry { stop: Stop, role: Role, mark: Mark, place: Place }
 pub data Call { stop: Stop, arrives: Int, leaves: Int, departs: Bool }
 
 // What's printed about a journey apart from its times. The line and the number may be empty.
-pub data Service { line: Text, number: Text, days: Days, page: Int, is_repeat: Bool = false }
+pub data Service { line: Text, number: Text, days: Days, page: Int }
 
 pub spec fn runs_forward(calls: [Call]) -> Bool {
   (every call in calls { 0 <= call.arrives <= call.leaves }) and every later in 0..calls.size {
@@ -26,16 +26,19 @@ pub spec fn runs_forward(calls: [Call]) -> Bool {
   }
 }
 
-pub type Journey { pub readonly service: Service, pub readonly calls: List<Call> }
+pub type Journey {
+  pub readonly service: Service,
+  pub readonly calls: List<Call>,
+  pub readonly is_repeat: Bool,
+}
   claim runs_forward(@calls)
   claim @calls.size >= 2 and not @calls[@calls.size - 1].departs
 
 pub fn Journey.start(self) -> Int { @calls[0].leaves }
 
-// A repeat has the original's line, days and stops, with every time later by the same amount.
-pub spec fn is_repeat_of(trip: Journey, original: Journey, minutes: Int) -> Bool {
+// Holds if a journey has the original's line and stops, with every time later by the same amount.
+pub spec fn is_moved(trip: Journey, original: Journey, minutes: Int) -> Bool {
   trip.service.line == original.service.line
-    and trip.service.days == original.service.days
     and trip.calls.size == original.calls.size
     and every at, call in trip.calls {
       call.stop == original.calls[at].stop
@@ -45,17 +48,24 @@ pub spec fn is_repeat_of(trip: Journey, original: Journey, minutes: Int) -> Bool
     }
 }
 
+pub spec fn is_repeat_of(trip: Journey, original: Journey, minutes: Int) -> Bool {
+  trip.is_repeat
+    and trip.service.days == original.service.days
+    and is_moved(trip, original, minutes)
+}
+
 pub fn Journey.repeated_after(self, minutes: Int) -> Journey {
   require minutes > 0
   claim is_repeat_of(result, self, minutes)
 
   Journey {
-    service: Service { ..@service, number: "", is_repeat: true },
+    service: Service { ..@service, number: "" },
     calls: @calls.map(call => Call {
       ..call,
       arrives: call.arrives + minutes,
       leaves: call.leaves + minutes,
     }),
+    is_repeat: true,
   }
 }
 
@@ -263,7 +273,7 @@ pub fn follow(take service: Service, entries: [Entry], begins_after_midnight: Bo
       or any at in 0..entries.size { runs_backward(entries, at, begins_after_midnight) })
 
   // Crossing midnight changes neither the journey's days nor when in those days it begins.
-  claim if succeeds { result.service == old service }
+  claim if succeeds { result.service == old service and not result.is_repeat }
   claim if succeeds {
     any entry in entries { prints_start(entry, result.calls[0], begins_after_midnight) }
   }
@@ -408,5 +418,5 @@ pub fn follow(take service: Service, entries: [Entry], begins_after_midnight: Bo
   }
 
   calls[calls.size - 1].departs = false
-  Journey { service, calls }
+  Journey { service, calls, is_repeat: false }
 }

@@ -1,4 +1,6 @@
 // Puts the journeys of the repeat panels among the printed ones.
+part proofs/panel
+
 import ./days { Days }
 import ./interval { Minutes }
 import ./journey { Call, Journey }
@@ -8,10 +10,33 @@ import ./repeat
 // `opening` and `closing` are the positions of what's printed on each side.
 pub data Panel { place: Place, interval: Minutes, opening: Size, closing: Size }
 
+// Holds if two panels repeat one journey in different ways.
+spec fn conflict(first: Panel, second: Panel) -> Bool {
+  first.opening == second.opening
+    and (first.interval != second.interval or first.closing != second.closing)
+}
+
 // A panel is often printed again beside its columns' continuations, and that's still one panel.
 fn by_opening(panels: [Panel]) -> Map<Size, Panel> {
+  claim fails == any first in panels {
+    any second in panels { conflict(first, second) }
+  }
+
+  claim if succeeds {
+    every opening, kept in result { kept.opening == opening and panels.has(kept) }
+  }
+
+  claim if succeeds {
+    every next in panels { result.has(next.opening) }
+  }
+
   var distinct = Map<Size, Panel>()
-  for next in panels {
+  for at, next in panels {
+    invariant every opening, kept in distinct { kept.opening == opening and panels.has(kept) }
+    invariant every seen in panels[..at] {
+      distinct.get(seen.opening) is some(kept) and not conflict(kept, seen)
+    }
+
     first = distinct.get_or_insert(next.opening, next)
     if first.interval != next.interval or first.closing != next.closing {
       fail next.place.misprint(
@@ -23,27 +48,214 @@ fn by_opening(panels: [Panel]) -> Map<Size, Panel> {
   distinct
 }
 
-pub fn expand(printed: [Journey], panels: [Panel]) -> List<Journey> {
-  var printed_days = Map<(Text, List<Call>), List<Days>>()
-  for trip in printed {
-    printed_days.get_or_insert((trip.service.line, trip.calls), []).push(trip.service.days)
+// Holds if the line has a printed journey with these calls on this day, counted from Monday.
+spec fn is_printed(printed: [Journey], line: Text, calls: List<Call>, day: Int) -> Bool {
+  0 <= day < 7 and any trip in printed {
+    trip.service.line == line and trip.calls == calls and trip.service.days.runs[day]
+  }
+}
+
+// For each line and list of calls, the days on which it's printed.
+type PrintedDays = Map<(Text, List<Call>), Days>
+
+spec fn is_index_of(index: PrintedDays, printed: [Journey]) -> Bool {
+  (every key, running in index {
+    every day in 0..7 { running.runs[day] == is_printed(printed, key.0, key.1, day) }
+  }) and every trip in printed { index.has((trip.service.line, trip.calls)) }
+}
+
+fn index_days(printed: [Journey]) -> PrintedDays {
+  claim is_index_of(result, printed)
+
+  var index = PrintedDays()
+  for at, trip in printed {
+    invariant is_index_of(index, printed[..at])
+
+    edit running = index.get_or_insert((trip.service.line, trip.calls), trip.service.days)
+    running = running.joined_with(trip.service.days)
   }
 
-  distinct = by_opening(panels)
-  var journeys = List<Journey>()
-  for at, trip in printed {
-    journeys.push(trip)
-    found = distinct.get(at) else continue
-    var repeats = repeat.between(trip, printed[found.closing], found.interval, found.place)
+  index
+}
 
-    // A repeat may also be printed further from the panel, as when an express has overtaken it.
-    for edit again in repeats {
-      if printed_days.get((again.service.line, again.calls)) is some(already) {
-        for running in already { again.drop_days(running) }
+spec fn has_ends(printed: [Journey], found: Panel) -> Bool {
+  found.opening < printed.size and found.closing < printed.size
+}
+
+// Holds if the panel stands for a bus this many intervals after the journey on its left.
+spec fn has_step(printed: [Journey], found: Panel, step: Int) -> Bool {
+  has_ends(printed, found)
+    and step >= 1
+    and repeat.span(printed[found.opening], printed[found.closing]) is some(minutes)
+    and step * found.interval < minutes
+}
+
+// Holds if a journey is one of the panel's buses, on just those of its days when it isn't printed.
+spec fn is_from(trip: Journey, printed: [Journey], found: Panel) -> Bool {
+  trip.is_repeat and not trip.service.days.is_empty() and any step: Int {
+    has_step(printed, found, step)
+      and journey.is_moved(trip, printed[found.opening], step * found.interval)
+      and every day in 0..7 {
+        trip.service.days.runs[day]
+          == (printed[found.opening].service.days.runs[day]
+            and not is_printed(printed, trip.service.line, trip.calls, day))
+      }
+  }
+}
+
+// Holds if the original runs on this day, that many minutes later, in one of the journeys.
+spec fn runs_later(journeys: [Journey], original: Journey, minutes: Int, day: Int) -> Bool {
+  0 <= day < 7 and any trip in journeys {
+    journey.is_moved(trip, original, minutes) and trip.service.days.runs[day]
+  }
+}
+
+// Holds if each of the panel's buses is printed or among the journeys, on each of its days.
+spec fn is_filled(journeys: [Journey], printed: [Journey], found: Panel) -> Bool {
+  every step: Int {
+    every day in 0..7 {
+      if has_step(printed, found, step) and printed[found.opening].service.days.runs[day] {
+        runs_later(journeys, printed[found.opening], step * found.interval, day)
+          or runs_later(printed, printed[found.opening], step * found.interval, day)
+      }
+    }
+  }
+}
+
+spec fn is_bounded(printed: [Journey], found: Panel) -> Bool {
+  has_ends(printed, found)
+    and printed[found.opening].service.days.overlaps(printed[found.closing].service.days)
+    and repeat.span(printed[found.opening], printed[found.closing]) is some(minutes)
+    and minutes > 0
+}
+
+// Holds if the repeat at this position is later than the journey before it, and comes from a panel
+// that the nearest printed journey before it opens.
+spec fn follows_original(
+  journeys: [Journey],
+  at: Int,
+  printed: [Journey],
+  panels: [Panel],
+) -> Bool {
+  0 < at < journeys.size
+    and journeys[at - 1].start() < journeys[at].start()
+    and any found in panels {
+      found.opening + 1 == journeys[..at].count(trip => not trip.is_repeat)
+        and is_from(journeys[at], printed, found)
+    }
+}
+
+// A repeat may also be printed further from the panel, as when an express has overtaken it.
+fn unprinted_repeats(printed: [Journey], index: PrintedDays, found: Panel) -> List<Journey> {
+  proved require is_index_of(index, printed)
+  claim succeeds == is_bounded(printed, found)
+  claim if succeeds {
+    every trip in result { printed[found.opening].start() < trip.start() }
+  }
+
+  claim if succeeds {
+    every trip in result { is_from(trip, printed, found) }
+  }
+
+  claim if succeeds { is_filled(result, printed, found) }
+  claim if succeeds {
+    every at in 1..result.size { result[at - 1].start() < result[at].start() }
+  }
+
+  opening = printed[found.opening]
+  var kept = List<Journey>()
+  repeats = repeat.between(opening, printed[found.closing], found.interval, found.place)
+  for at, next in take repeats {
+    invariant every trip in kept {
+      is_from(trip, printed, found) and trip.start() <= opening.start() + at * found.interval
+    }
+
+    invariant every later in 1..kept.size { kept[later - 1].start() < kept[later].start() }
+    invariant every step in 1..=at {
+      every day in 0..7 {
+        if opening.service.days.runs[day] {
+          runs_later(kept, opening, step * found.interval, day)
+            or runs_later(printed, opening, step * found.interval, day)
+        }
       }
     }
 
-    repeats.retain(again => not again.service.days.is_empty())
+    var again = next
+    if index.get((again.service.line, again.calls)) is some(already) { again.drop_days(already) }
+    prove has_step(printed, found, at + 1)
+      and journey.is_moved(again, opening, (at + 1) * found.interval)
+    prove every day in 0..7 {
+      again.service.days.runs[day]
+        == (opening.service.days.runs[day]
+          and not is_printed(printed, again.service.line, again.calls, day))
+    }
+
+    if not again.service.days.is_empty() { kept.push(again) }
+  }
+
+  kept
+}
+
+pub fn expand(printed: [Journey], panels: [Panel]) -> List<Journey> {
+  proved require every trip in printed { not trip.is_repeat }
+  proved require every found in panels { has_ends(printed, found) }
+
+  // Panels are refused only if they disagree, or the journeys on each side can't bound one.
+  claim succeeds == every found in panels {
+    is_bounded(printed, found) and every other in panels { not conflict(found, other) }
+  }
+
+  // Each printed journey is there once, unchanged and in its order.
+  claim if succeeds { result.filter(trip => not trip.is_repeat) == printed }
+
+  // Every other journey is a panel's bus, and each of those is there once, after its original.
+  claim if succeeds {
+    every at, trip in result {
+      if trip.is_repeat { follows_original(result, at, printed, panels) }
+    }
+  }
+
+  claim if succeeds {
+    every found in panels { is_filled(result, printed, found) }
+  }
+
+  // No repeat is a printed journey over again, on any day.
+  claim if succeeds {
+    every again in result {
+      every trip in printed {
+        if again.is_repeat
+            and again.service.line == trip.service.line
+            and again.calls == trip.calls {
+          not again.service.days.overlaps(trip.service.days)
+        }
+      }
+    }
+  }
+
+  index = index_days(printed)
+  distinct = by_opening(panels)
+  var journeys = List<Journey>()
+  for at, trip in printed {
+    invariant journeys.filter(other => not other.is_repeat) == printed[..at]
+    invariant journeys.count(other => not other.is_repeat) == at
+    invariant every position, other in journeys {
+      if other.is_repeat { follows_original(journeys, position, printed, panels) }
+    }
+
+    invariant every found in panels {
+      if found.opening < at {
+        is_bounded(printed, found) and is_filled(journeys, printed, found)
+      }
+    }
+
+    proof keeps_repeats(journeys, [trip], printed, panels)
+    journeys.push(trip)
+    prove journeys.filter(other => not other.is_repeat) == printed[..at + 1]
+    found = distinct.get(at) else continue
+    repeats = unprinted_repeats(printed, index, found)
+    proof keeps_repeats(journeys, repeats, printed, panels)
+    proof adds_repeats(journeys, repeats, printed, panels, found)
+    prove repeats.filter(other => not other.is_repeat).is_empty()
     journeys.append(repeats)
   }
 

@@ -22,7 +22,7 @@ pub fn write_journeys<E>(found: Timetable, write: fn([u8]) fails E) {
       service.number,
       service.days.label(),
       "{service.page}",
-      if service.is_repeat { "repeat" } else { "printed" },
+      if trip.is_repeat { "repeat" } else { "printed" },
     ]
     for call in trip.calls {
       for cell in head { writer.write_cell(cell) }

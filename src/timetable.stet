@@ -38,6 +38,16 @@ fn join(legs: [Leg], chain: [Size], begins_after_midnight: Bool) -> Journey {
 }
 
 fn follow_columns(found: Columns) -> Followed {
+  claim if succeeds {
+    every trip in result.journeys { not trip.is_repeat }
+  }
+
+  claim if succeeds {
+    every part in result.journey_of {
+      if part is some(at) { at < result.journeys.size }
+    }
+  }
+
   legs = found.legs
   next = continuation.link(legs)
   var journeys = List<Journey>(), journey_of = List<Size?>.filled(legs.size, none)
