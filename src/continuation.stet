@@ -20,21 +20,154 @@ fn mismatch(target: Target, sent: Int, found: Int) -> Text {
     + "for this line and these days, but it has {found}"
 }
 
+// Holds if the foot of one column names the page of the other, and nothing tells them apart.
+spec fn sends_to(from: Leg, to: Leg) -> Bool {
+  from.continues is some(foot)
+    and to.service.page == foot.page
+    and to.service.line == from.service.line
+    and to.heading_days == from.heading_days
+    and to.service.number == from.service.number
+}
+
+spec fn is_grouping(groups: Map<Target, List<Size>>, targets: [Target?], count: Int) -> Bool {
+  0 <= count <= targets.size
+    and (every target, group in groups {
+      group.size > 0
+        and group.size == targets[..count].count(other => other == target)
+        and (every at in group { at < count and targets[at] == target })
+        and every later in 0..group.size {
+          every earlier in 0..later { group[earlier] < group[later] }
+        }
+    })
+    and every at in 0..count {
+      if targets[at] is some(target) { groups.get(target) is some(group) and group.has(at) }
+    }
+}
+
+// Lists the positions that have each target, in order.
+fn group_positions(targets: [Target?]) -> Map<Target, List<Size>> {
+  claim is_grouping(result, targets, targets.size)
+
+  var groups = Map<Target, List<Size>>()
+  for at, wanted in targets {
+    invariant is_grouping(groups, targets, at)
+
+    if wanted is some(target) { groups.get_or_insert(target, []).push(at) }
+  }
+
+  groups
+}
+
+// Holds if each leg's next one is further on, and no two legs have the same next one.
+pub spec fn never_merges(next: [Size?]) -> Bool {
+  every at in 0..next.size {
+    if next[at] is some(later) {
+      at < later < next.size and every other in 0..at { next[other] != later }
+    }
+  }
+}
+
+// Holds if a column goes on in one that its foot names, on another page.
+pub spec fn goes_on_in(legs: [Leg], from: Int, to: Int) -> Bool {
+  0 <= from < to < legs.size
+    and sends_to(legs[from], legs[to])
+    and legs[to].service.page != legs[from].service.page
+}
+
+spec fn is_paired(next: [Size?], sent: [Size], found: [Size]) -> Bool {
+  sent.size == found.size
+    and every position, from in sent { next.get(from) is some(to) and to == found[position] }
+}
+
+// Holds if a foot's page is a later one, with as many such columns as are sent to it.
+spec fn is_clear(legs: [Leg], from: Int) -> Bool {
+  0 <= from < legs.size
+    and (every to in 0..legs.size {
+      if sends_to(legs[from], legs[to]) { goes_on_in(legs, from, to) }
+    })
+    and any to in legs {
+      sends_to(legs[from], to)
+        and legs.count(other => sends_to(other, to))
+          == legs.count(other => sends_to(legs[from], other))
+    }
+}
+
 // Gives each leg's next one. Columns that can't be told apart by number are paired in order, but
 // only if there are as many of them on both sides.
 pub fn link(legs: [Leg]) -> List<Size?> {
-  var senders = Map<Target, List<Size>>(), receivers = Map<Target, List<Size>>()
-  for at, column in legs {
-    receivers.get_or_insert(target_on(column.service.page, column), []).push(at)
-    if column.continues is some(foot) {
-      senders.get_or_insert(target_on(foot.page, column), []).push(at)
+  claim if succeeds { result.size == legs.size and never_merges(result) }
+
+  // Pages whose feet are all clear aren't refused.
+  claim if fails {
+    any at, column in legs { column.continues is not none and not is_clear(legs, at) }
+  }
+
+  // A column goes on just if it has a foot, and then where the foot says.
+  claim if succeeds {
+    every at, column in legs {
+      if result[at] is some(later) { goes_on_in(legs, at, later) } else { column.continues is none }
     }
   }
 
+  // No column that a foot could mean is left to be a journey of its own.
+  claim if succeeds {
+    every at, column in legs {
+      if any from in legs { sends_to(from, column) } {
+        any from in 0..at { result[from] == at }
+      }
+    }
+  }
+
+  // Columns that can't be told apart keep their order.
+  claim if succeeds {
+    every right in 0..legs.size {
+      every left in 0..right {
+        if result[left] is some(first)
+            and result[right] is some(second)
+            and sends_to(legs[left], legs[second]) {
+          first < second
+        }
+      }
+    }
+  }
+
+  homes: List<Target?> = legs.map(column => some(target_on(column.service.page, column)))
+  feet = legs.map(column => column.continues.map(foot => target_on(foot.page, column)))
+  receivers = group_positions(homes)
+  senders = group_positions(feet)
   var next = List<Size?>.filled(legs.size, none)
   for target, sent in senders {
-    found = receivers.get_or_insert(target, [])
+    invariant next.size == legs.size
+    invariant every at in 0..legs.size {
+      if next[at] is some(later) { goes_on_in(legs, at, later) }
+    }
+
+    invariant every done, group in senders {
+      if not _rest.has(done) {
+        receivers.get(done) is some(found) and is_paired(next, group, found)
+      }
+    }
+
+    found = receivers.get(target) else []
+    prove sent.size == feet.count(other => other == target)
+    prove found.size == homes.count(other => other == target)
+    prove found.size == legs.count(other => sends_to(legs[sent[0]], other))
+    prove every to in legs {
+      if sends_to(legs[sent[0]], to) { sent.size == legs.count(other => sends_to(other, to)) }
+    }
+
+    prove if found.size != sent.size { not is_clear(legs, sent[0]) }
+    spec before = next
     for position, from in sent {
+      invariant next.size == legs.size
+      invariant every at in 0..legs.size {
+        if next[at] is some(later) { goes_on_in(legs, at, later) }
+      }
+
+      invariant every at in 0..legs.size { feet[at] == target or next[at] == before[at] }
+      invariant position == 0 or found.size == sent.size
+      invariant every earlier in 0..position { next[sent[earlier]] == found[earlier] }
+
       foot = legs[from].continues else panic("a sender has a foot")
       if found.size != sent.size {
         fail foot.place.misprint(mismatch(target, sent.size, found.size))
@@ -54,6 +187,11 @@ pub fn link(legs: [Leg]) -> List<Size?> {
 // A later page may repeat a journey's day letters. If the journey crosses midnight, it may give
 // the calendar's days instead, which doesn't change the service day.
 pub fn check_days(later: Leg, service_days: Days, crosses_midnight: Bool) {
+  claim fails
+    == (later.has_letters
+      and later.service.days != service_days
+      and not (crosses_midnight and later.service.days == service_days.day_after()))
+
   printed = later.service.days
   if not later.has_letters or printed == service_days { return }
   if crosses_midnight and printed == service_days.day_after() { return }
