@@ -1,8 +1,9 @@
 // Turns the text of the pages into journeys.
+import ./chains { Chains }
 import ./clock
 import ./columns { Columns, Route }
 import ./continuation
-import ./journey { Journey }
+import ./journey { Entry, Journey }
 import ./leg { Leg }
 import ./misprint { Place }
 import ./night { LatestStarts }
@@ -12,23 +13,21 @@ import ./stops { Stops }
 
 pub data Timetable { stops: Stops, journeys: List<Journey> }
 
-// The printed journeys, and for each leg the position of the journey that it's part of.
-data Followed { journeys: List<Journey>, journey_of: List<Size?> }
+fn entries_of(legs: [Leg], chain: [Size]) -> List<Entry> {
+  claim result == chain.flat_map(at => legs[at].entries)
 
-fn Followed.journey_at(self, column: Size) -> Size {
-  @journey_of[column] else panic("every leg is part of a journey")
-}
-
-// Lists a leg and those that continue it. Each is on a later page than the last, so the list ends.
-fn chain_from(first: Size, next: [Size?]) -> List<Size> {
-  var chain: List<Size> = [first]
-  while next[chain[chain.size - 1]] is some(later) { chain.push(later) }
-  chain
+  chain.flat_map(at => legs[at].entries)
 }
 
 fn join(legs: [Leg], chain: [Size], begins_after_midnight: Bool) -> Journey {
-  entries = chain.flat_map(at => legs[at].entries)
-  trip = journey.follow(legs[chain[0]].service, entries, begins_after_midnight)
+  claim if succeeds { not result.is_repeat }
+
+  // The chain is followed as one long column, under the head of its first leg.
+  claim if succeeds {
+    result == journey.follow(legs[chain[0]].service, entries_of(legs, chain), begins_after_midnight)
+  }
+
+  trip = journey.follow(legs[chain[0]].service, entries_of(legs, chain), begins_after_midnight)
   crosses_midnight = trip.calls.any(call => call.leaves >= clock.day)
   for at in chain[1..] {
     continuation.check_days(legs[at], trip.service.days, crosses_midnight)
@@ -37,31 +36,37 @@ fn join(legs: [Leg], chain: [Size], begins_after_midnight: Bool) -> Journey {
   trip
 }
 
-fn follow_columns(found: Columns) -> Followed {
+// Gives the journey of each chain.
+fn follow_columns(found: Columns, linked: Chains) -> List<Journey> {
+  proved require linked.of_leg.size == found.legs.size and chains.is_partition(linked)
   claim if succeeds {
-    every trip in result.journeys { not trip.is_repeat }
+    result.size == linked.legs.size and every trip in result { not trip.is_repeat }
   }
 
   claim if succeeds {
-    every part in result.journey_of {
-      if part is some(at) { at < result.journeys.size }
+    every position, trip in result {
+      any is_after_midnight: Bool {
+        join(found.legs, linked.legs[position], is_after_midnight) returns joined and joined == trip
+      }
     }
   }
 
   legs = found.legs
-  next = continuation.link(legs)
-  var journeys = List<Journey>(), journey_of = List<Size?>.filled(legs.size, none)
-  var latest_by_route = Map<Route, LatestStarts>()
+  var journeys = List<Journey>(), latest_by_route = Map<Route, LatestStarts>()
   closing_legs = Set.of(found.panels.map(each_panel => each_panel.closing))
   for at, column in legs {
+    invariant journeys.size <= linked.legs.size and every trip in journeys { not trip.is_repeat }
+    invariant every position, chain in linked.legs { (position < journeys.size) == (chain[0] < at) }
+
     edit latest = latest_by_route.get_or_insert(found.routes[at], LatestStarts.new())
-    if journey_of[at] is some(continued) {
-      if column.first_time() is some(time) { latest.add(time, journeys[continued].service.days) }
+    position = linked.of_leg[at]
+    chain = linked.legs[position]
+    if chain[0] != at {
+      if column.first_time() is some(time) { latest.add(time, journeys[position].service.days) }
       continue
     }
 
-    chain = chain_from(at, next)
-    for part in chain { journey_of[part] = journeys.size }
+    prove position == journeys.size
     first_time = chain.filter_map(part => legs[part].first_time()).first()
     is_after_midnight = first_time is some(time)
       and latest.is_after_midnight(time, column.service.days, closing_legs.has(at))
@@ -70,22 +75,34 @@ fn follow_columns(found: Columns) -> Followed {
     journeys.push(trip)
   }
 
-  Followed { journeys, journey_of }
+  journeys
 }
 
 // Journeys come in the order in which they begin in the pages, and repeats follow their original.
+fn list_journeys(found: Columns) -> List<Journey> {
+  // A column that continues is one journey, however many pages it takes.
+  claim if succeeds {
+    result.count(trip => not trip.is_repeat) == found.legs.count(column => column.continues is none)
+  }
+
+  next = continuation.link(found.legs)
+  prove next.count(later => later is none) == found.legs.count(column => column.continues is none)
+  linked = chains.gather(next)
+  printed = follow_columns(found, linked)
+  panels = found.panels.map(between_legs => Panel {
+    ..between_legs,
+    opening: linked.of_leg[between_legs.opening],
+    closing: linked.of_leg[between_legs.closing],
+  })
+
+  panel.expand(printed, panels)
+}
+
 pub fn read(text: Str) -> Timetable {
   found = columns.gather(pages.read(text))
   if found.legs.is_empty() {
     fail Place { line: 1, column: 1 }.misprint("there's no timetable here")
   }
 
-  followed = follow_columns(found)
-  panels = found.panels.map(between_legs => Panel {
-    ..between_legs,
-    opening: followed.journey_at(between_legs.opening),
-    closing: followed.journey_at(between_legs.closing),
-  })
-
-  Timetable { journeys: panel.expand(followed.journeys, panels), stops: found.stops }
+  Timetable { journeys: list_journeys(found), stops: found.stops }
 }
