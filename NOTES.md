@@ -47,8 +47,10 @@ Midnight
   hours, and is otherwise refused. Write a longer leg's end as 33.00.
 - A column that begins before 4.00 is in the night after its days if an earlier column of the route,
   with a day in common, begins over 12 hours later. Write any other night bus as 28.30.
+- For that, a continuation counts by the time that's printed, even if its journey has crossed midnight.
 - A column that closes a panel, and reads as earlier than the one that opens it, is past midnight if
-  it's before 4.00 or less than 12 hours on.
+  it's before 4.00 or less than 12 hours on. But it isn't if, as printed, it's already the later bus at
+  the stop where the two are compared.
 
 Continuations
 - The later column has to be under the same line and the same heading's days. Columns with the same
@@ -59,6 +61,8 @@ Continuations
 Panels
 - Repeats have the days, stops and running times of the journey on the left, and no number. The one on
   the right needs a day and a stop in common with it, and needn't be on the beat.
+- The two are compared at their first stop if that's the same, and otherwise at the first where each
+  calls just once.
 - A panel at the edge of a page is bounded by the route's previous or next page. One with nothing on a
   side is refused, and so are two that repeat one journey differently.
 - A panel that's on only one page of a continued journey repeats the whole journey.

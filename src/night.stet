@@ -5,13 +5,11 @@ import ./days { Days, Weekday }
 const night_ends = 4 * 60
 
 // The latest time at which a route's columns have begun so far, on each weekday.
-// `previous` is when the last of them began.
-pub type LatestStarts { by_day: [Int; 7] = [0; 7], previous: Int = 0 }
+pub type LatestStarts { by_day: [Int; 7] = [0; 7] }
 
 pub fn LatestStarts.new() -> LatestStarts { LatestStarts {} }
 
 pub fn LatestStarts.add(edit self, start: Int, running: Days) {
-  @previous = start
   for day in Weekday.all {
     if running.has(day) { @by_day[Int(day)] = max(@by_day[Int(day)], start) }
   }
@@ -19,12 +17,13 @@ pub fn LatestStarts.add(edit self, start: Int, running: Days) {
 
 // Columns run from morning to night, so a 0.20 that's printed after the evening's buses is the
 // last.
-// A repeat panel can stand for the whole evening, as in "6.00, then hourly, 0.30".
-pub fn LatestStarts.is_after_midnight(self, start: Int, running: Days, closes_panel: Bool) -> Bool {
-  if closes_panel and start < @previous {
-    if start < night_ends or @previous - start > clock.day / 2 { return true }
-  }
-
+pub fn LatestStarts.follows_evening(self, start: Int, running: Days) -> Bool {
   start < night_ends
     and Weekday.all.any(day => running.has(day) and @by_day[Int(day)] - start > clock.day / 2)
+}
+
+// A repeat panel can stand for the whole evening, as in "6.00, then hourly, 0.30".
+pub fn could_cross_midnight(opening_start: Int, closing_start: Int) -> Bool {
+  closing_start < opening_start
+    and (closing_start < night_ends or opening_start - closing_start > clock.day / 2)
 }

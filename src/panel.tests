@@ -31,6 +31,28 @@ test "a panel can run through the evening or the night" {
     == ["23:30", "26:30", "29:30"]
 }
 
+test "an early bus from further up the route doesn't stretch its panel over a whole day" {
+  expect journeys("""
+    Turku                     3.55
+    Aura   4.10  joka 20 min  4.50
+    Kyrö   4.30               5.10
+    """)
+    == [
+      "Mon-Sun: Aura 04:10, Kyrö 04:30",
+      "Mon-Sun: Aura 04:30, Kyrö 04:50",
+      "Mon-Sun: Turku 03:55, Aura 04:50, Kyrö 05:10",
+    ]
+}
+
+test "nor does one that arrives at the first stop before the other has left" {
+  expect starts("""
+    Turku t.  3.00               3.20
+    Turku l.  3.30  joka 10 min  3.50
+    Kyrö      4.30               4.50
+    """)
+    == ["03:00-03:30", "03:10-03:40", "03:20-03:50"]
+}
+
 test "a panel at a page's edge runs up to the route's next page" {
   first = "Turku  6.00  hourly\nAura   6.25\n"
   second = each("Turku  8.00\nAura   8.25", "Turku  hourly  8.00\nAura           8.25")

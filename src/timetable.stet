@@ -9,6 +9,7 @@ import ./misprint { Place }
 import ./night { LatestStarts }
 import ./pages
 import ./panel { Panel }
+import ./repeat
 import ./stops { Stops }
 
 pub data Timetable { stops: Stops, journeys: List<Journey> }
@@ -36,6 +37,27 @@ fn join(legs: [Leg], chain: [Size], begins_after_midnight: Bool) -> Journey {
   trip
 }
 
+// When a leg begins, for the columns to its right. A continuation's time counts as it's printed.
+fn start_of(found: Columns, linked: Chains, journeys: [Journey], at: Size) -> Int? {
+  position = linked.of_leg[at]
+  if linked.legs[position][0] == at {
+    journeys[position].start()
+  } else {
+    found.legs[at].first_time()
+  }
+}
+
+// A column can begin earlier than the one on its left and still be the later bus, if it begins
+// further up the route.
+fn is_later_as_printed(opening: Journey, legs: [Leg], chain: [Size]) -> Bool {
+  // A column that can't be followed is refused when it's joined.
+  closing = journey.follow(legs[chain[0]].service, entries_of(legs, chain), false) catch _ {
+    return false
+  }
+
+  repeat.span(opening, closing) is some(minutes) and minutes > 0
+}
+
 // Gives the journey of each chain.
 fn follow_columns(found: Columns, linked: Chains) -> List<Journey> {
   proved require linked.of_leg.size == found.legs.size and chains.is_partition(linked)
@@ -53,7 +75,7 @@ fn follow_columns(found: Columns, linked: Chains) -> List<Journey> {
 
   legs = found.legs
   var journeys = List<Journey>(), latest_by_route = Map<Route, LatestStarts>()
-  closing_legs = Set.of(found.panels.map(each_panel => each_panel.closing))
+  opening_of = Map.of(found.panels, each_panel => (each_panel.closing, each_panel.opening))
   for at, column in legs {
     invariant journeys.size <= linked.legs.size and every trip in journeys { not trip.is_repeat }
     invariant every position, chain in linked.legs { (position < journeys.size) == (chain[0] < at) }
@@ -68,8 +90,17 @@ fn follow_columns(found: Columns, linked: Chains) -> List<Journey> {
 
     prove position == journeys.size
     first_time = chain.filter_map(part => legs[part].first_time()).first()
-    is_after_midnight = first_time is some(time)
-      and latest.is_after_midnight(time, column.service.days, closing_legs.has(at))
+    var is_after_midnight = false
+    if first_time is some(time) {
+      is_after_midnight = latest.follows_evening(time, column.service.days)
+      if not is_after_midnight and opening_of.get(at) is some(left) {
+        opening = journeys[linked.of_leg[left]]
+        opening_start = start_of(found, linked, journeys, left) else opening.start()
+        is_after_midnight = night.could_cross_midnight(opening_start, time)
+          and not is_later_as_printed(opening, legs, chain)
+      }
+    }
+
     trip = join(legs, chain, is_after_midnight)
     latest.add(trip.start(), trip.service.days)
     journeys.push(trip)
