@@ -14,6 +14,20 @@ pub type Mark = time(clock.Printed) | pass
 // A time or a bar in a column.
 pub data Entry { stop: Stop, role: Role, mark: Mark, place: Place }
 
+// None if the entries are all bars.
+pub fn first_time(entries: [Entry]) -> Int? {
+  claim match entries.first_where(entry => entry.mark is :time(_))?.mark {
+    some(:time(printed)) => result == Int(printed)
+    else => result is none
+  }
+
+  for entry in entries {
+    if entry.mark is :time(printed) { return printed }
+  }
+
+  none
+}
+
 // A bus doesn't depart from its last stop, or from one that has only an arrival time.
 pub data Call { stop: Stop, arrives: Int, leaves: Int, departs: Bool }
 
@@ -278,6 +292,11 @@ pub fn follow(take service: Service, entries: [Entry], begins_after_midnight: Bo
     any entry in entries { prints_start(entry, result.calls[0], begins_after_midnight) }
   }
 
+  claim if succeeds {
+    first_time(entries) is some(time)
+      and result.calls[0].arrives == time + if begins_after_midnight { clock.day } else { 0 }
+  }
+
   // Every call and every departure is a time that's printed at that stop, so a bar gives neither.
   claim if succeeds {
     every call in result.calls {
@@ -341,6 +360,13 @@ pub fn follow(take service: Service, entries: [Entry], begins_after_midnight: Bo
   for at, entry in entries {
     invariant now >= 0 and runs_forward(calls) and every call in calls { call.leaves <= now }
     invariant calls.size == calls_in(entries, at)
+    invariant if calls.is_empty() {
+      every above in 0..at { entries[above].mark is :pass }
+    } else {
+      first_time(entries) is some(time)
+        and calls[0].arrives == time + if begins_after_midnight { clock.day } else { 0 }
+    }
+
     invariant (time_after(entries, at, begins_after_midnight) is none) == calls.is_empty()
     invariant calls.is_empty() or time_after(entries, at, begins_after_midnight) == now
     invariant leaves_as_printed(calls, entries, begins_after_midnight)

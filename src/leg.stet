@@ -20,13 +20,7 @@ pub data Leg {
 }
 
 // None if the bus passes every stop of this table.
-pub fn Leg.first_time(self) -> Int? {
-  for entry in @entries {
-    if entry.mark is :time(printed) { return printed }
-  }
-
-  none
-}
+pub fn Leg.first_time(self) -> Int? { journey.first_time(@entries) }
 
 fn Leg.restrict(edit self, letters: Str, place: Place, legend: Legend) {
   // Further down, letters might mean that only this stop is left out on the other days.

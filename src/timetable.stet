@@ -1,12 +1,12 @@
 // Turns the text of the pages into journeys.
 import ./chains { Chains }
 import ./clock
-import ./columns { Columns, Route }
+import ./columns { Columns }
 import ./continuation
 import ./journey { Entry, Journey }
 import ./leg { Leg }
 import ./misprint { Place }
-import ./night { LatestStarts }
+import ./night { LatestStarts, Start }
 import ./pages
 import ./panel { Panel }
 import ./repeat
@@ -22,6 +22,9 @@ fn entries_of(legs: [Leg], chain: [Size]) -> List<Entry> {
 
 fn join(legs: [Leg], chain: [Size], begins_after_midnight: Bool) -> Journey {
   claim if succeeds { not result.is_repeat }
+  claim if succeeds and not begins_after_midnight {
+    result.calls[0].arrives == first_time(legs, chain)
+  }
 
   // The chain is followed as one long column, under the head of its first leg.
   claim if succeeds {
@@ -37,25 +40,140 @@ fn join(legs: [Leg], chain: [Size], begins_after_midnight: Bool) -> Journey {
   trip
 }
 
-// When a leg begins, for the columns to its right. A continuation's time counts as it's printed.
-fn start_of(found: Columns, linked: Chains, journeys: [Journey], at: Size) -> Int? {
-  position = linked.of_leg[at]
-  if linked.legs[position][0] == at {
-    journeys[position].start()
+// None if the bus passes every stop.
+fn first_time(legs: [Leg], chain: [Size]) -> Int? { journey.first_time(entries_of(legs, chain)) }
+
+// When a leg of this journey begins, for the columns to its right. A continuation's time counts as
+// it's printed.
+fn start_of(legs: [Leg], linked: Chains, trip: Journey, at: Size) -> Int? {
+  claim if linked.legs[linked.of_leg[at]][0] == at {
+    result == trip.calls[0].leaves
   } else {
-    found.legs[at].first_time()
+    result == journey.first_time(legs[at].entries)
+  }
+
+  if linked.legs[linked.of_leg[at]][0] == at { trip.start() } else { legs[at].first_time() }
+}
+
+// The minutes by which a chain is later than a journey, if it isn't moved past midnight.
+fn span_as_printed(opening: Journey, legs: [Leg], chain: [Size]) -> Int? {
+  claim if journey.follow(
+    legs[chain[0]].service,
+    entries_of(legs, chain),
+    false,
+  ) returns as_printed {
+    result == repeat.span(opening, as_printed)
+  }
+
+  // A column that can't be followed is refused when it's joined.
+  closing = journey.follow(legs[chain[0]].service, entries_of(legs, chain), false) catch _ {
+    return none
+  }
+
+  repeat.span(opening, closing)
+}
+
+spec fn journey_of(linked: Chains, journeys: [Journey], at: Int) -> Journey? {
+  journeys.get(try linked.of_leg.get(at))
+}
+
+// Holds if `start` is how the leg counts for the columns to its right.
+spec fn is_start_of(
+  start: Start,
+  found: Columns,
+  linked: Chains,
+  journeys: [Journey],
+  at: Size,
+) -> Bool {
+  journey_of(linked, journeys, at) is some(trip)
+    and found.routes.get(at) == start.route
+    and start.days == trip.service.days
+    and start.time == start_of(found.legs, linked, trip, at)
+}
+
+// Holds if the chain begins before 4.00, and over 12 hours before an earlier column of its route
+// with a day in common.
+spec fn comes_after_evening(
+  found: Columns,
+  linked: Chains,
+  journeys: [Journey],
+  chain: [Size],
+) -> Bool {
+  chain.first() is some(at)
+    and found.legs.get(at) is some(column)
+    and found.routes.get(at) is some(route)
+    and first_time(found.legs, chain) is some(time)
+    and time < 4 * 60
+    and any earlier in 0..at {
+      found.routes[earlier] == route
+        and journey_of(linked, journeys, earlier) is some(trip)
+        and night.share_a_day(trip.service.days, column.service.days)
+        and start_of(found.legs, linked, trip, earlier) is some(evening)
+        and evening > time + 12 * 60
+    }
+}
+
+// Holds if the panel that leg `left` opens has to run past midnight to reach the chain.
+spec fn spans_midnight(
+  legs: [Leg],
+  linked: Chains,
+  journeys: [Journey],
+  left: Size,
+  chain: [Size],
+) -> Bool {
+  first_time(legs, chain) is some(time)
+    and journey_of(linked, journeys, left) is some(opening)
+    and opening.calls.first() is some(first)
+    and night.reads_as_next_day(time, start_of(legs, linked, opening, left) else first.leaves)
+    and not (span_as_printed(opening, legs, chain) is some(minutes) and minutes > 0)
+}
+
+fn reaches_midnight(
+  legs: [Leg],
+  linked: Chains,
+  journeys: [Journey],
+  left: Size,
+  chain: [Size],
+) -> Bool {
+  claim result == spans_midnight(legs, linked, journeys, left, chain)
+
+  time = first_time(legs, chain) else return false
+  opening = journeys[linked.of_leg[left]]
+  opening_start = start_of(legs, linked, opening, left) else opening.start()
+  if not night.could_cross_midnight(opening_start, time) { return false }
+
+  // A column from further up the route can begin earlier, and still be the later bus.
+  minutes = span_as_printed(opening, legs, chain) else return true
+  minutes <= 0
+}
+
+// `journeys` has those that begin before the chain.
+spec fn is_night_bus(found: Columns, linked: Chains, journeys: [Journey], chain: [Size]) -> Bool {
+  comes_after_evening(found, linked, journeys, chain) or any closed in found.panels {
+    chain.first() == closed.closing
+      and spans_midnight(found.legs, linked, journeys, closed.opening, chain)
   }
 }
 
-// A column can begin earlier than the one on its left and still be the later bus, if it begins
-// further up the route.
-fn is_later_as_printed(opening: Journey, legs: [Leg], chain: [Size]) -> Bool {
-  // A column that can't be followed is refused when it's joined.
-  closing = journey.follow(legs[chain[0]].service, entries_of(legs, chain), false) catch _ {
-    return false
-  }
+// Holds if the journey at this position is its chain, followed from the right day.
+spec fn is_followed(found: Columns, linked: Chains, journeys: [Journey], position: Int) -> Bool {
+  0 <= position < journeys.size
+    and linked.legs.get(position) is some(chain)
+    and join(
+      found.legs,
+      chain,
+      is_night_bus(found, linked, journeys[..position], chain),
+    ) returns trip
+    and trip == journeys[position]
+}
 
-  repeat.span(opening, closing) is some(minutes) and minutes > 0
+// Holds if the chain closes no panel, and either begins by day or is the first of its route.
+spec fn is_ordinary(found: Columns, chain: [Size]) -> Bool {
+  chain.first() is some(at)
+    and first_time(found.legs, chain) is some(time)
+    and (every each_panel in found.panels { each_panel.closing != at })
+    and (time >= 4 * 60
+      or every earlier in 0..at { found.routes.get(earlier) != found.routes.get(at) })
 }
 
 // Gives the journey of each chain.
@@ -66,44 +184,62 @@ fn follow_columns(found: Columns, linked: Chains) -> List<Journey> {
   }
 
   claim if succeeds {
-    every position, trip in result {
-      any is_after_midnight: Bool {
-        join(found.legs, linked.legs[position], is_after_midnight) returns joined and joined == trip
+    every position in 0..result.size { is_followed(found, linked, result, position) }
+  }
+
+  // Whatever the rules for the night are, an ordinary bus is never moved by a day.
+  claim if succeeds {
+    every position, chain in linked.legs {
+      if is_ordinary(found, chain) {
+        result[position].calls[0].arrives == first_time(found.legs, chain)
       }
     }
   }
 
   legs = found.legs
-  var journeys = List<Journey>(), latest_by_route = Map<Route, LatestStarts>()
-  opening_of = Map.of(found.panels, each_panel => (each_panel.closing, each_panel.opening))
+  closed_by = found.panels.group_by(each_panel => each_panel.closing)
+  var journeys = List<Journey>(), latest = LatestStarts.new()
   for at, column in legs {
     invariant journeys.size <= linked.legs.size and every trip in journeys { not trip.is_repeat }
     invariant every position, chain in linked.legs { (position < journeys.size) == (chain[0] < at) }
-
-    edit latest = latest_by_route.get_or_insert(found.routes[at], LatestStarts.new())
-    position = linked.of_leg[at]
-    chain = linked.legs[position]
-    if chain[0] != at {
-      if column.first_time() is some(time) { latest.add(time, journeys[position].service.days) }
-      continue
-    }
-
-    prove position == journeys.size
-    first_time = chain.filter_map(part => legs[part].first_time()).first()
-    var is_after_midnight = false
-    if first_time is some(time) {
-      is_after_midnight = latest.follows_evening(time, column.service.days)
-      if not is_after_midnight and opening_of.get(at) is some(left) {
-        opening = journeys[linked.of_leg[left]]
-        opening_start = start_of(found, linked, journeys, left) else opening.start()
-        is_after_midnight = night.could_cross_midnight(opening_start, time)
-          and not is_later_as_printed(opening, legs, chain)
+    invariant every position in 0..journeys.size { is_followed(found, linked, journeys, position) }
+    invariant every position, trip in journeys {
+      if is_ordinary(found, linked.legs[position]) {
+        trip.calls[0].arrives == first_time(legs, linked.legs[position])
       }
     }
 
-    trip = join(legs, chain, is_after_midnight)
-    latest.add(trip.start(), trip.service.days)
-    journeys.push(trip)
+    invariant latest.seen.size == at and every earlier in 0..at {
+      is_start_of(latest.seen[earlier], found, linked, journeys, earlier)
+    }
+
+    route = found.routes[at]
+    position = linked.of_leg[at]
+    chain = linked.legs[position]
+    if chain[0] == at {
+      prove position == journeys.size
+      var is_after_midnight = first_time(legs, chain) is some(time)
+        and latest.follows_evening(route, time, column.service.days)
+      prove is_after_midnight == comes_after_evening(found, linked, journeys, chain)
+      prove every closed in found.panels {
+        if closed.closing == at { closed_by.get(at) is some(panels) and panels.has(closed) }
+      }
+
+      if not is_after_midnight and closed_by.get(at) is some(panels) {
+        prove every closed in panels { closed.closing == at and found.panels.has(closed) }
+        is_after_midnight =
+          panels.any(closed => reaches_midnight(legs, linked, journeys, closed.opening, chain))
+      }
+
+      prove is_after_midnight == is_night_bus(found, linked, journeys, chain)
+      spec before = journeys
+      journeys.push(join(legs, chain, is_after_midnight))
+      prove every count in 0..=position { journeys[..count] == before[..count] }
+      prove is_followed(found, linked, journeys, position)
+    }
+
+    trip = journeys[position]
+    latest.add(Start { route, time: start_of(legs, linked, trip, at), days: trip.service.days })
   }
 
   journeys
