@@ -1,153 +1,381 @@
-// Makes up a day's service, prints it as pages, and expects to read the same service back. The
-// expected journeys are worked out from the made-up service alone, without any of the reader's
-// code.
+// Makes up a service, prints it as pages, and expects to read the same service back. The expected
+// output is worked out from the made-up service alone, without any of the reader's code.
 import ./days { Weekday }
-import ./helpers { journeys }
-import ./sheet
+import ./report
 import ./timetable
 
+const day = 24 * 60
 const stop_names: List<Text> = ["Turku", "Lieto as.", "Aura", "Pöytyä", "Oripää"]
 
-// All of these include Friday, so that any two columns can bound a panel.
-table Letters | printed: Str | label: Str | has_saturday: Bool {
-  blank       | ""           | "Mon-Sun"  | true
-  weekdays    | "M-P"        | "Mon-Fri"  | false
-  weekend     | "P-S"        | "Fri-Sun"  | true
-  legend      | "x"          | "Wed,Fri"  | false
+// A set of weekdays, with Monday in the lowest bit.
+type Week = u8
+
+const every_day: Week = 0b1111111
+
+table Letters | printed: Str | week: Week {
+  blank       | ""           | 0b1111111
+  weekdays    | "M-P"        | 0b0011111
+  weekend     | "P-S"        | 0b1110000
+  legend      | "x"          | 0b0010100
+  sunday      | "S"          | 0b1000000
 }
 
-type FirstBus = Int where 4 * 60 <= it < 24 * 60
+// Where a bus begins and ends, as positions in `stop_names`.
+table Working | from: Int | to: Int {
+  whole       | 0         | 4
+  short_start | 1         | 4
+  late_start  | 3         | 4
+  short_end   | 0         | 3
+  early_end   | 0         | 1
+  middle      | 1         | 3
+  one_leg     | 2         | 3
+}
+
+type FirstBus = Int where 0 <= it < day
 type Headway = Int where 1 <= it <= 40
 
 // Four of these are under twelve hours, past which a leg over midnight is refused as a misprint.
 type RunningTime = Int where 0 <= it < 180
+type Wait = Int where 0 <= it <= 10
 type Middle = Int where 1 <= it <= 3
 
-// The first and last stops are always served. `runs` has the minutes from each stop to the next.
-data Bus {
-  after_previous: Headway,
-  letters: Letters,
-  runs: [RunningTime; 4],
-  passes: [Bool; 3],
-  repeats_every: Headway?,
-}
+// What a bus does between its ends. It can only set down at a stop that has a row for arrivals.
+type Halt = stops | passes | sets_down
 
-// Six headways can't take the last bus past four in the morning.
+// `runs` has the minutes from its arrival at each stop to its arrival at the next.
+data Course { working: Working, runs: [RunningTime; 4], halts: [Halt; 3], wait: Wait }
+
+// A bus with no course of its own takes that of the one before, so a repeat can match a later bus.
+data Bus { after_previous: Headway, letters: Letters, course: Course?, repeats_every: Headway? }
+
 type Buses = List<Bus> where 1 <= it.size <= 6
 
 data Style {
   aligns_right: Bool,
   counts_past_24: Bool,
+  has_numbers: Bool,
+  leaves_blanks: Bool,
+  arrival_rows: [Bool; 5],
   last_stop_of_page: Middle?,
   repeats_stop: Bool,
 }
 
-data Run { bus: Bus, start: Int }
+data Section { first: FirstBus, usual: Course, buses: Buses, style: Style }
 
-fn Run.time_at(self, stop: Int) -> Int? {
-  if 1 <= stop <= 3 and @bus.passes[stop - 1] { return none }
-  @start + @bus.runs[..stop].sum(minutes => Int(minutes))
+data Visit { stop: Int, arrives: Int, leaves: Int, departs: Bool }
+
+// A printed journey or a repeat. `interval` is that of the panel on its right.
+data Run {
+  number: Text,
+  letters: Letters,
+  week: Week,
+  working: Working,
+  visits: List<Visit>,
+  interval: Headway?,
+  page: Int = 1,
+  is_repeat: Bool = false,
 }
 
-fn printed_runs(first: FirstBus, buses: Buses) -> List<Run> {
-  var start: Int = first
-  buses.map(bus => {
-    run = Run { bus, start }
+fn Run.visit(self, stop: Int) -> Visit? { @visits.first_where(visit => visit.stop == stop) }
+
+// `start` is when the bus would be at the route's first stop.
+fn visits_of(course: Course, start: Int, style: Style) -> List<Visit> {
+  var visits = List<Visit>()
+  for stop in course.working.from..=course.working.to {
+    is_between = course.working.from < stop < course.working.to
+    halt: Halt = if is_between { course.halts[stop - 1] } else { :stops }
+    if halt is :passes { continue }
+    arrives = start + course.runs[..stop].sum(minutes => Int(minutes))
+    departs = stop < course.working.to and not (halt is :sets_down and style.arrival_rows[stop])
+    waits = is_between and departs and style.arrival_rows[stop]
+    wait = if waits { min(Int(course.wait), Int(course.runs[stop])) } else { 0 }
+    visits.push(Visit { stop, arrives, leaves: arrives + wait, departs })
+  }
+
+  visits
+}
+
+// The stops at the top of the route, or those on the page where its columns go on.
+type Half = upper | lower
+
+fn Style.has(self, half: Half, run: Run) -> Bool {
+  split = @last_stop_of_page else return half is :upper
+  match half {
+    :upper => run.working.from < split or (run.working.from == split and not @repeats_stop)
+    :lower => run.working.to > split
+  }
+}
+
+fn Style.first_half(self, run: Run) -> Half {
+  if @has(:upper, run) { :upper } else { :lower }
+}
+
+// The minutes between two buses at the first stop that both serve.
+fn lead(left: Run, right: Run) -> Int? {
+  shared = try left.visits.first_where(visit => right.visit(visit.stop) is not none)
+  (try right.visit(shared.stop)).leaves - shared.leaves
+}
+
+fn can_bound_panel(left: Run, right: Run, style: Style) -> Bool {
+  (left.week & right.week) != 0
+    and lead(left, right) is some(minutes)
+    and minutes > 0
+    and Half.all.any(half => style.has(half, left) and style.has(half, right))
+}
+
+fn printed_runs(section: Section) -> List<Run> {
+  style = section.style
+  var runs = List<Run>(), start: Int = section.first, course = section.usual
+  for bus in section.buses {
+    course = bus.course else course
+    runs.push(Run {
+      number: "{runs.size + 1}",
+      letters: bus.letters,
+      week: bus.letters.week,
+      working: course.working,
+      visits: visits_of(course, start, style),
+      interval: bus.repeats_every,
+    })
+
     start += bus.after_previous
-    run
-  })
-}
+  }
 
-fn all_runs(printed: [Run]) -> List<Run> {
-  var runs = List<Run>()
-  for at, run in printed {
-    runs.push(run)
-    if run.bus.repeats_every is some(minutes) and printed.get(at + 1) is some(next) {
-      for start in run.start + 1..next.start {
-        if (start - run.start) % minutes == 0 { runs.push(Run { ..run, start }) }
-      }
-    }
+  // Only numbers can tell the columns that go on from those that begin on their page.
+  has_numbers = style.has_numbers or runs.any(run => style.first_half(run) is :lower)
+  for at in 0..runs.size {
+    if not has_numbers { runs[at].number = "" }
+    has_panel = runs.get(at + 1) is some(next) and can_bound_panel(runs[at], next, style)
+    if not has_panel { runs[at].interval = none }
   }
 
   runs
 }
 
-fn print_row(
-  label: Str,
-  printed: [Run],
-  style: Style,
-  has_panels: Bool,
-  cell: fn(Int, Run) -> Text,
-) -> Text {
-  var line = label + " ".repeat(12 - label.char_count())
-  for at, run in printed {
-    text = cell(at, run)
-    line += if style.aligns_right { text.pad_start(5) } else { text.pad_end(5) }
-    var gap = ""
-    if has_panels and at + 1 < printed.size and run.bus.repeats_every is some(minutes) {
-      gap = "joka {minutes} min"
-    }
+// A night bus is written as 0.20 only after an evening bus that begins in the same rows.
+fn counts_past_24(runs: [Run], at: Int, style: Style) -> Bool {
+  run = runs[at]
+  start = run.visits[0].leaves
+  follows_evening = start < day + 4 * 60 and runs[..at].any(earlier => {
+    style.first_half(earlier) == style.first_half(run)
+      and (earlier.week & run.week) != 0
+      and earlier.visits[0].leaves > start - day + 12 * 60
+  })
 
-    line += " {gap.pad_end(12)}"
+  style.counts_past_24 or (start >= day and not follows_evening)
+}
+
+type RowKind = single | arrivals | departures
+
+// One table. `columns` are positions in the section's runs.
+data Table { page: Int, half: Half, columns: List<Int> }
+
+fn cell(runs: [Run], at: Int, stop: Int, kind: RowKind, style: Style) -> Text {
+  run = runs[at]
+  if not run.working.from <= stop <= run.working.to { return "-" }
+  visit = run.visit(stop) else return "|"
+  if kind is :arrivals and stop == run.working.from { return "-" }
+  if kind is :departures and not visit.departs { return "-" }
+  time = if kind is :arrivals { visit.arrives } else { visit.leaves }
+  hour = if counts_past_24(runs, at, style) { time / 60 } else { time / 60 % 24 }
+  "{hour}.{(time % 60).zero_pad(2)}"
+}
+
+// `gaps` has the words on the right of each cell.
+fn print_row(label: Str, cells: [Text], gaps: [Text], style: Style) -> Text {
+  var line = label + " ".repeat(17 - label.char_count())
+  has_only_dashes = cells.all(text => text == "-")
+  for at, text in cells {
+    shown = if text == "-" and style.leaves_blanks and not has_only_dashes { "" } else { text }
+    line += if style.aligns_right { shown.pad_start(5) } else { shown.pad_end(5) }
+    line += " {(gaps.get(at) else "").pad_end(12)}"
   }
 
   line + "\n"
 }
 
-fn print_stops(printed: [Run], first: Int, last: Int, style: Style) -> Text {
-  var page = print_row("Vuoro", printed, style, false, (at, _) => "{at + 1}")
-  page += print_row("Päivät", printed, style, false, (_, run) => run.bus.letters.printed)
-  for stop in first..=last {
-    page += print_row(stop_names[stop], printed, style, stop == first, (_, run) => {
-      time = run.time_at(stop) else return "|"
-      hour = if style.counts_past_24 { time / 60 } else { time / 60 % 24 }
-      "{hour}.{(time % 60).zero_pad(2)}"
-    })
+// A stop that's on both pages has its arrivals on the first, and its departures on the second.
+fn rows_of(half: Half, style: Style) -> List<(Int, RowKind)> {
+  split = style.last_stop_of_page else 4
+  is_shared = style.repeats_stop and split < 4
+  (first, last) = if half is :upper {
+    (0, split)
+  } else {
+    (if is_shared { split } else { split + 1 }, 4)
   }
 
-  page
+  var rows = List<(Int, RowKind)>()
+  for stop in first..=last {
+    is_divided = is_shared and stop == split
+    if not style.arrival_rows[stop] {
+      rows.push((stop, :single))
+      continue
+    }
+
+    if not (is_divided and half is :lower) { rows.push((stop, :arrivals)) }
+    if not (is_divided and half is :upper) { rows.push((stop, :departures)) }
+  }
+
+  rows
 }
 
-fn print_pages(printed: [Run], style: Style) -> Text {
-  legend = "x = ke ja pe\n"
-  split = style.last_stop_of_page else return print_stops(printed, 0, 4, style) + legend
-  top = print_stops(printed, 0, split, style)
-    + print_row("Jatkuu", printed, style, false, (_, _) => "2")
-  bottom = print_stops(printed, if style.repeats_stop { split } else { split + 1 }, 4, style)
-  "{top}{legend}Sivu 2\n{bottom}"
+fn print_table(printed: Table, tables: [Table], runs: [Run], style: Style) -> Text {
+  columns = printed.columns
+  var text = print_row("Vuoro", columns.map(at => runs[at].number), [], style)
+  text += print_row("Päivät", columns.map(at => "{runs[at].letters.printed}"), [], style)
+  panels = columns.map(at => match runs[at].interval {
+    some(minutes) if style.has(printed.half, runs[at + 1]) => "joka {minutes} min"
+    else => ""
+  })
+
+  for index, (stop, kind) in rows_of(printed.half, style) {
+    label = match kind {
+      :single => "{stop_names[stop]}"
+      :arrivals => "{stop_names[stop]} tulo"
+      :departures if index > 0 => "      lähtö"
+      :departures => "{stop_names[stop]} lähtö"
+    }
+
+    cells = columns.map(at => cell(runs, at, stop, kind, style))
+    text += print_row(label, cells, if index == 0 { panels } else { [] }, style)
+  }
+
+  feet = columns.map(at => {
+    later = tables.first_where(other => other.page > printed.page and other.columns.has(at))
+    if later is some(other) { "{other.page}" } else { "" }
+  })
+
+  if feet.any(foot => not foot.is_empty()) { text += print_row("Jatkuu", feet, [], style) }
+  text
 }
 
-fn describe(run: Run) -> Text {
-  var calls = List<Text>()
-  for stop, name in stop_names {
-    if run.time_at(stop) is some(time) {
-      calls.push("{name} {(time / 60).zero_pad(2)}:{(time % 60).zero_pad(2)}")
+fn lay_out(runs: [Run], style: Style) -> List<Table> {
+  var tables = List<Table>()
+  for half in Half.all {
+    columns = List.filled_by(runs.size, at => Int(at)).filter(at => style.has(half, runs[at]))
+    if not columns.is_empty() { tables.push(Table { page: tables.size + 1, half, columns }) }
+  }
+
+  tables
+}
+
+// A repeat is left out on the days when it's printed.
+fn repeats_after(run: Run, next: Run, printed: [Run]) -> List<Run> {
+  interval = run.interval else return []
+  var repeats = List<Run>()
+  for minutes in 1..(lead(run, next) else panic("a panel's buses share a stop")) {
+    if minutes % interval != 0 { continue }
+    var again = Run { ..run, number: "", is_repeat: true }
+    for edit visit in again.visits {
+      visit.arrives += minutes
+      visit.leaves += minutes
+    }
+
+    for other in printed {
+      if other.visits == again.visits { again.week &= ~other.week }
+    }
+
+    if again.week != 0 { repeats.push(again) }
+  }
+
+  repeats
+}
+
+// The pages, and every journey that they stand for, in the order in which those begin in them.
+data Book { pages: Text, runs: List<Run> }
+
+fn make_book(section: Section) -> Book {
+  runs = printed_runs(section)
+  tables = lay_out(runs, section.style)
+  var book = Book { pages: "", runs: [] }
+  for printed in tables {
+    if printed.page > 1 { book.pages += "Sivu {printed.page}\n" }
+    book.pages += print_table(printed, tables, runs, section.style)
+    for at in printed.columns {
+      if section.style.first_half(runs[at]) != printed.half { continue }
+      run = Run { ..runs[at], page: printed.page }
+      book.runs.push(run)
+      if runs.get(at + 1) is some(next) { book.runs.extend(repeats_after(run, next, runs)) }
     }
   }
 
-  "{run.bus.letters.label}: {calls.join(", ")}"
+  book.pages += "x = ke ja pe\n"
+  book
 }
 
-test "pages read back as the service that they were printed from" (
-  first: FirstBus,
-  buses: Buses,
-  style: Style,
-) {
-  printed = printed_runs(first, buses)
-  expect journeys(print_pages(printed, style)) == all_runs(printed).map(describe)
+fn clock_time(time: Int) -> Text { "{(time / 60).zero_pad(2)}:{(time % 60).zero_pad(2)}" }
+
+fn runs_on(week: Week, weekday: Int) -> Bool { 0 <= weekday < 7 and ((week >> weekday) & 1) == 1 }
+
+// Three days or more in a row are a range.
+fn week_label(week: Week) -> Text {
+  var label = ""
+  for at, name in ["Mon", "Tue", "Wed", "Thu", "Fri", "Sat", "Sun"] {
+    if not runs_on(week, at) or (runs_on(week, at - 1) and runs_on(week, at + 1)) { continue }
+    if not label.is_empty() {
+      label += if runs_on(week, at - 1) and runs_on(week, at - 2) { "-" } else { "," }
+    }
+
+    label += name
+  }
+
+  label
 }
 
-test "Saturday's sheet has the buses that stop there that day" (
-  first: FirstBus,
-  buses: Buses,
-  style: Style,
+fn expected_csv(runs: [Run]) -> List<Text> {
+  var rows: List<Text> = ["journey,line,trip,days,page,source,stop,arrival,departure"]
+  for at, run in runs {
+    label = week_label(run.week)
+    quoted = if label.has(',') { "\"{label}\"" } else { label }
+    source = if run.is_repeat { "repeat" } else { "printed" }
+    head = "{at + 1},,{run.number},{quoted},{run.page},{source}"
+    for visit in run.visits {
+      departure = if visit.departs { clock_time(visit.leaves) } else { "" }
+      rows.push("{head},{stop_names[visit.stop]},{clock_time(visit.arrives)},{departure}")
+    }
+  }
+
+  rows
+}
+
+fn single_spaced(line: Str) -> Text { line.words().list().join(" ") }
+
+fn expected_sheet(runs: [Run], name: Str, chosen: Weekday?) -> List<Text> {
+  var rows = List<(Int, Text)>()
+  for run in runs {
+    if chosen is some(weekday) and not runs_on(run.week, Int(weekday)) { continue }
+    end = run.visits[run.visits.size - 1]
+    for visit in run.visits {
+      if stop_names[visit.stop] != name or not visit.departs { continue }
+      bus = "{clock_time(visit.leaves)} {week_label(run.week)} {run.number}"
+      rows.push((visit.leaves, "{bus} {stop_names[end.stop]} {clock_time(end.arrives)}"))
+    }
+  }
+
+  rows.sorted_by(row => row.0).map(row => single_spaced(row.1))
+}
+
+test "pages read back as the service that they were printed from" (section: Section) {
+  book = make_book(section)
+  var written = List<u8>()
+  report.write_journeys(timetable.read(book.pages), bytes => written.extend(bytes))
+  expect written.utf8_lossy().lines().map(line => "{line}") == expected_csv(book.runs)
+}
+
+test "a sheet has the buses that depart from its stop that day" (
+  section: Section,
+  chosen: Weekday?,
 ) {
-  printed = printed_runs(first, buses)
-  found = timetable.read(print_pages(printed, style))
-  saturday_runs = all_runs(printed).filter(run => run.bus.letters.has_saturday)
-  for at, name in stop_names {
-    expected = saturday_runs.filter(_ => at < 4).filter_map(run => run.time_at(at)).sorted()
-    stop = found.stops.find(name) else panic("every stop is printed")
-    expect sheet.departures(found.journeys, stop, Weekday.saturday).map(bus => bus.time) == expected
+  book = make_book(section)
+  found = timetable.read(book.pages)
+  for name in stop_names {
+    expected = expected_sheet(book.runs, name, chosen)
+    stop = found.stops.find(name) else {
+      expect not book.pages.contains(name)
+      continue
+    }
+
+    text = report.departure_sheet(found, stop, chosen)
+    rows = text.lines().filter(line => line.get(2) == ':').map(line => single_spaced(line))
+    expect rows == expected
   }
 }
