@@ -50,6 +50,11 @@ data Bus { after_previous: Headway, letters: Letters, course: Course?, repeats_e
 
 type Buses = List<Bus> where 1 <= it.size <= 6
 
+type Width = Int where 1 <= it <= 5
+
+// Where a panel is printed if its two columns are on different pages.
+type Edge = after_left | before_right | both
+
 data Style {
   aligns_right: Bool,
   counts_past_24: Bool,
@@ -58,6 +63,9 @@ data Style {
   arrival_rows: [Bool; 5],
   last_stop_of_page: Middle?,
   repeats_stop: Bool,
+  columns_on_first_page: Width?,
+  edge: Edge,
+  has_upper_pages_first: Bool,
 }
 
 data Section { first: FirstBus, usual: Course, buses: Buses, style: Style }
@@ -180,17 +188,17 @@ fn cell(runs: [Run], at: Int, stop: Int, kind: RowKind, style: Style) -> Text {
   "{hour}.{(time % 60).zero_pad(2)}"
 }
 
-// `gaps` has the words on the right of each cell.
+// `gaps` has the words on the left of each cell, and then those at the right-hand edge.
 fn print_row(label: Str, cells: [Text], gaps: [Text], style: Style) -> Text {
   var line = label + " ".repeat(17 - label.char_count())
   has_only_dashes = cells.all(text => text == "-")
   for at, text in cells {
     shown = if text == "-" and style.leaves_blanks and not has_only_dashes { "" } else { text }
-    line += if style.aligns_right { shown.pad_start(5) } else { shown.pad_end(5) }
     line += " {(gaps.get(at) else "").pad_end(12)}"
+    line += if style.aligns_right { shown.pad_start(5) } else { shown.pad_end(5) }
   }
 
-  line + "\n"
+  "{line} {gaps.get(cells.size) else ""}\n"
 }
 
 // A stop that's on both pages has its arrivals on the first, and its departures on the second.
@@ -218,15 +226,24 @@ fn rows_of(half: Half, style: Style) -> List<(Int, RowKind)> {
   rows
 }
 
+// The words between a column and the next, if both are in this half.
+fn panel_words(runs: [Run], left: Int, half: Half, style: Style) -> Text {
+  minutes = runs.get(left)?.interval else return ""
+  if style.has(half, runs[left]) and style.has(half, runs[left + 1]) {
+    "joka {minutes} min"
+  } else {
+    ""
+  }
+}
+
 fn print_table(printed: Table, tables: [Table], runs: [Run], style: Style) -> Text {
   columns = printed.columns
   var text = print_row("Vuoro", columns.map(at => runs[at].number), [], style)
   text += print_row("Päivät", columns.map(at => "{runs[at].letters.printed}"), [], style)
-  panels = columns.map(at => match runs[at].interval {
-    some(minutes) if style.has(printed.half, runs[at + 1]) => "joka {minutes} min"
-    else => ""
-  })
-
+  var panels = columns.map(at => panel_words(runs, at - 1, printed.half, style))
+  panels.push(panel_words(runs, columns[columns.size - 1], printed.half, style))
+  if style.edge is :after_left { panels[0] = "" }
+  if style.edge is :before_right { panels[columns.size] = "" }
   for index, (stop, kind) in rows_of(printed.half, style) {
     label = match kind {
       :single => "{stop_names[stop]}"
@@ -248,10 +265,19 @@ fn print_table(printed: Table, tables: [Table], runs: [Run], style: Style) -> Te
   text
 }
 
+// A day's columns take up to four pages: the earlier and the later buses, each in two halves.
 fn lay_out(runs: [Run], style: Style) -> List<Table> {
+  var sides = [List.filled_by(runs.size, at => Int(at)), List<Int>()]
+  if style.columns_on_first_page is some(width) and width < runs.size {
+    sides[1] = sides[0].split_off(width)
+  }
+
+  var parts: List<(Half, Int)> = [(:upper, 0), (:lower, 0), (:upper, 1), (:lower, 1)]
+  if style.has_upper_pages_first { parts.swap(1, 2) }
+
   var tables = List<Table>()
-  for half in Half.all {
-    columns = List.filled_by(runs.size, at => Int(at)).filter(at => style.has(half, runs[at]))
+  for (half, side) in parts {
+    columns = sides[side].filter(at => style.has(half, runs[at]))
     if not columns.is_empty() { tables.push(Table { page: tables.size + 1, half, columns }) }
   }
 
