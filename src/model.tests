@@ -20,7 +20,20 @@ table Letters | printed: Str | week: Week {
   sunday      | "S"          | 0b1000000
 }
 
-// Where a bus begins and ends, as positions in `stop_names`.
+table Heading | printed: Str                  | week: Week {
+  daily       | "Päivittäin"                  | 0b1111111
+  weekdays    | "Maanantaista perjantaihin"   | 0b0011111
+  saturdays   | "Lauantaisin"                 | 0b0100000
+  weekend     | "Lauantaisin ja sunnuntaisin" | 0b1100000
+  not_sundays | "M-L"                         | 0b0111111
+}
+
+table Line | printed: Str {
+  main     | "12"
+  branch   | "12A"
+}
+
+// Where a bus begins and ends, counted from the top of its table.
 table Working | from: Int | to: Int {
   whole       | 0         | 4
   short_start | 1         | 4
@@ -66,14 +79,46 @@ data Style {
   columns_on_first_page: Width?,
   edge: Edge,
   has_upper_pages_first: Bool,
+  has_form_feeds: Bool,
+  repeats_heading: Bool,
+  repeats_letters: Bool,
 }
 
-data Section { first: FirstBus, usual: Course, buses: Buses, style: Style }
+// One direction of a line, under one heading. Its pages may leave out the line or the days.
+data Section {
+  line: Line?,
+  heading: Heading?,
+  is_return: Bool,
+  first: FirstBus,
+  usual: Course,
+  buses: Buses,
+  style: Style,
+}
+
+type Sections = List<Section> where 1 <= it.size <= 4
+
+// What a section's pages say, or take from those before.
+data Context { line: Text = "", week: Week = every_day, is_return: Bool = false }
+
+fn Context.next(self, section: Section) -> Context {
+  line = if section.line is some(named) { "{named.printed}" } else { @line }
+  inherited = if line == @line { @week } else { every_day }
+  Context { line, week: section.heading?.week else inherited, is_return: section.is_return }
+}
+
+fn Context.name_of(self, stop: Int) -> Str {
+  stop_names[if @is_return { 4 - stop } else { stop }]
+}
+
+fn Context.has_same_route(self, other: Context) -> Bool {
+  @line == other.line and @is_return == other.is_return
+}
 
 data Visit { stop: Int, arrives: Int, leaves: Int, departs: Bool }
 
 // A printed journey or a repeat. `interval` is that of the panel on its right.
 data Run {
+  context: Context,
   number: Text,
   letters: Letters,
   week: Week,
@@ -131,15 +176,23 @@ fn can_bound_panel(left: Run, right: Run, style: Style) -> Bool {
     and Half.all.any(half => style.has(half, left) and style.has(half, right))
 }
 
-fn printed_runs(section: Section) -> List<Run> {
+fn printed_runs(section: Section, context: Context, earlier: [Run]) -> List<Run> {
   style = section.style
   var runs = List<Run>(), start: Int = section.first, course = section.usual
+
+  // After the route's earlier pages for the same days, a bus before four would be a night bus.
+  if earlier.any(run => run.context.has_same_route(context) and (run.week & context.week) != 0) {
+    start = max(start, 4 * 60)
+  }
+
   for bus in section.buses {
     course = bus.course else course
+    letters: Letters = if (bus.letters.week & context.week) == 0 { :blank } else { bus.letters }
     runs.push(Run {
+      context,
       number: "{runs.size + 1}",
-      letters: bus.letters,
-      week: bus.letters.week,
+      letters,
+      week: letters.week & context.week,
       working: course.working,
       visits: visits_of(course, start, style),
       interval: bus.repeats_every,
@@ -239,17 +292,23 @@ fn panel_words(runs: [Run], left: Int, half: Half, style: Style) -> Text {
 fn print_table(printed: Table, tables: [Table], runs: [Run], style: Style) -> Text {
   columns = printed.columns
   var text = print_row("Vuoro", columns.map(at => runs[at].number), [], style)
-  text += print_row("Päivät", columns.map(at => "{runs[at].letters.printed}"), [], style)
+  letters = columns.map(at => {
+    is_shown = style.repeats_letters or style.first_half(runs[at]) == printed.half
+    if is_shown { "{runs[at].letters.printed}" } else { "" }
+  })
+
+  text += print_row("Päivät", letters, [], style)
   var panels = columns.map(at => panel_words(runs, at - 1, printed.half, style))
   panels.push(panel_words(runs, columns[columns.size - 1], printed.half, style))
   if style.edge is :after_left { panels[0] = "" }
   if style.edge is :before_right { panels[columns.size] = "" }
   for index, (stop, kind) in rows_of(printed.half, style) {
+    name = runs[0].context.name_of(stop)
     label = match kind {
-      :single => "{stop_names[stop]}"
-      :arrivals => "{stop_names[stop]} tulo"
+      :single => "{name}"
+      :arrivals => "{name} tulo"
       :departures if index > 0 => "      lähtö"
-      :departures => "{stop_names[stop]} lähtö"
+      :departures => "{name} lähtö"
     }
 
     cells = columns.map(at => cell(runs, at, stop, kind, style))
@@ -266,7 +325,7 @@ fn print_table(printed: Table, tables: [Table], runs: [Run], style: Style) -> Te
 }
 
 // A day's columns take up to four pages: the earlier and the later buses, each in two halves.
-fn lay_out(runs: [Run], style: Style) -> List<Table> {
+fn lay_out(runs: [Run], style: Style, first_page: Int) -> List<Table> {
   var sides = [List.filled_by(runs.size, at => Int(at)), List<Int>()]
   if style.columns_on_first_page is some(width) and width < runs.size {
     sides[1] = sides[0].split_off(width)
@@ -278,13 +337,15 @@ fn lay_out(runs: [Run], style: Style) -> List<Table> {
   var tables = List<Table>()
   for (half, side) in parts {
     columns = sides[side].filter(at => style.has(half, runs[at]))
-    if not columns.is_empty() { tables.push(Table { page: tables.size + 1, half, columns }) }
+    if not columns.is_empty() {
+      tables.push(Table { page: first_page + tables.size, half, columns })
+    }
   }
 
   tables
 }
 
-// A repeat is left out on the days when it's printed.
+// A repeat is left out on the days when it's printed, under any heading of its line.
 fn repeats_after(run: Run, next: Run, printed: [Run]) -> List<Run> {
   interval = run.interval else return []
   var repeats = List<Run>()
@@ -297,7 +358,9 @@ fn repeats_after(run: Run, next: Run, printed: [Run]) -> List<Run> {
     }
 
     for other in printed {
-      if other.visits == again.visits { again.week &= ~other.week }
+      if other.context.has_same_route(run.context) and other.visits == again.visits {
+        again.week &= ~other.week
+      }
     }
 
     if again.week != 0 { repeats.push(again) }
@@ -309,19 +372,48 @@ fn repeats_after(run: Run, next: Run, printed: [Run]) -> List<Run> {
 // The pages, and every journey that they stand for, in the order in which those begin in them.
 data Book { pages: Text, runs: List<Run> }
 
-fn make_book(section: Section) -> Book {
-  runs = printed_runs(section)
-  tables = lay_out(runs, section.style)
-  var book = Book { pages: "", runs: [] }
-  for printed in tables {
-    if printed.page > 1 { book.pages += "Sivu {printed.page}\n" }
-    book.pages += print_table(printed, tables, runs, section.style)
-    for at in printed.columns {
-      if section.style.first_half(runs[at]) != printed.half { continue }
-      run = Run { ..runs[at], page: printed.page }
-      book.runs.push(run)
-      if runs.get(at + 1) is some(next) { book.runs.extend(repeats_after(run, next, runs)) }
+fn print_heading(section: Section, context: Context, page: Int, is_first: Bool) -> Text {
+  var phrases = List<Text>()
+  if is_first or section.style.repeats_heading {
+    if section.line is some(line) {
+      phrases.push("Linja {line.printed}  {context.name_of(0)} - {context.name_of(4)}")
     }
+
+    if section.heading is some(heading) { phrases.push("{heading.printed}") }
+  }
+
+  if section.style.has_form_feeds { return "\u{c}{phrases.join("  ")}\n" }
+  if page > 1 { phrases.push("Sivu {page}") }
+  "{phrases.join("  ")}\n"
+}
+
+fn make_book(sections: [Section]) -> Book {
+  var by_section = List<List<Run>>(), all_printed = List<Run>(), context = Context {}
+  for section in sections {
+    context = context.next(section)
+    runs = printed_runs(section, context, all_printed)
+    all_printed.extend(runs)
+    by_section.push(runs)
+  }
+
+  var book = Book { pages: "", runs: [] }, next_page = 1
+  for index, section in sections {
+    runs = by_section[index]
+    tables = lay_out(runs, section.style, next_page)
+    for printed in tables {
+      book.pages += print_heading(section, runs[0].context, printed.page, printed.page == next_page)
+      book.pages += print_table(printed, tables, runs, section.style)
+      for at in printed.columns {
+        if section.style.first_half(runs[at]) != printed.half { continue }
+        run = Run { ..runs[at], page: printed.page }
+        book.runs.push(run)
+        if runs.get(at + 1) is some(next) {
+          book.runs.extend(repeats_after(run, next, all_printed))
+        }
+      }
+    }
+
+    next_page += tables.size
   }
 
   book.pages += "x = ke ja pe\n"
@@ -353,10 +445,10 @@ fn expected_csv(runs: [Run]) -> List<Text> {
     label = week_label(run.week)
     quoted = if label.has(',') { "\"{label}\"" } else { label }
     source = if run.is_repeat { "repeat" } else { "printed" }
-    head = "{at + 1},,{run.number},{quoted},{run.page},{source}"
+    head = "{at + 1},{run.context.line},{run.number},{quoted},{run.page},{source}"
     for visit in run.visits {
       departure = if visit.departs { clock_time(visit.leaves) } else { "" }
-      rows.push("{head},{stop_names[visit.stop]},{clock_time(visit.arrives)},{departure}")
+      rows.push("{head},{run.context.name_of(visit.stop)},{clock_time(visit.arrives)},{departure}")
     }
   }
 
@@ -371,32 +463,32 @@ fn expected_sheet(runs: [Run], name: Str, chosen: Weekday?) -> List<Text> {
     if chosen is some(weekday) and not runs_on(run.week, Int(weekday)) { continue }
     end = run.visits[run.visits.size - 1]
     for visit in run.visits {
-      if stop_names[visit.stop] != name or not visit.departs { continue }
-      bus = "{clock_time(visit.leaves)} {week_label(run.week)} {run.number}"
-      rows.push((visit.leaves, "{bus} {stop_names[end.stop]} {clock_time(end.arrives)}"))
+      if run.context.name_of(visit.stop) != name or not visit.departs { continue }
+      bus = "{clock_time(visit.leaves)} {week_label(run.week)} {run.context.line} {run.number}"
+      rows.push((visit.leaves, "{bus} {run.context.name_of(end.stop)} {clock_time(end.arrives)}"))
     }
   }
 
   rows.sorted_by(row => row.0).map(row => single_spaced(row.1))
 }
 
-test "pages read back as the service that they were printed from" (section: Section) {
-  book = make_book(section)
+test "pages read back as the service that they were printed from" (sections: Sections) {
+  book = make_book(sections)
   var written = List<u8>()
   report.write_journeys(timetable.read(book.pages), bytes => written.extend(bytes))
   expect written.utf8_lossy().lines().map(line => "{line}") == expected_csv(book.runs)
 }
 
 test "a sheet has the buses that depart from its stop that day" (
-  section: Section,
+  sections: Sections,
   chosen: Weekday?,
 ) {
-  book = make_book(section)
+  book = make_book(sections)
   found = timetable.read(book.pages)
   for name in stop_names {
     expected = expected_sheet(book.runs, name, chosen)
     stop = found.stops.find(name) else {
-      expect not book.pages.contains(name)
+      expect book.runs.all(run => run.visits.all(visit => run.context.name_of(visit.stop) != name))
       continue
     }
 
