@@ -58,7 +58,7 @@ type Halt = stops | passes | sets_down
 // `runs` has the minutes from its arrival at each stop to its arrival at the next.
 data Course { working: Working, runs: [RunningTime; 4], halts: [Halt; 3], wait: Wait }
 
-// A bus with no course of its own takes that of the one before, so a repeat can match a later bus.
+// A bus with no course of its own takes that of the one before.
 data Bus { after_previous: Headway, letters: Letters, course: Course?, repeats_every: Headway? }
 
 type Buses = List<Bus> where 1 <= it.size <= 6
@@ -84,13 +84,21 @@ data Style {
   repeats_letters: Bool,
 }
 
+// A section's first bus. One with none has that of the section before, so a repeat can match a bus
+// under another heading.
+data Opening { start: FirstBus, course: Course }
+
+const first_opening = Opening {
+  start: 3 * 60 + 30,
+  course: Course { working: :late_start, runs: [10, 15, 15, 20], halts: [:stops; 3], wait: 2 },
+}
+
 // One direction of a line, under one heading. Its pages may leave out the line or the days.
 data Section {
   line: Line?,
   heading: Heading?,
   is_return: Bool,
-  first: FirstBus,
-  usual: Course,
+  opening: Opening?,
   buses: Buses,
   style: Style,
 }
@@ -98,12 +106,22 @@ data Section {
 type Sections = List<Section> where 1 <= it.size <= 4
 
 // What a section's pages say, or take from those before.
-data Context { line: Text = "", week: Week = every_day, is_return: Bool = false }
+data Context {
+  line: Text = "",
+  week: Week = every_day,
+  is_return: Bool = false,
+  opening: Opening = first_opening,
+}
 
 fn Context.next(self, section: Section) -> Context {
   line = if section.line is some(named) { "{named.printed}" } else { @line }
   inherited = if line == @line { @week } else { every_day }
-  Context { line, week: section.heading?.week else inherited, is_return: section.is_return }
+  Context {
+    line,
+    week: section.heading?.week else inherited,
+    is_return: section.is_return,
+    opening: section.opening else @opening,
+  }
 }
 
 fn Context.name_of(self, stop: Int) -> Str {
@@ -178,7 +196,7 @@ fn can_bound_panel(left: Run, right: Run, style: Style) -> Bool {
 
 fn printed_runs(section: Section, context: Context, earlier: [Run]) -> List<Run> {
   style = section.style
-  var runs = List<Run>(), start: Int = section.first, course = section.usual
+  var runs = List<Run>(), start: Int = context.opening.start, course = context.opening.course
 
   // After the route's earlier pages for the same days, a bus before four would be a night bus.
   if earlier.any(run => run.context.has_same_route(context) and (run.week & context.week) != 0) {
