@@ -66,3 +66,16 @@ test "a continuation that's missing, unclear or backward is refused" {
     == ["4:11 page 1 isn't a later page"]
   expect continued("5.30", "5.20") == ["4:8 time runs backward, from 05:30 to 05:20"]
 }
+
+test "the next day's letters are allowed from the stroke of midnight" {
+  expect continued("23.50P", "0.00L") == ["Fri: Turku 23:50, Aura 24:00"]
+  expect continued("23.50P", "23.59L")
+    == ["4:8 this column is for Sat, but it continues a journey for Fri"]
+}
+
+test "a column with two numbers or two feet is refused" {
+  expect journeys("Vuoro     1\nVuoro     3\nTurku  5.30\nAura   5.55")
+    == ["2:11 this column has two numbers"]
+  expect journeys("Turku  5.30\nJatkuu    2\nJatkuu    3\nSivu 2\nAura   5.55")
+    == ["3:11 this column continues twice"]
+}

@@ -52,3 +52,12 @@ test "a remark isn't taken for a stop or a panel" {
   expect refusal("Aura        6.00\nEi kesällä") == "2:1 {row.not_understood}"
   expect refusal("Ei kesällä") == "1:1 {row.not_understood}"
 }
+
+test "day letters or a page number that miss their column are refused, and not lost" {
+  expect refusal("Päivät       L\nAura  6.00") == "1:14 'L' doesn't line up with a column of times"
+  expect refusal("Aura  6.00\nJatkuu       2") == "2:14 '2' doesn't line up with a column of times"
+}
+
+test "times that touch without overlapping are two columns" {
+  expect sketch("Aura  6.00\nKyrö      6.10") == "[6.00][6.10]"
+}

@@ -30,3 +30,9 @@ test "a continued column counts as printed, and not as a day later" {
   expect starts("{overnight}Oulu   2.00  3.30\nKemi   3.30  5.00")[1] == "Mon-Sun: Oulu 03:30"
   expect starts("{overnight}Oulu  23.00  0.30\nKemi   0.30  2.00")[1] == "Mon-Sun: Oulu 24:30"
 }
+
+test "an evening doesn't count for a table that shares only one end with its own" {
+  evening = "Turku  23.00\nAura   23.25\nSivu 2\n"
+  expect starts("{evening}Turku  0.20\nKyrö   0.45")[1] == "Mon-Sun: Turku 00:20"
+  expect starts("{evening}Kyrö   0.20\nAura   0.45")[1] == "Mon-Sun: Kyrö 00:20"
+}

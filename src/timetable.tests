@@ -46,3 +46,35 @@ test "a misprinted or misplaced time is refused" {
 }
 
 expect journeys(each("", "# remark\nLinja 12\n")) == ["1:1 there's no timetable here"]
+
+test "a letter means what its own page says" {
+  page = "Turku  6.00A\nAura   6.25\nA = "
+  expect journeys("{page}la\nSivu 2\n{page}su")
+    == ["Sat: Turku 06:00, Aura 06:25", "Sun: Turku 06:00, Aura 06:25"]
+}
+
+test "a row of departures with no name doesn't take one from the table before" {
+  expect journeys("Turku  6.00\nAura   6.25\nSivu 2\nlähtö  7.00\nKyrö   7.20")
+    == ["4:1 this row has no stop name"]
+}
+
+test "pages may be in English, with any kind of bar" {
+  expect journeys("""
+    Line 12  Saturdays and Sundays  Page 1
+    Trip          1               3
+    Days        Sat             Sat
+    Turku      6:00  hourly    8:00
+    Lieto         {each("|", "│", "¦", "‖")}            8:15
+    Aura  arr  6:25            8:25
+          dep  6:30            8:30
+    Continues     2
+    Page 2
+    Trip          1
+    Kyrö       6:45
+    """)
+    == [
+      "Sat: Turku 06:00, Aura 06:25-06:30, Kyrö 06:45",
+      "Sat: Turku 07:00, Aura 07:25-07:30, Kyrö 07:45",
+      "Sat: Turku 08:00, Lieto 08:15, Aura 08:25-08:30",
+    ]
+}
