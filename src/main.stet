@@ -8,6 +8,10 @@ import ./misprint { Misprint, Place }
 import ./report
 import ./timetable { Timetable }
 
+// Apart from the help, nothing is written unless all of the pages have been understood.
+claim before io.with_stdout(_) { timetable.read returned _ }
+claim never uses Stdout except [io.with_stdout, cli.read, cli.report]
+
 // Reads printed bus timetable pages. FILE is UTF-8 text, or - for standard input.
 data Options { command: Command }
 
