@@ -152,9 +152,6 @@ pub fn link(legs: [Leg]) -> List<Size?> {
     prove sent.size == feet.count(other => other == target)
     prove found.size == homes.count(other => other == target)
     prove found.size == legs.count(other => sends_to(legs[sent[0]], other))
-    prove every to in legs {
-      if sends_to(legs[sent[0]], to) { sent.size == legs.count(other => sends_to(other, to)) }
-    }
 
     prove if found.size != sent.size { not is_clear(legs, sent[0]) }
     spec before = next

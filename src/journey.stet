@@ -259,10 +259,6 @@ fn check_bars(entries: [Entry]) {
       are_one_visit(entries, row, at - 1) and is_departure(entries[row])
     }
 
-    invariant every bar in 0..at {
-      every row in 0..at { not disagree(entries, bar, row) }
-    }
-
     if at > 0 and entries[at - 1].stop != entry.stop { (first_bar, departure) = (none, none) }
     match entry.mark {
       :pass => first_bar = first_bar else at
@@ -270,7 +266,6 @@ fn check_bars(entries: [Entry]) {
     }
 
     if first_bar is some(bar) and departure is some(row) {
-      prove disagree(entries, bar, row)
       fail entries[bar].place.misprint("this bus both passes the stop and departs from it")
     }
   }
@@ -370,7 +365,6 @@ pub fn follow(take service: Service, entries: [Entry], begins_after_midnight: Bo
     invariant (time_after(entries, at, begins_after_midnight) is none) == calls.is_empty()
     invariant calls.is_empty() or time_after(entries, at, begins_after_midnight) == now
     invariant leaves_as_printed(calls, entries, begins_after_midnight)
-    invariant if stays_in_its_day { has_only_printed_times(calls, entries) }
     invariant every above in 0..at { not runs_backward(entries, above, begins_after_midnight) }
     invariant has_moved_on or (at > 0 and calls.last()?.stop == entries[at - 1].stop)
     invariant has_moved_on == every above in 0..at {

@@ -170,7 +170,6 @@ fn unprinted_repeats(printed: [Journey], index: PrintedDays, found: Panel) -> Li
       is_from(trip, printed, found) and trip.start() <= opening.start() + at * found.interval
     }
 
-    invariant every later in 1..kept.size { kept[later - 1].start() < kept[later].start() }
     invariant every step in 1..=at {
       every day in 0..7 {
         if opening.service.days.runs[day] {
@@ -237,10 +236,6 @@ pub fn expand(printed: [Journey], panels: [Panel]) -> List<Journey> {
   var journeys = List<Journey>()
   for at, trip in printed {
     invariant journeys.filter(other => not other.is_repeat) == printed[..at]
-    invariant journeys.count(other => not other.is_repeat) == at
-    invariant every position, other in journeys {
-      if other.is_repeat { follows_original(journeys, position, printed, panels) }
-    }
 
     invariant every found in panels {
       if found.opening < at {

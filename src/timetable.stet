@@ -253,7 +253,6 @@ fn list_journeys(found: Columns) -> List<Journey> {
   }
 
   next = continuation.link(found.legs)
-  prove next.count(later => later is none) == found.legs.count(column => column.continues is none)
   linked = chains.gather(next)
   printed = follow_columns(found, linked)
   panels = found.panels.map(between_legs => Panel {

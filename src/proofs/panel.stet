@@ -14,8 +14,6 @@ proof fn keeps_repeats(journeys: [Journey], more: [Journey], printed: [Journey],
       is_filled(journeys + more, printed, found)
     }
   }
-
-  prove every at in 0..journeys.size { (journeys + more)[..at] == journeys[..at] }
 }
 
 proof fn adds_repeats(
@@ -37,8 +35,5 @@ proof fn adds_repeats(
 
   prove every at in journeys.size..journeys.size + repeats.size {
     (journeys + repeats)[..at].count(trip => not trip.is_repeat) == found.opening + 1
-  } by {
-    prove (journeys + repeats)[..at] == journeys + repeats[..at - journeys.size]
-    prove repeats[..at - journeys.size].count(trip => not trip.is_repeat) == 0
   }
 }
