@@ -1,6 +1,10 @@
 # Notes
 
 ## Open questions
+- Should a stop that has two rows, with only blanks or dashes between them, be one call or two? It's
+  one, so in "Tori 6.10, Koulu -, Tori 6.30" the bus waits at Tori, and Tori's sheet has only 6.30.
+- Should a new column beside a continuation that has crossed midnight be a night bus too? It isn't, so
+  a 0.40 on the right of a 23.30's continuation at 0.10 is the first bus of its days, with no warning.
 - Should a legend's own letters be refused in a route, as the usual day letters are? They aren't, so
   "Turku - Aura (A)" is a route even where "A = lauantaisin".
 - Should days that are followed by dots or a rule, as in "Sunnuntaisin ....", be a heading, or be

@@ -74,20 +74,61 @@ Text alone can't always tell a place from a restriction. One that's spelled like
 NOTES.md has the finer rules, and the questions that are still open.
 
 ## What's proved, and what's only tested
-Proved for every input:
+The proofs begin once the text has been read into columns, and end at the lists of journeys and
+departures. These hold for every input:
+
+Following a column
 - Times never run backward within a journey, printed or repeated.
-- Following a column, across midnight or not, keeps the days at its head, and doesn't move its start
-  to another day. Deciding whether it begins after midnight is only tested, and so is that a sound
-  column isn't refused.
-- Each call and each departure of a followed column is a time that the column has at that stop, so a
-  bar gives neither. No stop that has a time is left out.
-- A panel's repeats are the journey on its left, moved by whole intervals, and none has the same calls
-  as the printed journey on either side. Where those two begin at one stop, the repeats fill the time
-  between them exactly. Where they don't, that's only tested, as is leaving out a repeat that's
-  printed elsewhere.
+- A journey keeps the days at the head of its first column, across midnight or not.
+- Its calls are the column's stops that have times, in order. Consecutive rows of one stop make one
+  call, and a bar gives neither a call nor a departure.
+- A printed departure departs, unless the bus ends there. Where consecutive rows of one stop have
+  several, it departs at the last. Nothing else departs.
+- Each time is the printed one, moved on by the fewest whole days that keep it from running backward.
+  The first is moved only if the column begins after midnight, and then by one day.
+- Its times are refused just if they run backward, make fewer than two calls, or have the bus both
+  pass a stop and depart from it.
+
+Midnight
+- A column begins after midnight just when NOTES.md's rules say so. One that closes no panel never
+  does if it begins at 4.00 or later, or is the first of its route. Which route a table belongs to is
+  only tested.
+
+Continuations
+- A column goes on just if it has a foot, and then further on in the text, on the page that the foot
+  names, under the same line, heading's days and number. Columns that can't be told apart keep their
+  order, no two go on in the same one, and none that a foot could mean is left over.
+- A foot isn't refused if all the columns that it could mean are on a later page, and as many as are
+  sent there. That the later columns' day letters get checked is only tested.
+- Every column is part of exactly one printed journey, however many pages that takes.
+
+Panels
+- The final list has each printed journey once, unchanged and in order.
+- Every other journey in it is a panel's repeat: the journey on the left, moved by whole intervals.
+  The repeats fill the time up to the journey on the right exactly, each once, also beside a short
+  working.
+- A repeat is left out on just those days when its line has a printed journey with the same calls. So
+  none is a printed journey over again.
+- Once read, a panel is refused just if its two journeys have no day in common or no stop at which to
+  compare them, the right one isn't later, or another panel repeats the same journey differently.
+  Finding the two journeys that a panel stands between is only tested.
+
+Output
 - A sheet's list has each departure that the journeys make from the stop on the chosen day, once and
   in order, and nothing else. No bus departs from its last call.
+- Apart from the help, nothing goes to standard output unless all of the pages were accepted.
 
-Only tested: reading the text into headings, routes, columns, days, continuations and panels, and
-writing the CSV and the sheet. The tests use examples, damaged pages, made-up headings, a book of
-2,000 pages, and made-up services that are printed as pages and read back.
+Only tested:
+- Reading the text into headings, routes, stops, columns, times, days, feet and panels. That includes
+  refusing what can't be understood, and saying where it is.
+- The few lines of `timetable.list_journeys` that pass each proved step's answer to the next. Of them,
+  only the number of printed journeys is proved.
+- Writing the CSV and the sheet, and the exit codes.
+
+Checked at run time: indexes and arithmetic that aren't proved safe. The program isn't proved never to
+crash.
+
+The tests use examples, damaged pages, made-up headings, a book of 2,000 pages, and made-up services
+that are printed as pages and read back. Those have two lines in both directions, day headings, short
+workings, arrival rows, night buses, and columns that are spread over up to four pages. Circular
+routes, and a panel that stands for a whole evening, are only in examples.
