@@ -28,3 +28,17 @@ test "anything vague or unknown is refused" {
 
   expect read(text) is none
 }
+
+test "a count of buses or a time of day isn't taken for the interval" {
+  text = each(
+    "then 4 buses every hour",
+    "klo 18 asti tunnin välein",
+    "klo 9 tunnin välein",
+    "15 joka tunti",
+    "puoli joka tunti",
+    "until 9 hourly",
+    "then at 15 hourly",
+  )
+
+  expect read(text) is none
+}
