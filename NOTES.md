@@ -63,6 +63,8 @@ Continuations
   midnight.
 
 Panels
+- A panel's only number is its interval, which stands right before its unit. A count or a time of day,
+  as in "4 buses every hour" or "klo 18 asti", is refused.
 - Repeats have the days, stops and running times of the journey on the left, and no number. The one on
   the right needs a day and a stop in common with it, and needn't be on the beat.
 - The two are compared at their first stop if that's the same, and otherwise at the first where each

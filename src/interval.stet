@@ -3,18 +3,31 @@ import unicode
 
 pub type Minutes = Int where it >= 1
 
-type Term = number(Int) | half | minute | hour | repeats | padding
+type Term =
+  | number(Int)
+  | half
+  | minute
+  | hour
+  | repeats
+  | clock  // a number after this is a time of day
+  | at     // the same, except in "at 20-minute intervals"
+  | intervals
+  | padding
 
 // Any other word might limit the service, as "paitsi" or "noin" would, so it's refused.
 const vocabulary: List<(Text, List<Term>)> = [
-  ("joka välein väliajoin every intervals", [:repeats]),
+  ("joka välein väliajoin every", [:repeats]),
+  ("intervals", [:repeats, :intervals]),
   ("min minuutti minuutin mins minute minutes", [:minute]),
   ("t h tunti tunnin hour hours", [:hour]),
-  ("tunneittain hourly", [:repeats, :hour]),
+  ("tunneittain hourly", [:hour, :repeats]),
   ("puoli puolen half", [:half]),
   ("toinen kahden two", [:number(2)]),
-  ("ja sitten sen tämän jälkeen edelleen asti saakka klo kello vuoroja vuorot", [:padding]),
-  ("and then thereafter until till at an buses", [:padding]),
+  ("klo kello until till", [:clock]),
+  ("at", [:at]),
+  ("an", []),
+  ("ja sitten sen tämän jälkeen edelleen asti saakka vuoroja vuorot", [:padding]),
+  ("and then thereafter buses", [:padding]),
 ]
 
 // A narrow gap has its words hyphenated, or even spelled downward a letter to a row.
@@ -65,11 +78,26 @@ fn scan(text: Str) -> List<Term>? {
   terms
 }
 
+// Tells the 2 of "every 2 hours" from those of "2 buses every hour" and "until 2 hourly".
+fn measures_time(terms: [Term], at: Size) -> Bool {
+  is_time_of_day = match terms[..at].last() {
+    some(:clock) => true
+    some(:at) => not terms.has(:intervals)
+    else => false
+  }
+
+  not is_time_of_day and terms.get(at + 1) is some(:minute | :hour)
+}
+
 // Returns none unless the words say that service repeats, and give exactly one interval.
 pub fn parse(words: [Text]) -> Minutes? {
   terms = try scan(unicode.lower(rejoin(words)))
   if not terms.has(:repeats) { return none }
-  match terms.filter(term => term is not :repeats | :padding) {
+  for at, term in terms {
+    if term is :number(_) | :half and not measures_time(terms, at) { return none }
+  }
+
+  match terms.filter(term => term is :number(_) | :half | :minute | :hour) {
     [:minute] => 1
     [:half, :hour] => 30
     [:hour] => 60
