@@ -39,3 +39,7 @@ test "a label reads back as the same days" (days: Days) {
 test "a restriction keeps the days that both have" (a: Days, b: Days, day: Weekday) {
   expect a.restricted_to(b).has(day) == (a.has(day) and b.has(day))
 }
+
+test "Thursday between two Finnish days isn't the English \"to\"" {
+  expect words(each("ti to la", "ma to pe", "Ti To L", "ma, ke to su")) == "refused"
+}
