@@ -43,3 +43,49 @@ test "a restriction keeps the days that both have" (a: Days, b: Days, day: Weekd
 test "Thursday between two Finnish days isn't the English \"to\"" {
   expect words(each("ti to la", "ma to pe", "Ti To L", "ma, ke to su")) == "refused"
 }
+
+table FinnishDay | letters: Str | short: Str | word: Str {
+  monday         | "M"          | "ma"       | "maanantaisin"
+  tuesday        | "Ti"         | "ti"       | "tiistaisin"
+  wednesday      | "K"          | "ke"       | "keskiviikkoisin"
+  thursday       | "To"         | "to"       | "torstaisin"
+  friday         | "P"          | "pe"       | "perjantaisin"
+  saturday       | "L"          | "la"       | "lauantaisin"
+  sunday         | "S"          | "su"       | "sunnuntaisin"
+}
+
+table Separator | text: Str {
+  space         | " "
+  comma         | ", "
+  plus          | "+"
+  ja            | " ja "
+}
+
+type MoreDays = List<(Separator, FinnishDay)> where it.size <= 3
+
+test "a list gives just the days that it names, or is refused for a missing comma" (
+  first: FinnishDay,
+  more: MoreDays,
+) {
+  form = each(0..3)
+  var text = "{[first.letters, first.short, first.word][form]}", named = no_days
+  named.runs[Int(first)] = true
+  for (separator, day) in more {
+    text += separator.text + [day.letters, day.short, day.word][form]
+    named.runs[Int(day)] = true
+  }
+
+  has_bare_space = more.any(((separator, _)) => separator is :space)
+  expect words(text) == if has_bare_space { "refused" } else { named.label() }
+}
+
+test "an English range runs from its first day to its last" {
+  (first, last) = (each(Weekday.all), each(Weekday.all))
+  range = each(
+    "{first.label} to {last.label}",
+    "{first.name} to {last.name}",
+    "{first.name}s to {last.name}s",
+  )
+
+  expect words(range) == letters("{first.label}-{last.label}")
+}
