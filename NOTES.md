@@ -42,6 +42,7 @@ Stops
 Days
 - A journey with no letters and no heading runs daily. Letters restrict the heading's days.
 - Only weekdays are known. School days, seasons, holidays and "arkisin" are refused.
+- A list needs commas, "+", "ja" or "and", so "ti to la" is refused. "to" makes a range only in English.
 - A heading's days hold, over later pages too, until other days or another line.
 - A letter means what its own page's legend says, or else what the other pages' legends agree on, or
   else the usual day. Letters below a column's first time are refused.

@@ -93,6 +93,12 @@ pub fn weekday(name: Str) -> Weekday? {
   by_letters(lower) else Weekday.all.first_where(day => day.words.words().has(lower))
 }
 
+// `name` is in small letters.
+fn in_english(name: Str) -> Weekday? {
+  day = try weekday(name)
+  if name.trim_suffix("s") == day.name or name == day.label.lower_ascii() { day } else { none }
+}
+
 // Tells a day's name or letters, also as they are in "maanantaista perjantaihin".
 pub fn is_name(word: Str) -> Bool {
   name = unicode.lower(word)
@@ -132,6 +138,6 @@ pub fn parse_words(text: Str) -> Days? {
     .replace(" ja ", ",")
     .replace(" and ", ",")
 
-  // "to" is also Thursday, so it only means a range in English if the list can't be read without.
-  parse_list(list, weekday) else parse_list(list.replace(" to ", "-"), weekday)
+  // "to" is also Thursday, as in "ti to la", so it only makes a range among English names.
+  parse_list(list, weekday) else parse_list(list.replace(" to ", "-"), in_english)
 }
