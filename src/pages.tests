@@ -68,3 +68,10 @@ test "a legend has to name weekdays, and only once" {
 
   expect read("A = L\nA = S") fails Misprint { place: Place { line: 2, column: 1 }, .. }
 }
+
+test "a letter's meaning isn't lost for sharing its line with the bar's" {
+  expect read("Turku  6.00K\nAura   6.30\n| = ei pysähdy    K = koulupäivinä") fails Misprint {
+    place: Place { line: 3, column: 19 },
+    ..,
+  }
+}
