@@ -75,3 +75,24 @@ test "a letter's meaning isn't lost for sharing its line with the bar's" {
     ..,
   }
 }
+
+test "only a sign's own explanation is passed over, and nothing else on its line" {
+  entry = "{each("|", "│", "-", "...", "=")} = {each("ohittaa", "ei pysähdy", "no stop, see note")}"
+  expect outline("{two_stops}{entry}\n{two_stops}") == outline("{two_stops}{two_stops}")
+
+  more = each(
+    "  K = ma-pe",
+    ", K = ma-pe",
+    " K=ma-pe",
+    "  K: ma-pe",
+    "  Sunnuntaisin",
+    " = = =",
+    "    Sivu 2",
+    "    Jatkuu 2",
+  )
+
+  expect outline("{two_stops}{entry}{more}\n{two_stops}") fails Misprint {
+    place: Place { line: 3, .. },
+    ..,
+  }
+}
