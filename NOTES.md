@@ -46,6 +46,7 @@ Days
 - A heading's days hold, over later pages too, until other days or another line.
 - A letter means what its own page's legend says, or else what the other pages' legends agree on, or
   else the usual day. Letters below a column's first time are refused.
+- A legend has one entry on a line, and nothing beside it. What it says of a bar or a dash is ignored.
 
 Midnight
 - A time that's earlier than the one above it is past midnight if that makes the leg shorter than 12

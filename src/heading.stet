@@ -23,7 +23,7 @@ fn names_page(word: Token) -> Bool { row.keyword(word) is "sivu" | "page" }
 fn phrases(tokens: [Token]) -> List<[Token]> {
   var found = List<[Token]>(), first = 0
   for end in 1..=tokens.size {
-    if end == tokens.size or tokens[end].start() - tokens[end - 1].end > 1 {
+    if end == tokens.size or tokens[end].is_apart_from(tokens[end - 1]) {
       found.push(tokens[first..end])
       first = end
     }

@@ -10,11 +10,20 @@ pub fn Legend.new() -> Legend { Legend { meanings: Map() } }
 
 pub fn is_definition(tokens: [Token]) -> Bool { tokens.size >= 3 and tokens[1].text == "=" }
 
+// "| = ei pysähdy" says what's known already, but another entry or a heading beside it wouldn't.
+fn check_sign(meaning: [Token]) {
+  for at, word in meaning {
+    if word.text.has('=') or (at > 0 and word.is_apart_from(meaning[at - 1])) {
+      fail word.place.misprint("a legend has only one entry on a line, and nothing beside it")
+    }
+  }
+}
+
 pub fn Legend.define(edit self, tokens: [Token], page: Int) {
   require is_definition(tokens)
 
   letter = tokens[0]
-  if letter.kind is :bar | :filler { return }  // "| = ei pysähdy" says what's known already.
+  if letter.kind is :bar | :filler { return check_sign(tokens[2..]) }
 
   words = token.join(tokens[2..])
   meaning =

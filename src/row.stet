@@ -52,7 +52,7 @@ fn role_named(word: Token) -> Role? {
 pub fn phrase_size(tokens: [Token]) -> Size {
   var size: Size = 0
   for at, next in tokens {
-    if at > 0 and next.start() - tokens[at - 1].end > 1 { break }
+    if at > 0 and next.is_apart_from(tokens[at - 1]) { break }
     if next.kind is :word {
       size = at + 1
     } else if at == 0 or next.text is not "-" | "–" {

@@ -16,6 +16,9 @@ pub data Token { text: Text, kind: Kind, place: Place, end: Int }
 
 pub fn Token.start(self) -> Int { @place.column }
 
+// Two spaces or more divide a line into phrases.
+pub fn Token.is_apart_from(self, previous: Token) -> Bool { @start() - previous.end > 1 }
+
 // Times and bars are what make a journey's column.
 pub fn Token.is_mark(self) -> Bool { @kind is :time(_, _) | :bar }
 
