@@ -96,3 +96,8 @@ test "only a sign's own explanation is passed over, and nothing else on its line
     ..,
   }
 }
+
+test "a letter that the legend has changed doesn't get its usual day in a list or a range" {
+  expect meaning("K = ma-pe", "K+L", 1) fails Misprint { .. }
+  expect meaning("S = Saturdays", "M-S", 1) fails Misprint { .. }
+}
