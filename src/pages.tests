@@ -101,3 +101,31 @@ test "a letter that the legend has changed doesn't get its usual day in a list o
   expect meaning("K = ma-pe", "K+L", 1) fails Misprint { .. }
   expect meaning("S = Saturdays", "M-S", 1) fails Misprint { .. }
 }
+
+test "a list or a range is read only if the legend agrees with the usual letters" {
+  // The legend is on the column's own page, or on another.
+  page = each(1, 2)
+  letter = each(days.Weekday.all).label
+  defined = each("Mon", "Fri", "Sun", "Sat,Sun", "Mon-Fri")
+  legend_line = "{letter} = {defined}"
+  (list, range) = each(
+    ("{letter},Wed", "{letter}-Wed"),
+    ("Wed+{letter}", "Wed–{letter}"),
+    ("Tue-Thu,{letter}", "Tue—{letter},Thu"),
+  )
+
+  if defined == letter {
+    expect meaning(legend_line, list, page) == meaning("", list, page)
+  } else {
+    expect meaning(legend_line, list, page) fails Misprint { .. }
+  }
+
+  // A letter for several days can't be the end of a range, so there it's the usual day.
+  if defined == letter or defined is "Sat,Sun" | "Mon-Fri" {
+    expect meaning(legend_line, range, page) == meaning("", range, page)
+  } else {
+    expect meaning(legend_line, range, page) fails Misprint { .. }
+  }
+
+  expect meaning("{legend_line}\n{list} = Sat", list, page) == "Sat"
+}
