@@ -46,6 +46,8 @@ Days
 - A heading's days hold, over later pages too, until other days or another line.
 - A letter means what its own page's legend says, or else what the other pages' legends agree on, or
   else the usual day. Letters below a column's first time are refused.
+- A column's list or range is refused if a legend gives one of its letters other days, unless the
+  legend defines the whole of it too. But at a range's end, a letter for several days is the usual day.
 - A legend has one entry on a line, and nothing beside it. What it says of a bar or a dash is ignored.
 
 Midnight

@@ -26,6 +26,8 @@ pub fn Days.is_empty(self) -> Bool {
   self == no_days
 }
 
+pub fn Days.is_one_day(self) -> Bool { @runs.count(runs => runs) == 1 }
+
 pub fn Days.restricted_to(self, other: Days) -> Days {
   claim every day in 0..7 { result.runs[day] == (@runs[day] and other.runs[day]) }
 
@@ -109,11 +111,15 @@ pub fn is_name(word: Str) -> Bool {
   weekday(name) is not none
 }
 
+// Splits a list into its days and ranges, and writes each dash as a hyphen.
+pub fn parts_of(list: Str) -> List<Text> {
+  list.replace("–", "-").replace("—", "-").replace("+", ",").split(',').map(part => "{part}")
+}
+
 // Reads a list of days and ranges. A range may wrap around the weekend, as P-M does.
 fn parse_list(text: Str, find_day: fn(Str) -> Weekday?) -> Days? {
   var days = no_days
-  list = text.replace("–", "-").replace("—", "-").replace("+", ",")
-  for part in list.split(',') {
+  for part in parts_of(text) {
     (from, to) = part.cut('-')
     first = Int(try find_day(from.trim()))
     last = Int(try find_day((to else from).trim()))

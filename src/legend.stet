@@ -33,18 +33,40 @@ pub fn Legend.define(edit self, tokens: [Token], page: Int) {
   }
 }
 
-// A page's own legend comes first, then the other pages', and then the usual letters.
-pub fn Legend.days_of(self, letters: Str, page: Int, place: Place) -> Days {
-  by_page = @meanings.get(letters) else {
-    return days.parse_letters(letters)
-      else fail place.misprint("'{letters}' isn't a time or a day letter")
+// Gives the page's own meaning for the letters, or else those of all the other pages.
+fn Legend.meanings_on(self, letters: Str, page: Int) -> List<Days> {
+  by_page = @meanings.get(letters) else return []
+  if by_page.get(page) is some(own) { [own] } else { by_page.values() }
+}
+
+// A list or a range is read by the usual letters, so the legend mustn't have changed any of them.
+fn Legend.usual_days(self, letters: Str, page: Int, place: Place) -> Days {
+  usual =
+    days.parse_letters(letters) else fail place.misprint("'{letters}' isn't a time or a day letter")
+  for part in days.parts_of(letters) {
+    ends = part.split('-').list()
+    for letter in ends {
+      // A letter for several days can't be what ends a range.
+      changed = @meanings_on(letter, page).any(meaning => {
+        meaning != days.parse_letters(letter) and (ends.size == 1 or meaning.is_one_day())
+      })
+
+      if changed {
+        fail place.misprint("'{letter}' has a meaning of its own, so '{letters}' needs one too")
+      }
+    }
   }
 
-  if by_page.get(page) is some(own) { return own }
-  others = by_page.values()
-  if others.any(other => other != others[0]) {
+  usual
+}
+
+// A page's own legend comes first, then the other pages', and then the usual letters.
+pub fn Legend.days_of(self, letters: Str, page: Int, place: Place) -> Days {
+  meanings = @meanings_on(letters, page)
+  first = meanings.first() else return @usual_days(letters, page, place)
+  if meanings.any(other => other != first) {
     fail place.misprint("other pages disagree on what '{letters}' means, so this one has to say")
   }
 
-  others[0]
+  first
 }

@@ -111,7 +111,7 @@ test "a list or a range is read only if the legend agrees with the usual letters
   (list, range) = each(
     ("{letter},Wed", "{letter}-Wed"),
     ("Wed+{letter}", "Wed–{letter}"),
-    ("Tue-Thu,{letter}", "Tue—{letter},Thu"),
+    ("Tue-Thu,{letter}", "Tue—{letter},Thu-Fri"),
   )
 
   if defined == letter {
