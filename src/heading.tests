@@ -169,3 +169,17 @@ test "a phrase is passed over just if each word is a stop's or is spelled like a
       refusal(above.lines().size + 1, start.size + 1, phrase)
     }
 }
+
+test "days that are followed by dots or a rule aren't taken for a stop" {
+  leader = each(" ....", " -----", "....")
+  expect journeys("""
+    M-P
+    Turku           6.00
+    Aura            6.30
+
+    Sunnuntaisin{leader}
+    Turku          10.00
+    Aura           10.30
+    """)
+    == ["5:1 'Sunnuntaisin' names days, so it's no stop. A heading has no dots or dashes after it"]
+}
