@@ -183,3 +183,50 @@ test "days that are followed by dots or a rule aren't taken for a stop" {
     """)
     == ["5:1 'Sunnuntaisin' names days, so it's no stop. A heading has no dots or dashes after it"]
 }
+
+table Leader | text: Str {
+  dots       | " ...."
+  touching   | "...."
+  spaced     | " . . ."
+  dash       | " -"
+  rule       | " -----"
+  double     | "  ====="
+  line       | " ─────"
+}
+
+// Puts a line between a weekday table and a later one.
+fn under(line: Str) -> List<Text> {
+  indent = " ".repeat(50)
+  journeys(
+    "M-P\nTurku{indent}6.00\nAura {indent}6.30\n\n{line}\nTurku{indent}9.00\nAura {indent}9.30"
+  )
+}
+
+test "buses never keep the earlier days below a line that names others" (
+  first: Weekday,
+  last: Weekday,
+  choice: u8,
+  case: Case,
+  punctuation: Punctuation,
+  leader: Leader,
+) {
+  (from, to) = (spell(first, choice, case), spell(last, choice, case))
+  phrase = each(
+    punctuation.around(from),
+    punctuation.around("{from}-{to}"),
+    punctuation.around("{from} ja {to}"),
+    "Turku - Aura {punctuation.around("{from}-{to}")}",
+    "{from}-{to}, ei aattoina",
+    "{first.words.cut(' ').0}- ja pyhäpäivinä",
+    "Vain {punctuation.around(each("arkisin", "päivittäin", "lauantaisin", "Sundays"))}",
+  )
+
+  found = under(phrase + leader.text)
+  expect found.size == 1 and found[0].starts_with("5:")
+}
+
+test "a stop with no times may have a day's letter in its name" {
+  name = each("K-Market", "S Market", "Laituri L", "Aura (P)", "Sunnuntaipalsta", "Road to Aura")
+  expect journeys("Turku            6.00\n{name} {each("-", "....")}\nAura             6.30")
+    == ["Mon-Sun: Turku 06:00, Aura 06:30"]
+}
