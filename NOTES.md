@@ -7,9 +7,9 @@
   a 0.40 on the right of a 23.30's continuation at 0.10 is the first bus of its days, with no warning.
 - Should a legend's own letters be refused in a route, as the usual day letters are? They aren't, so
   "Turku - Aura (A)" is a route even where "A = lauantaisin".
-- Should days that are followed by dots or a rule, as in "Sunnuntaisin ....", be a heading, or be
-  refused? README.md's format makes that line a stop with no times. So the buses below it keep the
-  earlier days, and their table can be joined to the one above, with no warning.
+- Should a stop have to have a time somewhere in the file? It needn't, so a subheading with dots that
+  names no weekday, such as "Koulupäivinä ...." or "Paluu ....", is a stop with no times. The table
+  below it can then be joined to the one above, with no warning.
 
 ## Rules that must always hold
 1. Times never run backward within a journey.
@@ -37,6 +37,8 @@ Stops
 - Names that differ only in case are one stop, which keeps its first spelling.
 - Consecutive times at one stop are one call, even across pages. It arrives at the first of them, and
   leaves at the last that's a departure, even if an arrival follows. An arrival alone is no departure.
+- A stop with no times is refused if its name is days, or has a word that is, as in "Sunnuntaisin ....".
+  One day's letters, as in "Laituri L", don't count as such a word.
 - A bar and a departure in consecutive rows of one stop are refused, as is a journey with one stop.
 
 Days

@@ -147,3 +147,19 @@ pub fn parse_words(text: Str) -> Days? {
   // "to" is also Thursday, as in "ti to la", so it only makes a range among English names.
   parse_list(list, weekday) else parse_list(list.replace(" to ", "-"), in_english)
 }
+
+fn without_punctuation(text: Str) -> Text {
+  chars = text.char_list()
+  first = chars.find_where(unicode.is_letter) else return ""
+  last = chars.find_last_where(unicode.is_letter) else panic("it has a letter")
+  chars[first..=last].map(c => "{c}").join("")
+}
+
+// Tells if the text is days, or has a word that is. One day's letters, as in "Laituri L", are too
+// common to count as such a word.
+pub fn are_named_in(text: Str) -> Bool {
+  parse_words(without_punctuation(text)) is not none or text.words().any(printed => {
+    word = unicode.lower(without_punctuation(printed))
+    word == "arkisin" or (parse_words(word) is not none and by_letters(word) is none)
+  })
+}

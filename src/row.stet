@@ -1,5 +1,6 @@
 // Reads the label at the left of a table's row, which says what the rest of the row holds.
 import unicode
+import ./days
 import ./journey { Role }
 import ./misprint { Place }
 import ./token { Token }
@@ -107,6 +108,13 @@ pub fn parse(tokens: [Token], stop_above: Str?) -> Row {
   // A stop that no bus on this page serves has a dash, which tells it from a remark.
   name_size = phrase_size(tokens)
   if name_size > 0 and tokens[name_size..].any(cell => cell.kind is :filler) {
+    name = token.join(tokens[..name_size])
+    if days.are_named_in(name) {
+      fail tokens[0].place.misprint(
+        "'{name}' names days, so it's no stop. A heading has no dots or dashes after it"
+      )
+    }
+
     return parse_stop(tokens, stop_above)
   }
 
