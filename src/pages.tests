@@ -129,3 +129,8 @@ test "a list or a range is read only if the legend agrees with the usual letters
 
   expect meaning("{legend_line}\n{list} = Sat", list, page) == "Sat"
 }
+
+test "a line that has no table doesn't pass its days to the next" {
+  expect outline("Linja 13  Sunnuntaisin\n# ei liikennettä\nLinja 14\n{two_stops}")
+    == ["1/14/Mon-Sun/2"]
+}
