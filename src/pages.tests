@@ -134,3 +134,30 @@ test "a line that has no table doesn't pass its days to the next" {
   expect outline("Linja 13  Sunnuntaisin\n# ei liikennettä\nLinja 14\n{two_stops}")
     == ["1/14/Mon-Sun/2"]
 }
+
+// Where a line's days are printed. Below a line with no table, they'd read as above the next line.
+type DaysAt = nowhere | above | before | after | below
+
+data LinePages { days_at: DaysAt, day: days.Weekday, has_table: Bool, turns_page: Bool }
+
+test "a table has its own line's days, whatever the other lines have" (lines: List<LinePages>) {
+  var text = "", expected = List<Text>()
+  for number, line in lines {
+    day = line.day.label
+    if line.turns_page { text += "Sivu {number}\n" }
+    text += match line.days_at {
+      :nowhere => "Linja {number}\n"
+      :above => "{day}\nLinja {number}\n"
+      :before => "{day}  Linja {number}\n"
+      :after => "Linja {number}  {day}\n"
+      :below => "Linja {number}\n{day}\n"
+    }
+
+    if line.has_table or line.days_at is :below {
+      text += two_stops
+      expected.push("{number} {if line.days_at is :nowhere { "Mon-Sun" } else { day }}")
+    }
+  }
+
+  expect read(text).tables.map(found => "{found.line} {found.days.label()}") == expected
+}
