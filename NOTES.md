@@ -10,6 +10,9 @@
 - Should a stop have to have a time somewhere in the file? It needn't, so a subheading with dots that
   names no weekday, such as "Koulupäivinä ...." or "Paluu ....", is a stop with no times. The table
   below it can then be joined to the one above, with no warning.
+- Should days with no table under them pass to a line that follows? They do, as if they stood above its
+  heading, even over a page break. So after "Sunnuntaisin" and "# ei liikennettä", a "Linja 14" that
+  gives no days of its own runs only on Sundays, with no warning.
 
 ## Rules that must always hold
 1. Times never run backward within a journey.
@@ -45,7 +48,8 @@ Days
 - A journey with no letters and no heading runs daily. Letters restrict the heading's days.
 - Only weekdays are known. School days, seasons, holidays and "arkisin" are refused.
 - A list needs commas, "+", "ja" or "and", so "ti to la" is refused. "to" makes a range only in English.
-- A heading's days hold, over later pages too, until other days or another line.
+- A heading's days hold, over later pages too, until other days or another line. Days that
+  stand above a line's heading, with no table or other line in between, are that line's.
 - A letter means what its own page's legend says, or else what the other pages' legends agree on, or
   else the usual day. Letters below a column's first time are refused.
 - A column's list or range is refused if a legend gives one of its letters other days, unless the

@@ -22,7 +22,7 @@ type Reader {
   page: Int = 1,
   line: Text = "",
   days: Days = days.daily,
-  has_new_days: Bool = false,  // whether a heading has given days since the last table
+  has_new_days: Bool = false,  // whether a heading has given days since the last table or line
   routes: List<Phrase> = [],   // those of every heading so far
   rows: List<Row> = [],
   stops: Set<Text> = Set(),  // the name keys of the stops in `rows`
@@ -60,9 +60,10 @@ fn Reader.add_heading(edit self, found: Heading) {
     @has_new_days = true
   }
 
-  if found.line is some(line) and line != @line {
+  if found.line is some(line) {
+    if line != @line and not @has_new_days { @days = days.daily }
     @line = line
-    if not @has_new_days { @days = days.daily }
+    @has_new_days = false
   }
 }
 
