@@ -1,4 +1,5 @@
 import ./helpers { journeys }
+import ./row
 
 test "each column is a journey, wherever it begins and ends" {
   expect journeys("""
@@ -77,4 +78,35 @@ test "pages may be in English, with any kind of bar" {
       "Sat: Turku 07:00, Aura 07:25-07:30, Kyrö 07:45",
       "Sat: Turku 08:00, Lieto 08:15, Aura 08:25-08:30",
     ]
+}
+
+test "\"Jatkuu\" at the top of a page doesn't cut the journey after its first stop" {
+  expect journeys("""
+    Vuoro      1
+    Turku   6.00
+    Jatkuu     2
+    Sivu 2
+    Jatkuu
+    Vuoro      1
+    Aura    6.30
+    Oripää  6.50
+    Säkylä  7.10
+    """)
+    == ["5:1 this row has to be under the columns that continue"]
+}
+
+test "day letters at the foot of a page don't restrict the next page's buses" {
+  expect journeys("Turku   6.00\nAura    6.30\nPäivät     L\n\u{c}Kyrö    7.00\nOripää  7.10")
+    == ["3:1 {row.not_understood}"]
+}
+
+test "an arrival that's printed above its stop's name isn't given to the stop before" {
+  expect journeys("""
+    Turku       6.00  7.00
+    Lieto       6.10  7.10
+         tulo   6.20  7.20
+    Aura lähtö  6.25
+    Kyrö        6.40
+    """)
+    == ["3:6 this row has no stop name"]
 }
