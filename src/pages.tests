@@ -1,3 +1,4 @@
+import ./helpers { journeys }
 import ./misprint { Misprint }
 
 // Shows each table as its page, line, days and number of rows.
@@ -160,4 +161,34 @@ test "a table has its own line's days, whatever the other lines have" (lines: Li
   }
 
   expect read(text).tables.map(found => "{found.line} {found.days.label()}") == expected
+}
+
+// A table's head belongs above its stops, and its foot below them. Only a departure can go without
+// its stop's name.
+table Stray | text: Str      | from: Size | to: Size {
+  numbers   | "Vuoro      1" | 3          | 3
+  letters   | "Päivät     L" | 3          | 3
+  foot      | "Jatkuu     3" | 0          | 0
+  bare_foot | "Continued"    | 0          | 0
+  arrival   | "  tulo  6.15" | 0          | 3
+}
+
+test "a row that's out of place is refused where it stands, on any page" {
+  (stray, page) = (each(Stray.all), each(1..=3))
+  (above, has_form_feeds) = (each("", "\n", "-----\n"), each(false, true))
+  position = each(stray.from..=stray.to)
+  var text = "", line_number = 0
+  for number in 1..=3 {
+    text += if has_form_feeds { "\u{c}" } else { "Sivu {number}\n" }
+    for at, stop in ["Turku   6.00\n", "Lieto   6.10\n", "Aura    6.20\n", ""] {
+      if number == page and at == position {
+        text += "{above}{stray.text}\n"
+        line_number = text.count("\n")
+      }
+
+      text += stop
+    }
+  }
+
+  expect journeys(text)[0].cut(':').0 == "{line_number}"
 }
