@@ -44,8 +44,14 @@ fn Reader.end_table(edit self, size: Size) {
   @has_new_days = false
 }
 
-fn Reader.turn_page(edit self, place: Place) {
+// Rows that have no stop below them on their page are no table's.
+fn Reader.end_page(edit self) {
   @end_table(@rows.size)
+  if @rows.first() is some(stray) { fail stray.place.misprint(row.not_understood) }
+}
+
+fn Reader.turn_page(edit self, place: Place) {
+  @end_page()
   if @pages.tables.last()?.page == @page {
     @page = @page.checked_add(1) else fail place.misprint("there's no next page number")
   }
@@ -54,7 +60,11 @@ fn Reader.turn_page(edit self, place: Place) {
 fn Reader.add_heading(edit self, found: Heading) {
   @end_table(@rows.size)
   @routes.extend(found.routes)
-  if found.page is some(page) { @page = page }
+  if found.page is some(page) {
+    @end_page()
+    @page = page
+  }
+
   if found.days is some(named) {
     @days = named
     @has_new_days = true
@@ -90,6 +100,10 @@ fn Reader.begins_table(self, next: Row) -> Bool {
 fn Reader.add_row(edit self, take next: Row) {
   if @begins_table(next) { @end_table(@rows_before_break else @rows.size) }
   if next.label is :continuations {
+    if @stops.is_empty() {
+      fail next.place.misprint("this row has to be under the columns that continue")
+    }
+
     @has_foot = true
     @rows_before_break = none
   }
@@ -128,8 +142,7 @@ pub fn read(text: Str) -> Pages {
     }
   }
 
-  reader.end_table(reader.rows.size)
-  if reader.rows.first() is some(stray) { fail stray.place.misprint(row.not_understood) }
+  reader.end_page()
   heading.check_routes(reader.routes, reader.pages.stop_names())
   reader.pages
 }

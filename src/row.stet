@@ -89,7 +89,7 @@ fn parse_stop(tokens: [Token], stop_above: Str?) -> Row {
     return with_label(:stop(token.join(tokens[..name_size]), role), tokens, label_size)
   }
 
-  if label_size > 0 and stop_above is some(name) {
+  if label_size > 0 and role is :departure and stop_above is some(name) {
     return with_label(:stop(name, role), tokens, label_size)
   }
 
