@@ -192,3 +192,33 @@ test "a row that's out of place is refused where it stands, on any page" {
 
   expect journeys(text)[0].cut(':').0 == "{line_number}"
 }
+
+test "a rule above a stop's departure doesn't cut its journeys in two" {
+  expect journeys("""
+    Turku       6.00          8.00
+    Aura tulo   6.20          8.20
+                      hourly
+    ------------------------------
+         lähtö  6.25          8.25
+    Kyrö        6.40          8.40
+    """)
+    == [
+      "Mon-Sun: Turku 06:00, Aura 06:20-06:25, Kyrö 06:40",
+      "Mon-Sun: Turku 07:00, Aura 07:20-07:25, Kyrö 07:40",
+      "Mon-Sun: Turku 08:00, Aura 08:20-08:25, Kyrö 08:40",
+    ]
+}
+
+test "a table's last row isn't given to the next table for being ruled off" {
+  expect journeys("""
+    Turku       6.00
+    Aura tulo   6.20
+    ----------------
+         lähtö  6.25
+
+    Vuoro          2
+    Kyrö        7.40
+    Turku       8.00
+    """)
+    == ["Mon-Sun: Turku 06:00, Aura 06:20-06:25", "Mon-Sun: Kyrö 07:40, Turku 08:00"]
+}
