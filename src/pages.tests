@@ -222,3 +222,37 @@ test "a table's last row isn't given to the next table for being ruled off" {
     """)
     == ["Mon-Sun: Turku 06:00, Aura 06:20-06:25", "Mon-Sun: Kyrö 07:40, Turku 08:00"]
 }
+
+test "a rule between a stop's two rows changes nothing, unless the route turns back there" {
+  (arrival, departure) = each(
+    ("Aura tulo ", "Aura lähtö"),
+    ("AURA tulo ", "Aura lähtö"),
+    ("Aura tulo ", "Aura      "),
+    ("Aura tulo ", "     lähtö"),
+    ("Aura      ", "     lähtö"),
+  )
+
+  // Between the rule and a named stop, words would be the head of another table.
+  words = "                  hourly\n"
+  words_above = each("", words)
+  words_below = if words_above.is_empty() and departure.starts_with(" ") {
+    each("", words)
+  } else {
+    ""
+  }
+
+  upper = "Turku       6.00          8.00\n{arrival}  6.20          8.20\n{words_above}"
+  head = each("\n", "Vuoro          2\n", "\nPäivät         L\n", "\n               L\n", "\u{c}")
+  lower = "{words_below}{departure}  6.25          8.25\n"
+    + each("", "Kyrö        6.40          8.40\n")
+    + each("", "{head}Aura        9.00\nTurku       9.20\n")
+
+  unruled = journeys(upper + lower)
+  expect unruled[0].starts_with("Mon-Sun: Turku 06:00")
+  expect journeys("{upper}{each("", "-----")}\n{lower}") == unruled
+}
+
+test "day letters below a break head another table, even if it leaves from the last arrival" {
+  expect journeys("Turku    6.00\nAura t.  6.20\n\n            L\nAura l.  6.25\nKyrö     6.40")
+    == ["Mon-Sun: Turku 06:00, Aura 06:20", "Sat: Aura 06:25, Kyrö 06:40"]
+}
