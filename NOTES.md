@@ -29,6 +29,8 @@
 Tables
 - A table ends at a heading, a form feed, a new Vuoro or Päivät row, or after its Jatkuu row. A blank
   or ruled line ends it only if the next stop is one that it already has.
+- Such a line between a stop's arrival and departure ends the table only if the route turns back there,
+  or if something stands between the line and a departure's row that names its stop.
 - A Jatkuu row needs a stop above it, and a Vuoro or Päivät row needs one below it, on the same page.
 - A row that says only "lähtö" belongs to the stop above it. One that says only "tulo" is refused.
 - Tables of one line with the same first and last stop are a *route*, and are read as one wide table.

@@ -29,6 +29,7 @@ type Reader {
   last_stop: Text? = none,
   has_foot: Bool = false,           // whether `rows` has a row of continuations
   rows_before_break: Size? = none,  // set by the first blank or ruled line since the last stop
+  turning_point: Size? = none,      // the same, for such a line between the last stop's two rows
 }
 
 // Makes a table of the first `size` rows, and leaves the others to begin the next one.
@@ -41,6 +42,7 @@ fn Reader.end_table(edit self, size: Size) {
   @last_stop = none
   @has_foot = false
   @rows_before_break = none
+  @turning_point = none
   @has_new_days = false
 }
 
@@ -77,28 +79,38 @@ fn Reader.add_heading(edit self, found: Heading) {
   }
 }
 
+fn Reader.is_last_stop(self, name: Str) -> Bool {
+  @last_stop is some(last) and unicode.name_key(last) == unicode.name_key(name)
+}
+
 // A stop's departures may be ruled off from its arrivals, but the return table may begin there too.
 // Only the stop after it tells which.
 fn Reader.follows_own_arrival(self, next: Row) -> Bool {
+  if next.has_name_above { return true }
   :stop(name, :departure) = next.label else return false
-  @rows.last()?.label == Label.stop(name, :arrival)
+
+  // What stands between the break and a named stop is the head of its table.
+  @rows_before_break == @rows.size
+    and @is_last_stop(name)
+    and @rows.last_where(above => above.label is :stop(_, _))?.label is some(:stop(_, :arrival))
 }
 
+// If the row shows that another table has begun, gives the number of rows that stay in this one.
 // Blank and ruled lines may group a route's stops, so one ends the table only if a stop comes
 // again.
-fn Reader.begins_table(self, next: Row) -> Bool {
+fn Reader.size_before(self, next: Row) -> Size? {
   match next.label {
-    :numbers | :days => true
-    :stop(_, _) if @has_foot => true
-    :stop(name, _) => @rows_before_break is not none
-      and @stops.has(unicode.name_key(name))
-      and not @follows_own_arrival(next)
-    :continuations | :unlabeled => false
+    :numbers | :days => @rows_before_break else @rows.size
+    :stop(_, _) if @has_foot => @rows_before_break else @rows.size
+    :stop(name, _) if not @stops.has(unicode.name_key(name)) or @follows_own_arrival(next) => none
+    :stop(name, _) if @is_last_stop(name) => @rows_before_break
+    :stop(_, _) => @turning_point else @rows_before_break
+    :continuations | :unlabeled => none
   }
 }
 
 fn Reader.add_row(edit self, take next: Row) {
-  if @begins_table(next) { @end_table(@rows_before_break else @rows.size) }
+  if @size_before(next) is some(size) { @end_table(size) }
   if next.label is :continuations {
     if @stops.is_empty() {
       fail next.place.misprint("this row has to be under the columns that continue")
@@ -109,9 +121,10 @@ fn Reader.add_row(edit self, take next: Row) {
   }
 
   if next.label is :stop(name, _) {
+    @turning_point = if @follows_own_arrival(next) { @rows_before_break } else { none }
+    @rows_before_break = none
     _ = @stops.add(unicode.name_key(name))
     @last_stop = name
-    if not @follows_own_arrival(next) { @rows_before_break = none }
   }
 
   @rows.push(next)

@@ -16,7 +16,13 @@ pub type Label =
   | unlabeled      // day letters, or the words of a repeat panel
 
 // `label_end` is the column just past the label, or 1 if there's none.
-pub data Row { label: Label, place: Place, label_end: Int, cells: List<Token> }
+pub data Row {
+  label: Label,
+  place: Place,
+  label_end: Int,
+  cells: List<Token>,
+  has_name_above: Bool = false,  // whether it says only "lähtö"
+}
 
 pub fn Row.stop_name(self) -> Str? {
   if @label is :stop(name, _) { name } else { none }
@@ -90,7 +96,7 @@ fn parse_stop(tokens: [Token], stop_above: Str?) -> Row {
   }
 
   if label_size > 0 and role is :departure and stop_above is some(name) {
-    return with_label(:stop(name, role), tokens, label_size)
+    return Row { ..with_label(:stop(name, role), tokens, label_size), has_name_above: true }
   }
 
   fail tokens[0].place.misprint("this row has no stop name")
