@@ -79,3 +79,10 @@ test "a column with two numbers or two feet is refused" {
   expect journeys("Turku  5.30\nJatkuu    2\nJatkuu    3\nSivu 2\nAura   5.55")
     == ["3:11 this column continues twice"]
 }
+
+test "the next day's letters are allowed even if the heading doesn't have that day" {
+  weekdays = "M-P\nTurku  23.50{each("", "M-P")}\nJatkuu    2\nSivu 2\nAura   0.15Ti-L"
+  expect journeys(weekdays) == ["Mon-Fri: Turku 23:50, Aura 24:15"]
+  expect journeys("M-P\nTurku  23.50P\nJatkuu    2\nSivu 2\nAura   0.15L")
+    == ["Fri: Turku 23:50, Aura 24:15"]
+}
