@@ -86,3 +86,40 @@ test "the next day's letters are allowed even if the heading doesn't have that d
   expect journeys("M-P\nTurku  23.50P\nJatkuu    2\nSivu 2\nAura   0.15L")
     == ["Fri: Turku 23:50, Aura 24:15"]
 }
+
+// The days are sets of bits, with Monday in the lowest.
+type Week = Int where 1 <= it < 128
+
+fn letters_of(week: Int) -> Text {
+  var letters = List<Text>()
+  for at, letter in ["M", "Ti", "K", "To", "P", "L", "S"] {
+    if ((week >> at) & 1) == 1 { letters.push(letter) }
+  }
+
+  letters.join(",")
+}
+
+test "a journey keeps its days if its continuation has them or the next ones, and no others" (
+  heading: Week,
+  own: Week,
+  other: Week,
+) {
+  week = heading & own
+  next_days = ((week << 1) | (week >> 6)) & 127
+  (time, is_past_midnight) = each(("23.59", false), ("0.15", true))
+  unlettered =
+    "{letters_of(heading)}\nTurku  23.50{letters_of(own)}\nJatkuu    2\nSivu 2\nAura   {time}"
+  if week == 0 {
+    expect journeys(unlettered) == ["2:8 '{letters_of(own)}' leaves this journey no day to run on"]
+    return
+  }
+
+  later = each(Int(own), next_days, Int(other))
+  found = journeys(unlettered + letters_of(later))
+  if (later & heading) == week or (is_past_midnight and later == next_days) {
+    expect found == journeys(unlettered)
+    expect found[0].contains(": Turku 23:50, Aura ")
+  } else {
+    expect found[0].starts_with("5:8 ")
+  }
+}
