@@ -182,17 +182,17 @@ pub fn link(legs: [Leg]) -> List<Size?> {
 }
 
 // A later page may repeat a journey's day letters. If the journey crosses midnight, it may give
-// the calendar's days instead, which doesn't change the service day.
+// the calendar's days instead, even outside its heading's. That doesn't change the service day.
 pub fn check_days(later: Leg, service_days: Days, crosses_midnight: Bool) {
   claim fails
-    == (later.has_letters
+    == (later.letters is some(printed)
       and later.service.days != service_days
-      and not (crosses_midnight and later.service.days == service_days.day_after()))
+      and not (crosses_midnight and printed.days == service_days.day_after()))
 
-  printed = later.service.days
-  if not later.has_letters or printed == service_days { return }
-  if crosses_midnight and printed == service_days.day_after() { return }
+  letters = later.letters else return
+  if later.service.days == service_days { return }
+  if crosses_midnight and letters.days == service_days.day_after() { return }
   fail later.place.misprint(
-    "this column is for {printed.label()}, but it continues a journey for {service_days.label()}"
+    "this column is for {letters.days.label()}, but it continues a journey for {service_days.label()}"
   )
 }

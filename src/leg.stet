@@ -4,17 +4,25 @@ import ./grid { Column }
 import ./heading
 import ./journey { Entry, Mark, Service, Stop }
 import ./legend { Legend }
-import ./misprint { Place }
+import ./misprint { Misprint, Place }
 import ./pages { Table }
 
 // The page number under a column that continues.
 pub data Foot { page: Int, place: Place }
 
+// The last of a column's day letters, and the days that all of them allow, whatever its heading
+// says.
+pub data Letters { text: Text, place: Place, days: Days }
+
+pub fn Letters.leave_no_day(self) -> Misprint {
+  @place.misprint("'{@text}' leaves this journey no day to run on")
+}
+
 pub data Leg {
   place: Place,
   service: Service,
   heading_days: Days,
-  has_letters: Bool = false,
+  letters: Letters? = none,
   entries: List<Entry> = [],
   continues: Foot? = none,
 }
@@ -30,11 +38,13 @@ fn Leg.restrict(edit self, letters: Str, place: Place, legend: Legend) {
     )
   }
 
-  @has_letters = true
-  @service.days = @service.days.restricted_to(legend.days_of(letters, @service.page, place))
-  if @service.days.is_empty() {
-    fail place.misprint("'{letters}' leaves this journey no day to run on")
-  }
+  named = legend.days_of(letters, @service.page, place)
+  all = Letters { text: letters, place, days: named.restricted_to(@letters?.days else days.daily) }
+  if all.days.is_empty() { fail all.leave_no_day() }
+
+  // This may leave none, which is a fault only in the column that begins a journey.
+  @service.days = @service.days.restricted_to(named)
+  @letters = all
 }
 
 // `row_stops` has the stop of each of the table's rows that has one.

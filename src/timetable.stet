@@ -26,12 +26,18 @@ fn join(legs: [Leg], chain: [Size], begins_after_midnight: Bool) -> Journey {
     result.calls[0].arrives == first_time(legs, chain)
   }
 
+  // Day letters never leave a journey that runs on no day.
+  claim if succeeds and legs[chain[0]].letters is not none { not result.service.days.is_empty() }
+
   // The chain is followed as one long column, under the head of its first leg.
   claim if succeeds {
     result == journey.follow(legs[chain[0]].service, entries_of(legs, chain), begins_after_midnight)
   }
 
-  trip = journey.follow(legs[chain[0]].service, entries_of(legs, chain), begins_after_midnight)
+  head = legs[chain[0]]
+  if head.letters is some(letters) and head.service.days.is_empty() { fail letters.leave_no_day() }
+
+  trip = journey.follow(head.service, entries_of(legs, chain), begins_after_midnight)
   crosses_midnight = trip.calls.any(call => call.leaves >= clock.day)
   for at in chain[1..] {
     continuation.check_days(legs[at], trip.service.days, crosses_midnight)
