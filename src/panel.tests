@@ -93,3 +93,13 @@ test "a panel with an open end or unknown words is refused" {
   expect journeys("Turku  6.00  usein  9.00\nAura   6.25         9.25")
     == ["1:14 'usein' isn't in a column, and doesn't say how often service repeats"]
 }
+
+test "a panel runs through the evening even if it's only on its journeys' later page" {
+  expect starts("""
+    Turku  6.00            0.30
+    Jatkuu    2               2
+    Sivu 2
+    Aura   6.25  joka 8 h  0.55
+    """)
+    == ["06:00", "14:00", "22:00", "24:30"]
+}
