@@ -1,3 +1,4 @@
+import ./clock
 import ./helpers { journeys }
 
 fn starts(text: Str) -> List<Text> {
@@ -102,4 +103,30 @@ test "a panel runs through the evening even if it's only on its journeys' later 
     Aura   6.25  joka 8 h  0.55
     """)
     == ["06:00", "14:00", "22:00", "24:30"]
+}
+
+type TimeOfDay = Int where 0 <= it < clock.day
+type RunningTime = Int where 0 <= it < 300
+
+fn printed(time: Int) -> Text { clock.format(time % clock.day) }
+
+test "a panel gives the same journeys on whichever of their pages it's printed" (
+  opening: TimeOfDay,
+  closing: TimeOfDay,
+  running_time: RunningTime,
+) {
+  var found = List<List<Text>>()
+  for (first, second) in [("hourly", "      "), ("      ", "hourly"), ("hourly", "hourly")] {
+    read = journeys("""
+      Turku  {printed(opening)}  {first}  {printed(closing)}
+      Jatkuu     2              2
+      Sivu 2
+      Aura   {printed(opening + running_time)}  {second}  {printed(closing + running_time)}
+      """)
+
+    // A refusal points at the panel, wherever that is.
+    found.push(read.map(line => "{line.cut(' ').1 else ""}"))
+  }
+
+  expect found[1] == found[0] and found[2] == found[0]
 }
