@@ -69,6 +69,8 @@ Midnight
 - A column that closes a panel, and reads as earlier than the one that opens it, is past midnight if
   it's before 4.00 or less than 12 hours on. But it isn't if, as printed, it's already the later bus at
   the stop where the two are compared.
+- If that column is a continuation, the starts of the two journeys are compared, and its whole journey
+  is moved. That's only done if the journey on the left begins earlier in the text.
 
 Continuations
 - The later column has to be under the same line and the same heading's days. Columns with the same

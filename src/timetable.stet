@@ -119,18 +119,26 @@ spec fn comes_after_evening(
     }
 }
 
-// Holds if the panel that leg `left` opens has to run past midnight to reach the chain.
+// Holds if a panel that the chain closes has to run past midnight to reach it. On one of the
+// chain's later pages, the panel counts as if it stood between the first columns of its journeys.
 spec fn spans_midnight(
   legs: [Leg],
   linked: Chains,
   journeys: [Journey],
-  left: Size,
+  closed: Panel,
   chain: [Size],
 ) -> Bool {
   first_time(legs, chain) is some(time)
-    and journey_of(linked, journeys, left) is some(opening)
+    and journey_of(linked, journeys, closed.opening) is some(opening)
     and opening.calls.first() is some(first)
-    and night.reads_as_next_day(time, start_of(legs, linked, opening, left) else first.leaves)
+    and night.reads_as_next_day(
+      time,
+      if chain.first() == closed.closing {
+        start_of(legs, linked, opening, closed.opening) else first.leaves
+      } else {
+        first.leaves
+      },
+    )
     and not (span_as_printed(opening, legs, chain) is some(minutes) and minutes > 0)
 }
 
@@ -138,26 +146,33 @@ fn reaches_midnight(
   legs: [Leg],
   linked: Chains,
   journeys: [Journey],
-  left: Size,
+  closed: Panel,
   chain: [Size],
 ) -> Bool {
-  claim result == spans_midnight(legs, linked, journeys, left, chain)
+  claim result == spans_midnight(legs, linked, journeys, closed, chain)
 
   time = first_time(legs, chain) else return false
-  opening = journeys[linked.of_leg[left]]
-  opening_start = start_of(legs, linked, opening, left) else opening.start()
-  if not night.could_cross_midnight(opening_start, time) { return false }
+
+  // The journey on the left may begin on a later page than the chain, and so have no day yet.
+  opening = journeys.get(linked.of_leg[closed.opening]) else return false
+  beside = if chain[0] == closed.closing {
+    start_of(legs, linked, opening, closed.opening)
+  } else {
+    none
+  }
+
+  if not night.could_cross_midnight(beside else opening.start(), time) { return false }
 
   // A column from further up the route can begin earlier, and still be the later bus.
   minutes = span_as_printed(opening, legs, chain) else return true
   minutes <= 0
 }
 
-// `journeys` has those that begin before the chain.
+// `journeys` has those that begin before the chain, so their number is its position.
 spec fn is_night_bus(found: Columns, linked: Chains, journeys: [Journey], chain: [Size]) -> Bool {
   comes_after_evening(found, linked, journeys, chain) or any closed in found.panels {
-    chain.first() == closed.closing
-      and spans_midnight(found.legs, linked, journeys, closed.opening, chain)
+    linked.of_leg.get(closed.closing) == journeys.size
+      and spans_midnight(found.legs, linked, journeys, closed, chain)
   }
 }
 
@@ -177,7 +192,7 @@ spec fn is_followed(found: Columns, linked: Chains, journeys: [Journey], positio
 spec fn is_ordinary(found: Columns, chain: [Size]) -> Bool {
   chain.first() is some(at)
     and first_time(found.legs, chain) is some(time)
-    and (every each_panel in found.panels { each_panel.closing != at })
+    and (every each_panel in found.panels { not chain.has(each_panel.closing) })
     and (time >= 4 * 60
       or every earlier in 0..at { found.routes.get(earlier) != found.routes.get(at) })
 }
@@ -185,6 +200,7 @@ spec fn is_ordinary(found: Columns, chain: [Size]) -> Bool {
 // Gives the journey of each chain.
 fn follow_columns(found: Columns, linked: Chains) -> List<Journey> {
   proved require linked.of_leg.size == found.legs.size and chains.is_partition(linked)
+  require every each_panel in found.panels { each_panel.closing < found.legs.size }
   claim if succeeds {
     result.size == linked.legs.size and every trip in result { not trip.is_repeat }
   }
@@ -203,7 +219,7 @@ fn follow_columns(found: Columns, linked: Chains) -> List<Journey> {
   }
 
   legs = found.legs
-  closed_by = found.panels.group_by(each_panel => each_panel.closing)
+  closed_by = found.panels.group_by(each_panel => linked.of_leg[each_panel.closing])
   var journeys = List<Journey>(), latest = LatestStarts.new()
   for at, column in legs {
     invariant journeys.size <= linked.legs.size and every trip in journeys { not trip.is_repeat }
@@ -228,13 +244,18 @@ fn follow_columns(found: Columns, linked: Chains) -> List<Journey> {
         and latest.follows_evening(route, time, column.service.days)
       prove is_after_midnight == comes_after_evening(found, linked, journeys, chain)
       prove every closed in found.panels {
-        if closed.closing == at { closed_by.get(at) is some(panels) and panels.has(closed) }
+        if linked.of_leg.get(closed.closing) == position {
+          closed_by.get(position) is some(panels) and panels.has(closed)
+        }
       }
 
-      if not is_after_midnight and closed_by.get(at) is some(panels) {
-        prove every closed in panels { closed.closing == at and found.panels.has(closed) }
+      if not is_after_midnight and closed_by.get(position) is some(panels) {
+        prove every closed in panels {
+          linked.of_leg.get(closed.closing) == position and found.panels.has(closed)
+        }
+
         is_after_midnight =
-          panels.any(closed => reaches_midnight(legs, linked, journeys, closed.opening, chain))
+          panels.any(closed => reaches_midnight(legs, linked, journeys, closed, chain))
       }
 
       prove is_after_midnight == is_night_bus(found, linked, journeys, chain)
