@@ -30,3 +30,9 @@ test "a circular route departs from its first stop once" {
 
     """
 }
+
+test "a stop is one stop, and is found, even if its capitals are spelled differently" {
+  pages = "Straße   6.00\nAura     6.30\nSivu 2\nSTRASSE  7.00\nAura     7.30"
+  expect sheet_of(pages, each("Straße", "strasse"))
+    == sheet_of(pages.replace("STRASSE", "Straße "), "Straße")
+}
