@@ -5,14 +5,26 @@
   one, so in "Tori 6.10, Koulu -, Tori 6.30" the bus waits at Tori, and Tori's sheet has only 6.30.
 - Should a new column beside a continuation that has crossed midnight be a night bus too? It isn't, so
   a 0.40 on the right of a 23.30's continuation at 0.10 is the first bus of its days, with no warning.
-- Should a legend's own letters be refused in a route, as the usual day letters are? They aren't, so
-  "Turku - Aura (A)" is a route even where "A = lauantaisin".
+  With a panel between the two, the pages are refused.
+- Should the legend count in headings? It doesn't, so "Turku - Aura (A)" is a route even where
+  "A = lauantaisin", and the heading "L" is Saturday even where "L = la ja su".
 - Should a stop have to have a time somewhere in the file? It needn't, so a subheading with dots that
   names no weekday, such as "Koulupäivinä ...." or "Paluu ....", is a stop with no times. The table
   below it can then be joined to the one above, with no warning.
 - Should days with no table under them pass to a line that follows? They do, as if they stood above its
   heading, even over a page break. So after "Sunnuntaisin" and "# ei liikennettä", a "Linja 14" that
   gives no days of its own runs only on Sundays, with no warning.
+- Should a blank line end a table if a stop comes again further down? Only the next stop counts, so a
+  return table with no head that begins at a new stop is joined to the one above, with no warning.
+- Should a Jatkuu row that names no page be refused? It isn't, so under "Jatkuu..." nothing goes on, and
+  each column's two halves are two journeys.
+- Should an indented line that begins with # be a remark? It is, so if # is the day letter of the first
+  column, and its row has no label, the whole row of letters is lost, with no warning.
+- Should a form feed count a page that has no table? It doesn't, so the pages after a blank one are
+  numbered one too low, unless they say "Sivu".
+- Should a small l before a time be refused, as it is by itself? It's Saturday, so a badly copied
+  "l0.40" is Saturday's 0.40.
+- Should a dash count in a panel that's spelled downward? It's a blank, so "5-7 MIN" there is 57 minutes.
 
 ## Rules that must always hold
 1. Times never run backward within a journey.

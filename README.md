@@ -53,7 +53,7 @@ Only the stops' rows are required. What belongs to a column has to overlap its t
 | A route | A phrase with a dash, such as `Turku - Oripää`, in a heading that begins with the line, the page or days |
 | A table's days | A heading such as `Maanantaista perjantaihin`, `Saturdays`, or `M-P` at the margin |
 | A journey's days | `M Ti K To P L S`, `ma` to `su` or `Mon` to `Sun`, or a range or list such as `M-P` or `L+S`. Put them in a `Päivät` or `Days` row, above the first time, or touching it, as in `6.00L` |
-| Letters of your own | A line such as `x = ti ja to` |
+| Letters of your own | A line for each, such as `x = ti ja to` |
 | A journey's number | A `Vuoro` or `Trip` row |
 | A continuation | The page's number in a `Jatkuu` or `Continues` row under the column. It goes on in that page's column with the same number, or in order if there are no numbers |
 | A repeat panel | Words between two columns, over any number of rows: `joka 20. minuutti`, `puolen tunnin välein`, `then every 15 minutes until`, `hourly`. The journey on the left repeats, up to the one on the right |
@@ -128,7 +128,8 @@ Only tested:
 Checked at run time: indexes and arithmetic that aren't proved safe. The program isn't proved never to
 crash.
 
-The tests use examples, damaged pages, made-up headings, a book of 2,000 pages, and made-up services
-that are printed as pages and read back. Those have two lines in both directions, day headings, short
-workings, arrival rows, night buses, and columns that are spread over up to four pages. Circular
-routes, and a panel that stands for a whole evening, are only in examples.
+The tests use examples, damaged pages, rows out of place, made-up headings, lists of days and panels, a
+book of 2,000 pages, and made-up services that are printed as pages and read back. Those have two lines
+in both directions, day headings, short workings, arrival rows, night buses, and columns that are spread
+over up to four pages. Circular routes, and the times that a panel gives for a whole evening, are only
+in examples.
