@@ -137,7 +137,6 @@ pub fn link(legs: [Leg]) -> List<Size?> {
   senders = group_positions(feet)
   var next = List<Size?>.filled(legs.size, none)
   for target, sent in senders {
-    invariant next.size == legs.size
     invariant every at in 0..legs.size {
       if next[at] is some(later) { goes_on_in(legs, at, later) }
     }

@@ -365,7 +365,6 @@ pub fn follow(take service: Service, entries: [Entry], begins_after_midnight: Bo
     invariant (time_after(entries, at, begins_after_midnight) is none) == calls.is_empty()
     invariant calls.is_empty() or time_after(entries, at, begins_after_midnight) == now
     invariant leaves_as_printed(calls, entries, begins_after_midnight)
-    invariant every above in 0..at { not runs_backward(entries, above, begins_after_midnight) }
     invariant has_moved_on or (at > 0 and calls.last()?.stop == entries[at - 1].stop)
     invariant has_moved_on == every above in 0..at {
       if are_one_visit(entries, above, at - 1) { entries[above].mark is :pass }
