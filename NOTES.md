@@ -8,9 +8,6 @@
   With a panel between the two, the pages are refused.
 - Should the legend count in headings? It doesn't, so "Turku - Aura (A)" is a route even where
   "A = lauantaisin", and the heading "L" is Saturday even where "L = la ja su".
-- Should a stop have to have a time somewhere in the file? It needn't, so a subheading with dots that
-  names no weekday, such as "Koulupäivinä ...." or "Paluu ....", is a stop with no times. The table
-  below it can then be joined to the one above, with no warning.
 - Should days with no table under them pass to a line that follows? They do, as if they stood above its
   heading, even over a page break. So after "Sunnuntaisin" and "# ei liikennettä", a "Linja 14" that
   gives no days of its own runs only on Sundays, with no warning.
@@ -36,6 +33,7 @@
 6. A stop's sheet has every departure from that stop, in order, and no others.
 7. A page that can't be understood is refused, with the place of the fault, and nothing is written.
 8. Every phrase of a heading is understood, is a route by README.md's rule, or gets the pages refused.
+9. A row that's neither a stop nor understood in another way is refused, and never joins two tables.
 
 ## Other rules
 Tables
@@ -58,6 +56,8 @@ Stops
   leaves at the last that's a departure, even if an arrival follows. An arrival alone is no departure.
 - A stop with no times is refused if its name is days, or has a word that is, as in "Sunnuntaisin ....".
   One day's letters, as in "Laituri L", don't count as such a word.
+- A single dash is one of "-", "–", "—" and "─", with no other under the same column. So a rule
+  that's typed as "- - - -" doesn't make a stop of a subheading.
 - A bar and a departure in consecutive rows of one stop are refused, as is a journey with one stop.
 
 Days

@@ -47,7 +47,7 @@ Only the stops' rows are required. What belongs to a column has to overlap its t
 |-|-|
 | A time | `5.30` or `5:30`. After midnight, `0.25` or `24.25` |
 | Passes without stopping | `\|` |
-| Doesn't come this way | A blank, a dash or dots. A stop with no times at all needs a dash or dots |
+| Doesn't come this way | A blank, a dash or dots. A row with no time or bar needs a dash or dots |
 | Arrival and departure | `tulo`, `t.` or `arr`, and `lähtö`, `l.` or `dep`, after the stop's name |
 | The line and the page | `Linja 12` or `Line 12`, and `Sivu 1`, `Page 1` or a form feed, above the table |
 | A route | A phrase with a dash, such as `Turku - Oripää`, in a heading that begins with the line, the page or days |
@@ -58,6 +58,9 @@ Only the stops' rows are required. What belongs to a column has to overlap its t
 | A continuation | The page's number in a `Jatkuu` or `Continues` row under the column. It goes on in that page's column with the same number, or in order if there are no numbers |
 | A repeat panel | Words between two columns, over any number of rows: `joka 20. minuutti`, `puolen tunnin välein`, `then every 15 minutes until`, `hourly`. The journey on the left repeats, up to the one on the right |
 | A remark | A line that begins with `#` |
+
+A row with no time or bar is a stop only if that stop has a time or a bar somewhere in the file, or the
+row has a single dash under one of its table's columns. Any other, such as `Paluu ......`, is refused.
 
 Two spaces or more divide a heading into phrases. A phrase that isn't the line, the page or days is
 passed over as a route only if it has a dash, and each of its words is either:

@@ -7,6 +7,7 @@ import ./leg { Leg }
 import ./misprint { Place }
 import ./pages { Pages, Table }
 import ./panel { Panel }
+import ./stop_rows
 import ./stops { Stops }
 import ./token { Token }
 
@@ -38,13 +39,21 @@ fn Edge.add_gap(edit self, words: [Token]) {
   @open_panels.push(OpenPanel { place, interval: minutes, opening })
 }
 
-fn Columns.add_table(edit self, source: Table, printed: Pages, edit edges: Map<Route, Edge>) {
+fn Columns.add_table(
+  edit self,
+  source: Table,
+  printed: Pages,
+  served: Set<Text>,
+  edit edges: Map<Route, Edge>,
+) {
   row_stops = source.rows.map(each_row => each_row.stop_name().map(name => @stops.add(name)))
   listed = row_stops.filter_map(stop => stop)
   route = Route { line: source.line, from: listed[0], to: listed[listed.size - 1] }
   edit edge = edges.get_or_insert(route, Edge {})
 
-  layout = grid.lay_out(source.rows)
+  empty_columns = grid.find_columns(source.rows)
+  stop_rows.check(source.rows, empty_columns, served)
+  layout = grid.lay_out(source.rows, empty_columns)
   edge.add_gap(layout.gaps[0])
   for at, column in layout.columns {
     closing = @legs.size
@@ -66,7 +75,8 @@ fn Columns.add_table(edit self, source: Table, printed: Pages, edit edges: Map<R
 
 pub fn gather(printed: Pages) -> Columns {
   var found = Columns { stops: Stops.new() }, edges = Map<Route, Edge>()
-  for source in printed.tables { found.add_table(source, printed, edit edges) }
+  served = stop_rows.served_in(printed.tables)
+  for source in printed.tables { found.add_table(source, printed, served, edit edges) }
   for _, edge in edges {
     if edge.open_panels.first() is some(open) { fail open.place.misprint(needs_neighbors) }
   }

@@ -13,7 +13,7 @@ pub data Grid { columns: List<Column>, gaps: List<List<Token>> }
 
 // Times and bars that overlap, directly or through others, are one column. So it doesn't matter
 // whether a page aligns them to the left, the right or the middle.
-fn find_columns(rows: [Row]) -> List<Column> {
+pub fn find_columns(rows: [Row]) -> List<Column> {
   var spans = List<(Int, Int)>()
   for each_row in rows {
     for cell in each_row.cells {
@@ -34,8 +34,23 @@ fn find_columns(rows: [Row]) -> List<Column> {
   columns
 }
 
+// The position of the first column that isn't wholly to the left of the token.
+fn next_column(columns: [Column], cell: Token) -> Size {
+  columns.partition_point(column => column.end <= cell.start())
+}
+
+// A rule that's typed as "- - - -" has more than one under each column that it crosses.
+pub fn has_dash_under_column(source: Row, columns: [Column]) -> Bool {
+  under = source.dashes.filter_map(dash => {
+    next = next_column(columns, dash)
+    if (try columns.get(next)).start < dash.end { next } else { none }
+  })
+
+  under.chunks_by(column => column).any(same => same.size == 1)
+}
+
 fn Grid.add(edit self, rows: [Row], at: Size, cell: Token) {
-  next = @columns.partition_point(column => column.end <= cell.start())
+  next = next_column(@columns, cell)
   overlapped = @columns[next..].first_items(2).count(column => column.start < cell.end)
   if overlapped > 1 {
     fail cell.place.misprint("'{cell.text}' reaches across two columns")
@@ -59,10 +74,10 @@ fn Grid.add(edit self, rows: [Row], at: Size, cell: Token) {
   cells.push(Cell { row: at, token: cell })
 }
 
-pub fn lay_out(rows: [Row]) -> Grid {
+// `columns` are those that `find_columns` gives.
+pub fn lay_out(rows: [Row], take columns: List<Column>) -> Grid {
   require rows.size > 0
 
-  columns = find_columns(rows)
   first_column = columns.first()?.start else fail rows[0].place.misprint(row.not_understood)
   names_end = rows
       .filter(each_row => each_row.label is :stop(_, _))

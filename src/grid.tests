@@ -4,7 +4,7 @@ import ./misprint { Misprint }
 fn sketch(text: Str) -> Text {
   var rows = List<Row>(), shown = ""
   for at, line in text.lines() { rows.push(row.parse(token.split(line, at + 1), none)) }
-  grid = lay_out(rows)
+  grid = lay_out(rows, find_columns(rows))
   for at, gap in grid.gaps {
     if not gap.is_empty() { shown.add("({token.join(gap)})") }
     if grid.columns.get(at) is some(column) {

@@ -227,6 +227,9 @@ test "buses never keep the earlier days below a line that names others" (
 
 test "a stop with no times may have a day's letter in its name" {
   name = each("K-Market", "S Market", "Laituri L", "Aura (P)", "Sunnuntaipalsta", "Road to Aura")
-  expect journeys("Turku            6.00\n{name} {each("-", "....")}\nAura             6.30")
-    == ["Mon-Sun: Turku 06:00, Aura 06:30"]
+  (first, last) = ("Turku            6.00\n", "Aura             6.30\n")
+  expect journeys("{first}{name.pad_end(18)}-\n{last}") == ["Mon-Sun: Turku 06:00, Aura 06:30"]
+  expect journeys(
+    "{first}{name} {each("-", "....")}\n{last}Sivu 2\n{first}{name.pad_end(18)}|\n{last}"
+  ) == ["Mon-Sun: Turku 06:00, Aura 06:30", "Mon-Sun: Turku 06:00, Aura 06:30"]
 }

@@ -21,6 +21,7 @@ pub data Row {
   place: Place,
   label_end: Int,
   cells: List<Token>,
+  dashes: List<Token>,           // the single ones, which aren't cells
   has_name_above: Bool = false,  // whether it says only "lähtö"
 }
 
@@ -76,6 +77,7 @@ fn with_label(take label: Label, tokens: [Token], label_size: Size) -> Row {
     place: tokens[0].place,
     label_end: tokens[..label_size].last()?.end else 1,
     cells: tokens[label_size..].filter(cell => cell.kind is not :filler),
+    dashes: tokens[label_size..].filter(cell => cell.is_single_dash()),
   }
 }
 
@@ -111,7 +113,8 @@ pub fn parse(tokens: [Token], stop_above: Str?) -> Row {
     return with_label(label, tokens, 1 + extra)
   }
 
-  // A stop that no bus on this page serves has a dash, which tells it from a remark.
+  // A stop that no bus on this page serves has dashes or dots. So may a subheading, and only the
+  // whole file can tell them apart, in `stop_rows.check`.
   name_size = phrase_size(tokens)
   if name_size > 0 and tokens[name_size..].any(cell => cell.kind is :filler) {
     name = token.join(tokens[..name_size])

@@ -22,6 +22,8 @@ pub fn Token.is_apart_from(self, previous: Token) -> Bool { @start() - previous.
 // Times and bars are what make a journey's column.
 pub fn Token.is_mark(self) -> Bool { @kind is :time(_, _) | :bar }
 
+pub fn Token.is_single_dash(self) -> Bool { @text is "-" | "–" | "—" | "─" }
+
 pub fn join(tokens: [Token]) -> Text { tokens.map(token => token.text).join(" ") }
 
 fn classify(text: Str, place: Place) -> Kind {
