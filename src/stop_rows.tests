@@ -69,3 +69,20 @@ test "a row with no time is a stop just if it's served somewhere or has a dash u
       and found[0].starts_with("{above.count("\n") + 1}:1 '{name}' has no time")
   }
 }
+
+test "a return table that begins at a new stop isn't joined to the one above" {
+  expect journeys("""
+    Linja 12  M-P
+    Turku  6.00
+    Lieto  6.15
+    Aura   6.30
+
+    Kyrö   7.00
+    Lieto  7.30
+    Turku  7.45
+    """)
+    == [
+      "7:1 'Lieto' is also above a blank or ruled line in this table. If another table begins at "
+        + "that line, put a heading such as 'Linja 12' there. If none does, take the line out",
+    ]
+}
