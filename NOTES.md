@@ -11,8 +11,6 @@
 - Should days with no table under them pass to a line that follows? They do, as if they stood above its
   heading, even over a page break. So after "Sunnuntaisin" and "# ei liikennettä", a "Linja 14" that
   gives no days of its own runs only on Sundays, with no warning.
-- Should a blank line end a table if a stop comes again further down? Only the next stop counts, so a
-  return table with no head that begins at a new stop is joined to the one above, with no warning.
 - Should a Jatkuu row that names no page be refused? It isn't, so under "Jatkuu..." nothing goes on, and
   each column's two halves are two journeys.
 - Should an indented line that begins with # be a remark? It is, so if # is the day letter of the first
@@ -37,10 +35,9 @@
 
 ## Other rules
 Tables
-- A table ends at a heading, a form feed, a new Vuoro or Päivät row, or after its Jatkuu row. A blank
-  or ruled line ends it only if the next stop is one that it already has.
-- Such a line between a stop's arrival and departure ends the table only if the route turns back there,
-  or if something stands between the line and a departure's row that names its stop.
+- A table ends at a heading, a form feed, a new Vuoro or Päivät row, or after its Jatkuu row.
+- A blank or ruled line between a stop's arrival and departure ends the table only if the route turns
+  back there, or if something stands between the line and a departure's row that names its stop.
 - A Jatkuu row needs a stop above it, and a Vuoro or Päivät row needs one below it, on the same page.
 - A row that says only "lähtö" belongs to the stop above it. One that says only "tulo" is refused.
 - Tables of one line with the same first and last stop are a *route*, and are read as one wide table.

@@ -62,6 +62,11 @@ Only the stops' rows are required. What belongs to a column has to overlap its t
 A row with no time or bar is a stop only if that stop has a time or a bar somewhere in the file, or the
 row has a single dash under one of its table's columns. Any other, such as `Paluu ......`, is refused.
 
+A blank or ruled line ends a table if the next stop is one that the table already has. If it doesn't
+end the table, the first later row that names a stop from above the line is refused. So a return table
+that begins at a new stop needs a heading, and a circular route can't have such a line inside its loop.
+A line between a stop's arrival and departure never gets a row refused.
+
 Two spaces or more divide a heading into phrases. A phrase that isn't the line, the page or days is
 passed over as a route only if it has a dash, and each of its words is either:
 - a word of some stop's name anywhere in the file, ignoring case; or

@@ -110,6 +110,7 @@ fn Reader.size_before(self, next: Row) -> Size? {
 }
 
 fn Reader.add_row(edit self, take next: Row) {
+  is_below_break = @rows_before_break is not none and not @follows_own_arrival(next)
   if @size_before(next) is some(size) { @end_table(size) }
   if next.label is :continuations {
     if @stops.is_empty() {
@@ -127,7 +128,7 @@ fn Reader.add_row(edit self, take next: Row) {
     @last_stop = name
   }
 
-  @rows.push(next)
+  @rows.push(Row { ..next, is_below_break })
 }
 
 fn Reader.add_line(edit self, line: Str, line_number: Int) {

@@ -23,6 +23,7 @@ pub data Row {
   cells: List<Token>,
   dashes: List<Token>,           // the single ones, which aren't cells
   has_name_above: Bool = false,  // whether it says only "lähtö"
+  is_below_break: Bool = false,  // whether a blank or ruled line parts it from the stop above
 }
 
 pub fn Row.stop_name(self) -> Str? {
