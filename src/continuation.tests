@@ -123,3 +123,19 @@ test "a journey keeps its days if its continuation has them or the next ones, an
     expect found[0].starts_with("5:8 ")
   }
 }
+
+const no_page = "this row names no page. Put the page's number under each column that continues"
+
+test "\"Jatkuu...\" doesn't leave each half of a column as a journey" {
+  expect journeys("""
+    Linja 12  Sivu 1
+    Turku  6.00
+    Aura   6.30
+    Jatkuu...
+
+    Linja 12  Sivu 2
+    Aura   6.35
+    Kyrö   6.50
+    """)
+    == ["4:1 {no_page}"]
+}
