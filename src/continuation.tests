@@ -139,3 +139,30 @@ test "\"Jatkuu...\" doesn't leave each half of a column as a journey" {
     """)
     == ["4:1 {no_page}"]
 }
+
+test "under a foot some column goes on, or else the foot is refused" {
+  indent = each("", " ")
+  label = each("Jatkuu", "JATKUU:", "Jatkuu...", "Jatkuu…", "Jatkuu sivulla", "Continued on page")
+  foot = "{(indent + label).pad_end(19)}"
+  (left, right) = (each("", "-", "....", "->", "ens.", "2"), each("", "-", "....", "->", "2"))
+  upper = "Turku               6.00  7.00\nAura                6.30  7.30\n"
+  found = journeys(
+    "{upper}{foot} {left.pad_end(6)}{right}\nSivu 2\n" + match (left, right) {
+      ("2", "2") => "Aura  6.35  7.35\nKyrö  6.50  7.50"
+      else => "Aura  7.35\nKyrö  7.50"
+    }
+  )
+
+  if left != "2" and right != "2" {
+    expect found == ["3:{indent.size + 1} {no_page}"]
+  } else if left is "->" | "ens." or right == "->" {
+    expect found.size == 1 and found[0].ends_with("isn't a page number")
+  } else {
+    expect found.size == 2
+    expect found.map(line => line.contains("Kyrö")) == [left == "2", right == "2"]
+  }
+}
+
+test "a badly copied page number is pointed at" {
+  expect journeys("Turku  6.00\nJatkuu   2o") == ["2:10 '2o' isn't a page number"]
+}
