@@ -11,8 +11,6 @@
 - Should days with no table under them pass to a line that follows? They do, as if they stood above its
   heading, even over a page break. So after "Sunnuntaisin" and "# ei liikennettä", a "Linja 14" that
   gives no days of its own runs only on Sundays, with no warning.
-- Should a Jatkuu row that names no page be refused? It isn't, so under "Jatkuu..." nothing goes on, and
-  each column's two halves are two journeys.
 - Should an indented line that begins with # be a remark? It is, so if # is the day letter of the first
   column, and its row has no label, the whole row of letters is lost, with no warning.
 - Should a form feed count a page that has no table? It doesn't, so the pages after a blank one are
@@ -82,6 +80,7 @@ Midnight
   is moved. That's only done if the journey on the left begins earlier in the text.
 
 Continuations
+- A Jatkuu row that has no digit names no page, and is refused at its first character.
 - The later column has to be under the same line and the same heading's days. Columns with the same
   number, or none, are paired in order, and there have to be as many on both pages.
 - If the later column has day letters, they have to be the journey's, or the next days' if it crosses

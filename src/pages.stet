@@ -117,6 +117,13 @@ fn Reader.add_row(edit self, take next: Row) {
       fail next.place.misprint("this row has to be under the columns that continue")
     }
 
+    // A number that's badly copied, or misses its column, is refused where it stands.
+    if not next.cells.any(cell => cell.text.bytes.any(byte => byte.is_digit())) {
+      fail next.place.misprint(
+        "this row names no page. Put the page's number under each column that continues"
+      )
+    }
+
     @has_foot = true
     @rows_before_break = none
   }
