@@ -36,3 +36,29 @@ test "an evening doesn't count for a table that shares only one end with its own
   expect starts("{evening}Turku  0.20\nKyrö   0.45")[1] == "Mon-Sun: Turku 00:20"
   expect starts("{evening}Kyrö   0.20\nAura   0.45")[1] == "Mon-Sun: Kyrö 00:20"
 }
+
+fn beside_continuation(time: Str, words: Str) -> List<Text> {
+  journeys("""
+    Linja 12  Sivu 1
+    Vuoro       1
+    Päivät      P
+    Turku   23.30
+    Aura    23.55
+    Jatkuu      2
+
+    Linja 12  Sivu 2
+    Vuoro       1                   3     5
+    Päivät      P                   P     L
+    Kyrö    {time.pad_start(5)}  {words.pad_end(12)}  0.50  0.55
+    Loimaa   0.30                1.10  1.15
+    """)
+}
+
+test "a bus on the right of a continuation that has crossed midnight is a night bus" {
+  time = each("0.10", "24.10")
+  continued = "Fri: Turku 23:30, Aura 23:55, Kyrö 24:10, Loimaa 24:30"
+  repeated = "Fri: Turku 23:50, Aura 24:15, Kyrö 24:30, Loimaa 24:50"
+  (friday, saturday) = ("Fri: Kyrö 24:50, Loimaa 25:10", "Sat: Kyrö 00:55, Loimaa 01:15")
+  expect beside_continuation(time, "") == [continued, friday, saturday]
+  expect beside_continuation(time, "joka 20 min") == [continued, repeated, friday, saturday]
+}
