@@ -1,3 +1,4 @@
+import ./clock
 import ./helpers { journeys }
 
 fn starts(text: Str) -> List<Text> { journeys(text).map(line => "{line.cut(',').0}") }
@@ -61,4 +62,56 @@ test "a bus on the right of a continuation that has crossed midnight is a night 
   (friday, saturday) = ("Fri: Kyrö 24:50, Loimaa 25:10", "Sat: Kyrö 00:55, Loimaa 01:15")
   expect beside_continuation(time, "") == [continued, friday, saturday]
   expect beside_continuation(time, "joka 20 min") == [continued, repeated, friday, saturday]
+}
+
+table Origin | stop: Str {
+  turku      | "Turku "
+  raisio     | "Raisio"
+}
+
+type Steps = Int where 0 <= it <= 12
+
+// A bus on the last page. One with an origin is continued from the first, and perhaps the second.
+// The steps are of 20 minutes.
+data Bus {
+  steps_after_previous: Steps,
+  steps_on_the_way: Steps,
+  origin: Origin?,
+  has_middle_page: Bool,
+  closes_panel: Bool,
+}
+
+type Evening = List<Bus> where 2 <= it.size <= 4
+
+// `is_past_24` tells, from the bus's number and its times as printed, whether to print 24.10.
+fn print_evening(buses: [Bus], is_past_24: fn(Int, Int, Int) -> Bool) -> Text {
+  var first = "", middle = "", numbers = "Vuoro", aura = "Aura ", kyro = "Kyrö ", time = 22 * 60
+  for number, bus in buses {
+    time += 20 * bus.steps_after_previous
+    var arrival = time % clock.day
+    if bus.origin is some(origin) {
+      start = (time - 20 * bus.steps_on_the_way) % clock.day
+      first += "Vuoro     {number}\n{origin.stop}  {clock.format(start)}\n"
+      if bus.has_middle_page {
+        first += "Jatkuu    2\n"
+        middle += "Vuoro     {number}\nLieto   {clock.format(arrival)}\nJatkuu    3\n"
+      } else {
+        first += "Jatkuu    3\n"
+      }
+
+      if is_past_24(number, start, arrival) { arrival += clock.day }
+    }
+
+    numbers += "{number}".pad_start(15)
+    aura += "  {if number > 0 and bus.closes_panel { "hourly" } else { "      " }}  "
+    aura += clock.format(arrival)
+    kyro += clock.format((time + 10) % clock.day).pad_start(15)
+  }
+
+  "{first}Sivu 2\n{middle}Sivu 3\n{numbers}\n{aura}\n{kyro}\n"
+}
+
+test "a continuation past midnight gives the same journeys as 0.10 or as 24.10" (buses: Evening) {
+  expect journeys(print_evening(buses, (_, start, arrival) => arrival < start))
+    == journeys(print_evening(buses, (_, _, _) => false))
 }
