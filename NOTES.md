@@ -3,9 +3,6 @@
 ## Open questions
 - Should a stop that has two rows, with only blanks or dashes between them, be one call or two? It's
   one, so in "Tori 6.10, Koulu -, Tori 6.30" the bus waits at Tori, and Tori's sheet has only 6.30.
-- Should a new column beside a continuation that has crossed midnight be a night bus too? It isn't, so
-  a 0.40 on the right of a 23.30's continuation at 0.10 is the first bus of its days, with no warning.
-  With a panel between the two, the pages are refused.
 - Should the legend count in headings? It doesn't, so "Turku - Aura (A)" is a route even where
   "A = lauantaisin", and the heading "L" is Saturday even where "L = la ja su".
 - Should days with no table under them pass to a line that follows? They do, as if they stood above its
@@ -30,6 +27,8 @@
 7. A page that can't be understood is refused, with the place of the fault, and nothing is written.
 8. Every phrase of a heading is understood, is a route by README.md's rule, or gets the pages refused.
 9. A row that's neither a stop nor understood in another way is refused, and never joins two tables.
+10. Printing a continuation's first time as 0.10 or as 24.10, once its journey has crossed midnight,
+    gives the same journeys.
 
 ## Other rules
 Tables
@@ -72,7 +71,8 @@ Midnight
   hours, and is otherwise refused. Write a longer leg's end as 33.00.
 - A column that begins before 4.00 is in the night after its days if an earlier column of the route,
   with a day in common, begins over 12 hours later. Write any other night bus as 28.30.
-- For that, a continuation counts by the time that's printed, even if its journey has crossed midnight.
+- For the columns beside it, a continuation counts by its first time as followed, so a 0.10 below a
+  23.55 is 24.10.
 - A column that closes a panel, and reads as earlier than the one that opens it, is past midnight if
   it's before 4.00 or less than 12 hours on. But it isn't if, as printed, it's already the later bus at
   the stop where the two are compared.

@@ -4,6 +4,12 @@ import ./continuation
 // Each chain lists its legs from the first to the last. of_leg[n] is the chain that has leg n.
 pub data Chains { legs: List<List<Size>>, of_leg: List<Size> }
 
+pub spec fn is_in_order(chain: [Size]) -> Bool {
+  every later in 0..chain.size {
+    every earlier in 0..later { chain[earlier] < chain[later] }
+  }
+}
+
 // Holds if each of the legs so far is in just one chain, and the chains are in order of their
 // first.
 pub spec fn is_partition(chains: Chains) -> Bool {
@@ -11,7 +17,7 @@ pub spec fn is_partition(chains: Chains) -> Bool {
     position < chains.legs.size and chains.legs[position].has(at)
   })
     and (every position, chain in chains.legs {
-      chain.size > 0 and every at in chain {
+      chain.size > 0 and is_in_order(chain) and every at in chain {
         chain[0] <= at < chains.of_leg.size and chains.of_leg[at] == position
       }
     })

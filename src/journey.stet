@@ -117,6 +117,37 @@ spec fn time_after(entries: [Entry], count: Int, begins_after_midnight: Bool) ->
   printed + clock.day * max(0, (previous - printed).ceil_div(clock.day))
 }
 
+// The time that a journey has reached at this one of the entries that it was followed from.
+pub spec fn time_at(trip: Journey, entries: [Entry], at: Int) -> Int? {
+  time_after(entries, at + 1, trip.calls[0].arrives != first_time(entries))
+}
+
+// Gives the journey's time at each of the entries that it was followed from.
+pub fn Journey.times_along(self, entries: [Entry]) -> List<Int?> {
+  claim result.size == entries.size
+    and every at, time in result { time == time_at(self, entries, at) }
+
+  begins_after_midnight = @calls[0].arrives != first_time(entries)
+  var times = List<Int?>(), now: Int? = none
+  for at, entry in entries {
+    invariant now == time_after(entries, at, begins_after_midnight)
+    invariant times.size == at and every above, time in times {
+      time == time_after(entries, above + 1, begins_after_midnight)
+    }
+
+    if entry.mark is :time(printed) {
+      now = match now {
+        some(previous) => clock.following(previous, printed) else panic("it has been followed")
+        none => if begins_after_midnight { printed + clock.day } else { Int(printed) }
+      }
+    }
+
+    times.push(now)
+  }
+
+  times
+}
+
 spec fn is_departure(entry: Entry) -> Bool { entry.mark is :time(_) and entry.role is :departure }
 
 // Holds if two entries, and all those between them, are at one stop.

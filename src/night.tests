@@ -26,10 +26,14 @@ test "the evening may be on an earlier page of the same route" {
   expect starts("{evening}Linja 2\nTurku  0.20\nAura   0.45")[1] == "Mon-Sun: Turku 00:20"
 }
 
-test "a continued column counts as printed, and not as a day later" {
+test "a continued column counts by its time as followed" {
   overnight = "Turku  22.00\nJatkuu     2\nSivu 2\nVuoro          9\n"
-  expect starts("{overnight}Oulu   2.00  3.30\nKemi   3.30  5.00")[1] == "Mon-Sun: Oulu 03:30"
+  expect starts("{overnight}Oulu   2.00  3.30\nKemi   3.30  5.00")[1] == "Mon-Sun: Oulu 27:30"
   expect starts("{overnight}Oulu  23.00  0.30\nKemi   0.30  2.00")[1] == "Mon-Sun: Oulu 24:30"
+
+  // One that hasn't crossed midnight is no evening bus.
+  early = overnight.replace("22.00", " 1.00")
+  expect starts("{early}Oulu   2.00  3.30\nKemi   3.30  5.00")[1] == "Mon-Sun: Oulu 03:30"
 }
 
 test "an evening doesn't count for a table that shares only one end with its own" {

@@ -49,16 +49,49 @@ fn join(legs: [Leg], chain: [Size], begins_after_midnight: Bool) -> Journey {
 // None if the bus passes every stop.
 fn first_time(legs: [Leg], chain: [Size]) -> Int? { journey.first_time(entries_of(legs, chain)) }
 
-// When a leg of this journey begins, for the columns to its right. A continuation's time counts as
-// it's printed.
-fn start_of(legs: [Leg], linked: Chains, trip: Journey, at: Size) -> Int? {
-  claim if linked.legs[linked.of_leg[at]][0] == at {
-    result == trip.calls[0].leaves
-  } else {
-    result == journey.first_time(legs[at].entries)
+// When one of a chain's legs begins, for the columns to its right. A continuation counts by its
+// first time as followed, so a 0.10 below a 23.55 is 24:10.
+spec fn start_in(legs: [Leg], chain: [Size], trip: Journey, at: Int) -> Int? {
+  opaque
+
+  index = try chain.find_where(each_leg => each_leg == at)
+  if index == 0 { return trip.calls[0].leaves }
+  first = try (try legs.get(at)).entries.find_where(entry => entry.mark is :time(_))
+  above = chain[..index].sum(earlier => legs.get(earlier)?.entries.size else 0)
+  journey.time_at(trip, entries_of(legs, chain), above + first)
+}
+
+spec fn start_of(legs: [Leg], linked: Chains, trip: Journey, at: Size) -> Int? {
+  start_in(legs, try linked.legs.get(try linked.of_leg.get(at)), trip, at)
+}
+
+// Notes when each of the journey's legs begins. `starts` has a place for every leg.
+fn note_starts(edit starts: List<Int?>, legs: [Leg], chain: [Size], trip: Journey) {
+  proved require chain.size > 0 and chains.is_in_order(chain)
+  claim starts.size == old starts.size and every at, time in starts {
+    time == if chain.has(at) { start_in(legs, chain, trip, at) } else { (old starts)[at] }
   }
 
-  if linked.legs[linked.of_leg[at]][0] == at { trip.start() } else { legs[at].first_time() }
+  prove chain.find_where(each_leg => each_leg == chain[0]) == 0
+  starts[chain[0]] = trip.start()
+  if chain.size == 1 { return }
+
+  times = trip.times_along(entries_of(legs, chain))
+  var above = legs[chain[0]].entries.size
+  for index in 1..chain.size {
+    invariant above == chain[..index].sum(earlier => legs.get(earlier)?.entries.size else 0)
+    invariant starts.size == old starts.size and every at, time in starts {
+      time
+        == if chain[..index].has(at) { start_in(legs, chain, trip, at) } else { (old starts)[at] }
+    }
+
+    at = chain[index]
+    prove chain.find_where(each_leg => each_leg == at) == index
+    first = legs[at].entries.find_where(entry => entry.mark is :time(_))
+    starts[at] = if first is some(offset) { times[above + offset] } else { none }
+    prove starts[at] == start_in(legs, chain, trip, at)
+    above += legs[at].entries.size
+  }
 }
 
 // The minutes by which a chain is later than a journey, if it isn't moved past midnight.
@@ -142,25 +175,29 @@ spec fn spans_midnight(
     and not (span_as_printed(opening, legs, chain) is some(minutes) and minutes > 0)
 }
 
+// Holds if `starts` says when each leg of these journeys begins.
+spec fn are_starts(starts: [Int?], legs: [Leg], linked: Chains, journeys: [Journey]) -> Bool {
+  starts.size == legs.size and every at, time in starts {
+    if journey_of(linked, journeys, at) is some(trip) { time == start_of(legs, linked, trip, at) }
+  }
+}
+
 fn reaches_midnight(
   legs: [Leg],
   linked: Chains,
   journeys: [Journey],
+  starts: [Int?],
   closed: Panel,
   chain: [Size],
 ) -> Bool {
+  proved require are_starts(starts, legs, linked, journeys)
   claim result == spans_midnight(legs, linked, journeys, closed, chain)
 
   time = first_time(legs, chain) else return false
 
   // The journey on the left may begin on a later page than the chain, and so have no day yet.
   opening = journeys.get(linked.of_leg[closed.opening]) else return false
-  beside = if chain[0] == closed.closing {
-    start_of(legs, linked, opening, closed.opening)
-  } else {
-    none
-  }
-
+  beside = if chain[0] == closed.closing { starts[closed.opening] } else { none }
   if not night.could_cross_midnight(beside else opening.start(), time) { return false }
 
   // A column from further up the route can begin earlier, and still be the later bus.
@@ -221,6 +258,7 @@ fn follow_columns(found: Columns, linked: Chains) -> List<Journey> {
   legs = found.legs
   closed_by = found.panels.group_by(each_panel => linked.of_leg[each_panel.closing])
   var journeys = List<Journey>(), latest = LatestStarts.new()
+  var starts = List<Int?>.filled(legs.size, none)
   for at, column in legs {
     invariant journeys.size <= linked.legs.size and every trip in journeys { not trip.is_repeat }
     invariant every position, chain in linked.legs { (position < journeys.size) == (chain[0] < at) }
@@ -231,6 +269,7 @@ fn follow_columns(found: Columns, linked: Chains) -> List<Journey> {
       }
     }
 
+    invariant are_starts(starts, legs, linked, journeys)
     invariant latest.seen.size == at and every earlier in 0..at {
       is_start_of(latest.seen[earlier], found, linked, journeys, earlier)
     }
@@ -255,7 +294,7 @@ fn follow_columns(found: Columns, linked: Chains) -> List<Journey> {
         }
 
         is_after_midnight =
-          panels.any(closed => reaches_midnight(legs, linked, journeys, closed, chain))
+          panels.any(closed => reaches_midnight(legs, linked, journeys, starts, closed, chain))
       }
 
       prove is_after_midnight == is_night_bus(found, linked, journeys, chain)
@@ -263,10 +302,10 @@ fn follow_columns(found: Columns, linked: Chains) -> List<Journey> {
       journeys.push(join(legs, chain, is_after_midnight))
       prove every count in 0..=position { journeys[..count] == before[..count] }
       prove is_followed(found, linked, journeys, position)
+      note_starts(edit starts, legs, chain, journeys[position])
     }
 
-    trip = journeys[position]
-    latest.add(Start { route, time: start_of(legs, linked, trip, at), days: trip.service.days })
+    latest.add(Start { route, time: starts[at], days: journeys[position].service.days })
   }
 
   journeys
