@@ -119,3 +119,24 @@ test "a continuation past midnight gives the same journeys as 0.10 or as 24.10" 
   expect journeys(print_evening(buses, (_, start, arrival) => arrival < start))
     == journeys(print_evening(buses, (_, _, _) => false))
 }
+
+test "a night bus that closes a panel is found even if its continuation is printed past 24.00" {
+  expect journeys("""
+    Vuoro       1
+    Turku   23.30
+    Jatkuu      2
+
+    Vuoro       3
+    Raisio   0.20
+    Jatkuu      2
+
+    Sivu 2
+    Vuoro       1              3
+    Aura    23.50  hourly  {each(" 0.50", "24.50")}
+    Kyrö     0.10           1.10
+    """)
+    == [
+      "Mon-Sun: Turku 23:30, Aura 23:50, Kyrö 24:10",
+      "Mon-Sun: Raisio 24:20, Aura 24:50, Kyrö 25:10",
+    ]
+}
