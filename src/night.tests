@@ -1,5 +1,6 @@
 import ./clock
 import ./helpers { journeys }
+import ./timetable
 
 fn starts(text: Str) -> List<Text> { journeys(text).map(line => "{line.cut(',').0}") }
 
@@ -139,4 +140,18 @@ test "a night bus that closes a panel is found even if its continuation is print
       "Mon-Sun: Turku 23:30, Aura 23:50, Kyrö 24:10",
       "Mon-Sun: Raisio 24:20, Aura 24:50, Kyrö 25:10",
     ]
+}
+
+test "a bus that's moved into the night may have its continuation as 0.10 or as 24.10" (
+  buses: Evening,
+) {
+  text = print_evening(buses, (_, _, _) => false)
+
+  // Pages that are refused don't say which buses are moved.
+  found = timetable.read(text) catch _ { return }
+  past_24 = print_evening(buses, (number, _, _) => found.journeys.any(trip => {
+    trip.service.number == "{number}" and trip.calls[trip.calls.size - 2].arrives >= clock.day
+  }))
+
+  expect journeys(past_24) == journeys(text)
 }
