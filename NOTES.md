@@ -75,7 +75,8 @@ Midnight
   23.55 is 24.10.
 - A column that closes a panel, and reads as earlier than the one that opens it, is past midnight if
   it's before 4.00 or less than 12 hours on. But it isn't if, as printed, it's already the later bus at
-  the stop where the two are compared.
+  the stop where the two are compared. A continued journey has to be later there with 0.50 in place
+  of 24.50 too.
 - If that column is a continuation, the starts of the two journeys are compared, and its whole journey
   is moved. That's only done if the journey on the left begins earlier in the text.
 

@@ -94,18 +94,18 @@ fn note_starts(edit starts: List<Int?>, legs: [Leg], chain: [Size], trip: Journe
   }
 }
 
-// The minutes by which a chain is later than a journey, if it isn't moved past midnight.
-fn span_as_printed(opening: Journey, legs: [Leg], chain: [Size]) -> Int? {
+// The minutes by which a chain is later than a journey, as printed or else moved past midnight.
+fn span_to(opening: Journey, legs: [Leg], chain: [Size], is_moved: Bool) -> Int? {
   claim if journey.follow(
     legs[chain[0]].service,
     entries_of(legs, chain),
-    false,
-  ) returns as_printed {
-    result == repeat.span(opening, as_printed)
+    is_moved,
+  ) returns closing {
+    result == repeat.span(opening, closing)
   }
 
   // A column that can't be followed is refused when it's joined.
-  closing = journey.follow(legs[chain[0]].service, entries_of(legs, chain), false) catch _ {
+  closing = journey.follow(legs[chain[0]].service, entries_of(legs, chain), is_moved) catch _ {
     return none
   }
 
@@ -172,7 +172,10 @@ spec fn spans_midnight(
         first.leaves
       },
     )
-    and not (span_as_printed(opening, legs, chain) is some(minutes) and minutes > 0)
+    and (not (span_to(opening, legs, chain, false) is some(minutes) and minutes > 0)
+      or (chain.size > 1
+        and span_to(opening, legs, chain, true) is some(moved)
+        and moved <= 24 * 60))
 }
 
 // Holds if `starts` says when each leg of these journeys begins.
@@ -201,8 +204,14 @@ fn reaches_midnight(
   if not night.could_cross_midnight(beside else opening.start(), time) { return false }
 
   // A column from further up the route can begin earlier, and still be the later bus.
-  minutes = span_as_printed(opening, legs, chain) else return true
-  minutes <= 0
+  minutes = span_to(opening, legs, chain, is_moved: false) else return true
+  if minutes <= 0 { return true }
+
+  // A continuation may only be the later bus for having 24.50 in place of 0.50. If it's later
+  // either way, moving it puts over a day between the two.
+  chain.size > 1
+    and span_to(opening, legs, chain, is_moved: true) is some(moved)
+    and moved <= clock.day
 }
 
 // `journeys` has those that begin before the chain, so their number is its position.
