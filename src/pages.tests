@@ -256,3 +256,22 @@ test "day letters below a break head another table, even if it leaves from the l
   expect journeys("Turku    6.00\nAura t.  6.20\n\n            L\nAura l.  6.25\nKyrö     6.40")
     == ["Mon-Sun: Turku 06:00, Aura 06:20", "Sat: Aura 06:25, Kyrö 06:40"]
 }
+
+const whose_days = "these days are parted from the line's heading below them. If they're that "
+  + "line's, put them in its heading. If they aren't, begin them with #"
+
+test "days with no service under them don't pass to the next line" {
+  expect journeys("""
+    Linja 12  M-P
+    Turku  6.00
+    Aura   6.30
+
+    Sunnuntaisin
+    # ei liikennettä
+
+    Linja 14
+    Turku   7.00
+    Raisio  7.20
+    """)
+    == ["5:1 {whose_days}"]
+}
