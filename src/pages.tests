@@ -275,3 +275,50 @@ test "days with no service under them don't pass to the next line" {
     """)
     == ["5:1 {whose_days}"]
 }
+
+table Between | text: Str              | parts: Bool {
+  nothing     | ""                     | false
+  blank       | "\n-----\n"            | false
+  page        | "Sivu 7\n"             | false
+  legend      | "x = la\n"             | false
+  remark      | "# ei liikennettä\n"   | true
+  indented    | "\n  # ----\nSivu 7\n" | true
+  form_feed   | "\u{c}"                | true
+  blank_page  | "\u{c}\n\u{c}Sivu 7\n" | true
+}
+
+// What follows the days. `days` is none if the first table takes those above it.
+table NextLine | text: Str                           | days: Str? {
+  bare         | "Linja 14\n"                        | none
+  with_route   | "Linja 14  Aura - Kyrö\n# remark\n" | none
+  twice        | "Linja 14\n\u{c}Linja 14\n"         | none
+  with_letters | "Linja 14\nPäivät S\n"              | none
+  same_line    | "Linja 12\n"                        | none
+  days_after   | "Linja 14  M-P\n"                   | "Mon-Fri"
+  days_before  | "M-P  Linja 14\n"                   | "Mon-Fri"
+  days_below   | "Linja 14\n# remark\nSivu 8\nM-P\n" | "Mon-Fri"
+  days_above   | "M-P\nLinja 14\n"                   | "Mon-Fri"
+  no_table     | "Linja 13\nLinja 14\n"              | "Mon-Sun"
+  no_line      | ""                                  | "Sun"
+}
+
+test "a line takes the days above its heading only if no remark or form feed parts them from it" {
+  above = each("", "Linja 12  L\n{two_stops}# remark\n", "Linja 12\n")
+  (before_days, between, next) =
+    (each("", "   ", "Sivu 6  "), each(Between.all), each(NextLine.all))
+
+  // A later table's days come too late for the first.
+  text = "{above}{before_days}Sunnuntaisin\n{between.text}{next.text}{two_stops}L\n{two_stops}"
+  found = journeys(text)
+  if between.parts and next.days is none {
+    expect found == ["{above.count("\n") + 1}:{before_days.size + 1} {whose_days}"]
+  } else {
+    expect found[found.size - 2] == "{next.days else "Sun"}: Aura 06:00, Kyrö 06:20"
+  }
+}
+
+test "days that a table has used aren't doubted for a remark below it" {
+  expect outline(
+    "Linja 12\nL\n{two_stops}# remark\n\u{c}Linja 12\n{two_stops}#\nLinja 14\n{two_stops}"
+  ) == ["1/12/Sat/2", "2/12/Sat/2", "2/14/Mon-Sun/2"]
+}
