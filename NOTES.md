@@ -5,9 +5,6 @@
   one, so in "Tori 6.10, Koulu -, Tori 6.30" the bus waits at Tori, and Tori's sheet has only 6.30.
 - Should the legend count in headings? It doesn't, so "Turku - Aura (A)" is a route even where
   "A = lauantaisin", and the heading "L" is Saturday even where "L = la ja su".
-- Should days with no table under them pass to a line that follows? They do, as if they stood above its
-  heading, even over a page break. So after "Sunnuntaisin" and "# ei liikennettä", a "Linja 14" that
-  gives no days of its own runs only on Sundays, with no warning.
 - Should an indented line that begins with # be a remark? It is, so if # is the day letter of the first
   column, and its row has no label, the whole row of letters is lost, with no warning.
 - Should a form feed count a page that has no table? It doesn't, so the pages after a blank one are
@@ -58,8 +55,9 @@ Days
 - A journey with no letters and no heading runs daily. Letters restrict the heading's days.
 - Only weekdays are known. School days, seasons, holidays and "arkisin" are refused.
 - A list needs commas, "+", "ja" or "and", so "ti to la" is refused. "to" makes a range only in English.
-- A heading's days hold, over later pages too, until other days or another line. Days that
-  stand above a line's heading, with no table or other line in between, are that line's.
+- A heading's days hold, over later pages too, until other days or another line.
+- README.md's rule for days above a line's heading also holds if the heading repeats the same line. A
+  column's letters aren't the line's own days. If the line has no table, nothing is refused.
 - A letter means what its own page's legend says, or else what the other pages' legends agree on, or
   else the usual day. Letters below a column's first time are refused.
 - A column's list or range is refused if a legend gives one of its letters other days, unless the

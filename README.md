@@ -67,6 +67,10 @@ end the table, the first later row that names a stop from above the line is refu
 that begins at a new stop needs a heading, and a circular route can't have such a line inside its loop.
 A line between a stop's arrival and departure never gets a row refused.
 
+Days that stand above a line's heading, with no table or other line in between, are that line's. But if
+a remark or a form feed stands between them, as with `Sunnuntaisin` and `# ei liikennettä`, the line has
+to give days of its own before its first table. Otherwise the days above it are refused.
+
 Two spaces or more divide a heading into phrases. A phrase that isn't the line, the page or days is
 passed over as a route only if it has a dash, and each of its words is either:
 - a word of some stop's name anywhere in the file, ignoring case; or

@@ -7,11 +7,13 @@ import ./token { Token }
 
 pub data Phrase { text: Text, place: Place }
 
+pub data NamedDays { days: Days, phrase: Phrase }
+
 // `routes` has the phrases that were passed over, which `check_routes` has yet to accept.
 pub data Heading {
   line: Text? = none,
   page: Int? = none,
-  days: Days? = none,
+  days: NamedDays? = none,
   routes: List<Phrase> = [],
 }
 
@@ -55,12 +57,14 @@ fn Heading.add(edit self, phrase: [Token]) {
   } else if names_page(phrase[0]) and phrase.size >= 2 and @page is none {
     @page = page_number(phrase[1])
     @add(phrase[2..])
-  } else if days.parse_words(token.join(phrase)) is some(named) and @days is none {
-    @days = named
   } else {
-    route = Phrase { text: token.join(phrase), place: phrase[0].place }
-    if not could_be_route(phrase) { fail route.not_understood() }
-    @routes.push(route)
+    printed = Phrase { text: token.join(phrase), place: phrase[0].place }
+    if days.parse_words(printed.text) is some(named) and @days is none {
+      @days = NamedDays { days: named, phrase: printed }
+    } else {
+      if not could_be_route(phrase) { fail printed.not_understood() }
+      @routes.push(printed)
+    }
   }
 }
 

@@ -17,13 +17,20 @@ fn Pages.stop_names(self) -> List<Str> {
   @tables.flat_map(found => found.rows.filter_map(each_row => each_row.stop_name()))
 }
 
+// Whose the latest days are. A place is where they're printed.
+type DaysOwner =
+  | this_line  // a table or a line's heading has taken them
+  | whatever_follows(Place)
+  | parted(Place)   // the same, but a remark or a form feed has come since
+  | unknown(Place)  // a line's heading has come after that, so they may be its or the last line's
+
 type Reader {
   pages: Pages,
   page: Int = 1,
   line: Text = "",
   days: Days = days.daily,
-  has_new_days: Bool = false,  // whether a heading has given days since the last table or line
-  routes: List<Phrase> = [],   // those of every heading so far
+  days_owner: DaysOwner = :this_line,
+  routes: List<Phrase> = [],  // those of every heading so far
   rows: List<Row> = [],
   stops: Set<Text> = Set(),  // the name keys of the stops in `rows`
   last_stop: Text? = none,
@@ -35,6 +42,13 @@ type Reader {
 // Makes a table of the first `size` rows, and leaves the others to begin the next one.
 fn Reader.end_table(edit self, size: Size) {
   if @stops.is_empty() { return }
+  if @days_owner is :unknown(place) {
+    fail place.misprint(
+      "these days are parted from the line's heading below them. If they're that line's, put them "
+        + "in its heading. If they aren't, begin them with #"
+    )
+  }
+
   next_rows = @rows.split_off(size)
   rows = replace(edit @rows, next_rows)
   @pages.tables.push(Table { page: @page, line: @line, days: @days, rows })
@@ -43,7 +57,12 @@ fn Reader.end_table(edit self, size: Size) {
   @has_foot = false
   @rows_before_break = none
   @turning_point = none
-  @has_new_days = false
+  @days_owner = :this_line
+}
+
+// A remark such as "# ei liikennettä" may be all that there is for the days above it.
+fn Reader.part_from_days(edit self) {
+  if @days_owner is :whatever_follows(place) { @days_owner = :parted(place) }
 }
 
 // Rows that have no stop below them on their page are no table's.
@@ -54,9 +73,20 @@ fn Reader.end_page(edit self) {
 
 fn Reader.turn_page(edit self, place: Place) {
   @end_page()
+  @part_from_days()
   if @pages.tables.last()?.page == @page {
     @page = @page.checked_add(1) else fail place.misprint("there's no next page number")
   }
+}
+
+fn Reader.begin_line(edit self, line: Str) {
+  match @days_owner {
+    :whatever_follows(_) => @days_owner = :this_line
+    :parted(place) => @days_owner = :unknown(place)
+    :this_line | :unknown(_) => if line != @line { (@days, @days_owner) = (days.daily, :this_line) }
+  }
+
+  @line = line
 }
 
 fn Reader.add_heading(edit self, found: Heading) {
@@ -68,15 +98,11 @@ fn Reader.add_heading(edit self, found: Heading) {
   }
 
   if found.days is some(named) {
-    @days = named
-    @has_new_days = true
+    @days = named.days
+    @days_owner = :whatever_follows(named.phrase.place)
   }
 
-  if found.line is some(line) {
-    if line != @line and not @has_new_days { @days = days.daily }
-    @line = line
-    @has_new_days = false
-  }
+  if found.line is some(line) { @begin_line(line) }
 }
 
 fn Reader.is_last_stop(self, name: Str) -> Bool {
@@ -139,7 +165,7 @@ fn Reader.add_row(edit self, take next: Row) {
 }
 
 fn Reader.add_line(edit self, line: Str, line_number: Int) {
-  if line.trim_start().starts_with("#") { return }
+  if line.trim_start().starts_with("#") { return @part_from_days() }
   tokens = token.split(line, line_number)
   if tokens.all(part => part.kind is :filler) {
     if @rows_before_break is none { @rows_before_break = @rows.size }
