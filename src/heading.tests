@@ -233,3 +233,17 @@ test "a stop with no times may have a day's letter in its name" {
     "{first}{name} {each("-", "....")}\n{last}Sivu 2\n{first}{name.pad_end(18)}|\n{last}"
   ) == ["Mon-Sun: Turku 06:00, Aura 06:30", "Mon-Sun: Turku 06:00, Aura 06:30"]
 }
+
+fn restriction(line: Int, column: Int, phrase: Str, word: Str) -> List<Text> {
+  [
+    "{refusal(line, column, phrase)[0]}. '{word}' is about days, so take it out, and name the "
+      + "weekdays after two spaces",
+  ]
+}
+
+test "a route doesn't hide a legend's letter, or \"arkisin\"" {
+  expect journeys("Linja 12  Turku - Aura (A)\n{two_stops}\nA = lauantaisin")
+    == restriction(1, 11, "Turku - Aura (A)", "A")
+  expect journeys("Linja 12  Turku - Aura (Arkisin)\n{two_stops}")
+    == restriction(1, 11, "Turku - Aura (Arkisin)", "Arkisin")
+}
