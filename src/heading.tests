@@ -247,3 +247,51 @@ test "a route doesn't hide a legend's letter, or \"arkisin\"" {
   expect journeys("Linja 12  Turku - Aura (Arkisin)\n{two_stops}")
     == restriction(1, 11, "Turku - Aura (Arkisin)", "Arkisin")
 }
+
+table Letter | text: Str {
+  capital    | "A"
+  accented   | "Ä"
+  short      | "Kp"
+  long       | "Koulupäivinä"
+}
+
+test "a word that any legend defines is in a route only if it's in a stop's name" {
+  (word, punctuation, joint) = (each(Letter.all).text, each(Punctuation.all), each(Joint.all))
+  phrase = "Turku - Aura{joint.text}{punctuation.around(word)}"
+  (own_page, other_page) = ("Sivu 1\nLinja 12  {phrase}\n{two_stops}", "Sivu 2\n{two_stops}")
+  daily = "Mon-Sun: Turku 06:00, Aura 06:30"
+  legend = "{word} = la\n"
+  (text, line) = each(
+    ("{own_page}{legend}{other_page}", 2),
+    ("{own_page}{other_page}{legend}", 2),
+    ("{other_page}{legend}{own_page}", 6),
+  )
+
+  expect journeys(text) == restriction(line, 11, phrase, word)
+
+  // A legend tells capitals from small letters, and a stop's name doesn't.
+  expect journeys(text.replace(legend, unicode.lower(legend))) == [daily, daily]
+  stop = "Sivu 3\nAura              7.00\nTie {unicode.lower(word).pad_end(14)}7.30"
+  expect journeys(text + stop).first_items(2) == [daily, daily]
+}
+
+test "\"arkisin\" is in a route only if it's in a stop's name, and doesn't stand by itself" {
+  word = each("arkisin", "Arkisin", "ARKISIN")
+  phrase = "Turku - Aura{each(Joint.all).text}{each(Punctuation.all).around(word)}"
+  expect journeys("Linja 12  {phrase}\n{two_stops}")[0].starts_with(refusal(1, 11, phrase)[0])
+
+  found = journeys("Linja 12  {phrase}\nTurku           6.00\nAura (arkisin)  6.30")
+  if phrase.words().any(part => part == word or part == "{word}:" or part == "{word}.") {
+    expect found == refusal(1, 11, phrase)
+  } else {
+    expect found == ["Mon-Sun: Turku 06:00, Aura (arkisin) 06:30"]
+  }
+}
+
+test "a legend's sign that stands by itself isn't part of a route" {
+  sign = each("*", "†", "A)", "(A)")
+  phrase = "Turku - Aura {sign}"
+  expect journeys("Linja 12  {phrase}\n{two_stops}{sign} = la") == restriction(1, 11, phrase, sign)
+  expect journeys("Linja 12  {phrase}\nTurku     6.00\nAura {sign.pad_end(5)}6.30\n{sign} = la")
+    == ["Mon-Sun: Turku 06:00, Aura {sign} 06:30"]
+}
