@@ -3,8 +3,8 @@
 ## Open questions
 - Should a stop that has two rows, with only blanks or dashes between them, be one call or two? It's
   one, so in "Tori 6.10, Koulu -, Tori 6.30" the bus waits at Tori, and Tori's sheet has only 6.30.
-- Should the legend count in headings? It doesn't, so "Turku - Aura (A)" is a route even where
-  "A = lauantaisin", and the heading "L" is Saturday even where "L = la ja su".
+- Should the legend count in a heading's days? It doesn't, so the heading "L" is Saturday even where
+  "L = la ja su".
 - Should an indented line that begins with # be a remark? It is, so if # is the day letter of the first
   column, and its row has no label, the whole row of letters is lost, with no warning.
 - Should a form feed count a page that has no table? It doesn't, so the pages after a blank one are
@@ -39,6 +39,8 @@ Tables
 
 Headings
 - A day's name is any that a heading may use, including "Maanantaista" and "Perjantaihin".
+- A legend's word is compared as it's printed, so "x = la" doesn't rule out a route with "X". A legend's
+  sign, such as "*", rules one out only if it stands between spaces there, and in no stop's name.
 - A route's words are checked once every line has been read, and before any column is followed.
 
 Stops

@@ -74,7 +74,8 @@ to give days of its own before its first table. Otherwise the days above it are 
 Two spaces or more divide a heading into phrases. A phrase that isn't the line, the page or days is
 passed over as a route only if it has a dash, and each of its words is either:
 - a word of some stop's name anywhere in the file, ignoring case; or
-- one capital letter followed only by small letters, and not a day's name or letters.
+- one capital letter followed only by small letters, and not a day's name or letters, `Arkisin`, or a
+  word that any page's legend defines.
 
 A word here is a run of letters and digits. Days or `arkisin` that stand between spaces are never part
 of a route, even if a stop has that name. Any other phrase, such as `Sunnuntai- ja pyhäpäivinä` or

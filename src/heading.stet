@@ -1,6 +1,7 @@
 // Reads the lines above a table, such as "Linja 12  Turku - Oripää    Lauantaisin    Sivu 3".
 import unicode
 import ./days { Days }
+import ./legend { Legend }
 import ./misprint { Misprint, Place }
 import ./row
 import ./token { Token }
@@ -103,19 +104,32 @@ fn is_spelled_like_place(word: Str) -> Bool {
   unicode.is_upper(first) and chars[1..].all(c => unicode.is_lower(c)) and not days.is_name(word)
 }
 
+// A legend may also define a sign, such as "*", which is a word only if it stands between spaces.
+fn words_and_signs(text: Str) -> List<Str> { words_of(text) + text.words().list() }
+
 // A route is ignored, so a restriction such as "Ma-pe, ei aattoina" mustn't pass for one. A route
-// may name the stops of any page, so `stop_names` has to have the whole file's.
-pub fn check_routes(routes: [Phrase], stop_names: [Str]) {
+// may name the stops of any page, so `stop_names` and `legend` have to be the whole file's.
+pub fn check_routes(routes: [Phrase], stop_names: [Str], legend: Legend) {
   if routes.is_empty() { return }
   var stop_words = Set<Text>()
-  for name in stop_names {
-    for word in words_of(name) { _ = stop_words.add(unicode.name_key(word)) }
+  for name in Set.of(stop_names) {
+    for word in words_and_signs(name) { _ = stop_words.add(unicode.name_key(word)) }
   }
 
   for route in routes {
     for word in words_of(route.text) {
       if not (stop_words.has(unicode.name_key(word)) or is_spelled_like_place(word)) {
         fail route.not_understood()
+      }
+    }
+
+    for word in words_and_signs(route.text) {
+      key = unicode.name_key(word)
+      if (legend.defines(word) or key == "arkisin") and not stop_words.has(key) {
+        fail route.place.misprint(
+          "{route.not_understood().message}. '{word}' is about days, so take it out, and name the "
+            + "weekdays after two spaces"
+        )
       }
     }
   }

@@ -33,6 +33,9 @@ pub fn Legend.define(edit self, tokens: [Token], page: Int) {
   }
 }
 
+// Tells if any page's legend has these letters.
+pub fn Legend.defines(self, letters: Str) -> Bool { @meanings.has(letters) }
+
 // Gives the page's own meaning for the letters, or else those of all the other pages.
 fn Legend.meanings_on(self, letters: Str, page: Int) -> List<Days> {
   by_page = @meanings.get(letters) else return []

@@ -190,6 +190,6 @@ pub fn read(text: Str) -> Pages {
   }
 
   reader.end_page()
-  heading.check_routes(reader.routes, reader.pages.stop_names())
+  heading.check_routes(reader.routes, reader.pages.stop_names(), reader.pages.legend)
   reader.pages
 }
