@@ -295,3 +295,14 @@ test "a legend's sign that stands by itself isn't part of a route" {
   expect journeys("Linja 12  {phrase}\nTurku     6.00\nAura {sign.pad_end(5)}6.30\n{sign} = la")
     == ["Mon-Sun: Turku 06:00, Aura {sign} 06:30"]
 }
+
+fn other_days(line: Int, column: Int, letters: Str) -> List<Text> {
+  [
+    "{line}:{column} a legend changes what '{letters}' means, so write this heading's days in full, "
+      + "as in 'Lauantaisin'",
+  ]
+}
+
+test "a heading's letter isn't given its usual day against the legend" {
+  expect journeys("L\n{two_stops}L = la ja su") == other_days(1, 1, "L")
+}
