@@ -306,3 +306,60 @@ fn other_days(line: Int, column: Int, letters: Str) -> List<Text> {
 test "a heading's letter isn't given its usual day against the legend" {
   expect journeys("L\n{two_stops}L = la ja su") == other_days(1, 1, "L")
 }
+
+// A heading's days, and the same as they'd be written over a column. No legend defines "lA".
+table HeadingDays | text: Str         | letters: Str {
+  one             | "L"               | "L"
+  small           | "la"              | "la"
+  range           | "M-L"             | "M-L"
+  spaced_range    | "M – L"           | "M–L"
+  list            | "L+S"             | "L+S"
+  spaced_list     | "L, S"            | "L,S"
+  with_ja         | "L ja S"          | "L,S"
+  with_word       | "L ja tiistaisin" | "L,Ti"
+  thursday        | "ti, to ja L"     | "ti,to,L"
+  english         | "Mon to Sat"      | "Mon-Sat"
+  word            | "Lauantaisin"     | "lA"
+}
+
+table Entry   | text: Str {
+  nothing     | ""
+  usual       | "L = la"
+  more_days   | "L = la ja su"
+  other_day   | "L = su"
+  thursday    | "to = ma"
+  english     | "Sat = Fri-Sat"
+  whole       | "L = su\nL+S = la ja su\nM-L = ma-la"
+  other_whole | "M-L = ma-pe"
+}
+
+test "a heading's letters mean what they would over a column on that page, or are refused" {
+  named = each(HeadingDays.all)
+  (earlier, own, later) = (each("", "L = la"), each(Entry.all).text, each("", "L = su"))
+  (before, after, column) = each(
+    ("Sivu 2\n", "\n", 1),
+    ("Sivu 2\nLinja 12 ", "\n", 10),
+    ("", "  Sivu 2\n", 1),
+    ("", "\nLinja 12\nSivu 2\n", 1),
+    ("\u{c}", "\n", 1),
+  )
+
+  above = "Sivu 1\n{two_stops}{earlier}\n{before}"
+  below = "{own}\nSivu 3\n{later}"
+  over_column = journeys(
+    "Sivu 1\n{two_stops}{earlier}\nSivu 2\nTurku  6.00{named.letters}\nAura   6.30\n{below}"
+  )
+  usual = journeys("{two_stops}Sivu 2\n{named.letters}\n{two_stops}")
+  expect journeys("{above}{named.text}{after}{two_stops}{below}")
+    == if over_column == usual {
+      usual
+    } else {
+      other_days(above.count("\n") + 1, column, named.text)
+    }
+}
+
+test "a heading's letters are checked on their own page, with or without a table" {
+  expect journeys("L\n{two_stops}L = la\nSivu 2\n{two_stops}L = su").size == 2
+  expect journeys("{two_stops}L = su\nL\n\u{c}Sivu 2\n{two_stops}L = la") == other_days(4, 1, "L")
+  expect journeys("{two_stops}L = su\nSivu 2  L\nSivu 3\nL = la") == other_days(4, 9, "L")
+}
