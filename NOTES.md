@@ -3,8 +3,6 @@
 ## Open questions
 - Should a stop that has two rows, with only blanks or dashes between them, be one call or two? It's
   one, so in "Tori 6.10, Koulu -, Tori 6.30" the bus waits at Tori, and Tori's sheet has only 6.30.
-- Should the legend count in a heading's days? It doesn't, so the heading "L" is Saturday even where
-  "L = la ja su".
 - Should an indented line that begins with # be a remark? It is, so if # is the day letter of the first
   column, and its row has no label, the whole row of letters is lost, with no warning.
 - Should a form feed count a page that has no table? It doesn't, so the pages after a blank one are
@@ -64,6 +62,9 @@ Days
   else the usual day. Letters below a column's first time are refused.
 - A column's list or range is refused if a legend gives one of its letters other days, unless the
   legend defines the whole of it too. But at a range's end, a letter for several days is the usual day.
+- A heading's letters are refused if, over a column on its page, they would mean other days or be
+  refused. "L ja S" counts as "L,S" there. Days in full, such as "Lauantaisin", never use the legend. Days
+  that stand above a "Sivu", with no table or form feed in between, are on that page.
 - A legend has one entry on a line, and nothing beside it. What it says of a bar or a dash is ignored.
 
 Midnight

@@ -51,7 +51,7 @@ Only the stops' rows are required. What belongs to a column has to overlap its t
 | Arrival and departure | `tulo`, `t.` or `arr`, and `lähtö`, `l.` or `dep`, after the stop's name |
 | The line and the page | `Linja 12` or `Line 12`, and `Sivu 1`, `Page 1` or a form feed, above the table |
 | A route | A phrase with a dash, such as `Turku - Oripää`, in a heading that begins with the line, the page or days |
-| A table's days | A heading such as `Maanantaista perjantaihin`, `Saturdays`, or `M-P` at the margin |
+| A table's days | A heading such as `Maanantaista perjantaihin`, `Saturdays`, or `M-P` at the margin. Letters are refused there if a legend gives them other days |
 | A journey's days | `M Ti K To P L S`, `ma` to `su` or `Mon` to `Sun`, or a range or list such as `M-P` or `L+S`. Put them in a `Päivät` or `Days` row, above the first time, or touching it, as in `6.00L` |
 | Letters of your own | A line for each, such as `x = ti ja to` |
 | A journey's number | A `Vuoro` or `Trip` row |

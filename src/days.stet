@@ -148,6 +148,15 @@ pub fn parse_words(text: Str) -> Days? {
   parse_list(list, weekday) else parse_list(list.replace(" to ", "-"), in_english)
 }
 
+// Writes a heading's days as a column's are written: "L ja S" as "L,S", and "Mon to Fri" as
+// "Mon-Fri".
+pub fn without_spaces(text: Str) -> Text {
+  words = text.words().map(word => if unicode.lower(word) is "ja" | "and" { "," } else { word })
+  list = words.join("")
+  if parse_words(list) is not none { return list }
+  words.map(word => if unicode.lower(word) == "to" { "-" } else { word }).join("")
+}
+
 fn without_punctuation(text: Str) -> Text {
   chars = text.char_list()
   first = chars.find_where(unicode.is_letter) else return ""

@@ -134,3 +134,13 @@ pub fn check_routes(routes: [Phrase], stop_names: [Str], legend: Legend) {
     }
   }
 }
+
+// A heading is read before the legend below it, which may give its letters other days.
+pub fn check_letters(phrase: Phrase, page: Int, legend: Legend) {
+  if not legend.agrees_with(phrase.text, page) {
+    fail phrase.place.misprint(
+      "a legend changes what '{phrase.text}' means, so write this heading's days in full, as in "
+        + "'Lauantaisin'"
+    )
+  }
+}

@@ -42,22 +42,31 @@ fn Legend.meanings_on(self, letters: Str, page: Int) -> List<Days> {
   if by_page.get(page) is some(own) { [own] } else { by_page.values() }
 }
 
+// Finds a letter in a list or a range to which the legend gives other days than the usual one.
+fn Legend.changed_letter(self, list: Str, page: Int) -> Text? {
+  for part in days.parts_of(list) {
+    ends = part.split('-').list()
+    for letter in ends {
+      usual = days.parse_letters(letter) else continue
+
+      // A letter for several days can't be what ends a range.
+      changed = @meanings_on(letter, page).any(meaning => {
+        meaning != usual and (ends.size == 1 or meaning.is_one_day())
+      })
+
+      if changed { return "{letter}" }
+    }
+  }
+
+  none
+}
+
 // A list or a range is read by the usual letters, so the legend mustn't have changed any of them.
 fn Legend.usual_days(self, letters: Str, page: Int, place: Place) -> Days {
   usual =
     days.parse_letters(letters) else fail place.misprint("'{letters}' isn't a time or a day letter")
-  for part in days.parts_of(letters) {
-    ends = part.split('-').list()
-    for letter in ends {
-      // A letter for several days can't be what ends a range.
-      changed = @meanings_on(letter, page).any(meaning => {
-        meaning != days.parse_letters(letter) and (ends.size == 1 or meaning.is_one_day())
-      })
-
-      if changed {
-        fail place.misprint("'{letter}' has a meaning of its own, so '{letters}' needs one too")
-      }
-    }
+  if @changed_letter(letters, page) is some(letter) {
+    fail place.misprint("'{letter}' has a meaning of its own, so '{letters}' needs one too")
   }
 
   usual
@@ -72,4 +81,16 @@ pub fn Legend.days_of(self, letters: Str, page: Int, place: Place) -> Days {
   }
 
   first
+}
+
+// Tells if the letters in a heading's days, which are read as usual, would mean the same over a
+// column. Days that are written in full always do.
+pub fn Legend.agrees_with(self, heading_days: Str, page: Int) -> Bool {
+  list = days.without_spaces(heading_days)
+  meanings = @meanings_on(list, page)
+  if days.parse_letters(list) is some(usual) and not meanings.is_empty() {
+    return meanings.all(meaning => meaning == usual)
+  }
+
+  @changed_letter(list, page) is none
 }

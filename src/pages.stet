@@ -31,6 +31,8 @@ type Reader {
   days: Days = days.daily,
   days_owner: DaysOwner = :this_line,
   routes: List<Phrase> = [],  // those of every heading so far
+  day_phrases: List<(Phrase, Int)> = [],  // the same for days, each with its page
+  awaits_page: Bool = false,  // whether a "Sivu" may yet say which page the last of those is on
   rows: List<Row> = [],
   stops: Set<Text> = Set(),  // the name keys of the stops in `rows`
   last_stop: Text? = none,
@@ -58,6 +60,7 @@ fn Reader.end_table(edit self, size: Size) {
   @rows_before_break = none
   @turning_point = none
   @days_owner = :this_line
+  @awaits_page = false
 }
 
 // A remark such as "# ei liikennettä" may be all that there is for the days above it.
@@ -74,6 +77,7 @@ fn Reader.end_page(edit self) {
 fn Reader.turn_page(edit self, place: Place) {
   @end_page()
   @part_from_days()
+  @awaits_page = false
   if @pages.tables.last()?.page == @page {
     @page = @page.checked_add(1) else fail place.misprint("there's no next page number")
   }
@@ -95,11 +99,15 @@ fn Reader.add_heading(edit self, found: Heading) {
   if found.page is some(page) {
     @end_page()
     @page = page
+    if @awaits_page { @day_phrases[@day_phrases.size - 1].1 = page }
+    @awaits_page = false
   }
 
   if found.days is some(named) {
     @days = named.days
     @days_owner = :whatever_follows(named.phrase.place)
+    @day_phrases.push((named.phrase, @page))
+    @awaits_page = found.page is none
   }
 
   if found.line is some(line) { @begin_line(line) }
@@ -191,5 +199,9 @@ pub fn read(text: Str) -> Pages {
 
   reader.end_page()
   heading.check_routes(reader.routes, reader.pages.stop_names(), reader.pages.legend)
+  for (phrase, page) in reader.day_phrases {
+    heading.check_letters(phrase, page, reader.pages.legend)
+  }
+
   reader.pages
 }
