@@ -322,3 +322,18 @@ test "days that a table has used aren't doubted for a remark below it" {
     "Linja 12\nL\n{two_stops}# remark\n\u{c}Linja 12\n{two_stops}#\nLinja 14\n{two_stops}"
   ) == ["1/12/Sat/2", "2/12/Sat/2", "2/14/Mon-Sun/2"]
 }
+
+const hash_as_letter =
+  "# begins a remark, so it can't be a day letter. Use another, here and over its columns"
+
+test "# as a day letter doesn't turn its row and its legend into remarks" {
+  expect journeys("""
+    Linja 12
+              #     L
+    Turku  6.00  7.00
+    Aura   6.30  7.30
+
+    # = sunnuntaisin
+    """)
+    == ["6:1 {hash_as_letter}"]
+}
