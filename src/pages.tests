@@ -337,3 +337,32 @@ test "# as a day letter doesn't turn its row and its legend into remarks" {
     """)
     == ["6:1 {hash_as_letter}"]
 }
+
+test "a legend's line is read or refused, whatever its letter is" {
+  (indent, column) = each(("", 1), ("   ", 4), ("\t", 9), ("\u{a0}", 2), ("\u{c} ", 2))
+  letter = each("#", "x", "*", "†", "7")
+  entry = "{letter}{each(" ", "   ", "\t")}={each(" ", "   ")}{each("su", "Sundays", "su  ")}"
+  expect journeys("      {letter}\n{two_stops}{indent}{entry}")
+    == if letter == "#" { ["4:{column} {hash_as_letter}"] } else { ["Sun: Aura 06:00, Kyrö 06:20"] }
+}
+
+test "what follows \"# =\" makes it a legend only if it's a word" {
+  word = each("su", " koulupäivinä", " (la)", " 1-5", " ei aja 24.12. eikä 7.75")
+  expect journeys("{two_stops}# ={word}") == ["3:1 {hash_as_letter}"]
+
+  remark = each(
+    "#",
+    "# =",
+    "# ==========",
+    "# = = =",
+    "# = ----",
+    "# == Linja 12 ==",
+    "# ==Linja 12==",
+    "# x = la",
+    "#= la",
+    "## = la",
+    "# 7.75 \u{1b}",
+  )
+
+  expect journeys("{two_stops}{each("", "  ", "\t")}{remark}") == journeys(two_stops)
+}
