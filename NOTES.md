@@ -3,8 +3,6 @@
 ## Open questions
 - Should a stop that has two rows, with only blanks or dashes between them, be one call or two? It's
   one, so in "Tori 6.10, Koulu -, Tori 6.30" the bus waits at Tori, and Tori's sheet has only 6.30.
-- Should an indented line that begins with # be a remark? It is, so if # is the day letter of the first
-  column, and its row has no label, the whole row of letters is lost, with no warning.
 - Should a form feed count a page that has no table? It doesn't, so the pages after a blank one are
   numbered one too low, unless they say "Sivu".
 - Should a small l before a time be refused, as it is by itself? It's Saturday, so a badly copied

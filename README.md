@@ -57,7 +57,7 @@ Only the stops' rows are required. What belongs to a column has to overlap its t
 | A journey's number | A `Vuoro` or `Trip` row |
 | A continuation | The page's number in a `Jatkuu` or `Continues` row under the column. It goes on in that page's column with the same number, or in order if there are no numbers |
 | A repeat panel | Words between two columns, over any number of rows: `joka 20. minuutti`, `puolen tunnin välein`, `then every 15 minutes until`, `hourly`. The journey on the left repeats, up to the one on the right |
-| A remark | A line that begins with `#` |
+| A remark | A line that begins with `#`, indented or not. So `#` can't be a day letter, and `# =` before a word is refused |
 
 A row with no time or bar is a stop only if that stop has a time or a bar somewhere in the file, or the
 row has a single dash under one of its table's columns. Any other, such as `Paluu ......`, is refused.

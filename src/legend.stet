@@ -1,4 +1,5 @@
 // The day letters that the pages define for themselves, in lines such as "A = ma, ke ja pe".
+import unicode
 import ./days { Days }
 import ./misprint { Place }
 import ./token { Token }
@@ -9,6 +10,27 @@ pub type Legend { meanings: Map<Text, Map<Int, Days>> }
 pub fn Legend.new() -> Legend { Legend { meanings: Map() } }
 
 pub fn is_definition(tokens: [Token]) -> Bool { tokens.size >= 3 and tokens[1].text == "=" }
+
+// Tells "# = sunnuntaisin" from a remark such as "# == 1987 ==". A remark may have anything in it,
+// so it can't be split into tokens.
+fn defines_hash(line: Str) -> Bool {
+  after_hash = unicode.trim(line).strip_prefix("#") else return false
+  meaning = unicode.trim(after_hash).strip_prefix("=") else return false
+  word = unicode.words(meaning).first() else return false
+  not after_hash.starts_with("=")
+    and not word.starts_with("=")
+    and word.chars.any(c => unicode.is_letter(c) or unicode.is_digit(c))
+}
+
+// A row of day letters that begins with # is taken for a remark, so only its legend shows the
+// fault.
+pub fn check_not_hash(line: Str, line_number: Int) {
+  if not defines_hash(line) { return }
+  hash = token.split("{line.cut('#').0}#", line_number)[0]
+  fail hash.place.misprint(
+    "# begins a remark, so it can't be a day letter. Use another, here and over its columns"
+  )
+}
 
 // "| = ei pysähdy" says what's known already, but another entry or a heading beside it wouldn't.
 fn check_sign(meaning: [Token]) {

@@ -173,6 +173,7 @@ fn Reader.add_row(edit self, take next: Row) {
 }
 
 fn Reader.add_line(edit self, line: Str, line_number: Int) {
+  legend.check_not_hash(line, line_number)
   if line.trim_start().starts_with("#") { return @part_from_days() }
   tokens = token.split(line, line_number)
   if tokens.all(part => part.kind is :filler) {
