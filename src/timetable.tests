@@ -110,3 +110,9 @@ test "an arrival that's printed above its stop's name isn't given to the stop be
     """)
     == ["3:6 this row has no stop name"]
 }
+
+const small_l = "'l' could be the digit 1 or Saturday: write 1 or L"
+
+test "a badly copied 10.40 isn't Saturday's 0.40" {
+  expect journeys("Turku  l0.40\nAura   11.05") == ["1:8 {small_l}"]
+}
