@@ -116,3 +116,21 @@ const small_l = "'l' could be the digit 1 or Saturday: write 1 or L"
 test "a badly copied 10.40 isn't Saturday's 0.40" {
   expect journeys("Turku  l0.40\nAura   11.05") == ["1:8 {small_l}"]
 }
+
+test "a time with l in place of any 1 is refused" {
+  printed = clock.format(each(0..24) * 60 + each(0, 11, 40)).replace(":", each(".", ":"))
+  at = each(0..printed.size)
+  if printed[at] != '1' { return }
+  found = journeys("Turku  {printed[..at]}l{printed[at + 1..]}\nAura   24.00")
+  expect found.size == 1 and found[0].starts_with("1:")
+}
+
+test "a small l is refused just where it touches the front of a time" {
+  (time, legend) = (each("0.40", "10:40"), each("", "l = la"))
+  before = each("", "M-", "P,", "ä")
+  expect journeys("Turku  {before}l{time}\nAura   11.05\n{legend}")
+    == ["1:{8 + before.char_count()} {small_l}"]
+
+  saturday = each("L{time}", "la{time}", "{time}l")
+  expect journeys("Turku  {saturday}\nAura   11.05\n{legend}")[0].starts_with("Sat: Turku ")
+}
