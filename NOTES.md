@@ -5,8 +5,6 @@
   one, so in "Tori 6.10, Koulu -, Tori 6.30" the bus waits at Tori, and Tori's sheet has only 6.30.
 - Should a form feed count a page that has no table? It doesn't, so the pages after a blank one are
   numbered one too low, unless they say "Sivu".
-- Should a small l before a time be refused, as it is by itself? It's Saturday, so a badly copied
-  "l0.40" is Saturday's 0.40.
 - Should a dash count in a panel that's spelled downward? It's a blank, so "5-7 MIN" there is 57 minutes.
 
 ## Rules that must always hold
@@ -63,6 +61,7 @@ Days
 - A heading's letters are refused if, over a column on its page, they would mean other days or be
   refused. "L ja S" counts as "L,S" there. Days in full, such as "Lauantaisin", never use the legend. Days
   that stand above a "Sivu", with no table or form feed in between, are on that page.
+- A small l that touches the front of a time, as in "l0.40", is refused, whatever the legend says.
 - A legend has one entry on a line, and nothing beside it. What it says of a bar or a dash is ignored.
 
 Midnight

@@ -37,6 +37,11 @@ fn classify(text: Str, place: Place) -> Kind {
   digits = text[first..last + 1]
   if not clock.looks_like_time(digits) { return :word }
   printed = clock.parse(digits) else fail place.misprint("{digits} isn't a time")
+  if text[..first].strip_suffix("l") is some(before) {
+    column = place.column + before.char_list().sum(c => unicode.char_width(c))
+    fail Place { ..place, column }.misprint("'l' could be the digit 1 or Saturday: write 1 or L")
+  }
+
   :time(printed, "{text[..first]}{text[last + 1..]}")
 }
 
