@@ -130,3 +130,30 @@ test "a panel gives the same journeys on whichever of their pages it's printed" 
 
   expect found[1] == found[0] and found[2] == found[0]
 }
+
+// Where each of a panel's characters is printed, if it's spelled downward.
+type RowKind = with_times | with_dashes | by_itself
+
+// Prints a table that has a piece of a panel in each row. The panel begins at 1:17.
+fn print_panel(pieces: [Text], kind_of: fn(Int) -> RowKind) -> Text {
+  var text = ""
+  for at, piece in pieces {
+    (name, time) = ("Tie {at}".pad_end(8), at.zero_pad(2))
+    text += match if at == 0 { RowKind.with_times } else { kind_of(at) } {
+      :with_times => "{name}6.{time}    {piece.pad_end(30)}9.{time}\n"
+      :with_dashes => "{name}   -    {piece.pad_end(30)}-\n"
+      :by_itself => "                {piece}\n"
+    }
+  }
+
+  "{text}Aura    6.50{" ".repeat(34)}9.50\n"
+}
+
+fn downward(words: Str) -> List<Text> { words.replace(" ", "").char_list().map(c => "{c}") }
+
+test "a range of minutes that's spelled downward isn't read as one number" {
+  kind = each(RowKind.all)
+  expect journeys(print_panel(downward("5-7 MIN VÄLEIN"), _ => kind)) == [
+    "1:17 '5 - 7 M I N V Ä L E I N' isn't in a column, and doesn't say how often service repeats",
+  ]
+}
