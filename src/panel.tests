@@ -157,3 +157,55 @@ test "a range of minutes that's spelled downward isn't read as one number" {
     "1:17 '5 - 7 M I N V Ä L E I N' isn't in a column, and doesn't say how often service repeats",
   ]
 }
+
+// Gives when each journey begins, or else the place of the misprint.
+fn outcome(text: Str) -> List<Text> {
+  starts(text).map(line => "{if line.starts_with("Mon-Sun") { line[..] } else { line.cut(' ').0 }}")
+}
+
+// `#` stands for a drawn number.
+table Wording  | text: Str {
+  plain        | "# MIN VÄLEIN"
+  ordinal      | "JOKA #. MINUUTTI"
+  abbreviated  | "# MIN. VÄLEIN"
+  hyphenated   | "AT #-MINUTE INTERVALS"
+  half_hourly  | "HALF-HOURLY"
+  range        | "#-7 MIN VÄLEIN"
+  long_dash    | "JOKA 5–# MIN"
+  longer_dash  | "JOKA #—#. MINUUTTI"
+  spaced_range | "EVERY # - 20 MIN"
+  dotted_range | "EVERY #…20 MIN"
+  decimal      | "#.5 TUNNIN VÄLEIN"
+  comma        | "#,5 TUNNIN VÄLEIN"
+}
+
+type Number = Int where 1 <= it <= 59
+
+test "a panel means the same spelled downward as written across" (
+  number: Number,
+  kinds: [RowKind; 8],
+) {
+  words = each(Wording.all).text.replace("#", "{number}")
+  expect outcome(print_panel(downward(words), at => kinds[at % 8]))
+    == outcome(print_panel([words], _ => :with_times))
+}
+
+test "a rule or a leader that crosses a panel doesn't divide its number" {
+  across = each("-".repeat(50), "- ".repeat(25), ". ".repeat(25), "Koulu {". ".repeat(20)}   -")
+  text = print_panel(downward("15 MIN VÄLEIN"), _ => :with_times)
+  expect journeys(text.replace("Tie 1 ", "{across}\nTie 1 ")) == journeys(text)
+}
+
+test "a dash in a panel is seen beside a leader and the columns' own dashes" {
+  second = each("Lieto . . . . -    -", "Lieto ..... - - -", "Lieto    -    -    -")
+  expect outcome("""
+    Turku    6.00 5 9.00
+    {second}
+    Aura     6.20 7 9.20
+                  M
+                  I
+                  N
+    {"VÄLEIN".char_list().map(c => "              {c}").join("\n")}
+    """)
+    == ["1:15"]
+}
