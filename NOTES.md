@@ -5,7 +5,6 @@
   one, so in "Tori 6.10, Koulu -, Tori 6.30" the bus waits at Tori, and Tori's sheet has only 6.30.
 - Should a form feed count a page that has no table? It doesn't, so the pages after a blank one are
   numbered one too low, unless they say "Sivu".
-- Should a dash count in a panel that's spelled downward? It's a blank, so "5-7 MIN" there is 57 minutes.
 
 ## Rules that must always hold
 1. Times never run backward within a journey.
@@ -88,6 +87,8 @@ Continuations
 Panels
 - A panel's only number is its interval, which stands right before its unit. A count or a time of day,
   as in "4 buses every hour" or "klo 18 asti", is refused.
+- In a panel that's spelled downward, a lone dash between two digits is read, and so is a dot in line
+  with them. So "5-7 MIN" and "1.5 TUNNIN" are refused, as they are across.
 - Repeats have the days, stops and running times of the journey on the left, and no number. The one on
   the right needs a day and a stop in common with it, and needn't be on the beat.
 - The two are compared at their first stop if that's the same, and otherwise at the first where each

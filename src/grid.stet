@@ -39,14 +39,66 @@ fn next_column(columns: [Column], cell: Token) -> Size {
   columns.partition_point(column => column.end <= cell.start())
 }
 
-// A rule that's typed as "- - - -" has more than one under each column that it crosses.
-pub fn has_dash_under_column(source: Row, columns: [Column]) -> Bool {
-  under = source.dashes.filter_map(dash => {
-    next = next_column(columns, dash)
-    if (try columns.get(next)).start < dash.end { next } else { none }
-  })
+// A sign is one character wide, so it's either under a column or in the gap on the left of one.
+type Spot = under(Size) | before(Size)
 
-  under.chunks_by(column => column).any(same => same.size == 1)
+fn spot_of(sign: Token, columns: [Column]) -> Spot {
+  next = next_column(columns, sign)
+  if columns.get(next) is some(column) and column.start < sign.end {
+    :under(next)
+  } else {
+    :before(next)
+  }
+}
+
+// Leaves out the signs of a rule or a leader, such as "- - - -", which has several in one spot.
+fn lone_signs(signs: [Token], columns: [Column]) -> List<(Spot, Token)> {
+  signs
+    .chunks_by(sign => (sign.place.line, sign.text[..], spot_of(sign, columns)))
+    .filter(same => same.size == 1)
+    .map(same => (spot_of(same[0], columns), same[0]))
+}
+
+pub fn has_dash_under_column(source: Row, columns: [Column]) -> Bool {
+  lone_signs(source.signs, columns)
+    .any(((spot, sign)) => spot is :under(_) and sign.is_single_dash())
+}
+
+fn is_digit(word: Token) -> Bool { word.text.size == 1 and word.text[0].is_digit() }
+
+fn is_before(first: Token, second: Token) -> Bool {
+  (first.place.line, first.start()) < (second.place.line, second.start())
+}
+
+// Puts back the dash of "5-7" or the dot of "1.5", which stands alone if a panel is spelled
+// downward. A dot that isn't lined up with the digits is a leader.
+fn with_signs(words: [Token], signs: [Token]) -> List<Token> {
+  var all = List<Token>()
+  for at, word in words {
+    if at > 0 and is_digit(words[at - 1]) and is_digit(word) {
+      from = signs.partition_point(sign => is_before(sign, words[at - 1]))
+      to = signs.partition_point(sign => is_before(sign, word))
+      all.extend(
+        signs[from..to].filter(sign => sign.is_single_dash() or sign.start() == word.start())
+      )
+    }
+
+    all.push(word)
+  }
+
+  all
+}
+
+fn Grid.add_signs(edit self, rows: [Row]) {
+  if @gaps.all(words => words.is_empty()) { return }
+  var by_gap = Map<Size, List<Token>>()
+  for each_row in rows {
+    for (spot, sign) in lone_signs(each_row.signs + each_row.signs_below, @columns) {
+      if spot is :before(gap) { by_gap.get_or_insert(gap, []).push(sign) }
+    }
+  }
+
+  for gap, signs in by_gap { @gaps[gap] = with_signs(@gaps[gap], signs) }
 }
 
 fn Grid.add(edit self, rows: [Row], at: Size, cell: Token) {
@@ -101,5 +153,6 @@ pub fn lay_out(rows: [Row], take columns: List<Column>) -> Grid {
     for cell in each_row.cells { grid.add(rows, at, cell) }
   }
 
+  grid.add_signs(rows)
   grid
 }

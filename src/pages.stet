@@ -178,6 +178,9 @@ fn Reader.add_line(edit self, line: Str, line_number: Int) {
   tokens = token.split(line, line_number)
   if tokens.all(part => part.kind is :filler) {
     if @rows_before_break is none { @rows_before_break = @rows.size }
+    if edit @rows.last() is some(above) {
+      above.signs_below.extend(tokens.filter(part => part.is_sign()))
+    }
   } else if legend.is_definition(tokens) {
     @pages.legend.define(tokens, @page)
   } else if heading.parse(tokens) is some(found) {

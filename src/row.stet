@@ -21,9 +21,10 @@ pub data Row {
   place: Place,
   label_end: Int,
   cells: List<Token>,
-  dashes: List<Token>,           // the single ones, which aren't cells
-  has_name_above: Bool = false,  // whether it says only "lähtö"
-  is_below_break: Bool = false,  // whether a blank or ruled line parts it from the stop above
+  signs: List<Token>,             // single dashes and dots, which aren't cells
+  signs_below: List<Token> = [],  // those of the ruled lines between this row and the next
+  has_name_above: Bool = false,   // whether it says only "lähtö"
+  is_below_break: Bool = false,   // whether a blank or ruled line parts it from the stop above
 }
 
 pub fn Row.stop_name(self) -> Str? {
@@ -78,7 +79,7 @@ fn with_label(take label: Label, tokens: [Token], label_size: Size) -> Row {
     place: tokens[0].place,
     label_end: tokens[..label_size].last()?.end else 1,
     cells: tokens[label_size..].filter(cell => cell.kind is not :filler),
-    dashes: tokens[label_size..].filter(cell => cell.is_single_dash()),
+    signs: tokens[label_size..].filter(cell => cell.is_sign()),
   }
 }
 

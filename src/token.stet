@@ -22,6 +22,9 @@ pub fn Token.is_apart_from(self, previous: Token) -> Bool { @start() - previous.
 // Times and bars are what make a journey's column.
 pub fn Token.is_mark(self) -> Bool { @kind is :time(_, _) | :bar }
 
+// A dash or a dot by itself. It's a blank like any other filler, unless it's part of a number.
+pub fn Token.is_sign(self) -> Bool { @kind is :filler and @end == @start() + 1 }
+
 pub fn Token.is_single_dash(self) -> Bool { @text is "-" | "–" | "—" | "─" }
 
 pub fn join(tokens: [Token]) -> Text { tokens.map(token => token.text).join(" ") }
