@@ -43,7 +43,7 @@ fn Columns.add_table(
   edit self,
   source: Table,
   printed: Pages,
-  served: Set<Text>,
+  unserved: Set<Text>,
   edit edges: Map<Route, Edge>,
 ) {
   row_stops = source.rows.map(each_row => each_row.stop_name().map(name => @stops.add(name)))
@@ -52,7 +52,7 @@ fn Columns.add_table(
   edit edge = edges.get_or_insert(route, Edge {})
 
   empty_columns = grid.find_columns(source.rows)
-  stop_rows.check(source.rows, empty_columns, served)
+  stop_rows.check(source.rows, row_stops, empty_columns, unserved)
   layout = grid.lay_out(source.rows, empty_columns)
   edge.add_gap(layout.gaps[0])
   for at, column in layout.columns {
@@ -75,8 +75,8 @@ fn Columns.add_table(
 
 pub fn gather(printed: Pages) -> Columns {
   var found = Columns { stops: Stops.new() }, edges = Map<Route, Edge>()
-  served = stop_rows.served_in(printed.tables)
-  for source in printed.tables { found.add_table(source, printed, served, edit edges) }
+  unserved = stop_rows.unserved_in(printed.tables)
+  for source in printed.tables { found.add_table(source, printed, unserved, edit edges) }
   for _, edge in edges {
     if edge.open_panels.first() is some(open) { fail open.place.misprint(needs_neighbors) }
   }

@@ -1,36 +1,45 @@
 // Refuses the rows that show that two tables have been taken for one.
 import unicode
 import ./grid
+import ./journey { Stop }
 import ./pages { Table }
 import ./row { Row }
 
 fn has_mark(source: Row) -> Bool { source.cells.any(cell => cell.is_mark()) }
 
-// Gives the name keys of the stops that have a time or a bar.
-pub fn served_in(tables: [Table]) -> Set<Text> {
-  var served = Set<Text>()
+// Gives the name keys of the stops that have no time or bar in any of the tables.
+pub fn unserved_in(tables: [Table]) -> Set<Text> {
+  var unserved = Set<Text>()
   for source in tables {
     for each_row in source.rows {
-      if each_row.stop_name() is some(name) and has_mark(each_row) {
-        _ = served.add(unicode.name_key(name))
+      if not has_mark(each_row) and each_row.stop_name() is some(name) {
+        _ = unserved.add(unicode.name_key(name))
       }
     }
   }
 
-  served
+  for source in tables {
+    for each_row in source.rows {
+      if unserved.is_empty() { return unserved }
+      if has_mark(each_row) and each_row.stop_name() is some(name) {
+        _ = unserved.swap_remove(unicode.name_key(name))
+      }
+    }
+  }
+
+  unserved
 }
 
-// A subheading such as "Paluu ......" looks like a stop that no bus comes to.
-fn is_stop(source: Row, key: Str, columns: [grid.Column], served: Set<Text>) -> Bool {
-  has_mark(source) or served.has(key) or grid.has_dash_under_column(source, columns)
-}
-
-pub fn check(rows: [Row], columns: [grid.Column], served: Set<Text>) {
-  var first_rows = Map<Text, Size>(), rows_above_break: Size = 0
+// `row_stops` has the stop of each row that has one.
+pub fn check(rows: [Row], row_stops: [Stop?], columns: [grid.Column], unserved: Set<Text>) {
+  var first_rows = Map<Stop, Size>(), rows_above_break: Size = 0
   for at, each_row in rows {
-    name = each_row.stop_name() else continue
-    key = unicode.name_key(name)
-    if not is_stop(each_row, key, columns, served) {
+    (some(name), some(stop)) = (each_row.stop_name(), row_stops[at]) else continue
+
+    // A subheading such as "Paluu ......" looks like a stop that no bus comes to.
+    if not has_mark(each_row)
+        and unserved.has(unicode.name_key(name))
+        and not grid.has_dash_under_column(each_row, columns) {
       fail each_row.place.misprint(
         "'{name}' has no time or bar anywhere. If it's a stop, put a single dash under a column. "
           + "If it begins a table, put a heading such as 'Linja 12' in its place"
@@ -39,7 +48,7 @@ pub fn check(rows: [Row], columns: [grid.Column], served: Set<Text>) {
 
     // A return table that begins at a new stop reads like the rest of a circular route.
     if each_row.is_below_break { rows_above_break = at }
-    if first_rows.get_or_insert(key, at) < rows_above_break {
+    if first_rows.get_or_insert(stop, at) < rows_above_break {
       fail each_row.place.misprint(
         "'{name}' is also above a blank or ruled line in this table. If another table begins at "
           + "that line, put a heading such as 'Linja 12' there. If none does, take the line out"
