@@ -120,6 +120,94 @@ test "Sunday's buses aren't taken for the weekday buses of the page before" with
   })
 }
 
+test "a panel beside a continuation runs on into the night" with scenarios {
+  input = """
+    Linja 12  Sivu 1
+    Vuoro       1
+    Päivät      P
+    Turku   23.30
+    Aura    23.55
+    Jatkuu      2
+
+    Linja 12  Sivu 2
+    Vuoro       1             3     5
+    Päivät      P             P     L
+    Kyrö     0.10  joka    0.50  0.55
+    Loimaa   0.30  20 min  1.10  1.15
+    """
+
+  stdout = """
+    journey,line,trip,days,page,source,stop,arrival,departure
+    1,12,1,Fri,1,printed,Turku,23:30,23:30
+    1,12,1,Fri,1,printed,Aura,23:55,23:55
+    1,12,1,Fri,1,printed,Kyrö,24:10,24:10
+    1,12,1,Fri,1,printed,Loimaa,24:30,
+    2,12,,Fri,1,repeat,Turku,23:50,23:50
+    2,12,,Fri,1,repeat,Aura,24:15,24:15
+    2,12,,Fri,1,repeat,Kyrö,24:30,24:30
+    2,12,,Fri,1,repeat,Loimaa,24:50,
+    3,12,3,Fri,2,printed,Kyrö,24:50,24:50
+    3,12,3,Fri,2,printed,Loimaa,25:10,
+    4,12,5,Sat,2,printed,Kyrö,00:55,00:55
+    4,12,5,Sat,2,printed,Loimaa,01:15,
+
+    """
+
+  with_tool(() => {
+    expect run_command("journeys -", input: input) == CommandResult { stdout }
+  })
+}
+
+test "stops with no times, breaks, remarks and days above a line are read if they're clear"
+    with scenarios {
+  input = """
+    Lauantaisin
+
+    Linja 12  Turku - Kyrö
+       # painettu 1987
+    Turku ...  6.00  7.00
+    Koulu         -     -
+    Lieto .....
+
+    Aura ....  6.30  7.30
+    Kyrö ....  6.45  7.45
+
+    Sunnuntaisin
+    # ei liikennettä
+    # ==========
+
+    Linja 14  M-P
+    Lieto  8.00
+    Turku  8.20
+    """
+
+  stdout = """
+    journey,line,trip,days,page,source,stop,arrival,departure
+    1,12,,Sat,1,printed,Turku,06:00,06:00
+    1,12,,Sat,1,printed,Aura,06:30,06:30
+    1,12,,Sat,1,printed,Kyrö,06:45,
+    2,12,,Sat,1,printed,Turku,07:00,07:00
+    2,12,,Sat,1,printed,Aura,07:30,07:30
+    2,12,,Sat,1,printed,Kyrö,07:45,
+    3,14,,Mon-Fri,1,printed,Lieto,08:00,08:00
+    3,14,,Mon-Fri,1,printed,Turku,08:20,
+
+    """
+
+  with_tool(() => {
+    expect run_command("journeys -", input: input) == CommandResult { stdout }
+  })
+}
+
+test "a subheading that would join two tables is reported, and nothing is written" with scenarios {
+  input = "Linja 12  M-P\nTurku  6.00\nAura   6.30\nPaluu ......\nAura   7.00\nTurku  7.30\n"
+  with_tool(() => {
+    result = run_command("journeys -", input: input)
+    expect result.exit_code == 1 and result.stdout.is_empty()
+    expect result.stderr.starts_with("timetable: -:4:1: 'Paluu' has no time or bar anywhere.")
+  })
+}
+
 test "a reader that goes away ends the tool with 141" with scenarios {
   with_tool(() => {
     process = start_command("journeys in")

@@ -1,5 +1,6 @@
 #!/usr/bin/env python3
-# Runs the built program on a book of 2,000 pages, and on single pages that are very wide or tall.
+# Runs the built program on a book of 2,000 pages, on single pages that are very wide or tall, and on
+# one very long journey.
 import os
 import subprocess
 
@@ -40,3 +41,11 @@ assert len(run(wide, "journeys")) == 1 + 200_000
 
 tall = "\n".join(f"Tie {stop:<8}{time(300 + stop // 100)}" for stop in range(100_000))
 assert len(run(tall, "journeys")) == 1 + 100_000
+
+# One journey runs over 50,000 pages and past midnight, so the bus beside its end is a night bus.
+pages = [f"Sivu {page}\nTie {page:<8}{time(1000 + page // 100)}\nJatkuu      {page + 1:6}\n"
+         for page in range(1, 50_000)]
+last = "Sivu 50000\nVuoro           9\nAura   1.10  1.30\nKyrö   1.20  1.40\n"
+rows = run("".join(pages) + last, "journeys")
+assert len(rows) == 1 + 50_001 + 2, len(rows)
+assert rows[-1] == "2,,9,Mon-Sun,50000,printed,Kyrö,25:40,", rows[-1]
