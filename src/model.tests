@@ -230,14 +230,28 @@ fn printed_runs(section: Section, context: Context, earlier: [Run]) -> List<Run>
   runs
 }
 
-// A night bus is written as 0.20 only after an evening bus that begins in the same rows.
+// When a bus's column begins in one half of the route, if it has times there.
+fn start_in_half(run: Run, half: Half, style: Style) -> Int? {
+  if style.first_half(run) == half { return run.visits[0].leaves }
+  if not style.has(half, run) { return none }
+  for (stop, kind) in rows_of(half, style) {
+    visit = run.visit(stop) else continue
+    if kind is :arrivals { return visit.arrives }
+    if kind is :single or visit.departs { return visit.leaves }
+  }
+
+  none
+}
+
+// A night bus is written as 0.20 only after an evening bus in the table where it begins. That may
+// be a continuation, which counts by its time as followed.
 fn counts_past_24(runs: [Run], at: Int, style: Style) -> Bool {
   run = runs[at]
   start = run.visits[0].leaves
   follows_evening = start < day + 4 * 60 and runs[..at].any(earlier => {
-    style.first_half(earlier) == style.first_half(run)
-      and (earlier.week & run.week) != 0
-      and earlier.visits[0].leaves > start - day + 12 * 60
+    (earlier.week & run.week) != 0
+      and start_in_half(earlier, style.first_half(run), style) is some(evening)
+      and evening > start - day + 12 * 60
   })
 
   style.counts_past_24 or (start >= day and not follows_evening)
