@@ -1,10 +1,7 @@
 # Notes
 
 ## Open questions
-- Should a stop that has two rows, with only blanks or dashes between them, be one call or two? It's
-  one, so in "Tori 6.10, Koulu -, Tori 6.30" the bus waits at Tori, and Tori's sheet has only 6.30.
-- Should a form feed count a page that has no table? It doesn't, so the pages after a blank one are
-  numbered one too low, unless they say "Sivu".
+None.
 
 ## Rules that must always hold
 1. Times never run backward within a journey.
@@ -58,8 +55,8 @@ Days
 - A column's list or range is refused if a legend gives one of its letters other days, unless the
   legend defines the whole of it too. But at a range's end, a letter for several days is the usual day.
 - A heading's letters are refused if, over a column on its page, they would mean other days or be
-  refused. "L ja S" counts as "L,S" there. Days in full, such as "Lauantaisin", never use the legend. Days
-  that stand above a "Sivu", with no table or form feed in between, are on that page.
+  refused. "L ja S" counts as "L,S" there. Days in full, such as "Lauantaisin", never use the legend.
+  Days that stand above a "Sivu", with no table or form feed in between, are on that page.
 - A small l that touches the front of a time, as in "l0.40", is refused, whatever the legend says.
 - A legend has one entry on a line, and nothing beside it. What it says of a bar or a dash is ignored.
 

@@ -65,7 +65,7 @@ row has a single dash under one of its table's columns. Any other, such as `Palu
 A blank or ruled line ends a table if the next stop is one that the table already has. If it doesn't
 end the table, the first later row that names a stop from above the line is refused. So a return table
 that begins at a new stop needs a heading, and a circular route can't have such a line inside its loop.
-A line between a stop's arrival and departure never gets a row refused.
+A line between a stop's arrival and departure doesn't count for this refusal.
 
 Days that stand above a line's heading, with no table or other line in between, are that line's. But if
 a remark or a form feed stands between them, as with `Sunnuntaisin` and `# ei liikennettä`, the line has
@@ -81,10 +81,17 @@ A word here is a run of letters and digits. Days or `arkisin` that stand between
 of a route, even if a stop has that name. Any other phrase, such as `Sunnuntai- ja pyhäpäivinä` or
 `Turku - Aura (M-P)`, is refused at its first character.
 
-Text alone can't always tell a place from a restriction. One that's spelled like a place name, as in
-`Turku - Aura Koulupäivinä`, still passes for one, and is ignored.
+NOTES.md has the finer rules.
 
-NOTES.md has the finer rules, and the questions that are still open.
+## Limits
+These are read with no warning:
+- A stop's two rows with only blanks or dashes between them are one call. In a column that has
+  `Tori 6.10`, `Koulu -` and `Tori 6.30`, the bus waits at Tori, and Tori's sheet has only 6.30.
+- A form feed doesn't count a page that has no table. The pages after a blank one are numbered one too
+  low, unless they say `Sivu`.
+- Text alone can't always tell a place from a restriction. One that's spelled like a place name, as in
+  `Turku - Aura Koulupäivinä`, still passes for one, and is ignored. So is a legend's sign that touches
+  a name, as in `Turku - Aura*`.
 
 ## What's proved, and what's only tested
 The proofs begin once the text has been read into columns, and end at the lists of journeys and
@@ -106,6 +113,8 @@ Midnight
 - A column begins after midnight just when NOTES.md's rules say so. One that closes no panel never
   does if it begins at 4.00 or later, or is the first of its route. Which route a table belongs to is
   only tested.
+- For the columns beside it, a continuation counts by the time that its journey has reached at its first
+  time. That printing 0.10 or 24.10 there gives the same journeys in the end is only tested.
 
 Continuations
 - A column goes on just if it has a foot, and then further on in the text, on the page that the foot
@@ -141,8 +150,9 @@ Only tested:
 Checked at run time: indexes and arithmetic that aren't proved safe. The program isn't proved never to
 crash.
 
-The tests use examples, damaged pages, rows out of place, made-up headings, lists of days and panels, a
-book of 2,000 pages, and made-up services that are printed as pages and read back. Those have two lines
-in both directions, day headings, short workings, arrival rows, night buses, and columns that are spread
-over up to four pages. Circular routes, and the times that a panel gives for a whole evening, are only
-in examples.
+The tests use examples, damaged pages, rows out of place or with no times, blank and ruled lines among
+stops, made-up headings, legends, lists of days and panels, evenings that are printed with 0.10 and with
+24.10, a book of 2,000 pages, and made-up services that are printed as pages and read back. Those have
+two lines in both directions, day headings, short workings, arrival rows, night buses, and columns that
+are spread over up to four pages. The times of circular routes, and those that a panel gives for a whole
+evening, are only in examples.
