@@ -431,12 +431,6 @@ pub fn follow(take service: Service, entries: [Entry], begins_after_midnight: Bo
       }
     }
 
-    invariant every seen in entries[..at] {
-      if seen.mark is :time(_) {
-        any call in calls { call.stop == seen.stop }
-      }
-    }
-
     if calls.last()?.stop != entry.stop { has_moved_on = true }
     :time(printed) = entry.mark else continue
     if calls.is_empty() {

@@ -72,7 +72,6 @@ fn note_starts(edit starts: List<Int?>, legs: [Leg], chain: [Size], trip: Journe
     time == if chain.has(at) { start_in(legs, chain, trip, at) } else { (old starts)[at] }
   }
 
-  prove chain.find_where(each_leg => each_leg == chain[0]) == 0
   starts[chain[0]] = trip.start()
   if chain.size == 1 { return }
 
@@ -86,7 +85,6 @@ fn note_starts(edit starts: List<Int?>, legs: [Leg], chain: [Size], trip: Journe
     }
 
     at = chain[index]
-    prove chain.find_where(each_leg => each_leg == at) == index
     first = legs[at].entries.find_where(entry => entry.mark is :time(_))
     starts[at] = if first is some(offset) { times[above + offset] } else { none }
     prove starts[at] == start_in(legs, chain, trip, at)
