@@ -1,7 +1,10 @@
 # Notes
 
 ## Open questions
-None.
+- Should a period that stands above one column, such as "1.6.-15.8.", be that column's alone? For now
+  it's a heading wherever it stands, as "Lauantaisin" is, and so holds for the whole table.
+- May a continuation's letters give the journey's period and omit its weekdays, as "x" after "P" and
+  "x"? For now they're refused, since only periods are said to be optional there.
 
 ## Rules that must always hold
 1. Times never run backward within a journey.
@@ -16,6 +19,11 @@ None.
 9. A row that's neither a stop nor understood in another way is refused, and never joins two tables.
 10. Printing a continuation's first time as 0.10 or as 24.10, once its journey has crossed midnight,
     gives the same journeys.
+11. A printed journey is in `dates`, and on a date's sheets, just when the calendar, its weekdays and
+    all its periods allow that service date, even if it runs after midnight.
+12. On no date does a repeat double a printed journey, or go missing without one.
+13. Without a calendar, no period or calendar's name is understood, and the commands answer as if each
+    weekday were one date.
 
 ## Other rules
 Tables
@@ -31,6 +39,7 @@ Headings
 - A day's name is any that a heading may use, including "Maanantaista" and "Perjantaihin".
 - A legend's word is compared as it's printed, so "x = la" doesn't rule out a route with "X". A legend's
   sign, such as "*", rules one out only if it stands between spaces there, and in no stop's name.
+- A calendar's one-word name, or a season, rules out a route as "arkisin" does.
 - A route's words are checked once every line has been read, and before any column is followed.
 
 Stops
@@ -38,14 +47,14 @@ Stops
 - Consecutive times at one stop are one call, even across pages. It arrives at the first of them, and
   leaves at the last that's a departure, even if an arrival follows. An arrival alone is no departure.
 - A stop with no times is refused if its name is days, or has a word that is, as in "Sunnuntaisin ....".
-  One day's letters, as in "Laituri L", don't count as such a word.
+  One day's letters, as in "Laituri L", don't count as such a word. A calendar's names and seasons do.
 - A single dash is one of "-", "–", "—" and "─", with no other under the same column. So a rule
   that's typed as "- - - -" doesn't make a stop of a subheading.
 - A bar and a departure in consecutive rows of one stop are refused, as is a journey with one stop.
 
 Days
 - A journey with no letters and no heading runs daily. Letters restrict the heading's days.
-- Only weekdays are known. School days, seasons, holidays and "arkisin" are refused.
+- Without a calendar only weekdays are known. School days, seasons, holidays and "arkisin" are refused.
 - A list needs commas, "+", "ja" or "and", so "ti to la" is refused. "to" makes a range only in English.
 - A heading's days hold, over later pages too, until other days or another line.
 - README.md's rule for days above a line's heading also holds if the heading repeats the same line. A
@@ -60,11 +69,34 @@ Days
 - A small l that touches the front of a time, as in "l0.40", is refused, whatever the legend says.
 - A legend has one entry on a line, and nothing beside it. What it says of a bar or a dash is ignored.
 
+The calendar
+- A date has a four-digit year. A range may have any dash, with or without spaces, and a period's ranges
+  may overlap. A remark takes a whole line, as in the pages.
+- A name has a letter, and no dot right before a digit, so a badly copied date is no name.
+- A name already means days if a heading could use it, given the entries above it. But a list that has
+  a name, as in "la ja pyhinä", may be defined as the weekdays that it means anyway.
+- A name for weekdays may stand in a list, and in the entries below its own, but not over a column.
+- A period's weekdays are those that its dates count as, even by an entry further down.
+
+Periods
+- Weekdays and their period have only a space between them, so "la, koulupäivinä" is refused. Where
+  a phrase could be read in two ways, the longer name wins.
+- A season has both its final dots, and may begin or end on 29.2.
+- Two periods are the same if they have the same name, or are seasons with the same ends, and both or
+  neither have "ei". The first spelling is the one that's written.
+- "Ympäri vuoden" may follow weekdays, and doesn't cancel a period in its own heading. A legend can't
+  have it, since letters only restrict.
+- README.md's rule for days above a line's heading holds for periods by themselves. A parted period is
+  refused unless the line gives a period or "Ympäri vuoden", whatever weekdays it gives.
+- An indented heading that begins with a calendar's name is refused if a legend defines that word too.
+- A letter with a period never means the usual day.
+- A journey with no date is refused at its last letters, or else at the top of its column.
+
 Midnight
 - A time that's earlier than the one above it is past midnight if that makes the leg shorter than 12
   hours, and is otherwise refused. Write a longer leg's end as 33.00.
 - A column that begins before 4.00 is in the night after its days if an earlier column of the route,
-  with a day in common, begins over 12 hours later. Write any other night bus as 28.30.
+  with a date in common, begins over 12 hours later. Write any other night bus as 28.30.
 - For the columns beside it, a continuation counts by its first time as followed, so a 0.10 below a
   23.55 is 24.10.
 - A column that closes a panel, and reads as earlier than the one that opens it, is past midnight if
@@ -76,21 +108,23 @@ Midnight
 
 Continuations
 - A Jatkuu row that has no digit names no page, and is refused at its first character.
-- The later column has to be under the same line and the same heading's days. Columns with the same
-  number, or none, are paired in order, and there have to be as many on both pages.
+- The later column has to be under the same line, and the same heading's days and periods, in any
+  order. Columns with the same number, or none, are paired in order, and there have to be as many on
+  both pages.
 - If the later column has day letters, they have to be the journey's, or the next days' if it crosses
-  midnight.
+  midnight. Either the weekdays as printed or those with a date may agree, so "M-P" can continue a
+  school bus. The letters may omit the journey's periods, but can't add one.
 
 Panels
 - A panel's only number is its interval, which stands right before its unit. A count or a time of day,
   as in "4 buses every hour" or "klo 18 asti", is refused.
 - In a panel that's spelled downward, a lone dash between two digits is read, and so is a dot in line
   with them. So "5-7 MIN" and "1.5 TUNNIN" are refused, as they are across.
-- Repeats have the days, stops and running times of the journey on the left, and no number. The one on
-  the right needs a day and a stop in common with it, and needn't be on the beat.
+- Repeats have the dates, stops and running times of the journey on the left, and no number. The one on
+  the right needs a date and a stop in common with it, and needn't be on the beat.
 - The two are compared at their first stop if that's the same, and otherwise at the first where each
   calls just once.
 - A panel at the edge of a page is bounded by the route's previous or next page. One with nothing on a
   side is refused, and so are two that repeat one journey differently.
 - A panel that's on only one page of a continued journey repeats the whole journey.
-- A repeat is left out on the days when its line has a printed journey with the very same calls.
+- A repeat is left out on the dates when its line has a printed journey with the very same calls.
