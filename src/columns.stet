@@ -66,7 +66,7 @@ fn Columns.add_table(
       })
     }
 
-    @legs.push(leg.read(column, source, row_stops, printed.legend))
+    @legs.push(leg.read(column, source, row_stops, printed.legend, printed.calendar))
     @routes.push(route)
     edge = Edge { last_leg: closing }
     edge.add_gap(layout.gaps[at + 1])

@@ -1,6 +1,6 @@
 fn set_of(listed: [Date]) -> Dates {
   var all = no_dates
-  for date in listed { all = all.joined_with(only(date)) }
+  for date in listed { all.add(date) }
   all
 }
 
@@ -15,6 +15,7 @@ test "a set has just the dates that a list would have" (
     (in_first, in_second) = (first.any(other => other == date), second.any(other => other == date))
     expect a.has(date) == in_first
     expect a.restricted_to(b).has(date) == (in_first and in_second)
+    expect a.joined_with(b).has(date) == (in_first or in_second)
     expect a.without(b).has(date) == (in_first and not in_second)
   }
 

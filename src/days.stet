@@ -16,7 +16,15 @@ pub table Weekday | label: Str | letters: Str | words: Str {
 pub data Days { runs: [Bool; 7] }
 
 pub const daily = Days { runs: [true; 7] }
-const no_days = Days { runs: [false; 7] }
+pub const no_days = Days { runs: [false; 7] }
+
+pub fn only(day: Weekday) -> Days {
+  claim every at in 0..7 { result.runs[at] == (at == Int(day)) }
+
+  var one = no_days
+  one.runs[Int(day)] = true
+  one
+}
 
 pub fn Days.has(self, day: Weekday) -> Bool { @runs[Int(day)] }
 
@@ -42,20 +50,6 @@ pub fn Days.joined_with(self, other: Days) -> Days {
   var either = no_days
   for at in 0..7 { either.runs[at] = @runs[at] or other.runs[at] }
   either
-}
-
-pub fn Days.without(self, other: Days) -> Days {
-  claim every day in 0..7 { result.runs[day] == (@runs[day] and not other.runs[day]) }
-
-  var rest = no_days
-  for at in 0..7 { rest.runs[at] = @runs[at] and not other.runs[at] }
-  rest
-}
-
-pub fn Days.overlaps(self, other: Days) -> Bool {
-  claim result == any day in 0..7 { @runs[day] and other.runs[day] }
-
-  not @restricted_to(other).is_empty()
 }
 
 // Moves each day on by one, so that Mon-Fri becomes Tue-Sat.

@@ -1,6 +1,7 @@
 import ./clock
 import ./journey { Journey }
 import ./misprint { Misprint }
+import ./report
 import ./timetable { Timetable }
 
 fn describe(found: Timetable, trip: Journey) -> Text {
@@ -9,7 +10,7 @@ fn describe(found: Timetable, trip: Journey) -> Text {
     "{found.stops.name(call.stop)} {wait}{clock.format(call.leaves)}"
   })
 
-  "{trip.service.days.label()}: {calls.join(", ")}"
+  "{report.days_of(found, trip.service)}: {calls.join(", ")}"
 }
 
 // Gives a line for each journey, or else one for the misprint.

@@ -1,5 +1,6 @@
 // Follows a column from top to bottom, and makes a journey of it.
 import ./clock
+import ./dates { Dates }
 import ./days { Days }
 import ./misprint { Place }
 
@@ -32,7 +33,8 @@ pub fn first_time(entries: [Entry]) -> Int? {
 pub data Call { stop: Stop, arrives: Int, leaves: Int, departs: Bool }
 
 // What's printed about a journey apart from its times. The line and the number may be empty.
-pub data Service { line: Text, number: Text, days: Days, page: Int }
+// `days` are the weekdays as they're printed, and `dates` are when it runs.
+pub data Service { line: Text, number: Text, days: Days, dates: Dates, page: Int }
 
 pub spec fn runs_forward(calls: [Call]) -> Bool {
   (every call in calls { 0 <= call.arrives <= call.leaves }) and every later in 0..calls.size {
@@ -64,7 +66,7 @@ pub spec fn is_moved(trip: Journey, original: Journey, minutes: Int) -> Bool {
 
 pub spec fn is_repeat_of(trip: Journey, original: Journey, minutes: Int) -> Bool {
   trip.is_repeat
-    and trip.service.days == original.service.days
+    and trip.service.dates == original.service.dates
     and is_moved(trip, original, minutes)
 }
 
@@ -83,8 +85,8 @@ pub fn Journey.repeated_after(self, minutes: Int) -> Journey {
   }
 }
 
-pub fn Journey.drop_days(edit self, dropped: Days) {
-  @service.days = @service.days.without(dropped)
+pub fn Journey.drop_dates(edit self, dropped: Dates) {
+  @service.dates = @service.dates.without(dropped)
 }
 
 spec fn prints_departure(entry: Entry, call: Call) -> Bool {

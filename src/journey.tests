@@ -11,6 +11,7 @@ const fridays = Service {
   line: "12",
   number: "1",
   days: days.parse_letters("P") else panic("P is Friday"),
+  dates: dates.only(4),
   page: 1,
 }
 
@@ -31,7 +32,7 @@ test "a bar gives no call" {
 test "a Friday bus is still a Friday bus after midnight" {
   column = [entry(0, "23.50"), entry(1, "0.00"), entry(2, "0.15")]
   expect calls_of(column) == "0 23:50-23:50, 1 24:00-24:00, 2 24:15-"
-  expect follow(fridays, column, false).service.days.label() == "Fri"
+  expect follow(fridays, column, false).service == fridays
 }
 
 test "an arrival and a departure make one call, even across midnight" {

@@ -1,4 +1,6 @@
 // Reads one column of one table. That's a whole journey, unless it continues on a later page.
+import ./calendar { Calendar }
+import ./dates
 import ./days { Days }
 import ./grid { Column }
 import ./heading
@@ -48,10 +50,22 @@ fn Leg.restrict(edit self, letters: Str, place: Place, legend: Legend) {
 }
 
 // `row_stops` has the stop of each of the table's rows that has one.
-pub fn read(column: Column, source: Table, row_stops: [Stop?], legend: Legend) -> Leg {
+pub fn read(
+  column: Column,
+  source: Table,
+  row_stops: [Stop?],
+  legend: Legend,
+  calendar: Calendar,
+) -> Leg {
   var leg = Leg {
     place: column.cells[0].token.place,
-    service: Service { line: source.line, number: "", days: source.days, page: source.page },
+    service: Service {
+      line: source.line,
+      number: "",
+      days: source.days,
+      dates: dates.no_dates,
+      page: source.page,
+    },
     heading_days: source.days,
   }
 
@@ -86,5 +100,6 @@ pub fn read(column: Column, source: Table, row_stops: [Stop?], legend: Legend) -
     }
   }
 
+  leg.service.dates = calendar.dates_on(leg.service.days)
   leg
 }

@@ -1,34 +1,31 @@
 // Decides whether a column that begins in the small hours is the first bus of its day or the last.
 import ./clock
 import ./columns { Route }
-import ./days { Days, Weekday }
+import ./dates { Dates }
 
 const night_ends = 4 * 60
 
 // When a column begins. It has no time if it passes every stop of its table.
-pub data Start { route: Route, time: Int?, days: Days }
+pub data Start { route: Route, time: Int?, dates: Dates }
 
-spec fn is_on(start: Start, route: Route, day: Int) -> Bool {
-  0 <= day < 7 and start.route == route and start.days.runs[day]
-}
-
-// The latest time at which each route's columns have begun so far, on each weekday.
+// The latest time at which each route's columns have begun so far, for each set of dates.
 pub type LatestStarts {
-  by_route: Map<Route, [Int; 7]> = Map(),
+  by_route: Map<Route, Map<Dates, Int>> = Map(),
   pub readonly seen: ProofOnly<List<Start>> = proof_only([]),
 }
   claim every start in @seen {
-    every day in 0..7 {
-      if start.days.runs[day] and start.time is some(time) {
-        @by_route.get(start.route) is some(latest) and time <= latest[day]
-      }
+    if start.time is some(time) {
+      @by_route.get(start.route) is some(by_dates)
+        and by_dates.get(start.dates) is some(latest)
+        and time <= latest
     }
   }
 
-  claim every route, latest in @by_route {
-    every day in 0..7 {
-      latest[day] == 0
-        or any start in @seen { is_on(start, route, day) and start.time == latest[day] }
+  claim every route, by_dates in @by_route {
+    every running, latest in by_dates {
+      any start in @seen {
+        start.route == route and start.dates == running and start.time == latest
+      }
     }
   }
 
@@ -38,55 +35,34 @@ pub fn LatestStarts.new() -> LatestStarts {
   LatestStarts {}
 }
 
-fn raised(latest: [Int; 7], time: Int, running: Days) -> [Int; 7] {
-  claim every day in 0..7 {
-    result[day] == if running.runs[day] { max(latest[day], time) } else { latest[day] }
-  }
-
-  var next = latest
-  for day in 0..7 {
-    if running.runs[day] { next[day] = max(latest[day], time) }
-  }
-
-  next
-}
-
 pub fn LatestStarts.add(edit self, start: Start) {
   claim @seen == old @seen + [start]
 
   @seen = proof_only(@seen + [start])
   time = start.time else return
-  edit latest = @by_route.get_or_insert(start.route, [0; 7])
-  latest = raised(latest, time, start.days)
+  edit latest = @by_route.get_or_insert(start.route, Map()).get_or_insert(start.dates, time)
+  latest = max(latest, time)
 }
 
-pub spec fn share_a_day(first: Days, second: Days) -> Bool {
-  any day in 0..7 { first.runs[day] and second.runs[day] }
-}
-
-// Holds if the earlier column is of the same route, has a day in common, and is over 12 hours
+// Holds if the earlier column is of the same route, has a date in common, and is over 12 hours
 // later.
-pub spec fn is_evening_before(earlier: Start, route: Route, time: Int, running: Days) -> Bool {
+pub spec fn is_evening_before(earlier: Start, route: Route, time: Int, running: Dates) -> Bool {
   earlier.route == route
-    and share_a_day(earlier.days, running)
+    and dates.share_a_date(earlier.dates, running)
     and earlier.time is some(evening)
     and evening > time + 12 * 60
 }
 
 // Columns run from morning to night, so a 0.20 that's printed after the evening's buses is the
 // last.
-pub fn LatestStarts.follows_evening(self, route: Route, time: Int, running: Days) -> Bool {
+pub fn LatestStarts.follows_evening(self, route: Route, time: Int, running: Dates) -> Bool {
   require time >= 0
   claim result
     == (time < 4 * 60 and any earlier in @seen { is_evening_before(earlier, route, time, running) })
 
-  latest = @by_route.get(route) else return false
+  by_dates = @by_route.get(route) else return false
   if time >= night_ends { return false }
-  for day in 0..7 {
-    if running.runs[day] and latest[day] - time > clock.day / 2 { return true }
-  }
-
-  false
+  by_dates.any((earlier, latest) => latest > time + clock.day / 2 and earlier.overlaps(running))
 }
 
 // Holds if a time reads as earlier than the other, and is before 4.00 or less than 12 hours on.

@@ -1,5 +1,6 @@
 // Divides the text into tables, and gives each the page, line and days of the headings above it.
 import unicode
+import ./calendar { Calendar, one_week }
 import ./days { Days }
 import ./heading { Heading, Phrase }
 import ./legend { Legend }
@@ -11,7 +12,7 @@ const form_feed = '\u{c}'
 
 pub data Table { page: Int, line: Text, days: Days, rows: List<Row> }
 
-pub data Pages { tables: List<Table>, legend: Legend }
+pub data Pages { tables: List<Table>, legend: Legend, calendar: Calendar }
 
 fn Pages.stop_names(self) -> List<Str> {
   @tables.flat_map(found => found.rows.filter_map(each_row => each_row.stop_name()))
@@ -190,8 +191,8 @@ fn Reader.add_line(edit self, line: Str, line_number: Int) {
   }
 }
 
-pub fn read(text: Str) -> Pages {
-  var reader = Reader { pages: Pages { tables: [], legend: Legend.new() } }
+pub fn read(text: Str, calendar: Calendar = one_week) -> Pages {
+  var reader = Reader { pages: Pages { tables: [], legend: Legend.new(), calendar } }
   for index, line in text.lines() {
     var is_first_part = true
     for part in line.split(form_feed) {

@@ -1,7 +1,7 @@
 // Puts the journeys of the repeat panels among the printed ones.
 part proofs/panel
 
-import ./days { Days }
+import ./dates { Dates }
 import ./interval { Minutes }
 import ./journey { Call, Journey }
 import ./misprint { Place }
@@ -48,31 +48,33 @@ fn by_opening(panels: [Panel]) -> Map<Size, Panel> {
   distinct
 }
 
-// Holds if the line has a printed journey with these calls on this day, counted from Monday.
-spec fn is_printed(printed: [Journey], line: Text, calls: List<Call>, day: Int) -> Bool {
-  0 <= day < 7 and any trip in printed {
-    trip.service.line == line and trip.calls == calls and trip.service.days.runs[day]
+// Holds if the line has a printed journey with these calls on this date.
+spec fn is_printed(printed: [Journey], line: Text, calls: List<Call>, date: Int) -> Bool {
+  any trip in printed {
+    trip.service.line == line and trip.calls == calls and trip.service.dates.holds(date)
   }
 }
 
-// For each line and list of calls, the days on which it's printed.
-type PrintedDays = Map<(Text, List<Call>), Days>
+// For each line and list of calls, the dates on which it's printed.
+type PrintedDates = Map<(Text, List<Call>), Dates>
 
-spec fn is_index_of(index: PrintedDays, printed: [Journey]) -> Bool {
+spec fn is_index_of(index: PrintedDates, printed: [Journey]) -> Bool {
   (every key, running in index {
-    every day in 0..7 { running.runs[day] == is_printed(printed, key.0, key.1, day) }
+    every date: Int {
+      running.holds(date) == is_printed(printed, key.0, key.1, date)
+    }
   }) and every trip in printed { index.has((trip.service.line, trip.calls)) }
 }
 
-fn index_days(printed: [Journey]) -> PrintedDays {
+fn index_dates(printed: [Journey]) -> PrintedDates {
   claim is_index_of(result, printed)
 
-  var index = PrintedDays()
+  var index = PrintedDates()
   for at, trip in printed {
     invariant is_index_of(index, printed[..at])
 
-    edit running = index.get_or_insert((trip.service.line, trip.calls), trip.service.days)
-    running = running.joined_with(trip.service.days)
+    edit running = index.get_or_insert((trip.service.line, trip.calls), trip.service.dates)
+    running = running.joined_with(trip.service.dates)
   }
 
   index
@@ -90,33 +92,33 @@ spec fn has_step(printed: [Journey], found: Panel, step: Int) -> Bool {
     and step * found.interval < minutes
 }
 
-// Holds if a journey is one of the panel's buses, on just those of its days when it isn't printed.
+// Holds if a journey is one of the panel's buses, on just those of its dates when it isn't printed.
 spec fn is_from(trip: Journey, printed: [Journey], found: Panel) -> Bool {
-  trip.is_repeat and not trip.service.days.is_empty() and any step: Int {
+  trip.is_repeat and not trip.service.dates.is_empty() and any step: Int {
     has_step(printed, found, step)
       and journey.is_moved(trip, printed[found.opening], step * found.interval)
-      and every day in 0..7 {
-        trip.service.days.runs[day]
-          == (printed[found.opening].service.days.runs[day]
-            and not is_printed(printed, trip.service.line, trip.calls, day))
+      and every date: Int {
+        trip.service.dates.holds(date)
+          == (printed[found.opening].service.dates.holds(date)
+            and not is_printed(printed, trip.service.line, trip.calls, date))
       }
   }
 }
 
-// Holds if the original runs on this day, that many minutes later, in one of the journeys.
-spec fn runs_later(journeys: [Journey], original: Journey, minutes: Int, day: Int) -> Bool {
-  0 <= day < 7 and any trip in journeys {
-    journey.is_moved(trip, original, minutes) and trip.service.days.runs[day]
+// Holds if the original runs on this date, that many minutes later, in one of the journeys.
+spec fn runs_later(journeys: [Journey], original: Journey, minutes: Int, date: Int) -> Bool {
+  any trip in journeys {
+    journey.is_moved(trip, original, minutes) and trip.service.dates.holds(date)
   }
 }
 
-// Holds if each of the panel's buses is printed or among the journeys, on each of its days.
+// Holds if each of the panel's buses is printed or among the journeys, on each of its dates.
 spec fn is_filled(journeys: [Journey], printed: [Journey], found: Panel) -> Bool {
   every step: Int {
-    every day in 0..7 {
-      if has_step(printed, found, step) and printed[found.opening].service.days.runs[day] {
-        runs_later(journeys, printed[found.opening], step * found.interval, day)
-          or runs_later(printed, printed[found.opening], step * found.interval, day)
+    every date: Int {
+      if has_step(printed, found, step) and printed[found.opening].service.dates.holds(date) {
+        runs_later(journeys, printed[found.opening], step * found.interval, date)
+          or runs_later(printed, printed[found.opening], step * found.interval, date)
       }
     }
   }
@@ -124,7 +126,7 @@ spec fn is_filled(journeys: [Journey], printed: [Journey], found: Panel) -> Bool
 
 spec fn is_bounded(printed: [Journey], found: Panel) -> Bool {
   has_ends(printed, found)
-    and printed[found.opening].service.days.overlaps(printed[found.closing].service.days)
+    and printed[found.opening].service.dates.overlaps(printed[found.closing].service.dates)
     and repeat.span(printed[found.opening], printed[found.closing]) is some(minutes)
     and minutes > 0
 }
@@ -146,7 +148,7 @@ spec fn follows_original(
 }
 
 // A repeat may also be printed further from the panel, as when an express has overtaken it.
-fn unprinted_repeats(printed: [Journey], index: PrintedDays, found: Panel) -> List<Journey> {
+fn unprinted_repeats(printed: [Journey], index: PrintedDates, found: Panel) -> List<Journey> {
   proved require is_index_of(index, printed)
   claim succeeds == is_bounded(printed, found)
   claim if succeeds {
@@ -171,25 +173,25 @@ fn unprinted_repeats(printed: [Journey], index: PrintedDays, found: Panel) -> Li
     }
 
     invariant every step in 1..=at {
-      every day in 0..7 {
-        if opening.service.days.runs[day] {
-          runs_later(kept, opening, step * found.interval, day)
-            or runs_later(printed, opening, step * found.interval, day)
+      every date: Int {
+        if opening.service.dates.holds(date) {
+          runs_later(kept, opening, step * found.interval, date)
+            or runs_later(printed, opening, step * found.interval, date)
         }
       }
     }
 
     var again = next
-    if index.get((again.service.line, again.calls)) is some(already) { again.drop_days(already) }
+    if index.get((again.service.line, again.calls)) is some(already) { again.drop_dates(already) }
     prove has_step(printed, found, at + 1)
       and journey.is_moved(again, opening, (at + 1) * found.interval)
-    prove every day in 0..7 {
-      again.service.days.runs[day]
-        == (opening.service.days.runs[day]
-          and not is_printed(printed, again.service.line, again.calls, day))
+    prove every date: Int {
+      again.service.dates.holds(date)
+        == (opening.service.dates.holds(date)
+          and not is_printed(printed, again.service.line, again.calls, date))
     }
 
-    if not again.service.days.is_empty() { kept.push(again) }
+    if not again.service.dates.is_empty() { kept.push(again) }
   }
 
   kept
@@ -218,20 +220,20 @@ pub fn expand(printed: [Journey], panels: [Panel]) -> List<Journey> {
     every found in panels { is_filled(result, printed, found) }
   }
 
-  // No repeat is a printed journey over again, on any day.
+  // No repeat is a printed journey over again, on any date.
   claim if succeeds {
     every again in result {
       every trip in printed {
         if again.is_repeat
             and again.service.line == trip.service.line
             and again.calls == trip.calls {
-          not again.service.days.overlaps(trip.service.days)
+          not again.service.dates.overlaps(trip.service.dates)
         }
       }
     }
   }
 
-  index = index_days(printed)
+  index = index_dates(printed)
   distinct = by_opening(panels)
   var journeys = List<Journey>()
   for at, trip in printed {

@@ -114,7 +114,8 @@ pub fn between(
   // Where both begin at one stop, the repeats fill the time between them, and don't overrun it.
   claim if opening.calls[0].stop == closing.calls[0].stop {
     succeeds
-      == (opening.service.days.overlaps(closing.service.days) and opening.start() < closing.start())
+      == (opening.service.dates.overlaps(closing.service.dates)
+        and opening.start() < closing.start())
   }
 
   claim if succeeds and opening.calls[0].stop == closing.calls[0].stop {
@@ -124,7 +125,7 @@ pub fn between(
 
   // Where one is a short working, the same holds at the stop where they're compared.
   claim succeeds
-    == (opening.service.days.overlaps(closing.service.days)
+    == (opening.service.dates.overlaps(closing.service.dates)
       and span(opening, closing) is some(minutes)
       and minutes > 0)
 
@@ -133,7 +134,7 @@ pub fn between(
       and result.size * interval < minutes <= (result.size + 1) * interval
   }
 
-  if not opening.service.days.overlaps(closing.service.days) {
+  if not opening.service.dates.overlaps(closing.service.dates) {
     fail place.misprint("the journeys on each side of this panel have no day in common")
   }
 

@@ -3,9 +3,14 @@ import csv
 import unicode
 import ./clock
 import ./days { Weekday }
-import ./journey { Stop }
+import ./journey { Service, Stop }
 import ./sheet
 import ./timetable { Timetable }
+
+// Says when a journey runs.
+pub fn days_of(found: Timetable, service: Service) -> Text {
+  found.calendar.weekdays_of(service.dates).label()
+}
 
 // Writes CSV with a row for each call. Journeys are numbered from 1, since their printed numbers
 // may be missing or used twice.
@@ -20,7 +25,7 @@ pub fn write_journeys<E>(found: Timetable, write: fn([u8]) fails E) {
       "{at + 1}",
       service.line,
       service.number,
-      service.days.label(),
+      days_of(found, service),
       "{service.page}",
       if trip.is_repeat { "repeat" } else { "printed" },
     ]
@@ -41,7 +46,8 @@ const after_midnight = "Times from 24:00 on are in the night that follows the da
 pub fn departure_sheet(found: Timetable, stop: Stop, day: Weekday?) -> Text {
   on_day = if day is some(chosen) { " on {chosen.label}" } else { "" }
   where_and_when = "from {found.stops.name(stop)}{on_day}"
-  departures = sheet.departures(found.journeys, stop, day)
+  running = found.calendar.dates_on(day.map(days.only) else days.daily)
+  departures = sheet.departures(found.journeys, stop, running)
   if departures.is_empty() { return "No departures {where_and_when}\n" }
 
   var rows: List<List<Text>> = [["Time", "Days", "Line", "Trip", "To", "Arrives"]]
@@ -52,7 +58,7 @@ pub fn departure_sheet(found: Timetable, stop: Stop, day: Weekday?) -> Text {
     latest_time = max(latest_time, end.arrives)
     rows.push([
       clock.format(departure.time),
-      trip.service.days.label(),
+      days_of(found, trip.service),
       trip.service.line,
       trip.service.number,
       found.stops.name(end.stop),

@@ -1,29 +1,29 @@
 // Finds the departures from one stop.
-import ./days { Weekday }
+import ./dates { Dates }
 import ./journey { Journey, Stop }
 
 // `trip` is a position in the journeys, and `call` one in that journey's calls.
 pub data Departure { time: Int, trip: Size, call: Size }
 
-spec fn belongs(trip: Journey, call: Int, stop: Stop, day: Weekday?) -> Bool {
+spec fn belongs(trip: Journey, call: Int, stop: Stop, chosen: Dates) -> Bool {
   0 <= call < trip.calls.size
     and trip.calls[call].stop == stop
     and trip.calls[call].departs
-    and if day is some(chosen) { trip.service.days.runs[Int(chosen)] }
+    and dates.share_a_date(trip.service.dates, chosen)
 }
 
-spec fn is_real(found: Departure, journeys: [Journey], stop: Stop, day: Weekday?) -> Bool {
+spec fn is_real(found: Departure, journeys: [Journey], stop: Stop, chosen: Dates) -> Bool {
   found.trip < journeys.size
-    and belongs(journeys[found.trip], found.call, stop, day)
+    and belongs(journeys[found.trip], found.call, stop, chosen)
     and found.time == journeys[found.trip].calls[found.call].leaves
 }
 
-// `day` is a service day, so Friday's sheet ends with the buses that leave after Friday's midnight.
-pub fn departures(journeys: [Journey], stop: Stop, day: Weekday?) -> List<Departure> {
-  claim every found in result { is_real(found, journeys, stop, day) }
+// `chosen` has service dates, so Friday's sheet ends with the buses that leave after its midnight.
+pub fn departures(journeys: [Journey], stop: Stop, chosen: Dates) -> List<Departure> {
+  claim every found in result { is_real(found, journeys, stop, chosen) }
   claim every trip in 0..journeys.size {
     every call in 0..journeys[trip].calls.size {
-      if belongs(journeys[trip], call, stop, day) {
+      if belongs(journeys[trip], call, stop, chosen) {
         result.has(Departure { time: journeys[trip].calls[call].leaves, trip, call })
       }
     }
@@ -41,7 +41,7 @@ pub fn departures(journeys: [Journey], stop: Stop, day: Weekday?) -> List<Depart
       found.trip < trip and sheet.count(other => other == found) == 1
     }
 
-    if day is some(chosen) and not candidate.service.days.has(chosen) { continue }
+    if not candidate.service.dates.overlaps(chosen) { continue }
     for call, visit in candidate.calls {
       invariant every found in sheet {
         found.trip < trip or (found.trip == trip and found.call < call)

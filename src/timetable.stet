@@ -1,8 +1,10 @@
 // Turns the text of the pages into journeys.
+import ./calendar { Calendar, one_week }
 import ./chains { Chains }
 import ./clock
 import ./columns { Columns }
 import ./continuation
+import ./dates
 import ./journey { Entry, Journey }
 import ./leg { Leg }
 import ./misprint { Place }
@@ -12,7 +14,7 @@ import ./panel { Panel }
 import ./repeat
 import ./stops { Stops }
 
-pub data Timetable { stops: Stops, journeys: List<Journey> }
+pub data Timetable { stops: Stops, journeys: List<Journey>, calendar: Calendar }
 
 fn entries_of(legs: [Leg], chain: [Size]) -> List<Entry> {
   claim result == chain.flat_map(at => legs[at].entries)
@@ -124,12 +126,12 @@ spec fn is_start_of(
 ) -> Bool {
   journey_of(linked, journeys, at) is some(trip)
     and found.routes.get(at) == start.route
-    and start.days == trip.service.days
+    and start.dates == trip.service.dates
     and start.time == start_of(found.legs, linked, trip, at)
 }
 
 // Holds if the chain begins before 4.00, and over 12 hours before an earlier column of its route
-// with a day in common.
+// with a date in common.
 spec fn comes_after_evening(
   found: Columns,
   linked: Chains,
@@ -144,7 +146,7 @@ spec fn comes_after_evening(
     and any earlier in 0..at {
       found.routes[earlier] == route
         and journey_of(linked, journeys, earlier) is some(trip)
-        and night.share_a_day(trip.service.days, column.service.days)
+        and dates.share_a_date(trip.service.dates, column.service.dates)
         and start_of(found.legs, linked, trip, earlier) is some(evening)
         and evening > time + 12 * 60
     }
@@ -287,7 +289,7 @@ fn follow_columns(found: Columns, linked: Chains) -> List<Journey> {
     if chain[0] == at {
       prove position == journeys.size
       var is_after_midnight = first_time(legs, chain) is some(time)
-        and latest.follows_evening(route, time, column.service.days)
+        and latest.follows_evening(route, time, column.service.dates)
       prove is_after_midnight == comes_after_evening(found, linked, journeys, chain)
       prove every closed in found.panels {
         if linked.of_leg.get(closed.closing) == position {
@@ -312,7 +314,7 @@ fn follow_columns(found: Columns, linked: Chains) -> List<Journey> {
       note_starts(edit starts, legs, chain, journeys[position])
     }
 
-    latest.add(Start { route, time: starts[at], days: journeys[position].service.days })
+    latest.add(Start { route, time: starts[at], dates: journeys[position].service.dates })
   }
 
   journeys
@@ -337,11 +339,11 @@ fn list_journeys(found: Columns) -> List<Journey> {
   panel.expand(printed, panels)
 }
 
-pub fn read(text: Str) -> Timetable {
-  found = columns.gather(pages.read(text))
+pub fn read(text: Str, calendar: Calendar = one_week) -> Timetable {
+  found = columns.gather(pages.read(text, calendar))
   if found.legs.is_empty() {
     fail Place { line: 1, column: 1 }.misprint("there's no timetable here")
   }
 
-  Timetable { journeys: list_journeys(found), stops: found.stops }
+  Timetable { journeys: list_journeys(found), stops: found.stops, calendar }
 }
