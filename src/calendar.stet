@@ -1,49 +1,88 @@
 // The dates on which a book is valid, and the weekday that each of them counts as.
-import ./dates { Dates }
+import arrays
+import time
+import ./dates { Date, Dates }
 import ./days { Days, Weekday }
 
-// A date counts as no weekday if no bus runs on it.
-type CountsAs = List<Weekday?> where it.size <= dates.longest_span
+pub type Span = List<time.Date> where 1 <= it.size <= dates.longest_span
 
-spec fn counts_as_day(counts_as: [Weekday?], date: Int, day: Int) -> Bool {
-  0 <= date < counts_as.size and counts_as[date] is some(weekday) and Int(weekday) == day
+// A Date is a position in `span`. A holiday counts as the weekday that's given, or else as none.
+pub type Calendar {
+  pub readonly span: Span,
+  pub readonly holidays: Map<Int, Weekday?>,
+  pub readonly is_given: Bool,
+  by_weekday: [Dates; 7],
 }
-
-pub type Calendar { pub readonly counts_as: CountsAs, by_weekday: [Dates; 7] }
   claim every day in 0..7 {
     every date: Int {
-      @by_weekday[day].holds(date) == counts_as_day(@counts_as, date, day)
+      @by_weekday[day].holds(date) == counts_as(@span, @holidays, date, day)
     }
   }
 
-fn dates_counted_as(counts_as: CountsAs, day: Weekday) -> Dates {
+// Holds if the date is in the span, and counts as this day, with Monday as 0.
+spec fn counts_as(span: [time.Date], holidays: Map<Int, Weekday?>, date: Int, day: Int) -> Bool {
+  0 <= date < span.size and match holidays.get(date) {
+    some(given) => given is some(weekday) and Int(weekday) == day
+    none => span[date].weekday() == day + 1
+  }
+}
+
+fn dates_where(span: Span, is_wanted: fn(time.Date) -> Bool) -> Dates {
   claim every date: Int {
-    result.holds(date) == counts_as_day(counts_as, date, Int(day))
+    result.holds(date) == (0 <= date < span.size and is_wanted(span[date]))
   }
 
   var found = dates.no_dates
-  for date, weekday in counts_as {
-    if weekday == day { found.add(date) }
+  for at, date in span {
+    if is_wanted(date) { found.add(at) }
   }
 
   found
 }
 
-pub fn Calendar.new(take counts_as: CountsAs) -> Calendar {
-  var by_weekday = [dates.no_dates; 7]
-  for day in 0..7 {
-    by_weekday[day] = dates_counted_as(counts_as, Weekday.all[day])
-  }
+pub fn Calendar.new(take span: Span, is_given: Bool = true) -> Calendar {
+  claim result.span == old span and result.holidays.is_empty()
 
-  Calendar { counts_as, by_weekday }
+  by_weekday =
+    arrays.map([1, 2, 3, 4, 5, 6, 7], day => dates_where(span, date => date.weekday() == day))
+  Calendar { span, holidays: Map(), is_given, by_weekday }
 }
 
+const a_monday = time.Date { year: 2001, month: 1, day: 1 }
+
 // Pages that come with no calendar are read against this, which has one date for each weekday.
-pub const one_week = Calendar.new(Weekday.all.map(day => some(day)))
+pub const one_week = Calendar.new(a_monday.through(a_monday.with_day(7)), is_given: false)
+
+pub fn Calendar.add_holiday(edit self, date: Date, weekday: Weekday?) {
+  require date < @span.size
+  claim @span == old @span and every other: Int {
+    @holidays.get(other) == if other == date { some(weekday) } else { (old @holidays).get(other) }
+  }
+
+  @holidays[date] = weekday
+  for day in 0..7 {
+    @by_weekday[day] = @by_weekday[day].without(dates.only(date))
+  }
+
+  if weekday is some(day) { @by_weekday[Int(day)].add(date) }
+}
+
+// Reads a date such as 6.12.1990.
+pub fn parse_date(text: Str) -> time.Date? {
+  [day, month, year] = text.split('.').list() else return none
+  if day.size > 2 or month.size > 2 or year.size != 4 { return none }
+  time.Date.of(try year.parse_digits(10), try month.parse_digits(10), try day.parse_digits(10))
+}
+
+// None if the date is outside the span.
+pub fn Calendar.position_of(self, date: time.Date) -> Date? {
+  at = try Date.of(time.days_between(@span[0], date))
+  if at < @span.size { at } else { none }
+}
 
 // Holds if the date is in the span, and counts as one of the weekdays.
 pub spec fn Calendar.falls_on(self, date: Int, running: Days) -> Bool {
-  0 <= date < @counts_as.size and @counts_as[date] is some(day) and running.runs[Int(day)]
+  any day in 0..7 { running.runs[day] and counts_as(@span, @holidays, date, day) }
 }
 
 pub fn Calendar.dates_on(self, running: Days) -> Dates {
@@ -60,8 +99,9 @@ pub fn Calendar.dates_on(self, running: Days) -> Dates {
 // Gives the weekdays that some of the dates count as.
 pub fn Calendar.weekdays_of(self, running: Dates) -> Days {
   claim every day in 0..7 {
-    result.runs[day]
-      == any date: Int { running.holds(date) and counts_as_day(@counts_as, date, day) }
+    result.runs[day] == any date: Int {
+      running.holds(date) and counts_as(@span, @holidays, date, day)
+    }
   }
 
   var found = days.no_days

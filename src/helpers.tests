@@ -1,3 +1,4 @@
+import ./calendar { Calendar, one_week }
 import ./clock
 import ./journey { Journey }
 import ./misprint { Misprint }
@@ -14,8 +15,8 @@ fn describe(found: Timetable, trip: Journey) -> Text {
 }
 
 // Gives a line for each journey, or else one for the misprint.
-pub fn journeys(text: Str) -> List<Text> {
-  found = timetable.read(text) catch Misprint(fault) {
+pub fn journeys(text: Str, calendar: Calendar = one_week) -> List<Text> {
+  found = timetable.read(text, calendar) catch Misprint(fault) {
     return ["{fault.place.line}:{fault.place.column} {fault.message}"]
   }
 

@@ -16,7 +16,7 @@ pub data Foot { page: Int, place: Place }
 // says.
 pub data Letters { text: Text, place: Place, days: Days }
 
-pub fn Letters.leave_no_day(self) -> Misprint {
+fn Letters.leave_no_day(self) -> Misprint {
   @place.misprint("'{@text}' leaves this journey no day to run on")
 }
 
@@ -27,6 +27,11 @@ pub data Leg {
   letters: Letters? = none,
   entries: List<Entry> = [],
   continues: Foot? = none,
+}
+
+pub fn Leg.has_no_date(self) -> Misprint {
+  if @letters is some(letters) and @service.days.is_empty() { return letters.leave_no_day() }
+  (@letters?.place else @place).misprint("the calendar leaves this journey no date to run on")
 }
 
 // None if the bus passes every stop of this table.

@@ -2,6 +2,8 @@
 import cli
 import io
 import system
+import ./calendar { Calendar, one_week }
+import ./calendar_file
 import ./days { Weekday }
 import ./journey { Stop }
 import ./misprint { Misprint, Place }
@@ -13,7 +15,10 @@ claim before io.with_stdout(_) { timetable.read returned _ }
 claim never uses Stdout except [io.with_stdout, cli.read, cli.report]
 
 // Reads printed bus timetable pages. FILE is UTF-8 text, or - for standard input.
-data Options { command: Command }
+data Options {
+  calendar: cli.File?,  // the book's span, holidays, and names such as "koulupäivinä"
+  command: Command,
+}
 
 type Command =
   | journeys(file: cli.FileOrDash)                              // write every journey as CSV
@@ -23,7 +28,7 @@ data SheetOptions {
   day: Text?,  // only this service day, such as fri or perjantai
 }
 
-Options is cli.Cli { command as "COMMAND" }
+Options is cli.Cli { calendar as "--calendar FILE", command as "COMMAND" }
 SheetOptions is cli.Cli { day as "--day DAY" }
 
 table Failure  | exit_code: u8 {
@@ -42,17 +47,24 @@ fn decode(bytes: [u8]) -> Str {
   fail Place { line: index + 1, column: 1 }.misprint("this line isn't UTF-8")
 }
 
-fn load(file: cli.FileOrDash) -> Timetable {
-  bytes = io.reader_or_stdin(file.path()).read_all() catch e {
+// `name` is how the user wrote the path. There's no path for standard input.
+fn load<T: Owned>(path: Path?, name: Str, parse: fn(Str) -> T fails Misprint) -> T {
+  bytes = io.reader_or_stdin(path).read_all() catch e {
     fail Stopped { failure: :read_failed, message: "{e}" }
   }
 
-  timetable.read(decode(bytes)) catch Misprint { place, message } {
-    fail Stopped {
-      failure: :refused,
-      message: "{file.text()}:{place.line}:{place.column}: {message}",
-    }
+  parse(decode(bytes)) catch Misprint { place, message } {
+    fail Stopped { failure: :refused, message: "{name}:{place.line}:{place.column}: {message}" }
   }
+}
+
+fn load_calendar(file: cli.File?) -> Calendar {
+  given = file else return one_week
+  load(given.path(), given.text(), calendar_file.read)
+}
+
+fn load_pages(file: cli.FileOrDash, calendar: Calendar) -> Timetable {
+  load(file.path(), file.text(), text => timetable.read(text, calendar))
 }
 
 fn find_day(name: Str) -> Weekday {
@@ -67,15 +79,15 @@ fn find_stop(found: Timetable, name: Str) -> Stop {
   fail Stopped { failure: :bad_argument, message: "no stop is named '{name}'{hint}" }
 }
 
-fn run(command: Command) {
+fn run(command: Command, calendar: Calendar) {
   match command {
     :journeys(file) => {
-      found = load(file)
+      found = load_pages(file, calendar)
       io.with_stdout(write => report.write_journeys(found, write))
     }
     :departures(file, stop, options) => {
       day = options.day.map(name => find_day(name))
-      found = load(file)
+      found = load_pages(file, calendar)
       text = report.departure_sheet(found, find_stop(found, stop), day)
       io.with_stdout(write => write(text))
     }
@@ -84,7 +96,7 @@ fn run(command: Command) {
 
 fn main() -> u8 {
   options = cli.read<Options>("timetable") catch e { return cli.report(e) }
-  run(options.command) catch e {
+  run(options.command, load_calendar(options.calendar)) catch e {
     stopped = match e {
       Stopped(known) => known
       io.Error(lost) => Stopped {

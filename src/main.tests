@@ -208,6 +208,32 @@ test "a subheading that would join two tables is reported, and nothing is writte
   })
 }
 
+fn with_calendar(pages: Str, calendar: Str, scene: fn()) {
+  scenarios.run(main, autostart: false, files: [("p.txt", pages), ("c.txt", calendar)], scene)
+}
+
+test "a holiday has the buses of the weekday that it counts as" with scenarios {
+  with_calendar(page, "\u{feff}voimassa = 5.12.1990-6.12.1990\r\n6.12.1990 = su\r\n", () => {
+    expect run_command("departures p.txt Turku --calendar c.txt").stdout.lines()[3..5]
+      == ["05:30  Wed   12    1     Oripää  06:30", "23:40  Sun   12    3     Oripää  24:30"]
+
+    expect run_command("--calendar c.txt departures p.txt Turku --day thu")
+      == CommandResult { stdout: "No departures from Turku on Thu\n" }
+  })
+}
+
+test "a calendar that's faulty or missing is reported, and nothing is written" with scenarios {
+  with_calendar(page, "voimassa = 1.6.1990-31.5.1991\n\n6.12.1991 = su\n", () => {
+    expect run_command("journeys p.txt --calendar c.txt") == CommandResult {
+      exit_code: 1,
+      stderr: "timetable: c.txt:3:1: '6.12.1991' is outside the calendar's span\n",
+    }
+
+    expect run_command("journeys p.txt --calendar x")
+      == CommandResult { exit_code: 2, stderr: "timetable: \"x\": no such file or folder\n" }
+  })
+}
+
 test "a reader that goes away ends the tool with 141" with scenarios {
   with_tool(() => {
     process = start_command("journeys in")

@@ -28,8 +28,8 @@ fn join(legs: [Leg], chain: [Size], begins_after_midnight: Bool) -> Journey {
     result.calls[0].arrives == first_time(legs, chain)
   }
 
-  // Day letters never leave a journey that runs on no day.
-  claim if succeeds and legs[chain[0]].letters is not none { not result.service.days.is_empty() }
+  // No printed journey runs on no date.
+  claim if succeeds { not result.service.dates.is_empty() }
 
   // The chain is followed as one long column, under the head of its first leg.
   claim if succeeds {
@@ -37,7 +37,7 @@ fn join(legs: [Leg], chain: [Size], begins_after_midnight: Bool) -> Journey {
   }
 
   head = legs[chain[0]]
-  if head.letters is some(letters) and head.service.days.is_empty() { fail letters.leave_no_day() }
+  if head.service.dates.is_empty() { fail head.has_no_date() }
 
   trip = journey.follow(head.service, entries_of(legs, chain), begins_after_midnight)
   crosses_midnight = trip.calls.any(call => call.leaves >= clock.day)

@@ -1,0 +1,104 @@
+// Reads a calendar, which has lines such as "voimassa = 1.6.1990-31.5.1991" and "6.12.1990 = su".
+import time
+import unicode
+import ./calendar { Calendar, Span }
+import ./dates { Date }
+import ./days { Weekday }
+import ./misprint { Misprint, Place }
+import ./token { Token }
+
+// The words on each side of the "=".
+data Entry { name: List<Token>, meaning: List<Token> }
+
+data Range { first: time.Date, last: time.Date }
+
+const needs_span = "a calendar begins with its span, as in 'voimassa = 1.6.1990-31.5.1991'"
+
+// Gives none for a blank line or a remark.
+fn parse_entry(line: Str, line_number: Int) -> Entry? {
+  if unicode.trim(line).starts_with("#") { return none }
+  start = (try token.split(line, line_number).first()).place
+  (before, after) = line.cut('=')
+  name = token.split(before, line_number)
+  meaning = token.split("{before} {after else ""}", line_number).split_off(name.size)
+  if name.is_empty() or meaning.is_empty() {
+    fail start.misprint("this line isn't an entry, such as '6.12.1990 = su'")
+  }
+
+  Entry { name, meaning }
+}
+
+fn Entry.gives_span(self) -> Bool { unicode.name_key(token.join(@name)) == "voimassa" }
+
+fn Entry.given_twice(self) -> Misprint {
+  @name[0].place.misprint("'{token.join(@name)}' is given twice")
+}
+
+// Points at the first of the words that has the text.
+fn fault(words: [Token], text: Str, problem: Str) -> Misprint {
+  word = words.first_where(word => word.text.contains(text)) else words[0]
+  word.place.misprint("'{text}' {problem}")
+}
+
+// `text` is a part of `words`, here and below.
+fn parse_date(text: Str, words: [Token]) -> time.Date {
+  calendar.parse_date(text) else fail fault(words, text, "isn't a date")
+}
+
+fn position_in(book: Calendar, date: time.Date, text: Str, words: [Token]) -> Date {
+  book.position_of(date) else fail fault(words, text, "is outside the calendar's span")
+}
+
+// A date by itself is a range of one day.
+fn parse_range(text: Str, words: [Token]) -> Range {
+  (from, to) = text.cut('-')
+  range = Range {
+    first: parse_date(from.trim(), words),
+    last: parse_date((to else from).trim(), words),
+  }
+
+  if range.last < range.first { fail fault(words, text, "runs backward") }
+  range
+}
+
+fn parse_span(entry: Entry) -> Span {
+  if not entry.gives_span() { fail entry.name[0].place.misprint(needs_span) }
+  words = entry.meaning
+  [text] = days.parts_of(token.join(words)) else fail words[0].place.misprint(needs_span)
+  range = parse_range(text, words)
+  if time.days_between(range.first, range.last) >= dates.longest_span {
+    fail fault(words, text, "is over {dates.longest_span.with_commas()} days")
+  }
+
+  range.first.through(range.last)
+}
+
+// Gives none for a dash.
+fn parse_weekday(words: [Token]) -> Weekday? {
+  if words is [word] and word.is_single_dash() { return none }
+  text = token.join(words)
+  day = days.weekday(text) else fail fault(words, text, "isn't one weekday, or a dash")
+  day
+}
+
+fn add_holiday(edit book: Calendar, entry: Entry) {
+  text = token.join(entry.name)
+  date = position_in(book, parse_date(text, entry.name), text, entry.name)
+  if book.holidays.has(date) { fail entry.given_twice() }
+  book.add_holiday(date, parse_weekday(entry.meaning))
+}
+
+pub fn read(text: Str) -> Calendar {
+  var found: Calendar? = none
+  for index, line in text.lines() {
+    entry = parse_entry(line, index + 1) else continue
+    if edit found is some(book) {
+      if entry.gives_span() { fail entry.given_twice() }
+      add_holiday(edit book, entry)
+    } else {
+      found = Calendar.new(parse_span(entry))
+    }
+  }
+
+  found else fail Place { line: 1, column: 1 }.misprint(needs_span)
+}
