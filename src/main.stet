@@ -4,6 +4,7 @@ import io
 import system
 import ./calendar { Calendar, one_week }
 import ./calendar_file
+import ./dates { Date }
 import ./days { Weekday }
 import ./journey { Stop }
 import ./misprint { Misprint, Place }
@@ -22,14 +23,16 @@ data Options {
 
 type Command =
   | journeys(file: cli.FileOrDash)                              // write every journey as CSV
+  | dates(file: cli.FileOrDash)                                 // write each journey's dates as CSV
   | departures(file: cli.FileOrDash, stop: Text, SheetOptions)  // write a stop's departure sheet
 
 data SheetOptions {
-  day: Text?,  // only this service day, such as fri or perjantai
+  day: Text?,   // only this service day, such as fri or perjantai
+  date: Text?,  // only this service date, such as 6.12.1990
 }
 
 Options is cli.Cli { calendar as "--calendar FILE", command as "COMMAND" }
-SheetOptions is cli.Cli { day as "--day DAY" }
+SheetOptions is cli.Cli { day as "--day DAY", date as "--date DATE" }
 
 table Failure  | exit_code: u8 {
   refused      | 1
@@ -72,6 +75,29 @@ fn find_day(name: Str) -> Weekday {
     else fail Stopped { failure: :bad_argument, message: "'{name}' isn't a day of the week" }
 }
 
+fn needs_calendar(calendar: Calendar, what: Str) {
+  if not calendar.is_given {
+    fail Stopped { failure: :bad_argument, message: "{what} needs --calendar FILE" }
+  }
+}
+
+fn find_date(text: Str, book: Calendar) -> Date {
+  needs_calendar(book, "--date")
+  date = calendar.parse_date(text)
+    else fail Stopped { failure: :bad_argument, message: "'{text}' isn't a date" }
+  book.position_of(date)
+    else fail Stopped { failure: :bad_argument, message: "'{text}' is outside the calendar's span" }
+}
+
+fn choose(options: SheetOptions, calendar: Calendar) -> report.Choice {
+  match (options.day, options.date) {
+    (none, none) => :every_day
+    (some(name), none) => :day(find_day(name))
+    (none, some(text)) => :date(find_date(text, calendar))
+    else => fail Stopped { failure: :bad_argument, message: "give --day or --date, but not both" }
+  }
+}
+
 fn find_stop(found: Timetable, name: Str) -> Stop {
   if found.stops.find(name) is some(stop) { return stop }
   similar = found.stops.containing(name)
@@ -85,10 +111,15 @@ fn run(command: Command, calendar: Calendar) {
       found = load_pages(file, calendar)
       io.with_stdout(write => report.write_journeys(found, write))
     }
-    :departures(file, stop, options) => {
-      day = options.day.map(name => find_day(name))
+    :dates(file) => {
+      needs_calendar(calendar, "dates")
       found = load_pages(file, calendar)
-      text = report.departure_sheet(found, find_stop(found, stop), day)
+      io.with_stdout(write => report.write_dates(found, write))
+    }
+    :departures(file, stop, options) => {
+      choice = choose(options, calendar)
+      found = load_pages(file, calendar)
+      text = report.departure_sheet(found, find_stop(found, stop), choice)
       io.with_stdout(write => write(text))
     }
   }

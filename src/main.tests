@@ -234,6 +234,48 @@ test "a calendar that's faulty or missing is reported, and nothing is written" w
   })
 }
 
+const holidays = "voimassa = 5.12.1990-9.12.1990\n6.12.1990 = su\n7.12.1990 = pe\n8.12.1990 = -\n"
+
+test "dates lists each journey's service dates, even for a night bus" with scenarios {
+  with_calendar(page, holidays, () => {
+    expect run_command("dates p.txt --calendar c.txt") == CommandResult {
+      stdout: "journey,date\n1,1990-12-05\n1,1990-12-07\n2,1990-12-06\n2,1990-12-09\n",
+    }
+  })
+}
+
+test "a date's sheet names the weekday that the calendar gives it, if any" with scenarios {
+  with_calendar(page, holidays, () => {
+    for (date, title, times) in [
+      ("05.12.1990", "Departures from Pöytyä on Wed 5.12.1990", "06:00"),
+      ("6.12.1990", "Departures from Pöytyä on Thu 6.12.1990 (Sun service)", "24:02"),
+      ("7.12.1990", "Departures from Pöytyä on Fri 7.12.1990 (Fri service)", "06:00"),
+      ("8.12.1990", "No departures from Pöytyä on Sat 8.12.1990", ""),
+    ] {
+      lines = run_command("departures p.txt Pöytyä --date {date} --calendar c.txt").stdout.lines()
+      expect lines[0] == title
+      expect lines.filter(line => line.get(2) == ':').map(line => line[..5]).join(" ") == times
+    }
+  })
+}
+
+test "a date has to be real, in a calendar's span, and not given with a day" with scenarios {
+  sheet = "departures p.txt Turku"
+  with_calendar(page, holidays, () => {
+    for (command, message) in [
+      ("dates p.txt", "dates needs --calendar FILE"),
+      ("{sheet} --date 6.12.1990", "--date needs --calendar FILE"),
+      ("{sheet} --calendar c.txt --date 6.12.1990 --day su", "give --day or --date, but not both"),
+      ("{sheet} --calendar c.txt --date 31.11.1990", "'31.11.1990' isn't a date"),
+      ("{sheet} --calendar c.txt --date 4.12.1990", "'4.12.1990' is outside the calendar's span"),
+      ("{sheet} --calendar c.txt --date 10.12.1990", "'10.12.1990' is outside the calendar's span"),
+    ] {
+      expect run_command(command)
+        == CommandResult { exit_code: 2, stderr: "timetable: {message}\n" }
+    }
+  })
+}
+
 test "a reader that goes away ends the tool with 141" with scenarios {
   with_tool(() => {
     process = start_command("journeys in")

@@ -524,7 +524,8 @@ test "a sheet has the buses that depart from its stop that day" (
       continue
     }
 
-    text = report.departure_sheet(found, stop, chosen)
+    text =
+      report.departure_sheet(found, stop, if chosen is some(one) { :day(one) } else { :every_day })
     rows = text.lines().filter(line => line.get(2) == ':').map(line => single_spaced(line))
     expect rows == expected
   }

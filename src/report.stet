@@ -2,6 +2,8 @@
 import csv
 import unicode
 import ./clock
+import ./calendar { Calendar }
+import ./dates { Date }
 import ./days { Weekday }
 import ./journey { Service, Stop }
 import ./sheet
@@ -41,13 +43,41 @@ pub fn write_journeys<E>(found: Timetable, write: fn([u8]) fails E) {
   }
 }
 
+// Writes CSV with a row for each service date of each journey, numbered as in `write_journeys`.
+pub fn write_dates<E>(found: Timetable, write: fn([u8]) fails E) {
+  labels = found.calendar.span.map(date => "{date}")
+  write("journey,date\n")
+  for at, trip in found.journeys {
+    number = "{at + 1}"
+    var rows = ""
+    for date, label in labels {
+      if trip.service.dates.has(date) { rows.add("{number},{label}\n") }
+    }
+
+    write(rows)
+  }
+}
+
+// What a sheet is for.
+pub type Choice = every_day | day(Weekday) | date(Date)
+
+fn date_title(book: Calendar, at: Date) -> Text {
+  date = book.span[at]
+  service = if book.holidays.get(at) is some(some(day)) { " ({day.label} service)" } else { "" }
+  "{Weekday.all[date.weekday() - 1].label} {date.day}.{date.month}.{date.year.zero_pad(4)}{service}"
+}
+
 const after_midnight = "Times from 24:00 on are in the night that follows the days shown."
 
-pub fn departure_sheet(found: Timetable, stop: Stop, day: Weekday?) -> Text {
-  on_day = if day is some(chosen) { " on {chosen.label}" } else { "" }
+pub fn departure_sheet(found: Timetable, stop: Stop, choice: Choice) -> Text {
+  (on_day, chosen) = match choice {
+    :every_day => ("", found.calendar.dates_on(days.daily))
+    :day(day) => (" on {day.label}", found.calendar.dates_on(days.only(day)))
+    :date(date) => (" on {date_title(found.calendar, date)}", dates.only(date))
+  }
+
   where_and_when = "from {found.stops.name(stop)}{on_day}"
-  running = found.calendar.dates_on(day.map(days.only) else days.daily)
-  departures = sheet.departures(found.journeys, stop, running)
+  departures = sheet.departures(found.journeys, stop, chosen)
   if departures.is_empty() { return "No departures {where_and_when}\n" }
 
   var rows: List<List<Text>> = [["Time", "Days", "Line", "Trip", "To", "Arrives"]]

@@ -2,7 +2,7 @@ import ./timetable
 
 fn sheet_of(pages: Str, name: Str) -> Text {
   found = timetable.read(pages)
-  departure_sheet(found, found.stops.find(name) else panic("the stop is printed"), none)
+  departure_sheet(found, found.stops.find(name) else panic("the stop is printed"), :every_day)
 }
 
 test "a sheet explains times from 24:00 on, if any bus on it has one" {
