@@ -3,6 +3,7 @@ import arrays
 import time
 import ./dates { Date, Dates }
 import ./days { Days, Weekday }
+import ./names { Names }
 
 pub type Span = List<time.Date> where 1 <= it.size <= dates.longest_span
 
@@ -11,6 +12,7 @@ pub type Calendar {
   pub readonly span: Span,
   pub readonly holidays: Map<Int, Weekday?>,
   pub readonly is_given: Bool,
+  pub names: Names,
   by_weekday: [Dates; 7],
 }
   claim every day in 0..7 {
@@ -45,7 +47,7 @@ pub fn Calendar.new(take span: Span, is_given: Bool = true) -> Calendar {
 
   by_weekday =
     arrays.map([1, 2, 3, 4, 5, 6, 7], day => dates_where(span, date => date.weekday() == day))
-  Calendar { span, holidays: Map(), is_given, by_weekday }
+  Calendar { span, holidays: Map(), is_given, names: Names.new(), by_weekday }
 }
 
 const a_monday = time.Date { year: 2001, month: 1, day: 1 }

@@ -3,8 +3,9 @@ import time
 import unicode
 import ./calendar { Calendar, Span }
 import ./dates { Date }
-import ./days { Weekday }
+import ./days { Days, Weekday }
 import ./misprint { Misprint, Place }
+import ./names { Name }
 import ./token { Token }
 
 // The words on each side of the "=".
@@ -74,18 +75,50 @@ fn parse_span(entry: Entry) -> Span {
 }
 
 // Gives none for a dash.
-fn parse_weekday(words: [Token]) -> Weekday? {
+fn parse_weekday(words: [Token], book: Calendar) -> Weekday? {
   if words is [word] and word.is_single_dash() { return none }
   text = token.join(words)
-  day = days.weekday(text) else fail fault(words, text, "isn't one weekday, or a dash")
-  day
+  if book.names.weekdays(text) is some(named) and named.is_one_day() {
+    return Weekday.all.first_where(day => named.has(day))
+  }
+
+  fail fault(words, text, "isn't one weekday, or a dash")
 }
 
 fn add_holiday(edit book: Calendar, entry: Entry) {
   text = token.join(entry.name)
   date = position_in(book, parse_date(text, entry.name), text, entry.name)
   if book.holidays.has(date) { fail entry.given_twice() }
-  book.add_holiday(date, parse_weekday(entry.meaning))
+  book.add_holiday(date, parse_weekday(entry.meaning, book))
+}
+
+// Tells a date, even one that's badly copied, from a word.
+fn has_date(word: Token) -> Bool {
+  word.text.split('.').list()[1..].any(part => part.get(0) is some(byte) and byte.is_digit())
+}
+
+fn Entry.gives_name(self) -> Bool {
+  not @name.any(has_date) and @name.any(word => word.text.chars.any(unicode.is_letter))
+}
+
+fn parse_weekdays(words: [Token], book: Calendar) -> Days {
+  text = token.join(words)
+  book.names.weekdays(text) else fail fault(words, text, "isn't a list of weekdays")
+}
+
+// A list that has a name in it may be defined too, if that changes nothing.
+fn already_means_days(name: Name, book: Calendar) -> Bool {
+  days.parse_words(name.spelling) is not none
+    or days.is_name(name.spelling)
+    or (book.names.weekdays(name.spelling) is some(listed) and listed != name.days)
+}
+
+fn add_name(edit book: Calendar, entry: Entry) {
+  spelling = token.join(entry.name)
+  if book.names.find(spelling) is not none { fail entry.given_twice() }
+  name = Name { spelling, days: parse_weekdays(entry.meaning, book) }
+  if already_means_days(name, book) { fail fault(entry.name, name.spelling, "already means days") }
+  book.names.add(name)
 }
 
 pub fn read(text: Str) -> Calendar {
@@ -94,7 +127,7 @@ pub fn read(text: Str) -> Calendar {
     entry = parse_entry(line, index + 1) else continue
     if edit found is some(book) {
       if entry.gives_span() { fail entry.given_twice() }
-      add_holiday(edit book, entry)
+      if entry.gives_name() { add_name(edit book, entry) } else { add_holiday(edit book, entry) }
     } else {
       found = Calendar.new(parse_span(entry))
     }

@@ -30,13 +30,35 @@ test "an entry has words on each side of its equals sign" {
 }
 
 test "a holiday is one real date of the span, and counts as one weekday or none" {
-  date = each("29.2.1991", "6.12.90", "6.12.", "6.l2.1990", "+6.12.1990", "1.1.1991-2.1.1991")
+  date = each(
+    "29.2.1991",
+    "6.12.90",
+    "6.12.",
+    "6.l2.1990",
+    "+6.12.1990",
+    "1.1.1991-2.1.1991",
+    "to 6.12.1990",
+    "1990",
+  )
   expect refusal("{year}{date} = su") == "2:1 '{date}' isn't a date"
   outside = each("31.5.1990", "1.6.1991")
   expect refusal("{year}{outside} = -") == "2:1 '{outside}' is outside the calendar's span"
   meaning = each("la-su", "--", "su # pyhä", "su = la")
   expect refusal("{year}6.12.1990 = {meaning}") == "2:13 '{meaning}' isn't one weekday, or a dash"
   expect refusal("{year}6.12.1990 = -\n06.12.1990 = -") == "3:1 '06.12.1990' is given twice"
+}
+
+test "a name is new, and doesn't mean days already" {
+  names = "{year}arkisin = ma-pe\n"
+  expect refusal("{names}ARKISIN = ma-pe") == "3:1 'ARKISIN' is given twice"
+  name = each("L", "Lauantaisin", "la ja su", "joka päivä", "Maanantaista", "arkisin ja su")
+  expect refusal("{names}{name} = la") == "3:1 '{name}' already means days"
+  expect refusal("{names}{each("arkisin ja la", "1. jakso", "kesä 1990")} = ma-la") == "accepted"
+}
+
+test "an entry may use the names above it" {
+  expect read("{year}pyhä = su\n6.12.1990 = Pyhä").holidays.values() == [some(Weekday.sunday)]
+  expect refusal("{year}juhla = pyhä\npyhä = su") == "2:9 'pyhä' isn't a list of weekdays"
 }
 
 // Wednesday to Friday.

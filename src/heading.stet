@@ -1,5 +1,6 @@
 // Reads the lines above a table, such as "Linja 12  Turku - Oripää    Lauantaisin    Sivu 3".
 import unicode
+import ./calendar { Calendar }
 import ./days { Days }
 import ./legend { Legend }
 import ./misprint { Misprint, Place }
@@ -50,17 +51,17 @@ fn could_be_route(phrase: [Token]) -> Bool {
     and phrase.all(word => days.parse_words(word.text) is none and row.keyword(word) != "arkisin")
 }
 
-fn Heading.add(edit self, phrase: [Token]) {
+fn Heading.add(edit self, phrase: [Token], calendar: Calendar) {
   if phrase.is_empty() { return }
   if names_line(phrase[0]) and phrase.size >= 2 and @line is none {
     @line = phrase[1].text
-    @add(phrase[2..])
+    @add(phrase[2..], calendar)
   } else if names_page(phrase[0]) and phrase.size >= 2 and @page is none {
     @page = page_number(phrase[1])
-    @add(phrase[2..])
+    @add(phrase[2..], calendar)
   } else {
     printed = Phrase { text: token.join(phrase), place: phrase[0].place }
-    if days.parse_words(printed.text) is some(named) and @days is none {
+    if calendar.names.weekdays(printed.text) is some(named) and @days is none {
       @days = NamedDays { days: named, phrase: printed }
     } else {
       if not could_be_route(phrase) { fail printed.not_understood() }
@@ -70,24 +71,24 @@ fn Heading.add(edit self, phrase: [Token]) {
 }
 
 // Letters such as M-P are a heading only at the margin. Further in, they head a column.
-fn is_days_heading(phrase: [Token]) -> Bool {
+fn is_days_heading(phrase: [Token], calendar: Calendar) -> Bool {
   text = token.join(phrase)
-  days.parse_words(text) is not none
+  calendar.names.weekdays(text) is not none
     and (phrase[0].start() == 1 or days.parse_letters(text) is none)
 }
 
 // Returns none if the line isn't a heading.
-pub fn parse(tokens: [Token]) -> Heading? {
+pub fn parse(tokens: [Token], calendar: Calendar) -> Heading? {
   require tokens.size > 0
 
   if tokens.any(word => word.is_mark()) { return none }
   parts = phrases(tokens)
-  if not (names_line(tokens[0]) or names_page(tokens[0]) or is_days_heading(parts[0])) {
+  if not (names_line(tokens[0]) or names_page(tokens[0]) or is_days_heading(parts[0], calendar)) {
     return none
   }
 
   var heading = Heading {}
-  for phrase in parts { heading.add(phrase) }
+  for phrase in parts { heading.add(phrase, calendar) }
   heading
 }
 

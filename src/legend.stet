@@ -1,5 +1,6 @@
 // The day letters that the pages define for themselves, in lines such as "A = ma, ke ja pe".
 import unicode
+import ./calendar { Calendar }
 import ./days { Days }
 import ./misprint { Place }
 import ./token { Token }
@@ -41,15 +42,15 @@ fn check_sign(meaning: [Token]) {
   }
 }
 
-pub fn Legend.define(edit self, tokens: [Token], page: Int) {
+pub fn Legend.define(edit self, tokens: [Token], page: Int, calendar: Calendar) {
   require is_definition(tokens)
 
   letter = tokens[0]
   if letter.kind is :bar | :filler { return check_sign(tokens[2..]) }
 
   words = token.join(tokens[2..])
-  meaning =
-    days.parse_words(words) else fail tokens[2].place.misprint("'{words}' isn't a list of weekdays")
+  meaning = calendar.names.weekdays(words)
+    else fail tokens[2].place.misprint("'{words}' isn't a list of weekdays")
   if @meanings.get_or_insert(letter.text, Map()).get_or_insert(page, meaning) != meaning {
     fail letter.place.misprint("'{letter.text}' already means other days on this page")
   }

@@ -183,8 +183,8 @@ fn Reader.add_line(edit self, line: Str, line_number: Int) {
       above.signs_below.extend(tokens.filter(part => part.is_sign()))
     }
   } else if legend.is_definition(tokens) {
-    @pages.legend.define(tokens, @page)
-  } else if heading.parse(tokens) is some(found) {
+    @pages.legend.define(tokens, @page, @pages.calendar)
+  } else if heading.parse(tokens, @pages.calendar) is some(found) {
     @add_heading(found)
   } else {
     @add_row(row.parse(tokens, @last_stop))
