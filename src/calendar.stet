@@ -29,7 +29,7 @@ spec fn counts_as(span: [time.Date], holidays: Map<Int, Weekday?>, date: Int, da
   }
 }
 
-fn dates_where(span: Span, is_wanted: fn(time.Date) -> Bool) -> Dates {
+pub fn dates_where(span: Span, is_wanted: fn(time.Date) -> Bool) -> Dates {
   claim every date: Int {
     result.holds(date) == (0 <= date < span.size and is_wanted(span[date]))
   }

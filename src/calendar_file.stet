@@ -2,10 +2,11 @@
 import time
 import unicode
 import ./calendar { Calendar, Span }
-import ./dates { Date }
+import ./dates { Date, Dates }
 import ./days { Days, Weekday }
 import ./misprint { Misprint, Place }
 import ./names { Name }
+import ./restriction
 import ./token { Token }
 
 // The words on each side of the "=".
@@ -106,17 +107,40 @@ fn parse_weekdays(words: [Token], book: Calendar) -> Days {
   book.names.weekdays(text) else fail fault(words, text, "isn't a list of weekdays")
 }
 
+fn parse_dates(words: [Token], book: Calendar) -> Dates {
+  var listed = dates.no_dates
+  for part in days.parts_of(token.join(words)) {
+    text = part.trim()
+    range = parse_range(text, words)
+    first = position_in(book, range.first, text, words)
+    for date in first..=position_in(book, range.last, text, words) { listed.add(date) }
+  }
+
+  listed
+}
+
+fn parse_name(take spelling: Text, words: [Token], book: Calendar) -> Name {
+  match words.find_where(has_date) {
+    none => Name { spelling, days: parse_weekdays(words, book), listed: none }
+    some(at) => Name {
+      spelling,
+      days: if at == 0 { days.daily } else { parse_weekdays(words[..at], book) },
+      listed: parse_dates(words[at..], book),
+    }
+  }
+}
+
 // A list that has a name in it may be defined too, if that changes nothing.
 fn already_means_days(name: Name, book: Calendar) -> Bool {
-  days.parse_words(name.spelling) is not none
-    or days.is_name(name.spelling)
-    or (book.names.weekdays(name.spelling) is some(listed) and listed != name.days)
+  if days.parse_words(name.spelling) is not none or days.is_name(name.spelling) { return true }
+  meaning = restriction.parse(name.spelling, book) else return false
+  not (meaning.extent is :unsaid and meaning.weekdays?.days == name.days and name.listed is none)
 }
 
 fn add_name(edit book: Calendar, entry: Entry) {
   spelling = token.join(entry.name)
   if book.names.find(spelling) is not none { fail entry.given_twice() }
-  name = Name { spelling, days: parse_weekdays(entry.meaning, book) }
+  name = parse_name(spelling, entry.meaning, book)
   if already_means_days(name, book) { fail fault(entry.name, name.spelling, "already means days") }
   book.names.add(name)
 }

@@ -56,6 +56,27 @@ test "a name is new, and doesn't mean days already" {
   expect refusal("{names}{each("arkisin ja la", "1. jakso", "kesä 1990")} = ma-la") == "accepted"
 }
 
+test "a name isn't a period already" {
+  name = each("ei lomalla", "la lomalla", "Ympäri vuoden")
+  expect refusal("{year}lomalla = 1.1.1991\n{name} = {each("la", "2.1.1991")}")
+    == "3:1 '{name}' already means days"
+}
+
+test "a period's dates are real and in the span, and its ranges run forward" {
+  (printed, message) = each(
+    ("22.2.1991-29.2.1991", "'29.2.1991' isn't a date"),
+    ("1.10.-30.4.", "'1.10.' isn't a date"),
+    ("2.1.1991-1.1.1991", "'2.1.1991-1.1.1991' runs backward"),
+    ("31.5.1990-2.6.1990", "'31.5.1990-2.6.1990' is outside the calendar's span"),
+    ("30.5.1991-1.6.1991", "'30.5.1991-1.6.1991' is outside the calendar's span"),
+    ("la", "'la' isn't a date"),
+  )
+
+  expect refusal("{year}loma = 3.3.1991, {printed}") == "2:18 {message}"
+  expect refusal("{year}loma = 3.3.1991,") == "2:8 '' isn't a date"
+  expect refusal("{year}loma = vain 3.3.1991") == "2:8 'vain' isn't a list of weekdays"
+}
+
 test "an entry may use the names above it" {
   expect read("{year}pyhä = su\n6.12.1990 = Pyhä").holidays.values() == [some(Weekday.sunday)]
   expect refusal("{year}juhla = pyhä\npyhä = su") == "2:9 'pyhä' isn't a list of weekdays"

@@ -1,15 +1,23 @@
 // Finds where each column goes on, when its foot names a later page.
 import ./days { Days }
 import ./leg { Leg }
+import ./period
 
 // A column goes on under the same headings and the same number, which may be empty.
-data Target { page: Int, line: Text, heading_days: Days, number: Text }
+data Target {
+  page: Int,
+  line: Text,
+  heading_days: Days,
+  heading_periods: List<period.Id>,
+  number: Text,
+}
 
 fn target_on(page: Int, column: Leg) -> Target {
   Target {
     page,
     line: column.service.line,
     heading_days: column.heading_days,
+    heading_periods: column.heading_periods,
     number: column.service.number,
   }
 }
@@ -26,6 +34,7 @@ spec fn sends_to(from: Leg, to: Leg) -> Bool {
     and to.service.page == foot.page
     and to.service.line == from.service.line
     and to.heading_days == from.heading_days
+    and to.heading_periods == from.heading_periods
     and to.service.number == from.service.number
 }
 

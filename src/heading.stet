@@ -4,6 +4,8 @@ import ./calendar { Calendar }
 import ./days { Days }
 import ./legend { Legend }
 import ./misprint { Misprint, Place }
+import ./period { Periods }
+import ./restriction { Restriction }
 import ./row
 import ./token { Token }
 
@@ -11,11 +13,15 @@ pub data Phrase { text: Text, place: Place }
 
 pub data NamedDays { days: Days, phrase: Phrase }
 
+// `place` is that of the first. "Ympäri vuoden" gives an empty list.
+pub data NamedPeriods { periods: Periods, place: Place }
+
 // `routes` has the phrases that were passed over, which `check_routes` has yet to accept.
 pub data Heading {
   line: Text? = none,
   page: Int? = none,
   days: NamedDays? = none,
+  periods: NamedPeriods? = none,
   routes: List<Phrase> = [],
 }
 
@@ -51,6 +57,18 @@ fn could_be_route(phrase: [Token]) -> Bool {
     and phrase.all(word => days.parse_words(word.text) is none and row.keyword(word) != "arkisin")
 }
 
+fn Heading.restrict(edit self, found: Restriction, printed: Phrase) {
+  if found.weekdays is some(named) {
+    if @days is not none { fail printed.not_understood() }
+    @days = NamedDays { days: named.days, phrase: Phrase { ..printed, text: named.words } }
+  }
+
+  if found.extent is :unsaid { return }
+  var all = @periods else NamedPeriods { periods: Frozen.of([]), place: printed.place }
+  if found.extent is :during(named) { period.add(edit all.periods, named) }
+  @periods = all
+}
+
 fn Heading.add(edit self, phrase: [Token], calendar: Calendar) {
   if phrase.is_empty() { return }
   if names_line(phrase[0]) and phrase.size >= 2 and @line is none {
@@ -61,8 +79,8 @@ fn Heading.add(edit self, phrase: [Token], calendar: Calendar) {
     @add(phrase[2..], calendar)
   } else {
     printed = Phrase { text: token.join(phrase), place: phrase[0].place }
-    if calendar.names.weekdays(printed.text) is some(named) and @days is none {
-      @days = NamedDays { days: named, phrase: printed }
+    if restriction.parse(printed.text, calendar) is some(found) {
+      @restrict(found, printed)
     } else {
       if not could_be_route(phrase) { fail printed.not_understood() }
       @routes.push(printed)
@@ -73,7 +91,7 @@ fn Heading.add(edit self, phrase: [Token], calendar: Calendar) {
 // Letters such as M-P are a heading only at the margin. Further in, they head a column.
 fn is_days_heading(phrase: [Token], calendar: Calendar) -> Bool {
   text = token.join(phrase)
-  calendar.names.weekdays(text) is not none
+  restriction.parse(text, calendar) is not none
     and (phrase[0].start() == 1 or days.parse_letters(text) is none)
 }
 
@@ -81,7 +99,11 @@ fn is_days_heading(phrase: [Token], calendar: Calendar) -> Bool {
 pub fn parse(tokens: [Token], calendar: Calendar) -> Heading? {
   require tokens.size > 0
 
-  if tokens.any(word => word.is_mark()) { return none }
+  // The "1.10." of "1.10. - 30.4." looks like a time.
+  if tokens.any(word => word.is_mark() and not period.has_day_and_month(word.text, calendar)) {
+    return none
+  }
+
   parts = phrases(tokens)
   if not (names_line(tokens[0]) or names_page(tokens[0]) or is_days_heading(parts[0], calendar)) {
     return none

@@ -1,4 +1,5 @@
 import ./calendar { Calendar, one_week }
+import ./calendar_file
 import ./clock
 import ./journey { Journey }
 import ./misprint { Misprint }
@@ -11,7 +12,7 @@ fn describe(found: Timetable, trip: Journey) -> Text {
     "{found.stops.name(call.stop)} {wait}{clock.format(call.leaves)}"
   })
 
-  "{report.days_of(found, trip.service)}: {calls.join(", ")}"
+  "{report.days_of(trip, found.calendar)}: {calls.join(", ")}"
 }
 
 // Gives a line for each journey, or else one for the misprint.
@@ -21,4 +22,20 @@ pub fn journeys(text: Str, calendar: Calendar = one_week) -> List<Text> {
   }
 
   found.journeys.map(trip => describe(found, trip))
+}
+
+pub const school_calendar = """
+  voimassa = 1.6.1990-31.5.1991
+  arkisin = ma-la
+  sunnuntai- ja pyhäpäivinä = su
+  koulupäivinä = ma-pe 15.8.1990-21.12.1990, 7.1.1991-31.5.1991
+
+  # pyhät
+  6.12.1990 = su
+  25.12.1990 = -
+  """
+
+// Gives the days of each journey under that calendar, or else the misprint.
+pub fn days_in_school_year(text: Str) -> List<Text> {
+  journeys(text, calendar_file.read(school_calendar)).map(line => "{line.cut_text(": ").0}")
 }

@@ -3,6 +3,7 @@ import ./clock
 import ./dates { Dates }
 import ./days { Days }
 import ./misprint { Place }
+import ./period { Periods }
 
 // A position in the timetable's list of stop names.
 pub type Stop = Size
@@ -33,8 +34,8 @@ pub fn first_time(entries: [Entry]) -> Int? {
 pub data Call { stop: Stop, arrives: Int, leaves: Int, departs: Bool }
 
 // What's printed about a journey apart from its times. The line and the number may be empty.
-// `days` are the weekdays as they're printed, and `dates` are when it runs.
-pub data Service { line: Text, number: Text, days: Days, dates: Dates, page: Int }
+// `days` and `periods` are as they're printed, and `dates` are when it runs.
+pub data Service { line: Text, number: Text, days: Days, periods: Periods, dates: Dates, page: Int }
 
 pub spec fn runs_forward(calls: [Call]) -> Bool {
   (every call in calls { 0 <= call.arrives <= call.leaves }) and every later in 0..calls.size {

@@ -7,12 +7,15 @@ fn entry(stop: Stop, cell: Str, role: Role = :departure) -> Entry {
   Entry { stop, role, mark, place: Place { line: stop + 1, column: 1 } }
 }
 
-const fridays = Service {
-  line: "12",
-  number: "1",
-  days: days.parse_letters("P") else panic("P is Friday"),
-  dates: dates.only(4),
-  page: 1,
+fn fridays() -> Service {
+  Service {
+    line: "12",
+    number: "1",
+    days: days.parse_letters("P") else panic("P is Friday"),
+    periods: Frozen.of([]),
+    dates: dates.only(4),
+    page: 1,
+  }
 }
 
 fn describe(call: Call) -> Text {
@@ -21,7 +24,7 @@ fn describe(call: Call) -> Text {
 }
 
 fn calls_of(entries: [Entry]) -> Text {
-  follow(fridays, entries, false).calls.map(describe).join(", ")
+  follow(fridays(), entries, false).calls.map(describe).join(", ")
 }
 
 test "a bar gives no call" {
@@ -32,7 +35,7 @@ test "a bar gives no call" {
 test "a Friday bus is still a Friday bus after midnight" {
   column = [entry(0, "23.50"), entry(1, "0.00"), entry(2, "0.15")]
   expect calls_of(column) == "0 23:50-23:50, 1 24:00-24:00, 2 24:15-"
-  expect follow(fridays, column, false).service == fridays
+  expect follow(fridays(), column, false).service == fridays()
 }
 
 test "an arrival and a departure make one call, even across midnight" {
@@ -89,6 +92,6 @@ test "a column that makes no sense is refused" {
 }
 
 test "a journey can begin in the night after its service day" {
-  night_bus = follow(fridays, [entry(0, "0.20"), entry(1, "0.45")], begins_after_midnight: true)
+  night_bus = follow(fridays(), [entry(0, "0.20"), entry(1, "0.45")], begins_after_midnight: true)
   expect night_bus.calls.map(describe) == ["0 24:20-24:20", "1 24:45-"]
 }

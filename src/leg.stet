@@ -8,6 +8,7 @@ import ./journey { Entry, Mark, Service, Stop }
 import ./legend { Legend }
 import ./misprint { Misprint, Place }
 import ./pages { Table }
+import ./period
 
 // The page number under a column that continues.
 pub data Foot { page: Int, place: Place }
@@ -24,6 +25,7 @@ pub data Leg {
   place: Place,
   service: Service,
   heading_days: Days,
+  heading_periods: List<period.Id>,
   letters: Letters? = none,
   entries: List<Entry> = [],
   continues: Foot? = none,
@@ -68,10 +70,12 @@ pub fn read(
       line: source.line,
       number: "",
       days: source.days,
+      periods: source.periods,
       dates: dates.no_dates,
       page: source.page,
     },
     heading_days: source.days,
+    heading_periods: period.ids_of(source.periods),
   }
 
   for cell in column.cells {
@@ -105,6 +109,6 @@ pub fn read(
     }
   }
 
-  leg.service.dates = calendar.dates_on(leg.service.days)
+  leg.service.dates = period.dates_allowed(calendar, leg.service.days, leg.service.periods)
   leg
 }

@@ -1,8 +1,10 @@
 // The names that a calendar defines, such as "arkisin" and "koulupäivinä".
 import unicode
+import ./dates { Dates }
 import ./days { Days }
 
-pub data Name { spelling: Text, days: Days }
+// A name that lists dates is a period, which has those of them that count as one of `days`.
+pub data Name { spelling: Text, days: Days, listed: Dates? }
 
 // `longest` is the most words that a name has.
 pub type Names { by_words: Map<List<Text>, Name>, pub readonly longest: Size }
@@ -24,10 +26,10 @@ pub fn Names.find(self, text: Str) -> read Name? {
   if @by_words.is_empty() { none } else { @by_words.get(words_of(text)) }
 }
 
-// Gives the size and the weekdays of the longest name that the words begin with.
-fn Names.leading_weekdays(self, words: [Text]) -> (Size, Days)? {
+// Gives the longest name that the words begin with, and its size in words.
+fn Names.leading(self, words: [Text]) -> (Size, read Name)? {
   for size in reverse 1..=min(@longest, words.size) {
-    if @by_words.get(words[..size]) is some(name) { return (size, name.days) }
+    if @by_words.get(words[..size]) is some(name) { return (size, name) }
   }
 
   none
@@ -40,8 +42,9 @@ pub fn Names.weekdays(self, text: Str) -> Days? {
   words = words_of(text)
   var spelled_out = List<Text>(), at = 0
   while at < words.size {
-    (size, word) = match @leading_weekdays(words[at..]) {
-      some((name_size, named)) => (name_size, named.label())
+    (size, word) = match @leading(words[at..]) {
+      some((_, name)) if name.listed is not none => return none
+      some((name_size, name)) => (name_size, name.days.label())
       none => (1, words[at])
     }
 

@@ -4,6 +4,7 @@ import ./helpers { journeys }
 const book = calendar_file.read("""
   voimassa = 1.6.1990-31.5.1991
   Arkisin = ma-la
+  ma ja pyhinä = 6.12.1990
   pyhinä = su
   sunnuntai- ja pyhäpäivinä = pyhinä
   tori = ke
@@ -22,8 +23,9 @@ test "a name stands for its weekdays, in any case, alone or in a list" {
   expect label("tori ja pyhinä") == "Wed,Sun"
 }
 
-expect label(each("arki", "pyhäpäivinä", "arkisin su", "ei arkisin", "arkisin,", "arkisin-su"))
-  == "refused"
+expect label(
+  each("arki", "pyhäpäivinä", "arkisin su", "ei arkisin", "arkisin,", "arkisin-su", "ma ja pyhinä")
+) == "refused"
 
 test "a heading and a legend may use a name, but a column can't" {
   expect journeys("Linja 12  Arkisin\nTurku  6.00  7.00x\nAura   6.30  7.30\nx = tori", book)

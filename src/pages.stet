@@ -5,12 +5,13 @@ import ./days { Days }
 import ./heading { Heading, Phrase }
 import ./legend { Legend }
 import ./misprint { Place }
+import ./period { Periods }
 import ./row { Label, Row }
 import ./token
 
 const form_feed = '\u{c}'
 
-pub data Table { page: Int, line: Text, days: Days, rows: List<Row> }
+pub data Table { page: Int, line: Text, days: Days, periods: Periods, rows: List<Row> }
 
 pub data Pages { tables: List<Table>, legend: Legend, calendar: Calendar }
 
@@ -18,12 +19,40 @@ fn Pages.stop_names(self) -> List<Str> {
   @tables.flat_map(found => found.rows.filter_map(each_row => each_row.stop_name()))
 }
 
-// Whose the latest days are. A place is where they're printed.
+// Whose the latest days are, or the latest periods. A place is where they're printed.
 type DaysOwner =
   | this_line  // a table or a line's heading has taken them
   | whatever_follows(Place)
   | parted(Place)   // the same, but a remark or a form feed has come since
   | unknown(Place)  // a line's heading has come after that, so they may be its or the last line's
+
+// A remark such as "# ei liikennettä" may be all that there is for the days above it.
+fn DaysOwner.part(edit self) {
+  if self is :whatever_follows(place) { self = :parted(place) }
+}
+
+// Moves on past a line's heading, and tells if the days end there.
+fn DaysOwner.ends_at_line(edit self, is_another_line: Bool) -> Bool {
+  have_ended = is_another_line and self is :this_line | :unknown(_)
+  self = match self {
+    :parted(place) => :unknown(place)
+    :unknown(place) if not have_ended => :unknown(place)
+    else => :this_line
+  }
+
+  have_ended
+}
+
+fn DaysOwner.give_to_table(edit self) {
+  if self is :unknown(place) {
+    fail place.misprint(
+      "these days are parted from the line's heading below them. If they're that line's, put them "
+        + "in its heading. If they aren't, begin them with #"
+    )
+  }
+
+  self = :this_line
+}
 
 type Reader {
   pages: Pages,
@@ -31,6 +60,8 @@ type Reader {
   line: Text = "",
   days: Days = days.daily,
   days_owner: DaysOwner = :this_line,
+  periods: Periods = Frozen.of([]),
+  periods_owner: DaysOwner = :this_line,
   routes: List<Phrase> = [],  // those of every heading so far
   day_phrases: List<(Phrase, Int)> = [],  // the same for days, each with its page
   awaits_page: Bool = false,  // whether a "Sivu" may yet say which page the last of those is on
@@ -45,28 +76,22 @@ type Reader {
 // Makes a table of the first `size` rows, and leaves the others to begin the next one.
 fn Reader.end_table(edit self, size: Size) {
   if @stops.is_empty() { return }
-  if @days_owner is :unknown(place) {
-    fail place.misprint(
-      "these days are parted from the line's heading below them. If they're that line's, put them "
-        + "in its heading. If they aren't, begin them with #"
-    )
-  }
-
+  @days_owner.give_to_table()
+  @periods_owner.give_to_table()
   next_rows = @rows.split_off(size)
   rows = replace(edit @rows, next_rows)
-  @pages.tables.push(Table { page: @page, line: @line, days: @days, rows })
+  @pages.tables.push(Table { page: @page, line: @line, days: @days, periods: @periods, rows })
   @stops = Set.of(@rows.filter_map(kept => kept.stop_name().map(name => unicode.name_key(name))))
   @last_stop = none
   @has_foot = false
   @rows_before_break = none
   @turning_point = none
-  @days_owner = :this_line
   @awaits_page = false
 }
 
-// A remark such as "# ei liikennettä" may be all that there is for the days above it.
 fn Reader.part_from_days(edit self) {
-  if @days_owner is :whatever_follows(place) { @days_owner = :parted(place) }
+  @days_owner.part()
+  @periods_owner.part()
 }
 
 // Rows that have no stop below them on their page are no table's.
@@ -85,12 +110,8 @@ fn Reader.turn_page(edit self, place: Place) {
 }
 
 fn Reader.begin_line(edit self, line: Str) {
-  match @days_owner {
-    :whatever_follows(_) => @days_owner = :this_line
-    :parted(place) => @days_owner = :unknown(place)
-    :this_line | :unknown(_) => if line != @line { (@days, @days_owner) = (days.daily, :this_line) }
-  }
-
+  if @days_owner.ends_at_line(line != @line) { @days = days.daily }
+  if @periods_owner.ends_at_line(line != @line) { @periods = Frozen.of([]) }
   @line = line
 }
 
@@ -109,6 +130,11 @@ fn Reader.add_heading(edit self, found: Heading) {
     @days_owner = :whatever_follows(named.phrase.place)
     @day_phrases.push((named.phrase, @page))
     @awaits_page = found.page is none
+  }
+
+  if found.periods is some(named) {
+    @periods = named.periods
+    @periods_owner = :whatever_follows(named.place)
   }
 
   if found.line is some(line) { @begin_line(line) }

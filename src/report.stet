@@ -5,13 +5,22 @@ import ./clock
 import ./calendar { Calendar }
 import ./dates { Date }
 import ./days { Weekday }
-import ./journey { Service, Stop }
+import ./journey { Journey, Stop }
+import ./period
 import ./sheet
 import ./timetable { Timetable }
 
 // Says when a journey runs.
-pub fn days_of(found: Timetable, service: Service) -> Text {
-  found.calendar.weekdays_of(service.dates).label()
+pub fn days_of(trip: Journey, book: Calendar) -> Text {
+  weekdays = book.weekdays_of(trip.service.dates)
+  var label = weekdays.label()
+  if not book.is_given { return label }
+  for listed in trip.service.periods { label.add("; {listed.label}") }
+
+  // A repeat gives way to printed journeys, which may take only some of a weekday's dates.
+  implied = period.dates_allowed(book, weekdays, trip.service.periods)
+  if not implied.without(trip.service.dates).is_empty() { label.add("; with exceptions") }
+  label
 }
 
 // Writes CSV with a row for each call. Journeys are numbered from 1, since their printed numbers
@@ -27,7 +36,7 @@ pub fn write_journeys<E>(found: Timetable, write: fn([u8]) fails E) {
       "{at + 1}",
       service.line,
       service.number,
-      days_of(found, service),
+      days_of(trip, found.calendar),
       "{service.page}",
       if trip.is_repeat { "repeat" } else { "printed" },
     ]
@@ -88,7 +97,7 @@ pub fn departure_sheet(found: Timetable, stop: Stop, choice: Choice) -> Text {
     latest_time = max(latest_time, end.arrives)
     rows.push([
       clock.format(departure.time),
-      days_of(found, trip.service),
+      days_of(trip, found.calendar),
       trip.service.line,
       trip.service.number,
       found.stops.name(end.stop),
