@@ -190,17 +190,37 @@ pub fn link(legs: [Leg]) -> List<Size?> {
 }
 
 // A later page may repeat a journey's day letters. If the journey crosses midnight, it may give
-// the calendar's days instead, even outside its heading's. That doesn't change the service day.
-pub fn check_days(later: Leg, service_days: Days, crosses_midnight: Bool) {
+// the next days instead, even outside its heading's. That doesn't change the service day. `head` is
+// the journey's first column, whose periods may leave it fewer weekdays than are printed.
+pub fn check_days(later: Leg, head: Leg, crosses_midnight: Bool) {
   claim fails
     == (later.letters is some(printed)
-      and later.service.days != service_days
-      and not (crosses_midnight and printed.days == service_days.day_after()))
+      and later.service.days != head.service.days
+      and later.dated_days != head.dated_days
+      and not (crosses_midnight
+        and (printed.days == head.service.days.day_after()
+          or printed.days == head.dated_days.day_after())))
 
   letters = later.letters else return
-  if later.service.days == service_days { return }
-  if crosses_midnight and letters.days == service_days.day_after() { return }
+  if later.service.days == head.service.days or later.dated_days == head.dated_days { return }
+  next_days = [head.service.days.day_after(), head.dated_days.day_after()]
+  if crosses_midnight and next_days.has(letters.days) { return }
   fail later.place.misprint(
-    "this column is for {letters.days.label()}, but it continues a journey for {service_days.label()}"
+    "this column is for {letters.days.label()}, but it continues a journey for {head.dated_days.label()}"
   )
+}
+
+// A later page's letters may omit the journey's periods, but can't add one.
+pub fn check_periods(later: Leg, head: Leg) {
+  claim succeeds == every printed in later.service.periods {
+    any known in head.service.periods { known.id == printed.id }
+  }
+
+  for printed in later.service.periods {
+    if not head.service.periods.any(known => known.id == printed.id) {
+      fail later.place.misprint(
+        "this column is for '{printed.label}', but it continues a journey that isn't"
+      )
+    }
+  }
 }

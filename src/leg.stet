@@ -21,11 +21,13 @@ fn Letters.leave_no_day(self) -> Misprint {
   @place.misprint("'{@text}' leaves this journey no day to run on")
 }
 
+// `dated_days` are the weekdays on which the column would have a date, were it a whole journey.
 pub data Leg {
   place: Place,
   service: Service,
   heading_days: Days,
   heading_periods: List<period.Id>,
+  dated_days: Days = days.no_days,
   letters: Letters? = none,
   entries: List<Entry> = [],
   continues: Foot? = none,
@@ -47,12 +49,14 @@ fn Leg.restrict(edit self, letters: Str, place: Place, legend: Legend) {
     )
   }
 
-  named = legend.days_of(letters, @service.page, place)
+  meaning = legend.meaning_of(letters, @service.page, place)
+  named = meaning.days
   all = Letters { text: letters, place, days: named.restricted_to(@letters?.days else days.daily) }
   if all.days.is_empty() { fail all.leave_no_day() }
 
   // This may leave none, which is a fault only in the column that begins a journey.
   @service.days = @service.days.restricted_to(named)
+  if meaning.period is some(added) { period.add(edit @service.periods, added.value) }
   @letters = all
 }
 
@@ -110,5 +114,6 @@ pub fn read(
   }
 
   leg.service.dates = period.dates_allowed(calendar, leg.service.days, leg.service.periods)
+  leg.dated_days = calendar.weekdays_of(leg.service.dates)
   leg
 }

@@ -3,10 +3,21 @@ import unicode
 import ./calendar { Calendar }
 import ./days { Days }
 import ./misprint { Place }
+import ./period { Period }
+import ./restriction
 import ./token { Token }
 
+pub data Meaning { days: Days, period: Frozen<Period>? = none }
+
+// A period may be spelled differently on each page.
+fn Meaning.is_same_as(self, other: Meaning) -> Bool {
+  @days == other.days and @period?.id == other.period?.id
+}
+
+fn Meaning.is_just(self, usual: Days) -> Bool { @days == usual and @period is none }
+
 // For each letter, what it means on each page that defines it.
-pub type Legend { meanings: Map<Text, Map<Int, Days>> }
+pub type Legend { meanings: Map<Text, Map<Int, Meaning>> }
 
 pub fn Legend.new() -> Legend { Legend { meanings: Map() } }
 
@@ -42,6 +53,17 @@ fn check_sign(meaning: [Token]) {
   }
 }
 
+// Letters only restrict, so "ympäri vuoden" couldn't end a heading's periods here.
+fn parse_meaning(words: Str, calendar: Calendar) -> Meaning? {
+  found = try restriction.parse(words, calendar)
+  weekdays = found.weekdays?.days else days.daily
+  match take found.extent {
+    :unsaid => Meaning { days: weekdays }
+    :during(named) => Meaning { days: weekdays, period: Frozen.of(named) }
+    :all_year => none
+  }
+}
+
 pub fn Legend.define(edit self, tokens: [Token], page: Int, calendar: Calendar) {
   require is_definition(tokens)
 
@@ -49,9 +71,15 @@ pub fn Legend.define(edit self, tokens: [Token], page: Int, calendar: Calendar) 
   if letter.kind is :bar | :filler { return check_sign(tokens[2..]) }
 
   words = token.join(tokens[2..])
-  meaning = calendar.names.weekdays(words)
-    else fail tokens[2].place.misprint("'{words}' isn't a list of weekdays")
-  if @meanings.get_or_insert(letter.text, Map()).get_or_insert(page, meaning) != meaning {
+  meaning = parse_meaning(words, calendar) else {
+    or_period = if calendar.is_given { ", a period, or weekdays and then a period" } else { "" }
+    fail tokens[2].place.misprint("'{words}' isn't a list of weekdays{or_period}")
+  }
+
+  if not @meanings
+      .get_or_insert(letter.text, Map())
+      .get_or_insert(page, meaning)
+      .is_same_as(meaning) {
     fail letter.place.misprint("'{letter.text}' already means other days on this page")
   }
 }
@@ -60,7 +88,7 @@ pub fn Legend.define(edit self, tokens: [Token], page: Int, calendar: Calendar) 
 pub fn Legend.defines(self, letters: Str) -> Bool { @meanings.has(letters) }
 
 // Gives the page's own meaning for the letters, or else those of all the other pages.
-fn Legend.meanings_on(self, letters: Str, page: Int) -> List<Days> {
+fn Legend.meanings_on(self, letters: Str, page: Int) -> List<Meaning> {
   by_page = @meanings.get(letters) else return []
   if by_page.get(page) is some(own) { [own] } else { by_page.values() }
 }
@@ -74,7 +102,7 @@ fn Legend.changed_letter(self, list: Str, page: Int) -> Text? {
 
       // A letter for several days can't be what ends a range.
       changed = @meanings_on(letter, page).any(meaning => {
-        meaning != usual and (ends.size == 1 or meaning.is_one_day())
+        not meaning.is_just(usual) and (ends.size == 1 or meaning.days.is_one_day())
       })
 
       if changed { return "{letter}" }
@@ -96,10 +124,10 @@ fn Legend.usual_days(self, letters: Str, page: Int, place: Place) -> Days {
 }
 
 // A page's own legend comes first, then the other pages', and then the usual letters.
-pub fn Legend.days_of(self, letters: Str, page: Int, place: Place) -> Days {
+pub fn Legend.meaning_of(self, letters: Str, page: Int, place: Place) -> Meaning {
   meanings = @meanings_on(letters, page)
-  first = meanings.first() else return @usual_days(letters, page, place)
-  if meanings.any(other => other != first) {
+  first = meanings.first() else return Meaning { days: @usual_days(letters, page, place) }
+  if meanings.any(other => not other.is_same_as(first)) {
     fail place.misprint("other pages disagree on what '{letters}' means, so this one has to say")
   }
 
@@ -112,7 +140,7 @@ pub fn Legend.agrees_with(self, heading_days: Str, page: Int) -> Bool {
   list = days.without_spaces(heading_days)
   meanings = @meanings_on(list, page)
   if days.parse_letters(list) is some(usual) and not meanings.is_empty() {
-    return meanings.all(meaning => meaning == usual)
+    return meanings.all(meaning => meaning.is_just(usual))
   }
 
   @changed_letter(list, page) is none

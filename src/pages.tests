@@ -48,7 +48,7 @@ test "a heading that might be about days is never skipped" {
 }
 
 fn meaning(text: Str, letters: Str, page: Int) -> Text {
-  read(text).legend.days_of(letters, page, Place { line: 1, column: 1 }).label()
+  read(text).legend.meaning_of(letters, page, Place { line: 1, column: 1 }).days.label()
 }
 
 test "a page's own legend comes first, then the others', and then the usual letters" {

@@ -42,7 +42,8 @@ fn join(legs: [Leg], chain: [Size], begins_after_midnight: Bool) -> Journey {
   trip = journey.follow(head.service, entries_of(legs, chain), begins_after_midnight)
   crosses_midnight = trip.calls.any(call => call.leaves >= clock.day)
   for at in chain[1..] {
-    continuation.check_days(legs[at], trip.service.days, crosses_midnight)
+    continuation.check_periods(legs[at], head)
+    continuation.check_days(legs[at], head, crosses_midnight)
   }
 
   trip
