@@ -151,7 +151,7 @@ pub fn without_spaces(text: Str) -> Text {
   words.map(word => if unicode.lower(word) == "to" { "-" } else { word }).join("")
 }
 
-fn without_punctuation(text: Str) -> Text {
+pub fn without_punctuation(text: Str) -> Text {
   chars = text.char_list()
   first = chars.find_where(unicode.is_letter) else return ""
   last = chars.find_last_where(unicode.is_letter) else panic("it has a letter")

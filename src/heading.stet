@@ -52,9 +52,13 @@ fn Phrase.not_understood(self) -> Misprint {
 }
 
 // A route such as "Turku - Oripää" has a dash, and no days that stand by themselves.
-fn could_be_route(phrase: [Token]) -> Bool {
+fn could_be_route(phrase: [Token], calendar: Calendar) -> Bool {
   phrase.any(word => word.text.has('-') or word.text.contains("–"))
     and phrase.all(word => days.parse_words(word.text) is none and row.keyword(word) != "arkisin")
+    and not phrase.any(word => {
+      restriction.is_calendar_word(word.text, calendar)
+        or restriction.is_calendar_word(row.keyword(word), calendar)
+    })
 }
 
 fn Heading.restrict(edit self, found: Restriction, printed: Phrase) {
@@ -82,7 +86,7 @@ fn Heading.add(edit self, phrase: [Token], calendar: Calendar) {
     if restriction.parse(printed.text, calendar) is some(found) {
       @restrict(found, printed)
     } else {
-      if not could_be_route(phrase) { fail printed.not_understood() }
+      if not could_be_route(phrase, calendar) { fail printed.not_understood() }
       @routes.push(printed)
     }
   }
@@ -109,6 +113,12 @@ pub fn parse(tokens: [Token], calendar: Calendar) -> Heading? {
     return none
   }
 
+  // A stop with no times may have the same name as a period, and mustn't begin another table.
+  is_name = calendar.names.find(token.join(parts[0])) is not none
+  if is_name and parts.size > 1 and tokens[parts[0].size..].all(word => word.kind is :filler) {
+    return none
+  }
+
   var heading = Heading {}
   for phrase in parts { heading.add(phrase, calendar) }
   heading
@@ -132,7 +142,7 @@ fn words_and_signs(text: Str) -> List<Str> { words_of(text) + text.words().list(
 
 // A route is ignored, so a restriction such as "Ma-pe, ei aattoina" mustn't pass for one. A route
 // may name the stops of any page, so `stop_names` and `legend` have to be the whole file's.
-pub fn check_routes(routes: [Phrase], stop_names: [Str], legend: Legend) {
+pub fn check_routes(routes: [Phrase], stop_names: [Str], legend: Legend, calendar: Calendar) {
   if routes.is_empty() { return }
   var stop_words = Set<Text>()
   for name in Set.of(stop_names) {
@@ -148,7 +158,9 @@ pub fn check_routes(routes: [Phrase], stop_names: [Str], legend: Legend) {
 
     for word in words_and_signs(route.text) {
       key = unicode.name_key(word)
-      if (legend.defines(word) or key == "arkisin") and not stop_words.has(key) {
+      is_about_days =
+        legend.defines(word) or key == "arkisin" or calendar.names.find(word) is not none
+      if is_about_days and not stop_words.has(key) {
         fail route.place.misprint(
           "{route.not_understood().message}. '{word}' is about days, so take it out, and name the "
             + "weekdays after two spaces"
@@ -164,6 +176,16 @@ pub fn check_letters(phrase: Phrase, page: Int, legend: Legend) {
     fail phrase.place.misprint(
       "a legend changes what '{phrase.text}' means, so write this heading's days in full, as in "
         + "'Lauantaisin'"
+    )
+  }
+}
+
+// A row of a legend's letters reads as a heading if the calendar has the first of them as a name.
+pub fn check_indented_name(word: Token, legend: Legend) {
+  if legend.defines(word.text) {
+    fail word.place.misprint(
+      "'{word.text}' is both a legend's letter and a name in the calendar. Begin a row of letters "
+        + "with 'Päivät', or a heading at the margin"
     )
   }
 }

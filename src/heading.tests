@@ -1,4 +1,5 @@
 import unicode
+import ./calendar_file
 import ./days { Weekday }
 import ./helpers { journeys }
 
@@ -362,4 +363,52 @@ test "a heading's letters are checked on their own page, with or without a table
   expect journeys("L\n{two_stops}L = la\nSivu 2\n{two_stops}L = su").size == 2
   expect journeys("{two_stops}L = su\nL\n\u{c}Sivu 2\n{two_stops}L = la") == other_days(4, 1, "L")
   expect journeys("{two_stops}L = su\nSivu 2  L\nSivu 3\nL = la") == other_days(4, 9, "L")
+}
+
+const summer = calendar_file.read("""
+  voimassa = 1.6.1990-31.5.1991
+  kesällä = 1.6.1990-15.8.1990
+  pyhinä = su
+  koulujen loma = 1.6.1990-15.8.1990
+  """)
+
+test "a calendar's one-word name rules out a route just where \"arkisin\" does" {
+  (joint, punctuation) = (each(Joint.all).text, each(Punctuation.all))
+  (usual, name) = each(("Arkisin", "Kesällä"), ("Arkisin", "Pyhinä"), ("arkisin", "kesällä"))
+  stop = each("Aura", "Aura (#)")
+  var found = List<List<Text>>()
+  for word in [usual, name] {
+    last_row = "{stop.replace("#", word)}  6.30"
+    first_row = "Turku".pad_end(max(7, last_row.char_count() - 4))
+    phrase = "Turku - Aura{joint}{punctuation.around(word)}"
+    read = journeys("Linja 12  {phrase}\n{first_row}6.00\n{last_row}", summer)
+    found.push(read.map(line => line.replace(word, "#")))
+  }
+
+  expect found[1] == found[0]
+  if stop == "Aura" { expect found[1][0].starts_with("1:11 ") }
+}
+
+test "a word of a longer name may be in a route" {
+  expect journeys("Linja 12  Turku - Loma\n{two_stops}", summer) == journeys(two_stops)
+}
+
+test "a season isn't part of a route, even if stops have its numbers in their names" {
+  phrase = each("Turku - Aura 1.6.-6.6.", "Turku - Aura (1.6. - 6.6.)", "31.6.-1.1.")
+  stops = "Tie 1    6.00\nTie 6    6.20\nTie 31   6.30"
+  expect journeys("Linja 12  {phrase}\n{stops}", summer) == refusal(1, 11, phrase)
+}
+
+test "a row with a name or a season and no times is neither a stop nor a heading" {
+  name = each("Kesällä", "Vain (pyhinä)", "Koulujen loma:", "Koulujen loma", "Vain 1.6.-15.8.")
+  row_text = each("{name.pad_end(20)}-", "{name} ....")
+  expect journeys("Turku            6.00\n{row_text}\nAura             6.30", summer)
+    == ["2:1 '{name}' names days, so it's no stop. A heading has no dots or dashes after it"]
+}
+
+test "a legend's letter that's also a calendar's name doesn't restrict the whole table" {
+  rest = "Turku  6.00     7.00\nAura   6.30     7.30\npyhinä = su"
+  expect journeys("              pyhinä\n{rest}", summer)[0].starts_with("1:15 'pyhinä' is both")
+  expect journeys("Päivät        pyhinä\n{rest}", summer)
+    == ["Mon-Sun: Turku 06:00, Aura 06:30", "Sun: Turku 07:00, Aura 07:30"]
 }

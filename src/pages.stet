@@ -7,7 +7,7 @@ import ./legend { Legend }
 import ./misprint { Place }
 import ./period { Periods }
 import ./row { Label, Row }
-import ./token
+import ./token { Token }
 
 const form_feed = '\u{c}'
 
@@ -65,6 +65,7 @@ type Reader {
   routes: List<Phrase> = [],  // those of every heading so far
   day_phrases: List<(Phrase, Int)> = [],  // the same for days, each with its page
   awaits_page: Bool = false,  // whether a "Sivu" may yet say which page the last of those is on
+  indented_names: List<Token> = [],  // the calendar's names that begin a heading, off the margin
   rows: List<Row> = [],
   stops: Set<Text> = Set(),  // the name keys of the stops in `rows`
   last_stop: Text? = none,
@@ -211,9 +212,13 @@ fn Reader.add_line(edit self, line: Str, line_number: Int) {
   } else if legend.is_definition(tokens) {
     @pages.legend.define(tokens, @page, @pages.calendar)
   } else if heading.parse(tokens, @pages.calendar) is some(found) {
+    if tokens[0].start() > 1 and @pages.calendar.names.find(tokens[0].text) is not none {
+      @indented_names.push(tokens[0])
+    }
+
     @add_heading(found)
   } else {
-    @add_row(row.parse(tokens, @last_stop))
+    @add_row(row.parse(tokens, @last_stop, @pages.calendar))
   }
 }
 
@@ -229,7 +234,8 @@ pub fn read(text: Str, calendar: Calendar = one_week) -> Pages {
   }
 
   reader.end_page()
-  heading.check_routes(reader.routes, reader.pages.stop_names(), reader.pages.legend)
+  heading.check_routes(reader.routes, reader.pages.stop_names(), reader.pages.legend, calendar)
+  for word in reader.indented_names { heading.check_indented_name(word, reader.pages.legend) }
   for (phrase, page) in reader.day_phrases {
     heading.check_letters(phrase, page, reader.pages.legend)
   }

@@ -43,3 +43,19 @@ pub fn parse(text: Str, book: Calendar) -> Restriction? {
 
   none
 }
+
+// Tells a one-word name of the calendar's, or part of a season.
+pub fn is_calendar_word(word: Str, book: Calendar) -> Bool {
+  book.names.find(word) is not none or period.has_day_and_month(word, book)
+}
+
+// Tells if the text says when buses run, or has a word that does.
+pub fn is_named_in(text: Str, book: Calendar) -> Bool {
+  if days.are_named_in(text) { return true }
+  if not book.is_given { return false }
+  parse(text, book) is not none
+    or parse(days.without_punctuation(text), book) is not none
+    or text.words().any(word => {
+      is_calendar_word(word, book) or is_calendar_word(days.without_punctuation(word), book)
+    })
+}

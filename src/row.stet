@@ -1,8 +1,9 @@
 // Reads the label at the left of a table's row, which says what the rest of the row holds.
 import unicode
-import ./days
+import ./calendar { Calendar, one_week }
 import ./journey { Role }
 import ./misprint { Place }
+import ./restriction
 import ./token { Token }
 
 pub const not_understood =
@@ -106,7 +107,7 @@ fn parse_stop(tokens: [Token], stop_above: Str?) -> Row {
   fail tokens[0].place.misprint("this row has no stop name")
 }
 
-pub fn parse(tokens: [Token], stop_above: Str?) -> Row {
+pub fn parse(tokens: [Token], stop_above: Str?, calendar: Calendar = one_week) -> Row {
   require tokens.size > 0
 
   if tokens.any(cell => cell.is_mark()) { return parse_stop(tokens, stop_above) }
@@ -120,7 +121,7 @@ pub fn parse(tokens: [Token], stop_above: Str?) -> Row {
   name_size = phrase_size(tokens)
   if name_size > 0 and tokens[name_size..].any(cell => cell.kind is :filler) {
     name = token.join(tokens[..name_size])
-    if days.are_named_in(name) {
+    if restriction.is_named_in(name, calendar) {
       fail tokens[0].place.misprint(
         "'{name}' names days, so it's no stop. A heading has no dots or dashes after it"
       )
