@@ -1,5 +1,6 @@
 // These tests run the real main on a simulated machine.
-import server/scenarios { CommandResult, run_command, start_command }
+import server/scenarios { CommandResult, run_command, start_command, write_file }
+import ./helpers { school_calendar }
 
 const page = """
   Linja 12
@@ -273,6 +274,210 @@ test "a date has to be real, in a calendar's span, and not given with a day" wit
       expect run_command(command)
         == CommandResult { exit_code: 2, stderr: "timetable: {message}\n" }
     }
+  })
+}
+
+test "a journey's periods follow its days" with scenarios {
+  pages = """
+    Linja 12  Turku - Aura  Arkisin
+                    x     y     z
+    Turku  6.00  7.00  7.10  9.00
+    Aura   6.30  7.30  7.40  9.30
+
+    x = Koulupäivinä
+    y = ei koulupäivinä
+    z = perjantaisin 1.10.-30.4.
+    """
+
+  stdout = """
+    journey,line,trip,days,page,source,stop,arrival,departure
+    1,12,,Mon-Sat,1,printed,Turku,06:00,06:00
+    1,12,,Mon-Sat,1,printed,Aura,06:30,
+    2,12,,Mon-Fri; koulupäivinä,1,printed,Turku,07:00,07:00
+    2,12,,Mon-Fri; koulupäivinä,1,printed,Aura,07:30,
+    3,12,,Mon-Sat; not koulupäivinä,1,printed,Turku,07:10,07:10
+    3,12,,Mon-Sat; not koulupäivinä,1,printed,Aura,07:40,
+    4,12,,Fri; 1.10.-30.4.,1,printed,Turku,09:00,09:00
+    4,12,,Fri; 1.10.-30.4.,1,printed,Aura,09:30,
+
+    """
+
+  with_calendar(pages, school_calendar, () => {
+    expect run_command("journeys p.txt --calendar c.txt") == CommandResult { stdout }
+  })
+}
+
+test "a holiday moves buses, and a night bus keeps its service date" with scenarios {
+  pages = """
+    Linja 12
+    Päivät    x    L+S    M-P      P
+    Turku  7.00  10.00  23.00   0.30
+    Aura   7.30  10.30  23.30   1.00
+
+    x = koulupäivinä
+    """
+
+  calendar_text = """
+    voimassa = 3.12.1990-10.12.1990
+    koulupäivinä = ma-pe 4.12.1990-9.12.1990
+    6.12.1990 = su
+    8.12.1990 = -
+    """
+
+  stdout = """
+    journey,date
+    1,1990-12-04
+    1,1990-12-05
+    1,1990-12-07
+    2,1990-12-06
+    2,1990-12-09
+    3,1990-12-03
+    3,1990-12-04
+    3,1990-12-05
+    3,1990-12-07
+    3,1990-12-10
+    4,1990-12-07
+
+    """
+
+  with_calendar(pages, calendar_text, () => {
+    expect run_command("dates p.txt --calendar c.txt") == CommandResult { stdout }
+  })
+}
+
+test "a holiday's sheet has Sunday's buses that are in season" with scenarios {
+  pages = """
+    Linja 12  Arkisin
+    Turku  6.00
+    Aura   6.30
+
+    Sunnuntai- ja pyhäpäivinä
+                      k
+    Turku  10.00  14.00  23.00  0.30
+    Aura   10.30  14.30  23.30  1.00
+
+    k = 1.6.-15.8.
+    """
+
+  stdout = """
+    Departures from Turku on Thu 6.12.1990 (Sun service)
+
+    Time   Days  Line  Trip  To    Arrives
+    10:00  Sun   12          Aura  10:30
+    23:00  Sun   12          Aura  23:30
+    24:30  Sun   12          Aura  25:00
+
+    Times from 24:00 on are in the night that follows the days shown.
+
+    """
+
+  with_calendar(pages, school_calendar, () => {
+    expect run_command("departures p.txt Turku --date 6.12.1990 --calendar c.txt")
+      == CommandResult { stdout }
+  })
+}
+
+test "a repeat gives way to school buses, and says so" with scenarios {
+  pages = """
+    Linja 12  M-P
+                                x     y
+    Turku  6.00  joka    7.00  6.20  6.40
+    Aura   6.30  20 min  7.30  6.50  7.10
+
+    x = koulupäivinä
+    y = tiistaisin
+    """
+
+  stdout = """
+    Departures from Turku
+
+    Time   Days                      Line  Trip  To    Arrives
+    06:00  Mon-Fri                   12          Aura  06:30
+    06:20  Mon-Fri; with exceptions  12          Aura  06:50
+    06:20  Mon-Fri; koulupäivinä     12          Aura  06:50
+    06:40  Mon,Wed-Fri               12          Aura  07:10
+    06:40  Tue                       12          Aura  07:10
+    07:00  Mon-Fri                   12          Aura  07:30
+
+    """
+
+  with_calendar(pages, school_calendar, () => {
+    expect run_command("departures p.txt Turku --calendar c.txt") == CommandResult { stdout }
+  })
+}
+
+test "a heading's period outlasts its weekdays" with scenarios {
+  pages = """
+    Linja 12  1.10.-30.4.
+    Maanantaista perjantaihin
+    Turku  22.00
+    Aura   22.30
+
+    Lauantaisin
+    Turku  9.00
+    Aura   9.30
+
+    Ma-pe ei 1.10.-30.4.
+    Turku  3.30
+    Aura   4.00
+
+    Sunnuntaisin  Ympäri vuoden
+    Turku  12.00
+    Aura   12.30
+    """
+
+  stdout = """
+    journey,line,trip,days,page,source,stop,arrival,departure
+    1,12,,Mon-Fri; 1.10.-30.4.,1,printed,Turku,22:00,22:00
+    1,12,,Mon-Fri; 1.10.-30.4.,1,printed,Aura,22:30,
+    2,12,,Sat; 1.10.-30.4.,1,printed,Turku,09:00,09:00
+    2,12,,Sat; 1.10.-30.4.,1,printed,Aura,09:30,
+    3,12,,Mon-Fri; not 1.10.-30.4.,1,printed,Turku,03:30,03:30
+    3,12,,Mon-Fri; not 1.10.-30.4.,1,printed,Aura,04:00,
+    4,12,,Sun,1,printed,Turku,12:00,12:00
+    4,12,,Sun,1,printed,Aura,12:30,
+
+    """
+
+  with_calendar(pages, school_calendar, () => {
+    expect run_command("journeys p.txt --calendar c.txt") == CommandResult { stdout }
+  })
+}
+
+test "a continuation that adds a period is reported" with scenarios {
+  pages = """
+    Linja 12  M-P  Sivu 1
+    Turku  6.00
+    Aura   6.30
+    Jatkuu    2
+
+    Linja 12  M-P  Sivu 2
+    Aura   6.35x
+    Kyrö   6.50
+
+    x = koulupäivinä
+    """
+
+  with_calendar(pages, school_calendar, () => {
+    expect run_command("journeys p.txt --calendar c.txt") == CommandResult {
+      exit_code: 1,
+      stderr: "timetable: p.txt:7:8: this column is for 'koulupäivinä', but it continues a journey that isn't\n",
+    }
+  })
+}
+
+test "an impossible date in the calendar is a fault, and a --date after its span a wrong argument"
+    with scenarios {
+  pages = "Linja 12\nTurku  6.00\nAura   6.30\n"
+  with_calendar(pages, school_calendar, () => {
+    expect run_command("departures p.txt Turku --date 1.6.1991 --calendar c.txt") == CommandResult {
+      exit_code: 2,
+      stderr: "timetable: '1.6.1991' is outside the calendar's span\n",
+    }
+
+    write_file("c.txt", "voimassa = 1.6.1990-31.5.1991\n\nlomalla = 22.2.1991-29.2.1991\n")
+    expect run_command("dates p.txt --calendar c.txt")
+      == CommandResult { exit_code: 1, stderr: "timetable: c.txt:3:11: '29.2.1991' isn't a date\n" }
   })
 }
 

@@ -1,6 +1,7 @@
 #!/usr/bin/env python3
 # Runs the built program on a book of 2,000 pages, on single pages that are very wide or tall, and on
-# one very long journey.
+# one very long journey. The book is also read with a calendar of 1,000 days.
+import datetime
 import os
 import subprocess
 
@@ -35,6 +36,23 @@ assert len(rows) == 1 + 1000 * 60 * 40, len(rows)
 assert rows[-1] == "60000,999,,Mon-Sun,1999,printed,Tie 999/39,25:19,", rows[-1]
 times = [row[:5] for row in run(book, "departures", "Keskusta")[3:-2]]
 assert times == [f"{t // 60:02}:{t % 60:02}" for t in range(325, 1506, 20) for _ in range(1000)]
+
+# Each date has an entry of its own, and every tenth has no buses.
+span = [datetime.date(1990, 1, 1) + datetime.timedelta(at) for at in range(1000)]
+printed = [f"{date.day}.{date.month}.{date.year}" for date in span]
+with open("calendar", "w", encoding="utf-8") as calendar:
+    print(f"voimassa = {printed[0]}-{printed[-1]}", file=calendar)
+    print(f"koulupäivinä = ma-pe {', '.join(printed[::2])}", file=calendar)
+    for at, date in enumerate(printed):
+        print(f"{date} = {'ti' if at % 10 else '-'}", file=calendar)
+
+seasonal = book.replace("    Sivu", "    ei koulupäivinä    20.9.-30.9.    Sivu")
+running = [date for date in span[1::2] if date.month == 9 and date.day >= 20]
+rows = run(seasonal, "dates", "--calendar", "calendar")
+assert rows[1:] == [f"{number}," + date for number in range(1, 60_001) for date in map(str, running)]
+rows = run(seasonal, "departures", "Keskusta", "--date", printed[-1], "--calendar", "calendar")
+assert [row[:5] for row in rows[3:-2]] == times
+assert "  Tue; not koulupäivinä; 20.9.-30.9.  " in rows[3], rows[3]
 
 wide = f"Aura {time(360) * 100_000}\nKyrö {time(380) * 100_000}"
 assert len(run(wide, "journeys")) == 1 + 200_000
