@@ -68,6 +68,27 @@ pub fn read(
   legend: Legend,
   calendar: Calendar,
 ) -> Leg {
+  claim if succeeds {
+    every date: Int {
+      result.service.dates.holds(date)
+        == (calendar.falls_on(date, result.service.days)
+          and every listed in result.service.periods { listed.dates.holds(date) })
+    }
+  }
+
+  // Whatever its letters say, no bus runs outside its heading, the span, or on a date with no
+  // buses.
+  claim if succeeds {
+    every date: Int {
+      if result.service.dates.holds(date) {
+        date < calendar.span.size
+          and calendar.holidays.get(date) is not some(none)
+          and calendar.falls_on(date, source.days)
+          and every listed in source.periods { listed.dates.holds(date) }
+      }
+    }
+  }
+
   var leg = Leg {
     place: column.cells[0].token.place,
     service: Service {
@@ -83,6 +104,12 @@ pub fn read(
   }
 
   for cell in column.cells {
+    invariant every day in 0..7 {
+      if leg.service.days.runs[day] { source.days.runs[day] }
+    }
+
+    invariant source.periods.value.is_prefix_of(leg.service.periods.value)
+
     text = cell.token.text
     place = cell.token.place
     match source.rows[cell.row].label {

@@ -41,6 +41,14 @@ pub fn departures(journeys: [Journey], stop: Stop, chosen: Dates) -> List<Depart
       found.trip < trip and sheet.count(other => other == found) == 1
     }
 
+    invariant every earlier in 0..trip {
+      every call in 0..journeys[earlier].calls.size {
+        if belongs(journeys[earlier], call, stop, chosen) {
+          sheet.has(Departure { time: journeys[earlier].calls[call].leaves, trip: earlier, call })
+        }
+      }
+    }
+
     if not candidate.service.dates.overlaps(chosen) { continue }
     for call, visit in candidate.calls {
       invariant every found in sheet {
