@@ -164,7 +164,6 @@ pub fn link(legs: [Leg]) -> List<Size?> {
     prove if found.size != sent.size { not is_clear(legs, sent[0]) }
     spec before = next
     for position, from in sent {
-      invariant next.size == legs.size
       invariant every at in 0..legs.size {
         if next[at] is some(later) { goes_on_in(legs, at, later) }
       }

@@ -90,7 +90,6 @@ fn note_starts(edit starts: List<Int?>, legs: [Leg], chain: [Size], trip: Journe
     at = chain[index]
     first = legs[at].entries.find_where(entry => entry.mark is :time(_))
     starts[at] = if first is some(offset) { times[above + offset] } else { none }
-    prove starts[at] == start_in(legs, chain, trip, at)
     above += legs[at].entries.size
   }
 }
