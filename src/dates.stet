@@ -63,10 +63,9 @@ pub fn Dates.is_empty(self) -> Bool {
 
 inline fn combine(left: Dates, right: Dates, join: fn(u64, u64) -> u64) -> Dates {
   size = max(left.rest.size, right.rest.size)
-  Dates {
-    first: join(left.first, right.first),
-    rest: List.filled_by(size, at => join(left.word(at + 1), right.word(at + 1))),
-  }
+  first = join(left.first, right.first)
+  if size == 0 { return Dates { first, rest: [] } }
+  Dates { first, rest: List.filled_by(size, at => join(left.word(at + 1), right.word(at + 1))) }
 }
 
 pub fn Dates.restricted_to(self, other: Dates) -> Dates {
@@ -93,10 +92,11 @@ pub spec fn share_a_date(first: Dates, second: Dates) -> Bool {
   any date: Int { first.holds(date) and second.holds(date) }
 }
 
-pub fn Dates.overlaps(self, other: Dates) -> Bool {
+pub inline fn Dates.overlaps(self, other: Dates) -> Bool {
   claim result == share_a_date(self, other)
 
-  // Sets that fit in their first word are compared without making a third.
-  in_first_word = Dates { first: @first & other.first, rest: [] }
-  not if @rest.is_empty() { in_first_word.is_empty() } else { @restricted_to(other).is_empty() }
+  if not @rest.is_empty() { return not @restricted_to(other).is_empty() }
+  both = @first & other.first
+  prove both == 0 or (@holds(both.trailing_zeros()) and other.holds(both.trailing_zeros()))
+  both != 0
 }

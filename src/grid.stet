@@ -131,11 +131,8 @@ pub fn lay_out(rows: [Row], take columns: List<Column>) -> Grid {
   require rows.size > 0
 
   first_column = columns.first()?.start else fail rows[0].place.misprint(row.not_understood)
-  names_end = rows
-      .filter(each_row => each_row.label is :stop(_, _))
-      .map(each_row => each_row.label_end)
-      .max()
-    else 1
+  names_end =
+    rows.filter_map(each_row => each_row.stop_name().map(_ => each_row.label_end)).max() else 1
 
   var grid = Grid { gaps: List.filled(columns.size + 1, List<Token>()), columns }
   for at, each_row in rows {

@@ -89,7 +89,9 @@ pub fn add(edit periods: Periods, take added: Period) {
 }
 
 // Gives the same for two lists that have the same periods, in any order.
-pub fn ids_of(periods: [Period]) -> List<Id> { periods.map(listed => listed.id).sorted() }
+pub fn ids_of(periods: [Period]) -> List<Id> {
+  if periods.is_empty() { [] } else { periods.map(listed => listed.id).sorted() }
+}
 
 // Gives the dates that the calendar, the weekdays and all the periods allow.
 pub fn dates_allowed(book: Calendar, weekdays: Days, periods: [Period]) -> Dates {
