@@ -21,9 +21,9 @@ is empty where nobody can board. The last command prints:
 
     Times from 24:00 on are in the night that follows the days shown.
 
-The file may be `-`, for standard input. A page that can't be understood is refused with its line and
-column, and nothing is written. The exit code is then 1. It's 2 for a wrong argument or a file that
-can't be read, and 3 if output was lost.
+The file may be `-`, for standard input. A page or a calendar that can't be understood is refused with
+its line and column, and nothing is written. The exit code is then 1. It's 2 for a wrong argument or a
+file that can't be read, and 3 if output was lost.
 
 ## The pages
 Pages are UTF-8 text, laid out for a fixed-width font. This is from examples/linja12.txt:
@@ -81,7 +81,57 @@ A word here is a run of letters and digits. Days or `arkisin` that stand between
 of a route, even if a stop has that name. Any other phrase, such as `Sunnuntai- ja pyhäpäivinä` or
 `Turku - Aura (M-P)`, is refused at its first character.
 
-NOTES.md has the finer rules.
+## The calendar
+School days, seasons, holidays and `Arkisin` need a calendar. Every command takes `--calendar FILE`:
+
+    voimassa = 1.6.1990-31.5.1991
+    arkisin = ma-la
+    koulupäivinä = ma-pe 15.8.1990-21.12.1990, 7.1.1991-31.5.1991
+    6.12.1990 = su
+    25.12.1990 = -
+
+| Entry | Meaning |
+|-|-|
+| `voimassa = RANGE` | The book's span, of 1,000 days at most. It comes first. Ranges include both ends |
+| `DATE = weekday` | The date counts as that weekday throughout |
+| `DATE = -` | No journey has the date |
+| `NAME = weekdays` | The name, of one or more words in any case, stands for those weekdays |
+| `NAME = weekdays DATES` | The name is a *period*: those of the dates and ranges that count as one of the weekdays, which may be left out |
+
+Blank lines and lines that begin with `#` are skipped. An entry that's unreadable or given twice is
+refused. So are a name that already means days, a backward range, and a date that's impossible or outside
+the span.
+
+With a calendar, the pages can say more:
+- A season such as `1.10.-30.4.` is also a period, in every year. `ei` before a period means all the
+  other dates.
+- Where a heading or a legend may give weekdays, it may give a period, or weekdays and then a period, as
+  in `x = perjantaisin ei koulupäivinä`. A heading may have several periods, as separate phrases.
+- A heading's periods hold until another heading with a period, `Ympäri vuoden`, or another line.
+- A journey's dates are those of the span that its weekdays, its heading's periods and its letters'
+  periods all allow. A printed journey that has none is refused.
+- A continuation needs the same periods in its heading. Its letters may omit the journey's periods, but
+  can't add one.
+- A repeat has the dates of the journey on its left, less those on which its line has a printed journey
+  with the same calls. With none left, it goes.
+- A one-word name rules out a route as `arkisin` does, and so does a season.
+
+**Warning: new weekdays don't end a heading's periods.** Below `Ma-pe 1.10.-30.4.`, a table that's headed
+`Lauantaisin` runs on winter Saturdays only. Head it `Lauantaisin  Ympäri vuoden` if it runs all year.
+
+A journey's days are then the weekdays on which it has a date, and `--day` goes by those. Its periods
+follow, as in `Mon-Fri; 1.10.-30.4.; not koulupäivinä`. A repeat that has lost only some of a weekday's
+dates ends in `; with exceptions`.
+
+    tmp/timetable dates pages.txt --calendar calendar.txt
+    tmp/timetable departures pages.txt Turku --date 6.12.1990 --calendar calendar.txt
+
+`dates` writes CSV with a row for each date of each journey, such as `3,1990-12-06`, numbered as in
+`journeys`. `--date` gives one date's sheet, here `on Thu 6.12.1990 (Sun service)`. Both go by service
+dates, so a bus after midnight has the date before. Both need a calendar, and `--date` has to be in its
+span and can't be given with `--day`.
+
+NOTES.md has the finer rules for pages and calendars.
 
 ## Limits
 These are read with no warning:
@@ -90,16 +140,25 @@ These are read with no warning:
 - A form feed doesn't count a page that has no table. The pages after a blank one are numbered one too
   low, unless they say `Sivu`.
 - Text alone can't always tell a place from a restriction. One that's spelled like a place name, as in
-  `Turku - Aura Koulupäivinä`, still passes for one, and is ignored. So is a legend's sign that touches
-  a name, as in `Turku - Aura*`.
+  `Turku - Aura Koulupäivinä`, still passes for one, and is ignored, unless a calendar has it as a
+  one-word name. So is a legend's sign that touches a name, as in `Turku - Aura*`.
+- A period or a calendar's name on a line of its own is a heading for the whole table, even if it stands
+  over one column. Give that column a letter instead.
 
 ## What's proved, and what's only tested
 The proofs begin once the text has been read into columns, and end at the lists of journeys and
 departures. These hold for every input:
 
+Dates
+- A column's dates are just those of the span that count as one of its weekdays, by the calendar's
+  holidays, and are in all of its periods. Whatever its letters say, it has none outside its heading's
+  weekdays and periods, and none that the calendar takes from every journey. Reading the calendar, and
+  which dates a name or a season stands for, are only tested.
+- Every printed journey has a date. With no calendar, the dates here and below are those of one week.
+
 Following a column
 - Times never run backward within a journey, printed or repeated.
-- A journey keeps the days at the head of its first column, across midnight or not.
+- A journey keeps the weekdays, periods and dates of its first column, across midnight or not.
 - Its calls are the column's stops that have times, in order. Consecutive rows of one stop make one
   call, and a bar gives neither a call nor a departure.
 - A printed departure departs, unless the bus ends there. Where consecutive rows of one stop have
@@ -118,10 +177,10 @@ Midnight
 
 Continuations
 - A column goes on just if it has a foot, and then further on in the text, on the page that the foot
-  names, under the same line, heading's days and number. Columns that can't be told apart keep their
-  order, no two go on in the same one, and none that a foot could mean is left over.
+  names, under the same line, heading's days and periods, and number. Columns that can't be told apart
+  keep their order, no two go on in the same one, and none that a foot could mean is left over.
 - A foot isn't refused if all the columns that it could mean are on a later page, and as many as are
-  sent there. That the later columns' day letters get checked is only tested.
+  sent there. That the later columns' letters and their periods get checked is only tested.
 - Every column is part of exactly one printed journey, however many pages that takes.
 
 Panels
@@ -129,23 +188,24 @@ Panels
 - Every other journey in it is a panel's repeat: the journey on the left, moved by whole intervals.
   The repeats fill the time up to the journey on the right exactly, each once, also beside a short
   working.
-- A repeat is left out on just those days when its line has a printed journey with the same calls. So
+- A repeat is left out on just those dates when its line has a printed journey with the same calls. So
   none is a printed journey over again.
-- Once read, a panel is refused just if its two journeys have no day in common or no stop at which to
+- Once read, a panel is refused just if its two journeys have no date in common or no stop at which to
   compare them, the right one isn't later, or another panel repeats the same journey differently.
   Finding the two journeys that a panel stands between is only tested.
 
 Output
-- A sheet's list has each departure that the journeys make from the stop on the chosen day, once and
-  in order, and nothing else. No bus departs from its last call.
+- A sheet's list has each departure that the journeys make from the stop on any of the chosen dates,
+  once and in order, and nothing else. No bus departs from its last call.
 - Apart from the help, nothing goes to standard output unless all of the pages were accepted.
 
 Only tested:
-- Reading the text into headings, routes, stops, columns, times, days, feet and panels. That includes
-  refusing what can't be understood, and saying where it is.
+- Reading the text into headings, routes, stops, columns, times, days, periods, feet and panels. That
+  includes refusing what can't be understood, and saying where it is.
 - The few lines of `timetable.list_journeys` that pass each proved step's answer to the next. Of them,
   only the number of printed journeys is proved.
-- Writing the CSV and the sheet, and the exit codes.
+- Turning `--day` or `--date` into dates.
+- Writing the CSV of journeys or of dates and the sheet, with each journey's days, and the exit codes.
 
 Checked at run time: indexes and arithmetic that aren't proved safe. The program isn't proved never to
 crash.
@@ -156,3 +216,7 @@ stops, made-up headings, legends, lists of days and panels, evenings that are pr
 two lines in both directions, day headings, short workings, arrival rows, night buses, and columns that
 are spread over up to four pages. The times of circular routes, and those that a panel gives for a whole
 evening, are only in examples.
+
+Made-up calendars, with holidays, periods, seasons and panels around midnight, are compared with a model
+that goes a date at a time. Continuations with periods are only in examples. The book of 2,000 pages is
+also read with a calendar of 1,000 days.
