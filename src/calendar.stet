@@ -8,6 +8,7 @@ import ./names { Names }
 pub type Span = List<time.Date> where 1 <= it.size <= dates.longest_span
 
 // A Date is a position in `span`. A holiday counts as the weekday that's given, or else as none.
+// `is_given` is false only for `one_week`, under which no period is understood.
 pub type Calendar {
   pub readonly span: Span,
   pub readonly holidays: Map<Int, Weekday?>,
