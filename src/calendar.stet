@@ -1,5 +1,4 @@
 // The dates on which a book is valid, and the weekday that each of them counts as.
-import arrays
 import time
 import ./dates { Date, Dates }
 import ./days { Days, Weekday }
@@ -46,8 +45,11 @@ pub fn dates_where(span: Span, is_wanted: fn(time.Date) -> Bool) -> Dates {
 pub fn Calendar.new(take span: Span, is_given: Bool = true) -> Calendar {
   claim result.span == old span and result.holidays.is_empty()
 
-  by_weekday =
-    arrays.map([1, 2, 3, 4, 5, 6, 7], day => dates_where(span, date => date.weekday() == day))
+  var by_weekday: [Dates; 7] = [dates.no_dates; 7]
+  for day in 0..7 {
+    by_weekday[day] = dates_where(span, date => date.weekday() == day + 1)
+  }
+
   Calendar { span, holidays: Map(), is_given, names: Names.new(), by_weekday }
 }
 
