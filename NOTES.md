@@ -1,17 +1,19 @@
 # Notes
 
 ## Open questions
-- Should a period that stands above one column, such as "1.6.-15.8.", be that column's alone? For now
-  it's a heading wherever it stands, as "Lauantaisin" is, and so holds for the whole table.
-- May a continuation's letters give the journey's period and omit its weekdays, as "x" after "P" and
-  "x"? For now they're refused, since only periods are said to be optional there.
+- Should "kello 9 saakka" or "until 9.00" be a last time too? For now only "klo … asti" is, and the
+  others are refused like any other time of day.
+- A last time may reach past the next column, whose own panel may then give the very same bus. Should
+  that be listed once? For now it's listed twice, since a repeat only gives way to a printed journey.
+- Should an indented "Ympäri vuoden" be refused, as an indented period is? For now it's a heading for
+  the whole table, as "Lauantaisin" is, since it's no period.
 
 ## Rules that must always hold
 1. Times never run backward within a journey.
 2. A trip that crosses midnight keeps the service day on which it began.
 3. A stop that a bus passes without stopping never gets a departure.
 4. A repeat panel never duplicates the printed journeys on either side of it, and leaves out none
-   of the buses between them.
+   of the buses between them, or up to its last time if it has one.
 5. A column that continues on a later page is one journey, and not two.
 6. A stop's sheet has every departure from that stop, in order, and no others.
 7. A page that can't be understood is refused, with the place of the fault, and nothing is written.
@@ -24,6 +26,7 @@
 12. On no date does a repeat double a printed journey, or go missing without one.
 13. Without a calendar, no period or calendar's name is understood, and the commands answer as if each
     weekday were one date.
+14. No repeat is later than its panel's last time allows.
 
 ## Other rules
 Tables
@@ -88,6 +91,8 @@ Periods
   have it, since letters only restrict.
 - README.md's rule for days above a line's heading holds for periods by themselves. A parted period is
   refused unless the line gives a period or "Ympäri vuoden", whatever weekdays it gives.
+- A heading that has a period, but no line or page, is refused at its first character unless it begins
+  at the margin.
 - An indented heading that begins with a calendar's name is refused if a legend defines that word too.
 - A letter with a period never means the usual day.
 - A journey with no date is refused at its last letters, or else at the top of its column.
@@ -99,6 +104,8 @@ Midnight
   with a date in common, begins over 12 hours later. Write any other night bus as 28.30.
 - For the columns beside it, a continuation counts by its first time as followed, so a 0.10 below a
   23.55 is 24.10.
+- For the route's later columns, a panel's last time counts as a column that begins then, on the dates
+  of the journey on its left.
 - A column that closes a panel, and reads as earlier than the one that opens it, is past midnight if
   it's before 4.00 or less than 12 hours on. But it isn't if, as printed, it's already the later bus at
   the stop where the two are compared. A continued journey has to be later there with 0.50 in place
@@ -113,18 +120,35 @@ Continuations
   both pages.
 - If the later column has day letters, they have to be the journey's, or the next days' if it crosses
   midnight. Either the weekdays as printed or those with a date may agree, so "M-P" can continue a
-  school bus. The letters may omit the journey's periods, but can't add one.
+  school bus. The letters may omit the journey's periods, but can't add one. Letters that give its
+  period and omit its weekdays, as "x" after "P" and "x", are refused.
 
 Panels
-- A panel's only number is its interval, which stands right before its unit. A count or a time of day,
-  as in "4 buses every hour" or "klo 18 asti", is refused.
+- Apart from a last time, a panel's only number is its interval, which stands right before its unit. A
+  count or another time of day, as in "4 buses every hour" or "klo 18 jälkeen", is refused.
 - In a panel that's spelled downward, a lone dash between two digits is read, and so is a dot in line
   with them. So "5-7 MIN" and "1.5 TUNNIN" are refused, as they are across.
 - Repeats have the dates, stops and running times of the journey on the left, and no number. The one on
-  the right needs a date and a stop in common with it, and needn't be on the beat.
+  the right, if it closes the panel, needs a date and a stop in common with it, and needn't be on the
+  beat.
 - The two are compared at their first stop if that's the same, and otherwise at the first where each
   calls just once.
-- A panel at the edge of a page is bounded by the route's previous or next page. One with nothing on a
-  side is refused, and so are two that repeat one journey differently.
+- A panel at the edge of a page is bounded by the route's previous or next page. One with nothing on
+  its left is refused, as is one with neither a last time nor a journey on its right.
+- Two panels that repeat one journey differently are refused. If either has a last time, they agree just
+  if they give the same repeats.
 - A panel that's on only one page of a continued journey repeats the whole journey.
 - A repeat is left out on the dates when its line has a printed journey with the very same calls.
+
+Last times
+- A last time is "klo", an hour or a time with no letters, and "asti", on one row with single spaces.
+  Case doesn't matter, nor does a panel's usual punctuation around the two words.
+- It's in the panel where it begins, even if it runs on under a column. If it begins under a column,
+  it's in the panel on that column's right. It can't be in a Vuoro, Päivät or Jatkuu row.
+- The journey on the left repeats up to and including the last time, measured from the first time in
+  the column on the left. That may be an arrival or a continuation's, and counts as followed, so a night
+  bus's 0.30 is 24.30. A column with only bars has none, and the panel is refused.
+- A last time that's before 4.00, and earlier than that first time, is in the night that follows. Write
+  any other in that night as "klo 29 asti".
+- A column on the right doesn't close such a panel, so the repeats may run past it.
+- A panel with two last times, or with no room for a repeat, is refused at its first word.
