@@ -107,6 +107,8 @@ With a calendar, the pages can say more:
   other dates.
 - Where a heading or a legend may give weekdays, it may give a period, or weekdays and then a period, as
   in `x = perjantaisin ei koulupäivinä`. A heading may have several periods, as separate phrases.
+- A heading that has a period, but no line or page, has to begin at the margin. Further in, it may be
+  meant for one column, so it's refused. Give that column a letter instead.
 - A heading's periods hold until another heading with a period, `Ympäri vuoden`, or another line.
 - A journey's dates are those of the span that its weekdays, its heading's periods and its letters'
   periods all allow. A printed journey that has none is refused.
@@ -142,8 +144,8 @@ These are read with no warning:
 - Text alone can't always tell a place from a restriction. One that's spelled like a place name, as in
   `Turku - Aura Koulupäivinä`, still passes for one, and is ignored, unless a calendar has it as a
   one-word name. So is a legend's sign that touches a name, as in `Turku - Aura*`.
-- A period or a calendar's name on a line of its own is a heading for the whole table, even if it stands
-  over one column. Give that column a letter instead.
+- A name for weekdays or `Ympäri vuoden` on a line of its own is a heading for the whole table, even if
+  it stands over one column. Give that column a letter instead.
 
 ## What's proved, and what's only tested
 The proofs begin once the text has been read into columns, and end at the lists of journeys and

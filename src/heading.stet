@@ -99,6 +99,17 @@ fn is_days_heading(phrase: [Token], calendar: Calendar) -> Bool {
     and (phrase[0].start() == 1 or days.parse_letters(text) is none)
 }
 
+// An indented period may be meant for the column below it, unless a line or a page is beside it.
+fn may_head_one_column(parts: [[Token]], calendar: Calendar) -> Bool {
+  parts[0][0].start() > 1
+    and not parts.any(
+      phrase => phrase.size >= 2 and (names_line(phrase[0]) or names_page(phrase[0]))
+    )
+    and parts.any(
+      phrase => restriction.parse(token.join(phrase), calendar)?.extent is some(:during(_))
+    )
+}
+
 // Returns none if the line isn't a heading.
 pub fn parse(tokens: [Token], calendar: Calendar) -> Heading? {
   require tokens.size > 0
@@ -117,6 +128,13 @@ pub fn parse(tokens: [Token], calendar: Calendar) -> Heading? {
   is_name = calendar.names.find(token.join(parts[0])) is not none
   if is_name and parts.size > 1 and tokens[parts[0].size..].all(word => word.kind is :filler) {
     return none
+  }
+
+  if may_head_one_column(parts, calendar) {
+    fail tokens[0].place.misprint(
+      "this period may be meant for one column. Give that column a letter, or begin the heading at "
+        + "the margin"
+    )
   }
 
   var heading = Heading {}

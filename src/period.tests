@@ -9,10 +9,44 @@ fn under(headings: [Str]) -> List<Text> {
 }
 
 test "a heading gives a period, or weekdays and then a period" {
-  expect under([each("Koulupäivinä", "   KOULUPÄIVINÄ", "Linja 12 Arkisin koulupäivinä")])
+  expect under([each("Koulupäivinä", "KOULUPÄIVINÄ", "Linja 12 Arkisin koulupäivinä")])
     == ["Mon-Fri; koulupäivinä"]
   expect under([each("L ei 1.10. - 30.4.", "Sivu 2  ei 1.10. - 30.4.  L")])
     == ["Sat; not 1.10. - 30.4."]
+}
+
+test "an indented heading with a period is refused at its first character" {
+  heading = each(
+    "KOULUPÄIVINÄ",
+    "1.10. - 30.4.",
+    "ei 1.6.-15.8.",
+    "M-P koulupäivinä",
+    "Arkisin  Turku - Aura  1.6.-15.8.",
+    "Ympäri vuoden  Koulupäivinä",
+    "1.6.-15.8.  x",
+    "P koulupäivinä  L 1.6.-15.8.",
+  )
+
+  (indent, column) = each((" ", 2), ("       ", 8), ("\t", 9), ("\u{c} ", 2))
+  expect under([indent + heading])[0]
+    .starts_with("1:{column} this period may be meant for one column")
+}
+
+test "a period may be off the margin beside a line or a page, or in a heading that begins there" {
+  heading = each(
+    "   Linja 12 koulupäivinä",
+    "   Koulupäivinä  Linja 12",
+    "   KOULUPÄIVINÄ  Sivu 2",
+    "M-P      Koulupäivinä",
+    "\u{c}Koulupäivinä",
+  )
+
+  expect under([heading]) == ["Mon-Fri; koulupäivinä"]
+}
+
+test "a heading with no period may be indented" {
+  expect under(["Koulupäivinä", "   Arkisin", "   Ympäri vuoden", "   Lauantaisin"])
+    == ["Mon-Fri; koulupäivinä", "Mon-Fri; koulupäivinä", "Mon-Sat", "Sat"]
 }
 
 test "a heading's periods all hold, and each is written once" {
