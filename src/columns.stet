@@ -14,7 +14,8 @@ import ./token { Token }
 // Tables of one line between the same two stops are read as one wide table, from left to right.
 pub data Route { line: Text, from: Stop, to: Stop }
 
-// routes[n] is the route of the table that has legs[n]. The panels' ends are positions in `legs`.
+// routes[n] is the route of the table that has legs[n]. The panels have positions in `legs`, and
+// last times as they're printed.
 pub data Columns {
   stops: Stops,
   legs: List<Leg> = [],
@@ -30,13 +31,27 @@ data Edge { last_leg: Size? = none, open_panels: List<OpenPanel> = [] }
 
 const needs_neighbors = "a repeat panel needs a printed journey on each side"
 
-fn Edge.add_gap(edit self, words: [Token]) {
+// A panel that has a last time needs no column to close it, and goes straight into `panels`.
+fn Edge.add_gap(edit self, words: [Token], edit panels: List<Panel>) {
   place = words.first()?.place else return
-  minutes = interval.parse(words.map(word => word.text)) else fail place.misprint(
+  last_times = words.filter(word => word.is_last_time())
+  if last_times.size > 1 {
+    fail place.misprint("this panel has more than one last time")
+  }
+
+  others = words.filter(word => not word.is_last_time()).map(word => word.text)
+  minutes = interval.parse(others) else fail place.misprint(
     "'{token.join(words)}' isn't in a column, and doesn't say how often service repeats"
   )
-  opening = @last_leg else fail place.misprint(needs_neighbors)
-  @open_panels.push(OpenPanel { place, interval: minutes, opening })
+
+  if last_times.first()?.kind is some(:last_time(time)) {
+    opening =
+      @last_leg else fail place.misprint("a repeat panel needs a printed journey on its left")
+    panels.push(Panel { place, interval: minutes, opening, end: :last_time(time) })
+  } else {
+    opening = @last_leg else fail place.misprint(needs_neighbors)
+    @open_panels.push(OpenPanel { place, interval: minutes, opening })
+  }
 }
 
 fn Columns.add_table(
@@ -54,7 +69,7 @@ fn Columns.add_table(
   empty_columns = grid.find_columns(source.rows)
   stop_rows.check(source.rows, row_stops, empty_columns, unserved)
   layout = grid.lay_out(source.rows, empty_columns)
-  edge.add_gap(layout.gaps[0])
+  edge.add_gap(layout.gaps[0], edit @panels)
   for at, column in layout.columns {
     closing = @legs.size
     for open in edge.open_panels {
@@ -62,14 +77,14 @@ fn Columns.add_table(
         place: open.place,
         interval: open.interval,
         opening: open.opening,
-        closing,
+        end: :closing(closing),
       })
     }
 
     @legs.push(leg.read(column, source, row_stops, printed.legend, printed.calendar))
     @routes.push(route)
     edge = Edge { last_leg: closing }
-    edge.add_gap(layout.gaps[at + 1])
+    edge.add_gap(layout.gaps[at + 1], edit @panels)
   }
 }
 

@@ -75,8 +75,10 @@ fn is_before(first: Token, second: Token) -> Bool {
 fn with_signs(words: [Token], signs: [Token]) -> List<Token> {
   var all = List<Token>()
   for at, word in words {
-    if at > 0 and is_digit(words[at - 1]) and is_digit(word) {
-      from = signs.partition_point(sign => is_before(sign, words[at - 1]))
+    if is_digit(word)
+        and words[..at].last_where(earlier => not earlier.is_last_time()) is some(previous)
+        and is_digit(previous) {
+      from = signs.partition_point(sign => is_before(sign, previous))
       to = signs.partition_point(sign => is_before(sign, word))
       all.extend(
         signs[from..to].filter(sign => sign.is_single_dash() or sign.start() == word.start())
@@ -101,7 +103,17 @@ fn Grid.add_signs(edit self, rows: [Row]) {
   for gap, signs in by_gap { @gaps[gap] = with_signs(@gaps[gap], signs) }
 }
 
+// A last time belongs to no column. It's in the gap where it begins, or else the next on the right.
+fn Grid.add_last_time(edit self, label: row.Label, cell: Token) {
+  if label is :numbers | :days | :continuations {
+    fail cell.place.misprint("'{cell.text}' belongs to a repeat panel, so it can't be in this row")
+  }
+
+  @gaps[@columns.partition_point(column => column.start <= cell.start())].push(cell)
+}
+
 fn Grid.add(edit self, rows: [Row], at: Size, cell: Token) {
+  if cell.is_last_time() { return @add_last_time(rows[at].label, cell) }
   next = next_column(@columns, cell)
   overlapped = @columns[next..].first_items(2).count(column => column.start < cell.end)
   if overlapped > 1 {

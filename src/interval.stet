@@ -58,7 +58,7 @@ fn leading_word(text: Str) -> (Size, List<Term>)? {
 }
 
 const digits = ascii_set("0123456789")
-const punctuation = ascii_set(" .,-()")
+pub const punctuation = ascii_set(" .,-()")
 
 fn scan(text: Str) -> List<Term>? {
   var terms = List<Term>(), rest = text.trim_start_chars(punctuation)

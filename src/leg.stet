@@ -134,7 +134,7 @@ pub fn read(
           :word if text == "l" =>
             fail place.misprint("'l' could be a bar or Saturday: write | or L")
           :word => leg.restrict(text, place, legend)
-          :filler => panic("a row's cells have no fillers")
+          :filler | :last_time(_) => panic("a column has no fillers or last times")
         }
       }
     }

@@ -77,3 +77,10 @@ pub fn could_cross_midnight(opening_start: Int, closing_start: Int) -> Bool {
   closing_start < opening_start
     and (closing_start < night_ends or opening_start - closing_start > clock.day / 2)
 }
+
+// Places a panel's last time, given the first time in the column on its left.
+pub fn place_last_time(printed: Int, first: Int) -> Int {
+  claim result == if printed < 4 * 60 and printed < first { printed + 24 * 60 } else { printed }
+
+  if printed < min(night_ends, first) { printed + clock.day } else { printed }
+}

@@ -7,13 +7,20 @@ import ./journey { Call, Journey }
 import ./misprint { Place }
 import ./repeat
 
-// `opening` and `closing` are the positions of what's printed on each side.
-pub data Panel { place: Place, interval: Minutes, opening: Size, closing: Size }
+pub type End =
+  | closing(Size)   // the position of what's printed on the right, which the repeats stop short of
+  | last_time(Int)  // the latest at which a repeat may start
+
+// `opening` is the position of what's printed on the left.
+pub data Panel { place: Place, interval: Minutes, opening: Size, end: End }
+
+pub fn Panel.closing(self) -> Size? {
+  if @end is :closing(position) { position } else { none }
+}
 
 // Holds if two panels repeat one journey in different ways.
 spec fn conflict(first: Panel, second: Panel) -> Bool {
-  first.opening == second.opening
-    and (first.interval != second.interval or first.closing != second.closing)
+  first.opening == second.opening and (first.interval != second.interval or first.end != second.end)
 }
 
 // A panel is often printed again beside its columns' continuations, and that's still one panel.
@@ -38,7 +45,7 @@ fn by_opening(panels: [Panel]) -> Map<Size, Panel> {
     }
 
     first = distinct.get_or_insert(next.opening, next)
-    if first.interval != next.interval or first.closing != next.closing {
+    if first.interval != next.interval or first.end != next.end {
       fail next.place.misprint(
         "the panel on line {first.place.line} repeats the same journey differently"
       )
@@ -81,15 +88,16 @@ fn index_dates(printed: [Journey]) -> PrintedDates {
 }
 
 spec fn has_ends(printed: [Journey], found: Panel) -> Bool {
-  found.opening < printed.size and found.closing < printed.size
+  found.opening < printed.size and if found.end is :closing(closing) { closing < printed.size }
 }
 
 // Holds if the panel stands for a bus this many intervals after the journey on its left.
 spec fn has_step(printed: [Journey], found: Panel, step: Int) -> Bool {
-  has_ends(printed, found)
-    and step >= 1
-    and repeat.span(printed[found.opening], printed[found.closing]) is some(minutes)
-    and step * found.interval < minutes
+  has_ends(printed, found) and step >= 1 and match found.end {
+    :closing(closing) => repeat.span(printed[found.opening], printed[closing]) is some(minutes)
+      and step * found.interval < minutes
+    :last_time(time) => printed[found.opening].start() + step * found.interval <= time
+  }
 }
 
 // Holds if a journey is one of the panel's buses, on just those of its dates when it isn't printed.
@@ -125,10 +133,25 @@ spec fn is_filled(journeys: [Journey], printed: [Journey], found: Panel) -> Bool
 }
 
 spec fn is_bounded(printed: [Journey], found: Panel) -> Bool {
-  has_ends(printed, found)
-    and printed[found.opening].service.dates.overlaps(printed[found.closing].service.dates)
-    and repeat.span(printed[found.opening], printed[found.closing]) is some(minutes)
-    and minutes > 0
+  has_ends(printed, found) and match found.end {
+    :closing(closing) => repeat.span(printed[found.opening], printed[closing]) is some(minutes)
+      and minutes > 0
+      and printed[found.opening].service.dates.overlaps(printed[closing].service.dates)
+    :last_time(time) => printed[found.opening].start() + found.interval <= time
+  }
+}
+
+fn check_last_times(printed: [Journey], panels: [Panel]) {
+  proved require every found in panels { has_ends(printed, found) }
+  claim succeeds == every found in panels {
+    if found.end is :last_time(_) { is_bounded(printed, found) }
+  }
+
+  for found in panels {
+    if found.end is :last_time(time) and time - printed[found.opening].start() < found.interval {
+      fail found.place.misprint("this panel's last time leaves no room for a repeat")
+    }
+  }
 }
 
 // Holds if the repeat at this position is later than the journey before it, and comes from a panel
@@ -150,6 +173,7 @@ spec fn follows_original(
 // A repeat may also be printed further from the panel, as when an express has overtaken it.
 fn unprinted_repeats(printed: [Journey], index: PrintedDates, found: Panel) -> List<Journey> {
   proved require is_index_of(index, printed)
+  proved require if found.end is :last_time(_) { is_bounded(printed, found) }
   claim succeeds == is_bounded(printed, found)
   claim if succeeds {
     every trip in result { printed[found.opening].start() < trip.start() }
@@ -166,7 +190,11 @@ fn unprinted_repeats(printed: [Journey], index: PrintedDates, found: Panel) -> L
 
   opening = printed[found.opening]
   var kept = List<Journey>()
-  repeats = repeat.between(opening, printed[found.closing], found.interval, found.place)
+  repeats = match found.end {
+    :closing(closing) => repeat.between(opening, printed[closing], found.interval, found.place)
+    :last_time(time) => repeat.until(opening, time, found.interval)
+  }
+
   for at, next in take repeats {
     invariant every trip in kept {
       is_from(trip, printed, found) and trip.start() <= opening.start() + at * found.interval
@@ -201,7 +229,8 @@ pub fn expand(printed: [Journey], panels: [Panel]) -> List<Journey> {
   proved require every trip in printed { not trip.is_repeat }
   proved require every found in panels { has_ends(printed, found) }
 
-  // Panels are refused only if they disagree, or the journeys on each side can't bound one.
+  // Panels are refused only if they disagree, the journeys on each side can't bound one, or a last
+  // time leaves no room for a repeat.
   claim succeeds == every found in panels {
     is_bounded(printed, found) and every other in panels { not conflict(found, other) }
   }
@@ -233,6 +262,7 @@ pub fn expand(printed: [Journey], panels: [Panel]) -> List<Journey> {
     }
   }
 
+  check_last_times(printed, panels)
   index = index_dates(printed)
   distinct = by_opening(panels)
   var journeys = List<Journey>()

@@ -190,6 +190,17 @@ test "a panel means the same spelled downward as written across" (
     == outcome(print_panel([words], _ => :with_times))
 }
 
+test "a last time may stand anywhere in a panel that's spelled downward, and hides no dash" {
+  (words, expected) = each(("60 MIN VÄLEIN", "06:00 07:00 09:00"), ("5-7 MIN VÄLEIN", "1:17"))
+  var pieces = downward(words)
+  pieces.insert(each(0..=pieces.size), "klo 7.00 asti")
+  kind = each(RowKind.all)
+  expect starts(print_panel(pieces, _ => kind))
+      .map(line => "{line.trim_prefix("Mon-Sun: Tie 0 ").cut(' ').0}")
+      .join(" ")
+    == expected
+}
+
 test "a rule or a leader that crosses a panel doesn't divide its number" {
   across = each("-".repeat(50), "- ".repeat(25), ". ".repeat(25), "Koulu {". ".repeat(20)}   -")
   text = print_panel(downward("15 MIN VÄLEIN"), _ => :with_times)

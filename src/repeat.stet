@@ -146,3 +146,13 @@ pub fn between(
 
   repeat_within(opening, interval, minutes)
 }
+
+// The panel repeats the journey on its left, up to and including one that starts at `last_time`.
+pub fn until(opening: Journey, last_time: Int, interval: Minutes) -> List<Journey> {
+  require last_time >= opening.start()
+  claim every at, trip in result { journey.is_repeat_of(trip, opening, (at + 1) * interval) }
+  claim opening.start() + result.size * interval <= last_time
+    and last_time < opening.start() + (result.size + 1) * interval
+
+  repeat_within(opening, interval, last_time - opening.start() + 1)
+}

@@ -2,6 +2,7 @@
 import unicode
 import ./calendar { Calendar, one_week }
 import ./journey { Role }
+import ./last_time
 import ./misprint { Place }
 import ./restriction
 import ./token { Token }
@@ -75,11 +76,13 @@ pub fn phrase_size(tokens: [Token]) -> Size {
 }
 
 fn with_label(take label: Label, tokens: [Token], label_size: Size) -> Row {
+  var cells = last_time.join_words(tokens[label_size..])
+  cells.retain(cell => cell.kind is not :filler)
   Row {
     label,
     place: tokens[0].place,
     label_end: tokens[..label_size].last()?.end else 1,
-    cells: tokens[label_size..].filter(cell => cell.kind is not :filler),
+    cells,
     signs: tokens[label_size..].filter(cell => cell.is_sign()),
   }
 }
@@ -110,7 +113,8 @@ fn parse_stop(tokens: [Token], stop_above: Str?) -> Row {
 pub fn parse(tokens: [Token], stop_above: Str?, calendar: Calendar = one_week) -> Row {
   require tokens.size > 0
 
-  if tokens.any(cell => cell.is_mark()) { return parse_stop(tokens, stop_above) }
+  has_mark = any at, cell in tokens { cell.is_mark() and not last_time.is_time_at(tokens, at) }
+  if has_mark { return parse_stop(tokens, stop_above) }
   if label_named(tokens[0]) is some(label) {
     extra = tokens[1..].find_where(word => not extends_label(word)) else tokens.size - 1
     return with_label(label, tokens, 1 + extra)

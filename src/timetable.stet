@@ -166,7 +166,7 @@ spec fn spans_midnight(
     and opening.calls.first() is some(first)
     and night.reads_as_next_day(
       time,
-      if chain.first() == closed.closing {
+      if chain.first() == closed.closing() {
         start_of(legs, linked, opening, closed.opening) else first.leaves
       } else {
         first.leaves
@@ -185,6 +185,20 @@ spec fn are_starts(starts: [Int?], legs: [Leg], linked: Chains, journeys: [Journ
   }
 }
 
+// The first time in a leg's own column, as followed. Unlike a journey's start, it may be an
+// arrival.
+fn first_time_in(
+  legs: [Leg],
+  linked: Chains,
+  journeys: [Journey],
+  starts: [Int?],
+  at: Size,
+) -> Int? {
+  if legs[at].first_time() is none { return none }
+  position = linked.of_leg[at]
+  if linked.legs[position][0] == at { journeys[position].calls[0].arrives } else { starts[at] }
+}
+
 fn reaches_midnight(
   legs: [Leg],
   linked: Chains,
@@ -200,7 +214,7 @@ fn reaches_midnight(
 
   // The journey on the left may begin on a later page than the chain, and so have no day yet.
   opening = journeys.get(linked.of_leg[closed.opening]) else return false
-  beside = if chain[0] == closed.closing { starts[closed.opening] } else { none }
+  beside = if chain[0] == closed.closing() { starts[closed.opening] } else { none }
   if not night.could_cross_midnight(beside else opening.start(), time) { return false }
 
   // A column from further up the route can begin earlier, and still be the later bus.
@@ -217,7 +231,8 @@ fn reaches_midnight(
 // `journeys` has those that begin before the chain, so their number is its position.
 spec fn is_night_bus(found: Columns, linked: Chains, journeys: [Journey], chain: [Size]) -> Bool {
   comes_after_evening(found, linked, journeys, chain) or any closed in found.panels {
-    linked.of_leg.get(closed.closing) == journeys.size
+    closed.end is :closing(closing)
+      and linked.of_leg.get(closing) == journeys.size
       and spans_midnight(found.legs, linked, journeys, closed, chain)
   }
 }
@@ -238,34 +253,48 @@ spec fn is_followed(found: Columns, linked: Chains, journeys: [Journey], positio
 spec fn is_ordinary(found: Columns, chain: [Size]) -> Bool {
   chain.first() is some(at)
     and first_time(found.legs, chain) is some(time)
-    and (every each_panel in found.panels { not chain.has(each_panel.closing) })
+    and (every each_panel in found.panels {
+      if each_panel.end is :closing(closing) { not chain.has(closing) }
+    })
     and (time >= 4 * 60
       or every earlier in 0..at { found.routes.get(earlier) != found.routes.get(at) })
 }
 
-// Gives the journey of each chain.
-fn follow_columns(found: Columns, linked: Chains) -> List<Journey> {
+// The journey of each chain, and when each leg begins.
+data Followed { journeys: List<Journey>, starts: List<Int?> }
+
+fn follow_columns(found: Columns, linked: Chains) -> Followed {
   proved require linked.of_leg.size == found.legs.size and chains.is_partition(linked)
-  require every each_panel in found.panels { each_panel.closing < found.legs.size }
-  claim if succeeds {
-    result.size == linked.legs.size and every trip in result { not trip.is_repeat }
+  require every each_panel in found.panels {
+    if each_panel.end is :closing(closing) { closing < found.legs.size }
   }
 
   claim if succeeds {
-    every position in 0..result.size { is_followed(found, linked, result, position) }
+    result.journeys.size == linked.legs.size
+      and every trip in result.journeys { not trip.is_repeat }
+  }
+
+  claim if succeeds {
+    every position in 0..result.journeys.size {
+      is_followed(found, linked, result.journeys, position)
+    }
+  }
+
+  claim if succeeds {
+    are_starts(result.starts, found.legs, linked, result.journeys)
   }
 
   // Whatever the rules for the night are, an ordinary bus is never moved by a day.
   claim if succeeds {
     every position, chain in linked.legs {
       if is_ordinary(found, chain) {
-        result[position].calls[0].arrives == first_time(found.legs, chain)
+        result.journeys[position].calls[0].arrives == first_time(found.legs, chain)
       }
     }
   }
 
   legs = found.legs
-  closed_by = found.panels.group_by(each_panel => linked.of_leg[each_panel.closing])
+  closed_by = found.panels.group_by(each_panel => each_panel.closing().map(at => linked.of_leg[at]))
   var journeys = List<Journey>(), latest = LatestStarts.new()
   var starts = List<Int?>.filled(legs.size, none)
   for at, column in legs {
@@ -292,14 +321,16 @@ fn follow_columns(found: Columns, linked: Chains) -> List<Journey> {
         and latest.follows_evening(route, time, column.service.dates)
       prove is_after_midnight == comes_after_evening(found, linked, journeys, chain)
       prove every closed in found.panels {
-        if linked.of_leg.get(closed.closing) == position {
+        if closed.end is :closing(closing) and linked.of_leg.get(closing) == position {
           closed_by.get(position) is some(panels) and panels.has(closed)
         }
       }
 
       if not is_after_midnight and closed_by.get(position) is some(panels) {
         prove every closed in panels {
-          linked.of_leg.get(closed.closing) == position and found.panels.has(closed)
+          closed.end is :closing(closing)
+            and linked.of_leg.get(closing) == position
+            and found.panels.has(closed)
         }
 
         is_after_midnight =
@@ -317,7 +348,25 @@ fn follow_columns(found: Columns, linked: Chains) -> List<Journey> {
     latest.add(Start { route, time: starts[at], dates: journeys[position].service.dates })
   }
 
-  journeys
+  Followed { journeys, starts }
+}
+
+// Restates a panel beside legs as one beside their journeys. A last time is measured from the
+// column on the left, which may be well into its journey.
+fn beside_journeys(beside_legs: Panel, legs: [Leg], linked: Chains, followed: Followed) -> Panel {
+  opening = linked.of_leg[beside_legs.opening]
+  end: panel.End = match beside_legs.end {
+    :closing(at) => :closing(linked.of_leg[at])
+    :last_time(printed) => {
+      first = first_time_in(legs, linked, followed.journeys, followed.starts, beside_legs.opening)
+        else fail beside_legs.place.misprint(
+          "the column before this panel has no time to measure from"
+        )
+      :last_time(followed.journeys[opening].start() + night.place_last_time(printed, first) - first)
+    }
+  }
+
+  Panel { ..beside_legs, opening, end }
 }
 
 // Journeys come in the order in which they begin in the pages, and repeats follow their original.
@@ -329,14 +378,9 @@ fn list_journeys(found: Columns) -> List<Journey> {
 
   next = continuation.link(found.legs)
   linked = chains.gather(next)
-  printed = follow_columns(found, linked)
-  panels = found.panels.map(between_legs => Panel {
-    ..between_legs,
-    opening: linked.of_leg[between_legs.opening],
-    closing: linked.of_leg[between_legs.closing],
-  })
-
-  panel.expand(printed, panels)
+  followed = follow_columns(found, linked)
+  panels = found.panels.map(each_panel => beside_journeys(each_panel, found.legs, linked, followed))
+  panel.expand(followed.journeys, panels)
 }
 
 pub fn read(text: Str, calendar: Calendar = one_week) -> Timetable {

@@ -10,6 +10,7 @@ pub type Kind =
   | bar                                          // the bus passes without stopping
   | filler                                       // dashes or dots, which mean the same as a blank
   | word
+  | last_time(clock.Printed)  // "klo 9.30 asti", once a row has joined its words
 
 // `end` is the column just past the token. Columns are counted as a fixed-width font shows them.
 pub data Token { text: Text, kind: Kind, place: Place, end: Int }
@@ -21,6 +22,8 @@ pub fn Token.is_apart_from(self, previous: Token) -> Bool { @start() - previous.
 
 // Times and bars are what make a journey's column.
 pub fn Token.is_mark(self) -> Bool { @kind is :time(_, _) | :bar }
+
+pub fn Token.is_last_time(self) -> Bool { @kind is :last_time(_) }
 
 // A dash or a dot by itself. It's a blank like any other filler, unless it's part of a number.
 pub fn Token.is_sign(self) -> Bool { @kind is :filler and @end == @start() + 1 }
