@@ -155,3 +155,46 @@ test "a bus that's moved into the night may have its continuation as 0.10 or as 
 
   expect journeys(past_24) == journeys(text)
 }
+
+// Gives the start of the last journey, which begins at 0.30 on a later page.
+fn after_panel(first: Str, last_time: Str, heading: Str) -> Text {
+  found = starts("""
+    Linja 4  M-P
+    Turku  {first.pad_start(5)}  hourly
+    Aura   {first.pad_start(5)}  klo {last_time} asti
+    Sivu 2  {heading}
+    Turku   0.30
+    Aura    0.50
+    """)
+  found[found.size - 1]
+}
+
+test "a last time makes a night bus just as a column with the left journey's days would" {
+  expect after_panel("6.00", each("12.31", "23", "0.10", "24.10"), each("", "P-S"))
+    .ends_with("Turku 24:30")
+  expect after_panel("6.00", "12.30", "") == "Mon-Fri: Turku 00:30"
+  expect after_panel("1.00", "3", "") == "Mon-Fri: Turku 00:30"
+  expect after_panel("6.00", "23", "L") == "Sat: Turku 00:30"
+  expect after_panel("6.00", "23", "Linja 5") == "Mon-Sun: Turku 00:30"
+}
+
+test "a last time at a page's left edge counts for that page's columns" {
+  expect starts(
+    "Turku  6.00\nAura   6.20\nSivu 2\nTurku  joka 9 h     0.30\nAura   klo 23 asti  0.50"
+  ) == ["Mon-Sun: Turku 06:00", "Mon-Sun: Turku 15:00", "Mon-Sun: Turku 24:30"]
+}
+
+test "a column on the right of a last time isn't moved as one that closes a panel is" {
+  expect starts("Turku  22.00  hourly       5.30\nAura   22.20  klo 23 asti  5.50")
+    == ["Mon-Sun: Turku 22:00", "Mon-Sun: Turku 23:00", "Mon-Sun: Turku 05:30"]
+  expect starts("Turku  6.00  hourly      0.30\nAura   6.20  klo 7 asti  0.50")
+    == ["Mon-Sun: Turku 06:00", "Mon-Sun: Turku 07:00", "Mon-Sun: Turku 00:30"]
+}
+
+test "a night bus's last time is in the same night" {
+  page = "Turku  23.00  0.30  hourly\nAura   23.20  0.50  klo # asti"
+  expect starts(page.replace("#", each("2", "26")))
+    == ["Mon-Sun: Turku 23:00", "Mon-Sun: Turku 24:30", "Mon-Sun: Turku 25:30"]
+  expect starts(page.replace("#", "5"))
+    == ["1:21 this panel's last time leaves no room for a repeat"]
+}

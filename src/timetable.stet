@@ -68,6 +68,31 @@ spec fn start_of(legs: [Leg], linked: Chains, trip: Journey, at: Size) -> Int? {
   start_in(legs, try linked.legs.get(try linked.of_leg.get(at)), trip, at)
 }
 
+// The first time in a leg's own column, as followed. Unlike a journey's start, it may be an
+// arrival.
+spec fn first_time_of(legs: [Leg], linked: Chains, trip: Journey, at: Size) -> Int? {
+  if not (try legs.get(at)).entries.any(entry => entry.mark is :time(_)) { return none }
+  chain = try linked.legs.get(try linked.of_leg.get(at))
+  if chain.first() == at { trip.calls[0].arrives } else { start_of(legs, linked, trip, at) }
+}
+
+// A panel's last time, on the clock of the journey on its left.
+spec fn last_time_of(legs: [Leg], linked: Chains, trip: Journey, beside_legs: Panel) -> Int? {
+  :last_time(printed) = beside_legs.end else return none
+  first = try first_time_of(legs, linked, trip, beside_legs.opening)
+  if printed < 4 * 60 and printed < first { printed + 24 * 60 } else { printed }
+}
+
+// Holds if a leg begins after this time, or a panel that it opens has a last time after it.
+spec fn goes_past(found: Columns, linked: Chains, trip: Journey, at: Size, time: Int) -> Bool {
+  (start_of(found.legs, linked, trip, at) is some(start) and start > time)
+    or any opened in found.panels {
+      opened.opening == at
+        and last_time_of(found.legs, linked, trip, opened) is some(last)
+        and last > time
+    }
+}
+
 // Notes when each of the journey's legs begins. `starts` has a place for every leg.
 fn note_starts(edit starts: List<Int?>, legs: [Leg], chain: [Size], trip: Journey) {
   proved require chain.size > 0 and chains.is_in_order(chain)
@@ -127,11 +152,13 @@ spec fn is_start_of(
   journey_of(linked, journeys, at) is some(trip)
     and found.routes.get(at) == start.route
     and start.dates == trip.service.dates
-    and start.time == start_of(found.legs, linked, trip, at)
+    and every time: Int {
+      (start.time is some(latest) and latest > time) == goes_past(found, linked, trip, at, time)
+    }
 }
 
-// Holds if the chain begins before 4.00, and over 12 hours before an earlier column of its route
-// with a date in common.
+// Holds if the chain begins before 4.00, and over 12 hours before an earlier column or last time of
+// its route with a date in common.
 spec fn comes_after_evening(
   found: Columns,
   linked: Chains,
@@ -147,8 +174,7 @@ spec fn comes_after_evening(
       found.routes[earlier] == route
         and journey_of(linked, journeys, earlier) is some(trip)
         and dates.share_a_date(trip.service.dates, column.service.dates)
-        and start_of(found.legs, linked, trip, earlier) is some(evening)
-        and evening > time + 12 * 60
+        and goes_past(found, linked, trip, earlier, time + 12 * 60)
     }
 }
 
@@ -185,8 +211,6 @@ spec fn are_starts(starts: [Int?], legs: [Leg], linked: Chains, journeys: [Journ
   }
 }
 
-// The first time in a leg's own column, as followed. Unlike a journey's start, it may be an
-// arrival.
 fn first_time_in(
   legs: [Leg],
   linked: Chains,
@@ -194,9 +218,28 @@ fn first_time_in(
   starts: [Int?],
   at: Size,
 ) -> Int? {
+  proved require are_starts(starts, legs, linked, journeys)
+  claim if journey_of(linked, journeys, at) is some(trip) {
+    result == first_time_of(legs, linked, trip, at)
+  }
+
   if legs[at].first_time() is none { return none }
   position = linked.of_leg[at]
   if linked.legs[position][0] == at { journeys[position].calls[0].arrives } else { starts[at] }
+}
+
+// The time by which a leg counts for the columns to its right, given the panels that it opens. A
+// last time counts as a column with the same days, so only the latest of them all matters.
+fn counted_time(start: Int?, first: Int?, opened: [Panel]) -> Int? {
+  var latest = start
+  for each_panel in opened {
+    if each_panel.end is :last_time(printed) and first is some(time) {
+      last = night.place_last_time(printed, time)
+      latest = max(latest else last, last)
+    }
+  }
+
+  latest
 }
 
 fn reaches_midnight(
@@ -295,6 +338,9 @@ fn follow_columns(found: Columns, linked: Chains) -> Followed {
 
   legs = found.legs
   closed_by = found.panels.group_by(each_panel => each_panel.closing().map(at => linked.of_leg[at]))
+  timed_by = found.panels
+    .filter(each_panel => each_panel.end is :last_time(_))
+    .group_by(each_panel => each_panel.opening)
   var journeys = List<Journey>(), latest = LatestStarts.new()
   var starts = List<Int?>.filled(legs.size, none)
   for at, column in legs {
@@ -345,7 +391,12 @@ fn follow_columns(found: Columns, linked: Chains) -> Followed {
       note_starts(edit starts, legs, chain, journeys[position])
     }
 
-    latest.add(Start { route, time: starts[at], dates: journeys[position].service.dates })
+    var counted = starts[at]
+    if timed_by.get(at) is some(opened) {
+      counted = counted_time(counted, first_time_in(legs, linked, journeys, starts, at), opened)
+    }
+
+    latest.add(Start { route, time: counted, dates: journeys[position].service.dates })
   }
 
   Followed { journeys, starts }
@@ -354,6 +405,8 @@ fn follow_columns(found: Columns, linked: Chains) -> Followed {
 // Restates a panel beside legs as one beside their journeys. A last time is measured from the
 // column on the left, which may be well into its journey.
 fn beside_journeys(beside_legs: Panel, legs: [Leg], linked: Chains, followed: Followed) -> Panel {
+  proved require are_starts(followed.starts, legs, linked, followed.journeys)
+
   opening = linked.of_leg[beside_legs.opening]
   end: panel.End = match beside_legs.end {
     :closing(at) => :closing(linked.of_leg[at])
