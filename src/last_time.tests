@@ -158,3 +158,48 @@ test "a column of bars has no time to measure from" {
   expect starts("{lower}Jatkuu      2\nSivu 2\n{upper}")
     == ["1:16 the column before this panel has no time to measure from"]
 }
+
+// The panels begin at 1:16 and 4:16.
+fn on_both_pages(upper: Str, lower: Str) -> List<Text> {
+  journeys("""
+    Tori     6.00  {upper.pad_end(20)}  9.00
+    Jatkuu      2  {" ".repeat(20)}     2
+    Sivu 2
+    Satama   6.30  {lower.pad_end(20)}  9.30
+    """)
+}
+
+test "a journey's pages may end its panel in different ways, if they give the same repeats" {
+  upper = each("hourly", "hourly klo 8 asti", "hourly klo 8.59 asti")
+  lower = each("", "hourly", "hourly klo 8.30 asti", "hourly klo 9 asti")
+  expect on_both_pages(upper, lower) == [
+    "Mon-Sun: Tori 06:00, Satama 06:30",
+    "Mon-Sun: Tori 07:00, Satama 07:30",
+    "Mon-Sun: Tori 08:00, Satama 08:30",
+    "Mon-Sun: Tori 09:00, Satama 09:30",
+  ]
+}
+
+test "panels that give one journey different repeats are refused" {
+  (upper, lower) = each(
+    ("hourly klo 8 asti", "hourly klo 8 asti"),
+    ("hourly klo 8 asti", "hourly klo 9.30 asti"),
+    ("hourly klo 8 asti", "every 2 h klo 9 asti"),
+    ("hourly", "hourly klo 8 asti"),
+    ("hourly klo 10 asti", "hourly"),
+  )
+
+  expect on_both_pages(upper, lower)
+    == ["4:16 the panel on line 1 repeats the same journey differently"]
+}
+
+test "a panel's fault isn't hidden by the same journey's other panel" {
+  expect on_both_pages("hourly klo 6.30 asti", each("hourly", "hourly klo 9 asti")) == [no_room]
+  expect journeys("""
+    Tori     6.00L  hourly klo 8 asti  9.00S
+    Jatkuu      2                         2
+    Sivu 2
+    Satama   6.30   hourly             9.30
+    """)
+    == ["4:17 the journeys on each side of this panel have no day in common"]
+}

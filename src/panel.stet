@@ -18,15 +18,51 @@ pub fn Panel.closing(self) -> Size? {
   if @end is :closing(position) { position } else { none }
 }
 
-// Holds if two panels repeat one journey in different ways.
-spec fn conflict(first: Panel, second: Panel) -> Bool {
-  first.opening == second.opening and (first.interval != second.interval or first.end != second.end)
+// Holds if two panels repeat one journey in different ways. A last time may be printed differently
+// on each of the journey's pages, or on only one, so it's judged by the repeats that it gives.
+spec fn conflict(printed: [Journey], first: Panel, second: Panel) -> Bool {
+  first.opening == second.opening
+    and (first.interval != second.interval
+      or if first.end is :closing(_) and second.end is :closing(_) {
+        first.end != second.end
+      } else {
+        any step: Int {
+          has_step(printed, first, step) != has_step(printed, second, step)
+        }
+      })
+}
+
+fn count_steps(printed: [Journey], found: Panel) -> Int {
+  claim result >= 0 and every step: Int { has_step(printed, found, step) == (1 <= step <= result) }
+
+  opening = printed[found.opening]
+  minutes = match found.end {
+    :closing(closing) => (repeat.span(opening, printed[closing]) else return 0) - 1
+    :last_time(time) => time - opening.start()
+  }
+
+  if minutes < 0 { 0 } else { minutes / found.interval }
+}
+
+fn agree(printed: [Journey], first: Panel, second: Panel) -> Bool {
+  proved require first.opening == second.opening
+  claim result == not conflict(printed, first, second)
+
+  if first.interval != second.interval { return false }
+  if first.end is :closing(_) and second.end is :closing(_) { return first.end == second.end }
+  count_steps(printed, first) == count_steps(printed, second)
+}
+
+// Holds if a panel gives another's repeats, and is closed by the same journey if that one is
+// closed.
+spec fn stands_for(printed: [Journey], kept: Panel, other: Panel) -> Bool {
+  not conflict(printed, kept, other) and if other.end is :closing(_) { kept.end == other.end }
 }
 
 // A panel is often printed again beside its columns' continuations, and that's still one panel.
-fn by_opening(panels: [Panel]) -> Map<Size, Panel> {
+fn by_opening(printed: [Journey], panels: [Panel]) -> Map<Size, Panel> {
   claim fails == any first in panels {
-    any second in panels { conflict(first, second) }
+    any second in panels { conflict(printed, first, second) }
   }
 
   claim if succeeds {
@@ -34,22 +70,27 @@ fn by_opening(panels: [Panel]) -> Map<Size, Panel> {
   }
 
   claim if succeeds {
-    every next in panels { result.has(next.opening) }
+    every next in panels {
+      result.get(next.opening) is some(kept) and stands_for(printed, kept, next)
+    }
   }
 
   var distinct = Map<Size, Panel>()
   for at, next in panels {
     invariant every opening, kept in distinct { kept.opening == opening and panels.has(kept) }
     invariant every seen in panels[..at] {
-      distinct.get(seen.opening) is some(kept) and not conflict(kept, seen)
+      distinct.get(seen.opening) is some(kept) and stands_for(printed, kept, seen)
     }
 
-    first = distinct.get_or_insert(next.opening, next)
-    if first.interval != next.interval or first.end != next.end {
+    edit first = distinct.get_or_insert(next.opening, next)
+    if not agree(printed, first, next) {
       fail next.place.misprint(
         "the panel on line {first.place.line} repeats the same journey differently"
       )
     }
+
+    // A journey that closes a panel has to be checked, even if a last time says the same.
+    if first.end is :last_time(_) and next.end is :closing(_) { first = next }
   }
 
   distinct
@@ -232,7 +273,7 @@ pub fn expand(printed: [Journey], panels: [Panel]) -> List<Journey> {
   // Panels are refused only if they disagree, the journeys on each side can't bound one, or a last
   // time leaves no room for a repeat.
   claim succeeds == every found in panels {
-    is_bounded(printed, found) and every other in panels { not conflict(found, other) }
+    is_bounded(printed, found) and every other in panels { not conflict(printed, found, other) }
   }
 
   // Each printed journey is there once, unchanged and in its order.
@@ -264,7 +305,7 @@ pub fn expand(printed: [Journey], panels: [Panel]) -> List<Journey> {
 
   check_last_times(printed, panels)
   index = index_dates(printed)
-  distinct = by_opening(panels)
+  distinct = by_opening(printed, panels)
   var journeys = List<Journey>()
   for at, trip in printed {
     invariant journeys.filter(other => not other.is_repeat) == printed[..at]
