@@ -109,7 +109,13 @@ fn Period.has(self, year: Year, at: Int, weekday: Int) -> Bool {
 // A bus leaves a multiple of 20 minutes after 23.00, so that repeats often match printed buses.
 type Slots = Int where 1 <= it <= 3
 
-data Bus { week: Week?, period: Period?, after_previous: Slots, closes_panel: Bool }
+data Bus {
+  week: Week?,
+  period: Period?,
+  after_previous: Slots,
+  closes_panel: Bool,
+  to_last_time: Slots?,
+}
 
 type Buses = List<Bus> where 1 <= it.size <= 4
 type Periods = List<Period> where it.size <= 2
@@ -119,7 +125,8 @@ data Section { begins_line: Bool, week: Week?, periods: Periods?, buses: Buses }
 
 type Sections = List<Section> where 1 <= it.size <= 4
 
-// `until` is the slot of the bus that closes the panel on its right.
+// `until` is the slot of the bus that closes the panel on its right, or the one after its last
+// time.
 data Run { line: Int, slot: Int, periods: List<Period>, dates: List<Int>, until: Int? = none }
 
 fn dates_of(year: Year, week: Int, periods: [Period]) -> List<Int> {
@@ -161,7 +168,13 @@ fn make_book(year: Year, sections: [Section]) -> Book {
       meaning = "{print_week(bus.week else 127)} {bus.period.map(own => own.print()) else ""}"
       var all = copy periods
       if bus.period is some(own) { all.push(own) }
-      run = Run { line, slot, periods: all, dates: dates_of(year, week & (bus.week else 127), all) }
+      var run = Run {
+        line,
+        slot,
+        periods: all,
+        dates: dates_of(year, week & (bus.week else 127), all),
+      }
+
       if run.dates.is_empty() {
         book.undated = "{book.pages}{print_heading(section, line, page)}\n"
           + "Turku  6.00x\nAura   6.10\nx = {meaning}"
@@ -170,13 +183,19 @@ fn make_book(year: Year, sections: [Section]) -> Book {
 
       var words = ""
       if bus.closes_panel and edit runs.last() is some(left) {
-        if Set.of(left.dates).has_any(Set.of(run.dates)) {
+        if left.until is none and Set.of(left.dates).has_any(Set.of(run.dates)) {
           (left.until, words) = (slot, "joka 20 min")
         }
       }
 
       upper += "  {words.pad_end(11)}  {print_time(slot, 0)}{letter}"
       lower += "  {" ".repeat(11)}  {print_time(slot, 10)} "
+      if bus.to_last_time is some(slots) {
+        run.until = slot + slots + 1
+        upper += "  klo {print_time(slot + slots, 0)} asti"
+        lower += "  joka 20 min   "
+      }
+
       legend += "{letter} = {meaning}\n"
       runs.push(run)
     }

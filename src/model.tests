@@ -58,8 +58,17 @@ type Halt = stops | passes | sets_down
 // `runs` has the minutes from its arrival at each stop to its arrival at the next.
 data Course { working: Working, runs: [RunningTime; 4], halts: [Halt; 3], wait: Wait }
 
+// The minutes from a panel's first repeat to its last time.
+type Slack = Int where 0 <= it <= 90
+
 // A bus with no course of its own takes that of the one before.
-data Bus { after_previous: Headway, letters: Letters, course: Course?, repeats_every: Headway? }
+data Bus {
+  after_previous: Headway,
+  letters: Letters,
+  course: Course?,
+  repeats_every: Headway?,
+  slack: Slack?,
+}
 
 type Buses = List<Bus> where 1 <= it.size <= 6
 
@@ -134,7 +143,8 @@ fn Context.has_same_route(self, other: Context) -> Bool {
 
 data Visit { stop: Int, arrives: Int, leaves: Int, departs: Bool }
 
-// A printed journey or a repeat. `interval` is that of the panel on its right.
+// A printed journey or a repeat. `interval` is that of the panel on its right, and `reach` the
+// minutes up to that panel's last time, if it has one.
 data Run {
   context: Context,
   number: Text,
@@ -143,6 +153,7 @@ data Run {
   working: Working,
   visits: List<Visit>,
   interval: Headway?,
+  reach: Int?,
   page: Int = 1,
   is_repeat: Bool = false,
 }
@@ -194,6 +205,12 @@ fn can_bound_panel(left: Run, right: Run, style: Style) -> Bool {
     and Half.all.any(half => style.has(half, left) and style.has(half, right))
 }
 
+// An early bus would read as a night bus after a last time that's over 12 hours later.
+fn could_make_night_bus(run: Run, later: [Run]) -> Bool {
+  last = run.visits[run.visits.size - 1].arrives + (run.reach else return false)
+  later.any(other => other.visits[0].leaves < min(4 * 60, last - 12 * 60))
+}
+
 fn printed_runs(section: Section, context: Context, earlier: [Run]) -> List<Run> {
   style = section.style
   var runs = List<Run>(), start: Int = context.opening.start, course = context.opening.course
@@ -214,6 +231,11 @@ fn printed_runs(section: Section, context: Context, earlier: [Run]) -> List<Run>
       working: course.working,
       visits: visits_of(course, start, style),
       interval: bus.repeats_every,
+      reach: if (bus.repeats_every, bus.slack) is (some(minutes), some(slack)) {
+        minutes + slack
+      } else {
+        none
+      },
     })
 
     start += bus.after_previous
@@ -223,7 +245,9 @@ fn printed_runs(section: Section, context: Context, earlier: [Run]) -> List<Run>
   has_numbers = style.has_numbers or runs.any(run => style.first_half(run) is :lower)
   for at in 0..runs.size {
     if not has_numbers { runs[at].number = "" }
-    has_panel = runs.get(at + 1) is some(next) and can_bound_panel(runs[at], next, style)
+    if could_make_night_bus(runs[at], runs[at + 1..]) { runs[at].reach = none }
+    has_panel = runs[at].reach is not none
+      or (runs.get(at + 1) is some(next) and can_bound_panel(runs[at], next, style))
     if not has_panel { runs[at].interval = none }
   }
 
@@ -279,7 +303,7 @@ fn print_row(label: Str, cells: [Text], gaps: [Text], style: Style) -> Text {
   has_only_dashes = cells.all(text => text == "-")
   for at, text in cells {
     shown = if text == "-" and style.leaves_blanks and not has_only_dashes { "" } else { text }
-    line += " {(gaps.get(at) else "").pad_end(12)}"
+    line += " {(gaps.get(at) else "").pad_end(27)}"
     line += if style.aligns_right { shown.pad_start(5) } else { shown.pad_end(5) }
   }
 
@@ -314,11 +338,21 @@ fn rows_of(half: Half, style: Style) -> List<(Int, RowKind)> {
 // The words between a column and the next, if both are in this half.
 fn panel_words(runs: [Run], left: Int, half: Half, style: Style) -> Text {
   minutes = runs.get(left)?.interval else return ""
-  if style.has(half, runs[left]) and style.has(half, runs[left + 1]) {
+  if runs[left].reach is none and style.has(half, runs[left]) and style.has(half, runs[left + 1]) {
     "joka {minutes} min"
   } else {
     ""
   }
+}
+
+// The words of a panel with a last time, which each half measures from its own first time.
+fn timed_panel_words(run: Run, half: Half, style: Style) -> Text? {
+  first = try start_in_half(run, half, style)
+  last = first + try run.reach
+  is_short = not style.counts_past_24 and day <= last < day + min(first, 4 * 60)
+  hour = if is_short { last / 60 - 24 } else { last / 60 }
+  minutes = if last % 60 == 0 { "" } else { ".{(last % 60).zero_pad(2)}" }
+  "joka {try run.interval} min klo {hour}{minutes} asti"
 }
 
 fn print_table(printed: Table, tables: [Table], runs: [Run], style: Style) -> Text {
@@ -334,6 +368,10 @@ fn print_table(printed: Table, tables: [Table], runs: [Run], style: Style) -> Te
   panels.push(panel_words(runs, columns[columns.size - 1], printed.half, style))
   if style.edge is :after_left { panels[0] = "" }
   if style.edge is :before_right { panels[columns.size] = "" }
+  for index, at in columns {
+    if timed_panel_words(runs[at], printed.half, style) is some(words) { panels[index + 1] = words }
+  }
+
   for index, (stop, kind) in rows_of(printed.half, style) {
     name = runs[0].context.name_of(stop)
     label = match kind {
@@ -378,10 +416,11 @@ fn lay_out(runs: [Run], style: Style, first_page: Int) -> List<Table> {
 }
 
 // A repeat is left out on the days when it's printed, under any heading of its line.
-fn repeats_after(run: Run, next: Run, printed: [Run]) -> List<Run> {
+fn repeats_after(run: Run, later: [Run], printed: [Run]) -> List<Run> {
   interval = run.interval else return []
   var repeats = List<Run>()
-  for minutes in 1..(lead(run, next) else panic("a panel's buses share a stop")) {
+  reach = run.reach else ((lead(run, later[0]) else panic("a panel's buses share a stop")) - 1)
+  for minutes in 1..=reach {
     if minutes % interval != 0 { continue }
     var again = Run { ..run, number: "", is_repeat: true }
     for edit visit in again.visits {
@@ -439,9 +478,7 @@ fn make_book(sections: [Section]) -> Book {
         if section.style.first_half(runs[at]) != printed.half { continue }
         run = Run { ..runs[at], page: printed.page }
         book.runs.push(run)
-        if runs.get(at + 1) is some(next) {
-          book.runs.extend(repeats_after(run, next, all_printed))
-        }
+        book.runs.extend(repeats_after(run, runs[at + 1..], all_printed))
       }
     }
 
