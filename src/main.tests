@@ -481,6 +481,175 @@ test "an impossible date in the calendar is a fault, and a --date after its span
   })
 }
 
+fn with_pages(pages: Str, scene: fn()) {
+  scenarios.run(main, autostart: false, files: [("p.txt", pages)], scene)
+}
+
+test "a panel with a last time needs no journey on its right" with scenarios {
+  pages = """
+    Linja 4
+    Tori     6.00  joka tunti
+    Satama   6.20  klo 9.00 asti
+    """
+
+  stdout = """
+    journey,line,trip,days,page,source,stop,arrival,departure
+    1,4,,Mon-Sun,1,printed,Tori,06:00,06:00
+    1,4,,Mon-Sun,1,printed,Satama,06:20,
+    2,4,,Mon-Sun,1,repeat,Tori,07:00,07:00
+    2,4,,Mon-Sun,1,repeat,Satama,07:20,
+    3,4,,Mon-Sun,1,repeat,Tori,08:00,08:00
+    3,4,,Mon-Sun,1,repeat,Satama,08:20,
+    4,4,,Mon-Sun,1,repeat,Tori,09:00,09:00
+    4,4,,Mon-Sun,1,repeat,Satama,09:20,
+
+    """
+
+  with_pages(pages, () => {
+    expect run_command("journeys p.txt") == CommandResult { stdout }
+  })
+}
+
+test "a last time ends a panel before the next column" with scenarios {
+  pages = """
+    Linja 4  Ma-pe
+    Vuoro       1                     3
+    Tori     6.00  ja sitten       9.00
+    Koulu    6.12  20 min välein      |
+    Satama   6.25  klo 7.10 asti   9.20
+    """
+
+  stdout = """
+    Departures from Tori
+
+    Time   Days     Line  Trip  To      Arrives
+    06:00  Mon-Fri  4     1     Satama  06:25
+    06:20  Mon-Fri  4           Satama  06:45
+    06:40  Mon-Fri  4           Satama  07:05
+    07:00  Mon-Fri  4           Satama  07:25
+    09:00  Mon-Fri  4     3     Satama  09:20
+
+    """
+
+  with_pages(pages, () => {
+    expect run_command("departures p.txt Tori") == CommandResult { stdout }
+  })
+}
+
+test "a last time after midnight makes the next column a night bus" with scenarios {
+  pages = """
+    Linja 4  Perjantaisin
+    Tori    12.30  joka 3. tunti   1.45
+    Satama  12.50  klo 0.30 asti   2.05
+    """
+
+  stdout = """
+    Departures from Tori on Fri
+
+    Time   Days  Line  Trip  To      Arrives
+    12:30  Fri   4           Satama  12:50
+    15:30  Fri   4           Satama  15:50
+    18:30  Fri   4           Satama  18:50
+    21:30  Fri   4           Satama  21:50
+    24:30  Fri   4           Satama  24:50
+    25:45  Fri   4           Satama  26:05
+
+    Times from 24:00 on are in the night that follows the days shown.
+
+    """
+
+  with_pages(pages, () => {
+    expect run_command("departures p.txt Tori --day fri") == CommandResult { stdout }
+  })
+}
+
+test "a last time's repeats keep their own heading's days" with scenarios {
+  pages = """
+    Linja 4  Ma-pe
+    Tori    20.00  joka tunti
+    Satama  20.20  klo 22 asti
+
+    Lauantaisin
+    Tori     6.00
+    Satama   6.20
+    """
+
+  stdout = """
+    Departures from Tori
+
+    Time   Days     Line  Trip  To      Arrives
+    06:00  Sat      4           Satama  06:20
+    20:00  Mon-Fri  4           Satama  20:20
+    21:00  Mon-Fri  4           Satama  21:20
+    22:00  Mon-Fri  4           Satama  22:20
+
+    """
+
+  with_pages(pages, () => {
+    expect run_command("departures p.txt Tori") == CommandResult { stdout }
+  })
+}
+
+test "a last time beside a continuation repeats the whole journey" with scenarios {
+  pages = """
+    Linja 4  Sivu 1
+    Tori     6.00
+    Koulu    6.30
+    Jatkuu      2
+
+    Linja 4  Sivu 2
+    Koulu    6.35  joka tunti
+    Satama   7.00  klo 8.30 asti
+    """
+
+  stdout = """
+    journey,line,trip,days,page,source,stop,arrival,departure
+    1,4,,Mon-Sun,1,printed,Tori,06:00,06:00
+    1,4,,Mon-Sun,1,printed,Koulu,06:30,06:35
+    1,4,,Mon-Sun,1,printed,Satama,07:00,
+    2,4,,Mon-Sun,1,repeat,Tori,07:00,07:00
+    2,4,,Mon-Sun,1,repeat,Koulu,07:30,07:35
+    2,4,,Mon-Sun,1,repeat,Satama,08:00,
+
+    """
+
+  with_pages(pages, () => {
+    expect run_command("journeys p.txt") == CommandResult { stdout }
+  })
+}
+
+test "a last time that leaves no room, or a second one, is reported" with scenarios {
+  (rows, message) = each(
+    ("Satama   6.20  klo 6.30 asti", "this panel's last time leaves no room for a repeat"),
+    (
+      "Koulu    6.10  klo 9 asti\nSatama   6.20  klo 11 asti",
+      "this panel has more than one last time",
+    ),
+  )
+
+  with_pages("Linja 4\nTori     6.00  joka tunti\n{rows}\n", () => {
+    expect run_command("journeys p.txt")
+      == CommandResult { exit_code: 1, stderr: "timetable: p.txt:2:16: {message}\n" }
+  })
+}
+
+test "a period that stands over one column is reported" with scenarios {
+  pages = """
+    Linja 4  Ma-pe
+                        1.6.-15.8.
+    Tori     6.00  7.00    8.00
+    Satama   6.20  7.20    8.20
+    """
+
+  with_calendar(pages, "voimassa = 1.6.1990-31.5.1991\n", () => {
+    expect run_command("journeys p.txt --calendar c.txt") == CommandResult {
+      exit_code: 1,
+      stderr: "timetable: p.txt:2:21: this period may be meant for one column. Give that column a "
+        + "letter, or begin the heading at the margin\n",
+    }
+  })
+}
+
 test "a reader that goes away ends the tool with 141" with scenarios {
   with_tool(() => {
     process = start_command("journeys in")

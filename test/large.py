@@ -1,8 +1,9 @@
 #!/usr/bin/env python3
 # Runs the built program on a book of 2,000 pages, on single pages that are very wide or tall, and on
-# one very long journey. The book is also read with a calendar of 1,000 days.
+# one very long journey. The book is also read with last times, and with a calendar of 1,000 days.
 import datetime
 import os
+import re
 import subprocess
 
 
@@ -37,6 +38,13 @@ assert rows[-1] == "60000,999,,Mon-Sun,1999,printed,Tie 999/39,25:19,", rows[-1]
 times = [row[:5] for row in run(book, "departures", "Keskusta")[3:-2]]
 assert times == [f"{t // 60:02}:{t % 60:02}" for t in range(325, 1506, 20) for _ in range(1000)]
 
+# A last time in place of each line's second column gives the same buses.
+timed = re.sub(r"(20 min välein) +(\S+)$", r"\1 klo \2 asti", book, flags=re.M)
+timed = re.sub(r"(\d) {16,}\S+$", r"\1", timed, flags=re.M)
+assert run(timed, "journeys") == rows[:1] + [
+    row if (int(row.split(",")[0]) - 1) % 60 == 0 else row.replace("printed", "repeat")
+    for row in rows[1:]]
+
 # Each date has an entry of its own, and every tenth has no buses.
 span = [datetime.date(1990, 1, 1) + datetime.timedelta(at) for at in range(1000)]
 printed = [f"{date.day}.{date.month}.{date.year}" for date in span]
@@ -57,6 +65,9 @@ assert "  Tue; not koulupäivinä; 20.9.-30.9.  " in rows[3], rows[3]
 wide = f"Aura {time(360) * 100_000}\nKyrö {time(380) * 100_000}"
 assert len(run(wide, "journeys")) == 1 + 200_000
 
+wide = f"Aura {'6.00  joka tunti     ' * 100_000}\nKyrö {'6.20  klo 7.00 asti  ' * 100_000}"
+assert len(run(wide, "journeys")) == 1 + 400_000
+
 tall = "\n".join(f"Tie {stop:<8}{time(300 + stop // 100)}" for stop in range(100_000))
 assert len(run(tall, "journeys")) == 1 + 100_000
 
@@ -67,3 +78,8 @@ last = "Sivu 50000\nVuoro           9\nAura   1.10  1.30\nKyrö   1.20  1.40\n"
 rows = run("".join(pages) + last, "journeys")
 assert len(rows) == 1 + 50_001 + 2, len(rows)
 assert rows[-1] == "2,,9,Mon-Sun,50000,printed,Kyrö,25:40,", rows[-1]
+
+# The same journey has a panel on every page, each with its own last time.
+pages = [page.replace("\nJatkuu", f"  hourly klo {time(1060 + at // 100).strip()} asti\nJatkuu")
+         for at, page in enumerate(pages, 1)]
+assert len(run("".join(pages) + last, "journeys")) == 1 + 2 * 50_001 + 2
