@@ -290,6 +290,19 @@ pub fn expand(printed: [Journey], panels: [Panel]) -> List<Journey> {
     every found in panels { is_filled(result, printed, found) }
   }
 
+  // No repeat starts after a last time, whichever of its original's panels has one.
+  claim if succeeds {
+    every at, trip in result {
+      every found in panels {
+        if trip.is_repeat
+            and found.opening + 1 == result[..at].count(other => not other.is_repeat)
+            and found.end is :last_time(time) {
+          trip.start() <= time
+        }
+      }
+    }
+  }
+
   // No repeat is a printed journey over again, on any date.
   claim if succeeds {
     every again in result {

@@ -83,14 +83,15 @@ spec fn last_time_of(legs: [Leg], linked: Chains, trip: Journey, beside_legs: Pa
   if printed < 4 * 60 and printed < first { printed + 24 * 60 } else { printed }
 }
 
+spec fn is_later(time: Int?, other: Int) -> Bool { time is some(known) and known > other }
+
 // Holds if a leg begins after this time, or a panel that it opens has a last time after it.
 spec fn goes_past(found: Columns, linked: Chains, trip: Journey, at: Size, time: Int) -> Bool {
-  (start_of(found.legs, linked, trip, at) is some(start) and start > time)
-    or any opened in found.panels {
-      opened.opening == at
-        and last_time_of(found.legs, linked, trip, opened) is some(last)
-        and last > time
-    }
+  opaque
+
+  is_later(start_of(found.legs, linked, trip, at), time) or any opened in found.panels {
+    opened.opening == at and is_later(last_time_of(found.legs, linked, trip, opened), time)
+  }
 }
 
 // Notes when each of the journey's legs begins. `starts` has a place for every leg.
@@ -153,7 +154,7 @@ spec fn is_start_of(
     and found.routes.get(at) == start.route
     and start.dates == trip.service.dates
     and every time: Int {
-      (start.time is some(latest) and latest > time) == goes_past(found, linked, trip, at, time)
+      is_later(start.time, time) == goes_past(found, linked, trip, at, time)
     }
 }
 
@@ -228,15 +229,62 @@ fn first_time_in(
   if linked.legs[position][0] == at { journeys[position].calls[0].arrives } else { starts[at] }
 }
 
-// The time by which a leg counts for the columns to its right, given the panels that it opens. A
-// last time counts as a column with the same days, so only the latest of them all matters.
-fn counted_time(start: Int?, first: Int?, opened: [Panel]) -> Int? {
-  var latest = start
-  for each_panel in opened {
-    if each_panel.end is :last_time(printed) and first is some(time) {
-      last = night.place_last_time(printed, time)
-      latest = max(latest else last, last)
+// For each leg, the panels with a last time that it opens.
+type TimedPanels = Map<Size, List<Panel>>
+
+spec fn lists_timed(timed: TimedPanels, panels: [Panel]) -> Bool {
+  (every at, opened in timed {
+    every each_panel in opened { each_panel.opening == at and panels.has(each_panel) }
+  })
+    and every each_panel in panels {
+      if each_panel.end is :last_time(_) {
+        timed.get(each_panel.opening) is some(opened) and opened.has(each_panel)
+      }
     }
+}
+
+fn timed_by_opening(panels: [Panel]) -> TimedPanels {
+  claim lists_timed(result, panels)
+
+  panels
+    .filter(each_panel => each_panel.end is :last_time(_))
+    .group_by(each_panel => each_panel.opening)
+}
+
+// The time by which a leg counts for the columns to its right. A last time counts as a column with
+// the same days, so only the latest of them all matters.
+fn counted_time(
+  found: Columns,
+  linked: Chains,
+  journeys: [Journey],
+  starts: [Int?],
+  timed: TimedPanels,
+  at: Size,
+) -> Int? {
+  proved require are_starts(starts, found.legs, linked, journeys)
+    and lists_timed(timed, found.panels)
+  claim if journey_of(linked, journeys, at) is some(trip) {
+    every time: Int {
+      is_later(result, time) == goes_past(found, linked, trip, at, time)
+    }
+  }
+
+  var latest = starts[at]
+  opened = timed.get(at) else return latest
+  first = first_time_in(found.legs, linked, journeys, starts, at) else return latest
+  for done, each_panel in opened {
+    invariant if journey_of(linked, journeys, at) is some(trip) {
+      every time: Int {
+        is_later(latest, time)
+          == (is_later(starts[at], time) or any earlier in opened[..done] {
+            is_later(last_time_of(found.legs, linked, trip, earlier), time)
+          })
+      }
+    }
+
+    :last_time(printed) = each_panel.end else continue
+    last = night.place_last_time(printed, first)
+    latest = max(latest else last, last)
   }
 
   latest
@@ -338,9 +386,7 @@ fn follow_columns(found: Columns, linked: Chains) -> Followed {
 
   legs = found.legs
   closed_by = found.panels.group_by(each_panel => each_panel.closing().map(at => linked.of_leg[at]))
-  timed_by = found.panels
-    .filter(each_panel => each_panel.end is :last_time(_))
-    .group_by(each_panel => each_panel.opening)
+  timed = timed_by_opening(found.panels)
   var journeys = List<Journey>(), latest = LatestStarts.new()
   var starts = List<Int?>.filled(legs.size, none)
   for at, column in legs {
@@ -391,11 +437,7 @@ fn follow_columns(found: Columns, linked: Chains) -> Followed {
       note_starts(edit starts, legs, chain, journeys[position])
     }
 
-    var counted = starts[at]
-    if timed_by.get(at) is some(opened) {
-      counted = counted_time(counted, first_time_in(legs, linked, journeys, starts, at), opened)
-    }
-
+    counted = counted_time(found, linked, journeys, starts, timed, at)
     latest.add(Start { route, time: counted, dates: journeys[position].service.dates })
   }
 
@@ -406,6 +448,19 @@ fn follow_columns(found: Columns, linked: Chains) -> Followed {
 // column on the left, which may be well into its journey.
 fn beside_journeys(beside_legs: Panel, legs: [Leg], linked: Chains, followed: Followed) -> Panel {
   proved require are_starts(followed.starts, legs, linked, followed.journeys)
+
+  // A repeat may start as much later than its original as the last time is after the first time in
+  // the column. Only a column that has none gets the panel refused.
+  claim if journey_of(linked, followed.journeys, beside_legs.opening) is some(trip)
+      and beside_legs.end is :last_time(_) {
+    if first_time_of(legs, linked, trip, beside_legs.opening) is some(first) {
+      succeeds
+        and result.end is :last_time(time)
+        and last_time_of(legs, linked, trip, beside_legs) == first + time - trip.start()
+    } else {
+      fails
+    }
+  }
 
   opening = linked.of_leg[beside_legs.opening]
   end: panel.End = match beside_legs.end {
