@@ -329,7 +329,6 @@ pub fn expand(printed: [Journey], panels: [Panel]) -> List<Journey> {
       }
     }
 
-    proof keeps_repeats(journeys, [trip], printed, panels)
     journeys.push(trip)
     prove journeys.filter(other => not other.is_repeat) == printed[..at + 1]
     found = distinct.get(at) else continue

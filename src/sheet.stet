@@ -41,6 +41,7 @@ pub fn departures(journeys: [Journey], stop: Stop, chosen: Dates) -> List<Depart
       found.trip < trip and sheet.count(other => other == found) == 1
     }
 
+    // The sheet lacks no departure of the journeys so far.
     invariant every earlier in 0..trip {
       every call in 0..journeys[earlier].calls.size {
         if belongs(journeys[earlier], call, stop, chosen) {
