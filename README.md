@@ -57,7 +57,18 @@ Only the stops' rows are required. What belongs to a column has to overlap its t
 | A journey's number | A `Vuoro` or `Trip` row |
 | A continuation | The page's number in a `Jatkuu` or `Continues` row under the column. It goes on in that page's column with the same number, or in order if there are no numbers |
 | A repeat panel | Words between two columns, over any number of rows: `joka 20. minuutti`, `puolen tunnin välein`, `then every 15 minutes until`, `hourly`. The journey on the left repeats, up to the one on the right |
+| A panel's last time | `klo 9 asti` or `klo 9.30 asti` among its words, on one row, with single spaces |
 | A remark | A line that begins with `#`, indented or not. So `#` can't be a day letter, and `# =` before a word is refused |
+
+A panel with a last time needs no journey on its right, and a column that stands there doesn't close it:
+
+    Tori     6.00  joka tunti
+    Satama   6.20  klo 9.00 asti
+
+The repeats leave Tori at 7.00, 8.00 and 9.00. They go up to and including the last time, measured from
+the first time in the column on the left, even if that's a continuation. A last time that's before 4.00,
+and earlier than that first time, is in the night that follows, and `klo 24.30 asti` works too. A panel
+is refused if it has two last times, any other time of day, or no room for a repeat.
 
 A row with no time or bar is a stop only if that stop has a time or a bar somewhere in the file, or the
 row has a single dash under one of its table's columns. Any other, such as `Paluu ......`, is refused.
@@ -144,6 +155,8 @@ These are read with no warning:
 - Text alone can't always tell a place from a restriction. One that's spelled like a place name, as in
   `Turku - Aura Koulupäivinä`, still passes for one, and is ignored, unless a calendar has it as a
   one-word name. So is a legend's sign that touches a name, as in `Turku - Aura*`.
+- Repeats that run past the next column, up to a last time, don't give way to that column's own repeats.
+  A bus that both panels give is listed twice.
 - A name for weekdays or `Ympäri vuoden` on a line of its own is a heading for the whole table, even if
   it stands over one column. Give that column a letter instead.
 
@@ -171,9 +184,9 @@ Following a column
   pass a stop and depart from it.
 
 Midnight
-- A column begins after midnight just when NOTES.md's rules say so. One that closes no panel never
-  does if it begins at 4.00 or later, or is the first of its route. Which route a table belongs to is
-  only tested.
+- A column begins after midnight just when NOTES.md's rules say so, counting the last times before it.
+  One that closes no panel never does if it begins at 4.00 or later, or is the first of its route. Which
+  route a table belongs to is only tested.
 - For the columns beside it, a continuation counts by the time that its journey has reached at its first
   time. That printing 0.10 or 24.10 there gives the same journeys in the end is only tested.
 
@@ -189,12 +202,17 @@ Panels
 - The final list has each printed journey once, unchanged and in order.
 - Every other journey in it is a panel's repeat: the journey on the left, moved by whole intervals.
   The repeats fill the time up to the journey on the right exactly, each once, also beside a short
-  working.
+  working. With a last time, they fill the time up to and including that.
+- No repeat is later than a last time allows, on whichever of its journey's pages that's printed. It's
+  measured from the first time in the column on the left, and is in the night just when the rule above
+  says so. Reading it from the panel's words is only tested.
 - A repeat is left out on just those dates when its line has a printed journey with the same calls. So
   none is a printed journey over again.
-- Once read, a panel is refused just if its two journeys have no date in common or no stop at which to
-  compare them, the right one isn't later, or another panel repeats the same journey differently.
-  Finding the two journeys that a panel stands between is only tested.
+- Once read, a panel with no last time is refused just if its two journeys have no date in common or no
+  stop at which to compare them, or the right one isn't later. One with a last time is refused just if
+  that leaves no room for a repeat, or the column on its left has no time. Apart from those, a panel is
+  refused just if another repeats the same journey differently. Finding the journeys that a panel stands
+  beside is only tested.
 
 Output
 - A sheet's list has each departure that the journeys make from the stop on any of the chosen dates,
@@ -215,10 +233,10 @@ crash.
 The tests use examples, damaged pages, rows out of place or with no times, blank and ruled lines among
 stops, made-up headings, legends, lists of days and panels, evenings that are printed with 0.10 and with
 24.10, a book of 2,000 pages, and made-up services that are printed as pages and read back. Those have
-two lines in both directions, day headings, short workings, arrival rows, night buses, and columns that
-are spread over up to four pages. The times of circular routes, and those that a panel gives for a whole
-evening, are only in examples.
+two lines in both directions, day headings, short workings, arrival rows, night buses, last times, and
+columns that are spread over up to four pages. The times of circular routes, those that a panel gives for
+a whole evening, and night buses that only a last time shows to be so, are only in examples.
 
 Made-up calendars, with holidays, periods, seasons and panels around midnight, are compared with a model
 that goes a date at a time. Continuations with periods are only in examples. The book of 2,000 pages is
-also read with a calendar of 1,000 days.
+also read with last times, and with a calendar of 1,000 days.
