@@ -184,9 +184,11 @@ Following a column
   pass a stop and depart from it.
 
 Midnight
-- A column begins after midnight just when NOTES.md's rules say so, counting the last times before it.
-  One that closes no panel never does if it begins at 4.00 or later, or is the first of its route. Which
-  route a table belongs to is only tested.
+- A journey's first column is moved past midnight just when NOTES.md's rules say so, counting the last
+  times before it. One that closes no panel is never moved if it begins at 4.00 or later, or is the first
+  of its route.
+- On a journey's later pages, only a panel that it closes can move it. An evening column or a last time
+  there doesn't, so such a night bus comes out a day early unless its first time is written like 24.30.
 - For the columns beside it, a continuation counts by the time that its journey has reached at its first
   time. That printing 0.10 or 24.10 there gives the same journeys in the end is only tested.
 
@@ -201,18 +203,19 @@ Continuations
 Panels
 - The final list has each printed journey once, unchanged and in order.
 - Every other journey in it is a panel's repeat: the journey on the left, moved by whole intervals.
-  The repeats fill the time up to the journey on the right exactly, each once, also beside a short
-  working. With a last time, they fill the time up to and including that.
-- No repeat is later than a last time allows, on whichever of its journey's pages that's printed. It's
-  measured from the first time in the column on the left, and is in the night just when the rule above
-  says so. Reading it from the panel's words is only tested.
-- A repeat is left out on just those dates when its line has a printed journey with the same calls. So
-  none is a printed journey over again.
-- Once read, a panel with no last time is refused just if its two journeys have no date in common or no
-  stop at which to compare them, or the right one isn't later. One with a last time is refused just if
-  that leaves no room for a repeat, or the column on its left has no time. Apart from those, a panel is
-  refused just if another repeats the same journey differently. Finding the journeys that a panel stands
-  beside is only tested.
+- A panel's repeats fill the time up to the journey on its right, even if one of the two is a short
+  working. With a last time, they fill the time up to and including that. A journey's own repeats are
+  there once each, but the panels of two journeys may give the same bus.
+- No repeat is later than a last time allows, on whichever of its journey's pages that's printed. The
+  last time is measured, and placed in the night, as "The pages" says.
+- A repeat is left out on just those dates when its line has a printed journey with exactly the same
+  stops and times. Any difference keeps both, even a departure at the last stop, which the output doesn't
+  show. So a last time that reaches the journey on its right can still list that bus twice.
+- Once it has been read, a panel is refused just if:
+  - it has no last time, and its two journeys have no date in common, or no stop at which to compare
+    them, or the right one isn't later;
+  - its last time leaves no room for a repeat, or the column on its left has no time; or
+  - another panel repeats the same journey differently.
 
 Output
 - A sheet's list has each departure that the journeys make from the stop on any of the chosen dates,
@@ -220,8 +223,10 @@ Output
 - Apart from the help, nothing goes to standard output unless all of the pages were accepted.
 
 Only tested:
-- Reading the text into headings, routes, stops, columns, times, days, periods, feet and panels. That
-  includes refusing what can't be understood, and saying where it is.
+- Reading the text into headings, routes, stops, columns, times, days, periods, feet, panels and last
+  times. That includes refusing what can't be understood, and saying where it is.
+- Which route a table belongs to, and which journeys a panel stands beside. At a table's edge, that's the
+  route's previous or next column, even if it's under a heading for other days.
 - The few lines of `timetable.list_journeys` that pass each proved step's answer to the next. Of them,
   only the number of printed journeys is proved.
 - Turning `--day` or `--date` into dates.
