@@ -650,6 +650,59 @@ test "a period that stands over one column is reported" with scenarios {
   })
 }
 
+test "a repeat gives way to a slower bus on its right that leaves at the same minute"
+    with scenarios {
+  pages = """
+    Linja 4
+    Tori     6.00  joka tunti     9.00
+    Satama   6.20  klo 9.00 asti  9.25
+    """
+
+  stdout = """
+    journey,line,trip,days,page,source,stop,arrival,departure
+    1,4,,Mon-Sun,1,printed,Tori,06:00,06:00
+    1,4,,Mon-Sun,1,printed,Satama,06:20,
+    2,4,,Mon-Sun,1,repeat,Tori,07:00,07:00
+    2,4,,Mon-Sun,1,repeat,Satama,07:20,
+    3,4,,Mon-Sun,1,repeat,Tori,08:00,08:00
+    3,4,,Mon-Sun,1,repeat,Satama,08:20,
+    4,4,,Mon-Sun,1,printed,Tori,09:00,09:00
+    4,4,,Mon-Sun,1,printed,Satama,09:25,
+
+    """
+
+  with_pages(pages, () => {
+    expect run_command("journeys p.txt") == CommandResult { stdout }
+  })
+}
+
+test "a repeat gives way on just the days of the bus on its right, and later ones stay"
+    with scenarios {
+  pages = """
+    Linja 4
+    Päivät                       M-P
+    Tori     6.00  joka tunti   8.00
+    Koulu    6.10  klo 9 asti      |
+    Satama   6.20               8.15
+    """
+
+  stdout = """
+    Departures from Tori
+
+    Time   Days     Line  Trip  To      Arrives
+    06:00  Mon-Sun  4           Satama  06:20
+    07:00  Mon-Sun  4           Satama  07:20
+    08:00  Sat,Sun  4           Satama  08:20
+    08:00  Mon-Fri  4           Satama  08:15
+    09:00  Mon-Sun  4           Satama  09:20
+
+    """
+
+  with_pages(pages, () => {
+    expect run_command("departures p.txt Tori") == CommandResult { stdout }
+  })
+}
+
 test "a reader that goes away ends the tool with 141" with scenarios {
   with_tool(() => {
     process = start_command("journeys in")
