@@ -115,6 +115,7 @@ data Bus {
   after_previous: Slots,
   closes_panel: Bool,
   to_last_time: Slots?,
+  is_slow: Bool,
 }
 
 type Buses = List<Bus> where 1 <= it.size <= 4
@@ -127,7 +128,14 @@ type Sections = List<Section> where 1 <= it.size <= 4
 
 // `until` is the slot of the bus that closes the panel on its right, or the one after its last
 // time.
-data Run { line: Int, slot: Int, periods: List<Period>, dates: List<Int>, until: Int? = none }
+data Run {
+  line: Int,
+  slot: Int,
+  is_slow: Bool,
+  periods: List<Period>,
+  dates: List<Int>,
+  until: Int? = none,
+}
 
 fn dates_of(year: Year, week: Int, periods: [Period]) -> List<Int> {
   List.filled_by(year.size(), at => Int(at)).filter(at => {
@@ -171,6 +179,7 @@ fn make_book(year: Year, sections: [Section]) -> Book {
       var run = Run {
         line,
         slot,
+        is_slow: bus.is_slow,
         periods: all,
         dates: dates_of(year, week & (bus.week else 127), all),
       }
@@ -189,7 +198,7 @@ fn make_book(year: Year, sections: [Section]) -> Book {
       }
 
       upper += "  {words.pad_end(11)}  {print_time(slot, 0)}{letter}"
-      lower += "  {" ".repeat(11)}  {print_time(slot, 10)} "
+      lower += "  {" ".repeat(11)}  {print_time(slot, if bus.is_slow { 15 } else { 10 })} "
       if bus.to_last_time is some(slots) {
         run.until = slot + slots + 1
         upper += "  klo {print_time(slot + slots, 0)} asti"
@@ -214,11 +223,15 @@ data Trip { run: Run, lost: List<Int> = [] }
 
 fn with_repeats(printed: [Run]) -> List<Trip> {
   var trips = List<Trip>()
-  for run in printed {
+  for column, run in printed {
     trips.push(Trip { run })
     for slot in run.slot + 1..(run.until else 0) {
-      same = printed.filter(other => other.line == run.line and other.slot == slot)
-      taken = Set.of(same.flat_map(other => other.dates))
+      var taken = Set<Int>()
+      for other_column, other in printed {
+        if other.line != run.line or other.slot != slot { continue }
+        if other.is_slow == run.is_slow or other_column == column + 1 { taken.extend(other.dates) }
+      }
+
       dates = run.dates.filter(at => not taken.has(at))
       if dates.is_empty() { continue }
       trips.push(Trip {

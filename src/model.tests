@@ -415,8 +415,36 @@ fn lay_out(runs: [Run], style: Style, first_page: Int) -> List<Table> {
   tables
 }
 
-// A repeat is left out on the days when it's printed, under any heading of its line.
-fn repeats_after(run: Run, later: [Run], printed: [Run]) -> List<Run> {
+// A bus's column in one table. `at` is its position in its section's runs, and `ends` has the
+// table's first and last stop.
+data Column { section: Int, at: Int, ends: (Int, Int), run: Run }
+
+fn columns_of(section: Int, runs: [Run], style: Style) -> List<Column> {
+  lay_out(runs, style, 1).flat_map(printed => {
+    rows = rows_of(printed.half, style)
+    ends = (rows[0].0, rows[rows.size - 1].0)
+    printed.columns.map(at => Column { section, at, ends, run: runs[at] })
+  })
+}
+
+// The buses on the right of a bus's last times, which may be in a later section.
+fn right_of_last_times(columns: [Column], section: Int, at: Int) -> List<Run> {
+  var found = List<Run>()
+  for index, own in columns {
+    if (own.section, own.at) != (section, at) or own.run.reach is none { continue }
+    next = columns[index + 1..].first_where(other => {
+      other.ends == own.ends and other.run.context.has_same_route(own.run.context)
+    })
+
+    if next is some(right) { found.push(right.run) }
+  }
+
+  found
+}
+
+// A repeat is left out on the days when it's printed, under any heading of its line, or when a bus
+// on its panel's right leaves with it.
+fn repeats_after(run: Run, later: [Run], printed: [Run], on_right: [Run]) -> List<Run> {
   interval = run.interval else return []
   var repeats = List<Run>()
   reach = run.reach else ((lead(run, later[0]) else panic("a panel's buses share a stop")) - 1)
@@ -432,6 +460,10 @@ fn repeats_after(run: Run, later: [Run], printed: [Run]) -> List<Run> {
       if other.context.has_same_route(run.context) and other.visits == again.visits {
         again.week &= ~other.week
       }
+    }
+
+    for right in on_right {
+      if lead(again, right) == 0 { again.week &= ~right.week }
     }
 
     if again.week != 0 { repeats.push(again) }
@@ -460,9 +492,11 @@ fn print_heading(section: Section, context: Context, page: Int, is_first: Bool) 
 
 fn make_book(sections: [Section]) -> Book {
   var by_section = List<List<Run>>(), all_printed = List<Run>(), context = Context {}
-  for section in sections {
+  var columns = List<Column>()
+  for index, section in sections {
     context = context.next(section)
     runs = printed_runs(section, context, all_printed)
+    columns.append(columns_of(index, runs, section.style))
     all_printed.extend(runs)
     by_section.push(runs)
   }
@@ -478,7 +512,8 @@ fn make_book(sections: [Section]) -> Book {
         if section.style.first_half(runs[at]) != printed.half { continue }
         run = Run { ..runs[at], page: printed.page }
         book.runs.push(run)
-        book.runs.extend(repeats_after(run, runs[at + 1..], all_printed))
+        on_right = right_of_last_times(columns, index, at)
+        book.runs.extend(repeats_after(run, runs[at + 1..], all_printed, on_right))
       }
     }
 
