@@ -12,8 +12,8 @@
 1. Times never run backward within a journey.
 2. A trip that crosses midnight keeps the service day on which it began.
 3. A stop that a bus passes without stopping never gets a departure.
-4. A repeat panel never duplicates the printed journeys on either side of it, and leaves out none
-   of the buses between them, or up to its last time if it has one.
+4. On no date does a panel duplicate the printed journey on either side of it. Of the buses between
+   them, or up to its last time, a repeat goes missing only where another bus stands for it.
 5. A column that continues on a later page is one journey, and not two.
 6. A stop's sheet has every departure from that stop, in order, and no others.
 7. A page that can't be understood is refused, with the place of the fault, and nothing is written.
@@ -23,7 +23,7 @@
     gives the same journeys.
 11. A printed journey is in `dates`, and on a date's sheets, just when the calendar, its weekdays and
     all its periods allow that service date, even if it runs after midnight.
-12. On no date does a repeat double a printed journey, or go missing without one.
+12. On no date does a repeat have the very same calls as a printed journey of its line.
 13. Without a calendar, no period or calendar's name is understood, and the commands answer as if each
     weekday were one date.
 14. No repeat is later than its panel's last time allows.
@@ -151,4 +151,6 @@ Last times
 - A last time that's before 4.00, and earlier than that first time, is in the night that follows. Write
   any other in that night as "klo 29 asti".
 - A column on the right doesn't close such a panel, so the repeats may run past it.
+- The journey on the right is that of the route's next column, on any page and under any heading. If a
+  continued journey has a last time on several pages, its repeats give way to the one beside each.
 - A panel with two last times, or with no room for a repeat, is refused at its first word.

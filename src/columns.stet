@@ -26,8 +26,13 @@ pub data Columns {
 // A panel whose closing column hasn't come yet, and may be on the route's next page.
 data OpenPanel { place: Place, interval: Minutes, opening: Size }
 
-// The right-hand edge of what has been read of a route.
-data Edge { last_leg: Size? = none, open_panels: List<OpenPanel> = [] }
+// The right-hand edge of what has been read of a route. `timed_panels` has the positions of the
+// panels there that have a last time.
+data Edge {
+  last_leg: Size? = none,
+  open_panels: List<OpenPanel> = [],
+  timed_panels: List<Size> = [],
+}
 
 const needs_neighbors = "a repeat panel needs a printed journey on each side"
 
@@ -47,7 +52,8 @@ fn Edge.add_gap(edit self, words: [Token], edit panels: List<Panel>) {
   if last_times.first()?.kind is some(:last_time(time)) {
     opening =
       @last_leg else fail place.misprint("a repeat panel needs a printed journey on its left")
-    panels.push(Panel { place, interval: minutes, opening, end: :last_time(time) })
+    @timed_panels.push(panels.size)
+    panels.push(Panel { place, interval: minutes, opening, end: :last_time(time, none) })
   } else {
     opening = @last_leg else fail place.misprint(needs_neighbors)
     @open_panels.push(OpenPanel { place, interval: minutes, opening })
@@ -79,6 +85,10 @@ fn Columns.add_table(
         opening: open.opening,
         end: :closing(closing),
       })
+    }
+
+    for timed in edge.timed_panels {
+      if edit @panels[timed].end is :last_time(_, right) { right = closing }
     }
 
     @legs.push(leg.read(column, source, row_stops, printed.legend, printed.calendar))

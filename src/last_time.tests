@@ -203,3 +203,46 @@ test "a panel's fault isn't hidden by the same journey's other panel" {
     """)
     == ["4:17 the journeys on each side of this panel have no day in common"]
 }
+
+// The bus on the right begins at Koulu.
+fn beside_short_working(time: Str) -> List<Text> {
+  starts(
+    "Tori     6.00  joka tunti\nKoulu    6.10  klo 8 asti  {time}\nSatama   6.20              7.40"
+  )
+}
+
+test "a repeat gives way to a bus on the right that leaves with it where the two are compared" {
+  expect beside_short_working("7.10") == ["06:00", "08:00", "Mon-Sun: Koulu 07:10"]
+  time = each("7.00", "7.09", "7.11")
+  expect beside_short_working(time)[..3] == ["06:00", "07:00", "08:00"]
+}
+
+test "a departure from the last stop doesn't tell a repeat from the bus on its right" {
+  expect starts("""
+    Tori           6.00  joka tunti  8.00
+    Satama  tulo   6.20  klo 8 asti  8.20
+            lähtö  6.25                 -
+    """)
+    == ["06:00", "07:00", "08:00"]
+}
+
+test "the bus on the right is the route's next column, wherever that is, and no later one" {
+  page = "Tori  6.00  hourly\nAura  6.20  klo 7 asti\nSivu 2\n"
+  expect starts("{page}Aura  7.00\nTori  7.20\nSunnuntaisin\nTori  7.00\nAura  7.25")
+    == ["06:00", "Mon-Sat: Tori 07:00", "Mon-Sun: Aura 07:00", "Sun: Tori 07:00"]
+  expect starts("{page}Tori  6.30  7.00\nAura  6.50  7.25") == ["06:00", "07:00", "06:30", "07:00"]
+}
+
+test "a continued journey's repeats give way to the bus on the right of each of its panels" {
+  expect starts("""
+    Vuoro       1                        2
+    Tori     6.00  hourly klo 9 asti  7.00
+    Koulu    6.10                     7.15
+    Jatkuu      2
+    Sivu 2
+    Vuoro       1                           3
+    Koulu    6.10  hourly klo 9.10 asti  8.10
+    Satama   6.30                        8.35
+    """)
+    == ["06:00", "09:00", "07:00", "Mon-Sun: Koulu 08:10"]
+}

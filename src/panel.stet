@@ -7,9 +7,10 @@ import ./journey { Call, Journey }
 import ./misprint { Place }
 import ./repeat
 
+// `right` is the position of what's printed on the right.
 pub type End =
-  | closing(Size)   // the position of what's printed on the right, which the repeats stop short of
-  | last_time(Int)  // the latest at which a repeat may start
+  | closing(right: Size)                // the repeats stop short of that
+  | last_time(time: Int, right: Size?)  // they may run past it, and start as late as this
 
 // `opening` is the position of what's printed on the left.
 pub data Panel { place: Place, interval: Minutes, opening: Size, end: End }
@@ -38,7 +39,7 @@ fn count_steps(printed: [Journey], found: Panel) -> Int {
   opening = printed[found.opening]
   minutes = match found.end {
     :closing(closing) => (repeat.span(opening, printed[closing]) else return 0) - 1
-    :last_time(time) => time - opening.start()
+    :last_time(time, _) => time - opening.start()
   }
 
   if minutes < 0 { 0 } else { minutes / found.interval }
@@ -90,7 +91,7 @@ fn by_opening(printed: [Journey], panels: [Panel]) -> Map<Size, Panel> {
     }
 
     // A journey that closes a panel has to be checked, even if a last time says the same.
-    if first.end is :last_time(_) and next.end is :closing(_) { first = next }
+    if first.end is :last_time(_, _) and next.end is :closing(_) { first = next }
   }
 
   distinct
@@ -128,6 +129,55 @@ fn index_dates(printed: [Journey]) -> PrintedDates {
   index
 }
 
+// Holds if, on this date, the journey on the right of one of a journey's last times leaves that
+// many minutes after it, where the two are compared.
+spec fn is_on_right(
+  printed: [Journey],
+  panels: [Panel],
+  opening: Size,
+  minutes: Int,
+  date: Int,
+) -> Bool {
+  opening < printed.size and any found in panels {
+    found.opening == opening
+      and found.end is :last_time(_, some(right))
+      and right < printed.size
+      and repeat.span(printed[opening], printed[right]) == minutes
+      and printed[right].service.dates.holds(date)
+  }
+}
+
+// For a journey's position and some minutes, the dates on which a journey on its right is that much
+// later. A continued journey may have a different one on each of its pages.
+type DatesOnRight = Map<(Size, Int), Dates>
+
+spec fn lists_right(on_right: DatesOnRight, printed: [Journey], panels: [Panel]) -> Bool {
+  every opening: Size {
+    every minutes: Int {
+      every date: Int {
+        is_on_right(printed, panels, opening, minutes, date)
+          == (on_right.get((opening, minutes)) is some(running) and running.holds(date))
+      }
+    }
+  }
+}
+
+fn dates_on_right(printed: [Journey], panels: [Panel]) -> DatesOnRight {
+  claim lists_right(result, printed, panels)
+
+  var on_right = DatesOnRight()
+  for at, found in panels {
+    invariant lists_right(on_right, printed, panels[..at])
+
+    :last_time(_, some(right)) = found.end else continue
+    minutes = repeat.span(printed[found.opening], printed[right]) else continue
+    edit running = on_right.get_or_insert((found.opening, minutes), dates.no_dates)
+    running = running.joined_with(printed[right].service.dates)
+  }
+
+  on_right
+}
+
 spec fn has_ends(printed: [Journey], found: Panel) -> Bool {
   found.opening < printed.size and if found.end is :closing(closing) { closing < printed.size }
 }
@@ -137,19 +187,21 @@ spec fn has_step(printed: [Journey], found: Panel, step: Int) -> Bool {
   has_ends(printed, found) and step >= 1 and match found.end {
     :closing(closing) => repeat.span(printed[found.opening], printed[closing]) is some(minutes)
       and step * found.interval < minutes
-    :last_time(time) => printed[found.opening].start() + step * found.interval <= time
+    :last_time(time, _) => printed[found.opening].start() + step * found.interval <= time
   }
 }
 
-// Holds if a journey is one of the panel's buses, on just those of its dates when it isn't printed.
-spec fn is_from(trip: Journey, printed: [Journey], found: Panel) -> Bool {
+// Holds if a journey is one of the panel's buses, on just those of its dates when no other bus
+// stands for it.
+spec fn is_from(trip: Journey, printed: [Journey], panels: [Panel], found: Panel) -> Bool {
   trip.is_repeat and not trip.service.dates.is_empty() and any step: Int {
     has_step(printed, found, step)
       and journey.is_moved(trip, printed[found.opening], step * found.interval)
       and every date: Int {
         trip.service.dates.holds(date)
           == (printed[found.opening].service.dates.holds(date)
-            and not is_printed(printed, trip.service.line, trip.calls, date))
+            and not is_printed(printed, trip.service.line, trip.calls, date)
+            and not is_on_right(printed, panels, found.opening, step * found.interval, date))
       }
   }
 }
@@ -161,13 +213,15 @@ spec fn runs_later(journeys: [Journey], original: Journey, minutes: Int, date: I
   }
 }
 
-// Holds if each of the panel's buses is printed or among the journeys, on each of its dates.
-spec fn is_filled(journeys: [Journey], printed: [Journey], found: Panel) -> Bool {
+// Holds if, on each of its dates, each of the panel's buses is printed or among the journeys, or
+// leaves with a journey on the right.
+spec fn is_filled(journeys: [Journey], printed: [Journey], panels: [Panel], found: Panel) -> Bool {
   every step: Int {
     every date: Int {
       if has_step(printed, found, step) and printed[found.opening].service.dates.holds(date) {
         runs_later(journeys, printed[found.opening], step * found.interval, date)
           or runs_later(printed, printed[found.opening], step * found.interval, date)
+          or is_on_right(printed, panels, found.opening, step * found.interval, date)
       }
     }
   }
@@ -178,18 +232,18 @@ spec fn is_bounded(printed: [Journey], found: Panel) -> Bool {
     :closing(closing) => repeat.span(printed[found.opening], printed[closing]) is some(minutes)
       and minutes > 0
       and printed[found.opening].service.dates.overlaps(printed[closing].service.dates)
-    :last_time(time) => printed[found.opening].start() + found.interval <= time
+    :last_time(time, _) => printed[found.opening].start() + found.interval <= time
   }
 }
 
 fn check_last_times(printed: [Journey], panels: [Panel]) {
   proved require every found in panels { has_ends(printed, found) }
   claim succeeds == every found in panels {
-    if found.end is :last_time(_) { is_bounded(printed, found) }
+    if found.end is :last_time(_, _) { is_bounded(printed, found) }
   }
 
   for found in panels {
-    if found.end is :last_time(time) and time - printed[found.opening].start() < found.interval {
+    if found.end is :last_time(time, _) and time - printed[found.opening].start() < found.interval {
       fail found.place.misprint("this panel's last time leaves no room for a repeat")
     }
   }
@@ -207,24 +261,30 @@ spec fn follows_original(
     and journeys[at - 1].start() < journeys[at].start()
     and any found in panels {
       found.opening + 1 == journeys[..at].count(trip => not trip.is_repeat)
-        and is_from(journeys[at], printed, found)
+        and is_from(journeys[at], printed, panels, found)
     }
 }
 
 // A repeat may also be printed further from the panel, as when an express has overtaken it.
-fn unprinted_repeats(printed: [Journey], index: PrintedDates, found: Panel) -> List<Journey> {
-  proved require is_index_of(index, printed)
-  proved require if found.end is :last_time(_) { is_bounded(printed, found) }
+fn unprinted_repeats(
+  printed: [Journey],
+  panels: ProofOnly<List<Panel>>,
+  index: PrintedDates,
+  on_right: DatesOnRight,
+  found: Panel,
+) -> List<Journey> {
+  proved require is_index_of(index, printed) and lists_right(on_right, printed, panels)
+  proved require if found.end is :last_time(_, _) { is_bounded(printed, found) }
   claim succeeds == is_bounded(printed, found)
   claim if succeeds {
     every trip in result { printed[found.opening].start() < trip.start() }
   }
 
   claim if succeeds {
-    every trip in result { is_from(trip, printed, found) }
+    every trip in result { is_from(trip, printed, panels, found) }
   }
 
-  claim if succeeds { is_filled(result, printed, found) }
+  claim if succeeds { is_filled(result, printed, panels, found) }
   claim if succeeds {
     every at in 1..result.size { result[at - 1].start() < result[at].start() }
   }
@@ -233,12 +293,13 @@ fn unprinted_repeats(printed: [Journey], index: PrintedDates, found: Panel) -> L
   var kept = List<Journey>()
   repeats = match found.end {
     :closing(closing) => repeat.between(opening, printed[closing], found.interval, found.place)
-    :last_time(time) => repeat.until(opening, time, found.interval)
+    :last_time(time, _) => repeat.until(opening, time, found.interval)
   }
 
   for at, next in take repeats {
     invariant every trip in kept {
-      is_from(trip, printed, found) and trip.start() <= opening.start() + at * found.interval
+      is_from(trip, printed, panels, found)
+        and trip.start() <= opening.start() + at * found.interval
     }
 
     invariant every step in 1..=at {
@@ -246,18 +307,22 @@ fn unprinted_repeats(printed: [Journey], index: PrintedDates, found: Panel) -> L
         if opening.service.dates.holds(date) {
           runs_later(kept, opening, step * found.interval, date)
             or runs_later(printed, opening, step * found.interval, date)
+            or is_on_right(printed, panels, found.opening, step * found.interval, date)
         }
       }
     }
 
     var again = next
+    minutes = again.start() - opening.start()
+    if on_right.get((found.opening, minutes)) is some(shared) { again.drop_dates(shared) }
     if index.get((again.service.line, again.calls)) is some(already) { again.drop_dates(already) }
     prove has_step(printed, found, at + 1)
       and journey.is_moved(again, opening, (at + 1) * found.interval)
     prove every date: Int {
       again.service.dates.holds(date)
         == (opening.service.dates.holds(date)
-          and not is_printed(printed, again.service.line, again.calls, date))
+          and not is_printed(printed, again.service.line, again.calls, date)
+          and not is_on_right(printed, panels, found.opening, minutes, date))
     }
 
     if not again.service.dates.is_empty() { kept.push(again) }
@@ -287,7 +352,7 @@ pub fn expand(printed: [Journey], panels: [Panel]) -> List<Journey> {
   }
 
   claim if succeeds {
-    every found in panels { is_filled(result, printed, found) }
+    every found in panels { is_filled(result, printed, panels, found) }
   }
 
   // No repeat starts after a last time, whichever of its original's panels has one.
@@ -296,7 +361,7 @@ pub fn expand(printed: [Journey], panels: [Panel]) -> List<Journey> {
       every found in panels {
         if trip.is_repeat
             and found.opening + 1 == result[..at].count(other => not other.is_repeat)
-            and found.end is :last_time(time) {
+            and found.end is :last_time(time, _) {
           trip.start() <= time
         }
       }
@@ -318,6 +383,7 @@ pub fn expand(printed: [Journey], panels: [Panel]) -> List<Journey> {
 
   check_last_times(printed, panels)
   index = index_dates(printed)
+  on_right = dates_on_right(printed, panels)
   distinct = by_opening(printed, panels)
   var journeys = List<Journey>()
   for at, trip in printed {
@@ -325,14 +391,14 @@ pub fn expand(printed: [Journey], panels: [Panel]) -> List<Journey> {
 
     invariant every found in panels {
       if found.opening < at {
-        is_bounded(printed, found) and is_filled(journeys, printed, found)
+        is_bounded(printed, found) and is_filled(journeys, printed, panels, found)
       }
     }
 
     journeys.push(trip)
     prove journeys.filter(other => not other.is_repeat) == printed[..at + 1]
     found = distinct.get(at) else continue
-    repeats = unprinted_repeats(printed, index, found)
+    repeats = unprinted_repeats(printed, proof_only(panels), index, on_right, found)
     proof keeps_repeats(journeys, repeats, printed, panels)
     proof adds_repeats(journeys, repeats, printed, panels, found)
     prove repeats.filter(other => not other.is_repeat).is_empty()

@@ -78,7 +78,7 @@ spec fn first_time_of(legs: [Leg], linked: Chains, trip: Journey, at: Size) -> I
 
 // A panel's last time, on the clock of the journey on its left.
 spec fn last_time_of(legs: [Leg], linked: Chains, trip: Journey, beside_legs: Panel) -> Int? {
-  :last_time(printed) = beside_legs.end else return none
+  :last_time(printed, _) = beside_legs.end else return none
   first = try first_time_of(legs, linked, trip, beside_legs.opening)
   if printed < 4 * 60 and printed < first { printed + 24 * 60 } else { printed }
 }
@@ -237,7 +237,7 @@ spec fn lists_timed(timed: TimedPanels, panels: [Panel]) -> Bool {
     every each_panel in opened { each_panel.opening == at and panels.has(each_panel) }
   })
     and every each_panel in panels {
-      if each_panel.end is :last_time(_) {
+      if each_panel.end is :last_time(_, _) {
         timed.get(each_panel.opening) is some(opened) and opened.has(each_panel)
       }
     }
@@ -247,7 +247,7 @@ fn timed_by_opening(panels: [Panel]) -> TimedPanels {
   claim lists_timed(result, panels)
 
   panels
-    .filter(each_panel => each_panel.end is :last_time(_))
+    .filter(each_panel => each_panel.end is :last_time(_, _))
     .group_by(each_panel => each_panel.opening)
 }
 
@@ -282,7 +282,7 @@ fn counted_time(
       }
     }
 
-    :last_time(printed) = each_panel.end else continue
+    :last_time(printed, _) = each_panel.end else continue
     last = night.place_last_time(printed, first)
     latest = max(latest else last, last)
   }
@@ -452,10 +452,10 @@ fn beside_journeys(beside_legs: Panel, legs: [Leg], linked: Chains, followed: Fo
   // A repeat may start as much later than its original as the last time is after the first time in
   // the column. Only a column that has none gets the panel refused.
   claim if journey_of(linked, followed.journeys, beside_legs.opening) is some(trip)
-      and beside_legs.end is :last_time(_) {
+      and beside_legs.end is :last_time(_, _) {
     if first_time_of(legs, linked, trip, beside_legs.opening) is some(first) {
       succeeds
-        and result.end is :last_time(time)
+        and result.end is :last_time(time, _)
         and last_time_of(legs, linked, trip, beside_legs) == first + time - trip.start()
     } else {
       fails
@@ -465,12 +465,13 @@ fn beside_journeys(beside_legs: Panel, legs: [Leg], linked: Chains, followed: Fo
   opening = linked.of_leg[beside_legs.opening]
   end: panel.End = match beside_legs.end {
     :closing(at) => :closing(linked.of_leg[at])
-    :last_time(printed) => {
+    :last_time(printed, right) => {
       first = first_time_in(legs, linked, followed.journeys, followed.starts, beside_legs.opening)
         else fail beside_legs.place.misprint(
           "the column before this panel has no time to measure from"
         )
-      :last_time(followed.journeys[opening].start() + night.place_last_time(printed, first) - first)
+      time = followed.journeys[opening].start() + night.place_last_time(printed, first) - first
+      :last_time(time, right.map(at => linked.of_leg[at]))
     }
   }
 

@@ -10,8 +10,8 @@ proof fn keeps_repeats(journeys: [Journey], more: [Journey], printed: [Journey],
   }
 
   claim every found in panels {
-    if is_filled(journeys, printed, found) or is_filled(more, printed, found) {
-      is_filled(journeys + more, printed, found)
+    if is_filled(journeys, printed, panels, found) or is_filled(more, printed, panels, found) {
+      is_filled(journeys + more, printed, panels, found)
     }
   }
 }
@@ -25,7 +25,7 @@ proof fn adds_repeats(
 ) {
   require panels.has(found) and journeys.count(trip => not trip.is_repeat) == found.opening + 1
   require every trip in repeats {
-    is_from(trip, printed, found) and journeys[journeys.size - 1].start() < trip.start()
+    is_from(trip, printed, panels, found) and journeys[journeys.size - 1].start() < trip.start()
   }
 
   require every at in 1..repeats.size { repeats[at - 1].start() < repeats[at].start() }
