@@ -703,6 +703,33 @@ test "a repeat gives way on just the days of the bus on its right, and later one
   })
 }
 
+test "a bus that two panels give is listed once on the days that they share" with scenarios {
+  pages = """
+    Linja 4
+    Päivät    M-P
+    Tori     6.00  joka tunti  7.30  joka 30 min
+    Satama   6.20  klo 9 asti  7.50  klo 8.30 asti
+    """
+
+  stdout = """
+    Departures from Tori
+
+    Time   Days     Line  Trip  To      Arrives
+    06:00  Mon-Fri  4           Satama  06:20
+    07:00  Mon-Fri  4           Satama  07:20
+    07:30  Mon-Sun  4           Satama  07:50
+    08:00  Mon-Fri  4           Satama  08:20
+    08:00  Sat,Sun  4           Satama  08:20
+    08:30  Mon-Sun  4           Satama  08:50
+    09:00  Mon-Fri  4           Satama  09:20
+
+    """
+
+  with_pages(pages, () => {
+    expect run_command("departures p.txt Tori") == CommandResult { stdout }
+  })
+}
+
 test "a reader that goes away ends the tool with 141" with scenarios {
   with_tool(() => {
     process = start_command("journeys in")
