@@ -218,7 +218,7 @@ fn make_book(year: Year, sections: [Section]) -> Book {
   book
 }
 
-// `lost` has the dates on which a repeat gives way to a printed bus.
+// `lost` has the dates on which a repeat gives way to another bus.
 data Trip { run: Run, lost: List<Int> = [] }
 
 fn with_repeats(printed: [Run]) -> List<Trip> {
@@ -230,6 +230,13 @@ fn with_repeats(printed: [Run]) -> List<Trip> {
       for other_column, other in printed {
         if other.line != run.line or other.slot != slot { continue }
         if other.is_slow == run.is_slow or other_column == column + 1 { taken.extend(other.dates) }
+      }
+
+      for earlier in trips {
+        if (earlier.run.line, earlier.run.slot, earlier.run.is_slow)
+            == (run.line, slot, run.is_slow) {
+          taken.extend(earlier.run.dates)
+        }
       }
 
       dates = run.dates.filter(at => not taken.has(at))

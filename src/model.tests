@@ -442,9 +442,9 @@ fn right_of_last_times(columns: [Column], section: Int, at: Int) -> List<Run> {
   found
 }
 
-// A repeat is left out on the days when it's printed, under any heading of its line, or when a bus
-// on its panel's right leaves with it.
-fn repeats_after(run: Run, later: [Run], printed: [Run], on_right: [Run]) -> List<Run> {
+// A repeat is left out on the days when it's already listed, under any heading of its line, or when
+// a bus on its panel's right leaves with it.
+fn repeats_after(run: Run, later: [Run], listed: [Run], on_right: [Run]) -> List<Run> {
   interval = run.interval else return []
   var repeats = List<Run>()
   reach = run.reach else ((lead(run, later[0]) else panic("a panel's buses share a stop")) - 1)
@@ -456,7 +456,7 @@ fn repeats_after(run: Run, later: [Run], printed: [Run], on_right: [Run]) -> Lis
       visit.leaves += minutes
     }
 
-    for other in printed {
+    for other in listed {
       if other.context.has_same_route(run.context) and other.visits == again.visits {
         again.week &= ~other.week
       }
@@ -513,7 +513,7 @@ fn make_book(sections: [Section]) -> Book {
         run = Run { ..runs[at], page: printed.page }
         book.runs.push(run)
         on_right = right_of_last_times(columns, index, at)
-        book.runs.extend(repeats_after(run, runs[at + 1..], all_printed, on_right))
+        book.runs.extend(repeats_after(run, runs[at + 1..], all_printed + book.runs, on_right))
       }
     }
 
