@@ -3,8 +3,6 @@
 ## Open questions
 - Should "kello 9 saakka" or "until 9.00" be a last time too? For now only "klo … asti" is, and the
   others are refused like any other time of day.
-- A last time may reach past the next column, whose own panel may then give the very same bus. Should
-  that be listed once? For now it's listed twice, since a repeat only gives way to a printed journey.
 - Should an indented "Ympäri vuoden" be refused, as an indented period is? For now it's a heading for
   the whole table, as "Lauantaisin" is, since it's no period.
 
@@ -23,7 +21,7 @@
     gives the same journeys.
 11. A printed journey is in `dates`, and on a date's sheets, just when the calendar, its weekdays and
     all its periods allow that service date, even if it runs after midnight.
-12. On no date does a repeat have the very same calls as a printed journey of its line.
+12. On no date does a repeat have the very same calls as another journey of its line.
 13. Without a calendar, no period or calendar's name is understood, and the commands answer as if each
     weekday were one date.
 14. No repeat is later than its panel's last time allows.
@@ -138,7 +136,8 @@ Panels
 - Two panels that repeat one journey differently are refused. If either has a last time, they agree just
   if they give the same repeats.
 - A panel that's on only one page of a continued journey repeats the whole journey.
-- A repeat is left out on the dates when its line has a printed journey with the very same calls.
+- A repeat is left out on the dates when its line has a printed journey, or lists an earlier repeat,
+  with the very same calls. A repeat that has itself given way on a date isn't listed then.
 
 Last times
 - A last time is "klo", an hour or a time with no letters, and "asti", on one row with single spaces.

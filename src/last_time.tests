@@ -246,3 +246,20 @@ test "a continued journey's repeats give way to the bus on the right of each of 
     """)
     == ["06:00", "09:00", "07:00", "Mon-Sun: Koulu 08:10"]
 }
+
+test "two panels' buses are one only if they have the same line and calls" {
+  first = "Linja 4\nTori  6.00  hourly\nAura  6.20  klo 8 asti\n"
+  second = "Tori  7.30  joka 30 min\nAura  7.50  klo 8 asti"
+  expect starts("{first}Sivu 2\n{second}") == ["06:00", "07:00", "08:00", "07:30"]
+
+  other = each("Linja 5\n{second}", "Sivu 2\n{second.replace("7.50", "7.51")}")
+  expect starts(first + other) == ["06:00", "07:00", "08:00", "07:30", "08:00"]
+}
+
+test "a repeat that has given way to the bus on its right doesn't take a later panel's with it" {
+  expect starts("""
+    Tori  6.00  hourly      7.00  6.30  joka 30 min
+    Aura  6.20  klo 7 asti  7.25  6.50  klo 7 asti
+    """)
+    == ["06:00", "07:00", "06:30", "07:00"]
+}

@@ -3,7 +3,8 @@ part proofs/panel
 
 import ./dates { Dates }
 import ./interval { Minutes }
-import ./journey { Call, Journey }
+import ./journey { Journey }
+import ./listed { Listed, runs_later }
 import ./misprint { Place }
 import ./repeat
 
@@ -97,38 +98,6 @@ fn by_opening(printed: [Journey], panels: [Panel]) -> Map<Size, Panel> {
   distinct
 }
 
-// Holds if the line has a printed journey with these calls on this date.
-spec fn is_printed(printed: [Journey], line: Text, calls: List<Call>, date: Int) -> Bool {
-  any trip in printed {
-    trip.service.line == line and trip.calls == calls and trip.service.dates.holds(date)
-  }
-}
-
-// For each line and list of calls, the dates on which it's printed.
-type PrintedDates = Map<(Text, List<Call>), Dates>
-
-spec fn is_index_of(index: PrintedDates, printed: [Journey]) -> Bool {
-  (every key, running in index {
-    every date: Int {
-      running.holds(date) == is_printed(printed, key.0, key.1, date)
-    }
-  }) and every trip in printed { index.has((trip.service.line, trip.calls)) }
-}
-
-fn index_dates(printed: [Journey]) -> PrintedDates {
-  claim is_index_of(result, printed)
-
-  var index = PrintedDates()
-  for at, trip in printed {
-    invariant is_index_of(index, printed[..at])
-
-    edit running = index.get_or_insert((trip.service.line, trip.calls), trip.service.dates)
-    running = running.joined_with(trip.service.dates)
-  }
-
-  index
-}
-
 // Holds if, on this date, the journey on the right of one of a journey's last times leaves that
 // many minutes after it, where the two are compared.
 spec fn is_on_right(
@@ -191,25 +160,18 @@ spec fn has_step(printed: [Journey], found: Panel, step: Int) -> Bool {
   }
 }
 
-// Holds if a journey is one of the panel's buses, on just those of its dates when no other bus
-// stands for it.
+// Holds if a journey is one of the panel's buses, and has only dates of the journey on the left,
+// on which no journey on the right leaves with it.
 spec fn is_from(trip: Journey, printed: [Journey], panels: [Panel], found: Panel) -> Bool {
   trip.is_repeat and not trip.service.dates.is_empty() and any step: Int {
     has_step(printed, found, step)
       and journey.is_moved(trip, printed[found.opening], step * found.interval)
       and every date: Int {
-        trip.service.dates.holds(date)
-          == (printed[found.opening].service.dates.holds(date)
-            and not is_printed(printed, trip.service.line, trip.calls, date)
-            and not is_on_right(printed, panels, found.opening, step * found.interval, date))
+        if trip.service.dates.holds(date) {
+          printed[found.opening].service.dates.holds(date)
+            and not is_on_right(printed, panels, found.opening, step * found.interval, date)
+        }
       }
-  }
-}
-
-// Holds if the original runs on this date, that many minutes later, in one of the journeys.
-spec fn runs_later(journeys: [Journey], original: Journey, minutes: Int, date: Int) -> Bool {
-  any trip in journeys {
-    journey.is_moved(trip, original, minutes) and trip.service.dates.holds(date)
   }
 }
 
@@ -265,17 +227,29 @@ spec fn follows_original(
     }
 }
 
-// A repeat may also be printed further from the panel, as when an express has overtaken it.
-fn unprinted_repeats(
+// Holds if two journeys are the very same bus on some date.
+spec fn are_doubles(one: Journey, other: Journey) -> Bool {
+  one.service.line == other.service.line
+    and one.calls == other.calls
+    and dates.share_a_date(one.service.dates, other.service.dates)
+}
+
+// A repeat may also be printed further from the panel, as when an express has overtaken it, or be
+// an earlier panel's.
+fn unlisted_repeats(
   printed: [Journey],
   panels: ProofOnly<List<Panel>>,
-  index: PrintedDates,
+  edit buses: Listed,
   on_right: DatesOnRight,
   found: Panel,
 ) -> List<Journey> {
-  proved require is_index_of(index, printed) and lists_right(on_right, printed, panels)
+  proved require buses.printed == printed and lists_right(on_right, printed, panels)
   proved require if found.end is :last_time(_, _) { is_bounded(printed, found) }
   claim succeeds == is_bounded(printed, found)
+  claim if succeeds {
+    buses.printed == printed and buses.seen == old buses.seen + result
+  }
+
   claim if succeeds {
     every trip in result { printed[found.opening].start() < trip.start() }
   }
@@ -284,7 +258,7 @@ fn unprinted_repeats(
     every trip in result { is_from(trip, printed, panels, found) }
   }
 
-  claim if succeeds { is_filled(result, printed, panels, found) }
+  claim if succeeds { is_filled(buses.seen, printed, panels, found) }
   claim if succeeds {
     every at in 1..result.size { result[at - 1].start() < result[at].start() }
   }
@@ -296,36 +270,14 @@ fn unprinted_repeats(
     :last_time(time, _) => repeat.until(opening, time, found.interval)
   }
 
-  for at, next in take repeats {
-    invariant every trip in kept {
-      is_from(trip, printed, panels, found)
-        and trip.start() <= opening.start() + at * found.interval
-    }
-
-    invariant every step in 1..=at {
-      every date: Int {
-        if opening.service.dates.holds(date) {
-          runs_later(kept, opening, step * found.interval, date)
-            or runs_later(printed, opening, step * found.interval, date)
-            or is_on_right(printed, panels, found.opening, step * found.interval, date)
-        }
-      }
-    }
-
+  for next in take repeats {
     var again = next
     minutes = again.start() - opening.start()
     if on_right.get((found.opening, minutes)) is some(shared) { again.drop_dates(shared) }
-    if index.get((again.service.line, again.calls)) is some(already) { again.drop_dates(already) }
-    prove has_step(printed, found, at + 1)
-      and journey.is_moved(again, opening, (at + 1) * found.interval)
-    prove every date: Int {
-      again.service.dates.holds(date)
-        == (opening.service.dates.holds(date)
-          and not is_printed(printed, again.service.line, again.calls, date)
-          and not is_on_right(printed, panels, found.opening, minutes, date))
-    }
-
-    if not again.service.dates.is_empty() { kept.push(again) }
+    again.drop_dates(buses.dates_of(found.opening, again.start()))
+    if again.service.dates.is_empty() { continue }
+    buses.add(again, found.opening)
+    kept.push(again)
   }
 
   kept
@@ -381,8 +333,17 @@ pub fn expand(printed: [Journey], panels: [Panel]) -> List<Journey> {
     }
   }
 
+  // Nor is it another repeat over again.
+  claim if succeeds {
+    every later in 0..result.size {
+      every earlier in 0..later {
+        if result[later].is_repeat { not are_doubles(result[earlier], result[later]) }
+      }
+    }
+  }
+
   check_last_times(printed, panels)
-  index = index_dates(printed)
+  var buses = Listed.new(printed)
   on_right = dates_on_right(printed, panels)
   distinct = by_opening(printed, panels)
   var journeys = List<Journey>()
@@ -398,7 +359,7 @@ pub fn expand(printed: [Journey], panels: [Panel]) -> List<Journey> {
     journeys.push(trip)
     prove journeys.filter(other => not other.is_repeat) == printed[..at + 1]
     found = distinct.get(at) else continue
-    repeats = unprinted_repeats(printed, proof_only(panels), index, on_right, found)
+    repeats = unlisted_repeats(printed, proof_only(panels), edit buses, on_right, found)
     proof keeps_repeats(journeys, repeats, printed, panels)
     proof adds_repeats(journeys, repeats, printed, panels, found)
     prove repeats.filter(other => not other.is_repeat).is_empty()

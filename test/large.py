@@ -65,8 +65,14 @@ assert "  Tue; not koulupäivinä; 20.9.-30.9.  " in rows[3], rows[3]
 wide = f"Aura {time(360) * 100_000}\nKyrö {time(380) * 100_000}"
 assert len(run(wide, "journeys")) == 1 + 200_000
 
+# Panels that all give the same bus list it once. With running times of their own, each lists one.
 wide = f"Aura {'6.00  joka tunti     ' * 100_000}\nKyrö {'6.20  klo 7.00 asti  ' * 100_000}"
-assert len(run(wide, "journeys")) == 1 + 400_000
+assert len(run(wide, "journeys")) == 1 + 200_000 + 2
+wide = "\n".join([
+    "Aura " + f"{time(360)}  hourly klo 7 asti" * 100_000,
+    "Kyrö " + "".join(f"{time(360 + at % 250):25}" for at in range(100_000)),
+    "Salo " + "".join(f"{time(610 + at // 250):25}" for at in range(100_000))])
+assert len(run(wide, "journeys")) == 1 + 600_000
 
 tall = "\n".join(f"Tie {stop:<8}{time(300 + stop // 100)}" for stop in range(100_000))
 assert len(run(tall, "journeys")) == 1 + 100_000
