@@ -730,6 +730,34 @@ test "a bus that two panels give is listed once on the days that they share" wit
   })
 }
 
+test "a stop's sheet has its buses whether or not a leader takes its final dot" with scenarios {
+  pages = """
+    Linja 4  Ma-pe
+    Tori............ 6.00
+    Lieto as........ 6.10
+    Satama.......... 6.20
+
+    Linja 5  Ma-pe
+    Koulu      7.00
+    Lieto as.  7.10
+    Aura       7.20
+    """
+
+  stdout = """
+    Departures from Lieto as
+
+    Time   Days     Line  Trip  To      Arrives
+    06:10  Mon-Fri  4           Satama  06:20
+    07:10  Mon-Fri  5           Aura    07:20
+
+    """
+
+  with_pages(pages, () => {
+    expect run_command("departures p.txt '{each("Lieto as.", "Lieto as")}'")
+      == CommandResult { stdout }
+  })
+}
+
 test "a reader that goes away ends the tool with 141" with scenarios {
   with_tool(() => {
     process = start_command("journeys in")
