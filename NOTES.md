@@ -13,7 +13,8 @@
 4. On no date does a panel duplicate the printed journey on either side of it. Of the buses between
    them, or up to its last time, a repeat goes missing only where another bus stands for it.
 5. A column that continues on a later page is one journey, and not two.
-6. A stop's sheet has every departure from that stop, in order, and no others.
+6. A stop's sheet has every departure from that stop, whatever leaders follow its name, in order, and
+   no others.
 7. A page that can't be understood is refused, with the place of the fault, and nothing is written.
 8. Every phrase of a heading is understood, is a route by README.md's rule, or gets the pages refused.
 9. A row that's neither a stop nor understood in another way is refused, and never joins two tables.
@@ -44,7 +45,9 @@ Headings
 - A route's words are checked once every line has been read, and before any column is followed.
 
 Stops
-- Names that differ only in case are one stop, which keeps its first spelling.
+- Names that differ only in case or a final dot are one stop, which keeps its first spelling. Raised
+  dots, dashes and underscores that touch a name's end don't tell stops apart either, but are spelled
+  out with it.
 - Consecutive times at one stop are one call, even across pages. It arrives at the first of them, and
   leaves at the last that's a departure, even if an arrival follows. An arrival alone is no departure.
 - A stop with no times is refused if its name is days, or has a word that is, as in "Sunnuntaisin ....".

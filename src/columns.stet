@@ -8,7 +8,7 @@ import ./misprint { Place }
 import ./pages { Pages, Table }
 import ./panel { Panel }
 import ./stop_rows
-import ./stops { Stops }
+import ./stops { NameKey, Stops }
 import ./token { Token }
 
 // Tables of one line between the same two stops are read as one wide table, from left to right.
@@ -64,7 +64,7 @@ fn Columns.add_table(
   edit self,
   source: Table,
   printed: Pages,
-  unserved: Set<Text>,
+  unserved: Set<NameKey>,
   edit edges: Map<Route, Edge>,
 ) {
   row_stops = source.rows.map(each_row => each_row.stop_name().map(name => @stops.add(name)))

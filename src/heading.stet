@@ -7,6 +7,7 @@ import ./misprint { Misprint, Place }
 import ./period { Periods }
 import ./restriction { Restriction }
 import ./row
+import ./stops { NameKey }
 import ./token { Token }
 
 pub data Phrase { text: Text, place: Place }
@@ -162,23 +163,23 @@ fn words_and_signs(text: Str) -> List<Str> { words_of(text) + text.words().list(
 // may name the stops of any page, so `stop_names` and `legend` have to be the whole file's.
 pub fn check_routes(routes: [Phrase], stop_names: [Str], legend: Legend, calendar: Calendar) {
   if routes.is_empty() { return }
-  var stop_words = Set<Text>()
+  var stop_words = Set<NameKey>()
   for name in Set.of(stop_names) {
-    for word in words_and_signs(name) { _ = stop_words.add(unicode.name_key(word)) }
+    for word in words_and_signs(name) { _ = stop_words.add(stops.key_of(word)) }
   }
 
   for route in routes {
     for word in words_of(route.text) {
-      if not (stop_words.has(unicode.name_key(word)) or is_spelled_like_place(word)) {
+      if not (stop_words.has(stops.key_of(word)) or is_spelled_like_place(word)) {
         fail route.not_understood()
       }
     }
 
     for word in words_and_signs(route.text) {
-      key = unicode.name_key(word)
-      is_about_days =
-        legend.defines(word) or key == "arkisin" or calendar.names.find(word) is not none
-      if is_about_days and not stop_words.has(key) {
+      is_about_days = legend.defines(word)
+        or unicode.name_key(word) == "arkisin"
+        or calendar.names.find(word) is not none
+      if is_about_days and not stop_words.has(stops.key_of(word)) {
         fail route.place.misprint(
           "{route.not_understood().message}. '{word}' is about days, so take it out, and name the "
             + "weekdays after two spaces"

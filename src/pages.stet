@@ -1,5 +1,4 @@
 // Divides the text into tables, and gives each the page, line and days of the headings above it.
-import unicode
 import ./calendar { Calendar, one_week }
 import ./days { Days }
 import ./heading { Heading, Phrase }
@@ -7,6 +6,7 @@ import ./legend { Legend }
 import ./misprint { Place }
 import ./period { Periods }
 import ./row { Label, Row }
+import ./stops { NameKey }
 import ./token { Token }
 
 const form_feed = '\u{c}'
@@ -67,7 +67,7 @@ type Reader {
   awaits_page: Bool = false,  // whether a "Sivu" may yet say which page the last of those is on
   indented_names: List<Token> = [],  // the calendar's names that begin a heading, off the margin
   rows: List<Row> = [],
-  stops: Set<Text> = Set(),  // the name keys of the stops in `rows`
+  stops: Set<NameKey> = Set(),  // those in `rows`
   last_stop: Text? = none,
   has_foot: Bool = false,           // whether `rows` has a row of continuations
   rows_before_break: Size? = none,  // set by the first blank or ruled line since the last stop
@@ -82,7 +82,7 @@ fn Reader.end_table(edit self, size: Size) {
   next_rows = @rows.split_off(size)
   rows = replace(edit @rows, next_rows)
   @pages.tables.push(Table { page: @page, line: @line, days: @days, periods: @periods, rows })
-  @stops = Set.of(@rows.filter_map(kept => kept.stop_name().map(name => unicode.name_key(name))))
+  @stops = Set.of(@rows.filter_map(kept => kept.stop_name().map(name => stops.key_of(name))))
   @last_stop = none
   @has_foot = false
   @rows_before_break = none
@@ -142,7 +142,7 @@ fn Reader.add_heading(edit self, found: Heading) {
 }
 
 fn Reader.is_last_stop(self, name: Str) -> Bool {
-  @last_stop is some(last) and unicode.name_key(last) == unicode.name_key(name)
+  @last_stop is some(last) and stops.key_of(last) == stops.key_of(name)
 }
 
 // A stop's departures may be ruled off from its arrivals, but the return table may begin there too.
@@ -164,7 +164,7 @@ fn Reader.size_before(self, next: Row) -> Size? {
   match next.label {
     :numbers | :days => @rows_before_break else @rows.size
     :stop(_, _) if @has_foot => @rows_before_break else @rows.size
-    :stop(name, _) if not @stops.has(unicode.name_key(name)) or @follows_own_arrival(next) => none
+    :stop(name, _) if not @stops.has(stops.key_of(name)) or @follows_own_arrival(next) => none
     :stop(name, _) if @is_last_stop(name) => @rows_before_break
     :stop(_, _) => @turning_point else @rows_before_break
     :continuations | :unlabeled => none
@@ -193,7 +193,7 @@ fn Reader.add_row(edit self, take next: Row) {
   if next.label is :stop(name, _) {
     @turning_point = if @follows_own_arrival(next) { @rows_before_break } else { none }
     @rows_before_break = none
-    _ = @stops.add(unicode.name_key(name))
+    _ = @stops.add(stops.key_of(name))
     @last_stop = name
   }
 

@@ -1,19 +1,19 @@
 // Refuses the rows that show that two tables have been taken for one.
-import unicode
 import ./grid
 import ./journey { Stop }
 import ./pages { Table }
 import ./row { Row }
+import ./stops { NameKey }
 
 fn has_mark(source: Row) -> Bool { source.cells.any(cell => cell.is_mark()) }
 
 // Gives the name keys of the stops that have no time or bar in any of the tables.
-pub fn unserved_in(tables: [Table]) -> Set<Text> {
-  var unserved = Set<Text>()
+pub fn unserved_in(tables: [Table]) -> Set<NameKey> {
+  var unserved = Set<NameKey>()
   for source in tables {
     for each_row in source.rows {
       if not has_mark(each_row) and each_row.stop_name() is some(name) {
-        _ = unserved.add(unicode.name_key(name))
+        _ = unserved.add(stops.key_of(name))
       }
     }
   }
@@ -22,7 +22,7 @@ pub fn unserved_in(tables: [Table]) -> Set<Text> {
     for each_row in source.rows {
       if unserved.is_empty() { return unserved }
       if has_mark(each_row) and each_row.stop_name() is some(name) {
-        _ = unserved.swap_remove(unicode.name_key(name))
+        _ = unserved.swap_remove(stops.key_of(name))
       }
     }
   }
@@ -31,14 +31,14 @@ pub fn unserved_in(tables: [Table]) -> Set<Text> {
 }
 
 // `row_stops` has the stop of each row that has one.
-pub fn check(rows: [Row], row_stops: [Stop?], columns: [grid.Column], unserved: Set<Text>) {
+pub fn check(rows: [Row], row_stops: [Stop?], columns: [grid.Column], unserved: Set<NameKey>) {
   var first_rows = Map<Stop, Size>(), rows_above_break: Size = 0
   for at, each_row in rows {
     (some(name), some(stop)) = (each_row.stop_name(), row_stops[at]) else continue
 
     // A subheading such as "Paluu ......" looks like a stop that no bus comes to.
     if not has_mark(each_row)
-        and unserved.has(unicode.name_key(name))
+        and unserved.has(stops.key_of(name))
         and not grid.has_dash_under_column(each_row, columns) {
       fail each_row.place.misprint(
         "'{name}' has no time or bar anywhere. If it's a stop, put a single dash under a column. "

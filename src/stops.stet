@@ -1,24 +1,34 @@
-// The names of a timetable's stops. Names that differ only in case are one stop.
+// The names of a timetable's stops. Names that differ only in case or a final dot are one stop.
 import unicode
 import ./journey { Stop }
+import ./token
 
-pub type Stops { names: List<Text>, by_key: Map<Text, Stop> }
+// The form in which stops' names are compared.
+pub type NameKey { text: Text }
+
+// A leader that touches a name may take its final dot, or leave some of its own signs on it.
+pub fn key_of(name: Str) -> NameKey {
+  (bare, _) = unicode.split_suffix_where(unicode.trim(name), c => token.is_filler(c))
+  NameKey { text: unicode.name_key(bare) }
+}
+
+pub type Stops { names: List<Text>, by_key: Map<NameKey, Stop> }
 
 pub fn Stops.new() -> Stops { Stops { names: [], by_key: Map() } }
 
 // A stop keeps the spelling with which it was first printed.
 pub fn Stops.add(edit self, name: Str) -> Stop {
-  stop = @by_key.get_or_insert(unicode.name_key(name), @names.size)
+  stop = @by_key.get_or_insert(key_of(name), @names.size)
   if stop == @names.size { @names.push(name) }
   stop
 }
 
 pub fn Stops.name(self, stop: Stop) -> Str { @names[stop] }
 
-pub fn Stops.find(self, name: Str) -> Stop? { @by_key.get(unicode.name_key(name)) }
+pub fn Stops.find(self, name: Str) -> Stop? { @by_key.get(key_of(name)) }
 
 // Lists the names that have the text in them, to help someone who gave only part of one.
 pub fn Stops.containing(self, part: Str) -> List<Text> {
   key = unicode.name_key(part)
-  @names.filter(name => unicode.name_key(name).contains(key))
+  @names.filter(name => "{key_of(name).text}.".contains(key))
 }

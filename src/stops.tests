@@ -1,4 +1,5 @@
 import ./clock
+import ./helpers { journeys }
 import ./misprint { Misprint }
 import ./timetable
 
@@ -67,4 +68,17 @@ test "pages read the same whatever leaders follow their stops' names" (
 ) {
   bare = rows.map(each_row => StopRow { ..each_row, leader: :nothing })
   expect outcome(rows, asked) == outcome(bare, :nothing)
+}
+
+test "a stop keeps its first spelling, and only the end of a name is a leader's" {
+  var known = Stops.new()
+  names = ["Linja-autoasema.", "LINJA-AUTOASEMA", "Tie 3", "Tie 3.", "Tie. 3", "Tie 3,", "Tie 3*"]
+  expect names.map(name => known.add(name)) == [0, 0, 1, 1, 2, 3, 4]
+  expect (known.name(0), known.name(1)) == ("Linja-autoasema.", "Tie 3")
+  expect known.containing("e 3.") == ["Tie 3"]
+}
+
+test "a route may name a stop with a dot that its leader took, even if a legend has that word" {
+  expect journeys("Linja 4  Tori - Lieto as.\nTori........ 6.00\nLieto as.... 6.10\nas. = la")
+    == ["Mon-Sun: Tori 06:00, Lieto as 06:10"]
 }

@@ -32,11 +32,11 @@ pub fn Token.is_single_dash(self) -> Bool { @text is "-" | "–" | "—" | "─"
 
 pub fn join(tokens: [Token]) -> Text { tokens.map(token => token.text).join(" ") }
 
+pub fn is_filler(c: Char) -> Bool { c is '-' | '–' | '—' | '─' | '=' | '_' | '.' | '…' | '·' }
+
 fn classify(text: Str, place: Place) -> Kind {
   if text is "|" | "│" | "¦" | "‖" { return :bar }
-  if text.chars.all(c => c is '-' | '–' | '—' | '─' | '=' | '_' | '.' | '…' | '·') {
-    return :filler
-  }
+  if text.chars.all(c => is_filler(c)) { return :filler }
 
   first = text.bytes.find_where(byte => byte.is_digit()) else return :word
   last = text.bytes.find_last_where(byte => byte.is_digit()) else panic("it has a digit")
