@@ -758,6 +758,27 @@ test "a stop's sheet has its buses whether or not a leader takes its final dot" 
   })
 }
 
+test "days that are printed under their table are reported" with scenarios {
+  pages = """
+    Linja 4
+    Tori     6.00
+    Satama   6.20
+    Päivät      L
+
+    Linja 5
+    Koulu    8.00
+    Aura     8.20
+    """
+
+  with_pages(pages, () => {
+    expect run_command("journeys p.txt") == CommandResult {
+      exit_code: 1,
+      stderr: "timetable: p.txt:4:1: this row may not belong to the table below it. Put it right above "
+        + "its table's first stop\n",
+    }
+  })
+}
+
 test "a reader that goes away ends the tool with 141" with scenarios {
   with_tool(() => {
     process = start_command("journeys in")
