@@ -193,6 +193,52 @@ test "a row that's out of place is refused where it stands, on any page" {
   expect journeys(text)[0].cut(':').0 == "{line_number}"
 }
 
+// What may be printed between two tables.
+table Piece    | text: Str        | is_head: Bool | parts: Bool {
+  numbers      | "Vuoro    1"     | true          | false
+  letters      | "Päivät   L"     | true          | false
+  blank        | "  "             | false         | true
+  days_heading | "Ma-la"          | false         | true
+  same_line    | "Linja 4"        | false         | true
+  other_line   | "Ma-la  Linja 5" | false         | true
+  rule         | "----------"     | false         | false
+  remark       | "# huom."        | false         | false
+  legend       | "x = la"         | false         | false
+}
+
+type Pieces = List<Piece> where it.size <= 5
+
+// What the page has above them.
+table PageTop   | text: Str                                | has_table: Bool {
+  nothing       | ""                                       | false
+  stops         | "Aura  6.00\nKyrö  6.20\n"               | true
+  grouped_stops | "Aura  6.00\n\nKyrö  6.20\n"             | true
+  foot          | "Aura  6.00\nKyrö  6.20\n\nJatkuu   2\n" | true
+  form_feed     | "Aura  6.00\nKyrö  6.20\u{c}"            | false
+  page_heading  | "Aura  6.00\nKyrö  6.20\nSivu 2\n"       | false
+}
+
+test "a Vuoro or Päivät row is refused just if it may not be the next table's" (
+  top: PageTop,
+  pieces: Pieces,
+) {
+  text = "Linja 4\n{top.text}{pieces.map(piece => "{piece.text}\n").join("")}{two_stops}"
+  stray = List.filled_by(pieces.size, at => at).first_where(at => {
+    (above, below) = (pieces[..at], pieces[at + 1..])
+    is_under_table = top.has_table and not above.any(piece => piece.parts)
+    pieces[at].is_head
+      and below.any(piece => piece is :same_line | :other_line or (piece.parts and is_under_table))
+  })
+
+  if stray is some(at) {
+    line = top.text.count("\n") + at + 2
+    expect journeys(text)[0].starts_with("{line}:1 this row may not belong")
+  } else {
+    heads = read(text).tables.last()?.rows.count(found => found.label is :numbers | :days)
+    expect heads == pieces.count(piece => piece.is_head)
+  }
+}
+
 test "a rule above a stop's departure doesn't cut its journeys in two" {
   expect journeys("""
     Turku       6.00          8.00
