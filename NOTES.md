@@ -33,6 +33,8 @@ Tables
 - A blank or ruled line between a stop's arrival and departure ends the table only if the route turns
   back there, or if something stands between the line and a departure's row that names its stop.
 - A Jatkuu row needs a stop above it, and a Vuoro or Päivät row needs one below it, on the same page.
+- A ruled line, a remark or a legend doesn't part a Vuoro or Päivät row from the table above it or the
+  stop below it. A table's Jatkuu row counts as part of it.
 - A row that says only "lähtö" belongs to the stop above it. One that says only "tulo" is refused.
 - Tables of one line with the same first and last stop are a *route*, and are read as one wide table.
 - Tabs stop every 8 columns. Times go up to 47.59. Only the first fault is reported.

@@ -54,6 +54,36 @@ fn DaysOwner.give_to_table(edit self) {
   self = :this_line
 }
 
+// What has come since the last table's last row. A place is that of the first Vuoro or Päivät row.
+type SinceTable =
+  | nothing              // no blank line, heading or such row
+  | gap                  // a blank line, a heading or the top of a page
+  | head(Place)          // a row that's parted from any table above it
+  | head_or_foot(Place)  // a row that isn't
+  | stray(Place)         // a row that may not belong to the next stop's table
+
+// Moves on past a blank line, a heading or a form feed.
+fn SinceTable.part(edit self, names_line: Bool) {
+  match self {
+    :nothing => self = :gap
+    :head(place) if names_line => self = :stray(place)
+    :head_or_foot(place) => self = :stray(place)
+    :gap | :head(_) | :stray(_) => {}
+  }
+}
+
+fn SinceTable.add(edit self, next: Row) {
+  match (next.label, self) {
+    (:numbers | :days, :nothing) => self = :head_or_foot(next.place)
+    (:numbers | :days, :gap) => self = :head(next.place)
+    (:stop(_, _), :stray(place)) => fail place.misprint(
+      "this row may not belong to the table below it. Put it right above its table's first stop"
+    )
+    (:stop(_, _) | :continuations, _) => self = :nothing
+    else => {}
+  }
+}
+
 type Reader {
   pages: Pages,
   page: Int = 1,
@@ -72,6 +102,7 @@ type Reader {
   has_foot: Bool = false,           // whether `rows` has a row of continuations
   rows_before_break: Size? = none,  // set by the first blank or ruled line since the last stop
   turning_point: Size? = none,      // the same, for such a line between the last stop's two rows
+  since_table: SinceTable = :gap,
 }
 
 // Makes a table of the first `size` rows, and leaves the others to begin the next one.
@@ -104,6 +135,7 @@ fn Reader.end_page(edit self) {
 fn Reader.turn_page(edit self, place: Place) {
   @end_page()
   @part_from_days()
+  @since_table.part(names_line: false)
   @awaits_page = false
   if @pages.tables.last()?.page == @page {
     @page = @page.checked_add(1) else fail place.misprint("there's no next page number")
@@ -118,6 +150,7 @@ fn Reader.begin_line(edit self, line: Str) {
 
 fn Reader.add_heading(edit self, found: Heading) {
   @end_table(@rows.size)
+  @since_table.part(names_line: found.line is not none)
   @routes.extend(found.routes)
   if found.page is some(page) {
     @end_page()
@@ -172,6 +205,7 @@ fn Reader.size_before(self, next: Row) -> Size? {
 }
 
 fn Reader.add_row(edit self, take next: Row) {
+  @since_table.add(next)
   is_below_break = @rows_before_break is not none and not @follows_own_arrival(next)
   if @size_before(next) is some(size) { @end_table(size) }
   if next.label is :continuations {
@@ -205,6 +239,7 @@ fn Reader.add_line(edit self, line: Str, line_number: Int) {
   if line.trim_start().starts_with("#") { return @part_from_days() }
   tokens = token.split(line, line_number)
   if tokens.all(part => part.kind is :filler) {
+    if tokens.is_empty() { @since_table.part(names_line: false) }
     if @rows_before_break is none { @rows_before_break = @rows.size }
     if edit @rows.last() is some(above) {
       above.signs_below.extend(tokens.filter(part => part.is_sign()))

@@ -199,7 +199,7 @@ table Piece    | text: Str        | is_head: Bool | parts: Bool {
   letters      | "Päivät   L"     | true          | false
   blank        | "  "             | false         | true
   days_heading | "Ma-la"          | false         | true
-  same_line    | "Linja 4"        | false         | true
+  same_line    | "Linja 4  Ma-la" | false         | true
   other_line   | "Ma-la  Linja 5" | false         | true
   rule         | "----------"     | false         | false
   remark       | "# huom."        | false         | false
