@@ -779,6 +779,50 @@ test "days that are printed under their table are reported" with scenarios {
   })
 }
 
+test "a panel doesn't repeat a bus of the table for other days before it" with scenarios {
+  pages = """
+    Linja 4  Ma-pe  Sivu 1
+    Tori     6.00
+    Satama   6.20
+
+    Lauantaisin
+    Tori     8.00
+    Satama   8.20
+
+    Linja 4  Ma-pe  Sivu 2
+    Tori     joka tunti   12.00
+    Satama   klo 10 asti  12.20
+    """
+
+  with_pages(pages, () => {
+    expect run_command("journeys p.txt") == CommandResult {
+      exit_code: 1,
+      stderr: "timetable: p.txt:10:10: the column before this panel is under a heading with other "
+        + "days or periods\n",
+    }
+  })
+}
+
+test "a panel isn't closed by the table for other days after it" with scenarios {
+  pages = """
+    Linja 4  Ma-pe
+    Tori     20.00  joka tunti
+    Satama   20.20
+
+    Päivittäin
+    Tori     6.00
+    Satama   6.20
+    """
+
+  with_pages(pages, () => {
+    expect run_command("journeys p.txt") == CommandResult {
+      exit_code: 1,
+      stderr: "timetable: p.txt:2:17: the column after this panel is under a heading with other "
+        + "days or periods\n",
+    }
+  })
+}
+
 test "a reader that goes away ends the tool with 141" with scenarios {
   with_tool(() => {
     process = start_command("journeys in")
