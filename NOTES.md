@@ -137,7 +137,8 @@ Panels
 - The two are compared at their first stop if that's the same, and otherwise at the first where each
   calls just once.
 - A panel at the edge of a page is bounded by the route's previous or next page. One with nothing on
-  its left is refused, as is one with neither a last time nor a journey on its right.
+  its left is refused, as is one with neither a last time nor a journey on its right. If that column is
+  under other days or periods, the panel is refused, and doesn't look past it for one that isn't.
 - Two panels that repeat one journey differently are refused. If either has a last time, they agree just
   if they give the same repeats.
 - A panel that's on only one page of a continued journey repeats the whole journey.

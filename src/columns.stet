@@ -35,6 +35,7 @@ data Edge {
 }
 
 const needs_neighbors = "a repeat panel needs a printed journey on each side"
+const other_heading = "is under a heading with other days or periods"
 
 // A panel that has a last time needs no column to close it, and goes straight into `panels`.
 fn Edge.add_gap(edit self, words: [Token], edit panels: List<Panel>) {
@@ -75,7 +76,18 @@ fn Columns.add_table(
   empty_columns = grid.find_columns(source.rows)
   stop_rows.check(source.rows, row_stops, empty_columns, unserved)
   layout = grid.lay_out(source.rows, empty_columns)
+
+  // No panel reaches from one heading's table into another's.
+  has_new_heading = edge.last_leg is some(last) and not @legs[last].has_heading_of(source)
+  if has_new_heading and edge.open_panels.first() is some(open) {
+    fail open.place.misprint("the column after this panel {other_heading}")
+  }
+
   edge.add_gap(layout.gaps[0], edit @panels)
+  if has_new_heading and layout.gaps[0].first() is some(word) {
+    fail word.place.misprint("the column before this panel {other_heading}")
+  }
+
   for at, column in layout.columns {
     closing = @legs.size
     for open in edge.open_panels {

@@ -38,6 +38,11 @@ pub fn Leg.has_no_date(self) -> Misprint {
   (@letters?.place else @place).misprint("the calendar leaves this journey no date to run on")
 }
 
+// Tells if the column's heading has the same days and periods as a table's, in any order.
+pub fn Leg.has_heading_of(self, other: Table) -> Bool {
+  @heading_days == other.days and @heading_periods == period.ids_of(other.periods)
+}
+
 // None if the bus passes every stop of this table.
 pub fn Leg.first_time(self) -> Int? { journey.first_time(@entries) }
 
