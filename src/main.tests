@@ -823,6 +823,36 @@ test "a panel isn't closed by the table for other days after it" with scenarios 
   })
 }
 
+test "a night bus is found by the evening on its later page" with scenarios {
+  pages = """
+    Linja 4  Perjantaisin  Sivu 1
+    Tori     6.00  0.30
+    Koulu    6.30  1.00
+    Jatkuu      2     2
+
+    Linja 4  Perjantaisin  Sivu 2
+    Koulu    6.35  joka 6. tunti   1.05
+    Satama   7.00  klo 18.35 asti  1.30
+    """
+
+  stdout = """
+    Departures from Tori on Fri
+
+    Time   Days  Line  Trip  To      Arrives
+    06:00  Fri   4           Satama  07:00
+    12:00  Fri   4           Satama  13:00
+    18:00  Fri   4           Satama  19:00
+    24:30  Fri   4           Satama  25:30
+
+    Times from 24:00 on are in the night that follows the days shown.
+
+    """
+
+  with_pages(pages, () => {
+    expect run_command("departures p.txt Tori --day fri") == CommandResult { stdout }
+  })
+}
+
 test "a reader that goes away ends the tool with 141" with scenarios {
   with_tool(() => {
     process = start_command("journeys in")

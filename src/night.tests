@@ -198,3 +198,17 @@ test "a night bus's last time is in the same night" {
   expect starts(page.replace("#", "5"))
     == ["1:21 this panel's last time leaves no room for a repeat"]
 }
+
+test "an evening column on a journey's later page moves the whole journey" {
+  expect journeys("""
+    Perjantaisin
+    Tori     6.00  0.30
+    Koulu    6.30  1.00
+    Jatkuu      2     2
+    Sivu 2
+    Vuoro              7
+    Koulu    6.35  23.35  {each(" 1.05", "25.05")}
+    Satama   7.00  23.55   1.30
+    """)[1]
+    == "Fri: Tori 24:30, Koulu 25:00-25:05, Satama 25:30"
+}
