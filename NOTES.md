@@ -105,6 +105,10 @@ Midnight
   hours, and is otherwise refused. Write a longer leg's end as 33.00.
 - A column that begins before 4.00 is in the night after its days if an earlier column of the route,
   with a date in common, begins over 12 hours later. Write any other night bus as 28.30.
+- That holds on each of a journey's pages, by the column's first time as followed, and moves the whole
+  journey. Right below a 0.30, a continuation's 25.05 counts as 1.05 does. A journey's own earlier columns
+  and last times don't count.
+- A bus that's moved counts by its new times on all its pages, so it may move the buses on its right.
 - For the columns beside it, a continuation counts by its first time as followed, so a 0.10 below a
   23.55 is 24.10.
 - For the route's later columns, a panel's last time counts as a column that begins then, on the dates

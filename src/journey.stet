@@ -112,7 +112,7 @@ spec fn prints_start(entry: Entry, call: Call, begins_after_midnight: Bool) -> B
 
 // The time that a column has reached after `count` entries, or none if they're all bars. Each
 // printed time is moved on by the fewest whole days that keep it from running backward.
-spec fn time_after(entries: [Entry], count: Int, begins_after_midnight: Bool) -> Int? {
+pub spec fn time_after(entries: [Entry], count: Int, begins_after_midnight: Bool) -> Int? {
   if not 0 < count <= entries.size { return none }
   above = time_after(entries, count - 1, begins_after_midnight)
   :time(printed) = entries[count - 1].mark else return above
@@ -120,17 +120,11 @@ spec fn time_after(entries: [Entry], count: Int, begins_after_midnight: Bool) ->
   printed + clock.day * max(0, (previous - printed).ceil_div(clock.day))
 }
 
-// The time that a journey has reached at this one of the entries that it was followed from.
-pub spec fn time_at(trip: Journey, entries: [Entry], at: Int) -> Int? {
-  time_after(entries, at + 1, trip.calls[0].arrives != first_time(entries))
-}
-
-// Gives the journey's time at each of the entries that it was followed from.
-pub fn Journey.times_along(self, entries: [Entry]) -> List<Int?> {
+// Gives the time that a column has reached at each of its entries, even if it would be refused.
+pub fn times_along(entries: [Entry], begins_after_midnight: Bool) -> List<Int?> {
   claim result.size == entries.size
-    and every at, time in result { time == time_at(self, entries, at) }
+    and every at, time in result { time == time_after(entries, at + 1, begins_after_midnight) }
 
-  begins_after_midnight = @calls[0].arrives != first_time(entries)
   var times = List<Int?>(), now: Int? = none
   for at, entry in entries {
     invariant now == time_after(entries, at, begins_after_midnight)
@@ -140,7 +134,8 @@ pub fn Journey.times_along(self, entries: [Entry]) -> List<Int?> {
 
     if entry.mark is :time(printed) {
       now = match now {
-        some(previous) => clock.following(previous, printed) else panic("it has been followed")
+        some(previous) if printed >= previous => Int(printed)
+        some(previous) => previous + (printed - previous).floor_mod(clock.day)
         none => if begins_after_midnight { printed + clock.day } else { Int(printed) }
       }
     }

@@ -212,3 +212,37 @@ test "an evening column on a journey's later page moves the whole journey" {
     """)[1]
     == "Fri: Tori 24:30, Koulu 25:00-25:05, Satama 25:30"
 }
+
+test "a night bus that a later page moves may have the next day's letters there" {
+  page = "Tori  0.30P\nJatkuu   2\nSivu 2\nVuoro    7\nAura #  1.05L\nKyrö #  1.30"
+  expect starts(page.replace("#", "23.35"))[0] == "Fri: Tori 24:30"
+  expect starts(page.replace("#", "13.05")) == ["5:13 this column is for Sat"]
+}
+
+test "a continuation that's a whole day into its journey isn't in the small hours" {
+  expect starts("""
+    Tori   0.30
+    Koulu 12.00
+    Lieto 23.00
+    Jatkuu    2
+    Sivu 2
+    Vuoro     7
+    Aura  23.35  1.05
+    Kyrö  23.55  1.30
+    """)[0]
+    == "Mon-Sun: Tori 00:30"
+}
+
+test "a journey that comes back to its route isn't moved by its own last time" {
+  expect starts("""
+    Tori   3.30  joka 9 h
+    Koulu  3.35  klo 22 asti
+    Tori   3.40
+    Jatkuu    2
+    Sivu 2
+    Tori   3.45
+    Aura   3.50
+    Tori   3.55
+    """)
+    == ["Mon-Sun: Tori 03:30", "Mon-Sun: Tori 12:30", "Mon-Sun: Tori 21:30"]
+}

@@ -39,18 +39,56 @@ fn join(legs: [Leg], chain: [Size], begins_after_midnight: Bool) -> Journey {
   head = legs[chain[0]]
   if head.service.dates.is_empty() { fail head.has_no_date() }
 
-  trip = journey.follow(head.service, entries_of(legs, chain), begins_after_midnight)
+  journey.follow(head.service, entries_of(legs, chain), begins_after_midnight)
+}
+
+fn check_later_letters(legs: [Leg], chain: [Size], trip: Journey) {
+  head = legs[chain[0]]
   crosses_midnight = trip.calls.any(call => call.leaves >= clock.day)
   for at in chain[1..] {
     continuation.check_periods(legs[at], head)
     continuation.check_days(legs[at], head, crosses_midnight)
   }
-
-  trip
 }
 
 // None if the bus passes every stop.
 fn first_time(legs: [Leg], chain: [Size]) -> Int? { journey.first_time(entries_of(legs, chain)) }
+
+// The first time, as followed, in the leg that has this index in a chain.
+spec fn followed_start(
+  legs: [Leg],
+  chain: [Size],
+  index: Int,
+  begins_after_midnight: Bool,
+) -> Int? {
+  opaque
+
+  first =
+    try (try legs.get(try chain.get(index))).entries.find_where(entry => entry.mark is :time(_))
+  above = chain[..index].sum(earlier => legs.get(earlier)?.entries.size else 0)
+  journey.time_after(entries_of(legs, chain), above + first + 1, begins_after_midnight)
+}
+
+fn followed_starts(legs: [Leg], chain: [Size], begins_after_midnight: Bool) -> List<Int?> {
+  claim result.size == chain.size and every index, time in result {
+    time == followed_start(legs, chain, index, begins_after_midnight)
+  }
+
+  times = journey.times_along(entries_of(legs, chain), begins_after_midnight)
+  var starts = List<Int?>(), above = 0
+  for index, at in chain {
+    invariant above == chain[..index].sum(earlier => legs.get(earlier)?.entries.size else 0)
+    invariant starts.size == index and every done, time in starts {
+      time == followed_start(legs, chain, done, begins_after_midnight)
+    }
+
+    first = legs[at].entries.find_where(entry => entry.mark is :time(_))
+    starts.push(if first is some(offset) { times[above + offset] } else { none })
+    above += legs[at].entries.size
+  }
+
+  starts
+}
 
 // When one of a chain's legs begins, for the columns to its right. A continuation counts by its
 // first time as followed, so a 0.10 below a 23.55 is 24:10.
@@ -59,9 +97,7 @@ spec fn start_in(legs: [Leg], chain: [Size], trip: Journey, at: Int) -> Int? {
 
   index = try chain.find_where(each_leg => each_leg == at)
   if index == 0 { return trip.calls[0].leaves }
-  first = try (try legs.get(at)).entries.find_where(entry => entry.mark is :time(_))
-  above = chain[..index].sum(earlier => legs.get(earlier)?.entries.size else 0)
-  journey.time_at(trip, entries_of(legs, chain), above + first)
+  followed_start(legs, chain, index, trip.calls[0].arrives != first_time(legs, chain))
 }
 
 spec fn start_of(legs: [Leg], linked: Chains, trip: Journey, at: Size) -> Int? {
@@ -104,19 +140,14 @@ fn note_starts(edit starts: List<Int?>, legs: [Leg], chain: [Size], trip: Journe
   starts[chain[0]] = trip.start()
   if chain.size == 1 { return }
 
-  times = trip.times_along(entries_of(legs, chain))
-  var above = legs[chain[0]].entries.size
+  times = followed_starts(legs, chain, trip.calls[0].arrives != first_time(legs, chain))
   for index in 1..chain.size {
-    invariant above == chain[..index].sum(earlier => legs.get(earlier)?.entries.size else 0)
     invariant starts.size == old starts.size and every at, time in starts {
       time
         == if chain[..index].has(at) { start_in(legs, chain, trip, at) } else { (old starts)[at] }
     }
 
-    at = chain[index]
-    first = legs[at].entries.find_where(entry => entry.mark is :time(_))
-    starts[at] = if first is some(offset) { times[above + offset] } else { none }
-    above += legs[at].entries.size
+    starts[chain[index]] = times[index]
   }
 }
 
@@ -152,6 +183,7 @@ spec fn is_start_of(
 ) -> Bool {
   journey_of(linked, journeys, at) is some(trip)
     and found.routes.get(at) == start.route
+    and linked.of_leg.get(at) == start.trip
     and start.dates == trip.service.dates
     and every time: Int {
       is_later(start.time, time) == goes_past(found, linked, trip, at, time)
@@ -329,13 +361,19 @@ spec fn is_night_bus(found: Columns, linked: Chains, journeys: [Journey], chain:
 }
 
 // Holds if the journey at this position is its chain, followed from the right day.
-spec fn is_followed(found: Columns, linked: Chains, journeys: [Journey], position: Int) -> Bool {
+spec fn is_followed(
+  found: Columns,
+  linked: Chains,
+  journeys: [Journey],
+  position: Int,
+  has_later_evening: Bool,
+) -> Bool {
   0 <= position < journeys.size
     and linked.legs.get(position) is some(chain)
     and join(
       found.legs,
       chain,
-      is_night_bus(found, linked, journeys[..position], chain),
+      has_later_evening or is_night_bus(found, linked, journeys[..position], chain),
     ) returns trip
     and trip == journeys[position]
 }
@@ -354,7 +392,8 @@ spec fn is_ordinary(found: Columns, chain: [Size]) -> Bool {
 // The journey of each chain, and when each leg begins.
 data Followed { journeys: List<Journey>, starts: List<Int?> }
 
-fn follow_columns(found: Columns, linked: Chains) -> Followed {
+// `moved_later` has the positions of the chains that their later pages show to be night buses.
+fn follow_columns(found: Columns, linked: Chains, moved_later: Set<Size>) -> Followed {
   proved require linked.of_leg.size == found.legs.size and chains.is_partition(linked)
   require every each_panel in found.panels {
     if each_panel.end is :closing(closing) { closing < found.legs.size }
@@ -367,7 +406,7 @@ fn follow_columns(found: Columns, linked: Chains) -> Followed {
 
   claim if succeeds {
     every position in 0..result.journeys.size {
-      is_followed(found, linked, result.journeys, position)
+      is_followed(found, linked, result.journeys, position, moved_later.has(position))
     }
   }
 
@@ -375,10 +414,9 @@ fn follow_columns(found: Columns, linked: Chains) -> Followed {
     are_starts(result.starts, found.legs, linked, result.journeys)
   }
 
-  // Whatever the rules for the night are, an ordinary bus is never moved by a day.
   claim if succeeds {
     every position, chain in linked.legs {
-      if is_ordinary(found, chain) {
+      if is_ordinary(found, chain) and not moved_later.has(position) {
         result.journeys[position].calls[0].arrives == first_time(found.legs, chain)
       }
     }
@@ -392,9 +430,12 @@ fn follow_columns(found: Columns, linked: Chains) -> Followed {
   for at, column in legs {
     invariant journeys.size <= linked.legs.size and every trip in journeys { not trip.is_repeat }
     invariant every position, chain in linked.legs { (position < journeys.size) == (chain[0] < at) }
-    invariant every position in 0..journeys.size { is_followed(found, linked, journeys, position) }
+    invariant every position in 0..journeys.size {
+      is_followed(found, linked, journeys, position, moved_later.has(position))
+    }
+
     invariant every position, trip in journeys {
-      if is_ordinary(found, linked.legs[position]) {
+      if is_ordinary(found, linked.legs[position]) and not moved_later.has(position) {
         trip.calls[0].arrives == first_time(legs, linked.legs[position])
       }
     }
@@ -410,7 +451,7 @@ fn follow_columns(found: Columns, linked: Chains) -> Followed {
     if chain[0] == at {
       prove position == journeys.size
       var is_after_midnight = first_time(legs, chain) is some(time)
-        and latest.follows_evening(route, time, column.service.dates)
+        and latest.follows_evening(route, position, time, column.service.dates)
       prove is_after_midnight == comes_after_evening(found, linked, journeys, chain)
       prove every closed in found.panels {
         if closed.end is :closing(closing) and linked.of_leg.get(closing) == position {
@@ -431,17 +472,137 @@ fn follow_columns(found: Columns, linked: Chains) -> Followed {
 
       prove is_after_midnight == is_night_bus(found, linked, journeys, chain)
       spec before = journeys
-      journeys.push(join(legs, chain, is_after_midnight))
+      journeys.push(join(legs, chain, is_after_midnight or moved_later.has(position)))
       prove every count in 0..=position { journeys[..count] == before[..count] }
-      prove is_followed(found, linked, journeys, position)
+      prove is_followed(found, linked, journeys, position, moved_later.has(position))
       note_starts(edit starts, legs, chain, journeys[position])
     }
 
     counted = counted_time(found, linked, journeys, starts, timed, at)
-    latest.add(Start { route, time: counted, dates: journeys[position].service.dates })
+    latest.add(Start {
+      route,
+      trip: position,
+      time: counted,
+      dates: journeys[position].service.dates,
+    })
   }
 
   Followed { journeys, starts }
+}
+
+// When a continuation begins, if its journey begins before 4.00. That's taken from the journey as a
+// night bus, so that 25.05 below a 0.30 counts as 1.05 does.
+spec fn early_start(legs: [Leg], linked: Chains, at: Int) -> Int? {
+  opaque
+
+  chain = try linked.legs.get(try linked.of_leg.get(at))
+  index = try chain.find_where(each_leg => each_leg == at)
+  if index == 0 or try first_time(legs, chain) >= 4 * 60 { return none }
+  (try followed_start(legs, chain, index, true)) - 24 * 60
+}
+
+fn early_starts(legs: [Leg], linked: Chains) -> List<Int?> {
+  proved require linked.of_leg.size == legs.size and chains.is_partition(linked)
+  claim result.size == legs.size
+    and every at, time in result { time == early_start(legs, linked, at) }
+
+  var starts = List<Int?>.filled(legs.size, none)
+  for chain in linked.legs {
+    if chain.size == 1 or not (first_time(legs, chain) is some(first) and first < night.ends_at) {
+      continue
+    }
+
+    times = followed_starts(legs, chain, begins_after_midnight: true)
+    for index in 1..chain.size {
+      starts[chain[index]] = times[index].map(time => time - clock.day)
+    }
+  }
+
+  starts
+}
+
+// Holds if a continuation begins before 4.00, and over 12 hours before another journey's earlier
+// column or last time, on its route and with a date in common.
+spec fn continues_after_evening(
+  found: Columns,
+  linked: Chains,
+  journeys: [Journey],
+  at: Size,
+) -> Bool {
+  early_start(found.legs, linked, at) is some(time)
+    and time < 4 * 60
+    and journey_of(linked, journeys, at) is some(own)
+    and any earlier in 0..at {
+      found.routes.get(earlier) == found.routes.get(at)
+        and linked.of_leg.get(earlier) != linked.of_leg.get(at)
+        and journey_of(linked, journeys, earlier) is some(trip)
+        and dates.share_a_date(trip.service.dates, own.service.dates)
+        and goes_past(found, linked, trip, earlier, time + 12 * 60)
+    }
+}
+
+spec fn is_moved_later(found: Columns, linked: Chains, journeys: [Journey], position: Int) -> Bool {
+  any at, chain in linked.of_leg {
+    chain == position and continues_after_evening(found, linked, journeys, at)
+  }
+}
+
+fn find_moved_later(found: Columns, linked: Chains, followed: Followed) -> Set<Size> {
+  proved require linked.of_leg.size == found.legs.size and chains.is_partition(linked)
+  proved require followed.journeys.size == linked.legs.size
+    and are_starts(followed.starts, found.legs, linked, followed.journeys)
+  claim every position: Size {
+    result.has(position) == is_moved_later(found, linked, followed.journeys, position)
+  }
+
+  var moved = Set<Size>(), latest = LatestStarts.new()
+  early = early_starts(found.legs, linked)
+  if early.all(time => time is none) { return moved }
+
+  timed = timed_by_opening(found.panels)
+  for at, position in linked.of_leg {
+    route = found.routes[at]
+    running = followed.journeys[position].service.dates
+    if early[at] is some(time) and latest.follows_evening(route, position, time, running) {
+      _ = moved.add(position)
+    }
+
+    counted = counted_time(found, linked, followed.journeys, followed.starts, timed, at)
+    latest.add(Start { route, trip: position, time: counted, dates: running })
+  }
+
+  moved
+}
+
+// A bus that a later page moves is then an evening for the columns on its right, on all its pages,
+// so the columns are followed again until no more move. A move never undoes another, so this ends.
+fn follow_all_pages(found: Columns, linked: Chains) -> Followed {
+  proved require linked.of_leg.size == found.legs.size and chains.is_partition(linked)
+  claim if succeeds {
+    result.journeys.size == linked.legs.size
+      and (every trip in result.journeys { not trip.is_repeat })
+      and are_starts(result.starts, found.legs, linked, result.journeys)
+  }
+
+  claim if succeeds {
+    every position in 0..result.journeys.size {
+      is_followed(
+        found,
+        linked,
+        result.journeys,
+        position,
+        is_moved_later(found, linked, result.journeys, position),
+      )
+    }
+  }
+
+  var moved_later = Set<Size>()
+  loop {
+    followed = follow_columns(found, linked, moved_later)
+    shown = find_moved_later(found, linked, followed)
+    if shown == moved_later { return followed }
+    moved_later = shown
+  }
 }
 
 // Restates a panel beside legs as one beside their journeys. A last time is measured from the
@@ -487,7 +648,11 @@ fn list_journeys(found: Columns) -> List<Journey> {
 
   next = continuation.link(found.legs)
   linked = chains.gather(next)
-  followed = follow_columns(found, linked)
+  followed = follow_all_pages(found, linked)
+  for position, chain in linked.legs {
+    check_later_letters(found.legs, chain, followed.journeys[position])
+  }
+
   panels = found.panels.map(each_panel => beside_journeys(each_panel, found.legs, linked, followed))
   panel.expand(followed.journeys, panels)
 }
