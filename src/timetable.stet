@@ -42,12 +42,15 @@ fn join(legs: [Leg], chain: [Size], begins_after_midnight: Bool) -> Journey {
   journey.follow(head.service, entries_of(legs, chain), begins_after_midnight)
 }
 
-fn check_later_letters(legs: [Leg], chain: [Size], trip: Journey) {
-  head = legs[chain[0]]
-  crosses_midnight = trip.calls.any(call => call.leaves >= clock.day)
-  for at in chain[1..] {
-    continuation.check_periods(legs[at], head)
-    continuation.check_days(legs[at], head, crosses_midnight)
+// A night bus's later pages may have the next day's letters, so the journeys have to be final.
+fn check_later_letters(legs: [Leg], linked: Chains, journeys: [Journey]) {
+  for position, chain in linked.legs {
+    head = legs[chain[0]]
+    crosses_midnight = journeys[position].calls.any(call => call.leaves >= clock.day)
+    for at in chain[1..] {
+      continuation.check_periods(legs[at], head)
+      continuation.check_days(legs[at], head, crosses_midnight)
+    }
   }
 }
 
@@ -507,13 +510,27 @@ fn early_starts(legs: [Leg], linked: Chains) -> List<Int?> {
     and every at, time in result { time == early_start(legs, linked, at) }
 
   var starts = List<Int?>.filled(legs.size, none)
-  for chain in linked.legs {
+  for position, chain in linked.legs {
+    invariant starts.size == legs.size and every at, time in starts {
+      time == if linked.of_leg[at] < position { early_start(legs, linked, at) } else { none }
+    }
+
     if chain.size == 1 or not (first_time(legs, chain) is some(first) and first < night.ends_at) {
       continue
     }
 
     times = followed_starts(legs, chain, begins_after_midnight: true)
     for index in 1..chain.size {
+      invariant starts.size == legs.size and every at, time in starts {
+        time
+          == if linked.of_leg[at] < position or chain[..index].has(at) {
+            early_start(legs, linked, at)
+          } else {
+            none
+          }
+      }
+
+      prove chain.find_where(each_leg => each_leg == chain[index]) == index
       starts[chain[index]] = times[index].map(time => time - clock.day)
     }
   }
@@ -561,17 +578,36 @@ fn find_moved_later(found: Columns, linked: Chains, followed: Followed) -> Set<S
 
   timed = timed_by_opening(found.panels)
   for at, position in linked.of_leg {
+    invariant latest.seen.size == at and every earlier in 0..at {
+      is_start_of(latest.seen[earlier], found, linked, followed.journeys, earlier)
+    }
+
+    invariant every chain: Size {
+      moved.has(chain) == any earlier in 0..at {
+        linked.of_leg[earlier] == chain
+          and continues_after_evening(found, linked, followed.journeys, earlier)
+      }
+    }
+
     route = found.routes[at]
     running = followed.journeys[position].service.dates
-    if early[at] is some(time) and latest.follows_evening(route, position, time, running) {
-      _ = moved.add(position)
-    }
+    is_late = early[at] is some(time) and latest.follows_evening(route, position, time, running)
+    prove is_late == continues_after_evening(found, linked, followed.journeys, at)
+    if is_late { _ = moved.add(position) }
 
     counted = counted_time(found, linked, followed.journeys, followed.starts, timed, at)
     latest.add(Start { route, trip: position, time: counted, dates: running })
   }
 
   moved
+}
+
+// Holds if the chain begins by day, or each of its continuations is the first of its route.
+spec fn continues_plainly(found: Columns, chain: [Size]) -> Bool {
+  first_time(found.legs, chain) is some(time)
+    and (time >= 4 * 60 or every at in chain {
+      at == chain[0] or every earlier in 0..at { found.routes.get(earlier) != found.routes.get(at) }
+    })
 }
 
 // A bus that a later page moves is then an evening for the columns on its right, on all its pages,
@@ -593,6 +629,15 @@ fn follow_all_pages(found: Columns, linked: Chains) -> Followed {
         position,
         is_moved_later(found, linked, result.journeys, position),
       )
+    }
+  }
+
+  // Whatever the rules for the night are, an ordinary bus is never moved by a day.
+  claim if succeeds {
+    every position, chain in linked.legs {
+      if is_ordinary(found, chain) and continues_plainly(found, chain) {
+        result.journeys[position].calls[0].arrives == first_time(found.legs, chain)
+      }
     }
   }
 
@@ -648,11 +693,9 @@ fn list_journeys(found: Columns) -> List<Journey> {
 
   next = continuation.link(found.legs)
   linked = chains.gather(next)
+  prove linked.legs.size == found.legs.count(column => column.continues is none)
   followed = follow_all_pages(found, linked)
-  for position, chain in linked.legs {
-    check_later_letters(found.legs, chain, followed.journeys[position])
-  }
-
+  check_later_letters(found.legs, linked, followed.journeys)
   panels = found.panels.map(each_panel => beside_journeys(each_panel, found.legs, linked, followed))
   panel.expand(followed.journeys, panels)
 }
