@@ -5,14 +5,19 @@ import ./journey { Call, Journey }
 // What a journey has in common with its repeats: its line, and its calls as timed from its start.
 data Shape { line: Text, calls: List<Call> }
 
+spec fn is_shape_of(shape: Shape, trip: Journey) -> Bool {
+  shape.line == trip.service.line
+    and shape.calls.size == trip.calls.size
+    and every at, call in shape.calls {
+      call.stop == trip.calls[at].stop
+        and call.departs == trip.calls[at].departs
+        and call.arrives == trip.calls[at].arrives - trip.start()
+        and call.leaves == trip.calls[at].leaves - trip.start()
+    }
+}
+
 fn shape_of(trip: Journey) -> Shape {
-  claim result.line == trip.service.line and result.calls.size == trip.calls.size
-  claim every at, call in result.calls {
-    call.stop == trip.calls[at].stop
-      and call.departs == trip.calls[at].departs
-      and call.arrives == trip.calls[at].arrives - trip.start()
-      and call.leaves == trip.calls[at].leaves - trip.start()
-  }
+  claim is_shape_of(result, trip)
 
   Shape {
     line: trip.service.line,
@@ -42,7 +47,19 @@ fn number_shapes(printed: [Journey]) -> List<Size> {
   claim numbers_shapes(result, printed)
 
   var firsts = Map<Shape, Size>(), shapes = List<Size>()
-  for at, trip in printed { shapes.push(firsts.get_or_insert(shape_of(trip), at)) }
+  for at, trip in printed {
+    invariant numbers_shapes(shapes, printed[..at])
+    invariant every shape, first in firsts {
+      first < at and is_shape_of(shape, printed[first]) and shapes[first] == first
+    }
+
+    invariant every done, number in shapes {
+      any shape, first in firsts { first == number and is_shape_of(shape, printed[done]) }
+    }
+
+    shapes.push(firsts.get_or_insert(shape_of(trip), at))
+  }
+
   shapes
 }
 
@@ -93,6 +110,13 @@ spec fn Listed.is_like(self, trip: Journey, original: Size) -> Bool {
 pub fn Listed.add(edit self, trip: Journey, original: Size) {
   proved require @is_like(trip, original)
   claim @printed == old @printed and @seen == old @seen + [trip]
+
+  prove every at, other in @printed {
+    every start: Int {
+      journey.is_moved(trip, other, start - other.start())
+        == (@shapes[at] == @shapes[original] and start == trip.start())
+    }
+  }
 
   @seen = proof_only(@seen + [trip])
   edit running = @by_bus.get_or_insert((@shapes[original], trip.start()), dates.no_dates)

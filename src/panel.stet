@@ -234,6 +234,39 @@ spec fn are_doubles(one: Journey, other: Journey) -> Bool {
     and dates.share_a_date(one.service.dates, other.service.dates)
 }
 
+spec fn has_no_doubles(repeats: [Journey], others: [Journey]) -> Bool {
+  every again in repeats {
+    every other in others { not are_doubles(other, again) }
+  }
+}
+
+spec fn lists_repeats_once(journeys: [Journey]) -> Bool {
+  every later in 0..journeys.size {
+    every earlier in 0..later {
+      if journeys[later].is_repeat { not are_doubles(journeys[earlier], journeys[later]) }
+    }
+  }
+}
+
+spec fn starts_in_order(journeys: [Journey]) -> Bool {
+  every later in 0..journeys.size {
+    every earlier in 0..later { journeys[earlier].start() < journeys[later].start() }
+  }
+}
+
+// Holds if the panel is filled without the help of any later journey's repeats.
+spec fn is_filled_in_turn(
+  journeys: [Journey],
+  printed: [Journey],
+  panels: [Panel],
+  found: Panel,
+) -> Bool {
+  any size in 0..=journeys.size {
+    journeys[..size].count(trip => not trip.is_repeat) == found.opening + 1
+      and is_filled(journeys[..size], printed, panels, found)
+  }
+}
+
 // A repeat may also be printed further from the panel, as when an express has overtaken it, or be
 // an earlier panel's.
 fn unlisted_repeats(
@@ -260,7 +293,7 @@ fn unlisted_repeats(
 
   claim if succeeds { is_filled(buses.seen, printed, panels, found) }
   claim if succeeds {
-    every at in 1..result.size { result[at - 1].start() < result[at].start() }
+    starts_in_order(result) and has_no_doubles(result, old buses.seen)
   }
 
   opening = printed[found.opening]
@@ -270,11 +303,39 @@ fn unlisted_repeats(
     :last_time(time, _) => repeat.until(opening, time, found.interval)
   }
 
-  for next in take repeats {
+  spec before = buses.seen
+  for at, next in take repeats {
+    invariant buses.printed == printed and buses.seen == before + kept
+    invariant starts_in_order(kept) and has_no_doubles(kept, before)
+    invariant every trip in kept {
+      is_from(trip, printed, panels, found)
+        and opening.start() < trip.start() <= opening.start() + at * found.interval
+    }
+
+    invariant every step in 1..=at {
+      every date: Int {
+        if opening.service.dates.holds(date) {
+          runs_later(buses.seen, opening, step * found.interval, date)
+            or is_on_right(printed, panels, found.opening, step * found.interval, date)
+        }
+      }
+    }
+
     var again = next
     minutes = again.start() - opening.start()
     if on_right.get((found.opening, minutes)) is some(shared) { again.drop_dates(shared) }
     again.drop_dates(buses.dates_of(found.opening, again.start()))
+    prove minutes == (at + 1) * found.interval
+      and has_step(printed, found, at + 1)
+      and journey.is_moved(again, opening, minutes)
+    prove every date: Int {
+      again.service.dates.holds(date)
+        == (opening.service.dates.holds(date)
+          and not runs_later(buses.seen, opening, minutes, date)
+          and not is_on_right(printed, panels, found.opening, minutes, date))
+    }
+
+    prove every other in before { not are_doubles(other, again) }
     if again.service.dates.is_empty() { continue }
     buses.add(again, found.opening)
     kept.push(again)
@@ -303,8 +364,9 @@ pub fn expand(printed: [Journey], panels: [Panel]) -> List<Journey> {
     }
   }
 
+  // A bus goes missing only where another stands for it, and of two panels' the first is kept.
   claim if succeeds {
-    every found in panels { is_filled(result, printed, panels, found) }
+    every found in panels { is_filled_in_turn(result, printed, panels, found) }
   }
 
   // No repeat starts after a last time, whichever of its original's panels has one.
@@ -334,10 +396,20 @@ pub fn expand(printed: [Journey], panels: [Panel]) -> List<Journey> {
   }
 
   // Nor is it another repeat over again.
+  claim if succeeds { lists_repeats_once(result) }
+
+  // On no date does a repeat leave with the journey on the right of any of its original's panels.
   claim if succeeds {
-    every later in 0..result.size {
-      every earlier in 0..later {
-        if result[later].is_repeat { not are_doubles(result[earlier], result[later]) }
+    every at, trip in result {
+      every found in panels {
+        if trip.is_repeat
+            and found.opening + 1 == result[..at].count(other => not other.is_repeat)
+            and found.end is :closing(right) | :last_time(_, some(right))
+            and right < printed.size
+            and dates.share_a_date(trip.service.dates, printed[right].service.dates) {
+          repeat.span(printed[found.opening], printed[right])
+            != trip.start() - printed[found.opening].start()
+        }
       }
     }
   }
@@ -352,16 +424,28 @@ pub fn expand(printed: [Journey], panels: [Panel]) -> List<Journey> {
 
     invariant every found in panels {
       if found.opening < at {
-        is_bounded(printed, found) and is_filled(journeys, printed, panels, found)
+        is_bounded(printed, found) and is_filled_in_turn(journeys, printed, panels, found)
       }
     }
 
+    invariant every index, other in journeys {
+      if other.is_repeat { follows_original(journeys, index, printed, panels) }
+    }
+
+    invariant buses.printed == printed and has_same_buses(buses.seen, journeys, printed)
+    invariant lists_repeats_once(journeys)
+    invariant has_no_doubles(journeys.filter(other => other.is_repeat), printed)
+
+    proof keeps_repeats(journeys, [trip], printed, panels)
     journeys.push(trip)
     prove journeys.filter(other => not other.is_repeat) == printed[..at + 1]
     found = distinct.get(at) else continue
+    spec before = buses.seen
     repeats = unlisted_repeats(printed, proof_only(panels), edit buses, on_right, found)
     proof keeps_repeats(journeys, repeats, printed, panels)
     proof adds_repeats(journeys, repeats, printed, panels, found)
+    proof fills_panels(journeys, repeats, before, printed, panels, found)
+    proof stays_single(journeys, repeats, before, printed)
     prove repeats.filter(other => not other.is_repeat).is_empty()
     journeys.append(repeats)
   }

@@ -10,10 +10,12 @@ proof fn keeps_repeats(journeys: [Journey], more: [Journey], printed: [Journey],
   }
 
   claim every found in panels {
-    if is_filled(journeys, printed, panels, found) or is_filled(more, printed, panels, found) {
-      is_filled(journeys + more, printed, panels, found)
+    if is_filled_in_turn(journeys, printed, panels, found) {
+      is_filled_in_turn(journeys + more, printed, panels, found)
     }
   }
+
+  prove every size in 0..=journeys.size { (journeys + more)[..size] == journeys[..size] }
 }
 
 proof fn adds_repeats(
@@ -28,7 +30,7 @@ proof fn adds_repeats(
     is_from(trip, printed, panels, found) and journeys[journeys.size - 1].start() < trip.start()
   }
 
-  require every at in 1..repeats.size { repeats[at - 1].start() < repeats[at].start() }
+  require starts_in_order(repeats)
   claim every at in journeys.size..journeys.size + repeats.size {
     follows_original(journeys + repeats, at, printed, panels)
   }
@@ -36,4 +38,54 @@ proof fn adds_repeats(
   prove every at in journeys.size..journeys.size + repeats.size {
     (journeys + repeats)[..at].count(trip => not trip.is_repeat) == found.opening + 1
   }
+}
+
+// Holds if `seen` has the printed journeys and those listed so far, and no others.
+spec fn has_same_buses(seen: [Journey], journeys: [Journey], printed: [Journey]) -> Bool {
+  (every trip in seen { journeys.has(trip) or printed.has(trip) })
+    and (every trip in journeys { seen.has(trip) })
+    and every trip in printed { seen.has(trip) }
+}
+
+// The repeats of one of a journey's panels fill all the others too.
+proof fn fills_panels(
+  journeys: [Journey],
+  repeats: [Journey],
+  seen: [Journey],
+  printed: [Journey],
+  panels: [Panel],
+  kept: Panel,
+) {
+  require has_same_buses(seen, journeys, printed)
+    and is_filled(seen + repeats, printed, panels, kept)
+  require journeys.count(trip => not trip.is_repeat) == kept.opening + 1
+  require every trip in repeats { trip.is_repeat }
+  claim every found in panels {
+    if found.opening == kept.opening and not conflict(printed, kept, found) {
+      is_filled_in_turn(journeys + repeats, printed, panels, found)
+    }
+  }
+
+  all = journeys + repeats
+  prove every trip in seen + repeats { all.has(trip) or printed.has(trip) }
+  prove is_filled(all, printed, panels, kept)
+  prove every found in panels {
+    if found.opening == kept.opening and not conflict(printed, kept, found) {
+      is_filled(all, printed, panels, found)
+    }
+  }
+
+  prove all[..all.size] == all and all.count(trip => not trip.is_repeat) == kept.opening + 1
+}
+
+proof fn stays_single(
+  journeys: [Journey],
+  repeats: [Journey],
+  seen: [Journey],
+  printed: [Journey],
+) {
+  require has_same_buses(seen, journeys, printed) and lists_repeats_once(journeys)
+  require starts_in_order(repeats) and has_no_doubles(repeats, seen)
+  claim lists_repeats_once(journeys + repeats) and has_no_doubles(repeats, printed)
+  claim has_same_buses(seen + repeats, journeys + repeats, printed)
 }
