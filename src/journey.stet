@@ -120,6 +120,24 @@ pub spec fn time_after(entries: [Entry], count: Int, begins_after_midnight: Bool
   printed + clock.day * max(0, (previous - printed).ceil_div(clock.day))
 }
 
+// A column that's still before 4.00 began before then, and is just a day later as a night bus.
+pub proof fn moves_by_a_day(entries: [Entry], count: Int) {
+  claim if time_after(entries, count, true) is some(time) { time >= clock.day }
+  claim (time_after(entries, count, true) is none) == (time_after(entries, count, false) is none)
+  claim if 0 <= count <= entries.size and time_after(entries, count, false) is none {
+    every at in 0..count { entries[at].mark is :pass }
+  }
+
+  claim if time_after(entries, count, false) is some(time) and time < 4 * 60 {
+    time >= 0
+      and time_after(entries, count, true) == time + clock.day
+      and entries.first_where(entry => entry.mark is :time(_))?.mark is some(:time(first))
+      and first <= time
+  }
+
+  if 0 < count <= entries.size { moves_by_a_day(entries, count - 1) }
+}
+
 // Gives the time that a column has reached at each of its entries, even if it would be refused.
 pub fn times_along(entries: [Entry], begins_after_midnight: Bool) -> List<Int?> {
   claim result.size == entries.size

@@ -24,8 +24,8 @@ fn entries_of(legs: [Leg], chain: [Size]) -> List<Entry> {
 
 fn join(legs: [Leg], chain: [Size], begins_after_midnight: Bool) -> Journey {
   claim if succeeds { not result.is_repeat }
-  claim if succeeds and not begins_after_midnight {
-    result.calls[0].arrives == first_time(legs, chain)
+  claim if succeeds {
+    begins_after_midnight == (result.calls[0].arrives != first_time(legs, chain))
   }
 
   // No printed journey runs on no date.
@@ -419,8 +419,9 @@ fn follow_columns(found: Columns, linked: Chains, moved_later: Set<Size>) -> Fol
 
   claim if succeeds {
     every position, chain in linked.legs {
-      if is_ordinary(found, chain) and not moved_later.has(position) {
-        result.journeys[position].calls[0].arrives == first_time(found.legs, chain)
+      if is_ordinary(found, chain) or moved_later.has(position) {
+        moved_later.has(position)
+          == (result.journeys[position].calls[0].arrives != first_time(found.legs, chain))
       }
     }
   }
@@ -438,8 +439,9 @@ fn follow_columns(found: Columns, linked: Chains, moved_later: Set<Size>) -> Fol
     }
 
     invariant every position, trip in journeys {
-      if is_ordinary(found, linked.legs[position]) and not moved_later.has(position) {
-        trip.calls[0].arrives == first_time(legs, linked.legs[position])
+      if is_ordinary(found, linked.legs[position]) or moved_later.has(position) {
+        moved_later.has(position)
+          == (trip.calls[0].arrives != first_time(legs, linked.legs[position]))
       }
     }
 
@@ -504,6 +506,28 @@ spec fn early_start(legs: [Leg], linked: Chains, at: Int) -> Int? {
   (try followed_start(legs, chain, index, true)) - 24 * 60
 }
 
+// A continuation that begins before 4.00 belongs to a journey that hasn't been moved.
+proof fn starts_early(legs: [Leg], linked: Chains, trip: Journey, at: Size) {
+  require linked.of_leg.size == legs.size and chains.is_partition(linked) and at < legs.size
+
+  spec chain = linked.legs[linked.of_leg[at]]
+  claim if at != chain[0] and start_of(legs, linked, trip, at) is some(time) and time < 4 * 60 {
+    early_start(legs, linked, at) == time and trip.calls[0].arrives == first_time(legs, chain)
+  }
+
+  prove every count: Int {
+    (if journey.time_after(entries_of(legs, chain), count, true) is some(time) { time >= 24 * 60 })
+      and if journey.time_after(entries_of(legs, chain), count, false) is some(time)
+          and time < 4 * 60 {
+            journey.time_after(entries_of(legs, chain), count, true) == time + 24 * 60
+              and first_time(legs, chain) is some(first)
+              and first <= time
+          }
+  } by {
+    journey.moves_by_a_day(entries_of(legs, chain), count)
+  }
+}
+
 fn early_starts(legs: [Leg], linked: Chains) -> List<Int?> {
   proved require linked.of_leg.size == legs.size and chains.is_partition(linked)
   claim result.size == legs.size
@@ -538,8 +562,24 @@ fn early_starts(legs: [Leg], linked: Chains) -> List<Int?> {
   starts
 }
 
-// Holds if a continuation begins before 4.00, and over 12 hours before another journey's earlier
-// column or last time, on its route and with a date in common.
+// Holds if a time is before 4.00, and over 12 hours before another journey's earlier column or last
+// time, on this leg's route and with a date in common.
+spec fn is_after_evening(
+  found: Columns,
+  linked: Chains,
+  journeys: [Journey],
+  at: Size,
+  time: Int,
+) -> Bool {
+  time < 4 * 60 and journey_of(linked, journeys, at) is some(own) and any earlier in 0..at {
+    found.routes.get(earlier) == found.routes.get(at)
+      and linked.of_leg.get(earlier) != linked.of_leg.get(at)
+      and journey_of(linked, journeys, earlier) is some(trip)
+      and dates.share_a_date(trip.service.dates, own.service.dates)
+      and goes_past(found, linked, trip, earlier, time + 12 * 60)
+  }
+}
+
 spec fn continues_after_evening(
   found: Columns,
   linked: Chains,
@@ -547,15 +587,7 @@ spec fn continues_after_evening(
   at: Size,
 ) -> Bool {
   early_start(found.legs, linked, at) is some(time)
-    and time < 4 * 60
-    and journey_of(linked, journeys, at) is some(own)
-    and any earlier in 0..at {
-      found.routes.get(earlier) == found.routes.get(at)
-        and linked.of_leg.get(earlier) != linked.of_leg.get(at)
-        and journey_of(linked, journeys, earlier) is some(trip)
-        and dates.share_a_date(trip.service.dates, own.service.dates)
-        and goes_past(found, linked, trip, earlier, time + 12 * 60)
-    }
+    and is_after_evening(found, linked, journeys, at, time)
 }
 
 spec fn is_moved_later(found: Columns, linked: Chains, journeys: [Journey], position: Int) -> Bool {
@@ -641,10 +673,32 @@ fn follow_all_pages(found: Columns, linked: Chains) -> Followed {
     }
   }
 
+  // No continuation is left in the small hours behind an evening.
+  claim if succeeds {
+    every at, position in linked.of_leg {
+      if at != linked.legs[position][0]
+          and start_of(found.legs, linked, result.journeys[position], at) is some(time) {
+        not is_after_evening(found, linked, result.journeys, at, time)
+      }
+    }
+  }
+
   var moved_later = Set<Size>()
   loop {
     followed = follow_columns(found, linked, moved_later)
     shown = find_moved_later(found, linked, followed)
+    prove every at, position in linked.of_leg {
+      if at != linked.legs[position][0]
+          and start_of(found.legs, linked, followed.journeys[position], at) is some(time)
+          and time < 4 * 60 {
+        early_start(found.legs, linked, at) == time
+          and followed.journeys[position].calls[0].arrives
+            == first_time(found.legs, linked.legs[position])
+      }
+    } by {
+      starts_early(found.legs, linked, followed.journeys[position], at)
+    }
+
     if shown == moved_later { return followed }
     moved_later = shown
   }
