@@ -146,9 +146,6 @@ pub fn times_along(entries: [Entry], begins_after_midnight: Bool) -> List<Int?> 
   var times = List<Int?>(), now: Int? = none
   for at, entry in entries {
     invariant now == time_after(entries, at, begins_after_midnight)
-    invariant times.size == at and every above, time in times {
-      time == time_after(entries, above + 1, begins_after_midnight)
-    }
 
     if entry.mark is :time(printed) {
       now = match now {

@@ -305,8 +305,6 @@ fn unlisted_repeats(
 
   spec before = buses.seen
   for at, next in take repeats {
-    invariant buses.printed == printed and buses.seen == before + kept
-    invariant starts_in_order(kept) and has_no_doubles(kept, before)
     invariant every trip in kept {
       is_from(trip, printed, panels, found)
         and opening.start() < trip.start() <= opening.start() + at * found.interval

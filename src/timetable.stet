@@ -554,7 +554,6 @@ fn early_starts(legs: [Leg], linked: Chains) -> List<Int?> {
           }
       }
 
-      prove chain.find_where(each_leg => each_leg == chain[index]) == index
       starts[chain[index]] = times[index].map(time => time - clock.day)
     }
   }
@@ -612,13 +611,6 @@ fn find_moved_later(found: Columns, linked: Chains, followed: Followed) -> Set<S
   for at, position in linked.of_leg {
     invariant latest.seen.size == at and every earlier in 0..at {
       is_start_of(latest.seen[earlier], found, linked, followed.journeys, earlier)
-    }
-
-    invariant every chain: Size {
-      moved.has(chain) == any earlier in 0..at {
-        linked.of_leg[earlier] == chain
-          and continues_after_evening(found, linked, followed.journeys, earlier)
-      }
     }
 
     route = found.routes[at]

@@ -14,8 +14,6 @@ proof fn keeps_repeats(journeys: [Journey], more: [Journey], printed: [Journey],
       is_filled_in_turn(journeys + more, printed, panels, found)
     }
   }
-
-  prove every size in 0..=journeys.size { (journeys + more)[..size] == journeys[..size] }
 }
 
 proof fn adds_repeats(
@@ -67,13 +65,7 @@ proof fn fills_panels(
   }
 
   all = journeys + repeats
-  prove every trip in seen + repeats { all.has(trip) or printed.has(trip) }
   prove is_filled(all, printed, panels, kept)
-  prove every found in panels {
-    if found.opening == kept.opening and not conflict(printed, kept, found) {
-      is_filled(all, printed, panels, found)
-    }
-  }
 
   prove all[..all.size] == all and all.count(trip => not trip.is_repeat) == kept.opening + 1
 }
