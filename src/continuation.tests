@@ -166,3 +166,8 @@ test "under a foot some column goes on, or else the foot is refused" {
 test "a badly copied page number is pointed at" {
   expect journeys("Turku  6.00\nJatkuu   2o") == ["2:10 '2o' isn't a page number"]
 }
+
+test "a continuation's wrong letters are reported before a later journey's fault" {
+  expect journeys("Tori  6.00P\nJatkuu   2\nSivu 2\nAura  6.30L\nSivu 3\nKyrö  7.00")
+    == ["4:7 this column is for Sat, but it continues a journey for Fri"]
+}

@@ -53,6 +53,8 @@ pub type Journey {
 
 pub fn Journey.start(self) -> Int { @calls[0].leaves }
 
+pub fn Journey.crosses_midnight(self) -> Bool { @calls.any(call => call.leaves >= clock.day) }
+
 // Holds if a journey has the original's line and stops, with every time later by the same amount.
 pub spec fn is_moved(trip: Journey, original: Journey, minutes: Int) -> Bool {
   trip.service.line == original.service.line

@@ -39,17 +39,22 @@ fn join(legs: [Leg], chain: [Size], begins_after_midnight: Bool) -> Journey {
   head = legs[chain[0]]
   if head.service.dates.is_empty() { fail head.has_no_date() }
 
-  journey.follow(head.service, entries_of(legs, chain), begins_after_midnight)
+  trip = journey.follow(head.service, entries_of(legs, chain), begins_after_midnight)
+  may_yet_move = trip.calls[0].arrives < night.ends_at
+  for at in chain[1..] {
+    continuation.check_periods(legs[at], head)
+    continuation.check_days(legs[at], head, may_yet_move or trip.crosses_midnight())
+  }
+
+  trip
 }
 
-// A night bus's later pages may have the next day's letters, so the journeys have to be final.
-fn check_later_letters(legs: [Leg], linked: Chains, journeys: [Journey]) {
+// `join` lets an early bus have the next day's letters, in case a later page moves it.
+fn check_settled_days(legs: [Leg], linked: Chains, journeys: [Journey]) {
   for position, chain in linked.legs {
-    head = legs[chain[0]]
-    crosses_midnight = journeys[position].calls.any(call => call.leaves >= clock.day)
+    crosses_midnight = journeys[position].crosses_midnight()
     for at in chain[1..] {
-      continuation.check_periods(legs[at], head)
-      continuation.check_days(legs[at], head, crosses_midnight)
+      continuation.check_days(legs[at], legs[chain[0]], crosses_midnight)
     }
   }
 }
@@ -741,7 +746,7 @@ fn list_journeys(found: Columns) -> List<Journey> {
   linked = chains.gather(next)
   prove linked.legs.size == found.legs.count(column => column.continues is none)
   followed = follow_all_pages(found, linked)
-  check_later_letters(found.legs, linked, followed.journeys)
+  check_settled_days(found.legs, linked, followed.journeys)
   panels = found.panels.map(each_panel => beside_journeys(each_panel, found.legs, linked, followed))
   panel.expand(followed.journeys, panels)
 }
