@@ -1,6 +1,7 @@
 #!/usr/bin/env python3
 # Runs the built program on a book of 2,000 pages, on single pages that are very wide or tall, and on
-# one very long journey. The book is also read with last times, and with a calendar of 1,000 days.
+# one very long journey. The book is also read with last times, with night buses that only its later
+# pages show to be so, and with a calendar of 1,000 days.
 import datetime
 import os
 import re
@@ -44,6 +45,13 @@ timed = re.sub(r"(\d) {16,}\S+$", r"\1", timed, flags=re.M)
 assert run(timed, "journeys") == rows[:1] + [
     row if (int(row.split(",")[0]) - 1) % 60 == 0 else row.replace("printed", "repeat")
     for row in rows[1:]]
+
+# With a last time on the later page alone, only that shows each line's 0.40 to be a night bus. The
+# last repeat gives way to it.
+late = re.sub(r"(Tie \d+/0 +\S+  )20 min välein", r"\1" + " " * 13, book)
+late = re.sub(r"(Tie \d+/21 +\S+  ) {13}", r"\1klo 1.00 asti", late)
+assert late.count("välein") == late.count("asti") == 1000
+assert run(late, "journeys") == rows
 
 # Each date has an entry of its own, and every tenth has no buses.
 span = [datetime.date(1990, 1, 1) + datetime.timedelta(at) for at in range(1000)]
