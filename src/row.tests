@@ -20,6 +20,13 @@ test "a row may be for arrivals or for departures" {
   expect read_row("Laituri T  5.35") == (:stop("Laituri T", :departure), "5.35")
 }
 
+test "a leader of any kind may touch the word for a row's role" {
+  leader = each("....", "----", "····", "____")
+  expect read_row("Kyrö lähtö{leader}  5.35") == (:stop("Kyrö", :departure), "5.35")
+  expect read_row("Kyrö   t{leader}  5.35") == (:stop("Kyrö", :arrival), "5.35")
+  expect read_row("Laituri T{leader}  5.35").0 is :stop(_, :departure)
+}
+
 test "other rows hold numbers, days, continuations or loose words" {
   expect read_row("Vuoro n:o   1   3") == (:numbers, "1 3")
   expect read_row("PÄIVÄT:  M-P   L") == (:days, "M-P L")

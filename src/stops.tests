@@ -31,7 +31,14 @@ table Above | printed: Str {
 
 type Mark = departure | arrival | bar | dash | dots
 
-data StopRow { above: Above, name: Name, leader: Leader, mark: Mark }
+// A word that stands between a name and its leader.
+table Role | printed: Str {
+  unsaid   | ""
+  arrives  | " tulo"
+  departs  | " lähtö"
+}
+
+data StopRow { above: Above, name: Name, role: Role, leader: Leader, mark: Mark }
 
 type StopRows = List<StopRow> where it.size <= 8
 
@@ -41,7 +48,7 @@ fn print_rows(rows: [StopRow]) -> Text {
   for at, each_row in rows {
     time = clock.format((23 * 60 + 30 + 10 * at) % clock.day)
     text += each_row.above.printed
-    text += "{each_row.name.printed}{each_row.leader.printed}".pad_end(16)
+    text += "{each_row.name.printed}{each_row.role.printed}{each_row.leader.printed}".pad_end(22)
     text += match each_row.mark {
       :departure => "      {time}\n"
       :arrival => "tulo  {time}\n"
