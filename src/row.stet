@@ -51,9 +51,11 @@ fn extends_label(word: Token) -> Bool {
 }
 
 fn role_named(word: Token) -> Role? {
+  (bare, leader) = token.split_leader(word.text)
+
   // A capital letter may be part of a stop's name, or a day letter.
-  if word.text is "T" | "L" { return none }
-  match keyword(word) {
+  if bare is "T" | "L" and leader != "." { return none }
+  match keyword(Token { ..word, text: bare }) {
     "t" | "tulo" | "saap" | "saapuu" | "arr" => :arrival
     "l" | "lähtö" | "lähtee" | "dep" => :departure
     else => none

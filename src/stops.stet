@@ -8,7 +8,7 @@ pub type NameKey { text: Text }
 
 // A leader that touches a name may take its final dot, or leave some of its own signs on it.
 pub fn key_of(name: Str) -> NameKey {
-  (bare, _) = unicode.split_suffix_where(unicode.trim(name), c => token.is_filler(c))
+  (bare, _) = token.split_leader(unicode.trim(name))
   NameKey { text: unicode.name_key(bare) }
 }
 

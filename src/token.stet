@@ -32,7 +32,10 @@ pub fn Token.is_single_dash(self) -> Bool { @text is "-" | "–" | "—" | "─"
 
 pub fn join(tokens: [Token]) -> Text { tokens.map(token => token.text).join(" ") }
 
-pub fn is_filler(c: Char) -> Bool { c is '-' | '–' | '—' | '─' | '=' | '_' | '.' | '…' | '·' }
+fn is_filler(c: Char) -> Bool { c is '-' | '–' | '—' | '─' | '=' | '_' | '.' | '…' | '·' }
+
+// Parts a word from the dots or dashes that touch its end.
+pub fn split_leader(text: Str) -> (Str, Str) { unicode.split_suffix_where(text, c => is_filler(c)) }
 
 fn classify(text: Str, place: Place) -> Kind {
   if text is "|" | "│" | "¦" | "‖" { return :bar }
