@@ -1,10 +1,10 @@
 # Notes
 
 ## Open questions
-- Should "kello 9 saakka" or "until 9.00" be a last time too? For now only "klo … asti" is, and the
-  others are refused like any other time of day.
-- Should an indented "Ympäri vuoden" be refused, as an indented period is? For now it's a heading for
-  the whole table, as "Lauantaisin" is, since it's no period.
+- If a journey continues in a table of the same route, should the columns on its right on its earlier page
+  make it a night bus? For now they do, since they're earlier columns of the route.
+- Should `Laituri L.` be the stop `Laituri L`, as `Laituri L....` is? For now it's a departure from
+  `Laituri`, since `L.` also means "lähtö". That's an exception to rule 6.
 
 ## Rules that must always hold
 1. Times never run backward within a journey.
@@ -151,7 +151,8 @@ Panels
 
 Last times
 - A last time is "klo", an hour or a time with no letters, and "asti", on one row with single spaces.
-  Case doesn't matter, nor does a panel's usual punctuation around the two words.
+  Case doesn't matter, nor does a panel's usual punctuation around the two words. Other wordings, such as
+  "kello 9 saakka" or "until 9.00", are refused.
 - It's in the panel where it begins, even if it runs on under a column. If it begins under a column,
   it's in the panel on that column's right. It can't be in a Vuoro, Päivät or Jatkuu row.
 - The journey on the left repeats up to and including the last time, measured from the first time in

@@ -70,6 +70,25 @@ the first time in the column on the left, even if that's a continuation. A last 
 and earlier than that first time, is in the night that follows, and `klo 24.30 asti` works too. A panel
 is refused if it has two last times, any other time of day, or no room for a repeat.
 
+A repeat gives way to the journey on its panel's right, which is the route's next column, if both leave
+at the same minute where the two are compared. That's their first stop if it's the same, and otherwise the
+first where each calls just once. It gives way on just the dates that they share, however else they differ,
+and the other repeats stay. If two panels of a line give a bus with the very same calls, the one that's
+listed first keeps the dates that they share.
+
+A panel at a table's edge goes with the route's previous or next table. It's refused if the column that
+would open or close it there is under a heading with other days or periods.
+
+A column that begins before 4.00 is a night bus if an earlier column or last time of its route, with a date
+in common, is over 12 hours later. That holds on each of a journey's pages, and moves the whole journey.
+
+Names that differ only in case or a final dot, as `Lieto as.` and `Lieto as......` do, are one stop. It
+keeps its first spelling, and any of them finds its sheet.
+
+A `Päivät` or `Vuoro` row belongs above its table. It's refused if a line's heading stands between it and
+the next stop. It's also refused if a blank line or heading parts it from the next stop, and none parts it
+from a table above it on its page.
+
 A row with no time or bar is a stop only if that stop has a time or a bar somewhere in the file, or the
 row has a single dash under one of its table's columns. Any other, such as `Paluu ......`, is refused.
 
@@ -125,8 +144,9 @@ With a calendar, the pages can say more:
   periods all allow. A printed journey that has none is refused.
 - A continuation needs the same periods in its heading. Its letters may omit the journey's periods, but
   can't add one.
-- A repeat has the dates of the journey on its left, less those on which its line has a printed journey
-  with the same calls. With none left, it goes.
+- A repeat has the dates of the journey on its left, less those on which it gives way to the journey on
+  its right, or its line has a printed journey or an earlier repeat with the same calls. With none left,
+  it goes.
 - A one-word name rules out a route as `arkisin` does, and so does a season.
 
 **Warning: new weekdays don't end a heading's periods.** Below `Ma-pe 1.10.-30.4.`, a table that's headed
@@ -155,8 +175,22 @@ These are read with no warning:
 - Text alone can't always tell a place from a restriction. One that's spelled like a place name, as in
   `Turku - Aura Koulupäivinä`, still passes for one, and is ignored, unless a calendar has it as a
   one-word name. So is a legend's sign that touches a name, as in `Turku - Aura*`.
-- Repeats that run past the next column, up to a last time, don't give way to that column's own repeats.
-  A bus that both panels give is listed twice.
+- A repeat gives way to a bus with other calls only if that's the route's next column. A bus further on,
+  or another panel's repeat, is listed beside it if the two differ at all, even in a departure from the
+  last stop, which the output doesn't show. Buses of different service days are never one, so a repeat at
+  29:00 doesn't give way to the next morning's 5.00.
+- A route is a line's tables with the same first and last stop. A page that adds a stop at either end is
+  another route, and the rules for panels and night buses look past it.
+- A panel at a table's edge is checked against headings alone. Under one heading, it repeats the column on
+  its left, whatever letters its own table's columns have.
+- A night bus isn't moved by the evening on a later page if it gets there at 4.00 or later. Write its
+  first time like 27.50.
+- If a journey continues in a table of the same route, all of its earlier page counts as being on its
+  left. So a 3.00 whose continuation begins at 3.30 is moved by an 18.00 there, even one on its right.
+- A `Päivät` or `Vuoro` row under its table still goes to the next one if a blank line is above it, or if
+  no blank line or heading is below it. A ruled line doesn't count as a blank one for this.
+- A dot after a lone `T` or `L` makes it an arrival or a departure. So `Laituri L.` is the stop `Laituri`,
+  and `Laituri L....` is `Laituri L`.
 - A name for weekdays or `Ympäri vuoden` on a line of its own is a heading for the whole table, even if
   it stands over one column. Give that column a letter instead.
 
@@ -184,11 +218,13 @@ Following a column
   pass a stop and depart from it.
 
 Midnight
-- A journey's first column is moved past midnight just when NOTES.md's rules say so, counting the last
-  times before it. One that closes no panel is never moved if it begins at 4.00 or later, or is the first
-  of its route.
-- On a journey's later pages, only a panel that it closes can move it. An evening column or a last time
-  there doesn't, so such a night bus comes out a day early unless its first time is written like 24.30.
+- A journey is moved past midnight just when NOTES.md's rules say so, on any of its pages, counting the
+  last times before it. One that closes no panel is never moved if it begins at 4.00 or later, or is the
+  first of its route on each of its pages.
+- No continuation is left before 4.00 behind another journey's column or last time, on its route and with
+  a date in common, that's over 12 hours later.
+- The columns are followed again until no more buses move. That this ends, and that no two buses are moved
+  only for each other's sake, is only tested.
 - For the columns beside it, a continuation counts by the time that its journey has reached at its first
   time. That printing 0.10 or 24.10 there gives the same journeys in the end is only tested.
 
@@ -204,13 +240,14 @@ Panels
 - The final list has each printed journey once, unchanged and in order.
 - Every other journey in it is a panel's repeat: the journey on the left, moved by whole intervals.
 - A panel's repeats fill the time up to the journey on its right, even if one of the two is a short
-  working. With a last time, they fill the time up to and including that. A journey's own repeats are
-  there once each, but the panels of two journeys may give the same bus.
+  working. With a last time, they fill the time up to and including that.
 - No repeat is later than a last time allows, on whichever of its journey's pages that's printed. The
   last time is measured, and placed in the night, as "The pages" says.
-- A repeat is left out on just those dates when its line has a printed journey with exactly the same
-  stops and times. Any difference keeps both, even a departure at the last stop, which the output doesn't
-  show. So a last time that reaches the journey on its right can still list that bus twice.
+- On no date does a repeat leave at the same minute as the journey on the right of any of its journey's
+  panels, where the two are compared. Nor does it have exactly the same stops and times as another journey
+  of its line, printed or repeated.
+- A repeat is left out on a date only if such a journey on the right, a printed journey or an earlier
+  repeat stands for it.
 - Once it has been read, a panel is refused just if:
   - it has no last time, and its two journeys have no date in common, or no stop at which to compare
     them, or the right one isn't later;
@@ -225,8 +262,9 @@ Output
 Only tested:
 - Reading the text into headings, routes, stops, columns, times, days, periods, feet, panels and last
   times. That includes refusing what can't be understood, and saying where it is.
-- Which route a table belongs to, and which journeys a panel stands beside. At a table's edge, that's the
-  route's previous or next column, even if it's under a heading for other days.
+- Which names are one stop, and which table a `Päivät` or `Vuoro` row belongs to.
+- Which route a table belongs to, which journeys a panel stands beside, and that it's refused if one that
+  it needs is under a heading for other days.
 - The few lines of `timetable.list_journeys` that pass each proved step's answer to the next. Of them,
   only the number of printed journeys is proved.
 - Turning `--day` or `--date` into dates.
@@ -236,12 +274,15 @@ Checked at run time: indexes and arithmetic that aren't proved safe. The program
 crash.
 
 The tests use examples, damaged pages, rows out of place or with no times, blank and ruled lines among
-stops, made-up headings, legends, lists of days and panels, evenings that are printed with 0.10 and with
-24.10, a book of 2,000 pages, and made-up services that are printed as pages and read back. Those have
-two lines in both directions, day headings, short workings, arrival rows, night buses, last times, and
-columns that are spread over up to four pages. The times of circular routes, those that a panel gives for
-a whole evening, and night buses that only a last time shows to be so, are only in examples.
+stops, made-up headings, leaders, legends, lists of days and panels, evenings that are printed with 0.10
+and with 24.10, a book of 2,000 pages, and made-up services that are printed as pages and read back. Those
+have two lines in both directions, day headings, short workings, arrival rows, night buses, last times, and
+columns that are spread over up to four pages. Buses that stand in any order on up to three pages are
+compared with a model of the night. The times of circular routes, and those that a panel gives for a whole
+evening, are only in examples.
 
 Made-up calendars, with holidays, periods, seasons and panels around midnight, are compared with a model
 that goes a date at a time. Continuations with periods are only in examples. The book of 2,000 pages is
-also read with last times, and with a calendar of 1,000 days.
+also read with last times, with night buses that only its later pages show, and with a calendar of 1,000
+days. Each night bus that's only found through another one's continuation takes one more pass over the
+book, so a made-up chain of 3,000 of them takes seconds.
