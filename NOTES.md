@@ -1,31 +1,26 @@
 # Notes
 
 ## Open questions
-- If a journey continues in a table of the same route, should the columns on its right on its earlier page
-  make it a night bus? For now they do, since they're earlier columns of the route.
-- Should `Laituri L.` be the stop `Laituri L`, as `Laituri L....` is? For now it's a departure from
-  `Laituri`, since `L.` also means "lähtö". That's an exception to rule 6.
+There are none.
 
 ## Rules that must always hold
 1. Times never run backward within a journey.
 2. A trip that crosses midnight keeps the service day on which it began.
 3. A stop that a bus passes without stopping never gets a departure.
-4. On no date does a panel duplicate the printed journey on either side of it. Of the buses between
-   them, or up to its last time, a repeat goes missing only where another bus stands for it.
-5. A column that continues on a later page is one journey, and not two.
-6. A stop's sheet has every departure from that stop, whatever leaders follow its name, in order, and
-   no others.
-7. A page that can't be understood is refused, with the place of the fault, and nothing is written.
-8. Every phrase of a heading is understood, is a route by README.md's rule, or gets the pages refused.
-9. A row that's neither a stop nor understood in another way is refused, and never joins two tables.
-10. Printing a continuation's first time as 0.10 or as 24.10, once its journey has crossed midnight,
-    gives the same journeys.
-11. A printed journey is in `dates`, and on a date's sheets, just when the calendar, its weekdays and
-    all its periods allow that service date, even if it runs after midnight.
-12. On no date does a repeat have the very same calls as another journey of its line.
-13. Without a calendar, no period or calendar's name is understood, and the commands answer as if each
-    weekday were one date.
-14. No repeat is later than its panel's last time allows.
+4. On no date does a repeat duplicate the printed journey on either side of its panel, or have the very
+   same calls as another journey of its line.
+5. A panel gives every bus up to the journey that closes it, or up to its last time, and none later. A
+   repeat goes missing only where another bus stands for it.
+6. A column that continues on a later page is one journey, and not two. Once that journey has crossed
+   midnight, printing the continuation's first time as 0.10 or as 24.10 gives the same journeys.
+7. A stop's sheet has every departure from that stop, in order, and no others, whatever leaders follow
+   its name. The exception is a single dot after a lone T or L, which means "tulo" or "lähtö". So
+   "Laituri L." is a departure from "Laituri", while "Laituri L...." is the stop "Laituri L".
+8. What can't be understood is refused, with the place of the fault, and nothing is written. That goes
+   for each phrase of a heading, unless it's a route by README.md's rule, and for each row that isn't a
+   stop, so no such row joins two tables. README.md's Limits list the text that's misread instead.
+9. A printed journey is in `dates`, and on a date's sheets, just when the calendar, its weekdays and
+   all its periods allow that service date, even if it runs after midnight.
 
 ## Other rules
 Tables
