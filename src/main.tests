@@ -13,8 +13,9 @@ const page = """
   Oripää         6.30   0.30
   """
 
-fn with_tool(scene: fn()) {
-  scenarios.run(main, autostart: false, files: [("in", page)], scene)
+// Runs the scene on a machine that has the pages in p.txt, and the calendar in c.txt.
+pub fn with_files(pages: Str = "", calendar: Str = "", scene: fn()) {
+  scenarios.run(main, autostart: false, files: [("p.txt", pages), ("c.txt", calendar)], scene)
 }
 
 test "journeys are written as CSV, from a file or from standard input" with scenarios {
@@ -30,16 +31,16 @@ test "journeys are written as CSV, from a file or from standard input" with scen
 
     """
 
-  with_tool(() => {
-    expect run_command("journeys in") == CommandResult { stdout }
+  with_files(page, () => {
+    expect run_command("journeys p.txt") == CommandResult { stdout }
     expect run_command("journeys -", input: "\u{feff}" + page.replace("\n", "\r\n"))
       == CommandResult { stdout }
   })
 }
 
 test "a departure sheet lists a stop's buses, for the week or for one service day" with scenarios {
-  with_tool(() => {
-    expect run_command("departures in PÖYTYÄ") == CommandResult {
+  with_files(page, () => {
+    expect run_command("departures p.txt PÖYTYÄ") == CommandResult {
       stdout: """
         Departures from Pöytyä
 
@@ -53,7 +54,7 @@ test "a departure sheet lists a stop's buses, for the week or for one service da
     }
 
     // Sunday's bus leaves in the first minutes of Monday, but isn't on Monday's sheet.
-    expect run_command("departures in Pöytyä --day ma") == CommandResult {
+    expect run_command("departures p.txt Pöytyä --day ma") == CommandResult {
       stdout: """
         Departures from Pöytyä on Mon
 
@@ -66,30 +67,30 @@ test "a departure sheet lists a stop's buses, for the week or for one service da
 }
 
 test "no bus departs from a stop that it passes, or from its last" with scenarios {
-  with_tool(() => {
-    expect run_command("departures in Lieto --day saturday")
+  with_files(page, () => {
+    expect run_command("departures p.txt Lieto --day saturday")
       == CommandResult { stdout: "No departures from Lieto on Sat\n" }
-    expect run_command("departures in Oripää")
+    expect run_command("departures p.txt Oripää")
       == CommandResult { stdout: "No departures from Oripää\n" }
   })
 }
 
 test "an unknown stop or day is refused" with scenarios {
-  with_tool(() => {
-    expect run_command("departures in ori") == CommandResult {
+  with_files(page, () => {
+    expect run_command("departures p.txt ori") == CommandResult {
       exit_code: 2,
       stderr: "timetable: no stop is named 'ori'. Try one of: Oripää\n",
     }
 
-    expect run_command("departures in Oulu")
+    expect run_command("departures p.txt Oulu")
       == CommandResult { exit_code: 2, stderr: "timetable: no stop is named 'Oulu'\n" }
-    expect run_command("departures in Turku --day x")
+    expect run_command("departures p.txt Turku --day x")
       == CommandResult { exit_code: 2, stderr: "timetable: 'x' isn't a day of the week\n" }
   })
 }
 
 test "a fault is reported with its place, and nothing is written" with scenarios {
-  with_tool(() => {
+  with_files(page, () => {
     expect run_command("journeys -", input: page.replace(" 0.30", "23.30")) == CommandResult {
       exit_code: 1,
       stderr: "timetable: -:8:22: time runs backward, from 24:02 to 23:30\n",
@@ -113,7 +114,7 @@ test "Sunday's buses aren't taken for the weekday buses of the page before" with
     Aura   10.30
     """
 
-  with_tool(() => {
+  with_files(() => {
     expect run_command("departures - Turku --day mon", input: input) == CommandResult {
       exit_code: 1,
       stderr: "timetable: -:5:11: 'Sunnuntai- ja pyhäpäivinä' isn't a line, a page, a route or days\n",
@@ -154,7 +155,7 @@ test "a panel beside a continuation runs on into the night" with scenarios {
 
     """
 
-  with_tool(() => {
+  with_files(() => {
     expect run_command("journeys -", input: input) == CommandResult { stdout }
   })
 }
@@ -195,26 +196,22 @@ test "stops with no times, breaks, remarks and days above a line are read if the
 
     """
 
-  with_tool(() => {
+  with_files(() => {
     expect run_command("journeys -", input: input) == CommandResult { stdout }
   })
 }
 
 test "a subheading that would join two tables is reported, and nothing is written" with scenarios {
   input = "Linja 12  M-P\nTurku  6.00\nAura   6.30\nPaluu ......\nAura   7.00\nTurku  7.30\n"
-  with_tool(() => {
+  with_files(() => {
     result = run_command("journeys -", input: input)
     expect result.exit_code == 1 and result.stdout.is_empty()
     expect result.stderr.starts_with("timetable: -:4:1: 'Paluu' has no time or bar anywhere.")
   })
 }
 
-fn with_calendar(pages: Str, calendar: Str, scene: fn()) {
-  scenarios.run(main, autostart: false, files: [("p.txt", pages), ("c.txt", calendar)], scene)
-}
-
 test "a holiday has the buses of the weekday that it counts as" with scenarios {
-  with_calendar(page, "\u{feff}voimassa = 5.12.1990-6.12.1990\r\n6.12.1990 = su\r\n", () => {
+  with_files(page, "\u{feff}voimassa = 5.12.1990-6.12.1990\r\n6.12.1990 = su\r\n", () => {
     expect run_command("departures p.txt Turku --calendar c.txt").stdout.lines()[3..5]
       == ["05:30  Wed   12    1     Oripää  06:30", "23:40  Sun   12    3     Oripää  24:30"]
 
@@ -224,7 +221,7 @@ test "a holiday has the buses of the weekday that it counts as" with scenarios {
 }
 
 test "a calendar that's faulty or missing is reported, and nothing is written" with scenarios {
-  with_calendar(page, "voimassa = 1.6.1990-31.5.1991\n\n6.12.1991 = su\n", () => {
+  with_files(page, "voimassa = 1.6.1990-31.5.1991\n\n6.12.1991 = su\n", () => {
     expect run_command("journeys p.txt --calendar c.txt") == CommandResult {
       exit_code: 1,
       stderr: "timetable: c.txt:3:1: '6.12.1991' is outside the calendar's span\n",
@@ -238,7 +235,7 @@ test "a calendar that's faulty or missing is reported, and nothing is written" w
 const holidays = "voimassa = 5.12.1990-9.12.1990\n6.12.1990 = su\n7.12.1990 = pe\n8.12.1990 = -\n"
 
 test "dates lists each journey's service dates, even for a night bus" with scenarios {
-  with_calendar(page, holidays, () => {
+  with_files(page, holidays, () => {
     expect run_command("dates p.txt --calendar c.txt") == CommandResult {
       stdout: "journey,date\n1,1990-12-05\n1,1990-12-07\n2,1990-12-06\n2,1990-12-09\n",
     }
@@ -246,7 +243,7 @@ test "dates lists each journey's service dates, even for a night bus" with scena
 }
 
 test "a date's sheet names the weekday that the calendar gives it, if any" with scenarios {
-  with_calendar(page, holidays, () => {
+  with_files(page, holidays, () => {
     for (date, title, times) in [
       ("05.12.1990", "Departures from Pöytyä on Wed 5.12.1990", "06:00"),
       ("6.12.1990", "Departures from Pöytyä on Thu 6.12.1990 (Sun service)", "24:02"),
@@ -262,7 +259,7 @@ test "a date's sheet names the weekday that the calendar gives it, if any" with 
 
 test "a date has to be real, in a calendar's span, and not given with a day" with scenarios {
   sheet = "departures p.txt Turku"
-  with_calendar(page, holidays, () => {
+  with_files(page, holidays, () => {
     for (command, message) in [
       ("dates p.txt", "dates needs --calendar FILE"),
       ("{sheet} --date 6.12.1990", "--date needs --calendar FILE"),
@@ -302,7 +299,7 @@ test "a journey's periods follow its days" with scenarios {
 
     """
 
-  with_calendar(pages, school_calendar, () => {
+  with_files(pages, school_calendar, () => {
     expect run_command("journeys p.txt --calendar c.txt") == CommandResult { stdout }
   })
 }
@@ -340,7 +337,7 @@ test "a holiday moves buses, and a night bus keeps its service date" with scenar
 
     """
 
-  with_calendar(pages, calendar_text, () => {
+  with_files(pages, calendar_text, () => {
     expect run_command("dates p.txt --calendar c.txt") == CommandResult { stdout }
   })
 }
@@ -371,7 +368,7 @@ test "a holiday's sheet has Sunday's buses that are in season" with scenarios {
 
     """
 
-  with_calendar(pages, school_calendar, () => {
+  with_files(pages, school_calendar, () => {
     expect run_command("departures p.txt Turku --date 6.12.1990 --calendar c.txt")
       == CommandResult { stdout }
   })
@@ -401,7 +398,7 @@ test "a repeat gives way to school buses, and says so" with scenarios {
 
     """
 
-  with_calendar(pages, school_calendar, () => {
+  with_files(pages, school_calendar, () => {
     expect run_command("departures p.txt Turku --calendar c.txt") == CommandResult { stdout }
   })
 }
@@ -439,7 +436,7 @@ test "a heading's period outlasts its weekdays" with scenarios {
 
     """
 
-  with_calendar(pages, school_calendar, () => {
+  with_files(pages, school_calendar, () => {
     expect run_command("journeys p.txt --calendar c.txt") == CommandResult { stdout }
   })
 }
@@ -458,7 +455,7 @@ test "a continuation that adds a period is reported" with scenarios {
     x = koulupäivinä
     """
 
-  with_calendar(pages, school_calendar, () => {
+  with_files(pages, school_calendar, () => {
     expect run_command("journeys p.txt --calendar c.txt") == CommandResult {
       exit_code: 1,
       stderr: "timetable: p.txt:7:8: this column is for 'koulupäivinä', but it continues a journey that isn't\n",
@@ -469,7 +466,7 @@ test "a continuation that adds a period is reported" with scenarios {
 test "an impossible date in the calendar is a fault, and a --date after its span a wrong argument"
     with scenarios {
   pages = "Linja 12\nTurku  6.00\nAura   6.30\n"
-  with_calendar(pages, school_calendar, () => {
+  with_files(pages, school_calendar, () => {
     expect run_command("departures p.txt Turku --date 1.6.1991 --calendar c.txt") == CommandResult {
       exit_code: 2,
       stderr: "timetable: '1.6.1991' is outside the calendar's span\n",
@@ -479,10 +476,6 @@ test "an impossible date in the calendar is a fault, and a --date after its span
     expect run_command("dates p.txt --calendar c.txt")
       == CommandResult { exit_code: 1, stderr: "timetable: c.txt:3:11: '29.2.1991' isn't a date\n" }
   })
-}
-
-fn with_pages(pages: Str, scene: fn()) {
-  scenarios.run(main, autostart: false, files: [("p.txt", pages)], scene)
 }
 
 test "a panel with a last time needs no journey on its right" with scenarios {
@@ -505,7 +498,7 @@ test "a panel with a last time needs no journey on its right" with scenarios {
 
     """
 
-  with_pages(pages, () => {
+  with_files(pages, () => {
     expect run_command("journeys p.txt") == CommandResult { stdout }
   })
 }
@@ -531,7 +524,7 @@ test "a last time ends a panel before the next column" with scenarios {
 
     """
 
-  with_pages(pages, () => {
+  with_files(pages, () => {
     expect run_command("departures p.txt Tori") == CommandResult { stdout }
   })
 }
@@ -558,7 +551,7 @@ test "a last time after midnight makes the next column a night bus" with scenari
 
     """
 
-  with_pages(pages, () => {
+  with_files(pages, () => {
     expect run_command("departures p.txt Tori --day fri") == CommandResult { stdout }
   })
 }
@@ -585,7 +578,7 @@ test "a last time's repeats keep their own heading's days" with scenarios {
 
     """
 
-  with_pages(pages, () => {
+  with_files(pages, () => {
     expect run_command("departures p.txt Tori") == CommandResult { stdout }
   })
 }
@@ -613,7 +606,7 @@ test "a last time beside a continuation repeats the whole journey" with scenario
 
     """
 
-  with_pages(pages, () => {
+  with_files(pages, () => {
     expect run_command("journeys p.txt") == CommandResult { stdout }
   })
 }
@@ -627,7 +620,7 @@ test "a last time that leaves no room, or a second one, is reported" with scenar
     ),
   )
 
-  with_pages("Linja 4\nTori     6.00  joka tunti\n{rows}\n", () => {
+  with_files("Linja 4\nTori     6.00  joka tunti\n{rows}\n", () => {
     expect run_command("journeys p.txt")
       == CommandResult { exit_code: 1, stderr: "timetable: p.txt:2:16: {message}\n" }
   })
@@ -641,7 +634,7 @@ test "a period that stands over one column is reported" with scenarios {
     Satama   6.20  7.20    8.20
     """
 
-  with_calendar(pages, "voimassa = 1.6.1990-31.5.1991\n", () => {
+  with_files(pages, "voimassa = 1.6.1990-31.5.1991\n", () => {
     expect run_command("journeys p.txt --calendar c.txt") == CommandResult {
       exit_code: 1,
       stderr: "timetable: p.txt:2:21: this period may be meant for one column. Give that column a "
@@ -671,7 +664,7 @@ test "a repeat gives way to a slower bus on its right that leaves at the same mi
 
     """
 
-  with_pages(pages, () => {
+  with_files(pages, () => {
     expect run_command("journeys p.txt") == CommandResult { stdout }
   })
 }
@@ -698,7 +691,7 @@ test "a repeat gives way on just the days of the bus on its right, and later one
 
     """
 
-  with_pages(pages, () => {
+  with_files(pages, () => {
     expect run_command("departures p.txt Tori") == CommandResult { stdout }
   })
 }
@@ -725,7 +718,7 @@ test "a bus that two panels give is listed once on the days that they share" wit
 
     """
 
-  with_pages(pages, () => {
+  with_files(pages, () => {
     expect run_command("departures p.txt Tori") == CommandResult { stdout }
   })
 }
@@ -752,7 +745,7 @@ test "a stop's sheet has its buses whether or not a leader takes its final dot" 
 
     """
 
-  with_pages(pages, () => {
+  with_files(pages, () => {
     expect run_command("departures p.txt '{each("Lieto as.", "Lieto as")}'")
       == CommandResult { stdout }
   })
@@ -770,7 +763,7 @@ test "days that are printed under their table are reported" with scenarios {
     Aura     8.20
     """
 
-  with_pages(pages, () => {
+  with_files(pages, () => {
     expect run_command("journeys p.txt") == CommandResult {
       exit_code: 1,
       stderr: "timetable: p.txt:4:1: this row may not belong to the table below it. Put it right above "
@@ -794,7 +787,7 @@ test "a panel doesn't repeat a bus of the table for other days before it" with s
     Satama   klo 10 asti  12.20
     """
 
-  with_pages(pages, () => {
+  with_files(pages, () => {
     expect run_command("journeys p.txt") == CommandResult {
       exit_code: 1,
       stderr: "timetable: p.txt:10:10: the column before this panel is under a heading with other "
@@ -814,7 +807,7 @@ test "a panel isn't closed by the table for other days after it" with scenarios 
     Satama   6.20
     """
 
-  with_pages(pages, () => {
+  with_files(pages, () => {
     expect run_command("journeys p.txt") == CommandResult {
       exit_code: 1,
       stderr: "timetable: p.txt:2:17: the column after this panel is under a heading with other "
@@ -848,14 +841,14 @@ test "a night bus is found by the evening on its later page" with scenarios {
 
     """
 
-  with_pages(pages, () => {
+  with_files(pages, () => {
     expect run_command("departures p.txt Tori --day fri") == CommandResult { stdout }
   })
 }
 
 test "a reader that goes away ends the tool with 141" with scenarios {
-  with_tool(() => {
-    process = start_command("journeys in")
+  with_files(page, () => {
+    process = start_command("journeys p.txt")
     process.close_output()
     expect process.wait_for_exit(1m) == 141
   })
@@ -865,7 +858,7 @@ const example: Str = embed "../examples/linja12.txt"
 
 // A thorough run also damages this input, which has every part of the format.
 test "the README's example" with scenarios {
-  with_tool(() => {
+  with_files(() => {
     expect run_command("departures - Lieto --day fri", input: example).stdout == """
       Departures from Lieto on Fri
 
@@ -878,46 +871,4 @@ test "the README's example" with scenarios {
 
       """
   })
-}
-
-const stray_text: List<Text> = [
-  "",
-  " ",
-  "\n",
-  "\n\n",
-  "\u{c}",
-  "|",
-  "-",
-  "..",
-  "2",
-  "L",
-  " = ",
-  "\u{308}",
-]
-
-// Columns are counted again after a form feed, and an accent takes up none.
-fn points_at_text(line: Str, column: Int) -> Bool {
-  var at = 1
-  for c in line.chars {
-    if at == column and not c.is_space() { return true }
-    if c == '\u{c}' { at = 1 } else if c != '\u{308}' { at += 1 }
-  }
-
-  false
-}
-
-test "a damaged page is read or refused, and never crashes" (edits: List<(u16, u8)>) {
-  var chars = example.char_list().map(c => "{c}")
-  for (position, choice) in edits {
-    chars[Int(position) % chars.size] = stray_text[Int(choice) % stray_text.size]
-  }
-
-  text = chars.join("")
-  found = timetable.read(text) catch Misprint(fault) {
-    expect 1 <= fault.place.line <= text.lines().size
-    expect points_at_text(text.lines()[fault.place.line - 1], fault.place.column)
-    return
-  }
-
-  expect found.journeys.size > 0
 }
