@@ -193,6 +193,20 @@ test "panels that give one journey different repeats are refused" {
     == ["4:16 the panel on line 1 repeats the same journey differently"]
 }
 
+test "a panel at a page's edge is compared with the others once a column has closed it" {
+  expect journeys("""
+    Tori    6.00  hourly
+    Koulu   6.10
+    Jatkuu     2
+    Sivu 2
+    Satama  6.30  hourly klo 8 asti
+    Sivu 3
+    Tori    9.00
+    Koulu   9.10
+    """)
+    == ["1:15 the panel on line 5 repeats the same journey differently"]
+}
+
 test "a panel's fault isn't hidden by the same journey's other panel" {
   expect on_both_pages("hourly klo 6.30 asti", each("hourly", "hourly klo 9 asti")) == [no_room]
   expect journeys("""

@@ -89,6 +89,23 @@ test "an unknown stop or day is refused" with scenarios {
   })
 }
 
+test "a stop is suggested for a part of its name, even if a leader has taken the final dot"
+    with scenarios {
+  pages = """
+    Linja 4
+    Tori........ 6.00
+    Lieto as.... 6.10
+    Satama...... 6.20
+    """
+
+  with_files(pages, () => {
+    expect run_command("departures p.txt as.") == CommandResult {
+      exit_code: 2,
+      stderr: "timetable: no stop is named 'as.'. Try one of: Lieto as\n",
+    }
+  })
+}
+
 test "a fault is reported with its place, and nothing is written" with scenarios {
   with_files(page, () => {
     expect run_command("journeys -", input: page.replace(" 0.30", "23.30")) == CommandResult {

@@ -96,3 +96,89 @@ test "a night bus is found by the evening on its later page" with scenarios {
     expect run_command("departures p.txt Tori --day fri") == CommandResult { stdout }
   })
 }
+
+test "a night bus's later page may have the next day's letters" with scenarios {
+  pages = """
+    Linja 4  Sivu 1
+    Vuoro       1
+    Päivät      P
+    Tori     0.30
+    Koulu    1.00
+    Jatkuu      2
+
+    Linja 4  Sivu 2
+    Vuoro       3     1
+    Päivät      P     L
+    Koulu   23.35  1.05
+    Satama  23.55  1.30
+    """
+
+  stdout = """
+    journey,line,trip,days,page,source,stop,arrival,departure
+    1,4,1,Fri,1,printed,Tori,24:30,24:30
+    1,4,1,Fri,1,printed,Koulu,25:00,25:05
+    1,4,1,Fri,1,printed,Satama,25:30,
+    2,4,3,Fri,2,printed,Koulu,23:35,23:35
+    2,4,3,Fri,2,printed,Satama,23:55,
+
+    """
+
+  with_files(pages, () => {
+    expect run_command("journeys p.txt") == CommandResult { stdout }
+  })
+}
+
+test "the next day's letters are reported if no page shows an early bus to be a night bus"
+    with scenarios {
+  pages = """
+    Linja 4  Sivu 1
+    Vuoro       1
+    Päivät      P
+    Tori     0.30
+    Koulu    1.00
+    Jatkuu      2
+
+    Linja 4  Sivu 2
+    Vuoro       3     1
+    Päivät      P     L
+    Koulu   13.05  1.05
+    Satama  13.25  1.30
+    """
+
+  with_files(pages, () => {
+    expect run_command("journeys p.txt") == CommandResult {
+      exit_code: 1,
+      stderr: "timetable: p.txt:9:19: this column is for Sat, but it continues a journey for Fri\n",
+    }
+  })
+}
+
+test "a journey that continues in its own route is moved by an evening on its right"
+    with scenarios {
+  pages = """
+    Linja 4  Sivu 1
+    Tori    3.00  18.00
+    Koulu   3.10  18.10
+    Tori    3.20  18.20
+    Jatkuu     2
+
+    Linja 4  Sivu 2
+    Tori    3.30
+    Aura    3.40
+    Tori    3.50
+    """
+
+  stdout = """
+    Departures from Aura
+
+    Time   Days     Line  Trip  To    Arrives
+    27:40  Mon-Sun  4           Tori  27:50
+
+    Times from 24:00 on are in the night that follows the days shown.
+
+    """
+
+  with_files(pages, () => {
+    expect run_command("departures p.txt Aura") == CommandResult { stdout }
+  })
+}

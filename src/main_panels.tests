@@ -246,3 +246,68 @@ test "a panel isn't closed by the table for other days after it" with scenarios 
     }
   })
 }
+
+test "a panel at a page's edge is closed by a bus that begins further down the route"
+    with scenarios {
+  pages = """
+    Line 4  Saturdays and Sundays  Page 1
+    Tori     6:00  then every
+    Koulu    6:10  20 minutes
+    Satama   6:25
+
+    Line 4  Page 2
+    Tori        -
+    Koulu    7:10
+    Satama   7:25
+    """
+
+  stdout = """
+    journey,line,trip,days,page,source,stop,arrival,departure
+    1,4,,"Sat,Sun",1,printed,Tori,06:00,06:00
+    1,4,,"Sat,Sun",1,printed,Koulu,06:10,06:10
+    1,4,,"Sat,Sun",1,printed,Satama,06:25,
+    2,4,,"Sat,Sun",1,repeat,Tori,06:20,06:20
+    2,4,,"Sat,Sun",1,repeat,Koulu,06:30,06:30
+    2,4,,"Sat,Sun",1,repeat,Satama,06:45,
+    3,4,,"Sat,Sun",1,repeat,Tori,06:40,06:40
+    3,4,,"Sat,Sun",1,repeat,Koulu,06:50,06:50
+    3,4,,"Sat,Sun",1,repeat,Satama,07:05,
+    4,4,,"Sat,Sun",2,printed,Koulu,07:10,07:10
+    4,4,,"Sat,Sun",2,printed,Satama,07:25,
+
+    """
+
+  with_files(pages, () => {
+    expect run_command("journeys p.txt") == CommandResult { stdout }
+  })
+}
+
+test "a continued journey's repeats give way to the bus beside each of its last times"
+    with scenarios {
+  pages = """
+    Linja 4  Sivu 1
+    Vuoro       1                    3
+    Tori     6.00  joka tunti     7.00
+    Koulu    6.10  klo 9 asti     7.15
+    Jatkuu      2
+
+    Linja 4  Sivu 2
+    Vuoro       1                    5
+    Koulu    6.10  joka tunti     8.10
+    Satama   6.30  klo 9.10 asti  8.35
+    """
+
+  stdout = """
+    Departures from Koulu
+
+    Time   Days     Line  Trip  To      Arrives
+    06:10  Mon-Sun  4     1     Satama  06:30
+    08:10  Mon-Sun  4     5     Satama  08:35
+    09:10  Mon-Sun  4           Satama  09:30
+
+    """
+
+  with_files(pages, () => {
+    expect run_command("departures p.txt Koulu") == CommandResult { stdout }
+  })
+}

@@ -119,3 +119,63 @@ test "a stop's sheet has its buses whether or not a leader takes its final dot" 
       == CommandResult { stdout }
   })
 }
+
+test "a single dot after a lone L makes a departure, and a leader doesn't" with scenarios {
+  pages = """
+    Linja 4
+    Laituri L.  6.00
+    Tori        6.10
+
+    Linja 5
+    Laituri L.... 7.15
+    Tori......... 7.30
+    """
+
+  stdout = """
+    journey,line,trip,days,page,source,stop,arrival,departure
+    1,4,,Mon-Sun,1,printed,Laituri,06:00,06:00
+    1,4,,Mon-Sun,1,printed,Tori,06:10,
+    2,5,,Mon-Sun,1,printed,Laituri L,07:15,07:15
+    2,5,,Mon-Sun,1,printed,Tori,07:30,
+
+    """
+
+  with_files(pages, () => {
+    expect run_command("journeys p.txt") == CommandResult { stdout }
+  })
+}
+
+test "a heading's days hold over breaks, and a form feed begins another page" with scenarios {
+  pages = """
+    Linja 4  Keskiviikosta perjantaihin
+    Vuoro            1
+
+    Tori          6.00
+    Koulu  tulo   6.10
+    ------------------
+           lähtö  6.15
+    Satama        6.30
+
+    Satama        7.00
+    Tori          7.30
+    \u{c}Tiistaista keskiviikkoon
+    Tori          8.00
+    Satama        8.30
+    """
+
+  stdout = """
+    journey,line,trip,days,page,source,stop,arrival,departure
+    1,4,1,Wed-Fri,1,printed,Tori,06:00,06:00
+    1,4,1,Wed-Fri,1,printed,Koulu,06:10,06:15
+    1,4,1,Wed-Fri,1,printed,Satama,06:30,
+    2,4,,Wed-Fri,1,printed,Satama,07:00,07:00
+    2,4,,Wed-Fri,1,printed,Tori,07:30,
+    3,4,,"Tue,Wed",2,printed,Tori,08:00,08:00
+    3,4,,"Tue,Wed",2,printed,Satama,08:30,
+
+    """
+
+  with_files(pages, () => {
+    expect run_command("journeys p.txt") == CommandResult { stdout }
+  })
+}

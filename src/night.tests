@@ -219,6 +219,17 @@ test "a night bus that a later page moves may have the next day's letters there"
   expect starts(page.replace("#", "13.05")) == ["5:13 this column is for Sat"]
 }
 
+test "only an early bus's next-day letters wait for the later journeys' faults" {
+  page = "Tori  0.30P\nJatkuu   2\nSivu 2\nAura  1.05#\nSivu 3\nKyrö  8.15\nSalo  8.05"
+  expect journeys(page.replace("#", "L")) == ["7:7 time runs backward, from 08:15 to 08:05"]
+
+  wrong_days = each(
+    page.replace("#", "S"),
+    page.replace("#", "L").replace("0.30", "4.30").replace("1.05", "5.05"),
+  )
+  expect journeys(wrong_days)[0].starts_with("4:7 this column is for")
+}
+
 test "a continuation that's a whole day into its journey isn't in the small hours" {
   expect starts("""
     Tori   0.30
