@@ -1,9 +1,7 @@
 import unicode
 import ./calendar_file
 import ./days { Weekday }
-import ./helpers { journeys }
-
-const two_stops = "Turku  6.00\nAura   6.30\n"
+import ./helpers { journeys, two_stops }
 
 fn refusal(line: Int, column: Int, phrase: Str) -> List<Text> {
   ["{line}:{column} '{phrase}' isn't a line, a page, a route or days"]

@@ -24,6 +24,16 @@ pub fn journeys(text: Str, calendar: Calendar = one_week) -> List<Text> {
   found.journeys.map(trip => describe(found, trip))
 }
 
+// Gives each line of `journeys` up to its first comma, as in "Fri: Turku 24:20".
+pub fn starts(text: Str) -> List<Text> { journeys(text).map(line => "{line.cut(',').0}") }
+
+// The same, but a daily journey that begins at this stop is just its time.
+pub fn starts_from(stop: Str, text: Str) -> List<Text> {
+  starts(text).map(line => line.replace("Mon-Sun: {stop} ", ""))
+}
+
+pub const two_stops = "Turku  6.00\nAura   6.30\n"
+
 pub const school_calendar = """
   voimassa = 1.6.1990-31.5.1991
   arkisin = ma-la

@@ -1,15 +1,14 @@
-import ./helpers { journeys }
+import ./helpers { journeys, starts_from }
 import ./misprint { Misprint }
 import ./row
 import ./timetable
 
-fn starts(text: Str) -> List<Text> {
-  journeys(text).map(line => "{line.cut(',').0}".replace("Mon-Sun: Tori ", ""))
-}
-
 // The panel begins at 1:16.
 fn hourly(first: Str, words: Str) -> List<Text> {
-  starts("Tori    {first.pad_start(5)}  joka tunti\nSatama  {first.pad_start(5)}  {words}")
+  starts_from(
+    "Tori",
+    "Tori    {first.pad_start(5)}  joka tunti\nSatama  {first.pad_start(5)}  {words}",
+  )
 }
 
 const no_room = "1:16 this panel's last time leaves no room for a repeat"
@@ -65,10 +64,10 @@ test "an impossible last time is refused" {
 test "a panel that can't have its last time is refused at its first word" {
   expect hourly("6.00", "klo 9 asti klo {each("9", "11.00")} asti")
     == ["1:16 this panel has more than one last time"]
-  expect starts("Tori     6.00  klo 6.30 asti\nSatama   6.20  joka tunti") == [no_room]
+  expect starts_from("Tori", "Tori     6.00  klo 6.30 asti\nSatama   6.20  joka tunti") == [no_room]
   expect journeys("Tori     6.00  klo 9.00 asti\nSatama   6.20")
     == ["1:16 'klo 9.00 asti' isn't in a column, and doesn't say how often service repeats"]
-  expect starts("Tori    joka tunti     6.00\nSatama  klo 9.00 asti  6.20")
+  expect starts_from("Tori", "Tori    joka tunti     6.00\nSatama  klo 9.00 asti  6.20")
     == ["1:9 a repeat panel needs a printed journey on its left"]
 }
 
@@ -80,7 +79,8 @@ test "a last time may be in any row that a panel's words may" {
     "  lähtö     -  klo 7.00 asti",
   )
 
-  expect starts("Tori     6.00  joka tunti\n{middle}\nSatama   6.20") == ["06:00", "07:00"]
+  expect starts_from("Tori", "Tori     6.00  joka tunti\n{middle}\nSatama   6.20")
+    == ["06:00", "07:00"]
   expect journeys("Vuoro       1  klo 7.00 asti\nTori     6.00  joka tunti\nSatama   6.20")
     == ["1:16 'klo 7.00 asti' belongs to a repeat panel, so it can't be in this row"]
   expect journeys("Tori     6.00  joka tunti\nKoulu          klo 7.00 asti\nSatama   6.20")
@@ -108,32 +108,36 @@ test "a stop's name has no last time in it" {
 }
 
 test "a column on the right doesn't close the panel, and needs no day or stop in common" {
-  expect starts("""
-    Päivät      L                    S
-    Tori     6.00  joka tunti
-    Koulu    6.10  klo 7 asti
-    Aura                          5.00
-    Satama                        5.20
-    """)
-    == ["Sat: Tori 06:00", "Sat: Tori 07:00", "Sun: Aura 05:00"]
+  expect starts_from(
+    "Tori",
+    """
+      Päivät      L                    S
+      Tori     6.00  joka tunti
+      Koulu    6.10  klo 7 asti
+      Aura                          5.00
+      Satama                        5.20
+      """,
+  ) == ["Sat: Tori 06:00", "Sat: Tori 07:00", "Sun: Aura 05:00"]
 }
 
 test "a repeat gives way to the same bus on the right, and the others run past it" {
   page = "Tori     6.00  joka tunti  7.00\nSatama   6.20  klo 8 asti  7.20"
-  expect starts(page) == ["06:00", "08:00", "07:00"]
-  expect starts(page.replace("7.00", "7.00M-L"))
+  expect starts_from("Tori", page) == ["06:00", "08:00", "07:00"]
+  expect starts_from("Tori", page.replace("7.00", "7.00M-L"))
     == ["06:00", "Sun: Tori 07:00", "08:00", "Mon-Sat: Tori 07:00"]
 }
 
 test "a panel at a page's left edge repeats the route's last column" {
-  expect starts("Tori  6.00\nAura  6.20\nSivu 2\nTori  joka tunti  9.00\nAura  klo 7 asti  9.20")
-    == ["06:00", "07:00", "09:00"]
+  expect starts_from(
+    "Tori",
+    "Tori  6.00\nAura  6.20\nSivu 2\nTori  joka tunti  9.00\nAura  klo 7 asti  9.20",
+  ) == ["06:00", "07:00", "09:00"]
 }
 
 test "a last time is measured from its column's first time, even an arrival" {
   page = "Tori t.  5.50  joka tunti\nTori l.  6.00  klo 6.50 asti\nSatama   6.20"
-  expect starts(page) == ["05:50-06:00", "06:50-07:00"]
-  expect starts(page.replace("klo 6.50", "klo 6.49")) == [no_room]
+  expect starts_from("Tori", page) == ["05:50-06:00", "06:50-07:00"]
+  expect starts_from("Tori", page.replace("klo 6.50", "klo 6.49")) == [no_room]
 }
 
 test "a last time beside a continuation is measured from its first time as followed" {
@@ -146,16 +150,16 @@ test "a last time beside a continuation is measured from its first time as follo
     Satama   0.30
     """
 
-  expect starts(page.replace("#", each("2.09", "26.09", "1.10"))) == ["23:30", "24:30"]
-  expect starts(page.replace("#", each("0.05", "1.09", "5")))
+  expect starts_from("Tori", page.replace("#", each("2.09", "26.09", "1.10"))) == ["23:30", "24:30"]
+  expect starts_from("Tori", page.replace("#", each("0.05", "1.09", "5")))
     == ["4:16 this panel's last time leaves no room for a repeat"]
 }
 
 test "a column of bars has no time to measure from" {
   (upper, lower) = ("Tori     6.00\nAura     6.20\n", "Koulu       |  hourly klo 9 asti\n")
-  expect starts("{upper}Jatkuu      2\nSivu 2\n{lower}")
+  expect starts_from("Tori", "{upper}Jatkuu      2\nSivu 2\n{lower}")
     == ["5:16 the column before this panel has no time to measure from"]
-  expect starts("{lower}Jatkuu      2\nSivu 2\n{upper}")
+  expect starts_from("Tori", "{lower}Jatkuu      2\nSivu 2\n{upper}")
     == ["1:16 the column before this panel has no time to measure from"]
 }
 
@@ -220,8 +224,9 @@ test "a panel's fault isn't hidden by the same journey's other panel" {
 
 // The bus on the right begins at Koulu.
 fn beside_short_working(time: Str) -> List<Text> {
-  starts(
-    "Tori     6.00  joka tunti\nKoulu    6.10  klo 8 asti  {time}\nSatama   6.20              7.40"
+  starts_from(
+    "Tori",
+    "Tori     6.00  joka tunti\nKoulu    6.10  klo 8 asti  {time}\nSatama   6.20              7.40",
   )
 }
 
@@ -232,48 +237,55 @@ test "a repeat gives way to a bus on the right that leaves with it where the two
 }
 
 test "a departure from the last stop doesn't tell a repeat from the bus on its right" {
-  expect starts("""
-    Tori           6.00  joka tunti  8.00
-    Satama  tulo   6.20  klo 8 asti  8.20
-            lähtö  6.25                 -
-    """)
-    == ["06:00", "07:00", "08:00"]
+  expect starts_from(
+    "Tori",
+    """
+      Tori           6.00  joka tunti  8.00
+      Satama  tulo   6.20  klo 8 asti  8.20
+              lähtö  6.25                 -
+      """,
+  ) == ["06:00", "07:00", "08:00"]
 }
 
 test "the bus on the right is the route's next column, wherever that is, and no later one" {
   page = "Tori  6.00  hourly\nAura  6.20  klo 7 asti\nSivu 2\n"
-  expect starts("{page}Aura  7.00\nTori  7.20\nSunnuntaisin\nTori  7.00\nAura  7.25")
+  expect starts_from("Tori", "{page}Aura  7.00\nTori  7.20\nSunnuntaisin\nTori  7.00\nAura  7.25")
     == ["06:00", "Mon-Sat: Tori 07:00", "Mon-Sun: Aura 07:00", "Sun: Tori 07:00"]
-  expect starts("{page}Tori  6.30  7.00\nAura  6.50  7.25") == ["06:00", "07:00", "06:30", "07:00"]
+  expect starts_from("Tori", "{page}Tori  6.30  7.00\nAura  6.50  7.25")
+    == ["06:00", "07:00", "06:30", "07:00"]
 }
 
 test "a continued journey's repeats give way to the bus on the right of each of its panels" {
-  expect starts("""
-    Vuoro       1                        2
-    Tori     6.00  hourly klo 9 asti  7.00
-    Koulu    6.10                     7.15
-    Jatkuu      2
-    Sivu 2
-    Vuoro       1                           3
-    Koulu    6.10  hourly klo 9.10 asti  8.10
-    Satama   6.30                        8.35
-    """)
-    == ["06:00", "09:00", "07:00", "Mon-Sun: Koulu 08:10"]
+  expect starts_from(
+    "Tori",
+    """
+      Vuoro       1                        2
+      Tori     6.00  hourly klo 9 asti  7.00
+      Koulu    6.10                     7.15
+      Jatkuu      2
+      Sivu 2
+      Vuoro       1                           3
+      Koulu    6.10  hourly klo 9.10 asti  8.10
+      Satama   6.30                        8.35
+      """,
+  ) == ["06:00", "09:00", "07:00", "Mon-Sun: Koulu 08:10"]
 }
 
 test "two panels' buses are one only if they have the same line and calls" {
   first = "Linja 4\nTori  6.00  hourly\nAura  6.20  klo 8 asti\n"
   second = "Tori  7.30  joka 30 min\nAura  7.50  klo 8 asti"
-  expect starts("{first}Sivu 2\n{second}") == ["06:00", "07:00", "08:00", "07:30"]
+  expect starts_from("Tori", "{first}Sivu 2\n{second}") == ["06:00", "07:00", "08:00", "07:30"]
 
   other = each("Linja 5\n{second}", "Sivu 2\n{second.replace("7.50", "7.51")}")
-  expect starts(first + other) == ["06:00", "07:00", "08:00", "07:30", "08:00"]
+  expect starts_from("Tori", first + other) == ["06:00", "07:00", "08:00", "07:30", "08:00"]
 }
 
 test "a repeat that has given way to the bus on its right doesn't take a later panel's with it" {
-  expect starts("""
-    Tori  6.00  hourly      7.00  6.30  joka 30 min
-    Aura  6.20  klo 7 asti  7.25  6.50  klo 7 asti
-    """)
-    == ["06:00", "07:00", "06:30", "07:00"]
+  expect starts_from(
+    "Tori",
+    """
+      Tori  6.00  hourly      7.00  6.30  joka 30 min
+      Aura  6.20  klo 7 asti  7.25  6.50  klo 7 asti
+      """,
+  ) == ["06:00", "07:00", "06:30", "07:00"]
 }

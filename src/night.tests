@@ -1,8 +1,6 @@
 import ./clock
-import ./helpers { journeys }
+import ./helpers { journeys, starts }
 import ./timetable
-
-fn starts(text: Str) -> List<Text> { journeys(text).map(line => "{line.cut(',').0}") }
 
 test "a bus in the small hours belongs to the evening that's printed before it" {
   expect starts("""

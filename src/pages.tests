@@ -1,4 +1,4 @@
-import ./helpers { journeys }
+import ./helpers { journeys, two_stops }
 import ./misprint { Misprint }
 
 // Shows each table as its page, line, days and number of rows.
@@ -6,10 +6,8 @@ fn outline(text: Str) -> List<Text> {
   read(text).tables.map(found => "{found.page}/{found.line}/{found.days.label()}/{found.rows.size}")
 }
 
-const two_stops = "Aura  6.00\nKyrö  6.20\n"
-
 test "headings hold until others replace them, and a new line runs daily" {
-  text = "Linja 12  Aura - Kyrö    Lauantaisin    Sivu 4\n{two_stops}Sivu 5\nLinja 12\n{two_stops}"
+  text = "Linja 12  Turku - Aura    Lauantaisin    Sivu 4\n{two_stops}Sivu 5\nLinja 12\n{two_stops}"
     + "      Sunnuntaisin\n{two_stops}Linja 13\n{two_stops}M-P\nLine 14\n{two_stops}"
   expect outline(text)
     == ["4/12/Sat/2", "5/12/Sat/2", "5/12/Sun/2", "5/13/Mon-Sun/2", "5/14/Mon-Fri/2"]
@@ -22,7 +20,7 @@ test "a form feed turns the page" {
 
 test "a blank line ends a table only if a stop comes again" {
   expect outline("{two_stops}\n-----\n# remark\nOripää  6.40") == ["1//Mon-Sun/3"]
-  expect outline("{two_stops}\n       L\nKYRÖ  7.00\nAura  7.20")
+  expect outline("{two_stops}\n        L\nAURA   7.00\nTurku  7.20")
     == ["1//Mon-Sun/2", "1//Mon-Sun/3"]
 }
 
@@ -43,7 +41,7 @@ test "a table's head and foot divide it from the next" {
 
 test "a heading that might be about days is never skipped" {
   heading_line =
-    each("Linja 12  Arkisin", "Linja 12 Aura - Kyrö M-P", "Sivu x", "Linja  1  2", "L  S")
+    each("Linja 12  Arkisin", "Linja 12 Turku - Aura M-P", "Sivu x", "Linja  1  2", "L  S")
   expect outline("{heading_line}\n{two_stops}") fails Misprint { .. }
 }
 
@@ -209,13 +207,13 @@ table Piece    | text: Str        | is_head: Bool | parts: Bool {
 type Pieces = List<Piece> where it.size <= 5
 
 // What the page has above them.
-table PageTop   | text: Str                                | has_table: Bool {
-  nothing       | ""                                       | false
-  stops         | "Aura  6.00\nKyrö  6.20\n"               | true
-  grouped_stops | "Aura  6.00\n\nKyrö  6.20\n"             | true
-  foot          | "Aura  6.00\nKyrö  6.20\n\nJatkuu   2\n" | true
-  form_feed     | "Aura  6.00\nKyrö  6.20\u{c}"            | false
-  page_heading  | "Aura  6.00\nKyrö  6.20\nSivu 2\n"       | false
+table PageTop   | text: Str                                  | has_table: Bool {
+  nothing       | ""                                         | false
+  stops         | "Turku  6.00\nAura   6.30\n"               | true
+  grouped_stops | "Turku  6.00\n\nAura   6.30\n"             | true
+  foot          | "Turku  6.00\nAura   6.30\n\nJatkuu   2\n" | true
+  form_feed     | "Turku  6.00\nAura   6.30\u{c}"            | false
+  page_heading  | "Turku  6.00\nAura   6.30\nSivu 2\n"       | false
 }
 
 test "a Vuoro or Päivät row is refused just if it may not be the next table's" (
@@ -334,18 +332,18 @@ table Between | text: Str              | parts: Bool {
 }
 
 // What follows the days. `days` is none if the first table takes those above it.
-table NextLine | text: Str                           | days: Str? {
-  bare         | "Linja 14\n"                        | none
-  with_route   | "Linja 14  Aura - Kyrö\n# remark\n" | none
-  twice        | "Linja 14\n\u{c}Linja 14\n"         | none
-  with_letters | "Linja 14\nPäivät S\n"              | none
-  same_line    | "Linja 12\n"                        | none
-  days_after   | "Linja 14  M-P\n"                   | "Mon-Fri"
-  days_before  | "M-P  Linja 14\n"                   | "Mon-Fri"
-  days_below   | "Linja 14\n# remark\nSivu 8\nM-P\n" | "Mon-Fri"
-  days_above   | "M-P\nLinja 14\n"                   | "Mon-Fri"
-  no_table     | "Linja 13\nLinja 14\n"              | "Mon-Sun"
-  no_line      | ""                                  | "Sun"
+table NextLine | text: Str                            | days: Str? {
+  bare         | "Linja 14\n"                         | none
+  with_route   | "Linja 14  Turku - Aura\n# remark\n" | none
+  twice        | "Linja 14\n\u{c}Linja 14\n"          | none
+  with_letters | "Linja 14\nPäivät S\n"               | none
+  same_line    | "Linja 12\n"                         | none
+  days_after   | "Linja 14  M-P\n"                    | "Mon-Fri"
+  days_before  | "M-P  Linja 14\n"                    | "Mon-Fri"
+  days_below   | "Linja 14\n# remark\nSivu 8\nM-P\n"  | "Mon-Fri"
+  days_above   | "M-P\nLinja 14\n"                    | "Mon-Fri"
+  no_table     | "Linja 13\nLinja 14\n"               | "Mon-Sun"
+  no_line      | ""                                   | "Sun"
 }
 
 test "a line takes the days above its heading only if no remark or form feed parts them from it" {
@@ -359,7 +357,7 @@ test "a line takes the days above its heading only if no remark or form feed par
   if between.parts and next.days is none {
     expect found == ["{above.count("\n") + 1}:{before_days.size + 1} {whose_days}"]
   } else {
-    expect found[found.size - 2] == "{next.days else "Sun"}: Aura 06:00, Kyrö 06:20"
+    expect found[found.size - 2] == "{next.days else "Sun"}: Turku 06:00, Aura 06:30"
   }
 }
 
@@ -388,8 +386,12 @@ test "a legend's line is read or refused, whatever its letter is" {
   (indent, column) = each(("", 1), ("   ", 4), ("\t", 9), ("\u{a0}", 2), ("\u{c} ", 2))
   letter = each("#", "x", "*", "†", "7")
   entry = "{letter}{each(" ", "   ", "\t")}={each(" ", "   ")}{each("su", "Sundays", "su  ")}"
-  expect journeys("      {letter}\n{two_stops}{indent}{entry}")
-    == if letter == "#" { ["4:{column} {hash_as_letter}"] } else { ["Sun: Aura 06:00, Kyrö 06:20"] }
+  expect journeys("       {letter}\n{two_stops}{indent}{entry}")
+    == if letter == "#" {
+      ["4:{column} {hash_as_letter}"]
+    } else {
+      ["Sun: Turku 06:00, Aura 06:30"]
+    }
 }
 
 test "what follows \"# =\" makes it a legend only if it's a word" {

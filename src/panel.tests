@@ -1,9 +1,5 @@
 import ./clock
-import ./helpers { journeys }
-
-fn starts(text: Str) -> List<Text> {
-  journeys(text).map(line => "{line.cut(',').0}".replace("Mon-Sun: Turku ", ""))
-}
+import ./helpers { journeys, starts_from }
 
 test "a panel repeats the journey on its left, with its days and skipped stops" {
   expect journeys("""
@@ -21,14 +17,18 @@ test "a panel repeats the journey on its left, with its days and skipped stops" 
 }
 
 test "a column can close one panel and open the next" {
-  expect starts("Turku  6.00  tunnin  8.00  30 min  9.00\nAura   6.25  välein  8.25  välein  9.25")
-    == ["06:00", "07:00", "08:00", "08:30", "09:00"]
+  expect starts_from(
+    "Turku",
+    "Turku  6.00  tunnin  8.00  30 min  9.00\nAura   6.25  välein  8.25  välein  9.25",
+  ) == ["06:00", "07:00", "08:00", "08:30", "09:00"]
 }
 
 test "a panel can run through the evening or the night" {
-  expect starts("Turku  6.00  joka 8 h  0.30  1.00\nAura   6.25            0.55  1.25")
-    == ["06:00", "14:00", "22:00", "24:30", "25:00"]
-  expect starts("Turku  23.30  joka 3 h  5.30\nAura   23.55            5.55")
+  expect starts_from(
+    "Turku",
+    "Turku  6.00  joka 8 h  0.30  1.00\nAura   6.25            0.55  1.25",
+  ) == ["06:00", "14:00", "22:00", "24:30", "25:00"]
+  expect starts_from("Turku", "Turku  23.30  joka 3 h  5.30\nAura   23.55            5.55")
     == ["23:30", "26:30", "29:30"]
 }
 
@@ -46,18 +46,20 @@ test "an early bus from further up the route doesn't stretch its panel over a wh
 }
 
 test "nor does one that arrives at the first stop before the other has left" {
-  expect starts("""
-    Turku t.  3.00               3.20
-    Turku l.  3.30  joka 10 min  3.50
-    Kyrö      4.30               4.50
-    """)
-    == ["03:00-03:30", "03:10-03:40", "03:20-03:50"]
+  expect starts_from(
+    "Turku",
+    """
+      Turku t.  3.00               3.20
+      Turku l.  3.30  joka 10 min  3.50
+      Kyrö      4.30               4.50
+      """,
+  ) == ["03:00-03:30", "03:10-03:40", "03:20-03:50"]
 }
 
 test "a panel at a page's edge runs up to the route's next page" {
   first = "Turku  6.00  hourly\nAura   6.25\n"
   second = each("Turku  8.00\nAura   8.25", "Turku  hourly  8.00\nAura           8.25")
-  expect starts("{first}Sivu 2\n{second}") == ["06:00", "07:00", "08:00"]
+  expect starts_from("Turku", "{first}Sivu 2\n{second}") == ["06:00", "07:00", "08:00"]
 }
 
 fn continued(words: Str) -> List<Text> {
@@ -81,8 +83,8 @@ test "a panel repeats the whole of a continued journey, once" {
 
 test "a repeat that's printed further on isn't written twice" {
   page = "Turku  6.00  hourly  7.05  7.00\nAura   6.25          7.20  7.25"
-  expect starts(page) == ["06:00", "07:05", "07:00"]
-  expect starts(page.replace("7.00", "7.00M-L"))
+  expect starts_from("Turku", page) == ["06:00", "07:05", "07:00"]
+  expect starts_from("Turku", page.replace("7.00", "7.00M-L"))
     == ["06:00", "Sun: Turku 07:00", "07:05", "Mon-Sat: Turku 07:00"]
 }
 
@@ -96,13 +98,15 @@ test "a panel with an open end or unknown words is refused" {
 }
 
 test "a panel runs through the evening even if it's only on its journeys' later page" {
-  expect starts("""
-    Turku  6.00            0.30
-    Jatkuu    2               2
-    Sivu 2
-    Aura   6.25  joka 8 h  0.55
-    """)
-    == ["06:00", "14:00", "22:00", "24:30"]
+  expect starts_from(
+    "Turku",
+    """
+      Turku  6.00            0.30
+      Jatkuu    2               2
+      Sivu 2
+      Aura   6.25  joka 8 h  0.55
+      """,
+  ) == ["06:00", "14:00", "22:00", "24:30"]
 }
 
 type TimeOfDay = Int where 0 <= it < clock.day
@@ -160,7 +164,8 @@ test "a range of minutes that's spelled downward isn't read as one number" {
 
 // Gives when each journey begins, or else the place of the misprint.
 fn outcome(text: Str) -> List<Text> {
-  starts(text).map(line => "{if line.starts_with("Mon-Sun") { line[..] } else { line.cut(' ').0 }}")
+  starts_from("Turku", text)
+    .map(line => "{if line.starts_with("Mon-Sun") { line[..] } else { line.cut(' ').0 }}")
 }
 
 // `#` stands for a drawn number.
@@ -195,8 +200,8 @@ test "a last time may stand anywhere in a panel that's spelled downward, and hid
   var pieces = downward(words)
   pieces.insert(each(0..=pieces.size), "klo 7.00 asti")
   kind = each(RowKind.all)
-  expect starts(print_panel(pieces, _ => kind))
-      .map(line => "{line.trim_prefix("Mon-Sun: Tie 0 ").cut(' ').0}")
+  expect starts_from("Tie 0", print_panel(pieces, _ => kind))
+      .map(line => "{line.cut(' ').0}")
       .join(" ")
     == expected
 }

@@ -1,7 +1,5 @@
 import ./calendar_file
-import ./helpers { days_in_school_year }
-
-const two_stops = "Turku  6.00\nAura   6.30\n"
+import ./helpers { days_in_school_year, two_stops }
 
 // Puts a table under each heading.
 fn under(headings: [Str]) -> List<Text> {
