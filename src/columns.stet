@@ -1,12 +1,12 @@
 // Gathers the columns and the repeat panels of all the tables, in the order in which they're
 // printed.
+import ./clock
 import ./grid
 import ./interval { Minutes }
 import ./journey { Stop }
 import ./leg { Leg }
 import ./misprint { Place }
 import ./pages { Pages, Table }
-import ./panel { Panel }
 import ./stop_rows
 import ./stops { NameKey, Stops }
 import ./token { Token }
@@ -14,31 +14,41 @@ import ./token { Token }
 // Tables of one line between the same two stops are read as one wide table, from left to right.
 pub data Route { line: Text, from: Stop, to: Stop }
 
-// routes[n] is the route of the table that has legs[n]. The panels have positions in `legs`, and
-// last times as they're printed.
+pub type PrintedEnd = closing(leg: Size) | last_time(clock.Printed)
+
+// A repeat panel as it's printed, among the columns. `opening` is the position of the leg on its
+// left. Once the legs have been joined, it becomes a `panel.Panel` among the journeys.
+pub data PrintedPanel { place: Place, interval: Minutes, opening: Size, end: PrintedEnd }
+
+pub fn PrintedPanel.closing(self) -> Size? {
+  if @end is :closing(position) { position } else { none }
+}
+
+// routes[n] is the route of the table that has legs[n], and next_on_route[n] is the position of
+// that route's next leg. The panels are in the order in which their ends are printed.
 pub data Columns {
   stops: Stops,
   legs: List<Leg> = [],
   routes: List<Route> = [],
-  panels: List<Panel> = [],
+  next_on_route: List<Size?> = [],
+  panels: List<PrintedPanel> = [],
 }
 
 // A panel whose closing column hasn't come yet, and may be on the route's next page.
 data OpenPanel { place: Place, interval: Minutes, opening: Size }
 
-// The right-hand edge of what has been read of a route. `timed_panels` has the positions of the
-// panels there that have a last time.
-data Edge {
-  last_leg: Size? = none,
-  open_panels: List<OpenPanel> = [],
-  timed_panels: List<Size> = [],
+fn OpenPanel.closed_by(self, closing: Size) -> PrintedPanel {
+  PrintedPanel { place: @place, interval: @interval, opening: @opening, end: :closing(closing) }
 }
+
+// The right-hand edge of what has been read of a route.
+data Edge { last_leg: Size? = none, open_panels: List<OpenPanel> = [] }
 
 const needs_neighbors = "a repeat panel needs a printed journey on each side"
 const other_heading = "is under a heading with other days or periods"
 
 // A panel that has a last time needs no column to close it, and goes straight into `panels`.
-fn Edge.add_gap(edit self, words: [Token], edit panels: List<Panel>) {
+fn Edge.add_gap(edit self, words: [Token], edit panels: List<PrintedPanel>) {
   place = words.first()?.place else return
   last_times = words.filter(word => word.is_last_time())
   if last_times.size > 1 {
@@ -53,8 +63,7 @@ fn Edge.add_gap(edit self, words: [Token], edit panels: List<Panel>) {
   if last_times.first()?.kind is some(:last_time(time)) {
     opening =
       @last_leg else fail place.misprint("a repeat panel needs a printed journey on its left")
-    @timed_panels.push(panels.size)
-    panels.push(Panel { place, interval: minutes, opening, end: :last_time(time, none) })
+    panels.push(PrintedPanel { place, interval: minutes, opening, end: :last_time(time) })
   } else {
     opening = @last_leg else fail place.misprint(needs_neighbors)
     @open_panels.push(OpenPanel { place, interval: minutes, opening })
@@ -89,23 +98,13 @@ fn Columns.add_table(
   }
 
   for at, column in layout.columns {
-    closing = @legs.size
-    for open in edge.open_panels {
-      @panels.push(Panel {
-        place: open.place,
-        interval: open.interval,
-        opening: open.opening,
-        end: :closing(closing),
-      })
-    }
-
-    for timed in edge.timed_panels {
-      if edit @panels[timed].end is :last_time(_, right) { right = closing }
-    }
-
+    position = @legs.size
+    for open in edge.open_panels { @panels.push(open.closed_by(position)) }
+    if edge.last_leg is some(last) { @next_on_route[last] = position }
     @legs.push(leg.read(column, source, row_stops, printed.legend, printed.calendar))
     @routes.push(route)
-    edge = Edge { last_leg: closing }
+    @next_on_route.push(none)
+    edge = Edge { last_leg: position }
     edge.add_gap(layout.gaps[at + 1], edit @panels)
   }
 }

@@ -8,17 +8,14 @@ import ./listed { Listed, runs_later }
 import ./misprint { Place }
 import ./repeat
 
-// `right` is the position of what's printed on the right.
-pub type End =
-  | closing(right: Size)                // the repeats stop short of that
-  | last_time(time: Int, right: Size?)  // they may run past it, and start as late as this
+// `right` is the position of the printed journey on the panel's right. The repeats stop short of
+// one that closes the panel. With a last time they may run past it, and start as late as
+// `latest_start`, which is the last time as measured from the start of the journey on the left.
+pub type End = closing(right: Size) | last_time(latest_start: Int, right: Size?)
 
-// `opening` is the position of what's printed on the left.
+// A repeat panel among the printed journeys. `opening` is the position of the one on its left,
+// which is the original of its repeats.
 pub data Panel { place: Place, interval: Minutes, opening: Size, end: End }
-
-pub fn Panel.closing(self) -> Size? {
-  if @end is :closing(position) { position } else { none }
-}
 
 // Holds if two panels repeat one journey in different ways. A last time may be printed differently
 // on each of the journey's pages, or on only one, so it's judged by the repeats that it gives.

@@ -2,7 +2,7 @@
 import ./calendar { Calendar, one_week }
 import ./chains { Chains }
 import ./clock
-import ./columns { Columns }
+import ./columns { Columns, PrintedPanel }
 import ./continuation
 import ./dates
 import ./journey { Entry, Journey }
@@ -121,8 +121,13 @@ spec fn first_time_of(legs: [Leg], linked: Chains, trip: Journey, at: Size) -> I
 }
 
 // A panel's last time, on the clock of the journey on its left.
-spec fn last_time_of(legs: [Leg], linked: Chains, trip: Journey, beside_legs: Panel) -> Int? {
-  :last_time(printed, _) = beside_legs.end else return none
+spec fn last_time_of(
+  legs: [Leg],
+  linked: Chains,
+  trip: Journey,
+  beside_legs: PrintedPanel,
+) -> Int? {
+  :last_time(printed) = beside_legs.end else return none
   first = try first_time_of(legs, linked, trip, beside_legs.opening)
   if printed < 4 * 60 and printed < first { printed + 24 * 60 } else { printed }
 }
@@ -225,7 +230,7 @@ spec fn spans_midnight(
   legs: [Leg],
   linked: Chains,
   journeys: [Journey],
-  closed: Panel,
+  closed: PrintedPanel,
   chain: [Size],
 ) -> Bool {
   first_time(legs, chain) is some(time)
@@ -270,24 +275,24 @@ fn first_time_in(
 }
 
 // For each leg, the panels with a last time that it opens.
-type TimedPanels = Map<Size, List<Panel>>
+type TimedPanels = Map<Size, List<PrintedPanel>>
 
-spec fn lists_timed(timed: TimedPanels, panels: [Panel]) -> Bool {
+spec fn lists_timed(timed: TimedPanels, panels: [PrintedPanel]) -> Bool {
   (every at, opened in timed {
     every each_panel in opened { each_panel.opening == at and panels.has(each_panel) }
   })
     and every each_panel in panels {
-      if each_panel.end is :last_time(_, _) {
+      if each_panel.end is :last_time(_) {
         timed.get(each_panel.opening) is some(opened) and opened.has(each_panel)
       }
     }
 }
 
-fn timed_by_opening(panels: [Panel]) -> TimedPanels {
+fn timed_by_opening(panels: [PrintedPanel]) -> TimedPanels {
   claim lists_timed(result, panels)
 
   panels
-    .filter(each_panel => each_panel.end is :last_time(_, _))
+    .filter(each_panel => each_panel.end is :last_time(_))
     .group_by(each_panel => each_panel.opening)
 }
 
@@ -322,7 +327,7 @@ fn counted_time(
       }
     }
 
-    :last_time(printed, _) = each_panel.end else continue
+    :last_time(printed) = each_panel.end else continue
     last = night.place_last_time(printed, first)
     latest = max(latest else last, last)
   }
@@ -335,7 +340,7 @@ fn reaches_midnight(
   linked: Chains,
   journeys: [Journey],
   starts: [Int?],
-  closed: Panel,
+  closed: PrintedPanel,
   chain: [Size],
 ) -> Bool {
   proved require are_starts(starts, legs, linked, journeys)
@@ -703,17 +708,22 @@ fn follow_all_pages(found: Columns, linked: Chains) -> Followed {
 
 // Restates a panel beside legs as one beside their journeys. A last time is measured from the
 // column on the left, which may be well into its journey.
-fn beside_journeys(beside_legs: Panel, legs: [Leg], linked: Chains, followed: Followed) -> Panel {
-  proved require are_starts(followed.starts, legs, linked, followed.journeys)
+fn beside_journeys(
+  beside_legs: PrintedPanel,
+  found: Columns,
+  linked: Chains,
+  followed: Followed,
+) -> Panel {
+  proved require are_starts(followed.starts, found.legs, linked, followed.journeys)
 
   // A repeat may start as much later than its original as the last time is after the first time in
   // the column. Only a column that has none gets the panel refused.
   claim if journey_of(linked, followed.journeys, beside_legs.opening) is some(trip)
-      and beside_legs.end is :last_time(_, _) {
-    if first_time_of(legs, linked, trip, beside_legs.opening) is some(first) {
+      and beside_legs.end is :last_time(_) {
+    if first_time_of(found.legs, linked, trip, beside_legs.opening) is some(first) {
       succeeds
         and result.end is :last_time(time, _)
-        and last_time_of(legs, linked, trip, beside_legs) == first + time - trip.start()
+        and last_time_of(found.legs, linked, trip, beside_legs) == first + time - trip.start()
     } else {
       fails
     }
@@ -722,17 +732,19 @@ fn beside_journeys(beside_legs: Panel, legs: [Leg], linked: Chains, followed: Fo
   opening = linked.of_leg[beside_legs.opening]
   end: panel.End = match beside_legs.end {
     :closing(at) => :closing(linked.of_leg[at])
-    :last_time(printed, right) => {
-      first = first_time_in(legs, linked, followed.journeys, followed.starts, beside_legs.opening)
+    :last_time(printed) => {
+      first = first_time_in(
+        found.legs, linked, followed.journeys, followed.starts, beside_legs.opening,
+      )
         else fail beside_legs.place.misprint(
           "the column before this panel has no time to measure from"
         )
       time = followed.journeys[opening].start() + night.place_last_time(printed, first) - first
-      :last_time(time, right.map(at => linked.of_leg[at]))
+      :last_time(time, found.next_on_route[beside_legs.opening].map(at => linked.of_leg[at]))
     }
   }
 
-  Panel { ..beside_legs, opening, end }
+  Panel { place: beside_legs.place, interval: beside_legs.interval, opening, end }
 }
 
 // Journeys come in the order in which they begin in the pages, and repeats follow their original.
@@ -747,7 +759,7 @@ fn list_journeys(found: Columns) -> List<Journey> {
   prove linked.legs.size == found.legs.count(column => column.continues is none)
   followed = follow_all_pages(found, linked)
   check_settled_days(found.legs, linked, followed.journeys)
-  panels = found.panels.map(each_panel => beside_journeys(each_panel, found.legs, linked, followed))
+  panels = found.panels.map(each_panel => beside_journeys(each_panel, found, linked, followed))
   panel.expand(followed.journeys, panels)
 }
 
