@@ -208,8 +208,14 @@ fn check_last_times(printed: [Journey], panels: [Panel]) {
   }
 }
 
+// The original of a repeat at this position, as a position among the printed journeys. Repeats come
+// right after their original, so it's the last printed journey before them.
+spec fn original_at(journeys: [Journey], at: Int) -> Int {
+  journeys[..at].count(trip => not trip.is_repeat) - 1
+}
+
 // Holds if the repeat at this position is later than the journey before it, and comes from a panel
-// that the nearest printed journey before it opens.
+// that its original opens.
 spec fn follows_original(
   journeys: [Journey],
   at: Int,
@@ -219,8 +225,7 @@ spec fn follows_original(
   0 < at < journeys.size
     and journeys[at - 1].start() < journeys[at].start()
     and any found in panels {
-      found.opening + 1 == journeys[..at].count(trip => not trip.is_repeat)
-        and is_from(journeys[at], printed, panels, found)
+      found.opening == original_at(journeys, at) and is_from(journeys[at], printed, panels, found)
     }
 }
 
@@ -259,7 +264,7 @@ spec fn is_filled_in_turn(
   found: Panel,
 ) -> Bool {
   any size in 0..=journeys.size {
-    journeys[..size].count(trip => not trip.is_repeat) == found.opening + 1
+    found.opening == original_at(journeys, size)
       and is_filled(journeys[..size], printed, panels, found)
   }
 }
@@ -369,7 +374,7 @@ pub fn expand(printed: [Journey], panels: [Panel]) -> List<Journey> {
     every at, trip in result {
       every found in panels {
         if trip.is_repeat
-            and found.opening + 1 == result[..at].count(other => not other.is_repeat)
+            and found.opening == original_at(result, at)
             and found.end is :last_time(time, _) {
           trip.start() <= time
         }
@@ -381,11 +386,7 @@ pub fn expand(printed: [Journey], panels: [Panel]) -> List<Journey> {
   claim if succeeds {
     every again in result {
       every trip in printed {
-        if again.is_repeat
-            and again.service.line == trip.service.line
-            and again.calls == trip.calls {
-          not again.service.dates.overlaps(trip.service.dates)
-        }
+        if again.is_repeat { not are_doubles(trip, again) }
       }
     }
   }
@@ -398,7 +399,7 @@ pub fn expand(printed: [Journey], panels: [Panel]) -> List<Journey> {
     every at, trip in result {
       every found in panels {
         if trip.is_repeat
-            and found.opening + 1 == result[..at].count(other => not other.is_repeat)
+            and found.opening == original_at(result, at)
             and found.end is :closing(right) | :last_time(_, some(right))
             and right < printed.size
             and dates.share_a_date(trip.service.dates, printed[right].service.dates) {

@@ -23,7 +23,7 @@ proof fn adds_repeats(
   panels: [Panel],
   found: Panel,
 ) {
-  require panels.has(found) and journeys.count(trip => not trip.is_repeat) == found.opening + 1
+  require panels.has(found) and found.opening == original_at(journeys, journeys.size)
   require every trip in repeats {
     is_from(trip, printed, panels, found) and journeys[journeys.size - 1].start() < trip.start()
   }
@@ -34,7 +34,7 @@ proof fn adds_repeats(
   }
 
   prove every at in journeys.size..journeys.size + repeats.size {
-    (journeys + repeats)[..at].count(trip => not trip.is_repeat) == found.opening + 1
+    found.opening == original_at(journeys + repeats, at)
   }
 }
 
@@ -56,7 +56,7 @@ proof fn fills_panels(
 ) {
   require has_same_buses(seen, journeys, printed)
     and is_filled(seen + repeats, printed, panels, kept)
-  require journeys.count(trip => not trip.is_repeat) == kept.opening + 1
+  require kept.opening == original_at(journeys, journeys.size)
   require every trip in repeats { trip.is_repeat }
   claim every found in panels {
     if found.opening == kept.opening and not conflict(printed, kept, found) {
@@ -67,7 +67,7 @@ proof fn fills_panels(
   all = journeys + repeats
   prove is_filled(all, printed, panels, kept)
 
-  prove all[..all.size] == all and all.count(trip => not trip.is_repeat) == kept.opening + 1
+  prove all[..all.size] == all and kept.opening == original_at(all, all.size)
 }
 
 proof fn stays_single(
