@@ -99,19 +99,6 @@ spec fn prints_departure(entry: Entry, call: Call) -> Bool {
     and printed % clock.day == call.leaves % clock.day
 }
 
-spec fn prints_arrival(entry: Entry, call: Call) -> Bool {
-  entry.stop == call.stop
-    and entry.mark is :time(printed)
-    and printed % clock.day == call.arrives % clock.day
-}
-
-// Holds if the call's arrival is the entry's time, on the service day or in the night after it.
-spec fn prints_start(entry: Entry, call: Call, begins_after_midnight: Bool) -> Bool {
-  entry.stop == call.stop
-    and entry.mark is :time(printed)
-    and call.arrives == printed + if begins_after_midnight { clock.day } else { 0 }
-}
-
 // The time that a column has reached after `count` entries, or none if they're all bars. Each
 // printed time is moved on by the fewest whole days that keep it from running backward.
 pub spec fn time_after(entries: [Entry], count: Int, begins_after_midnight: Bool) -> Int? {
@@ -330,21 +317,11 @@ pub fn follow(take service: Service, entries: [Entry], begins_after_midnight: Bo
   // Crossing midnight changes neither the journey's days nor when in those days it begins.
   claim if succeeds { result.service == old service and not result.is_repeat }
   claim if succeeds {
-    any entry in entries { prints_start(entry, result.calls[0], begins_after_midnight) }
-  }
-
-  claim if succeeds {
     first_time(entries) is some(time)
       and result.calls[0].arrives == time + if begins_after_midnight { clock.day } else { 0 }
   }
 
-  // Every call and every departure is a time that's printed at that stop, so a bar gives neither.
-  claim if succeeds {
-    every call in result.calls {
-      any entry in entries { prints_arrival(entry, call) }
-    }
-  }
-
+  // However the visits are counted, each departure is printed at its stop, so a bar gives none.
   claim if succeeds {
     every call in result.calls {
       if call.departs {

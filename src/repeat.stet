@@ -111,19 +111,7 @@ pub fn between(
     every trip in result { trip.calls != opening.calls and trip.calls != closing.calls }
   }
 
-  // Where both begin at one stop, the repeats fill the time between them, and don't overrun it.
-  claim if opening.calls[0].stop == closing.calls[0].stop {
-    succeeds
-      == (opening.service.dates.overlaps(closing.service.dates)
-        and opening.start() < closing.start())
-  }
-
-  claim if succeeds and opening.calls[0].stop == closing.calls[0].stop {
-    opening.start() + result.size * interval < closing.start()
-      and closing.start() <= opening.start() + (result.size + 1) * interval
-  }
-
-  // Where one is a short working, the same holds at the stop where they're compared.
+  // The repeats fill the time between the two where they're compared, and don't overrun it.
   claim succeeds
     == (opening.service.dates.overlaps(closing.service.dates)
       and span(opening, closing) is some(minutes)
