@@ -3,6 +3,9 @@
 
 pub const day = 24 * 60
 
+// A bus that's printed as leaving before this may belong to the evening before.
+pub const night_ends_at = 4 * 60
+
 // A time as it's printed. A page may count on past midnight itself, as in 25.30.
 pub type Printed = Int where 0 <= it < 2 * day
 

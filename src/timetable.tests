@@ -1,5 +1,6 @@
 import ./helpers { journeys }
 import ./row
+import ./clock
 
 test "each column is a journey, wherever it begins and ends" {
   expect journeys("""

@@ -1,0 +1,73 @@
+// Joins a chain of legs into one journey.
+import ./chains { Chains }
+import ./clock
+import ./continuation
+import ./journey { Entry, Journey }
+import ./leg { Leg }
+import ./repeat
+
+pub fn entries_of(legs: [Leg], chain: [Size]) -> List<Entry> {
+  claim result == chain.flat_map(at => legs[at].entries)
+
+  chain.flat_map(at => legs[at].entries)
+}
+
+pub fn join(legs: [Leg], chain: [Size], begins_after_midnight: Bool) -> Journey {
+  claim if succeeds { not result.is_repeat }
+  claim if succeeds {
+    begins_after_midnight == (result.calls[0].arrives != first_time(legs, chain))
+  }
+
+  // No printed journey runs on no date.
+  claim if succeeds { not result.service.dates.is_empty() }
+
+  // The chain is followed as one long column, under the head of its first leg.
+  claim if succeeds {
+    result == journey.follow(legs[chain[0]].service, entries_of(legs, chain), begins_after_midnight)
+  }
+
+  head = legs[chain[0]]
+  if head.service.dates.is_empty() { fail head.has_no_date() }
+
+  trip = journey.follow(head.service, entries_of(legs, chain), begins_after_midnight)
+  may_yet_move = trip.calls[0].arrives < clock.night_ends_at
+  for at in chain[1..] {
+    continuation.check_periods(legs[at], head)
+    continuation.check_days(legs[at], head, may_yet_move or trip.crosses_midnight())
+  }
+
+  trip
+}
+
+// `join` lets an early bus have the next day's letters, in case a later page moves it.
+pub fn check_settled_days(legs: [Leg], linked: Chains, journeys: [Journey]) {
+  for position, chain in linked.legs {
+    crosses_midnight = journeys[position].crosses_midnight()
+    for at in chain[1..] {
+      continuation.check_days(legs[at], legs[chain[0]], crosses_midnight)
+    }
+  }
+}
+
+// None if the bus passes every stop.
+pub fn first_time(legs: [Leg], chain: [Size]) -> Int? {
+  journey.first_time(entries_of(legs, chain))
+}
+
+// The minutes by which a chain is later than a journey, as printed or else moved past midnight.
+pub fn span_to(opening: Journey, legs: [Leg], chain: [Size], is_moved: Bool) -> Int? {
+  claim if journey.follow(
+    legs[chain[0]].service,
+    entries_of(legs, chain),
+    is_moved,
+  ) returns closing {
+    result == repeat.span(opening, closing)
+  }
+
+  // A column that can't be followed is refused when it's joined.
+  closing = journey.follow(legs[chain[0]].service, entries_of(legs, chain), is_moved) catch _ {
+    return none
+  }
+
+  repeat.span(opening, closing)
+}
