@@ -26,6 +26,11 @@ pub spec fn is_partition(chains: Chains) -> Bool {
     }
 }
 
+// Holds if these are the chains of that many legs.
+pub spec fn Chains.covers(self, leg_count: Int) -> Bool {
+  @of_leg.size == leg_count and is_partition(self)
+}
+
 // Holds if nothing goes on in the chain's first leg, and each of the others continues the one
 // before.
 spec fn is_linked(chain: [Size], next: [Size?]) -> Bool {

@@ -1,4 +1,10 @@
 // Works out when each column begins, on the clock of its journey, and how late its panels run.
+//
+// A column has two times here:
+// - Its *top time* is the first that's printed in it, and may be an arrival. A panel's last time is
+//   measured from it.
+// - Its *start* is what the columns beside it are compared with. That's the top time too, except in
+//   a journey's first column, where it's when the journey leaves its first stop.
 import ./chains { Chains }
 import ./clock
 import ./columns { Columns, PrintedPanel }
@@ -6,140 +12,117 @@ import ./joining
 import ./journey { Journey }
 import ./leg { Leg }
 
-// The first time, as followed, in the leg that has this index in a chain.
-pub spec fn followed_start(
-  legs: [Leg],
-  chain: [Size],
-  index: Int,
-  begins_after_midnight: Bool,
-) -> Int? {
+// The time that a leg's journey has reached at the leg's first time, so a 0.10 below a 23.55 is
+// 24:10. `is_moved` says whether the journey is a night bus. None if the leg has only bars.
+pub spec fn top_time_when(legs: [Leg], linked: Chains, at: Int, is_moved: Bool) -> Int? {
   opaque
 
-  first =
-    try (try legs.get(try chain.get(index))).entries.find_where(entry => entry.mark is :time(_))
-  above = chain[..index].sum(earlier => legs.get(earlier)?.entries.size else 0)
-  journey.time_after(joining.entries_of(legs, chain), above + first + 1, begins_after_midnight)
-}
-
-pub fn followed_starts(legs: [Leg], chain: [Size], begins_after_midnight: Bool) -> List<Int?> {
-  claim result.size == chain.size and every index, time in result {
-    time == followed_start(legs, chain, index, begins_after_midnight)
-  }
-
-  times = journey.times_along(joining.entries_of(legs, chain), begins_after_midnight)
-  var starts = List<Int?>(), above = 0
-  for index, at in chain {
-    invariant above == chain[..index].sum(earlier => legs.get(earlier)?.entries.size else 0)
-    invariant starts.size == index and every done, time in starts {
-      time == followed_start(legs, chain, done, begins_after_midnight)
-    }
-
-    first = legs[at].entries.find_where(entry => entry.mark is :time(_))
-    starts.push(if first is some(offset) { times[above + offset] } else { none })
-    above += legs[at].entries.size
-  }
-
-  starts
-}
-
-// When one of a chain's legs begins, for the columns to its right. A continuation counts by its
-// first time as followed, so a 0.10 below a 23.55 is 24:10.
-spec fn start_in(legs: [Leg], chain: [Size], trip: Journey, at: Int) -> Int? {
-  opaque
-
-  index = try chain.find_where(each_leg => each_leg == at)
-  if index == 0 { return trip.calls[0].leaves }
-  followed_start(legs, chain, index, trip.calls[0].arrives != joining.first_time(legs, chain))
-}
-
-pub spec fn start_of(legs: [Leg], linked: Chains, trip: Journey, at: Size) -> Int? {
-  start_in(legs, try linked.legs.get(try linked.of_leg.get(at)), trip, at)
-}
-
-// The first time in a leg's own column, as followed. Unlike a journey's start, it may be an
-// arrival.
-pub spec fn first_time_of(legs: [Leg], linked: Chains, trip: Journey, at: Size) -> Int? {
-  if not (try legs.get(at)).entries.any(entry => entry.mark is :time(_)) { return none }
   chain = try linked.legs.get(try linked.of_leg.get(at))
-  if chain.first() == at { trip.calls[0].arrives } else { start_of(legs, linked, trip, at) }
+  index = try chain.find_where(each_leg => each_leg == at)
+  top = try (try legs.get(at)).entries.find_where(entry => entry.mark is :time(_))
+  above = chain[..index].sum(earlier => legs.get(earlier)?.entries.size else 0)
+  journey.time_after(joining.entries_of(legs, chain), above + top + 1, is_moved)
 }
 
-// A panel's last time, on the clock of the journey on its left.
-pub spec fn last_time_of(
+// Notes the top time of each leg in the chain at this position. `times` has a place for every leg.
+pub fn note_top_times(
+  edit times: List<Int?>,
   legs: [Leg],
   linked: Chains,
-  trip: Journey,
-  beside_legs: PrintedPanel,
-) -> Int? {
-  :last_time(printed) = beside_legs.end else return none
-  first = try first_time_of(legs, linked, trip, beside_legs.opening)
-  if printed < 4 * 60 and printed < first { printed + 24 * 60 } else { printed }
-}
-
-pub spec fn is_later(time: Int?, other: Int) -> Bool { time is some(known) and known > other }
-
-// Holds if a leg begins after this time, or a panel that it opens has a last time after it.
-pub spec fn goes_past(found: Columns, linked: Chains, trip: Journey, at: Size, time: Int) -> Bool {
-  opaque
-
-  is_later(start_of(found.legs, linked, trip, at), time) or any opened in found.panels {
-    opened.opening == at and is_later(last_time_of(found.legs, linked, trip, opened), time)
-  }
-}
-
-// Notes when each of the journey's legs begins. `starts` has a place for every leg.
-pub fn note_starts(edit starts: List<Int?>, legs: [Leg], chain: [Size], trip: Journey) {
-  proved require chain.size > 0 and chains.is_in_order(chain)
-  claim starts.size == old starts.size and every at, time in starts {
-    time == if chain.has(at) { start_in(legs, chain, trip, at) } else { (old starts)[at] }
+  position: Size,
+  is_moved: Bool,
+) {
+  proved require linked.covers(legs.size) and position < linked.legs.size
+  proved require times.size == legs.size
+  claim times.size == legs.size and every at, time in times {
+    time
+      == if linked.of_leg[at] == position {
+        top_time_when(legs, linked, at, is_moved)
+      } else {
+        (old times)[at]
+      }
   }
 
-  starts[chain[0]] = trip.start()
-  if chain.size == 1 { return }
-
-  times = followed_starts(legs, chain, trip.calls[0].arrives != joining.first_time(legs, chain))
-  for index in 1..chain.size {
-    invariant starts.size == old starts.size and every at, time in starts {
+  chain = linked.legs[position]
+  along = journey.times_along(joining.entries_of(legs, chain), is_moved)
+  var above = 0
+  for index, own in chain {
+    invariant above == chain[..index].sum(earlier => legs.get(earlier)?.entries.size else 0)
+    invariant times.size == legs.size and every at, time in times {
       time
-        == if chain[..index].has(at) { start_in(legs, chain, trip, at) } else { (old starts)[at] }
+        == if chain[..index].has(at) {
+          top_time_when(legs, linked, at, is_moved)
+        } else {
+          (old times)[at]
+        }
     }
 
-    starts[chain[index]] = times[index]
+    top = legs[own].entries.find_where(entry => entry.mark is :time(_))
+    times[own] = if top is some(offset) { along[above + offset] } else { none }
+    above += legs[own].entries.size
   }
 }
 
+// The top time of a leg of this journey.
+pub spec fn top_time(trip: Journey, legs: [Leg], linked: Chains, at: Int) -> Int? {
+  chain = try linked.legs.get(try linked.of_leg.get(at))
+  top_time_when(legs, linked, at, joining.was_moved(trip, legs, chain))
+}
+
+// The start of a leg of this journey.
+pub spec fn column_start(trip: Journey, legs: [Leg], linked: Chains, at: Int) -> Int? {
+  chain = try linked.legs.get(try linked.of_leg.get(at))
+  if chain.first() == at { trip.calls[0].leaves } else { top_time(trip, legs, linked, at) }
+}
+
+// None if the leg's journey isn't among those that have been followed.
 pub spec fn journey_of(linked: Chains, journeys: [Journey], at: Int) -> Journey? {
   journeys.get(try linked.of_leg.get(at))
 }
 
-// Holds if `starts` says when each leg of these journeys begins.
-pub spec fn are_starts(starts: [Int?], legs: [Leg], linked: Chains, journeys: [Journey]) -> Bool {
-  starts.size == legs.size and every at, time in starts {
-    if journey_of(linked, journeys, at) is some(trip) { time == start_of(legs, linked, trip, at) }
+// The journeys of the chains that have been followed so far, and the top times of their legs.
+pub data Followed { journeys: List<Journey>, top_times: List<Int?> }
+
+// Holds if the top times are right for all of the journeys' legs.
+pub spec fn Followed.is_timed(self, legs: [Leg], linked: Chains) -> Bool {
+  @top_times.size == legs.size and every at, time in @top_times {
+    if journey_of(linked, @journeys, at) is some(trip) { time == top_time(trip, legs, linked, at) }
   }
 }
 
-pub fn first_time_in(
-  legs: [Leg],
-  linked: Chains,
-  journeys: [Journey],
-  starts: [Int?],
-  at: Size,
-) -> Int? {
-  proved require are_starts(starts, legs, linked, journeys)
-  claim if journey_of(linked, journeys, at) is some(trip) {
-    result == first_time_of(legs, linked, trip, at)
+pub fn Followed.column_start(self, legs: [Leg], linked: Chains, at: Size) -> Int? {
+  proved require @is_timed(legs, linked)
+  claim if journey_of(linked, @journeys, at) is some(trip) {
+    result == column_start(trip, legs, linked, at)
   }
 
-  if legs[at].first_time() is none { return none }
   position = linked.of_leg[at]
-  if linked.legs[position][0] == at { journeys[position].calls[0].arrives } else { starts[at] }
+  if linked.legs[position][0] == at { @journeys[position].start() } else { @top_times[at] }
+}
+
+// The last time of a panel that a leg of this journey opens.
+pub spec fn panel_last_time(
+  trip: Journey,
+  legs: [Leg],
+  linked: Chains,
+  opened: PrintedPanel,
+) -> Int? {
+  :last_time(printed) = opened.end else return none
+  top = try top_time(trip, legs, linked, opened.opening)
+  if printed < 4 * 60 and printed < top { printed + 24 * 60 } else { printed }
+}
+
+// Places a panel's last time, given the top time of the column on its left.
+pub fn place_last_time(printed: Int, top: Int) -> Int {
+  claim result == if printed < 4 * 60 and printed < top { printed + 24 * 60 } else { printed }
+
+  if printed < min(clock.night_ends_at, top) { printed + clock.day } else { printed }
 }
 
 // For each leg, the panels with a last time that it opens.
-type TimedPanels = Map<Size, List<PrintedPanel>>
+pub type TimedPanels = Map<Size, List<PrintedPanel>>
 
-spec fn lists_timed(timed: TimedPanels, panels: [PrintedPanel]) -> Bool {
+pub spec fn lists_timed(timed: TimedPanels, panels: [PrintedPanel]) -> Bool {
   (every at, opened in timed {
     every each_panel in opened { each_panel.opening == at and panels.has(each_panel) }
   })
@@ -158,51 +141,52 @@ pub fn timed_by_opening(panels: [PrintedPanel]) -> TimedPanels {
     .group_by(each_panel => each_panel.opening)
 }
 
-// The time by which a leg counts for the columns to its right. A last time counts as a column with
-// the same days, so only the latest of them all matters.
-pub fn counted_time(
+pub spec fn is_later(time: Int?, other: Int) -> Bool { time is some(known) and known > other }
+
+// Holds if a leg of this journey starts after this time, or opens a panel whose last time is after
+// it.
+pub spec fn goes_past(trip: Journey, found: Columns, linked: Chains, at: Size, time: Int) -> Bool {
+  opaque
+
+  is_later(column_start(trip, found.legs, linked, at), time) or any opened in found.panels {
+    opened.opening == at and is_later(panel_last_time(trip, found.legs, linked, opened), time)
+  }
+}
+
+// The latest of a leg's start and its panels' last times. For the columns on its right, a last time
+// counts as a column with the same dates, so only that one matters.
+pub fn Followed.latest_time(
+  self,
   found: Columns,
   linked: Chains,
-  journeys: [Journey],
-  starts: [Int?],
   timed: TimedPanels,
   at: Size,
 ) -> Int? {
-  proved require are_starts(starts, found.legs, linked, journeys)
-    and lists_timed(timed, found.panels)
-  claim if journey_of(linked, journeys, at) is some(trip) {
+  proved require @is_timed(found.legs, linked) and lists_timed(timed, found.panels)
+  claim if journey_of(linked, @journeys, at) is some(trip) {
     every time: Int {
-      is_later(result, time) == goes_past(found, linked, trip, at, time)
+      is_later(result, time) == goes_past(trip, found, linked, at, time)
     }
   }
 
-  var latest = starts[at]
-  opened = timed.get(at) else return latest
-  first = first_time_in(found.legs, linked, journeys, starts, at) else return latest
+  start = @column_start(found.legs, linked, at)
+  opened = timed.get(at) else return start
+  top = @top_times[at] else return start
+  var latest = start
   for done, each_panel in opened {
-    invariant if journey_of(linked, journeys, at) is some(trip) {
+    invariant if journey_of(linked, @journeys, at) is some(trip) {
       every time: Int {
         is_later(latest, time)
-          == (is_later(starts[at], time) or any earlier in opened[..done] {
-            is_later(last_time_of(found.legs, linked, trip, earlier), time)
+          == (is_later(start, time) or any earlier in opened[..done] {
+            is_later(panel_last_time(trip, found.legs, linked, earlier), time)
           })
       }
     }
 
     :last_time(printed) = each_panel.end else continue
-    last = place_last_time(printed, first)
+    last = place_last_time(printed, top)
     latest = max(latest else last, last)
   }
 
   latest
-}
-
-// The journey of each chain, and when each leg begins.
-pub data Followed { journeys: List<Journey>, starts: List<Int?> }
-
-// Places a panel's last time, given the first time in the column on its left.
-pub fn place_last_time(printed: Int, first: Int) -> Int {
-  claim result == if printed < 4 * 60 and printed < first { printed + 24 * 60 } else { printed }
-
-  if printed < min(clock.night_ends_at, first) { printed + clock.day } else { printed }
 }

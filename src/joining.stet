@@ -12,24 +12,34 @@ pub fn entries_of(legs: [Leg], chain: [Size]) -> List<Entry> {
   chain.flat_map(at => legs[at].entries)
 }
 
-pub fn join(legs: [Leg], chain: [Size], begins_after_midnight: Bool) -> Journey {
+// The time that's printed at the top of the whole journey. None if the bus passes every stop.
+pub fn first_printed_time(legs: [Leg], chain: [Size]) -> Int? {
+  journey.first_time(entries_of(legs, chain))
+}
+
+// Holds if the chain's journey was moved into the night. Nothing else changes its first time, so
+// claims can tell from the journey itself.
+pub spec fn was_moved(trip: Journey, legs: [Leg], chain: [Size]) -> Bool {
+  trip.calls[0].arrives != first_printed_time(legs, chain)
+}
+
+// A journey that `is_moved` is a night bus, and begins a day later than its printed time.
+pub fn join(legs: [Leg], chain: [Size], is_moved: Bool) -> Journey {
   claim if succeeds { not result.is_repeat }
-  claim if succeeds {
-    begins_after_midnight == (result.calls[0].arrives != first_time(legs, chain))
-  }
+  claim if succeeds { is_moved == was_moved(result, legs, chain) }
 
   // No printed journey runs on no date.
   claim if succeeds { not result.service.dates.is_empty() }
 
   // The chain is followed as one long column, under the head of its first leg.
   claim if succeeds {
-    result == journey.follow(legs[chain[0]].service, entries_of(legs, chain), begins_after_midnight)
+    result == journey.follow(legs[chain[0]].service, entries_of(legs, chain), is_moved)
   }
 
   head = legs[chain[0]]
   if head.service.dates.is_empty() { fail head.has_no_date() }
 
-  trip = journey.follow(head.service, entries_of(legs, chain), begins_after_midnight)
+  trip = journey.follow(head.service, entries_of(legs, chain), is_moved)
   may_yet_move = trip.calls[0].arrives < clock.night_ends_at
   for at in chain[1..] {
     continuation.check_periods(legs[at], head)
@@ -47,11 +57,6 @@ pub fn check_settled_days(legs: [Leg], linked: Chains, journeys: [Journey]) {
       continuation.check_days(legs[at], legs[chain[0]], crosses_midnight)
     }
   }
-}
-
-// None if the bus passes every stop.
-pub fn first_time(legs: [Leg], chain: [Size]) -> Int? {
-  journey.first_time(entries_of(legs, chain))
 }
 
 // The minutes by which a chain is later than a journey, as printed or else moved past midnight.

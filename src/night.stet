@@ -37,7 +37,7 @@ spec fn is_start_of(
     and start.dates == trip.service.dates
     and every time: Int {
       column_times.is_later(start.time, time)
-        == column_times.goes_past(found, linked, trip, at, time)
+        == column_times.goes_past(trip, found, linked, at, time)
     }
 }
 
@@ -52,13 +52,13 @@ spec fn comes_after_evening(
   chain.first() is some(at)
     and found.legs.get(at) is some(column)
     and found.routes.get(at) is some(route)
-    and joining.first_time(found.legs, chain) is some(time)
+    and joining.first_printed_time(found.legs, chain) is some(time)
     and time < 4 * 60
     and any earlier in 0..at {
       found.routes[earlier] == route
         and column_times.journey_of(linked, journeys, earlier) is some(trip)
         and dates.share_a_date(trip.service.dates, column.service.dates)
-        and column_times.goes_past(found, linked, trip, earlier, time + 12 * 60)
+        and column_times.goes_past(trip, found, linked, earlier, time + 12 * 60)
     }
 }
 
@@ -71,13 +71,13 @@ spec fn spans_midnight(
   closed: PrintedPanel,
   chain: [Size],
 ) -> Bool {
-  joining.first_time(legs, chain) is some(time)
+  joining.first_printed_time(legs, chain) is some(time)
     and column_times.journey_of(linked, journeys, closed.opening) is some(opening)
     and opening.calls.first() is some(first)
     and reads_as_next_day(
       time,
       if chain.first() == closed.closing() {
-        column_times.start_of(legs, linked, opening, closed.opening) else first.leaves
+        column_times.column_start(opening, legs, linked, closed.opening) else first.leaves
       } else {
         first.leaves
       },
@@ -91,19 +91,23 @@ spec fn spans_midnight(
 fn reaches_midnight(
   legs: [Leg],
   linked: Chains,
-  journeys: [Journey],
-  starts: [Int?],
+  followed: Followed,
   closed: PrintedPanel,
   chain: [Size],
 ) -> Bool {
-  proved require column_times.are_starts(starts, legs, linked, journeys)
-  claim result == spans_midnight(legs, linked, journeys, closed, chain)
+  proved require followed.is_timed(legs, linked)
+  claim result == spans_midnight(legs, linked, followed.journeys, closed, chain)
 
-  time = joining.first_time(legs, chain) else return false
+  time = joining.first_printed_time(legs, chain) else return false
 
   // The journey on the left may begin on a later page than the chain, and so have no day yet.
-  opening = journeys.get(linked.of_leg[closed.opening]) else return false
-  beside = if chain[0] == closed.closing() { starts[closed.opening] } else { none }
+  opening = followed.journeys.get(linked.of_leg[closed.opening]) else return false
+  beside = if chain[0] == closed.closing() {
+    followed.column_start(legs, linked, closed.opening)
+  } else {
+    none
+  }
+
   if not could_cross_midnight(beside else opening.start(), time) { return false }
 
   // A column from further up the route can begin earlier, and still be the later bus.
@@ -147,7 +151,7 @@ spec fn is_followed(
 // Holds if the chain closes no panel, and either begins by day or is the first of its route.
 spec fn is_ordinary(found: Columns, chain: [Size]) -> Bool {
   chain.first() is some(at)
-    and joining.first_time(found.legs, chain) is some(time)
+    and joining.first_printed_time(found.legs, chain) is some(time)
     and (every each_panel in found.panels {
       if each_panel.end is :closing(closing) { not chain.has(closing) }
     })
@@ -157,7 +161,7 @@ spec fn is_ordinary(found: Columns, chain: [Size]) -> Bool {
 
 // `moved_later` has the positions of the chains that their later pages show to be night buses.
 fn follow_columns(found: Columns, linked: Chains, moved_later: Set<Size>) -> Followed {
-  proved require linked.of_leg.size == found.legs.size and chains.is_partition(linked)
+  proved require linked.covers(found.legs.size)
   require every each_panel in found.panels {
     if each_panel.end is :closing(closing) { closing < found.legs.size }
   }
@@ -173,15 +177,12 @@ fn follow_columns(found: Columns, linked: Chains, moved_later: Set<Size>) -> Fol
     }
   }
 
-  claim if succeeds {
-    column_times.are_starts(result.starts, found.legs, linked, result.journeys)
-  }
+  claim if succeeds { result.is_timed(found.legs, linked) }
 
   claim if succeeds {
     every position, chain in linked.legs {
       if is_ordinary(found, chain) or moved_later.has(position) {
-        moved_later.has(position)
-          == (result.journeys[position].calls[0].arrives != joining.first_time(found.legs, chain))
+        moved_later.has(position) == joining.was_moved(result.journeys[position], found.legs, chain)
       }
     }
   }
@@ -189,35 +190,38 @@ fn follow_columns(found: Columns, linked: Chains, moved_later: Set<Size>) -> Fol
   legs = found.legs
   closed_by = found.panels.group_by(each_panel => each_panel.closing().map(at => linked.of_leg[at]))
   timed = column_times.timed_by_opening(found.panels)
-  var journeys = List<Journey>(), latest = LatestStarts.new()
-  var starts = List<Int?>.filled(legs.size, none)
+  var followed = Followed { journeys: [], top_times: List.filled(legs.size, none) }
+  var latest = LatestStarts.new()
   for at, column in legs {
-    invariant journeys.size <= linked.legs.size and every trip in journeys { not trip.is_repeat }
-    invariant every position, chain in linked.legs { (position < journeys.size) == (chain[0] < at) }
-    invariant every position in 0..journeys.size {
-      is_followed(found, linked, journeys, position, moved_later.has(position))
+    invariant followed.journeys.size <= linked.legs.size
+      and every trip in followed.journeys { not trip.is_repeat }
+    invariant every position, chain in linked.legs {
+      (position < followed.journeys.size) == (chain[0] < at)
     }
 
-    invariant every position, trip in journeys {
+    invariant every position in 0..followed.journeys.size {
+      is_followed(found, linked, followed.journeys, position, moved_later.has(position))
+    }
+
+    invariant every position, trip in followed.journeys {
       if is_ordinary(found, linked.legs[position]) or moved_later.has(position) {
-        moved_later.has(position)
-          == (trip.calls[0].arrives != joining.first_time(legs, linked.legs[position]))
+        moved_later.has(position) == joining.was_moved(trip, legs, linked.legs[position])
       }
     }
 
-    invariant column_times.are_starts(starts, legs, linked, journeys)
+    invariant followed.is_timed(legs, linked)
     invariant latest.seen.size == at and every earlier in 0..at {
-      is_start_of(latest.seen[earlier], found, linked, journeys, earlier)
+      is_start_of(latest.seen[earlier], found, linked, followed.journeys, earlier)
     }
 
     route = found.routes[at]
     position = linked.of_leg[at]
     chain = linked.legs[position]
     if chain[0] == at {
-      prove position == journeys.size
-      var is_after_midnight = joining.first_time(legs, chain) is some(time)
+      prove position == followed.journeys.size
+      var is_after_midnight = joining.first_printed_time(legs, chain) is some(time)
         and latest.follows_evening(route, position, time, column.service.dates)
-      prove is_after_midnight == comes_after_evening(found, linked, journeys, chain)
+      prove is_after_midnight == comes_after_evening(found, linked, followed.journeys, chain)
       prove every closed in found.panels {
         if closed.end is :closing(closing) and linked.of_leg.get(closing) == position {
           closed_by.get(position) is some(panels) and panels.has(closed)
@@ -232,27 +236,28 @@ fn follow_columns(found: Columns, linked: Chains, moved_later: Set<Size>) -> Fol
         }
 
         is_after_midnight =
-          panels.any(closed => reaches_midnight(legs, linked, journeys, starts, closed, chain))
+          panels.any(closed => reaches_midnight(legs, linked, followed, closed, chain))
       }
 
-      prove is_after_midnight == is_night_bus(found, linked, journeys, chain)
-      spec before = journeys
-      journeys.push(joining.join(legs, chain, is_after_midnight or moved_later.has(position)))
-      prove every count in 0..=position { journeys[..count] == before[..count] }
-      prove is_followed(found, linked, journeys, position, moved_later.has(position))
-      column_times.note_starts(edit starts, legs, chain, journeys[position])
+      prove is_after_midnight == is_night_bus(found, linked, followed.journeys, chain)
+      spec before = followed.journeys
+      is_moved = is_after_midnight or moved_later.has(position)
+      followed.journeys.push(joining.join(legs, chain, is_moved))
+      prove every count in 0..=position { followed.journeys[..count] == before[..count] }
+      prove is_followed(found, linked, followed.journeys, position, moved_later.has(position))
+      column_times.note_top_times(edit followed.top_times, legs, linked, position, is_moved)
     }
 
-    counted = column_times.counted_time(found, linked, journeys, starts, timed, at)
+    counted = followed.latest_time(found, linked, timed, at)
     latest.add(Start {
       route,
       trip: position,
       time: counted,
-      dates: journeys[position].service.dates,
+      dates: followed.journeys[position].service.dates,
     })
   }
 
-  Followed { journeys, starts }
+  followed
 }
 
 // When a continuation begins, if its journey begins before 4.00. That's taken from the journey as a
@@ -262,20 +267,19 @@ spec fn early_start(legs: [Leg], linked: Chains, at: Int) -> Int? {
 
   chain = try linked.legs.get(try linked.of_leg.get(at))
   index = try chain.find_where(each_leg => each_leg == at)
-  if index == 0 or try joining.first_time(legs, chain) >= 4 * 60 { return none }
-  (try column_times.followed_start(legs, chain, index, true)) - 24 * 60
+  if index == 0 or try joining.first_printed_time(legs, chain) >= 4 * 60 { return none }
+  (try column_times.top_time_when(legs, linked, at, true)) - 24 * 60
 }
 
 // A continuation that begins before 4.00 belongs to a journey that hasn't been moved.
 proof fn starts_early(legs: [Leg], linked: Chains, trip: Journey, at: Size) {
-  require linked.of_leg.size == legs.size and chains.is_partition(linked) and at < legs.size
+  require linked.covers(legs.size) and at < legs.size
 
   spec chain = linked.legs[linked.of_leg[at]]
   claim if at != chain[0]
-      and column_times.start_of(legs, linked, trip, at) is some(time)
+      and column_times.column_start(trip, legs, linked, at) is some(time)
       and time < 4 * 60 {
-    early_start(legs, linked, at) == time
-      and trip.calls[0].arrives == joining.first_time(legs, chain)
+    early_start(legs, linked, at) == time and not joining.was_moved(trip, legs, chain)
   }
 
   prove every count: Int {
@@ -285,7 +289,7 @@ proof fn starts_early(legs: [Leg], linked: Chains, trip: Journey, at: Size) {
       and if journey.time_after(joining.entries_of(legs, chain), count, false) is some(time)
           and time < 4 * 60 {
             journey.time_after(joining.entries_of(legs, chain), count, true) == time + 24 * 60
-              and joining.first_time(legs, chain) is some(first)
+              and joining.first_printed_time(legs, chain) is some(first)
               and first <= time
           }
   } by {
@@ -294,22 +298,23 @@ proof fn starts_early(legs: [Leg], linked: Chains, trip: Journey, at: Size) {
 }
 
 fn early_starts(legs: [Leg], linked: Chains) -> List<Int?> {
-  proved require linked.of_leg.size == legs.size and chains.is_partition(linked)
+  proved require linked.covers(legs.size)
   claim result.size == legs.size
     and every at, time in result { time == early_start(legs, linked, at) }
 
-  var starts = List<Int?>.filled(legs.size, none)
+  var starts = List<Int?>.filled(legs.size, none), at_night = List<Int?>.filled(legs.size, none)
   for position, chain in linked.legs {
     invariant starts.size == legs.size and every at, time in starts {
       time == if linked.of_leg[at] < position { early_start(legs, linked, at) } else { none }
     }
 
     if chain.size == 1
-        or not (joining.first_time(legs, chain) is some(first) and first < clock.night_ends_at) {
+        or not (joining.first_printed_time(legs, chain) is some(first)
+          and first < clock.night_ends_at) {
       continue
     }
 
-    times = column_times.followed_starts(legs, chain, begins_after_midnight: true)
+    column_times.note_top_times(edit at_night, legs, linked, position, is_moved: true)
     for index in 1..chain.size {
       invariant starts.size == legs.size and every at, time in starts {
         time
@@ -320,7 +325,7 @@ fn early_starts(legs: [Leg], linked: Chains) -> List<Int?> {
           }
       }
 
-      starts[chain[index]] = times[index].map(time => time - clock.day)
+      starts[chain[index]] = at_night[chain[index]].map(time => time - clock.day)
     }
   }
 
@@ -343,7 +348,7 @@ spec fn is_after_evening(
         and linked.of_leg.get(earlier) != linked.of_leg.get(at)
         and column_times.journey_of(linked, journeys, earlier) is some(trip)
         and dates.share_a_date(trip.service.dates, own.service.dates)
-        and column_times.goes_past(found, linked, trip, earlier, time + 12 * 60)
+        and column_times.goes_past(trip, found, linked, earlier, time + 12 * 60)
     }
 }
 
@@ -364,9 +369,9 @@ spec fn is_moved_later(found: Columns, linked: Chains, journeys: [Journey], posi
 }
 
 fn find_moved_later(found: Columns, linked: Chains, followed: Followed) -> Set<Size> {
-  proved require linked.of_leg.size == found.legs.size and chains.is_partition(linked)
+  proved require linked.covers(found.legs.size)
   proved require followed.journeys.size == linked.legs.size
-    and column_times.are_starts(followed.starts, found.legs, linked, followed.journeys)
+    and followed.is_timed(found.legs, linked)
   claim every position: Size {
     result.has(position) == is_moved_later(found, linked, followed.journeys, position)
   }
@@ -387,8 +392,7 @@ fn find_moved_later(found: Columns, linked: Chains, followed: Followed) -> Set<S
     prove is_late == continues_after_evening(found, linked, followed.journeys, at)
     if is_late { _ = moved.add(position) }
 
-    counted =
-      column_times.counted_time(found, linked, followed.journeys, followed.starts, timed, at)
+    counted = followed.latest_time(found, linked, timed, at)
     latest.add(Start { route, trip: position, time: counted, dates: running })
   }
 
@@ -397,7 +401,7 @@ fn find_moved_later(found: Columns, linked: Chains, followed: Followed) -> Set<S
 
 // Holds if the chain begins by day, or each of its continuations is the first of its route.
 spec fn continues_plainly(found: Columns, chain: [Size]) -> Bool {
-  joining.first_time(found.legs, chain) is some(time)
+  joining.first_printed_time(found.legs, chain) is some(time)
     and (time >= 4 * 60 or every at in chain {
       at == chain[0] or every earlier in 0..at { found.routes.get(earlier) != found.routes.get(at) }
     })
@@ -406,11 +410,11 @@ spec fn continues_plainly(found: Columns, chain: [Size]) -> Bool {
 // A bus that a later page moves is then an evening for the columns on its right, on all its pages,
 // so the columns are followed again until no more move. A move never undoes another, so this ends.
 pub fn follow_all_pages(found: Columns, linked: Chains) -> Followed {
-  proved require linked.of_leg.size == found.legs.size and chains.is_partition(linked)
+  proved require linked.covers(found.legs.size)
   claim if succeeds {
     result.journeys.size == linked.legs.size
       and (every trip in result.journeys { not trip.is_repeat })
-      and column_times.are_starts(result.starts, found.legs, linked, result.journeys)
+      and result.is_timed(found.legs, linked)
   }
 
   claim if succeeds {
@@ -429,7 +433,7 @@ pub fn follow_all_pages(found: Columns, linked: Chains) -> Followed {
   claim if succeeds {
     every position, chain in linked.legs {
       if is_ordinary(found, chain) and continues_plainly(found, chain) {
-        result.journeys[position].calls[0].arrives == joining.first_time(found.legs, chain)
+        not joining.was_moved(result.journeys[position], found.legs, chain)
       }
     }
   }
@@ -438,7 +442,7 @@ pub fn follow_all_pages(found: Columns, linked: Chains) -> Followed {
   claim if succeeds {
     every at, position in linked.of_leg {
       if at != linked.legs[position][0]
-          and column_times.start_of(found.legs, linked, result.journeys[position], at)
+          and column_times.column_start(result.journeys[position], found.legs, linked, at)
             is some(time) {
         not is_after_evening(found, linked, result.journeys, at, time)
       }
@@ -451,12 +455,11 @@ pub fn follow_all_pages(found: Columns, linked: Chains) -> Followed {
     shown = find_moved_later(found, linked, followed)
     prove every at, position in linked.of_leg {
       if at != linked.legs[position][0]
-          and column_times.start_of(found.legs, linked, followed.journeys[position], at)
+          and column_times.column_start(followed.journeys[position], found.legs, linked, at)
             is some(time)
           and time < 4 * 60 {
         early_start(found.legs, linked, at) == time
-          and followed.journeys[position].calls[0].arrives
-            == joining.first_time(found.legs, linked.legs[position])
+          and not joining.was_moved(followed.journeys[position], found.legs, linked.legs[position])
       }
     } by {
       starts_early(found.legs, linked, followed.journeys[position], at)

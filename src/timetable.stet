@@ -14,47 +14,43 @@ import ./stops { Stops }
 
 pub data Timetable { stops: Stops, journeys: List<Journey>, calendar: Calendar }
 
-// Restates a panel beside legs as one beside their journeys. A last time is measured from the
-// column on the left, which may be well into its journey.
+// Restates a panel among the columns as one among their journeys. A last time is measured from the
+// top of the column on the left, which may be well into its journey.
 fn beside_journeys(
-  beside_legs: PrintedPanel,
+  printed: PrintedPanel,
   found: Columns,
   linked: Chains,
   followed: Followed,
 ) -> Panel {
-  proved require column_times.are_starts(followed.starts, found.legs, linked, followed.journeys)
+  proved require followed.is_timed(found.legs, linked)
 
-  // A repeat may start as much later than its original as the last time is after the first time in
-  // the column. Only a column that has none gets the panel refused.
-  claim if column_times.journey_of(linked, followed.journeys, beside_legs.opening) is some(trip)
-      and beside_legs.end is :last_time(_) {
-    if column_times.first_time_of(found.legs, linked, trip, beside_legs.opening) is some(first) {
+  // A repeat may start as much later than its original as the last time is after the column's top
+  // time. Only a column that has none gets the panel refused.
+  claim if column_times.journey_of(linked, followed.journeys, printed.opening) is some(trip)
+      and printed.end is :last_time(_) {
+    if column_times.top_time(trip, found.legs, linked, printed.opening) is some(top) {
       succeeds
-        and result.end is :last_time(time, _)
-        and column_times.last_time_of(found.legs, linked, trip, beside_legs)
-          == first + time - trip.start()
+        and result.end is :last_time(latest_start, _)
+        and column_times.panel_last_time(trip, found.legs, linked, printed)
+          == top + latest_start - trip.start()
     } else {
       fails
     }
   }
 
-  opening = linked.of_leg[beside_legs.opening]
-  end: panel.End = match beside_legs.end {
+  opening = linked.of_leg[printed.opening]
+  end: panel.End = match printed.end {
     :closing(at) => :closing(linked.of_leg[at])
-    :last_time(printed) => {
-      first = column_times.first_time_in(
-        found.legs, linked, followed.journeys, followed.starts, beside_legs.opening,
-      )
-        else fail beside_legs.place.misprint(
-          "the column before this panel has no time to measure from"
-        )
-      time =
-        followed.journeys[opening].start() + column_times.place_last_time(printed, first) - first
-      :last_time(time, found.next_on_route[beside_legs.opening].map(at => linked.of_leg[at]))
+    :last_time(time) => {
+      top = followed.top_times[printed.opening]
+        else fail printed.place.misprint("the column before this panel has no time to measure from")
+      latest_start =
+        followed.journeys[opening].start() + column_times.place_last_time(time, top) - top
+      :last_time(latest_start, found.next_on_route[printed.opening].map(at => linked.of_leg[at]))
     }
   }
 
-  Panel { place: beside_legs.place, interval: beside_legs.interval, opening, end }
+  Panel { place: printed.place, interval: printed.interval, opening, end }
 }
 
 // Journeys come in the order in which they begin in the pages, and repeats follow their original.
