@@ -31,6 +31,13 @@ pub spec fn Chains.covers(self, leg_count: Int) -> Bool {
   @of_leg.size == leg_count and is_partition(self)
 }
 
+pub spec fn Chains.chain_of(self, at: Int) -> [Size]? { @legs.get(try @of_leg.get(at)) }
+
+// Holds if the leg isn't the first of its chain.
+pub spec fn Chains.is_continuation(self, at: Int) -> Bool {
+  @chain_of(at) is some(chain) and chain.first() != at
+}
+
 // Holds if nothing goes on in the chain's first leg, and each of the others continues the one
 // before.
 spec fn is_linked(chain: [Size], next: [Size?]) -> Bool {

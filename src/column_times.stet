@@ -17,7 +17,7 @@ import ./leg { Leg }
 pub spec fn top_time_when(legs: [Leg], linked: Chains, at: Int, is_moved: Bool) -> Int? {
   opaque
 
-  chain = try linked.legs.get(try linked.of_leg.get(at))
+  chain = try linked.chain_of(at)
   index = try chain.find_where(each_leg => each_leg == at)
   top = try (try legs.get(at)).entries.find_where(entry => entry.mark is :time(_))
   above = chain[..index].sum(earlier => legs.get(earlier)?.entries.size else 0)
@@ -65,13 +65,13 @@ pub fn note_top_times(
 
 // The top time of a leg of this journey.
 pub spec fn top_time(trip: Journey, legs: [Leg], linked: Chains, at: Int) -> Int? {
-  chain = try linked.legs.get(try linked.of_leg.get(at))
+  chain = try linked.chain_of(at)
   top_time_when(legs, linked, at, joining.was_moved(trip, legs, chain))
 }
 
 // The start of a leg of this journey.
 pub spec fn column_start(trip: Journey, legs: [Leg], linked: Chains, at: Int) -> Int? {
-  chain = try linked.legs.get(try linked.of_leg.get(at))
+  chain = try linked.chain_of(at)
   if chain.first() == at { trip.calls[0].leaves } else { top_time(trip, legs, linked, at) }
 }
 

@@ -1,5 +1,4 @@
 // Keeps the latest time at which each route's columns have begun, as they're read from the left.
-import ./clock
 import ./columns { Route }
 import ./dates { Dates }
 
@@ -75,41 +74,18 @@ pub fn LatestStarts.add(edit self, start: Start) {
   latest.add(start.trip, time)
 }
 
-// Holds if the earlier column is another journey's on the same route, has a date in common, and is
-// over 12 hours later.
-pub spec fn is_evening_before(
-  earlier: Start,
-  route: Route,
-  trip: Size,
-  time: Int,
-  running: Dates,
-) -> Bool {
-  earlier.route == route
-    and earlier.trip != trip
-    and dates.share_a_date(earlier.dates, running)
-    and earlier.time is some(evening)
-    and evening > time + 12 * 60
-}
-
-// Columns run from morning to night, so a 0.20 that's printed after the evening's buses is the
-// last.
-pub fn LatestStarts.follows_evening(
-  self,
-  route: Route,
-  trip: Size,
-  time: Int,
-  running: Dates,
-) -> Bool {
-  require time >= 0
-  claim result
-    == (time < 4 * 60
-      and any earlier in @seen { is_evening_before(earlier, route, trip, time, running) })
+// Tells if a column of another journey on the route, with a date in common, is later than the time.
+pub fn LatestStarts.has_later(self, route: Route, trip: Size, running: Dates, time: Int) -> Bool {
+  claim result == any start in @seen {
+    start.route == route
+      and start.trip != trip
+      and dates.share_a_date(start.dates, running)
+      and start.time is some(other)
+      and other > time
+  }
 
   by_dates = @by_route.get(route) else return false
-  if time >= clock.night_ends_at { return false }
-  by_dates.any((earlier, latest) => {
-    latest.apart_from(trip) is some(evening)
-      and evening > time + clock.day / 2
-      and earlier.overlaps(running)
+  by_dates.any((own_dates, latest) => {
+    latest.apart_from(trip) is some(other) and other > time and own_dates.overlaps(running)
   })
 }

@@ -1,93 +1,65 @@
 // Decides which buses are night buses. Such a bus is printed in the small hours, but belongs to the
-// evening before, so its whole journey is moved on by a day.
+// evening before, so its whole journey is moved on by a day. Two rules show one:
+// - The 12-hour rule: on one of its pages, it's printed after an evening bus of its route.
+// - The panel rule: it closes a panel that has to run past midnight to reach it.
+//
+// night_rules.stet states both exactly.
+part night_rules, proofs/night
+
 import ./chains { Chains }
 import ./clock
-import ./column_times { Followed }
+import ./column_times { Followed, column_start, goes_past, journey_of }
 import ./columns { Columns, PrintedPanel }
 import ./dates
-import ./joining
+import ./joining { first_printed_time, was_moved }
 import ./journey { Journey }
 import ./latest_starts { LatestStarts, Start }
 import ./leg { Leg }
 
-// Holds if a time reads as earlier than the other, and is before 4.00 or less than 12 hours on.
-pub spec fn reads_as_next_day(time: Int, other: Int) -> Bool {
-  time < other and (time < 4 * 60 or time + 24 * 60 < other + 12 * 60)
+// Gives the time by which the 12-hour rule judges each leg. Moving a bus doesn't change these.
+fn early_times(legs: [Leg], linked: Chains) -> List<Int?> {
+  proved require linked.covers(legs.size)
+  claim result.size == legs.size
+    and every at, time in result { time == early_time(legs, linked, at) }
+
+  var times = List<Int?>.filled(legs.size, none), at_night = List<Int?>.filled(legs.size, none)
+  for position, chain in linked.legs {
+    invariant times.size == legs.size and every at, time in times {
+      time == if linked.of_leg[at] < position { early_time(legs, linked, at) } else { none }
+    }
+
+    first = first_printed_time(legs, chain) else continue
+    if first >= clock.night_ends_at { continue }
+    times[chain[0]] = first
+    if chain.size == 1 { continue }
+
+    column_times.note_top_times(edit at_night, legs, linked, position, is_moved: true)
+    for index in 1..chain.size {
+      invariant times.size == legs.size and every at, time in times {
+        time
+          == if linked.of_leg[at] < position or chain[..index].has(at) {
+            early_time(legs, linked, at)
+          } else {
+            none
+          }
+      }
+
+      times[chain[index]] = at_night[chain[index]].map(time => time - clock.day)
+    }
+  }
+
+  times
 }
 
 // A repeat panel can stand for the whole evening, as in "6.00, then hourly, 0.30".
-pub fn could_cross_midnight(opening_start: Int, closing_start: Int) -> Bool {
+fn could_cross_midnight(opening_start: Int, closing_start: Int) -> Bool {
   claim result == reads_as_next_day(closing_start, opening_start)
 
   closing_start < opening_start
     and (closing_start < clock.night_ends_at or opening_start - closing_start > clock.day / 2)
 }
 
-// Holds if `start` is how the leg counts for the columns to its right.
-spec fn is_start_of(
-  start: Start,
-  found: Columns,
-  linked: Chains,
-  journeys: [Journey],
-  at: Size,
-) -> Bool {
-  column_times.journey_of(linked, journeys, at) is some(trip)
-    and found.routes.get(at) == start.route
-    and linked.of_leg.get(at) == start.trip
-    and start.dates == trip.service.dates
-    and every time: Int {
-      column_times.is_later(start.time, time)
-        == column_times.goes_past(trip, found, linked, at, time)
-    }
-}
-
-// Holds if the chain begins before 4.00, and over 12 hours before an earlier column or last time of
-// its route with a date in common.
-spec fn comes_after_evening(
-  found: Columns,
-  linked: Chains,
-  journeys: [Journey],
-  chain: [Size],
-) -> Bool {
-  chain.first() is some(at)
-    and found.legs.get(at) is some(column)
-    and found.routes.get(at) is some(route)
-    and joining.first_printed_time(found.legs, chain) is some(time)
-    and time < 4 * 60
-    and any earlier in 0..at {
-      found.routes[earlier] == route
-        and column_times.journey_of(linked, journeys, earlier) is some(trip)
-        and dates.share_a_date(trip.service.dates, column.service.dates)
-        and column_times.goes_past(trip, found, linked, earlier, time + 12 * 60)
-    }
-}
-
-// Holds if a panel that the chain closes has to run past midnight to reach it. On one of the
-// chain's later pages, the panel counts as if it stood between the first columns of its journeys.
-spec fn spans_midnight(
-  legs: [Leg],
-  linked: Chains,
-  journeys: [Journey],
-  closed: PrintedPanel,
-  chain: [Size],
-) -> Bool {
-  joining.first_printed_time(legs, chain) is some(time)
-    and column_times.journey_of(linked, journeys, closed.opening) is some(opening)
-    and opening.calls.first() is some(first)
-    and reads_as_next_day(
-      time,
-      if chain.first() == closed.closing() {
-        column_times.column_start(opening, legs, linked, closed.opening) else first.leaves
-      } else {
-        first.leaves
-      },
-    )
-    and (not (joining.span_to(opening, legs, chain, false) is some(minutes) and minutes > 0)
-      or (chain.size > 1
-        and joining.span_to(opening, legs, chain, true) is some(moved)
-        and moved <= 24 * 60))
-}
-
+// Applies the panel rule to one panel that the chain closes.
 fn reaches_midnight(
   legs: [Leg],
   linked: Chains,
@@ -98,7 +70,7 @@ fn reaches_midnight(
   proved require followed.is_timed(legs, linked)
   claim result == spans_midnight(legs, linked, followed.journeys, closed, chain)
 
-  time = joining.first_printed_time(legs, chain) else return false
+  time = first_printed_time(legs, chain) else return false
 
   // The journey on the left may begin on a later page than the chain, and so have no day yet.
   opening = followed.journeys.get(linked.of_leg[closed.opening]) else return false
@@ -121,92 +93,97 @@ fn reaches_midnight(
     and moved <= clock.day
 }
 
-// `journeys` has those that begin before the chain, so their number is its position.
-spec fn is_night_bus(found: Columns, linked: Chains, journeys: [Journey], chain: [Size]) -> Bool {
-  comes_after_evening(found, linked, journeys, chain) or any closed in found.panels {
-    closed.end is :closing(closing)
-      and linked.of_leg.get(closing) == journeys.size
-      and spans_midnight(found.legs, linked, journeys, closed, chain)
+// For each chain's position, the panels that it closes. The others are under none.
+type ClosedPanels = Map<Size?, List<PrintedPanel>>
+
+fn by_closing_chain(panels: [PrintedPanel], linked: Chains) -> ClosedPanels {
+  require every each_panel in panels {
+    if each_panel.end is :closing(closing) { closing < linked.of_leg.size }
   }
+
+  claim lists_closed(result, panels, linked)
+
+  panels.group_by(each_panel => each_panel.closing().map(at => linked.of_leg[at]))
 }
 
-// Holds if the journey at this position is its chain, followed from the right day.
-spec fn is_followed(
+// Applies the panel rule to the chain that's next to be joined.
+fn closes_night_panel(
   found: Columns,
   linked: Chains,
-  journeys: [Journey],
-  position: Int,
-  has_later_evening: Bool,
+  followed: Followed,
+  closed_by: ClosedPanels,
+  chain: [Size],
 ) -> Bool {
-  0 <= position < journeys.size
-    and linked.legs.get(position) is some(chain)
-    and joining.join(
-      found.legs,
-      chain,
-      has_later_evening or is_night_bus(found, linked, journeys[..position], chain),
-    ) returns trip
-    and trip == journeys[position]
+  proved require followed.is_timed(found.legs, linked)
+    and lists_closed(closed_by, found.panels, linked)
+  claim result == is_moved_by_panel(found, linked, followed.journeys, chain)
+
+  panels = closed_by.get(followed.journeys.size) else return false
+  panels.any(closed => reaches_midnight(found.legs, linked, followed, closed, chain))
 }
 
-// Holds if the chain closes no panel, and either begins by day or is the first of its route.
-spec fn is_ordinary(found: Columns, chain: [Size]) -> Bool {
-  chain.first() is some(at)
-    and joining.first_printed_time(found.legs, chain) is some(time)
-    and (every each_panel in found.panels {
-      if each_panel.end is :closing(closing) { not chain.has(closing) }
-    })
-    and (time >= 4 * 60
-      or every earlier in 0..at { found.routes.get(earlier) != found.routes.get(at) })
-}
+// What one pass over the columns gives. `moved_later` has the positions of the chains whose
+// continuations it found after an evening, by when they had already been joined.
+data Pass { followed: Followed, moved_later: Set<Size> }
 
-// `moved_later` has the positions of the chains that their later pages show to be night buses.
-fn follow_columns(found: Columns, linked: Chains, moved_later: Set<Size>) -> Followed {
+// Goes through the columns as they're printed, and joins each chain at its first. `moved_later` is
+// what the pass before found.
+fn follow_columns(found: Columns, linked: Chains, early: [Int?], moved_later: Set<Size>) -> Pass {
   proved require linked.covers(found.legs.size)
-  require every each_panel in found.panels {
-    if each_panel.end is :closing(closing) { closing < found.legs.size }
+  proved require early.size == found.legs.size
+    and every at, time in early { time == early_time(found.legs, linked, at) }
+  claim if succeeds {
+    result.followed.journeys.size == linked.legs.size
+      and (every trip in result.followed.journeys { not trip.is_repeat })
+      and result.followed.is_timed(found.legs, linked)
   }
 
   claim if succeeds {
-    result.journeys.size == linked.legs.size
-      and every trip in result.journeys { not trip.is_repeat }
-  }
-
-  claim if succeeds {
-    every position in 0..result.journeys.size {
-      is_followed(found, linked, result.journeys, position, moved_later.has(position))
+    every position in 0..linked.legs.size {
+      is_followed(found, linked, result.followed.journeys, position, moved_later.has(position))
     }
   }
-
-  claim if succeeds { result.is_timed(found.legs, linked) }
 
   claim if succeeds {
     every position, chain in linked.legs {
       if is_ordinary(found, chain) or moved_later.has(position) {
-        moved_later.has(position) == joining.was_moved(result.journeys[position], found.legs, chain)
+        moved_later.has(position)
+          == was_moved(result.followed.journeys[position], found.legs, chain)
       }
     }
   }
 
+  claim if succeeds {
+    every position: Size {
+      result.moved_later.has(position)
+        == is_moved_later(found, linked, result.followed.journeys, position)
+    }
+  }
+
   legs = found.legs
-  closed_by = found.panels.group_by(each_panel => each_panel.closing().map(at => linked.of_leg[at]))
+  closed_by = by_closing_chain(found.panels, linked)
   timed = column_times.timed_by_opening(found.panels)
   var followed = Followed { journeys: [], top_times: List.filled(legs.size, none) }
-  var latest = LatestStarts.new()
-  for at, column in legs {
+  var latest = LatestStarts.new(), shown = Set<Size>()
+  for at, position in linked.of_leg {
     invariant followed.journeys.size <= linked.legs.size
       and every trip in followed.journeys { not trip.is_repeat }
-    invariant every position, chain in linked.legs {
-      (position < followed.journeys.size) == (chain[0] < at)
+    invariant every done, chain in linked.legs {
+      (done < followed.journeys.size) == (chain[0] < at)
     }
 
-    invariant every position in 0..followed.journeys.size {
-      is_followed(found, linked, followed.journeys, position, moved_later.has(position))
+    invariant every done in 0..followed.journeys.size {
+      is_followed(found, linked, followed.journeys, done, moved_later.has(done))
     }
 
-    invariant every position, trip in followed.journeys {
-      if is_ordinary(found, linked.legs[position]) or moved_later.has(position) {
-        moved_later.has(position) == joining.was_moved(trip, legs, linked.legs[position])
+    invariant every done, trip in followed.journeys {
+      if is_ordinary(found, linked.legs[done]) or moved_later.has(done) {
+        moved_later.has(done) == was_moved(trip, legs, linked.legs[done])
       }
+    }
+
+    invariant every done, trip in followed.journeys {
+      trip.service == legs[linked.legs[done][0]].service
     }
 
     invariant followed.is_timed(legs, linked)
@@ -214,197 +191,53 @@ fn follow_columns(found: Columns, linked: Chains, moved_later: Set<Size>) -> Fol
       is_start_of(latest.seen[earlier], found, linked, followed.journeys, earlier)
     }
 
+    invariant every done: Size {
+      shown.has(done) == any earlier in 0..at {
+        linked.of_leg[earlier] == done
+          and linked.is_continuation(earlier)
+          and shows_night_bus(found, linked, followed.journeys, earlier)
+      }
+    }
+
     route = found.routes[at]
-    position = linked.of_leg[at]
     chain = linked.legs[position]
+    running = legs[chain[0]].service.dates
+    follows_evening = early[at] is some(time)
+      and time < clock.night_ends_at
+      and latest.has_later(route, position, running, time + clock.day / 2)
+    prove follows_evening == shows_night_bus(found, linked, followed.journeys, at)
+
     if chain[0] == at {
       prove position == followed.journeys.size
-      var is_after_midnight = joining.first_printed_time(legs, chain) is some(time)
-        and latest.follows_evening(route, position, time, column.service.dates)
-      prove is_after_midnight == comes_after_evening(found, linked, followed.journeys, chain)
-      prove every closed in found.panels {
-        if closed.end is :closing(closing) and linked.of_leg.get(closing) == position {
-          closed_by.get(position) is some(panels) and panels.has(closed)
-        }
-      }
-
-      if not is_after_midnight and closed_by.get(position) is some(panels) {
-        prove every closed in panels {
-          closed.end is :closing(closing)
-            and linked.of_leg.get(closing) == position
-            and found.panels.has(closed)
-        }
-
-        is_after_midnight =
-          panels.any(closed => reaches_midnight(legs, linked, followed, closed, chain))
-      }
-
-      prove is_after_midnight == is_night_bus(found, linked, followed.journeys, chain)
+      is_moved = follows_evening
+        or moved_later.has(position)
+        or closes_night_panel(found, linked, followed, closed_by, chain)
+      proof ordinary_stays(found, linked, followed.journeys)
+      prove is_moved
+        == (moved_later.has(position) or is_moved_at_once(found, linked, followed.journeys, chain))
       spec before = followed.journeys
-      is_moved = is_after_midnight or moved_later.has(position)
       followed.journeys.push(joining.join(legs, chain, is_moved))
       prove every count in 0..=position { followed.journeys[..count] == before[..count] }
       prove is_followed(found, linked, followed.journeys, position, moved_later.has(position))
+      prove every earlier in 0..at {
+        shows_night_bus(found, linked, followed.journeys, earlier)
+          == shows_night_bus(found, linked, before, earlier)
+      }
+
       column_times.note_top_times(edit followed.top_times, legs, linked, position, is_moved)
+    } else if follows_evening {
+      _ = shown.add(position)
     }
 
-    counted = followed.latest_time(found, linked, timed, at)
     latest.add(Start {
       route,
       trip: position,
-      time: counted,
-      dates: followed.journeys[position].service.dates,
+      time: followed.latest_time(found, linked, timed, at),
+      dates: running,
     })
   }
 
-  followed
-}
-
-// When a continuation begins, if its journey begins before 4.00. That's taken from the journey as a
-// night bus, so that 25.05 below a 0.30 counts as 1.05 does.
-spec fn early_start(legs: [Leg], linked: Chains, at: Int) -> Int? {
-  opaque
-
-  chain = try linked.legs.get(try linked.of_leg.get(at))
-  index = try chain.find_where(each_leg => each_leg == at)
-  if index == 0 or try joining.first_printed_time(legs, chain) >= 4 * 60 { return none }
-  (try column_times.top_time_when(legs, linked, at, true)) - 24 * 60
-}
-
-// A continuation that begins before 4.00 belongs to a journey that hasn't been moved.
-proof fn starts_early(legs: [Leg], linked: Chains, trip: Journey, at: Size) {
-  require linked.covers(legs.size) and at < legs.size
-
-  spec chain = linked.legs[linked.of_leg[at]]
-  claim if at != chain[0]
-      and column_times.column_start(trip, legs, linked, at) is some(time)
-      and time < 4 * 60 {
-    early_start(legs, linked, at) == time and not joining.was_moved(trip, legs, chain)
-  }
-
-  prove every count: Int {
-    (if journey.time_after(joining.entries_of(legs, chain), count, true) is some(time) {
-      time >= 24 * 60
-    })
-      and if journey.time_after(joining.entries_of(legs, chain), count, false) is some(time)
-          and time < 4 * 60 {
-            journey.time_after(joining.entries_of(legs, chain), count, true) == time + 24 * 60
-              and joining.first_printed_time(legs, chain) is some(first)
-              and first <= time
-          }
-  } by {
-    journey.moves_by_a_day(joining.entries_of(legs, chain), count)
-  }
-}
-
-fn early_starts(legs: [Leg], linked: Chains) -> List<Int?> {
-  proved require linked.covers(legs.size)
-  claim result.size == legs.size
-    and every at, time in result { time == early_start(legs, linked, at) }
-
-  var starts = List<Int?>.filled(legs.size, none), at_night = List<Int?>.filled(legs.size, none)
-  for position, chain in linked.legs {
-    invariant starts.size == legs.size and every at, time in starts {
-      time == if linked.of_leg[at] < position { early_start(legs, linked, at) } else { none }
-    }
-
-    if chain.size == 1
-        or not (joining.first_printed_time(legs, chain) is some(first)
-          and first < clock.night_ends_at) {
-      continue
-    }
-
-    column_times.note_top_times(edit at_night, legs, linked, position, is_moved: true)
-    for index in 1..chain.size {
-      invariant starts.size == legs.size and every at, time in starts {
-        time
-          == if linked.of_leg[at] < position or chain[..index].has(at) {
-            early_start(legs, linked, at)
-          } else {
-            none
-          }
-      }
-
-      starts[chain[index]] = at_night[chain[index]].map(time => time - clock.day)
-    }
-  }
-
-  starts
-}
-
-// Holds if a time is before 4.00, and over 12 hours before another journey's earlier column or last
-// time, on this leg's route and with a date in common.
-spec fn is_after_evening(
-  found: Columns,
-  linked: Chains,
-  journeys: [Journey],
-  at: Size,
-  time: Int,
-) -> Bool {
-  time < 4 * 60
-    and column_times.journey_of(linked, journeys, at) is some(own)
-    and any earlier in 0..at {
-      found.routes.get(earlier) == found.routes.get(at)
-        and linked.of_leg.get(earlier) != linked.of_leg.get(at)
-        and column_times.journey_of(linked, journeys, earlier) is some(trip)
-        and dates.share_a_date(trip.service.dates, own.service.dates)
-        and column_times.goes_past(trip, found, linked, earlier, time + 12 * 60)
-    }
-}
-
-spec fn continues_after_evening(
-  found: Columns,
-  linked: Chains,
-  journeys: [Journey],
-  at: Size,
-) -> Bool {
-  early_start(found.legs, linked, at) is some(time)
-    and is_after_evening(found, linked, journeys, at, time)
-}
-
-spec fn is_moved_later(found: Columns, linked: Chains, journeys: [Journey], position: Int) -> Bool {
-  any at, chain in linked.of_leg {
-    chain == position and continues_after_evening(found, linked, journeys, at)
-  }
-}
-
-fn find_moved_later(found: Columns, linked: Chains, followed: Followed) -> Set<Size> {
-  proved require linked.covers(found.legs.size)
-  proved require followed.journeys.size == linked.legs.size
-    and followed.is_timed(found.legs, linked)
-  claim every position: Size {
-    result.has(position) == is_moved_later(found, linked, followed.journeys, position)
-  }
-
-  var moved = Set<Size>(), latest = LatestStarts.new()
-  early = early_starts(found.legs, linked)
-  if early.all(time => time is none) { return moved }
-
-  timed = column_times.timed_by_opening(found.panels)
-  for at, position in linked.of_leg {
-    invariant latest.seen.size == at and every earlier in 0..at {
-      is_start_of(latest.seen[earlier], found, linked, followed.journeys, earlier)
-    }
-
-    route = found.routes[at]
-    running = followed.journeys[position].service.dates
-    is_late = early[at] is some(time) and latest.follows_evening(route, position, time, running)
-    prove is_late == continues_after_evening(found, linked, followed.journeys, at)
-    if is_late { _ = moved.add(position) }
-
-    counted = followed.latest_time(found, linked, timed, at)
-    latest.add(Start { route, trip: position, time: counted, dates: running })
-  }
-
-  moved
-}
-
-// Holds if the chain begins by day, or each of its continuations is the first of its route.
-spec fn continues_plainly(found: Columns, chain: [Size]) -> Bool {
-  joining.first_printed_time(found.legs, chain) is some(time)
-    and (time >= 4 * 60 or every at in chain {
-      at == chain[0] or every earlier in 0..at { found.routes.get(earlier) != found.routes.get(at) }
-    })
+  Pass { followed, moved_later: shown }
 }
 
 // A bus that a later page moves is then an evening for the columns on its right, on all its pages,
@@ -417,6 +250,7 @@ pub fn follow_all_pages(found: Columns, linked: Chains) -> Followed {
       and result.is_timed(found.legs, linked)
   }
 
+  // Each journey is moved just if one of the two rules says so.
   claim if succeeds {
     every position in 0..result.journeys.size {
       is_followed(
@@ -433,7 +267,7 @@ pub fn follow_all_pages(found: Columns, linked: Chains) -> Followed {
   claim if succeeds {
     every position, chain in linked.legs {
       if is_ordinary(found, chain) and continues_plainly(found, chain) {
-        not joining.was_moved(result.journeys[position], found.legs, chain)
+        not was_moved(result.journeys[position], found.legs, chain)
       }
     }
   }
@@ -441,31 +275,29 @@ pub fn follow_all_pages(found: Columns, linked: Chains) -> Followed {
   // No continuation is left in the small hours behind an evening.
   claim if succeeds {
     every at, position in linked.of_leg {
-      if at != linked.legs[position][0]
-          and column_times.column_start(result.journeys[position], found.legs, linked, at)
-            is some(time) {
+      if linked.is_continuation(at)
+          and column_start(result.journeys[position], found.legs, linked, at) is some(time) {
         not is_after_evening(found, linked, result.journeys, at, time)
       }
     }
   }
 
+  early = early_times(found.legs, linked)
   var moved_later = Set<Size>()
   loop {
-    followed = follow_columns(found, linked, moved_later)
-    shown = find_moved_later(found, linked, followed)
+    pass = follow_columns(found, linked, early, moved_later)
     prove every at, position in linked.of_leg {
-      if at != linked.legs[position][0]
-          and column_times.column_start(followed.journeys[position], found.legs, linked, at)
-            is some(time)
+      if linked.is_continuation(at)
+          and column_start(pass.followed.journeys[position], found.legs, linked, at) is some(time)
           and time < 4 * 60 {
-        early_start(found.legs, linked, at) == time
-          and not joining.was_moved(followed.journeys[position], found.legs, linked.legs[position])
+        early_time(found.legs, linked, at) == time
+          and not was_moved(pass.followed.journeys[position], found.legs, linked.legs[position])
       }
     } by {
-      starts_early(found.legs, linked, followed.journeys[position], at)
+      starts_early(found.legs, linked, pass.followed.journeys[position], at)
     }
 
-    if shown == moved_later { return followed }
-    moved_later = shown
+    if pass.moved_later == moved_later { return pass.followed }
+    moved_later = pass.moved_later
   }
 }
