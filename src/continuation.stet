@@ -188,6 +188,12 @@ pub fn link(legs: [Leg]) -> List<Size?> {
   next
 }
 
+// Tells if a later column's letters are for the days after those of the journey's first column.
+pub fn has_next_days(later: Leg, head: Leg) -> Bool {
+  letters = later.letters else return false
+  [head.service.days.day_after(), head.dated_days.day_after()].has(letters.days)
+}
+
 // A later page may repeat a journey's day letters. If the journey crosses midnight, it may give
 // the next days instead, even outside its heading's. That doesn't change the service day. `head` is
 // the journey's first column, whose periods may leave it fewer weekdays than are printed.
@@ -202,8 +208,7 @@ pub fn check_days(later: Leg, head: Leg, crosses_midnight: Bool) {
 
   letters = later.letters else return
   if later.service.days == head.service.days or later.dated_days == head.dated_days { return }
-  next_days = [head.service.days.day_after(), head.dated_days.day_after()]
-  if crosses_midnight and next_days.has(letters.days) { return }
+  if crosses_midnight and has_next_days(later, head) { return }
   fail later.place.misprint(
     "this column is for {letters.days.label()}, but it continues a journey for {head.dated_days.label()}"
   )

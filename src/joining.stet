@@ -1,9 +1,9 @@
 // Joins a chain of legs into one journey.
-import ./chains { Chains }
 import ./clock
 import ./continuation
 import ./journey { Entry, Journey }
 import ./leg { Leg }
+import ./misprint { Misprint }
 import ./repeat
 
 pub fn entries_of(legs: [Leg], chain: [Size]) -> List<Entry> {
@@ -23,40 +23,42 @@ pub spec fn was_moved(trip: Journey, legs: [Leg], chain: [Size]) -> Bool {
   trip.calls[0].arrives != first_printed_time(legs, chain)
 }
 
+// `fault_unless_moved` is for a continuation that has the next day's letters, on a journey that's
+// still in the small hours. Those letters are right after all if a later page moves the journey.
+pub data Joined { trip: Journey, fault_unless_moved: Misprint? }
+
 // A journey that `is_moved` is a night bus, and begins a day later than its printed time.
-pub fn join(legs: [Leg], chain: [Size], is_moved: Bool) -> Journey {
-  claim if succeeds { not result.is_repeat }
-  claim if succeeds { is_moved == was_moved(result, legs, chain) }
+pub fn join(legs: [Leg], chain: [Size], is_moved: Bool) -> Joined {
+  claim if succeeds {
+    not result.trip.is_repeat and result.trip.service == legs[chain[0]].service
+  }
+
+  claim if succeeds { is_moved == was_moved(result.trip, legs, chain) }
 
   // No printed journey runs on no date.
-  claim if succeeds { not result.service.dates.is_empty() }
+  claim if succeeds { not result.trip.service.dates.is_empty() }
 
   // The chain is followed as one long column, under the head of its first leg.
   claim if succeeds {
-    result == journey.follow(legs[chain[0]].service, entries_of(legs, chain), is_moved)
+    result.trip == journey.follow(legs[chain[0]].service, entries_of(legs, chain), is_moved)
   }
 
   head = legs[chain[0]]
   if head.service.dates.is_empty() { fail head.has_no_date() }
 
   trip = journey.follow(head.service, entries_of(legs, chain), is_moved)
+  crosses_midnight = trip.crosses_midnight()
   may_yet_move = trip.calls[0].arrives < clock.night_ends_at
+  var fault_unless_moved: Misprint? = none
   for at in chain[1..] {
     continuation.check_periods(legs[at], head)
-    continuation.check_days(legs[at], head, may_yet_move or trip.crosses_midnight())
-  }
-
-  trip
-}
-
-// `join` lets an early bus have the next day's letters, in case a later page moves it.
-pub fn check_settled_days(legs: [Leg], linked: Chains, journeys: [Journey]) {
-  for position, chain in linked.legs {
-    crosses_midnight = journeys[position].crosses_midnight()
-    for at in chain[1..] {
-      continuation.check_days(legs[at], legs[chain[0]], crosses_midnight)
+    continuation.check_days(legs[at], head, crosses_midnight) catch Misprint(fault) {
+      if not (may_yet_move and continuation.has_next_days(legs[at], head)) { fail fault }
+      fault_unless_moved = fault_unless_moved else fault
     }
   }
+
+  Joined { trip, fault_unless_moved }
 }
 
 // The minutes by which a chain is later than a journey, as printed or else moved past midnight.

@@ -15,6 +15,7 @@ import ./joining { first_printed_time, was_moved }
 import ./journey { Journey }
 import ./latest_starts { LatestStarts, Start }
 import ./leg { Leg }
+import ./misprint { Misprint }
 
 // Gives the time by which the 12-hour rule judges each leg. Moving a bus doesn't change these.
 fn early_times(legs: [Leg], linked: Chains) -> List<Int?> {
@@ -122,9 +123,10 @@ fn closes_night_panel(
   panels.any(closed => reaches_midnight(found.legs, linked, followed, closed, chain))
 }
 
-// What one pass over the columns gives. `moved_later` has the positions of the chains whose
-// continuations it found after an evening, by when they had already been joined.
-data Pass { followed: Followed, moved_later: Set<Size> }
+// What one pass over the columns gives. `moved_later` has the positions of the chains that it found
+// to be night buses at a continuation, which is too late to join them as such. `fault` is the first
+// of its journeys' `fault_unless_moved`.
+data Pass { followed: Followed, moved_later: Set<Size>, fault: Misprint? }
 
 // Goes through the columns as they're printed, and joins each chain at its first. `moved_later` is
 // what the pass before found.
@@ -164,7 +166,7 @@ fn follow_columns(found: Columns, linked: Chains, early: [Int?], moved_later: Se
   closed_by = by_closing_chain(found.panels, linked)
   timed = column_times.timed_by_opening(found.panels)
   var followed = Followed { journeys: [], top_times: List.filled(legs.size, none) }
-  var latest = LatestStarts.new(), shown = Set<Size>()
+  var latest = LatestStarts.new(), shown = Set<Size>(), fault: Misprint? = none
   for at, position in linked.of_leg {
     invariant followed.journeys.size <= linked.legs.size
       and every trip in followed.journeys { not trip.is_repeat }
@@ -216,7 +218,9 @@ fn follow_columns(found: Columns, linked: Chains, early: [Int?], moved_later: Se
       prove is_moved
         == (moved_later.has(position) or is_moved_at_once(found, linked, followed.journeys, chain))
       spec before = followed.journeys
-      followed.journeys.push(joining.join(legs, chain, is_moved))
+      joining.Joined { trip, fault_unless_moved } = joining.join(legs, chain, is_moved)
+      followed.journeys.push(trip)
+      fault = fault else fault_unless_moved
       prove every count in 0..=position { followed.journeys[..count] == before[..count] }
       prove is_followed(found, linked, followed.journeys, position, moved_later.has(position))
       prove every earlier in 0..at {
@@ -237,7 +241,7 @@ fn follow_columns(found: Columns, linked: Chains, early: [Int?], moved_later: Se
     })
   }
 
-  Pass { followed, moved_later: shown }
+  Pass { followed, moved_later: shown, fault }
 }
 
 // A bus that a later page moves is then an evening for the columns on its right, on all its pages,
@@ -297,7 +301,11 @@ pub fn follow_all_pages(found: Columns, linked: Chains) -> Followed {
       starts_early(found.legs, linked, pass.followed.journeys[position], at)
     }
 
-    if pass.moved_later == moved_later { return pass.followed }
+    if pass.moved_later == moved_later {
+      if pass.fault is some(fault) { fail fault }
+      return pass.followed
+    }
+
     moved_later = pass.moved_later
   }
 }

@@ -121,8 +121,8 @@ spec fn is_followed(
       found.legs,
       chain,
       has_later_evening or is_moved_at_once(found, linked, journeys[..position], chain),
-    ) returns trip
-    and trip == journeys[position]
+    ) returns joined
+    and joined.trip == journeys[position]
 }
 
 // The last two describe a bus that no rule for the night should move, and use none of those above.

@@ -4,7 +4,6 @@ import ./chains { Chains }
 import ./column_times { Followed }
 import ./columns { Columns, PrintedPanel }
 import ./continuation
-import ./joining
 import ./journey { Journey }
 import ./misprint { Place }
 import ./night
@@ -64,7 +63,6 @@ fn list_journeys(found: Columns) -> List<Journey> {
   linked = chains.gather(next)
   prove linked.legs.size == found.legs.count(column => column.continues is none)
   followed = night.follow_all_pages(found, linked)
-  joining.check_settled_days(found.legs, linked, followed.journeys)
   panels = found.panels.map(each_panel => beside_journeys(each_panel, found, linked, followed))
   panel.expand(followed.journeys, panels)
 }
