@@ -2,6 +2,7 @@
 import ./calendar { Calendar, one_week }
 import ./days { Days }
 import ./heading { Heading, Phrase }
+import ./in_force { InForce }
 import ./legend { Legend }
 import ./misprint { Place }
 import ./period { Periods }
@@ -17,41 +18,6 @@ pub data Pages { tables: List<Table>, legend: Legend, calendar: Calendar }
 
 fn Pages.stop_names(self) -> List<Str> {
   @tables.flat_map(found => found.rows.filter_map(each_row => each_row.stop_name()))
-}
-
-// Whose the latest days are, or the latest periods. A place is where they're printed.
-type DaysOwner =
-  | this_line  // a table or a line's heading has taken them
-  | whatever_follows(Place)
-  | parted(Place)   // the same, but a remark or a form feed has come since
-  | unknown(Place)  // a line's heading has come after that, so they may be its or the last line's
-
-// A remark such as "# ei liikennettä" may be all that there is for the days above it.
-fn DaysOwner.part(edit self) {
-  if self is :whatever_follows(place) { self = :parted(place) }
-}
-
-// Moves on past a line's heading, and tells if the days end there.
-fn DaysOwner.ends_at_line(edit self, is_another_line: Bool) -> Bool {
-  have_ended = is_another_line and self is :this_line | :unknown(_)
-  self = match self {
-    :parted(place) => :unknown(place)
-    :unknown(place) if not have_ended => :unknown(place)
-    else => :this_line
-  }
-
-  have_ended
-}
-
-fn DaysOwner.give_to_table(edit self) {
-  if self is :unknown(place) {
-    fail place.misprint(
-      "these days are parted from the line's heading below them. If they're that line's, put them "
-        + "in its heading. If they aren't, begin them with #"
-    )
-  }
-
-  self = :this_line
 }
 
 // What has come since the last table's last row. A place is that of the first Vuoro or Päivät row.
@@ -86,12 +52,7 @@ fn SinceTable.add(edit self, next: Row) {
 
 type Reader {
   pages: Pages,
-  page: Int = 1,
-  line: Text = "",
-  days: Days = days.daily,
-  days_owner: DaysOwner = :this_line,
-  periods: Periods = Frozen.of([]),
-  periods_owner: DaysOwner = :this_line,
+  in_force: InForce = InForce.new(),
   routes: List<Phrase> = [],  // those of every heading so far
   day_phrases: List<(Phrase, Int)> = [],  // the same for days, each with its page
   awaits_page: Bool = false,  // whether a "Sivu" may yet say which page the last of those is on
@@ -108,22 +69,16 @@ type Reader {
 // Makes a table of the first `size` rows, and leaves the others to begin the next one.
 fn Reader.end_table(edit self, size: Size) {
   if @stops.is_empty() { return }
-  @days_owner.give_to_table()
-  @periods_owner.give_to_table()
+  (days, periods) = @in_force.give_to_table()
   next_rows = @rows.split_off(size)
   rows = replace(edit @rows, next_rows)
-  @pages.tables.push(Table { page: @page, line: @line, days: @days, periods: @periods, rows })
+  @pages.tables.push(Table { page: @in_force.page, line: @in_force.line, days, periods, rows })
   @stops = Set.of(@rows.filter_map(kept => kept.stop_name().map(name => stops.key_of(name))))
   @last_stop = none
   @has_foot = false
   @rows_before_break = none
   @turning_point = none
   @awaits_page = false
-}
-
-fn Reader.part_from_days(edit self) {
-  @days_owner.part()
-  @periods_owner.part()
 }
 
 // Rows that have no stop below them on their page are no table's.
@@ -134,18 +89,10 @@ fn Reader.end_page(edit self) {
 
 fn Reader.turn_page(edit self, place: Place) {
   @end_page()
-  @part_from_days()
+  @in_force.part()
   @since_table.part(names_line: false)
   @awaits_page = false
-  if @pages.tables.last()?.page == @page {
-    @page = @page.checked_add(1) else fail place.misprint("there's no next page number")
-  }
-}
-
-fn Reader.begin_line(edit self, line: Str) {
-  if @days_owner.ends_at_line(line != @line) { @days = days.daily }
-  if @periods_owner.ends_at_line(line != @line) { @periods = Frozen.of([]) }
-  @line = line
+  if @pages.tables.last()?.page == @in_force.page { @in_force.count_page(place) }
 }
 
 fn Reader.add_heading(edit self, found: Heading) {
@@ -154,24 +101,15 @@ fn Reader.add_heading(edit self, found: Heading) {
   @routes.extend(found.routes)
   if found.page is some(page) {
     @end_page()
-    @page = page
     if @awaits_page { @day_phrases[@day_phrases.size - 1].1 = page }
     @awaits_page = false
   }
 
+  @in_force.add(found)
   if found.days is some(named) {
-    @days = named.days
-    @days_owner = :whatever_follows(named.phrase.place)
-    @day_phrases.push((named.phrase, @page))
+    @day_phrases.push((named.phrase, @in_force.page))
     @awaits_page = found.page is none
   }
-
-  if found.periods is some(named) {
-    @periods = named.periods
-    @periods_owner = :whatever_follows(named.place)
-  }
-
-  if found.line is some(line) { @begin_line(line) }
 }
 
 fn Reader.is_last_stop(self, name: Str) -> Bool {
@@ -236,7 +174,7 @@ fn Reader.add_row(edit self, take next: Row) {
 
 fn Reader.add_line(edit self, line: Str, line_number: Int) {
   legend.check_not_hash(line, line_number)
-  if line.trim_start().starts_with("#") { return @part_from_days() }
+  if line.trim_start().starts_with("#") { return @in_force.part() }
   tokens = token.split(line, line_number)
   if tokens.all(part => part.kind is :filler) {
     if tokens.is_empty() { @since_table.part(names_line: false) }
@@ -245,7 +183,7 @@ fn Reader.add_line(edit self, line: Str, line_number: Int) {
       above.signs_below.extend(tokens.filter(part => part.is_sign()))
     }
   } else if legend.is_definition(tokens) {
-    @pages.legend.define(tokens, @page, @pages.calendar)
+    @pages.legend.define(tokens, @in_force.page, @pages.calendar)
   } else if heading.parse(tokens, @pages.calendar) is some(found) {
     if tokens[0].start() > 1 and @pages.calendar.names.find(tokens[0].text) is not none {
       @indented_names.push(tokens[0])
