@@ -2,8 +2,9 @@
 import ./calendar { Calendar, one_week }
 import ./cutter { Cutter }
 import ./days { Days }
-import ./heading { Heading, Phrase }
+import ./heading { Heading }
 import ./in_force { InForce }
+import ./late_checks { LateChecks }
 import ./legend { Legend }
 import ./misprint { Place }
 import ./period { Periods }
@@ -20,20 +21,18 @@ fn Pages.stop_names(self) -> List<Str> {
   @tables.flat_map(found => found.rows.filter_map(each_row => each_row.stop_name()))
 }
 
+// Hands each line of the text to the parts that need it.
 type Reader {
   pages: Pages,
   in_force: InForce = InForce.new(),
-  routes: List<Phrase> = [],  // those of every heading so far
-  day_phrases: List<(Phrase, Int)> = [],  // the same for days, each with its page
-  awaits_page: Bool = false,  // whether a "Sivu" may yet say which page the last of those is on
-  indented_names: List<Token> = [],  // the calendar's names that begin a heading, off the margin
   cutter: Cutter = Cutter.new(),
+  late_checks: LateChecks = LateChecks.new(),
 }
 
 fn Reader.add_table(edit self, take rows: List<Row>) {
   (days, periods) = @in_force.give_to_table()
   @pages.tables.push(Table { page: @in_force.page, line: @in_force.line, days, periods, rows })
-  @awaits_page = false
+  @late_checks.settle_page()
 }
 
 fn Reader.end_table(edit self, names_line: Bool) {
@@ -48,24 +47,15 @@ fn Reader.end_page(edit self) {
 fn Reader.turn_page(edit self, place: Place) {
   @end_page()
   @in_force.part()
-  @awaits_page = false
+  @late_checks.settle_page()
   if @pages.tables.last()?.page == @in_force.page { @in_force.count_page(place) }
 }
 
-fn Reader.add_heading(edit self, found: Heading) {
+fn Reader.add_heading(edit self, found: Heading, first_word: Token) {
   @end_table(names_line: found.line is not none)
-  @routes.extend(found.routes)
-  if found.page is some(page) {
-    @cutter.check_none_left()
-    if @awaits_page { @day_phrases[@day_phrases.size - 1].1 = page }
-    @awaits_page = false
-  }
-
+  if found.page is not none { @cutter.check_none_left() }
   @in_force.add(found)
-  if found.days is some(named) {
-    @day_phrases.push((named.phrase, @in_force.page))
-    @awaits_page = found.page is none
-  }
+  @late_checks.add(found, first_word, @in_force.page, @pages.calendar)
 }
 
 fn Reader.add_line(edit self, line: Str, line_number: Int) {
@@ -77,11 +67,7 @@ fn Reader.add_line(edit self, line: Str, line_number: Int) {
   } else if legend.is_definition(tokens) {
     @pages.legend.define(tokens, @in_force.page, @pages.calendar)
   } else if heading.parse(tokens, @pages.calendar) is some(found) {
-    if tokens[0].start() > 1 and @pages.calendar.names.find(tokens[0].text) is not none {
-      @indented_names.push(tokens[0])
-    }
-
-    @add_heading(found)
+    @add_heading(found, tokens[0])
   } else {
     next = row.parse(tokens, @cutter.last_stop, @pages.calendar)
     if @cutter.add_row(next) is some(rows) { @add_table(rows) }
@@ -100,11 +86,6 @@ pub fn read(text: Str, calendar: Calendar = one_week) -> Pages {
   }
 
   reader.end_page()
-  heading.check_routes(reader.routes, reader.pages.stop_names(), reader.pages.legend, calendar)
-  for word in reader.indented_names { heading.check_indented_name(word, reader.pages.legend) }
-  for (phrase, page) in reader.day_phrases {
-    heading.check_letters(phrase, page, reader.pages.legend)
-  }
-
+  reader.late_checks.run(reader.pages.stop_names(), reader.pages.legend, calendar)
   reader.pages
 }
