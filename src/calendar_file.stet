@@ -6,6 +6,7 @@ import ./dates { Date, Dates }
 import ./days { Days, Weekday }
 import ./misprint { Misprint, Place }
 import ./names { Name }
+import ./ranges
 import ./restriction
 import ./token { Token }
 
@@ -66,7 +67,7 @@ fn parse_range(text: Str, words: [Token]) -> Range {
 fn parse_span(entry: Entry) -> Span {
   if not entry.gives_span() { fail entry.name[0].place.misprint(needs_span) }
   words = entry.meaning
-  [text] = days.parts_of(token.join(words)) else fail words[0].place.misprint(needs_span)
+  [text] = ranges.split(token.join(words)) else fail words[0].place.misprint(needs_span)
   range = parse_range(text, words)
   if time.days_between(range.first, range.last) >= dates.longest_span {
     fail fault(words, text, "is over {dates.longest_span.with_commas()} days")
@@ -109,7 +110,7 @@ fn parse_weekdays(words: [Token], book: Calendar) -> Days {
 
 fn parse_dates(words: [Token], book: Calendar) -> Dates {
   var listed = dates.no_dates
-  for part in days.parts_of(token.join(words)) {
+  for part in ranges.split(token.join(words)) {
     text = part.trim()
     range = parse_range(text, words)
     first = position_in(book, range.first, text, words)

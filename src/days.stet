@@ -1,5 +1,6 @@
 // Days of the week, and the letters and words that timetables use for them.
 import unicode
+import ./ranges
 
 // `letters` may head a column. `words` are for headings and legends.
 pub table Weekday | label: Str | letters: Str | words: Str {
@@ -95,25 +96,28 @@ fn in_english(name: Str) -> Weekday? {
   if name.trim_suffix("s") == day.name or name == day.label.lower_ascii() { day } else { none }
 }
 
-// Tells a day's name or letters, also as they are in "maanantaista perjantaihin".
-pub fn is_name(word: Str) -> Bool {
-  name = unicode.lower(word)
-    .replace("taista", "tai")
-    .replace("viikosta", "viikko")
+// Takes off the Finnish endings for "from" and "to", as in "maanantaista perjantaihin". One for
+// "from" counts only if `gap` follows it, and `joint` then takes the gap's place.
+fn without_endings(lower: Str, gap: Str = "", joint: Str = "") -> Text {
+  lower
+    .replace("taista{gap}", "tai{joint}")
+    .replace("viikosta{gap}", "viikko{joint}")
     .replace("taihin", "tai")
     .replace("viikkoon", "viikko")
-  weekday(name) is not none
 }
 
-// Splits a list into its days and ranges, and writes each dash as a hyphen.
-pub fn parts_of(list: Str) -> List<Text> {
-  list.replace("–", "-").replace("—", "-").replace("+", ",").split(',').map(part => "{part}")
-}
+// Tells a day's name or letters, also with an ending, as in "Maanantaista".
+pub fn is_name(word: Str) -> Bool { weekday(without_endings(unicode.lower(word))) is not none }
+
+// "Arkisin" includes Saturday in older timetables, but not in newer ones, so only a calendar can
+// say which days it means. Even with no calendar it's plainly about days, and mustn't pass for part
+// of a route or a stop's name. `lower` is in small letters.
+pub fn needs_calendar(lower: Str) -> Bool { lower == "arkisin" }
 
 // Reads a list of days and ranges. A range may wrap around the weekend, as P-M does.
 fn parse_list(text: Str, find_day: fn(Str) -> Weekday?) -> Days? {
   var days = no_days
-  for part in parts_of(text) {
+  for part in ranges.split(text) {
     (from, to) = part.cut('-')
     first = Int(try find_day(from.trim()))
     last = Int(try find_day((to else from).trim()))
@@ -130,13 +134,7 @@ pub fn parse_letters(text: Str) -> Days? { parse_list(unicode.lower(text), by_le
 pub fn parse_words(text: Str) -> Days? {
   lower = unicode.lower(text)
   if lower is "päivittäin" | "joka päivä" | "daily" { return daily }
-  list = lower
-    .replace("taista ", "tai-")
-    .replace("viikosta ", "viikko-")
-    .replace("taihin", "tai")
-    .replace("viikkoon", "viikko")
-    .replace(" ja ", ",")
-    .replace(" and ", ",")
+  list = without_endings(lower, gap: " ", joint: "-").replace(" ja ", ",").replace(" and ", ",")
 
   // "to" is also Thursday, as in "ti to la", so it only makes a range among English names.
   parse_list(list, weekday) else parse_list(list.replace(" to ", "-"), in_english)
@@ -163,6 +161,6 @@ pub fn without_punctuation(text: Str) -> Text {
 pub fn are_named_in(text: Str) -> Bool {
   parse_words(without_punctuation(text)) is not none or text.words().any(printed => {
     word = unicode.lower(without_punctuation(printed))
-    word == "arkisin" or (parse_words(word) is not none and by_letters(word) is none)
+    needs_calendar(word) or (parse_words(word) is not none and by_letters(word) is none)
   })
 }

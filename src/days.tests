@@ -29,7 +29,6 @@ test "a day's name is known in each form that a heading has" {
   expect not is_name(each("", "T", "Turku", "Sunnuntaipalsta"))
 }
 
-// In older timetables "arkisin" includes Saturday, and in newer ones it doesn't.
 expect words("arkisin") == "refused"
 
 test "a label reads back as the same days" (days: Days) {

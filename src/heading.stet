@@ -55,7 +55,9 @@ fn Phrase.not_understood(self) -> Misprint {
 // A route such as "Turku - Oripää" has a dash, and no days that stand by themselves.
 fn could_be_route(phrase: [Token], calendar: Calendar) -> Bool {
   phrase.any(word => word.text.has('-') or word.text.contains("–"))
-    and phrase.all(word => days.parse_words(word.text) is none and row.keyword(word) != "arkisin")
+    and phrase.all(
+      word => days.parse_words(word.text) is none and not days.needs_calendar(row.keyword(word))
+    )
     and not phrase.any(word => {
       restriction.is_calendar_word(word.text, calendar)
         or restriction.is_calendar_word(row.keyword(word), calendar)
@@ -177,7 +179,7 @@ pub fn check_routes(routes: [Phrase], stop_names: [Str], legend: Legend, calenda
 
     for word in words_and_signs(route.text) {
       is_about_days = legend.defines(word)
-        or unicode.name_key(word) == "arkisin"
+        or days.needs_calendar(unicode.name_key(word))
         or calendar.names.find(word) is not none
       if is_about_days and not stop_words.has(stops.key_of(word)) {
         fail route.place.misprint(

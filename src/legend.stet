@@ -4,6 +4,7 @@ import ./calendar { Calendar }
 import ./days { Days }
 import ./misprint { Place }
 import ./period { Period }
+import ./ranges
 import ./restriction
 import ./token { Token }
 
@@ -95,7 +96,7 @@ fn Legend.meanings_on(self, letters: Str, page: Int) -> List<Meaning> {
 
 // Finds a letter in a list or a range to which the legend gives other days than the usual one.
 fn Legend.changed_letter(self, list: Str, page: Int) -> Text? {
-  for part in days.parts_of(list) {
+  for part in ranges.split(list) {
     ends = part.split('-').list()
     for letter in ends {
       usual = days.parse_letters(letter) else continue

@@ -4,6 +4,7 @@ import unicode
 import ./calendar { Calendar }
 import ./dates { Dates }
 import ./days { Days }
+import ./ranges
 
 // What makes two periods the same, however they're spelled.
 pub data Id { name: Text, is_negated: Bool }
@@ -41,7 +42,7 @@ fn is_in_season(date: time.Date, first: DayOfYear, last: DayOfYear) -> Bool {
 }
 
 fn parse_season(text: Str, book: Calendar) -> Period? {
-  [range] = days.parts_of(text) else return none
+  [range] = ranges.split(text) else return none
   (from, to) = range.cut('-')
   (first, last) = (try parse_day(from.trim()), try parse_day((try to).trim()))
   Period {
