@@ -48,8 +48,8 @@ fn parse_date(text: Str, words: [Token]) -> time.Date {
   calendar.parse_date(text) else fail fault(words, text, "isn't a date")
 }
 
-fn position_in(book: Calendar, date: time.Date, text: Str, words: [Token]) -> Date {
-  book.position_of(date) else fail fault(words, text, "is outside the calendar's span")
+fn position_in(calendar: Calendar, date: time.Date, text: Str, words: [Token]) -> Date {
+  calendar.position_of(date) else fail fault(words, text, "is outside the calendar's span")
 }
 
 // A date by itself is a range of one day.
@@ -77,21 +77,21 @@ fn parse_span(entry: Entry) -> Span {
 }
 
 // Gives none for a dash.
-fn parse_weekday(words: [Token], book: Calendar) -> Weekday? {
+fn parse_weekday(words: [Token], calendar: Calendar) -> Weekday? {
   if words is [word] and word.is_single_dash() { return none }
   text = token.join(words)
-  if book.names.weekdays(text) is some(named) and named.is_one_day() {
+  if calendar.names.weekdays(text) is some(named) and named.is_one_day() {
     return Weekday.all.first_where(day => named.has(day))
   }
 
   fail fault(words, text, "isn't one weekday, or a dash")
 }
 
-fn add_holiday(edit book: Calendar, entry: Entry) {
+fn add_holiday(edit calendar: Calendar, entry: Entry) {
   text = token.join(entry.name)
-  date = position_in(book, parse_date(text, entry.name), text, entry.name)
-  if book.holidays.has(date) { fail entry.given_twice() }
-  book.add_holiday(date, parse_weekday(entry.meaning, book))
+  date = position_in(calendar, parse_date(text, entry.name), text, entry.name)
+  if calendar.holidays.has(date) { fail entry.given_twice() }
+  calendar.add_holiday(date, parse_weekday(entry.meaning, calendar))
 }
 
 // Tells a date, even one that's badly copied, from a word.
@@ -103,56 +103,63 @@ fn Entry.gives_name(self) -> Bool {
   not @name.any(has_date) and @name.any(word => word.text.chars.any(unicode.is_letter))
 }
 
-fn parse_weekdays(words: [Token], book: Calendar) -> Days {
+fn parse_weekdays(words: [Token], calendar: Calendar) -> Days {
   text = token.join(words)
-  book.names.weekdays(text) else fail fault(words, text, "isn't a list of weekdays")
+  calendar.names.weekdays(text) else fail fault(words, text, "isn't a list of weekdays")
 }
 
-fn parse_dates(words: [Token], book: Calendar) -> Dates {
+fn parse_dates(words: [Token], calendar: Calendar) -> Dates {
   var listed = dates.no_dates
   for part in ranges.split(token.join(words)) {
     text = part.trim()
     range = parse_range(text, words)
-    first = position_in(book, range.first, text, words)
-    for date in first..=position_in(book, range.last, text, words) { listed.add(date) }
+    first = position_in(calendar, range.first, text, words)
+    for date in first..=position_in(calendar, range.last, text, words) { listed.add(date) }
   }
 
   listed
 }
 
-fn parse_name(take spelling: Text, words: [Token], book: Calendar) -> Name {
+fn parse_name(take spelling: Text, words: [Token], calendar: Calendar) -> Name {
   match words.find_where(has_date) {
-    none => Name { spelling, days: parse_weekdays(words, book), listed: none }
+    none => Name { spelling, days: parse_weekdays(words, calendar), listed: none }
     some(at) => Name {
       spelling,
-      days: if at == 0 { days.daily } else { parse_weekdays(words[..at], book) },
-      listed: parse_dates(words[at..], book),
+      days: if at == 0 { days.daily } else { parse_weekdays(words[..at], calendar) },
+      listed: parse_dates(words[at..], calendar),
     }
   }
 }
 
 // A list that has a name in it may be defined too, if that changes nothing.
-fn already_means_days(name: Name, book: Calendar) -> Bool {
+fn already_means_days(name: Name, calendar: Calendar) -> Bool {
   if days.parse_words(name.spelling) is not none or days.is_name(name.spelling) { return true }
-  meaning = restriction.parse(name.spelling, book) else return false
+  meaning = restriction.parse(name.spelling, calendar) else return false
   not (meaning.extent is :unsaid and meaning.weekdays?.days == name.days and name.listed is none)
 }
 
-fn add_name(edit book: Calendar, entry: Entry) {
+fn add_name(edit calendar: Calendar, entry: Entry) {
   spelling = token.join(entry.name)
-  if book.names.find(spelling) is not none { fail entry.given_twice() }
-  name = parse_name(spelling, entry.meaning, book)
-  if already_means_days(name, book) { fail fault(entry.name, name.spelling, "already means days") }
-  book.names.add(name)
+  if calendar.names.find(spelling) is not none { fail entry.given_twice() }
+  name = parse_name(spelling, entry.meaning, calendar)
+  if already_means_days(name, calendar) {
+    fail fault(entry.name, name.spelling, "already means days")
+  }
+
+  calendar.names.add(name)
 }
 
 pub fn read(text: Str) -> Calendar {
   var found: Calendar? = none
   for index, line in text.lines() {
     entry = parse_entry(line, index + 1) else continue
-    if edit found is some(book) {
+    if edit found is some(calendar) {
       if entry.gives_span() { fail entry.given_twice() }
-      if entry.gives_name() { add_name(edit book, entry) } else { add_holiday(edit book, entry) }
+      if entry.gives_name() {
+        add_name(edit calendar, entry)
+      } else {
+        add_holiday(edit calendar, entry)
+      }
     } else {
       found = Calendar.new(parse_span(entry))
     }

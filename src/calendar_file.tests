@@ -98,16 +98,16 @@ test "a journey's days are those on which it has a date" {
 }
 
 test "a printed journey with no date is refused, at its letters if it has any" {
-  (book, message) =
+  (calendar, message) =
     (read(three_days + "6.12.1990 = -"), "the calendar leaves this journey no date to run on")
-  expect journeys("To\nVuoro     1\nTurku  6.00\nAura   6.30", book) == ["2:11 {message}"]
-  expect journeys("Vuoro     1\nTurku  6.00To\nAura   6.30", book) == ["2:8 {message}"]
+  expect journeys("To\nVuoro     1\nTurku  6.00\nAura   6.30", calendar) == ["2:11 {message}"]
+  expect journeys("Vuoro     1\nTurku  6.00To\nAura   6.30", calendar) == ["2:8 {message}"]
 }
 
 test "night buses and panels need a date in common, and not just a weekday" {
-  book = read(three_days + "6.12.1990 = -")
-  expect journeys("Turku  23.00K-To  0.30To-P\nAura   23.30      1.00", book)
+  calendar = read(three_days + "6.12.1990 = -")
+  expect journeys("Turku  23.00K-To  0.30To-P\nAura   23.30      1.00", calendar)
     == ["Wed: Turku 23:00, Aura 23:30", "Fri: Turku 00:30, Aura 01:00"]
-  expect journeys("Turku  6.00K-To  hourly  8.00To-P\nAura   6.30              8.30", book)
+  expect journeys("Turku  6.00K-To  hourly  8.00To-P\nAura   6.30              8.30", calendar)
     == ["1:18 the journeys on each side of this panel have no day in common"]
 }

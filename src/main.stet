@@ -2,7 +2,7 @@
 import cli
 import io
 import system
-import ./calendar { Calendar, one_week }
+import ./calendar { Calendar, one_week, parse_date }
 import ./calendar_file
 import ./dates { Date }
 import ./days { Weekday }
@@ -81,11 +81,11 @@ fn needs_calendar(calendar: Calendar, what: Str) {
   }
 }
 
-fn find_date(text: Str, book: Calendar) -> Date {
-  needs_calendar(book, "--date")
-  date = calendar.parse_date(text)
+fn find_date(text: Str, calendar: Calendar) -> Date {
+  needs_calendar(calendar, "--date")
+  date = parse_date(text)
     else fail Stopped { failure: :bad_argument, message: "'{text}' isn't a date" }
-  book.position_of(date)
+  calendar.position_of(date)
     else fail Stopped { failure: :bad_argument, message: "'{text}' is outside the calendar's span" }
 }
 

@@ -11,14 +11,15 @@ import ./sheet
 import ./timetable { Timetable }
 
 // Says when a journey runs.
-pub fn days_of(trip: Journey, book: Calendar) -> Text {
-  weekdays = book.weekdays_of(trip.service.dates)
+pub fn days_of(trip: Journey, calendar: Calendar) -> Text {
+  weekdays = calendar.weekdays_of(trip.service.dates)
   var label = weekdays.label()
-  if not book.is_given { return label }
+  if not calendar.is_given { return label }
   for listed in trip.service.periods { label.add("; {listed.label}") }
 
-  // A repeat gives way to printed journeys, which may take only some of a weekday's dates.
-  implied = period.dates_allowed(book, weekdays, trip.service.periods)
+  // A repeat gives way to printed journeys and to earlier repeats, which may take only some of a
+  // weekday's dates.
+  implied = period.dates_allowed(calendar, weekdays, trip.service.periods)
   if not implied.without(trip.service.dates).is_empty() { label.add("; with exceptions") }
   label
 }
@@ -70,9 +71,9 @@ pub fn write_dates<E>(found: Timetable, write: fn([u8]) fails E) {
 // What a sheet is for.
 pub type Choice = every_day | day(Weekday) | date(Date)
 
-fn date_title(book: Calendar, at: Date) -> Text {
-  date = book.span[at]
-  service = if book.holidays.get(at) is some(some(day)) { " ({day.label} service)" } else { "" }
+fn date_title(calendar: Calendar, at: Date) -> Text {
+  date = calendar.span[at]
+  service = if calendar.holidays.get(at) is some(some(day)) { " ({day.label} service)" } else { "" }
   "{Weekday.all[date.weekday() - 1].label} {date.day}.{date.month}.{date.year.zero_pad(4)}{service}"
 }
 

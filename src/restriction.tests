@@ -1,7 +1,7 @@
 import ./calendar_file
 
 // It begins on a Wednesday.
-const book = calendar_file.read("""
+const sample_calendar = calendar_file.read("""
   voimassa = 26.12.1990-3.1.1991
   arkisin = ma-la
   Koulupäivinä = arkisin 27.12.1990 - 31.12.1990,2.1.1991, 28.12.1990
@@ -13,7 +13,7 @@ const book = calendar_file.read("""
   """)
 
 // Shows the weekdays, the period, and the day of the month of each of its dates.
-fn read(text: Str, calendar: Calendar = book) -> Text {
+fn read(text: Str, calendar: Calendar = sample_calendar) -> Text {
   found = parse(text, calendar) else return "refused"
   var words = List<Text>()
   if found.weekdays is some(named) { words.push("{named.days.label()} ({named.words})") }

@@ -27,7 +27,8 @@ pub fn Stops.name(self, stop: Stop) -> Str { @names[stop] }
 
 pub fn Stops.find(self, name: Str) -> Stop? { @by_key.get(key_of(name)) }
 
-// Lists the names that have the text in them, to help someone who gave only part of one.
+// Lists the names that have the text in them, to help someone who gave only part of one. A key has
+// lost any final dot, so one is put back for "as." to find "Lieto as".
 pub fn Stops.containing(self, part: Str) -> List<Text> {
   key = unicode.name_key(part)
   @names.filter(name => "{key_of(name).text}.".contains(key))
