@@ -96,18 +96,33 @@ fn in_english(name: Str) -> Weekday? {
   if name.trim_suffix("s") == day.name or name == day.label.lower_ascii() { day } else { none }
 }
 
-// Takes off the Finnish endings for "from" and "to", as in "maanantaista perjantaihin". One for
-// "from" counts only if `gap` follows it, and `joint` then takes the gap's place.
-fn without_endings(lower: Str, gap: Str = "", joint: Str = "") -> Text {
+// The Finnish endings for "from" and "to", as in "maanantaista perjantaihin".
+table Ending | printed: Str | plain: Str | means_from: Bool {
+  taista     | "taista"     | "tai"      | true
+  viikosta   | "viikosta"   | "viikko"   | true
+  taihin     | "taihin"     | "tai"      | false
+  viikkoon   | "viikkoon"   | "viikko"   | false
+}
+
+// In a list, a day that has an ending for "from" makes a range with the word after it, so the space
+// between them becomes a dash. With no such word, it keeps its ending.
+fn without_endings(take lower: Text, is_list: Bool) -> Text {
+  for ending in Ending.all {
+    if not lower.contains(ending.printed) { continue }
+    lower = if is_list and ending.means_from {
+      lower.replace("{ending.printed} ", "{ending.plain}-")
+    } else {
+      lower.replace(ending.printed, ending.plain)
+    }
+  }
+
   lower
-    .replace("taista{gap}", "tai{joint}")
-    .replace("viikosta{gap}", "viikko{joint}")
-    .replace("taihin", "tai")
-    .replace("viikkoon", "viikko")
 }
 
 // Tells a day's name or letters, also with an ending, as in "Maanantaista".
-pub fn is_name(word: Str) -> Bool { weekday(without_endings(unicode.lower(word))) is not none }
+pub fn is_name(word: Str) -> Bool {
+  weekday(without_endings(unicode.lower(word), is_list: false)) is not none
+}
 
 // "Arkisin" includes Saturday in older timetables, but not in newer ones, so only a calendar can
 // say which days it means. Even with no calendar it's plainly about days, and mustn't pass for part
@@ -134,7 +149,7 @@ pub fn parse_letters(text: Str) -> Days? { parse_list(unicode.lower(text), by_le
 pub fn parse_words(text: Str) -> Days? {
   lower = unicode.lower(text)
   if lower is "päivittäin" | "joka päivä" | "daily" { return daily }
-  list = without_endings(lower, gap: " ", joint: "-").replace(" ja ", ",").replace(" and ", ",")
+  list = without_endings(lower, is_list: true).replace(" ja ", ",").replace(" and ", ",")
 
   // "to" is also Thursday, as in "ti to la", so it only makes a range among English names.
   parse_list(list, weekday) else parse_list(list.replace(" to ", "-"), in_english)
