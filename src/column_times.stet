@@ -34,6 +34,7 @@ pub fn note_top_times(
 ) {
   proved require linked.covers(legs.size) and position < linked.legs.size
   proved require times.size == legs.size
+  proved require joining.entries_of(legs, linked.legs[position]) returns _
   claim times.size == legs.size and every at, time in times {
     time
       == if linked.of_leg[at] == position {
@@ -44,6 +45,15 @@ pub fn note_top_times(
   }
 
   chain = linked.legs[position]
+
+  // Most journeys have one column, which needn't be followed to find its top time.
+  if chain is [only] {
+    proof journey.begins_as_printed(legs[only].entries, legs[only].entries.size, is_moved)
+    times[only] =
+      legs[only].first_time().map(time => if is_moved { time + clock.day } else { time })
+    return
+  }
+
   along = journey.times_along(joining.entries_of(legs, chain), is_moved)
   var above = 0
   for index, own in chain {

@@ -109,6 +109,22 @@ pub spec fn time_after(entries: [Entry], count: Int, begins_after_midnight: Bool
   printed + clock.day * max(0, (previous - printed).ceil_div(clock.day))
 }
 
+// Nothing but being a night bus moves a column's first time.
+pub proof fn begins_as_printed(entries: [Entry], count: Int, begins_after_midnight: Bool) {
+  claim if 0 <= count <= entries.size {
+    every top in 0..count {
+      if every above in 0..top { entries[above].mark is :pass } {
+        time_after(entries, top + 1, begins_after_midnight) == match entries[top].mark {
+          :time(printed) => some(printed + if begins_after_midnight { clock.day } else { 0 })
+          :pass => none
+        }
+      }
+    }
+  }
+
+  if 0 < count <= entries.size { begins_as_printed(entries, count - 1, begins_after_midnight) }
+}
+
 // A column that's still before 4.00 began before then, and is just a day later as a night bus.
 pub proof fn moves_by_a_day(entries: [Entry], count: Int) {
   claim if time_after(entries, count, true) is some(time) { time >= clock.day }
