@@ -49,6 +49,7 @@ Stops
   leaves at the last that's a departure, even if an arrival follows. An arrival alone is no departure.
 - A stop with no times is refused if its name is days, or has a word that is, as in "Sunnuntaisin ....".
   One day's letters, as in "Laituri L", don't count as such a word. A calendar's names and seasons do.
+  But if two spaces part the days from dashes, the row is a heading, unless they're a calendar's name.
 - A single dash is one of "-", "–", "—" and "─", with no other under the same column. So a rule
   that's typed as "- - - -" doesn't make a stop of a subheading.
 - A bar and a departure in consecutive rows of one stop are refused, as is a journey with one stop.
@@ -68,12 +69,14 @@ Days
   refused. "L ja S" counts as "L,S" there. Days in full, such as "Lauantaisin", never use the legend.
   Days that stand above a "Sivu", with no table or form feed in between, are on that page.
 - A small l that touches the front of a time, as in "l0.40", is refused, whatever the legend says.
-- A legend has one entry on a line, and nothing beside it. What it says of a bar or a dash is ignored.
+- A legend has one entry on a line, and nothing beside it. What it says of a bar is ignored, and so is
+  what it says of dashes, dots, raised dots, underscores or equals signs, which all count as blanks.
 
 The calendar
 - A date has a four-digit year. A range may have any dash, with or without spaces, and a period's ranges
   may overlap. A remark takes a whole line, as in the pages.
-- A name has a letter, and no dot right before a digit, so a badly copied date is no name.
+- A name has a letter, and no dot right before a digit, so "6.12.90" is refused as a date. But
+  "6. joulukuuta 1990" is a name.
 - A name already means days if a heading could use it, given the entries above it. But a list that has
   a name, as in "la ja pyhinä", may be defined as the weekdays that it means anyway.
 - A name for weekdays may stand in a list, and in the entries below its own, but not over a column.

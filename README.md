@@ -91,6 +91,7 @@ from a table above it on its page.
 
 A row with no time or bar is a stop only if that stop has a time or a bar somewhere in the file, or the
 row has a single dash under one of its table's columns. Any other, such as `Paluu ......`, is refused.
+But a row that reads as a heading is one, as Limits shows for `Linja autoasema  -` and `Sunnuntaisin  -`.
 
 A blank or ruled line ends a table if the next stop is one that the table already has. If it doesn't
 end the table, the first later row that names a stop from above the line is refused. So a return table
@@ -167,32 +168,59 @@ span and can't be given with `--day`.
 NOTES.md has the finer rules for pages and calendars.
 
 ## Limits
-These are read with no warning:
-- A stop's two rows with only blanks or dashes between them are one call. In a column that has
-  `Tori 6.10`, `Koulu -` and `Tori 6.30`, the bus waits at Tori, and Tori's sheet has only 6.30.
-- A form feed doesn't count a page that has no table. The pages after a blank one are numbered one too
-  low, unless they say `Sivu`.
-- Text alone can't always tell a place from a restriction. One that's spelled like a place name, as in
-  `Turku - Aura Koulupäivinä`, still passes for one, and is ignored, unless a calendar has it as a
-  one-word name. So is a legend's sign that touches a name, as in `Turku - Aura*`.
-- A repeat gives way to a bus with other calls only if that's the route's next column. A bus further on,
-  or another panel's repeat, is listed beside it if the two differ at all, even in a departure from the
-  last stop, which the output doesn't show. Buses of different service days are never one, so a repeat at
-  29:00 doesn't give way to the next morning's 5.00.
-- A route is a line's tables with the same first and last stop. A page that adds a stop at either end is
-  another route, and the rules for panels and night buses look past it.
-- A panel at a table's edge is checked against headings alone. Under one heading, it repeats the column on
-  its left, whatever letters its own table's columns have.
-- A night bus isn't moved by the evening on a later page if it gets there at 4.00 or later. Write its
-  first time like 27.50.
-- If a journey continues in a table of the same route, all of its earlier page counts as being on its
-  left. So a 3.00 whose continuation begins at 3.30 is moved by an 18.00 there, even one on its right.
-- A `Päivät` or `Vuoro` row under its table still goes to the next one if a blank line is above it, or if
-  no blank line or heading is below it. A ruled line doesn't count as a blank one for this.
-- A dot after a lone `T` or `L` makes it an arrival or a departure. So `Laituri L.` is the stop `Laituri`,
-  and `Laituri L....` is `Laituri L`.
-- A name for weekdays or `Ympäri vuoden` on a line of its own is a heading for the whole table, even if
-  it stands over one column. Give that column a letter instead.
+The program misreads the text below, or may read it otherwise than you meant, and gives no warning. Check
+your pages and calendar for these. The first of each group matter most.
+
+### Tables and continuations
+| If the pages have | Then | Write instead |
+|-|-|-|
+| `Jatkuu sivulla 2` for a whole table | Only the column that the 2 touches continues. With `Vuoro` numbers, the others' second halves become journeys of their own | A 2 under each column that continues |
+| Two tables with no stop in common, and only a blank line between them | They become one table, and their columns are joined | A heading such as `Linja 12` between them |
+| A table that ends at `Satama tulo`, a blank line, and a return table that begins at `Satama lähtö` and goes on to a new stop | They become one table too | A heading between them |
+| A `Jatkuu` row in the middle of a table | The other columns are cut in two, and their lower halves lose their letters and numbers | The row under the table's last stop |
+| A blank or ruled line in a circular route, just above the first stop that comes again | The columns are cut in two there | No such line |
+| A `Päivät` or `Vuoro` row under its table, with a blank line above it, or with no blank line or heading below it | It goes to the next table. A ruled line doesn't count as a blank one | The row right above its own table |
+| Journey numbers such as `4.01` | The `Vuoro` row becomes a stop, with a call at 04:01 | `401` |
+| A page with no table between two form feeds | It isn't counted, so the later pages' numbers are one too low | `Sivu` and its number on each page |
+
+### Stops
+| If the pages have | Then | Write instead |
+|-|-|-|
+| `Aura (tulo)`, `Aura, tulo`, `Aura (lähtö)`, or a ditto mark before `lähtö` | It's a stop of its own, so Aura's sheet may lack the bus | `Aura tulo` and `Aura lähtö` |
+| A stop whose name begins with `Linja` or `Line` and a space, in a row with no time or bar, as in `Linja autoasema  -` | The row is a heading, and the rest of the table is a line named `autoasema` | `Linja-autoasema`, or a bar in place of the dash |
+| A name that has a soft hyphen, or `–` for `-`, on only some pages | The two spellings are two stops | One spelling throughout |
+| `Laituri L.` | It's a departure from `Laituri`, since `L.` means `lähtö`, just as `T.` means `tulo`. But `Laituri L....` is the stop `Laituri L` | `Laituri L`, with no dot or with several |
+| `Tori 6.10`, `Koulu -` and `Tori 6.30` in one column | The bus waits at Tori, and Tori's sheet has only 6.30 | A time or a bar at a stop in between |
+
+### Days and headings
+| If the pages or the calendar have | Then | Write instead |
+|-|-|-|
+| The holiday `6. joulukuuta 1990 = su` | It's taken for a name, so that date keeps its usual buses | `6.12.1990 = su` |
+| Two lines of days, or two of periods, over one table | Only the second counts | One line, such as `Lauantaisin ja sunnuntaisin` or `Koulupäivinä  1.10.-30.4.` |
+| Days, two spaces or more, and a dash for "no buses", as in `Sunnuntaisin  -` | The row is a heading, so the next table runs on Sundays | A remark, such as `# Sunnuntaisin ei liikennettä` |
+| A legend for `·`, or for another sign that can fill a blank, such as `_` | The legend and the sign are ignored, so the column has no restriction | A letter, or `•` |
+| `Lauantaisin` below `Ma-pe 1.10.-30.4.` | The period still holds, so the table runs on winter Saturdays only | `Lauantaisin  Ympäri vuoden` |
+| `Lauantaisin` above several lines' headings | Only the first line gets those days, and the others run daily | The days in each line's heading |
+| `Lauantaisin`, a calendar's name for weekdays, or `Ympäri vuoden`, alone on a line over one column | It's a heading for the whole table | A letter over that column |
+| An indented `Ma - Pe` over two columns | One is a Monday bus, and the other a Friday bus | `Ma-pe` at the margin |
+| `Turku - Aura Koulupäivinä`, or `Turku - Aura*` with a legend for `*` | The restriction passes for part of a place's name, and is ignored. The first is refused if a calendar has that word as a name | The restriction in words, after two spaces |
+| A legend such as `P = su` on one line's page | It also holds on other lines' pages that don't define `P` | A letter that isn't a weekday's |
+| `Linja 12 K`, or `Linja 12 A Turku - Raisio` | Both are line 12, and the first runs on Wednesdays | `Linja 12K` and `Linja 12A` |
+| `Linja 12: Turku - Aura`, or `Linja Turku - Aura` | The line is the one word after `Linja`, so it's `12:` or `Turku` | `Linja 12  Turku - Aura` |
+
+### Night buses and panels
+| If the pages have | Then | Write instead |
+|-|-|-|
+| A 4.30 after 23.30, 0.30 and 3.30 | It's that morning's bus, and not the night's last | `28.30` |
+| A 0.40 `L` after a 23.00 `M-P` | They have no day in common, so it stays on Saturday morning | `24.40`, under the days of its evening |
+| An early 3.45 in a `Ma-pe` table, below a daily table that runs to 16.00 | It becomes a night bus, at 27:45 | The table with the early bus first |
+| A 3.50 whose evening is only on a later page, which it reaches at 4.00 or later | It isn't moved into the night | `27.50` |
+| A 3.00 that continues at 3.30 in a table of the same route | Every column of its earlier table counts as being before it, so an 18.00 there makes it a night bus, even from its right | The whole journey in one table |
+| A page that adds a stop, such as a depot, at either end of its route | It's another route. Its 0.30 isn't moved by the 23.00 on the page before, and a panel at that page's edge repeats right through its hours | The same first and last stop on each page, with dashes where no bus comes |
+| A repeat that differs at all from a printed bus beyond the route's next column, or from another panel's repeat | Both are listed, even if they differ only in a departure from the last stop, which the output doesn't show | A last time that ends the panel before that bus |
+| A daily `0.00` with `joka 6. tunti klo 24 asti` | Both 00:00 and 24:00 are listed, since buses of different service days are never taken for one | `klo 18 asti` |
+| A panel at a table's left edge, whose own columns have other letters than the column before it | It repeats that earlier column, on that column's days. Only the headings are compared | The panel right after the column that it repeats |
+| A panel's word one space from a stop's name, as in `Kansakoulu 20` | It joins the name, so `joka` and `min` above and below it repeat the bus every minute | Two spaces or more before the word |
 
 ## What's proved, and what's only tested
 The proofs begin once the text has been read into columns, and end at the lists of journeys and
