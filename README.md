@@ -1,16 +1,33 @@
 # Printed bus timetable reader
 
-Turns timetable pages, with stops down the side and a journey in each column, into explicit journeys
-and departure sheets. It expands repeat panels, and follows columns past skipped stops, past midnight
-and onto later pages.
+This command is for a Finnish transit office that holds its older bus timetables as text. Those pages
+have stops down the side and a journey in each column, and leave a lot for the reader to work out. The
+command turns them into a CSV list of every journey, or into a departure sheet for any stop. It writes
+out the buses behind words such as "every 20 minutes", and follows each column past skipped stops, past
+midnight and onto later pages.
+
+## Running it
+Build the program, and then give it a file of pages. Run these commands from the top of this folder.
 
     stet build -o tmp/timetable
     tmp/timetable journeys examples/linja12.txt
-    tmp/timetable departures examples/linja12.txt Aura
+
+That writes a row for each stop at which a journey calls. The output begins like this:
+
+    journey,line,trip,days,page,source,stop,arrival,departure
+    1,12,1,Mon-Fri,1,printed,Turku,05:30,05:30
+    1,12,1,Mon-Fri,1,printed,Lieto,05:45,05:45
+    1,12,1,Mon-Fri,1,printed,Aura,05:55,06:00
+
+`journey` counts the journeys from 1, and `trip` is the number that the page gives one, if any. `source`
+is `printed` for a journey that has a column of its own, and otherwise `repeat`. `departure` is empty
+where nobody can board.
+
+`departures` writes one stop's sheet, for the whole week or for one day:
+
     tmp/timetable departures examples/linja12.txt Lieto --day fri
 
-`journeys` writes CSV, with a row for each call. `source` is `printed` or `repeat`, and `departure`
-is empty where nobody can board. The last command prints:
+It prints:
 
     Departures from Lieto on Fri
 
@@ -21,9 +38,50 @@ is empty where nobody can board. The last command prints:
 
     Times from 24:00 on are in the night that follows the days shown.
 
-The file may be `-`, for standard input. A page or a calendar that can't be understood is refused with
-its line and column, and nothing is written. The exit code is then 1. It's 2 for a wrong argument or a
-file that can't be read, and 3 if output was lost.
+Pages that mention school days, seasons or `Arkisin` also need a [calendar](#the-calendar), which can
+give holidays too. With one, you can ask for a single date's sheet:
+
+    tmp/timetable departures examples/linja4.txt Tori --date 6.12.1990 --calendar examples/calendar.txt
+
+That Thursday is a holiday, so it prints Sunday's buses:
+
+    Departures from Tori on Thu 6.12.1990 (Sun service)
+
+    Time   Days              Line  Trip  To      Arrives
+    10:00  Sun; 1.10.-30.4.  4           Satama  10:20
+    11:00  Sun; 1.10.-30.4.  4           Satama  11:20
+    12:00  Sun; 1.10.-30.4.  4           Satama  12:20
+
+`dates` writes a CSV row for each date of each journey, numbered as in `journeys`:
+
+    tmp/timetable dates examples/linja4.txt --calendar examples/calendar.txt
+
+Its output begins like this:
+
+    journey,date
+    1,1990-06-01
+    1,1990-06-02
+
+`dates` and `--date` both need a calendar. The date has to be in the calendar's span, and can't be given
+together with `--day`. The file of pages may be `-`, for standard input.
+
+If the program can't understand a page or a calendar, it reports the line and column of the fault, writes
+nothing, and exits with 1. It exits with 2 for a wrong argument or a file that can't be read, and with 3
+if output was lost. Some text is misread with no warning, so read [Limits](#limits) before you trust the
+output.
+
+## Words used here
+- A *journey* is one run of a bus, and a *call* is its visit to one stop.
+- A journey's *service day* is the day that it belongs to. That runs on past midnight, so Friday's last
+  bus may leave at 24:55. All days and dates here, including `--day` and `--date`, are service days.
+- A *night bus* begins after midnight, but belongs to the service day before.
+- A *route* is all of a line's tables that have the same first and last stop. They're read as one wide
+  table, from left to right.
+- A *continuation* is a column that carries on a journey from an earlier page.
+- A *panel* is words between the columns that say how often a bus repeats, and a *repeat* is one of the
+  journeys that it stands for.
+- A *legend* is a line such as `x = ti ja to`, which says what a letter means.
+- A *leader* is the dots or dashes that lead from a stop's name to its times.
 
 ## The pages
 Pages are UTF-8 text, laid out for a fixed-width font. This is from examples/linja12.txt:
@@ -41,79 +99,97 @@ Pages are UTF-8 text, laid out for a fixed-width font. This is from examples/lin
 
     x = perjantaisin ja lauantaisin
 
-Only the stops' rows are required. What belongs to a column has to overlap its times by a character.
+Only the stops' rows are required. Whatever belongs to a column has to overlap its times by at least one
+character. The sections below give the main rules, and NOTES.md has the finer ones.
 
 | To say | Write |
 |-|-|
-| A time | `5.30` or `5:30`. After midnight, `0.25` or `24.25` |
-| Passes without stopping | `\|` |
-| Doesn't come this way | A blank, a dash or dots. A row with no time or bar needs a dash or dots |
+| A time | `5.30` or `5:30`. After midnight, write `0.25` or `24.25` |
+| The bus passes without stopping | A bar, `\|` |
+| The bus doesn't come this way | A blank, a dash or dots. A row with no time or bar needs a dash or dots |
 | Arrival and departure | `tulo`, `t.` or `arr`, and `lähtö`, `l.` or `dep`, after the stop's name |
 | The line and the page | `Linja 12` or `Line 12`, and `Sivu 1`, `Page 1` or a form feed, above the table |
-| A route | A phrase with a dash, such as `Turku - Oripää`, in a heading that begins with the line, the page or days |
-| A table's days | A heading such as `Maanantaista perjantaihin`, `Saturdays`, or `M-P` at the margin. Letters are refused there if a legend gives them other days |
+| The route's name | A phrase with a dash, such as `Turku - Oripää`, in a heading that begins with the line, the page or days |
+| A table's days | A heading such as `Maanantaista perjantaihin`, `Saturdays`, or `M-P` at the margin |
 | A journey's days | `M Ti K To P L S`, `ma` to `su` or `Mon` to `Sun`, or a range or list such as `M-P` or `L+S`. Put them in a `Päivät` or `Days` row, above the first time, or touching it, as in `6.00L` |
-| Letters of your own | A line for each, such as `x = ti ja to` |
+| Letters of your own | A legend for each, such as `x = ti ja to` |
 | A journey's number | A `Vuoro` or `Trip` row |
-| A continuation | The page's number in a `Jatkuu` or `Continues` row under the column. It goes on in that page's column with the same number, or in order if there are no numbers |
-| A repeat panel | Words between two columns, over any number of rows: `joka 20. minuutti`, `puolen tunnin välein`, `then every 15 minutes until`, `hourly`. The journey on the left repeats, up to the one on the right |
+| A continuation | The later page's number under the column, in a `Jatkuu` or `Continues` row. The journey goes on in that page's column with the same number, or in order if there are no numbers |
+| A panel | Words between two columns, over any number of rows, such as `joka 20. minuutti`, `puolen tunnin välein`, `then every 15 minutes until` or `hourly` |
 | A panel's last time | `klo 9 asti` or `klo 9.30 asti` among its words, on one row, with single spaces |
 | A remark | A line that begins with `#`, indented or not. So `#` can't be a day letter, and `# =` before a word is refused |
 
-A panel with a last time needs no journey on its right, and a column that stands there doesn't close it:
-
-    Tori     6.00  joka tunti
-    Satama   6.20  klo 9.00 asti
-
-The repeats leave Tori at 7.00, 8.00 and 9.00. They go up to and including the last time, measured from
-the first time in the column on the left, even if that's a continuation. A last time that's before 4.00,
-and earlier than that first time, is in the night that follows, and `klo 24.30 asti` works too. A panel
-is refused if it has two last times, any other time of day, or no room for a repeat.
-
-A repeat gives way to the journey on its panel's right, which is the route's next column, if both leave
-at the same minute where the two are compared. That's their first stop if it's the same, and otherwise the
-first where each calls just once. It gives way on just the dates that they share, however else they differ,
-and the other repeats stay. If two panels of a line give a bus with the very same calls, the one that's
-listed first keeps the dates that they share.
-
-A panel at a table's edge goes with the route's previous or next table. It's refused if the column that
-would open or close it there is under a heading with other days or periods.
-
-A column that begins before 4.00 is a night bus if an earlier column or last time of its route, with a date
-in common, is over 12 hours later. That holds on each of a journey's pages, and moves the whole journey.
-
-Names that differ only in case or a final dot, as `Lieto as.` and `Lieto as......` do, are one stop. It
-keeps its first spelling, and any of them finds its sheet.
-
-A `Päivät` or `Vuoro` row belongs above its table. It's refused if a line's heading stands between it and
-the next stop. It's also refused if a blank line or heading parts it from the next stop, and none parts it
-from a table above it on its page.
-
-A row with no time or bar is a stop only if that stop has a time or a bar somewhere in the file, or the
-row has a single dash under one of its table's columns. Any other, such as `Paluu ......`, is refused.
-But a row that reads as a heading is one, as Limits shows for `Linja autoasema  -` and `Sunnuntaisin  -`.
-
-A blank or ruled line ends a table if the next stop is one that the table already has. If it doesn't
-end the table, the first later row that names a stop from above the line is refused. So a return table
-that begins at a new stop needs a heading, and a circular route can't have such a line inside its loop.
-A line between a stop's arrival and departure doesn't count for this refusal.
-
-Days that stand above a line's heading, with no table or other line in between, are that line's. But if
-a remark or a form feed stands between them, as with `Sunnuntaisin` and `# ei liikennettä`, the line has
-to give days of its own before its first table. Otherwise the days above it are refused.
-
-Two spaces or more divide a heading into phrases. A phrase that isn't the line, the page or days is
-passed over as a route only if it has a dash, and each of its words is either:
+### Headings
+Two spaces or more divide a heading into phrases. Each has to be the line, the page, days or the route's
+name. The route's name is ignored, so the program takes care that no restriction passes for one. It has
+to have a dash, and each of its words has to be either:
 - a word of some stop's name anywhere in the file, ignoring case; or
 - one capital letter followed only by small letters, and not a day's name or letters, `Arkisin`, or a
   word that any page's legend defines.
 
 A word here is a run of letters and digits. Days or `arkisin` that stand between spaces are never part
-of a route, even if a stop has that name. Any other phrase, such as `Sunnuntai- ja pyhäpäivinä` or
+of a route's name, even if a stop has that name. Any other phrase, such as `Sunnuntai- ja pyhäpäivinä` or
 `Turku - Aura (M-P)`, is refused at its first character.
 
+Day letters in a heading are refused if a legend gives them other days.
+
+Days that stand above a line's heading, with no table or other line in between, are that line's. But if
+a remark or a form feed stands between them, as with `Sunnuntaisin` and `# ei liikennettä`, the line has
+to give days of its own before its first table. Otherwise the days above it are refused.
+
+### Tables
+A blank or ruled line ends a table if the next stop is one that the table already has. If it doesn't
+end the table, the first later row that names a stop from above the line is refused. So a return table
+that begins at a new stop needs a heading, and a circular route can't have such a line inside its loop.
+A line between a stop's arrival and departure doesn't count for this refusal.
+
+A `Päivät` or `Vuoro` row belongs above its table. It's refused if a line's heading stands between it and
+the next stop. It's also refused if a blank line or heading parts it from the next stop, and none parts it
+from a table above it on its page.
+
+### Stops
+Names that differ only in case or a final dot, as `Lieto as.` and `Lieto as......` do, are one stop. It
+keeps its first spelling, and any of them finds its sheet.
+
+A row with no time or bar is a stop only if that stop has a time or a bar somewhere in the file, or the
+row has a single dash under one of its table's columns. Any other, such as `Paluu ......`, is refused.
+But a row that reads as a heading is one, as Limits shows for `Linja autoasema  -` and `Sunnuntaisin  -`.
+
+### Panels
+A panel repeats the journey on its left. The journey on its right *closes* it, and the repeats stop short
+of that one. A panel with a last time needs no journey on its right, and a column that stands there
+doesn't close it:
+
+    Tori     6.00  joka tunti
+    Satama   6.20  klo 9.00 asti
+
+These repeats leave Tori at 7.00, 8.00 and 9.00. They go up to and including the last time, measured from
+the first time in the column on the left, even if that's a continuation. A last time that's before 4.00,
+and earlier than that first time, is in the night that follows, and `klo 24.30 asti` works too. A panel
+is refused if it has two last times, any other time of day, or no room for a repeat.
+
+The journey on a panel's right is that of the route's next column. A repeat gives way to it if both leave
+at the same minute where the two are compared. That's their first stop if it's the same, and otherwise the
+first where each calls just once. The repeat gives way on just the dates that they share, however else they
+differ, and the other repeats stay.
+
+A repeat is also left out on the dates when its line has a printed journey with the very same calls. If two
+panels of a line give such a bus, the one that's listed first keeps the dates that they share. A repeat that
+has no date left isn't listed.
+
+A panel at a table's edge goes with the route's previous or next table. It's refused if the column that
+would open or close it there is under a heading with other days or periods.
+
+### Night buses
+A column that begins before 4.00 is a night bus if an earlier column or last time of its route, with a date
+in common, is over 12 hours later. That holds on each of a journey's pages, and moves the whole journey on
+by a day, so its 0.30 becomes 24:30. A bus that closes a panel is also moved if the panel has to run past
+midnight to reach it. Write any other night bus with hours from 24 on, as in `28.30`.
+
 ## The calendar
-School days, seasons, holidays and `Arkisin` need a calendar. Every command takes `--calendar FILE`:
+With no calendar, only weekdays are known, and each of them counts as one date. School days, seasons,
+holidays and `Arkisin` are then refused. Every command takes `--calendar FILE`, with a file such as
+examples/calendar.txt:
 
     voimassa = 1.6.1990-31.5.1991
     arkisin = ma-la
@@ -123,49 +199,35 @@ School days, seasons, holidays and `Arkisin` need a calendar. Every command take
 
 | Entry | Meaning |
 |-|-|
-| `voimassa = RANGE` | The book's span, of 1,000 days at most. It comes first. Ranges include both ends |
+| `voimassa = RANGE` | The pages are valid for this *span*, of 1,000 days at most. It comes first. Ranges include both ends |
 | `DATE = weekday` | The date counts as that weekday throughout |
 | `DATE = -` | No journey has the date |
 | `NAME = weekdays` | The name, of one or more words in any case, stands for those weekdays |
-| `NAME = weekdays DATES` | The name is a *period*: those of the dates and ranges that count as one of the weekdays, which may be left out |
+| `NAME = weekdays DATES` | The name is a *period*. It has those of the dates and ranges that count as one of the weekdays, which may be left out |
 
 Blank lines and lines that begin with `#` are skipped. An entry that's unreadable or given twice is
 refused. So are a name that already means days, a backward range, and a date that's impossible or outside
 the span.
 
+### Periods
 With a calendar, the pages can say more:
 - A season such as `1.10.-30.4.` is also a period, in every year. `ei` before a period means all the
   other dates.
 - Where a heading or a legend may give weekdays, it may give a period, or weekdays and then a period, as
   in `x = perjantaisin ei koulupäivinä`. A heading may have several periods, as separate phrases.
 - A heading that has a period, but no line or page, has to begin at the margin. Further in, it may be
-  meant for one column, so it's refused. Give that column a letter instead.
+  meant for one column, so it's refused at its first character. Give that column a letter instead.
 - A heading's periods hold until another heading with a period, `Ympäri vuoden`, or another line.
+  **New weekdays don't end them.**
 - A journey's dates are those of the span that its weekdays, its heading's periods and its letters'
   periods all allow. A printed journey that has none is refused.
 - A continuation needs the same periods in its heading. Its letters may omit the journey's periods, but
   can't add one.
-- A repeat has the dates of the journey on its left, less those on which it gives way to the journey on
-  its right, or its line has a printed journey or an earlier repeat with the same calls. With none left,
-  it goes.
-- A one-word name rules out a route as `arkisin` does, and so does a season.
+- A calendar's one-word name, or a season, can't be part of a route's name, just as `arkisin` can't.
 
-**Warning: new weekdays don't end a heading's periods.** Below `Ma-pe 1.10.-30.4.`, a table that's headed
-`Lauantaisin` runs on winter Saturdays only. Head it `Lauantaisin  Ympäri vuoden` if it runs all year.
-
-A journey's days are then the weekdays on which it has a date, and `--day` goes by those. Its periods
-follow, as in `Mon-Fri; 1.10.-30.4.; not koulupäivinä`. A repeat that has lost only some of a weekday's
-dates ends in `; with exceptions`.
-
-    tmp/timetable dates pages.txt --calendar calendar.txt
-    tmp/timetable departures pages.txt Turku --date 6.12.1990 --calendar calendar.txt
-
-`dates` writes CSV with a row for each date of each journey, such as `3,1990-12-06`, numbered as in
-`journeys`. `--date` gives one date's sheet, here `on Thu 6.12.1990 (Sun service)`. Both go by service
-dates, so a bus after midnight has the date before. Both need a calendar, and `--date` has to be in its
-span and can't be given with `--day`.
-
-NOTES.md has the finer rules for pages and calendars.
+In the output, a journey's days are then the weekdays on which it has a date, and `--day` goes by those.
+Its periods follow, as in `Mon-Fri; 1.10.-30.4.; not koulupäivinä`. If a repeat has given way on only some
+of a weekday's dates, its days end in `; with exceptions`.
 
 ## Limits
 The program misreads the text below, or may read it otherwise than you meant, and gives no warning. Check
@@ -223,54 +285,55 @@ your pages and calendar for these. The first of each group matter most.
 | A panel's word one space from a stop's name, as in `Kansakoulu 20` | It joins the name, so `joka` and `min` above and below it repeat the bus every minute | Two spaces or more before the word |
 
 ## What's proved, and what's only tested
-The proofs begin once the text has been read into columns, and end at the lists of journeys and
-departures. These hold for every input:
+`stet prove --thorough` checks the proofs, and `stet test --thorough --scripts` runs the tests.
 
-Dates
+### Proved
+The proofs begin once the text has been read into columns, and end at the lists of journeys and
+departures. Between those two points, the following hold for every input.
+
+**Dates**
 - A column's dates are just those of the span that count as one of its weekdays, by the calendar's
   holidays, and are in all of its periods. Whatever its letters say, it has none outside its heading's
-  weekdays and periods, and none that the calendar takes from every journey. Reading the calendar, and
-  which dates a name or a season stands for, are only tested.
+  weekdays and periods, and none that the calendar takes from every journey.
 - Every printed journey has a date. With no calendar, the dates here and below are those of one week.
 
-Following a column
+**Times and calls**
 - Times never run backward within a journey, printed or repeated.
-- A journey keeps the weekdays, periods and dates of its first column, across midnight or not.
+- A journey keeps the weekdays, periods and dates of its first column, whether or not it crosses midnight.
 - Its calls are the column's stops that have times, in order. Consecutive rows of one stop make one
   call, and a bar gives neither a call nor a departure.
-- A printed departure departs, unless the bus ends there. Where consecutive rows of one stop have
-  several, it departs at the last. Nothing else departs.
+- Every printed departure is a departure, unless the bus ends there. Where consecutive rows of one stop
+  have several, the bus departs at the last. There are no other departures.
 - Each time is the printed one, moved on by the fewest whole days that keep it from running backward.
-  The first is moved only if the column begins after midnight, and then by one day.
-- Its times are refused just if they run backward, make fewer than two calls, or have the bus both
+  The first is moved only for a night bus, and then by one day.
+- A column's times are refused just if they run backward, make fewer than two calls, or have the bus both
   pass a stop and depart from it.
 
-Midnight
-- A journey is moved past midnight just when NOTES.md's rules say so, on any of its pages, counting the
-  last times before it. One that closes no panel is never moved if it begins at 4.00 or later, or is the
-  first of its route on each of its pages.
+**Night buses**
+- A journey is made a night bus just when the rules above and in NOTES.md say so, on any of its pages.
+  Unless it closes a panel, it's never moved if it begins at 4.00 or later, or is the first of its route on
+  each of its pages.
 - No continuation is left before 4.00 behind another journey's column or last time, on its route and with
   a date in common, that's over 12 hours later.
-- The columns are followed again until no more buses move. That this ends, and that no two buses are moved
-  only for each other's sake, is only tested.
-- For the columns beside it, a continuation counts by the time that its journey has reached at its first
-  time. That printing 0.10 or 24.10 there gives the same journeys in the end is only tested.
+- A continuation is compared with the columns beside it by the time that its journey has reached, so a
+  0.10 below a 23.55 counts as 24:10.
 
-Continuations
-- A column goes on just if it has a foot, and then further on in the text, on the page that the foot
-  names, under the same line, heading's days and periods, and number. Columns that can't be told apart
-  keep their order, no two go on in the same one, and none that a foot could mean is left over.
-- A foot isn't refused if all the columns that it could mean are on a later page, and as many as are
-  sent there. That the later columns' letters and their periods get checked is only tested.
+**Continuations**
+- A column continues just if it has a page's number in a `Jatkuu` row. It then goes on further down in the
+  text, on that page, under the same line, heading's days and periods, and journey number. Columns that
+  can't be told apart keep their order, no two go on in the same one, and none that could be meant is left
+  over.
+- Such a page number isn't refused if all the columns that it could mean are on a later page, and there
+  are as many of them as are sent there.
 - Every column is part of exactly one printed journey, however many pages that takes.
 
-Panels
+**Panels**
 - The final list has each printed journey once, unchanged and in order.
-- Every other journey in it is a panel's repeat: the journey on the left, moved by whole intervals.
-- A panel's repeats fill the time up to the journey on its right, even if one of the two is a short
-  working. With a last time, they fill the time up to and including that.
+- Every other journey in it is a panel's repeat, which is the journey on the left, moved by whole intervals.
+- A panel's repeats fill the time up to the journey on its right, even if one of the two covers only part
+  of the route. With a last time, they fill the time up to and including that.
 - No repeat is later than a last time allows, on whichever of its journey's pages that's printed. The
-  last time is measured, and placed in the night, as "The pages" says.
+  last time is measured, and placed in the night, as described above.
 - On no date does a repeat leave at the same minute as the journey on the right of any of its journey's
   panels, where the two are compared. Nor does it have exactly the same stops and times as another journey
   of its line, printed or repeated.
@@ -282,35 +345,50 @@ Panels
   - its last time leaves no room for a repeat, or the column on its left has no time; or
   - another panel repeats the same journey differently.
 
-Output
+**Output**
 - A sheet's list has each departure that the journeys make from the stop on any of the chosen dates,
   once and in order, and nothing else. No bus departs from its last call.
 - Apart from the help, nothing goes to standard output unless all of the pages were accepted.
 
-Only tested:
-- Reading the text into headings, routes, stops, columns, times, days, periods, feet, panels and last
-  times. That includes refusing what can't be understood, and saying where it is.
-- Which names are one stop, and which table a `Päivät` or `Vuoro` row belongs to.
-- Which route a table belongs to, which journeys a panel stands beside, and that it's refused if one that
-  it needs is under a heading for other days.
-- The few lines of `timetable.list_journeys` that pass each proved step's answer to the next. Of them,
-  only the number of printed journeys is proved.
-- Turning `--day` or `--date` into dates.
-- Writing the CSV of journeys or of dates and the sheet, with each journey's days, and the exit codes.
+### Only tested
+- Reading the text is only tested. That covers headings, stops, columns, times, days, periods, `Jatkuu`
+  rows, panels and last times, as well as refusing what can't be understood and saying where it is.
+- So are reading the calendar, which dates a name or a season stands for, and turning `--day` or `--date`
+  into dates.
+- So are which names are one stop, which table a `Päivät` or `Vuoro` row belongs to, and which route a
+  table belongs to.
+- So are which journeys a panel stands beside, and refusing it if one that it needs is under a heading for
+  other days.
+- That a continuation's letters and their periods get checked is only tested. So is getting the same
+  journeys whether it's printed with 0.10 or 24.10.
+- The program goes over the columns again until it finds no more night buses. That this ends, and that no
+  two buses are moved only for each other's sake, is only tested.
+- The few lines of `timetable.list_journeys` that pass each proved step's answer to the next are only
+  tested, apart from the number of printed journeys.
+- Writing the CSV and the sheet, with each journey's days, is only tested, and so are the exit codes.
 
-Checked at run time: indexes and arithmetic that aren't proved safe. The program isn't proved never to
-crash.
+The program isn't proved never to crash. Indexes and arithmetic that aren't proved safe are checked as it
+runs.
 
-The tests use examples, damaged pages, rows out of place or with no times, blank and ruled lines among
-stops, made-up headings, leaders, legends, lists of days and panels, evenings that are printed with 0.10
-and with 24.10, a book of 2,000 pages, and made-up services that are printed as pages and read back. Those
-have two lines in both directions, day headings, short workings, arrival rows, night buses, last times, and
-columns that are spread over up to four pages. Buses that stand in any order on up to three pages are
-compared with a model of the night. The times of circular routes, and those that a panel gives for a whole
-evening, are only in examples.
+The tests use examples, damaged pages, and made-up headings, rows, leaders, legends and panels. They also
+print made-up services as pages and read them back, and compare made-up night buses and calendars with
+simple models. The times of circular routes, those that a panel gives for a whole evening, and continuations
+with periods are tested only by examples.
 
-Made-up calendars, with holidays, periods, seasons and panels around midnight, are compared with a model
-that goes a date at a time. Continuations with periods are only in examples. The book of 2,000 pages is
-also read with last times, with night buses that only its later pages show, and with a calendar of 1,000
-days. Each night bus that's only found through another one's continuation takes one more pass over the
-book, so a made-up chain of 3,000 of them takes seconds.
+The built program is also run on 2,000 pages, with last times, night buses and a calendar of 1,000 days.
+Each night bus that's only found through another one's continuation takes one more pass over the pages, so
+a made-up chain of 3,000 of them takes seconds.
+
+## Finding your way in the code
+`timetable.read` takes the text through these steps. The tests of x.stet are in x.tests, and
+main_*.tests run the whole command.
+
+| Step | Where it is in src/ |
+|-|-|
+| Divide the text into tables, under their headings | pages.stet, with cutter.stet, in_force.stet and late_checks.stet |
+| Read each table's columns, which the code calls *legs*, and its panels | columns.stet, with grid.stet and leg.stet |
+| Link each leg to its continuation, which makes *chains* | continuation.stet and chains.stet |
+| Decide on night buses, and join each chain into a journey | night.stet, with joining.stet, column_times.stet and journey.stet |
+| Add the panels' repeats | panel.stet, with repeat.stet |
+
+main.stet is the command line, and report.stet writes the output.

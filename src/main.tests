@@ -146,3 +146,35 @@ test "the README's example" with scenarios {
       """
   })
 }
+
+test "the README's list of journeys" with scenarios {
+  with_files(example, () => {
+    expect run_command("journeys p.txt").stdout.starts_with("""
+      journey,line,trip,days,page,source,stop,arrival,departure
+      1,12,1,Mon-Fri,1,printed,Turku,05:30,05:30
+      1,12,1,Mon-Fri,1,printed,Lieto,05:45,05:45
+      1,12,1,Mon-Fri,1,printed,Aura,05:55,06:00
+
+      """)
+  })
+}
+
+const seasonal_example: Str = embed "../examples/linja4.txt"
+const example_calendar: Str = embed "../examples/calendar.txt"
+
+test "the README's examples with a calendar" with scenarios {
+  with_files(seasonal_example, example_calendar, () => {
+    expect run_command("departures p.txt Tori --date 6.12.1990 --calendar c.txt").stdout == """
+      Departures from Tori on Thu 6.12.1990 (Sun service)
+
+      Time   Days              Line  Trip  To      Arrives
+      10:00  Sun; 1.10.-30.4.  4           Satama  10:20
+      11:00  Sun; 1.10.-30.4.  4           Satama  11:20
+      12:00  Sun; 1.10.-30.4.  4           Satama  12:20
+
+      """
+
+    dates = run_command("dates p.txt --calendar c.txt").stdout
+    expect dates.starts_with("journey,date\n1,1990-06-01\n1,1990-06-02\n")
+  })
+}
