@@ -17,12 +17,14 @@ There are none.
    its name. The exception is a single dot after a lone T or L, which means "tulo" or "lähtö". So
    "Laituri L." is a departure from "Laituri", while "Laituri L...." is the stop "Laituri L".
 8. What can't be understood is refused, with the place of the fault, and nothing is written. That goes
-   for each phrase of a heading, unless it's a route by README.md's rule, and for each row that isn't a
-   stop, so no such row joins two tables. README.md's Limits list the text that's misread instead.
+   for each phrase of a heading, unless it's a route's name by README.md's rule, and for each row that
+   isn't a stop, so no such row joins two tables. README.md's Limits list the text that's misread instead.
 9. A printed journey is in `dates`, and on a date's sheets, just when the calendar, its weekdays and
    all its periods allow that service date, even if it runs after midnight.
 
 ## Other rules
+These add to README.md, which explains the words that they use.
+
 Tables
 - A table ends at a heading, a form feed, a new Vuoro or Päivät row, or after its Jatkuu row.
 - A blank or ruled line between a stop's arrival and departure ends the table only if the route turns
@@ -31,19 +33,16 @@ Tables
 - A ruled line, a remark or a legend doesn't part a Vuoro or Päivät row from the table above it or the
   stop below it. A table's Jatkuu row counts as part of it.
 - A row that says only "lähtö" belongs to the stop above it. One that says only "tulo" is refused.
-- Tables of one line with the same first and last stop are a *route*, and are read as one wide table.
 - Tabs stop every 8 columns. Times go up to 47.59. Only the first fault is reported.
 
 Headings
 - A day's name is any that a heading may use, including "Maanantaista" and "Perjantaihin".
-- A legend's word is compared as it's printed, so "x = la" doesn't rule out a route with "X". A legend's
-  sign, such as "*", rules one out only if it stands between spaces there, and in no stop's name.
-- A calendar's one-word name, or a season, rules out a route as "arkisin" does.
-- A route's words are checked once every line has been read, and before any column is followed.
+- A legend's word is compared as it's printed, so "x = la" doesn't rule out a route's name with "X". A
+  legend's sign, such as "*", rules one out only if it stands between spaces there, and in no stop's name.
+- A route's name is checked once every line has been read, and before the columns become journeys.
 
 Stops
-- Names that differ only in case or a final dot are one stop, which keeps its first spelling. Raised
-  dots, dashes and underscores that touch a name's end don't tell stops apart either, but are spelled
+- Raised dots, dashes and underscores that touch a name's end don't tell stops apart, but are spelled
   out with it.
 - Consecutive times at one stop are one call, even across pages. It arrives at the first of them, and
   leaves at the last that's a departure, even if an arrival follows. An arrival alone is no departure.
@@ -52,11 +51,10 @@ Stops
   But if two spaces part the days from dashes, the row is a heading, unless they're a calendar's name.
 - A single dash is one of "-", "–", "—" and "─", with no other under the same column. So a rule
   that's typed as "- - - -" doesn't make a stop of a subheading.
-- A bar and a departure in consecutive rows of one stop are refused, as is a journey with one stop.
+- A bar and a departure in consecutive rows of one stop are refused, even across pages.
 
 Days
 - A journey with no letters and no heading runs daily. Letters restrict the heading's days.
-- Without a calendar only weekdays are known. School days, seasons, holidays and "arkisin" are refused.
 - A list needs commas, "+", "ja" or "and", so "ti to la" is refused. "to" makes a range only in English.
 - A heading's days hold, over later pages too, until other days or another line.
 - README.md's rule for days above a line's heading also holds if the heading repeats the same line. A
@@ -92,23 +90,18 @@ Periods
   have it, since letters only restrict.
 - README.md's rule for days above a line's heading holds for periods by themselves. A parted period is
   refused unless the line gives a period or "Ympäri vuoden", whatever weekdays it gives.
-- A heading that has a period, but no line or page, is refused at its first character unless it begins
-  at the margin.
 - An indented heading that begins with a calendar's name is refused if a legend defines that word too.
 - A letter with a period never means the usual day.
 - A journey with no date is refused at its last letters, or else at the top of its column.
 
-Midnight
-- A time that's earlier than the one above it is past midnight if that makes the leg shorter than 12
-  hours, and is otherwise refused. Write a longer leg's end as 33.00.
-- A column that begins before 4.00 is in the night after its days if an earlier column of the route,
-  with a date in common, begins over 12 hours later. Write any other night bus as 28.30.
-- That holds on each of a journey's pages, by the column's first time as followed, and moves the whole
-  journey. Right below a 0.30, a continuation's 25.05 counts as 1.05 does. A journey's own earlier columns
-  and last times don't count.
-- A bus that's moved counts by its new times on all its pages, so it may move the buses on its right.
-- For the columns beside it, a continuation counts by its first time as followed, so a 0.10 below a
-  23.55 is 24.10.
+Midnight and night buses
+- A time that's earlier than the one above it is past midnight if that puts less than 12 hours between
+  them, and is otherwise refused. After a longer wait or ride, write the time as 33.00.
+- A continuation makes a night bus only if its journey is still before 4.00 at that column's first time.
+  Right below a 0.30, a 25.05 counts as 1.05 does. The journey's own earlier columns and last times don't
+  count as its evening.
+- For the columns beside it, a continuation counts by the time that its journey has reached, so a 0.10 below
+  a 23.55 is 24.10. A night bus counts by its new times on all its pages, so it may move those on its right.
 - For the route's later columns, a panel's last time counts as a column that begins then, on the dates
   of the journey on its left.
 - A column that closes a panel, and reads as earlier than the one that opens it, is past midnight if
@@ -121,12 +114,10 @@ Midnight
 Continuations
 - A Jatkuu row that has no digit names no page, and is refused at its first character.
 - The later column has to be under the same line, and the same heading's days and periods, in any
-  order. Columns with the same number, or none, are paired in order, and there have to be as many on
-  both pages.
+  order. There have to be as many columns with its number, or with none, on both pages.
 - If the later column has day letters, they have to be the journey's, or the next days' if it crosses
   midnight. Either the weekdays as printed or those with a date may agree, so "M-P" can continue a
-  school bus. The letters may omit the journey's periods, but can't add one. Letters that give its
-  period and omit its weekdays, as "x" after "P" and "x", are refused.
+  school bus. Letters that give its period and omit its weekdays, as "x" after "P" and "x", are refused.
 
 Panels
 - Apart from a last time, a panel's only number is its interval, which stands right before its unit. A
@@ -136,29 +127,21 @@ Panels
 - Repeats have the dates, stops and running times of the journey on the left, and no number. The one on
   the right, if it closes the panel, needs a date and a stop in common with it, and needn't be on the
   beat.
-- The two are compared at their first stop if that's the same, and otherwise at the first where each
-  calls just once.
-- A panel at the edge of a page is bounded by the route's previous or next page. One with nothing on
-  its left is refused, as is one with neither a last time nor a journey on its right. If that column is
-  under other days or periods, the panel is refused, and doesn't look past it for one that isn't.
+- A panel with nothing on its left is refused, as is one with neither a last time nor a journey on its
+  right. At a table's edge, it doesn't look past a column that's under other days or periods.
 - Two panels that repeat one journey differently are refused. If either has a last time, they agree just
   if they give the same repeats.
 - A panel that's on only one page of a continued journey repeats the whole journey.
-- A repeat is left out on the dates when its line has a printed journey, or lists an earlier repeat,
-  with the very same calls. A repeat that has itself given way on a date isn't listed then.
+- A repeat that has given way on a date doesn't stand for a later panel's bus on that date.
 
 Last times
-- A last time is "klo", an hour or a time with no letters, and "asti", on one row with single spaces.
-  Case doesn't matter, nor does a panel's usual punctuation around the two words. Other wordings, such as
-  "kello 9 saakka" or "until 9.00", are refused.
+- A last time has an hour, or a time with no letters. Case doesn't matter, nor does a panel's usual
+  punctuation around "klo" and "asti". Other wordings, such as "kello 9 saakka" or "until 9.00", are refused.
 - It's in the panel where it begins, even if it runs on under a column. If it begins under a column,
   it's in the panel on that column's right. It can't be in a Vuoro, Päivät or Jatkuu row.
-- The journey on the left repeats up to and including the last time, measured from the first time in
-  the column on the left. That may be an arrival or a continuation's, and counts as followed, so a night
-  bus's 0.30 is 24.30. A column with only bars has none, and the panel is refused.
-- A last time that's before 4.00, and earlier than that first time, is in the night that follows. Write
-  any other in that night as "klo 29 asti".
-- A column on the right doesn't close such a panel, so the repeats may run past it.
-- The journey on the right is that of the route's next column, on any page and under any heading. If a
+- The time that it's measured from may be an arrival, and counts as the journey has reached it, so a night
+  bus's 0.30 is 24.30. A column with only bars has no such time, and the panel is refused.
+- In the night, a last time from 4.00 on is written as "klo 29 asti", even beside a night bus.
+- The repeats may run past the journey on the right, which may be on any page and under any heading. If a
   continued journey has a last time on several pages, its repeats give way to the one beside each.
-- A panel with two last times, or with no room for a repeat, is refused at its first word.
+- A refusal for two last times, or for no room for a repeat, points at the panel's first word.
