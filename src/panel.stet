@@ -429,16 +429,16 @@ pub fn expand(printed: [Journey], panels: [Panel]) -> List<Journey> {
     }
 
     invariant buses.printed == printed and has_same_buses(buses.seen, journeys, printed)
+
+    // No repeat so far doubles another journey, whether that's before it or printed further on.
     invariant lists_repeats_once(journeys)
     invariant has_no_doubles(journeys.filter(other => other.is_repeat), printed)
 
-    proof keeps_repeats(journeys, [trip], printed, panels)
     journeys.push(trip)
     prove journeys.filter(other => not other.is_repeat) == printed[..at + 1]
     found = distinct.get(at) else continue
     spec before = buses.seen
     repeats = unlisted_repeats(printed, proof_only(panels), edit buses, on_right, found)
-    proof keeps_repeats(journeys, repeats, printed, panels)
     proof adds_repeats(journeys, repeats, printed, panels, found)
     proof fills_panels(journeys, repeats, before, printed, panels, found)
     proof stays_single(journeys, repeats, before, printed)

@@ -1,21 +1,6 @@
 // Lemmas for the claims of `panel.expand`.
 part of panel
 
-// What holds of a list's repeats still holds when the list has grown.
-proof fn keeps_repeats(journeys: [Journey], more: [Journey], printed: [Journey], panels: [Panel]) {
-  claim every at in 0..journeys.size {
-    if follows_original(journeys, at, printed, panels) {
-      follows_original(journeys + more, at, printed, panels)
-    }
-  }
-
-  claim every found in panels {
-    if is_filled_in_turn(journeys, printed, panels, found) {
-      is_filled_in_turn(journeys + more, printed, panels, found)
-    }
-  }
-}
-
 proof fn adds_repeats(
   journeys: [Journey],
   repeats: [Journey],
