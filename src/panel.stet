@@ -437,6 +437,9 @@ pub fn expand(printed: [Journey], panels: [Panel]) -> List<Journey> {
     journeys.push(trip)
     prove journeys.filter(other => not other.is_repeat) == printed[..at + 1]
     found = distinct.get(at) else continue
+
+    // The journey that has just been listed is the original of the repeats that come next.
+    prove found.opening == original_at(journeys, journeys.size)
     spec before = buses.seen
     repeats = unlisted_repeats(printed, proof_only(panels), edit buses, on_right, found)
     proof adds_repeats(journeys, repeats, printed, panels, found)
